@@ -1,0 +1,217 @@
+// Divides each slice of an outing among the people in it, and matches the shares to agreement
+// lines.
+import ./slicing { GroupSlice, Span, Stay, attended_minutes, supplied_minutes }
+
+// How many participants there are for each worker.
+pub type GroupSize = Int where 1 <= it <= 200
+
+// An agreement line that funds the outing's activity on its date.
+pub data Line { id: Int, min_group: GroupSize, max_group: GroupSize } where min_group <= max_group
+
+// All that an outing's charges depend on.
+pub data Records {
+  planned_group: GroupSize,
+  shifts: List<Span>,
+  stays: List<Stay>,
+  lines: Map<Int, List<Line>>,  // by participant
+}
+
+pub fn Records.lines_of(self, participant: Int) -> [Line] { @lines.get(participant) else [] }
+
+// Shares are added up in parts of a minute, so that cutting an outing into many slices doesn't
+// round its minutes away. Every number up to 22 divides this one.
+pub const parts_per_minute = 232_792_560
+
+pub type Parts = Int where 0 <= it <= slicing.last_minute * parts_per_minute
+
+pub type Basis =
+  | equal_share
+  | capped  // The group was smaller than the line permits.
+  | no_worker
+  | no_agreement
+  | group_too_large
+
+pub data Share { basis: Basis, line_id: Int? = none, parts: Parts = 0 }
+
+spec fn Line.permits(self, size: Int) -> Bool { @min_group <= size <= @max_group }
+
+// No size of group is permitted by two of the lines. The database refuses any that overlap.
+spec fn are_apart(lines: [Line]) -> Bool {
+  every a in lines {
+    every b in lines {
+      a == b or a.max_group < b.min_group or b.max_group < a.min_group
+    }
+  }
+}
+
+// The person has agreed to pay for at most one worker divided by `smallest`.
+spec fn has_agreed(lines: [Line], planned_group: Int, smallest: Int) -> Bool {
+  are_apart(lines)
+    and any line in lines { line.permits(planned_group) and line.min_group == smallest }
+}
+
+// Returns the line that permits a group of this size, or failing that the next for larger groups.
+fn line_for(size: Int, lines: [Line]) -> Line? {
+  claim (result is none) == every line in lines { line.max_group < size }
+  claim if result is some(found) {
+    lines.has(found) and size <= found.max_group and every line in lines {
+      if size <= line.max_group { found.max_group <= line.max_group }
+    }
+  }
+
+  lines.filter(line => size <= line.max_group).min_by(line => line.max_group)
+}
+
+// Returns the share of one of the group's participants, given that person's lines.
+pub fn share(group: GroupSlice, planned_group: GroupSize, lines: [Line]) -> Share {
+  require not group.participants.is_empty()
+
+  // Nobody pays for more than an equal share of the workers, or more than their agreed share.
+  claim result.parts * group.participants.size <= group.supplied() * parts_per_minute
+  claim every smallest: GroupSize {
+    if has_agreed(lines, planned_group, smallest) {
+      result.parts * smallest <= group.span.minutes() * parts_per_minute
+    }
+  }
+
+  // A share only goes to one of their own lines, and never in a larger group than that permits.
+  claim if result.line_id is some(id) {
+    any line in lines {
+      line.id == id and group.participants.size <= line.max_group * group.workers
+    }
+  }
+
+  // While their agreed line permits the group's size, they pay an equal share on that line.
+  claim every line in lines {
+    if are_apart(lines)
+        and line.permits(planned_group)
+        and line.min_group * group.workers
+          <= group.participants.size
+          <= line.max_group * group.workers {
+      result.line_id == line.id
+        and result.parts == group.supplied() * parts_per_minute / group.participants.size
+    }
+  }
+
+  if group.workers == 0 { return Share { basis: :no_worker } }
+  if lines.is_empty() { return Share { basis: :no_agreement } }
+
+  // A group that has shrunk is still matched as it was planned. Otherwise whoever stays to the end
+  // would be moved to their one-to-one line, and pay for the whole worker.
+  size = max(planned_group, group.participants.size.ceil_div(group.workers))
+  line = line_for(size, lines) else return Share { basis: :group_too_large }
+
+  one_worker = group.span.minutes() * parts_per_minute
+  equal = one_worker * group.workers / group.participants.size
+  cap = one_worker / line.min_group
+  prove if line.min_group * group.workers <= group.participants.size { equal <= cap } by {
+    prove equal * group.participants.size <= one_worker * group.workers
+    prove equal * line.min_group * group.workers <= one_worker * group.workers
+    prove equal * line.min_group <= one_worker
+  }
+
+  Share {
+    basis: if equal > cap { :capped } else { :equal_share },
+    line_id: line.id,
+    parts: min(equal, cap),
+  }
+}
+
+pub data Charge { participant_id: Int, line_id: Int, minutes: Int }
+
+// Returns the total for each agreement line, rounded down. The provider bears the fractions.
+pub fn charges(records: Records) -> List<Charge> {
+  // The minutes charged to participants never exceed the minutes that workers supplied.
+  claim result.sum(charge => charge.minutes) <= supplied_minutes(records.shifts)
+
+  // Whoever else comes or goes, nobody pays more than their agreed share of the time they attended.
+  claim every who: Int, smallest: GroupSize {
+    if has_agreed(records.lines_of(who), records.planned_group, smallest) {
+      charged_to(result, who) * smallest <= attended_minutes(records.stays, who)
+    }
+  }
+
+  var totals = List<Total>()
+  slices = slicing.slice(records.shifts, records.stays)
+  for at, group in slices {
+    invariant all_parts(totals) <= slices[..at].sum(each => each.supplied()) * parts_per_minute
+    invariant every who: Int, smallest: GroupSize {
+      if has_agreed(records.lines_of(who), records.planned_group, smallest) {
+        parts_of(totals, who) * smallest
+          <= slices[..at].sum(each => each.attended(who)) * parts_per_minute
+      }
+    }
+
+    add_shares(edit totals, group, records)
+  }
+
+  round_down(totals)
+}
+
+data Total { participant_id: Int, line_id: Int, parts: Size }
+
+spec fn all_parts(totals: [Total]) -> Int { totals.sum(total => total.parts) }
+
+spec fn parts_of(totals: [Total], who: Int) -> Int {
+  totals.sum(total => if total.participant_id == who { total.parts } else { 0 })
+}
+
+spec fn charged_to(found: [Charge], who: Int) -> Int {
+  found.sum(charge => if charge.participant_id == who { charge.minutes } else { 0 })
+}
+
+fn add_shares(edit totals: List<Total>, group: GroupSlice, records: Records) {
+  claim all_parts(totals) - all_parts(old totals) <= group.supplied() * parts_per_minute
+  claim every who: Int, smallest: GroupSize {
+    if has_agreed(records.lines_of(who), records.planned_group, smallest) {
+      (parts_of(totals, who) - parts_of(old totals, who)) * smallest
+        <= group.attended(who) * parts_per_minute
+    }
+  }
+
+  for at, participant in group.participants {
+    invariant (all_parts(totals) - all_parts(old totals)) * group.participants.size
+      <= at * group.supplied() * parts_per_minute
+    invariant if at == 0 { totals == old totals }
+    invariant every who: Int, smallest: GroupSize {
+      if has_agreed(records.lines_of(who), records.planned_group, smallest) {
+        (parts_of(totals, who) - parts_of(old totals, who)) * smallest
+          <= group.span.minutes() * group.participants[..at].count(each => each == who)
+            * parts_per_minute
+      }
+    }
+
+    theirs = share(group, records.planned_group, records.lines_of(participant))
+    if theirs.line_id is some(line_id) {
+      add_parts(edit totals, participant, line_id, theirs.parts)
+    }
+  }
+}
+
+fn add_parts(edit totals: List<Total>, participant_id: Int, line_id: Int, parts: Parts) {
+  claim all_parts(totals) == all_parts(old totals) + parts
+  claim every who: Int {
+    parts_of(totals, who)
+      == parts_of(old totals, who) + if who == participant_id { parts } else { 0 }
+  }
+
+  match totals.find_where(
+    total => total.participant_id == participant_id and total.line_id == line_id
+  ) {
+    some(at) => totals[at].parts += parts
+    none => totals.push(Total { participant_id, line_id, parts })
+  }
+}
+
+fn round_down(totals: [Total]) -> List<Charge> {
+  claim result.sum(charge => charge.minutes) * parts_per_minute <= all_parts(totals)
+  claim every who: Int {
+    charged_to(result, who) * parts_per_minute <= parts_of(totals, who)
+  }
+
+  totals.map(total => Charge {
+    participant_id: total.participant_id,
+    line_id: total.line_id,
+    minutes: total.parts / parts_per_minute,
+  })
+}

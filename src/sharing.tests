@@ -1,0 +1,108 @@
+fn during(start: Int, end: Int) -> Span { Span { start, end } }
+
+// Participants are numbered from 1, and each has a line for each range of sizes. Participant 2's
+// lines are 20, 21 and so on.
+fn outing(
+  planned_group: Int,
+  sizes: [(Int, Int)],
+  shifts: [(Int, Int)],
+  stays: [(Int, Int)],
+) -> Records {
+  var records = Records {
+    planned_group,
+    shifts: shifts.map(((start, end)) => during(start, end)),
+    stays: [],
+    lines: Map(),
+  }
+
+  for at, (start, end) in stays {
+    participant = at + 1
+    records.stays.push(Stay { participant, span: during(start, end) })
+    for index, (min_group, max_group) in sizes {
+      line = Line { id: participant * 10 + index, min_group, max_group }
+      records.lines.get_or_insert(participant, []).push(line)
+    }
+  }
+
+  records
+}
+
+fn minutes_by_line(records: Records) -> List<(Int, Int)> {
+  charges(records).map(charge => (charge.line_id, charge.minutes)).sorted()
+}
+
+test "a share follows the group while its size is permitted" {
+  records = outing(3, [(2, 4)], [(0, 120)], [(0, 120), (0, 120), (0, 60)])
+  expect minutes_by_line(records) == [(10, 50), (20, 50), (30, 20)]
+}
+
+test "whoever is left alone pays their agreed share, even if they have a one-to-one line" {
+  records = outing(3, [(1, 1), (3, 3)], [(0, 180)], [(0, 180), (0, 60), (0, 60)])
+  expect minutes_by_line(records) == [(11, 60), (21, 20), (31, 20)]
+}
+
+test "when a worker leaves, the larger group goes to the line that permits it, or is free" {
+  (shifts, stays) = ([(0, 120), (0, 60)], [(0, 120); 4])
+  expect minutes_by_line(outing(2, [(2, 2), (3, 4)], shifts, stays))[..2] == [(10, 30), (11, 15)]
+  expect minutes_by_line(outing(2, [(2, 3)], shifts, stays))[..2] == [(10, 30), (20, 30)]
+}
+
+test "five people with two workers are charged as a group of three" {
+  records = outing(2, [(2, 2), (3, 3)], [(0, 60); 2], [(0, 60); 5])
+  expect minutes_by_line(records)[0] == (11, 20)
+}
+
+test "time without a worker or an agreement is free" {
+  expect minutes_by_line(outing(1, [(1, 1)], [(30, 90)], [(0, 60)])) == [(10, 30)]
+  expect minutes_by_line(outing(1, [], [(0, 60)], [(0, 60)])).is_empty()
+}
+
+test "minutes are rounded down once, however many slices they come from" {
+  handovers = List.filled_by(20, minute => (minute, minute + 1))
+  expect minutes_by_line(outing(3, [(3, 3)], handovers, [(0, 20); 3]))
+    == [(10, 6), (20, 6), (30, 6)]
+}
+
+type Early = Int where 0 <= it < 30
+type Few = Int where 1 <= it <= 6
+
+// This walks through the day a minute at a time, in 840ths, which groups of up to 8 divide exactly.
+fn minute_by_minute(records: Records) -> List<(Int, Int)> {
+  var owed = Map<Int, Int>()
+  for minute in 0..60 {
+    workers = records.shifts.count(shift => shift.start <= minute < shift.end)
+    there = records.stays.filter(stay => stay.span.start <= minute < stay.span.end)
+    for stay in there {
+      lines = records.lines.get(stay.participant) else continue
+      for line in lines.sorted_by(each => each.min_group) {
+        if line.max_group < records.planned_group or line.max_group * workers < there.size {
+          continue
+        }
+
+        owed.get_or_insert(line.id, 0) += min(840 * workers / there.size, 840 / line.min_group)
+        break
+      }
+    }
+  }
+
+  owed.map((id, amount) => (id, amount / 840)).sorted()
+}
+
+test "charges match a minute-by-minute model" (
+  planned_group: Few,
+  ranges: [(Few, Few)],
+  worked: [(Early, Early)],
+  attended: [(Early, Early)],
+) {
+  var sizes = List<(Int, Int)>()
+  for (a, b) in ranges {
+    if sizes.all(((low, high)) => max(a, b) < low or high < min(a, b)) {
+      sizes.push((min(a, b), max(a, b)))
+    }
+  }
+
+  shifts = worked.first_items(3).map(((start, more)) => (Int(start), start + 1 + more))
+  stays = attended.first_items(8).map(((start, more)) => (Int(start), start + 1 + more))
+  records = outing(planned_group, sizes, shifts, stays)
+  expect minutes_by_line(records) == minute_by_minute(records)
+}
