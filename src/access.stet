@@ -73,3 +73,36 @@ pub fn participants() -> sql.Rows<Participants> { Participants.rows().read_only(
 pub fn participants_to_edit(_: Coordinator) -> sql.Writable<Participants, sql.Everyone> {
   Participants.rows()
 }
+
+pub type Activities {}
+Activities is tables.Shared { name = "activity" }
+
+pub Activities is row_ids.Table {
+  Key = Int
+  fn column() -> row_ids.Column { Activities.whole().ids_in("id") }
+}
+
+pub fn activities() -> sql.Rows<Activities> { Activities.rows().read_only() }
+
+pub fn activities_to_edit(_: Coordinator) -> sql.Writable<Activities, sql.Everyone> {
+  Activities.rows()
+}
+
+// ## Agreements, which workers never see
+
+pub type Agreements {}
+Agreements is tables.Shared { name = "agreement" }
+
+pub Agreements is row_ids.Table {
+  Key = Int
+  fn column() -> row_ids.Column { Agreements.whole().ids_in("id") }
+}
+
+pub type AgreementLines {}
+AgreementLines is tables.Shared { name = "agreement_line" }
+
+pub fn agreements(_: Coordinator) -> sql.Writable<Agreements, sql.Everyone> { Agreements.rows() }
+
+pub fn agreement_lines(_: Coordinator) -> sql.Writable<AgreementLines, sql.Everyone> {
+  AgreementLines.rows()
+}

@@ -1,5 +1,6 @@
 // The tables, and the rules that the database enforces whichever route writes to them.
 import server/db
+import server/db_rules
 import server/idempotency_sql
 
 pub type Migrations {}
@@ -24,6 +25,48 @@ pub Migrations is db.Schema {
     db.step(
       "create_participant",
       "create table participant (id bigserial primary key, name text not null)",
+    ),
+    db.step(
+      "create_activity",
+      "create table activity (id bigserial primary key, name text not null unique)",
+    ),
+    db.step(
+      "create_agreement",
+      """
+        create table agreement (
+          id bigserial primary key,
+          participant_id bigint not null references participant,
+          reference text not null,
+          starts_on date not null,
+          ends_on date not null check (starts_on <= ends_on));
+        create index on agreement (participant_id);
+        create table agreement_line (
+          id bigserial primary key,
+          agreement_id bigint not null references agreement,
+          activity_id bigint not null references activity,
+          hours numeric(9, 2) not null check (hours >= 0),
+          funded_minutes bigint not null generated always as (floor(hours * 60)) stored,
+          min_group bigint not null check (min_group >= 1),
+          max_group bigint not null check (min_group <= max_group));
+        create index on agreement_line (agreement_id)
+        """,
+    ),
+    // The proof that nobody pays more than their agreed share relies on this.
+    db_rules.always(
+      "agreement_lines_are_apart",
+      "participant",
+      """
+        not exists (
+          select 1 from agreement a
+          join agreement_line x on x.agreement_id = a.id
+          join agreement b on b.participant_id = a.participant_id
+          join agreement_line y on y.agreement_id = b.id
+          where a.participant_id = participant.id
+            and x.id < y.id and x.activity_id = y.activity_id
+            and a.starts_on <= b.ends_on and b.starts_on <= a.ends_on
+            and x.min_group <= y.max_group and y.min_group <= x.max_group)
+        """,
+      message: "Two of this person's lines would fund the same activity, day and group size.",
     ),
   ]
 }

@@ -12,11 +12,15 @@ import server/http
 import ./access { Role }
 import ./accounts
 import ./database
+import ./agreements
+import ./activities
 import ./participants
 
 fn add_routes(edit router: http.Router<Text>) {
   accounts.add_routes(edit router)
   participants.add_routes(edit router)
+  activities.add_routes(edit router)
+  agreements.add_routes(edit router)
   router.health("/healthz", () => true)
 }
 

@@ -1,4 +1,5 @@
 // The people whom the provider supports.
+import error
 import json { Json }
 import sql { Row }
 import server/db { Page, Tx }
@@ -34,4 +35,9 @@ fn add_participant(
       )
     )
   )
+}
+
+pub fn check_exists(edit tx: Tx, id: Int) {
+  found = tx.one<Int>("select id from {access.participants()} where id = {id}")
+  _ = error.check_field("participant_id", found, "isn't a participant")
 }

@@ -39,3 +39,38 @@ pub fn add_account(name: Str, role: Str) -> TestClient {
 pub fn add_participant(name: Str) -> Int {
   created(admin().post("/participants", json.object().put("name", name).finish()))
 }
+
+pub fn add_activity(name: Str) -> Int {
+  created(admin().post("/activities", json.object().put("name", name).finish()))
+}
+
+// Starts with participants 1 to 3, and activities 1 and 2.
+pub fn with_people(scene: fn()) {
+  with_server(() => {
+    for name in ["Ann", "Bo", "Cy"] { _ = add_participant(name) }
+    for name in ["Swimming", "Art"] { _ = add_activity(name) }
+    scene()
+  })
+}
+
+// Returns an agreement line's JSON.
+pub fn line(hours: Str, min_group: Int, max_group: Int, activity: Int = 1) -> Text {
+  """
+    \{"activity_id":{activity},"hours":{hours},"min_group":{min_group},"max_group":{max_group}}
+    """
+}
+
+pub fn agree(
+  participant: Int,
+  lines: [Text],
+  starts_on: Str = "2027-01-01",
+  ends_on: Str = "2027-12-31",
+) -> Reply {
+  admin().post(
+    "/agreements",
+    """
+      \{"participant_id":{participant},"reference":"Plan of participant {participant}",
+      "starts_on":"{starts_on}","ends_on":"{ends_on}","lines":[{lines.join(",")}]}
+      """,
+  )
+}
