@@ -88,6 +88,18 @@ pub fn activities_to_edit(_: Coordinator) -> sql.Writable<Activities, sql.Everyo
   Activities.rows()
 }
 
+pub type Outings {}
+Outings is tables.Shared { name = "outing" }
+
+pub Outings is row_ids.Table {
+  Key = Int
+  fn column() -> row_ids.Column { Outings.whole().ids_in("id") }
+}
+
+pub fn outings() -> sql.Rows<Outings> { Outings.rows().read_only() }
+
+pub fn outings_to_edit(_: Coordinator) -> sql.Writable<Outings, sql.Everyone> { Outings.rows() }
+
 // ## Agreements, which workers never see
 
 pub type Agreements {}

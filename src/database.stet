@@ -68,5 +68,18 @@ pub Migrations is db.Schema {
         """,
       message: "Two of this person's lines would fund the same activity, day and group size.",
     ),
+    db.step(
+      "create_outing",
+      """
+        create table outing (
+          id bigserial primary key,
+          title text not null,
+          activity_id bigint not null references activity,
+          planned_group bigint not null check (planned_group >= 1),
+          date date not null,
+          day_starts_at timestamptz not null);
+        create index on outing (date, id)
+        """,
+    ),
   ]
 }

@@ -11,7 +11,9 @@ import server/db { Db, Tx }
 import server/http
 import ./access { Role }
 import ./accounts
+import ./calendar
 import ./database
+import ./outings
 import ./agreements
 import ./activities
 import ./participants
@@ -21,6 +23,7 @@ fn add_routes(edit router: http.Router<Text>) {
   participants.add_routes(edit router)
   activities.add_routes(edit router)
   agreements.add_routes(edit router)
+  outings.add_routes(edit router)
   router.health("/healthz", () => true)
 }
 
@@ -34,6 +37,7 @@ pub fn main() {
     fail config.invalid("ADMIN_TOKEN", "it's under 16 bytes, so it could be guessed")
   }
 
+  time_zone = calendar.zone_from_settings()
   http_config = http.Config { max_body: 65_536, staff_role: Int(Role.coordinator) }
 
   // Check the settings first, since a migration can't be undone.
@@ -45,7 +49,7 @@ pub fn main() {
   opened.migrate<database.Migrations>()
 
   cores.each(config.core_count(port), _ => {
-    with Db = opened {
+    with Db = opened, settings.Given = settings.give(time_zone) {
       http.serve(
         host,
         port,

@@ -15,7 +15,9 @@ pub fn test_keys() -> FakeKeys {
   FakeKeys.with_keys([("DATABASE_URL", "".bytes), ("ADMIN_TOKEN", admin_token.bytes)])
 }
 
-pub fn with_server(scene: fn()) { test_db.run(main.main, database.Migrations.steps, scene) }
+pub fn with_server(scene: fn()) {
+  test_db.run(main.main, database.Migrations.steps, settings: ["TIME_ZONE=Australia/Sydney"], scene)
+}
 
 fn with_token(name: Str, token: Str) -> TestClient {
   as_user(name).with_header("authorization", "Bearer {token}")
@@ -72,5 +74,17 @@ pub fn agree(
       \{"participant_id":{participant},"reference":"Plan of participant {participant}",
       "starts_on":"{starts_on}","ends_on":"{ends_on}","lines":[{lines.join(",")}]}
       """,
+  )
+}
+
+// The outing is for activity 1.
+pub fn plan_outing(planned_group: Int, date: Str = "2027-02-01") -> Int {
+  created(
+    admin().post(
+      "/outings",
+      """
+        \{"title":"Beach","activity_id":1,"planned_group":{planned_group},"date":"{date}"}
+        """,
+    )
   )
 }

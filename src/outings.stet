@@ -1,0 +1,55 @@
+// An outing is one activity on one date, planned for a certain number of participants per worker.
+import error
+import json { Json }
+import sql { Row }
+import time { Date }
+import server/db { Page, Tx }
+import server/http { Created, SignedIn }
+import server/row
+import server/row_ids { Id }
+import server/verbs { Verbs }
+import ./access { Coordinator, Outings, Paging }
+import ./activities
+import ./calendar
+import ./inputs { Day, Name }
+import ./sharing { GroupSize }
+
+pub fn add_routes(edit router: http.Router<Text>) {
+  router.read("GET /outings", list_outings)
+  router.query("GET /outings/:id", show_outing)
+  router.change("POST /outings", add_outing)
+}
+
+pub data Outing is Json, Row {
+  id: Id<Outings>,
+  title: Text,
+  activity_id: Int,
+  planned_group: GroupSize,
+  date: Date,
+  day_starts_at: Moment,  // It's stored, so that a new TIME_ZONE leaves old outings as they were.
+}
+
+pub fn find(edit tx: Tx, id: Int) -> Outing { error.found(tx.find<Outing>(access.outings(), id)) }
+
+data Filter is http.Query { date: Day? = none }
+
+fn list_outings(_: SignedIn<Text>, filter: Filter, paging: Paging) -> Page<Outing> {
+  var rows = access.outings()
+  if filter.date is some(date) { rows = rows.where("date = {date}") }
+  db.page<Outing>(rows, "id", paging.page())
+}
+
+fn show_outing(_: SignedIn<Text>, edit tx: Tx, id: Int) -> Outing { find(edit tx, id) }
+
+data NewOuting is Json { title: Name, activity_id: Int, planned_group: GroupSize, date: Day }
+
+fn add_outing(coordinator: Coordinator, edit tx: Tx, new: NewOuting) -> Created<Outing> {
+  activities.check_exists(edit tx, new.activity_id)
+  day_starts_at = calendar.start_of(new.date)
+  Created(row.required(tx.execute_one<Outing>("""
+    insert into {access.outings_to_edit(coordinator)}
+      (title, activity_id, planned_group, date, day_starts_at)
+    values ({new.title}, {new.activity_id}, {new.planned_group}, {new.date}, {day_starts_at})
+    returning *
+    """)))
+}
