@@ -1,12 +1,15 @@
 // Who is calling, and which rows they may reach. A statement takes each table from one of these
 // functions, whose parameter is the kind of caller that it's open to.
 
+import error
 import json { Json }
 import keys
 import sql { Row }
 import server/auth
-import server/http { SignedIn, Staff }
+import server/db { Tx }
+import server/http { MaybeStaff, Staff }
 import server/owned
+import server/row
 import server/row_ids
 import server/tables
 import server/verbs
@@ -17,6 +20,9 @@ import server/verbs
 pub type Role = worker | coordinator | admin
 pub Role is Json
 pub Role is Row
+
+// Anyone who has signed in. Its `staff` is none for a worker.
+pub type User = MaybeStaff<Text>
 
 // A coordinator, or the admin.
 pub type Coordinator = Staff<Text>
@@ -99,6 +105,48 @@ pub Outings is row_ids.Table {
 pub fn outings() -> sql.Rows<Outings> { Outings.rows().read_only() }
 
 pub fn outings_to_edit(_: Coordinator) -> sql.Writable<Outings, sql.Everyone> { Outings.rows() }
+
+// ## Timesheets
+
+pub type Shifts {}
+Shifts is tables.Shared { name = "shift" }
+
+pub type Attendances {}
+Attendances is tables.Shared { name = "attendance" }
+
+fn account_id(user: User) -> Int {
+  user.caller.id.to_int() else panic("sign_in gives numbers as ids")
+}
+
+// Returns whose shift is being entered. A worker's is their own, and a coordinator has to say.
+pub fn worker_for(user: User, edit tx: Tx, named: Int?) -> Int {
+  if user.staff is none {
+    if named is some(id) and id != account_id(user) { fail error.forbidden() }
+    return account_id(user)
+  }
+
+  found = tx.one<Int>("select id from {Accounts.rows()} where id = {named} and role <> 'admin'")
+  error.check_field("worker_id", found, "has to be the account of whoever worked")
+}
+
+// A worker reaches only their own.
+pub fn shifts(user: User) -> sql.Writable<Shifts, sql.Everyone> {
+  if user.staff is not none { return Shifts.rows() }
+  Shifts.rows().restrict_to("worker_id = {account_id(user)}")
+}
+
+// This counts every worker's.
+pub fn count_shifts(edit tx: Tx, outing_id: Int) -> Int {
+  row.required(tx.one<Int>("select count(*) from {Shifts.rows()} where outing_id = {outing_id}"))
+}
+
+// A worker reaches only that of the outings where they have a shift.
+pub fn attendance(user: User) -> sql.Writable<Attendances, sql.Everyone> {
+  if user.staff is not none { return Attendances.rows() }
+  Attendances.rows().restrict_to(
+    "exists (select 1 from {shifts(user)} own where own.outing_id = attendance.outing_id)"
+  )
+}
 
 // ## Agreements, which workers never see
 

@@ -81,5 +81,32 @@ pub Migrations is db.Schema {
         create index on outing (date, id)
         """,
     ),
+    // An id is compared as a range of one number, which saves installing the extension btree_gist.
+    db.step(
+      "create_timesheets",
+      """
+        create table shift (
+          id bigserial primary key,
+          outing_id bigint not null references outing,
+          worker_id bigint not null references account,
+          starts_at timestamptz not null,
+          ends_at timestamptz not null check (starts_at < ends_at),
+          constraint worker_in_one_place exclude using gist (
+            int8range(worker_id, worker_id, '[]') with &&,
+            tstzrange(starts_at, ends_at) with &&));
+        create index on shift (outing_id);
+        create table attendance (
+          id bigserial primary key,
+          outing_id bigint not null references outing,
+          participant_id bigint not null references participant,
+          starts_at timestamptz not null,
+          ends_at timestamptz not null check (starts_at < ends_at),
+          constraint participant_in_one_place exclude using gist (
+            int8range(participant_id, participant_id, '[]') with &&,
+            tstzrange(starts_at, ends_at) with &&));
+        create index on attendance (outing_id);
+        create index on attendance (participant_id)
+        """,
+    ),
   ]
 }

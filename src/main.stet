@@ -3,6 +3,7 @@
 // rules that must always hold.
 
 import cores
+import error
 import keys
 import settings
 import system
@@ -13,6 +14,7 @@ import ./access { Role }
 import ./accounts
 import ./calendar
 import ./database
+import ./timesheets
 import ./outings
 import ./agreements
 import ./activities
@@ -24,7 +26,18 @@ fn add_routes(edit router: http.Router<Text>) {
   activities.add_routes(edit router)
   agreements.add_routes(edit router)
   outings.add_routes(edit router)
+  timesheets.add_routes(edit router)
   router.health("/healthz", () => true)
+}
+
+fn errors(request: http.Request, failure: error.Error) -> http.Response {
+  if failure.cause is :duplicate(constraint) and constraint.ends_with("_in_one_place") {
+    overlap =
+      error.conflict("That person is already recorded for some of that time.", code: "overlap")
+    return http.json_errors(request, overlap)
+  }
+
+  http.json_errors(request, failure)
 }
 
 // HOSTS lists the names that the server answers to, and DATABASE_URL names the database.
@@ -55,7 +68,7 @@ pub fn main() {
         port,
         http_config,
         request => access.sign_in(request, admin_token),
-        http.json_errors,
+        errors,
         add_routes,
       )
     }

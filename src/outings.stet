@@ -13,6 +13,7 @@ import ./activities
 import ./calendar
 import ./inputs { Day, Name }
 import ./sharing { GroupSize }
+import ./slicing { Minute, Span }
 
 pub fn add_routes(edit router: http.Router<Text>) {
   router.read("GET /outings", list_outings)
@@ -27,6 +28,18 @@ pub data Outing is Json, Row {
   planned_group: GroupSize,
   date: Date,
   day_starts_at: Moment,  // It's stored, so that a new TIME_ZONE leaves old outings as they were.
+}
+
+// Returns none unless the times are in order, and are whole minutes that the outing can include.
+pub fn Outing.span(self, starts_at: Moment, ends_at: Moment) -> Span? {
+  start = try @minute(starts_at)
+  end = try @minute(ends_at)
+  if start < end { Span { start, end } } else { none }
+}
+
+fn Outing.minute(self, at: Moment) -> Minute? {
+  minute = try Minute.of((at - @day_starts_at).seconds() / 60)
+  if @day_starts_at + 1m * minute == at { minute } else { none }
 }
 
 pub fn find(edit tx: Tx, id: Int) -> Outing { error.found(tx.find<Outing>(access.outings(), id)) }

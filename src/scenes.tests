@@ -88,3 +88,30 @@ pub fn plan_outing(planned_group: Int, date: Str = "2027-02-01") -> Int {
     )
   )
 }
+
+// Begins a body with two times of day, in Sydney's summer time.
+pub fn times(start: Str, end: Str, date: Str = "2027-02-01") -> json.Writer {
+  json.object().put("starts_at", "{date}T{start}:00+11:00").put("ends_at", "{date}T{end}:00+11:00")
+}
+
+pub fn work(
+  worker: TestClient,
+  outing: Int,
+  start: Str,
+  end: Str,
+  date: Str = "2027-02-01",
+) -> Reply {
+  worker.post("/outings/{outing}/shifts", times(start, end, date).finish())
+}
+
+pub fn attend(
+  worker: TestClient,
+  outing: Int,
+  participant: Int,
+  start: Str,
+  end: Str,
+  date: Str = "2027-02-01",
+) -> Reply {
+  body = times(start, end, date).put("participant_id", participant).finish()
+  worker.post("/outings/{outing}/attendance", body)
+}

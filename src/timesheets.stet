@@ -1,0 +1,97 @@
+// Who was at an outing, and when: workers' shifts and participants' attendance.
+import error
+import json { Json }
+import sql { Row }
+import server/db { Tx }
+import server/http { Created }
+import server/row
+import server/verbs { Verbs }
+import ./access { User }
+import ./outings { Outing }
+import ./participants
+
+pub fn add_routes(edit router: http.Router<Text>) {
+  router.query("GET /outings/:id/timesheet", show_timesheet)
+  router.change("POST /outings/:id/shifts", add_shift)
+  router.change("POST /outings/:id/attendance", add_attendance)
+}
+
+// For each outing.
+const max_shifts = 100
+const max_attendance = 200
+
+data Shift is Json, Row {
+  id: Int,
+  outing_id: Int,
+  worker_id: Int,
+  starts_at: Moment,
+  ends_at: Moment,
+}
+
+data Attendance is Json, Row {
+  id: Int,
+  outing_id: Int,
+  participant_id: Int,
+  starts_at: Moment,
+  ends_at: Moment,
+}
+
+data Timesheet is Json { shifts: List<Shift>, attendance: List<Attendance> }
+
+fn show_timesheet(user: User, edit tx: Tx, id: Int) -> Timesheet {
+  _ = outings.find(edit tx, id)
+  shifts = tx.all<Shift>("select * from {access.shifts(user)} where outing_id = {id} order by id")
+  attendance =
+    tx.all<Attendance>("select * from {access.attendance(user)} where outing_id = {id} order by id")
+  Timesheet { shifts, attendance }
+}
+
+fn check_times(outing: Outing, starts_at: Moment, ends_at: Moment) {
+  error.check(starts_at < ends_at, "ends_at has to be after starts_at.", code: "bad_times")
+  error.check(
+    outing.span(starts_at, ends_at) is not none,
+    "Times have to be whole minutes, within 36 hours after the outing's day starts.",
+    code: "bad_times",
+  )
+  error.check(
+    ends_at <= Clock.now(),
+    "Time can't be recorded until it has passed.",
+    code: "not_yet",
+  )
+}
+
+fn outing_full() -> error.Error {
+  error.conflict("The outing has as many of those as it can hold.", code: "outing_full")
+}
+
+data NewShift is Json { worker_id: Int?, starts_at: Moment, ends_at: Moment }
+
+fn add_shift(user: User, edit tx: Tx, id: Int, new: NewShift) -> Created<Shift> {
+  outing = outings.find(edit tx, id)
+  worker_id = access.worker_for(user, edit tx, new.worker_id)
+  check_times(outing, new.starts_at, new.ends_at)
+  if access.count_shifts(edit tx, id) >= max_shifts { fail outing_full() }
+
+  added = row.required(tx.execute_one<Shift>("""
+    insert into {access.shifts(user)} (outing_id, worker_id, starts_at, ends_at)
+    values ({id}, {worker_id}, {new.starts_at}, {new.ends_at}) returning *
+    """))
+  Created(added)
+}
+
+data NewAttendance is Json { participant_id: Int, starts_at: Moment, ends_at: Moment }
+
+fn add_attendance(user: User, edit tx: Tx, id: Int, new: NewAttendance) -> Created<Attendance> {
+  outing = outings.find(edit tx, id)
+  participants.check_exists(edit tx, new.participant_id)
+  check_times(outing, new.starts_at, new.ends_at)
+  attendance = access.attendance(user)
+  count = row.required(tx.one<Int>("select count(*) from {attendance} where outing_id = {id}"))
+  if count >= max_attendance { fail outing_full() }
+
+  added = row.required(tx.execute_one<Attendance>("""
+    insert into {attendance} (outing_id, participant_id, starts_at, ends_at)
+    values ({id}, {new.participant_id}, {new.starts_at}, {new.ends_at}) returning *
+    """))
+  Created(added)
+}
