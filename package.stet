@@ -7,4 +7,6 @@ limits src/main.stet
 
   // One file says which rows a statement can reach. Plain SQL can reach any.
   only src/access may use server/tables
+  only src/shares may use src/access.all_shifts, src/access.all_attendance, src/access.all_shares
+  only src/shares may use src/access.all_agreements, src/access.all_agreement_lines
   nobody may use db.unchecked

@@ -166,3 +166,16 @@ pub fn agreements(_: Coordinator) -> sql.Writable<Agreements, sql.Everyone> { Ag
 pub fn agreement_lines(_: Coordinator) -> sql.Writable<AgreementLines, sql.Everyone> {
   AgreementLines.rows()
 }
+
+pub type Shares {}
+Shares is tables.Shared { name = "share" }
+
+// ## For working out shares
+// A worker's change alters shares too, so these have no caller. package.stet lets only shares.stet
+// use them.
+
+pub fn all_shifts() -> sql.Rows<Shifts> { Shifts.rows().read_only() }
+pub fn all_attendance() -> sql.Rows<Attendances> { Attendances.rows().read_only() }
+pub fn all_agreements() -> sql.Rows<Agreements> { Agreements.rows().read_only() }
+pub fn all_agreement_lines() -> sql.Rows<AgreementLines> { AgreementLines.rows().read_only() }
+pub fn all_shares() -> sql.Writable<Shares, sql.Everyone> { Shares.rows() }

@@ -14,6 +14,7 @@ import ./access { Agreements, Coordinator, Paging }
 import ./activities
 import ./inputs { Day, Name }
 import ./participants
+import ./shares
 import ./sharing { GroupSize }
 
 pub fn add_routes(edit router: http.Router<Text>) {
@@ -86,6 +87,7 @@ fn add_agreement(coordinator: Coordinator, edit tx: Tx, new: NewAgreement) -> Cr
     """))
   for line in new.lines { insert_line(coordinator, edit tx, id, line) }
 
+  shares.recalculate_for(edit tx, new.participant_id, new.starts_on, new.ends_on)
   Created(show_agreement(coordinator, edit tx, id))
 }
 

@@ -108,5 +108,17 @@ pub Migrations is db.Schema {
         create index on attendance (participant_id)
         """,
     ),
+    db.step(
+      "create_share",
+      """
+        create table share (
+          outing_id bigint not null references outing,
+          agreement_line_id bigint not null references agreement_line,
+          participant_id bigint not null references participant,
+          minutes bigint not null check (minutes > 0),
+          primary key (outing_id, agreement_line_id));
+        create index on share (agreement_line_id)
+        """,
+    ),
   ]
 }

@@ -14,6 +14,7 @@ import ./access { Role }
 import ./accounts
 import ./calendar
 import ./database
+import ./shares
 import ./timesheets
 import ./outings
 import ./agreements
@@ -27,6 +28,7 @@ fn add_routes(edit router: http.Router<Text>) {
   agreements.add_routes(edit router)
   outings.add_routes(edit router)
   timesheets.add_routes(edit router)
+  shares.add_routes(edit router)
   router.health("/healthz", () => true)
 }
 

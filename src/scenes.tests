@@ -115,3 +115,20 @@ pub fn attend(
   body = times(start, end, date).put("participant_id", participant).finish()
   worker.post("/outings/{outing}/attendance", body)
 }
+
+// Starts after outing 1, which was planned for three, and passes its worker to the scene. He worked
+// from 09:00 to 12:00. Ann stayed throughout, Bo left at 11:00 and Cy at 10:00. Each has ten hours
+// in groups of 2 to 4, on the agreement and the line that have their own id. So their shares are
+// 80, 50 and 20 minutes.
+pub fn with_beach_day(scene: fn(TestClient)) {
+  with_people(() => {
+    (wes, outing) = (add_account("wes", "worker"), plan_outing(3))
+    _ = created(work(wes, outing, "09:00", "12:00"))
+    for (participant, left) in [(1, "12:00"), (2, "11:00"), (3, "10:00")] {
+      _ = created(agree(participant, [line("10", 2, 4)]))
+      _ = created(attend(wes, outing, participant, "09:00", left))
+    }
+
+    scene(wes)
+  })
+}

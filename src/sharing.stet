@@ -1,5 +1,7 @@
 // Divides each slice of an outing among the people in it, and matches the shares to agreement
 // lines.
+import json { Json }
+import sql { Row }
 import ./slicing { GroupSlice, Span, Stay, attended_minutes, supplied_minutes }
 
 // How many participants there are for each worker.
@@ -7,6 +9,7 @@ pub type GroupSize = Int where 1 <= it <= 200
 
 // An agreement line that funds the outing's activity on its date.
 pub data Line { id: Int, min_group: GroupSize, max_group: GroupSize } where min_group <= max_group
+pub Line is Row
 
 // All that an outing's charges depend on.
 pub data Records {
@@ -30,6 +33,8 @@ pub type Basis =
   | no_worker
   | no_agreement
   | group_too_large
+
+pub Basis is Json
 
 pub data Share { basis: Basis, line_id: Int? = none, parts: Parts = 0 }
 

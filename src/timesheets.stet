@@ -9,6 +9,7 @@ import server/verbs { Verbs }
 import ./access { User }
 import ./outings { Outing }
 import ./participants
+import ./shares
 
 pub fn add_routes(edit router: http.Router<Text>) {
   router.query("GET /outings/:id/timesheet", show_timesheet)
@@ -76,6 +77,7 @@ fn add_shift(user: User, edit tx: Tx, id: Int, new: NewShift) -> Created<Shift> 
     insert into {access.shifts(user)} (outing_id, worker_id, starts_at, ends_at)
     values ({id}, {worker_id}, {new.starts_at}, {new.ends_at}) returning *
     """))
+  shares.recalculate(edit tx, outing)
   Created(added)
 }
 
@@ -93,5 +95,6 @@ fn add_attendance(user: User, edit tx: Tx, id: Int, new: NewAttendance) -> Creat
     insert into {attendance} (outing_id, participant_id, starts_at, ends_at)
     values ({id}, {new.participant_id}, {new.starts_at}, {new.ends_at}) returning *
     """))
+  shares.recalculate(edit tx, outing)
   Created(added)
 }
