@@ -148,7 +148,7 @@ pub fn attendance(user: User) -> sql.Writable<Attendances, sql.Everyone> {
   )
 }
 
-// ## Agreements, which workers never see
+// ## Agreements and claims, which workers never see
 
 pub type Agreements {}
 Agreements is tables.Shared { name = "agreement" }
@@ -170,6 +170,35 @@ pub fn agreement_lines(_: Coordinator) -> sql.Writable<AgreementLines, sql.Every
 pub type Shares {}
 Shares is tables.Shared { name = "share" }
 
+pub fn shares(_: Coordinator) -> sql.Rows<Shares> { Shares.rows().read_only() }
+
+pub type Claims {}
+Claims is tables.Shared { name = "claim" }
+
+pub type ClaimLines {}
+ClaimLines is tables.Shared { name = "claim_line" }
+
+pub ClaimLines is row_ids.Table {
+  Key = Int
+  fn column() -> row_ids.Column { ClaimLines.whole().ids_in("id") }
+}
+
+pub type Portions {}
+Portions is tables.Shared { name = "portion" }
+
+pub fn claims(_: Coordinator) -> sql.Writable<Claims, sql.Everyone> { Claims.rows() }
+pub fn claim_lines(_: Coordinator) -> sql.Writable<ClaimLines, sql.Everyone> { ClaimLines.rows() }
+pub fn portions(_: Coordinator) -> sql.Writable<Portions, sql.Everyone> { Portions.rows() }
+
+pub data LivePortion is Row {
+  claim_line_id: Int,
+  outing_id: Int,
+  agreement_line_id: Int,
+  minutes: Int,
+}
+
+pub fn live_portions(_: Coordinator) -> sql.Rows<LivePortion> { all_live_portions() }
+
 // ## For working out shares
 // A worker's change alters shares too, so these have no caller. package.stet lets only shares.stet
 // use them.
@@ -179,3 +208,10 @@ pub fn all_attendance() -> sql.Rows<Attendances> { Attendances.rows().read_only(
 pub fn all_agreements() -> sql.Rows<Agreements> { Agreements.rows().read_only() }
 pub fn all_agreement_lines() -> sql.Rows<AgreementLines> { AgreementLines.rows().read_only() }
 pub fn all_shares() -> sql.Writable<Shares, sql.Everyone> { Shares.rows() }
+
+pub fn all_live_portions() -> sql.Rows<LivePortion> {
+  """
+    select claim_line_id, outing_id, agreement_line_id, minutes from {Portions.rows()}
+    join {ClaimLines.rows()} on claim_line.id = portion.claim_line_id where is_live
+    """
+}

@@ -120,5 +120,58 @@ pub Migrations is db.Schema {
         create index on share (agreement_line_id)
         """,
     ),
+    db.step(
+      "create_claim",
+      """
+        create table claim (
+          id bigserial primary key,
+          outing_id bigint not null references outing,
+          created_at timestamptz not null default now());
+        create table claim_line (
+          id bigserial primary key,
+          claim_id bigint not null references claim,
+          outing_id bigint not null references outing,
+          participant_id bigint not null references participant,
+          version bigint not null,
+          status text not null check (status in ('submitted', 'paid', 'rejected', 'withdrawn')),
+          is_live boolean not null generated always as (status in ('submitted', 'paid')) stored,
+          unfunded_minutes bigint not null,
+          unique (outing_id, participant_id, version));
+        create unique index one_live_version on claim_line (outing_id, participant_id) where is_live;
+        create index on claim_line (claim_id);
+        create index on claim_line (participant_id, id);
+        create index on claim_line (status, id);
+        create table portion (
+          claim_line_id bigint not null references claim_line,
+          agreement_line_id bigint not null references agreement_line,
+          minutes bigint not null check (minutes > 0),
+          primary key (claim_line_id, agreement_line_id));
+        create index on portion (agreement_line_id)
+        """,
+    ),
+    db_rules.always(
+      "claims_within_supply",
+      "outing",
+      """
+        interval '1 minute' * (
+          select coalesce(sum(portion.minutes), 0) from claim_line
+          join portion on portion.claim_line_id = claim_line.id
+          where claim_line.outing_id = outing.id and claim_line.is_live)
+        <= (
+          select coalesce(sum(ends_at - starts_at), interval '0') from shift
+          where outing_id = outing.id)
+        """,
+    ),
+    db_rules.always(
+      "claims_within_funding",
+      "agreement_line",
+      """
+        funded_minutes >= (
+          select coalesce(sum(portion.minutes), 0) from portion
+          join claim_line on claim_line.id = portion.claim_line_id
+          where portion.agreement_line_id = agreement_line.id and claim_line.is_live)
+        """,
+      message: "More would be claimed against the agreement line than it funds.",
+    ),
   ]
 }

@@ -14,6 +14,7 @@ import ./access { Role }
 import ./accounts
 import ./calendar
 import ./database
+import ./claims
 import ./shares
 import ./timesheets
 import ./outings
@@ -29,6 +30,7 @@ fn add_routes(edit router: http.Router<Text>) {
   outings.add_routes(edit router)
   timesheets.add_routes(edit router)
   shares.add_routes(edit router)
+  claims.add_routes(edit router)
   router.health("/healthz", () => true)
 }
 

@@ -1,6 +1,7 @@
 // Keeps the table `share`, which has what each outing may charge to each agreement line, and shows
 // how that was worked out. Any change that can alter a share has to call `recalculate`, or
 // `recalculate_for`, in its own transaction.
+import error
 import json { Json }
 import sql { Row }
 import time { Date }
@@ -67,6 +68,7 @@ fn stored_totals(edit tx: Tx, outing: Outing) -> List<Total> {
   )
 }
 
+// Fails if the outing's records no longer support one of its live claim lines.
 pub fn recalculate(edit tx: Tx, outing: Outing) {
   charges = sharing.charges(load_records(edit tx, outing)).filter(charge => charge.minutes > 0)
   totals = charges.sorted_by(charge => charge.line_id).map(charge => Total {
@@ -80,6 +82,24 @@ pub fn recalculate(edit tx: Tx, outing: Outing) {
 
   tx.execute("delete from {access.all_shares()} where outing_id = {outing.id}")
   _ = tx.insert_all(access.all_shares(), totals)
+  check_live_lines(edit tx, outing)
+}
+
+// One person's times change what the others owe, so this looks at everyone's lines.
+fn check_live_lines(edit tx: Tx, outing: Outing) {
+  overcharged = tx.one<Int>("""
+    select live.claim_line_id from {access.all_live_portions()} live
+    left join {access.all_shares()}
+      on share.outing_id = live.outing_id and share.agreement_line_id = live.agreement_line_id
+    where live.outing_id = {outing.id} and live.minutes > coalesce(share.minutes, 0)
+    order by live.claim_line_id limit 1
+    """)
+  if overcharged is some(id) {
+    fail error.conflict(
+      "Claim line {id} would charge more than the records support, so it has to be withdrawn first.",
+      code: "would_overcharge",
+    )
+  }
 }
 
 // Recalculates the outings that a participant attended from one date through another.

@@ -1,0 +1,164 @@
+// Claims. A claim line charges one participant for one outing, in a portion for each agreement line
+// that their time went to. Its minutes never change, so a correction makes a new version of it.
+import error
+import format
+import json { Json }
+import sql { Row }
+import time { Date }
+import server/db { Page, Tx }
+import server/http { Created }
+import server/row
+import server/row_ids { Id }
+import server/verbs { Verbs }
+import ./access { ClaimLines, Coordinator, Paging }
+import ./claim_rules { Status }
+import ./outings
+
+pub fn add_routes(edit router: http.Router<Text>) {
+  router.change("POST /outings/:id/claims", claim_outing)
+  router.query("GET /claims/:id", show_claim)
+  router.query("GET /claim-lines", list_lines)
+  router.query("GET /claim-lines/:id", show_line)
+}
+
+// ## Reading
+
+data LineRow is Json, Row {
+  id: Id<ClaimLines>,
+  claim_id: Int,
+  outing_id: Int,
+  participant_id: Int,
+  version: Int,
+  status: Status,
+  unfunded_minutes: Int,  // What was left out of their share, as the hours had run out.
+}
+
+data Portion is Json, Row { agreement_line_id: Int, minutes: Int }
+data PortionRow is Row { claim_line_id: Int, portion: Portion }
+data Line is Json { line: format.Flat<LineRow>, minutes: Int, portions: List<Portion> }
+
+fn with_portions(coordinator: Coordinator, edit tx: Tx, lines: [LineRow]) -> List<Line> {
+  ids = lines.map(line => line.id.value)
+  found = tx.all<PortionRow>("""
+    select * from {access.portions(coordinator)} where claim_line_id = any({ids})
+    order by agreement_line_id
+    """)
+
+  lines.map(line => {
+    portions = found.filter(each => each.claim_line_id == line.id.value).map(each => each.portion)
+    Line { line: format.Flat(line), minutes: portions.sum(portion => portion.minutes), portions }
+  })
+}
+
+fn find_line(coordinator: Coordinator, edit tx: Tx, id: Int) -> LineRow {
+  error.found(tx.find<LineRow>(access.claim_lines(coordinator), id))
+}
+
+fn show_line(coordinator: Coordinator, edit tx: Tx, id: Int) -> Line {
+  line = find_line(coordinator, edit tx, id)
+  with_portions(coordinator, edit tx, [line])[0]
+}
+
+data Filter is http.Query { outing_id: Int?, participant_id: Int?, status: Status? }
+
+fn list_lines(coordinator: Coordinator, edit tx: Tx, filter: Filter, paging: Paging) -> Page<Line> {
+  var rows = access.claim_lines(coordinator)
+  if filter.outing_id is some(id) { rows = rows.where("outing_id = {id}") }
+  if filter.participant_id is some(id) { rows = rows.where("participant_id = {id}") }
+  if filter.status is some(status) { rows = rows.where("status = {status}") }
+
+  page = tx.page<LineRow>(rows, "id", paging.page())
+  Page { items: with_portions(coordinator, edit tx, page.items), next: page.next }
+}
+
+data ClaimRow is Json, Row { id: Int, outing_id: Int, created_at: Moment }
+data Claim is Json { heading: format.Flat<ClaimRow>, service_date: Date, lines: List<Line> }
+
+fn show_claim(coordinator: Coordinator, edit tx: Tx, id: Int) -> Claim {
+  heading = error.found(tx.find<ClaimRow>(access.claims(coordinator), id))
+  lines = tx.all<LineRow>(
+    "select * from {access.claim_lines(coordinator)} where claim_id = {id} order by id"
+  )
+  Claim {
+    heading: format.Flat(heading),
+    service_date: outings.find(edit tx, heading.outing_id).date,
+    lines: with_portions(coordinator, edit tx, lines),
+  }
+}
+
+// ## Claiming
+
+// One of an outing's shares, with the state of its agreement line.
+data Due is Row {
+  participant_id: Int,
+  agreement_line_id: Int,
+  minutes: Size,
+  funded_minutes: Size,
+  claimed_minutes: Size,
+}
+
+fn Due.claimable(self) -> Size {
+  claim_rules.claimable(@minutes, @funded_minutes, @claimed_minutes)
+}
+
+fn load_due(coordinator: Coordinator, edit tx: Tx, outing_id: Int) -> List<Due> {
+  tx.all<Due>("""
+    select share.participant_id, share.agreement_line_id, share.minutes, line.funded_minutes,
+      (select coalesce(sum(live.minutes), 0)::bigint from {access.live_portions(coordinator)} live
+        where live.agreement_line_id = line.id) as claimed_minutes
+    from {access.shares(coordinator)}
+    join {access.agreement_lines(coordinator)} line on line.id = share.agreement_line_id
+    where share.outing_id = {outing_id} order by share.participant_id
+    """)
+}
+
+// Claims for those who have no line for the outing yet. A line that was rejected or withdrawn is
+// left for a coordinator to correct and resubmit.
+fn claim_outing(coordinator: Coordinator, edit tx: Tx, id: Int) -> Created<Claim> {
+  _ = outings.find(edit tx, id)
+  claimed = tx.all<Int>(
+    "select participant_id from {access.claim_lines(coordinator)} where outing_id = {id} and version = 1"
+  )
+  due = load_due(coordinator, edit tx, id).filter(each => not claimed.has(each.participant_id))
+  Created(submit(coordinator, edit tx, id, version: 1, due: due))
+}
+
+// Saves a claim with a line for each participant in `due` who has funded hours left.
+fn submit(
+  coordinator: Coordinator,
+  edit tx: Tx,
+  outing_id: Int,
+  version: Int,
+  due: [Due],
+) -> Claim {
+  if due.all(each => each.claimable() == 0) {
+    fail error.conflict("There are no funded minutes to claim.", code: "nothing_to_claim")
+  }
+
+  claim_id = row.required(
+    tx.execute_one<Int>(
+      "insert into {access.claims(coordinator)} (outing_id) values ({outing_id}) returning id"
+    )
+  )
+
+  var portions = List<PortionRow>()
+  for participant_id, theirs in due.group_by(each => each.participant_id) {
+    funded = theirs.filter(each => each.claimable() > 0)
+    if funded.is_empty() { continue }
+
+    unfunded = theirs.sum(each => each.minutes - each.claimable())
+    claim_line_id = row.required(tx.execute_one<Int>("""
+      insert into {access.claim_lines(coordinator)}
+        (claim_id, outing_id, participant_id, version, status, unfunded_minutes)
+      values ({claim_id}, {outing_id}, {participant_id}, {version}, 'submitted', {unfunded})
+      returning id
+      """))
+    for each in funded {
+      portion = Portion { agreement_line_id: each.agreement_line_id, minutes: each.claimable() }
+      portions.push(PortionRow { claim_line_id, portion })
+    }
+  }
+
+  _ = tx.insert_all(access.portions(coordinator), portions)
+  show_claim(coordinator, edit tx, claim_id)
+}

@@ -1,0 +1,83 @@
+import keys
+import tasks
+import server/scenarios
+import server/test_db
+import ./scenes { admin, agree, attend, created, line, plan_outing, with_beach_day, work }
+
+with scenarios
+with Keys, keys.KeyChecks = scenes.test_keys()
+
+fn claim_for(outing: Int) -> scenarios.Reply { admin().post("/outings/{outing}/claims", "") }
+
+test "an outing is claimed once, with a line for each participant" {
+  with_beach_day(wes => {
+    expect wes.post("/outings/1/claims", "").status() == 403
+    made = claim_for(1)
+    expect made.text_at("service_date") == "2027-02-01"
+    expect [0, 1, 2].map(at => made.int_at("lines.{at}.minutes")) == [80, 50, 20]
+    expect made.json_at("lines.1.portions") == `[{"agreement_line_id":2,"minutes":50}]`
+    expect admin().get("/claims/1").body == made.body
+    expect admin().get("/claim-lines?participant_id=2").json_at("items")
+      == "[{made.json_at("lines.1")}]"
+    expect claim_for(1).text_at("code") == "nothing_to_claim"
+    expect claim_for(9).status() == 404
+  })
+}
+
+test "someone who was missed gets a claim of their own" {
+  with_beach_day(wes => {
+    di = scenes.add_participant("Di")
+    _ = created(attend(wes, 1, di, "11:00", "12:00"))
+    expect claim_for(1).int_at("lines.size") == 3
+
+    _ = created(agree(di, [line("10", 2, 4)]))
+    second = claim_for(1)
+    expect second.int_at("lines.size") == 1 and second.int_at("lines.0.minutes") == 30
+  })
+}
+
+test "claims stop at the funded hours, even if they're made together" {
+  with_beach_day(wes => {
+    // Ann's share of each is 360 minutes, and she has 600.
+    for date in ["2027-02-02", "2027-02-03"] {
+      outing = plan_outing(2, date)
+      _ = created(work(wes, outing, "08:00", "20:00", date))
+      _ = created(attend(wes, outing, 1, "08:00", "20:00", date))
+    }
+
+    made = tasks.map_index(2, i => claim_for(2 + i))
+    amounts =
+      made.map(each => (each.int_at("lines.0.minutes"), each.int_at("lines.0.unfunded_minutes")))
+    expect amounts.sorted() == [(240, 120), (360, 0)]
+
+    others = claim_for(1)
+    expect others.int_at("lines.size") == 2 and others.int_at("lines.0.participant_id") == 2
+  })
+}
+
+test "a retry gets the same claim, even if a reply is lost" {
+  with_beach_day(_ => {
+    client = admin().with_header("idempotency-key", "k")
+    _ = simulate(only: [:lost_reply], () => client.post("/outings/1/claims", ""))
+    expect client.post("/outings/1/claims", "").status() == 201
+    expect admin().get("/claim-lines").int_at("items.size") == 3
+  })
+}
+
+fn is_refused(statement: sql.Statement) -> Bool {
+  with db.Pool = db.new_pool(), db.Db = test_db.of_scene() {
+    _ = db.execute(statement) catch _ { return true }
+  }
+
+  false
+}
+
+test "the database refuses more minutes than were supplied or funded" {
+  with_beach_day(_ => {
+    _ = created(claim_for(1))
+    expect not is_refused("update portion set minutes = 110 where claim_line_id = 1")
+    expect is_refused("update portion set minutes = 111 where claim_line_id = 1")
+    expect not is_refused("update agreement_line set hours = 1 where id = 2")
+    expect is_refused("update agreement_line set hours = 1 where id = 1")
+  })
+}
