@@ -13,6 +13,33 @@ pub table Status | is_live: Bool {
 pub Status is Json
 pub Status is Row
 
+pub table can_become(current: Status, next: Status) -> Bool {
+  :submitted                       | :paid or :rejected => true
+  :submitted or :paid or :rejected | :withdrawn         => true
+  _                                | _                  => false
+}
+
+// A version that has stopped being live never comes back, since another may have replaced it.
+claim every current: Status, next: Status {
+  if can_become(current, next) and next.is_live { current.is_live }
+}
+
+pub type Refusal = still_live | replaced
+
+// `history` has the status of each of a line's versions, which are numbered from 1.
+pub fn refusal_to_resubmit(history: [Status], version: Int) -> Refusal? {
+  // The new version would be the only live one.
+  claim if result is none {
+    (history + [Status.submitted]).count(status => status.is_live) == 1
+  }
+
+  // A rejected line can be resubmitted.
+  claim if version == history.size and history.all(status => status == :rejected) { result is none }
+
+  if version != history.size { return :replaced }
+  if history.any(status => status.is_live) { :still_live } else { none }
+}
+
 // Returns how many of a share's minutes can be claimed against an agreement line.
 pub fn claimable(share: Size, funded: Size, already_claimed: Size) -> Size {
   require already_claimed <= funded

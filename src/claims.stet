@@ -12,6 +12,7 @@ import server/row_ids { Id }
 import server/verbs { Verbs }
 import ./access { ClaimLines, Coordinator, Paging }
 import ./claim_rules { Status }
+import ./inputs { Reason }
 import ./outings
 
 pub fn add_routes(edit router: http.Router<Text>) {
@@ -19,6 +20,10 @@ pub fn add_routes(edit router: http.Router<Text>) {
   router.query("GET /claims/:id", show_claim)
   router.query("GET /claim-lines", list_lines)
   router.query("GET /claim-lines/:id", show_line)
+  router.change("POST /claim-lines/:id/pay", pay)
+  router.change("POST /claim-lines/:id/reject", reject)
+  router.change("POST /claim-lines/:id/withdraw", withdraw)
+  router.change("POST /claim-lines/:id/resubmit", resubmit)
 }
 
 // ## Reading
@@ -30,6 +35,8 @@ data LineRow is Json, Row {
   participant_id: Int,
   version: Int,
   status: Status,
+  rejection_reason: Text?,
+  withdrawal_reason: Text?,
   unfunded_minutes: Int,  // What was left out of their share, as the hours had run out.
 }
 
@@ -59,13 +66,26 @@ fn show_line(coordinator: Coordinator, edit tx: Tx, id: Int) -> Line {
   with_portions(coordinator, edit tx, [line])[0]
 }
 
-data Filter is http.Query { outing_id: Int?, participant_id: Int?, status: Status? }
+data Filter is http.Query {
+  outing_id: Int?,
+  participant_id: Int?,
+  status: Status?,
+  latest: Bool = false,
+}
 
 fn list_lines(coordinator: Coordinator, edit tx: Tx, filter: Filter, paging: Paging) -> Page<Line> {
   var rows = access.claim_lines(coordinator)
   if filter.outing_id is some(id) { rows = rows.where("outing_id = {id}") }
   if filter.participant_id is some(id) { rows = rows.where("participant_id = {id}") }
   if filter.status is some(status) { rows = rows.where("status = {status}") }
+  if filter.latest {
+    rows = rows.where("""
+      not exists (select 1 from {access.claim_lines(coordinator)} later
+        where later.outing_id = claim_line.outing_id
+          and later.participant_id = claim_line.participant_id
+          and later.version > claim_line.version)
+      """)
+  }
 
   page = tx.page<LineRow>(rows, "id", paging.page())
   Page { items: with_portions(coordinator, edit tx, page.items), next: page.next }
@@ -161,4 +181,58 @@ fn submit(
 
   _ = tx.insert_all(access.portions(coordinator), portions)
   show_claim(coordinator, edit tx, claim_id)
+}
+
+// ## Outcomes
+
+fn set_status(coordinator: Coordinator, edit tx: Tx, id: Int, next: Status) {
+  current = find_line(coordinator, edit tx, id).status
+  if not claim_rules.can_become(current, next) {
+    fail error.conflict("A {current} line can't become {next}.", code: "wrong_status")
+  }
+
+  tx.must_change("update {access.claim_lines(coordinator)} set status = {next} where id = {id}")
+}
+
+fn pay(coordinator: Coordinator, edit tx: Tx, id: Int) -> Line {
+  set_status(coordinator, edit tx, id, :paid)
+  show_line(coordinator, edit tx, id)
+}
+
+data Why is Json { reason: Reason }
+
+fn reject(coordinator: Coordinator, edit tx: Tx, id: Int, why: Why) -> Line {
+  set_status(coordinator, edit tx, id, :rejected)
+  tx.must_change(
+    "update {access.claim_lines(coordinator)} set rejection_reason = {why.reason} where id = {id}"
+  )
+  show_line(coordinator, edit tx, id)
+}
+
+fn withdraw(coordinator: Coordinator, edit tx: Tx, id: Int, why: Why) -> Line {
+  set_status(coordinator, edit tx, id, :withdrawn)
+  tx.must_change(
+    "update {access.claim_lines(coordinator)} set withdrawal_reason = {why.reason} where id = {id}"
+  )
+  show_line(coordinator, edit tx, id)
+}
+
+// The new version is worked out from the records as they are now, and goes in a claim of its own.
+fn resubmit(coordinator: Coordinator, edit tx: Tx, id: Int) -> Created<Claim> {
+  line = find_line(coordinator, edit tx, id)
+  history = tx.all<Status>("""
+    select status from {access.claim_lines(coordinator)}
+    where outing_id = {line.outing_id} and participant_id = {line.participant_id} order by version
+    """)
+  if claim_rules.refusal_to_resubmit(history, line.version) is some(refusal) {
+    fail match refusal {
+      :still_live =>
+        error.conflict("The line hasn't been rejected or withdrawn.", code: "still_live")
+      :replaced => error.conflict("The line has a later version.", code: "replaced")
+    }
+  }
+
+  due = load_due(coordinator, edit tx, line.outing_id)
+  theirs = due.filter(each => each.participant_id == line.participant_id)
+  Created(submit(coordinator, edit tx, line.outing_id, line.version + 1, theirs))
 }

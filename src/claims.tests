@@ -2,7 +2,10 @@ import keys
 import tasks
 import server/scenarios
 import server/test_db
-import ./scenes { admin, agree, attend, created, line, plan_outing, with_beach_day, work }
+import ./scenes {
+  admin, agree, attend, created, line, pay_line, plan_outing, reject_line, resubmit_line,
+  with_beach_day, withdraw_line, work,
+}
 
 with scenarios
 with Keys, keys.KeyChecks = scenes.test_keys()
@@ -79,5 +82,61 @@ test "the database refuses more minutes than were supplied or funded" {
     expect is_refused("update portion set minutes = 111 where claim_line_id = 1")
     expect not is_refused("update agreement_line set hours = 1 where id = 2")
     expect is_refused("update agreement_line set hours = 1 where id = 1")
+  })
+}
+
+fn count_awaiting_correction() -> Int {
+  admin().get("/claim-lines?status=rejected&latest=true").int_at("items.size")
+}
+
+test "a rejected line waits for correction, and its new version replaces it for good" {
+  with_beach_day(_ => {
+    _ = created(claim_for(1))
+    expect resubmit_line(2).text_at("code") == "still_live"
+    expect reject_line(2).text_at("rejection_reason") == "Wrong times"
+    expect count_awaiting_correction() == 1
+    expect claim_for(1).text_at("code") == "nothing_to_claim"
+
+    again = resubmit_line(2)
+    expect again.int_at("lines.size") == 1 and again.int_at("lines.0.id") == 4
+    expect again.int_at("lines.0.version") == 2 and again.int_at("lines.0.minutes") == 50
+    expect count_awaiting_correction() == 0
+    expect pay_line(2).text_at("code") == "wrong_status"
+    expect resubmit_line(2).text_at("code") == "replaced"
+
+    expect reject_line(4).status() == 200
+    expect resubmit_line(2).text_at("code") == "replaced"
+    expect resubmit_line(4).int_at("lines.0.version") == 3
+  })
+}
+
+test "a paid line stays live until it's withdrawn" {
+  with_beach_day(_ => {
+    _ = created(claim_for(1))
+    expect pay_line(1).text_at("status") == "paid"
+    expect reject_line(1).text_at("error") == "A paid line can't become rejected."
+    expect resubmit_line(1).text_at("code") == "still_live"
+    expect withdraw_line(1).text_at("withdrawal_reason") == "Our mistake"
+    expect resubmit_line(1).status() == 201
+  })
+}
+
+test "when coordinators claim or resubmit together, only one succeeds" {
+  with_beach_day(_ => {
+    expect tasks.map_index(3, _ => claim_for(1).status()).sorted() == [201, 409, 409]
+    id = admin().get("/claim-lines?participant_id=3").int_at("items.0.id")
+    expect reject_line(id).status() == 200
+    expect tasks.map_index(3, _ => resubmit_line(id).status()).sorted() == [201, 409, 409]
+    expect admin().get("/claim-lines?participant_id=3&status=submitted").int_at("items.size") == 1
+  })
+}
+
+test "the database refuses a second live version" {
+  with_beach_day(_ => {
+    _ = created(claim_for(1))
+    expect reject_line(3).status() == 200 and resubmit_line(3).status() == 201
+    expect is_refused("update claim_line set status = 'paid' where id = 3")
+    expect reject_line(4).status() == 200
+    expect not is_refused("update claim_line set status = 'paid' where id = 3")
   })
 }

@@ -173,5 +173,9 @@ pub Migrations is db.Schema {
         """,
       message: "More would be claimed against the agreement line than it funds.",
     ),
+    db.step(
+      "add_claim_line_reasons",
+      "alter table claim_line add rejection_reason text, add withdrawal_reason text",
+    ),
   ]
 }

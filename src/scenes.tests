@@ -132,3 +132,14 @@ pub fn with_beach_day(scene: fn(TestClient)) {
     scene(wes)
   })
 }
+
+pub fn reject_line(id: Int) -> Reply {
+  admin().post("/claim-lines/{id}/reject", `{"reason":"Wrong times"}`)
+}
+
+pub fn withdraw_line(id: Int) -> Reply {
+  admin().post("/claim-lines/{id}/withdraw", `{"reason":"Our mistake"}`)
+}
+
+pub fn pay_line(id: Int) -> Reply { admin().post("/claim-lines/{id}/pay", "") }
+pub fn resubmit_line(id: Int) -> Reply { admin().post("/claim-lines/{id}/resubmit", "") }
