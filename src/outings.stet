@@ -12,6 +12,7 @@ import ./access { Coordinator, Outings, Paging }
 import ./activities
 import ./calendar
 import ./inputs { Day, Name }
+import ./shares
 import ./sharing { GroupSize }
 import ./slicing { Minute, Span }
 
@@ -19,6 +20,7 @@ pub fn add_routes(edit router: http.Router<Text>) {
   router.read("GET /outings", list_outings)
   router.query("GET /outings/:id", show_outing)
   router.change("POST /outings", add_outing)
+  router.change("PUT /outings/:id", correct_outing)
 }
 
 pub data Outing is Json, Row {
@@ -65,4 +67,18 @@ fn add_outing(coordinator: Coordinator, edit tx: Tx, new: NewOuting) -> Created<
     values ({new.title}, {new.activity_id}, {new.planned_group}, {new.date}, {day_starts_at})
     returning *
     """)))
+}
+
+// The date is left out, since the outing's recorded times were checked against it.
+data Plan is Json { title: Name, activity_id: Int, planned_group: GroupSize }
+
+fn correct_outing(coordinator: Coordinator, edit tx: Tx, id: Int, new: Plan) -> Outing {
+  activities.check_exists(edit tx, new.activity_id)
+  outing = error.found(tx.execute_one<Outing>("""
+    update {access.outings_to_edit(coordinator)}
+    set title = {new.title}, activity_id = {new.activity_id}, planned_group = {new.planned_group}
+    where id = {id} returning *
+    """))
+  shares.recalculate(edit tx, outing)
+  outing
 }

@@ -1,6 +1,6 @@
 import keys
 import server/scenarios
-import ./scenes { add_account, plan_outing, admin, with_people }
+import ./scenes { add_account, plan_outing, admin, with_beach_day, with_people }
 
 with scenarios
 with Keys, keys.KeyChecks = scenes.test_keys()
@@ -19,5 +19,19 @@ test "coordinators plan outings, and workers find them by date" {
     expect found.int_at("items.size") == 1 and found.text_at("items.0.title") == "Pool"
     expect wes.get("/outings/1").text_at("day_starts_at") == "2027-02-01T13:00:00.000Z"
     expect wes.get("/outings/9").status() == 404
+  })
+}
+
+test "correcting an outing's activity changes its shares, unless they've been claimed" {
+  with_beach_day(_ => {
+    (swimming, art) = (
+      `{"title":"Beach","activity_id":1,"planned_group":3}`,
+      `{"title":"Gallery","activity_id":2,"planned_group":3}`,
+    )
+    expect admin().put("/outings/1", art).text_at("title") == "Gallery"
+    expect admin().post("/outings/1/claims", "").text_at("code") == "nothing_to_claim"
+    expect admin().put("/outings/1", swimming).status() == 200
+    expect admin().post("/outings/1/claims", "").status() == 201
+    expect admin().put("/outings/1", art).text_at("code") == "would_overcharge"
   })
 }

@@ -14,7 +14,11 @@ import ./shares
 pub fn add_routes(edit router: http.Router<Text>) {
   router.query("GET /outings/:id/timesheet", show_timesheet)
   router.change("POST /outings/:id/shifts", add_shift)
+  router.change("PUT /shifts/:id", correct_shift)
+  router.change("DELETE /shifts/:id", remove_shift)
   router.change("POST /outings/:id/attendance", add_attendance)
+  router.change("PUT /attendance/:id", correct_attendance)
+  router.change("DELETE /attendance/:id", remove_attendance)
 }
 
 // For each outing.
@@ -97,4 +101,44 @@ fn add_attendance(user: User, edit tx: Tx, id: Int, new: NewAttendance) -> Creat
     """))
   shares.recalculate(edit tx, outing)
   Created(added)
+}
+
+// ## Corrections
+
+data Times is Json { starts_at: Moment, ends_at: Moment }
+
+fn correct_shift(user: User, edit tx: Tx, id: Int, new: Times) -> Shift {
+  current = error.found(tx.find<Shift>(access.shifts(user), id))
+  outing = outings.find(edit tx, current.outing_id)
+  check_times(outing, new.starts_at, new.ends_at)
+
+  corrected = Shift { ..current, starts_at: new.starts_at, ends_at: new.ends_at }
+  tx.save(access.shifts(user), current, corrected)
+  shares.recalculate(edit tx, outing)
+  corrected
+}
+
+fn remove_shift(user: User, edit tx: Tx, id: Int) {
+  current = error.found(tx.find<Shift>(access.shifts(user), id))
+  outing = outings.find(edit tx, current.outing_id)
+  tx.delete(access.shifts(user), current)
+  shares.recalculate(edit tx, outing)
+}
+
+fn correct_attendance(user: User, edit tx: Tx, id: Int, new: Times) -> Attendance {
+  current = error.found(tx.find<Attendance>(access.attendance(user), id))
+  outing = outings.find(edit tx, current.outing_id)
+  check_times(outing, new.starts_at, new.ends_at)
+
+  corrected = Attendance { ..current, starts_at: new.starts_at, ends_at: new.ends_at }
+  tx.save(access.attendance(user), current, corrected)
+  shares.recalculate(edit tx, outing)
+  corrected
+}
+
+fn remove_attendance(user: User, edit tx: Tx, id: Int) {
+  current = error.found(tx.find<Attendance>(access.attendance(user), id))
+  outing = outings.find(edit tx, current.outing_id)
+  tx.delete(access.attendance(user), current)
+  shares.recalculate(edit tx, outing)
 }

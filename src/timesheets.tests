@@ -1,7 +1,10 @@
 import keys
 import tasks
 import server/scenarios
-import ./scenes { add_account, admin, attend, plan_outing, times, with_people, work }
+import ./scenes {
+  add_account, admin, attend, created, plan_outing, reject_line, resubmit_line, times,
+  with_beach_day, with_people, withdraw_line, work,
+}
 
 with scenarios
 with Keys, keys.KeyChecks = scenes.test_keys()
@@ -66,5 +69,74 @@ test "nobody is in two places at once, even if both are submitted together" {
 
     expect work(wes, ids[0], "10:00", "11:00").status() == 201
     expect attend(wes, ids[0], 1, "10:00", "11:00").status() == 201
+  })
+}
+
+fn chargeable_minutes() -> Int {
+  admin().get("/outings/1/shares").int_at("chargeable_minutes")
+}
+
+test "a worker corrects and removes their own records, and the shares follow" {
+  with_beach_day(wes => {
+    (val, shorter) = (add_account("val", "worker"), times("09:00", "11:00").finish())
+    for path in ["/shifts/1", "/attendance/1"] {
+      expect val.put(path, shorter).status() == 404 and val.delete(path).status() == 404
+      expect wes.put(path, times("11:00", "09:00").finish()).text_at("code") == "bad_times"
+    }
+
+    expect wes.put("/shifts/1", shorter).status() == 200 and chargeable_minutes() == 120
+    expect wes.delete("/attendance/2").status() == 204 and chargeable_minutes() == 90
+    expect wes.put("/attendance/3", shorter).status() == 200 and chargeable_minutes() == 120
+    expect wes.delete("/shifts/1").status() == 204 and chargeable_minutes() == 0
+  })
+}
+
+test "a resubmitted line has the corrected minutes" {
+  with_beach_day(wes => {
+    _ = created(admin().post("/outings/1/claims", ""))
+    shorter = times("09:00", "11:30").finish()
+    expect wes.put("/shifts/1", shorter).text_at("code") == "would_overcharge"
+    expect chargeable_minutes() == 150
+
+    expect reject_line(1).status() == 200
+    expect wes.put("/shifts/1", shorter).status() == 200
+    expect resubmit_line(1).int_at("lines.0.minutes") == 65
+    expect admin().get("/claim-lines/1").int_at("minutes") == 80
+  })
+}
+
+test "correcting one person's line can't leave another's too high" {
+  with_beach_day(wes => {
+    _ = created(admin().post("/outings/1/claims", ""))
+    expect scenes.pay_line(2).status() == 200 and reject_line(3).status() == 200
+
+    // Cy really stayed until 11:00, so Ann and Bo were charged for part of Cy's share.
+    longer = times("09:00", "11:00").finish()
+    for id in [1, 2] {
+      expect wes.put("/attendance/3", longer).text_at("error").starts_with("Claim line {id} ")
+      expect withdraw_line(id).status() == 200
+    }
+
+    expect wes.put("/attendance/3", longer).status() == 200
+    expect [1, 2, 3].map(id => resubmit_line(id).int_at("lines.0.minutes")) == [70, 40, 40]
+  })
+}
+
+test "a claim and the removal of its shift can't both succeed" {
+  with_beach_day(wes => {
+    statuses = tasks.map_index(2, i => {
+      reply = if i == 0 { admin().post("/outings/1/claims", "") } else { wes.delete("/shifts/1") }
+      reply.status()
+    })
+
+    expect statuses == [201, 409] or statuses == [409, 204]
+  })
+}
+
+test "corrections that are made together all reach the shares" {
+  with_beach_day(wes => {
+    shorter = times("09:00", "09:30").finish()
+    expect tasks.map_index(3, i => wes.put("/attendance/{i + 1}", shorter).status()) == [200; 3]
+    expect chargeable_minutes() == 30
   })
 }
