@@ -21,6 +21,10 @@ pub fn add_routes(edit router: http.Router<Text>) {
   router.read("GET /agreements", list_agreements)
   router.query("GET /agreements/:id", show_agreement)
   router.change("POST /agreements", add_agreement)
+  router.change("PUT /agreements/:id", amend_agreement)
+  router.change("POST /agreements/:id/lines", add_line)
+  router.change("PUT /agreements/:id/lines/:line_id", amend_line)
+  router.change("DELETE /agreements/:id/lines/:line_id", remove_line)
 }
 
 const max_lines = 100
@@ -31,6 +35,10 @@ data Agreement is Json, Row {
   reference: Text,
   starts_on: Date,
   ends_on: Date,
+}
+
+fn find(coordinator: Coordinator, edit tx: Tx, id: Int) -> Agreement {
+  error.found(tx.find<Agreement>(access.agreements(coordinator), id))
 }
 
 data Filter is http.Query { participant_id: Int? = none }
@@ -55,7 +63,7 @@ data Line is Json, Row {
 data WithLines is Json { agreement: format.Flat<Agreement>, lines: List<Line> }
 
 fn show_agreement(coordinator: Coordinator, edit tx: Tx, id: Int) -> WithLines {
-  agreement = error.found(tx.find<Agreement>(access.agreements(coordinator), id))
+  agreement = find(coordinator, edit tx, id)
   lines = tx.all<Line>(
     "select * from {access.agreement_lines(coordinator)} where agreement_id = {id} order by id"
   )
@@ -98,4 +106,74 @@ fn insert_line(coordinator: Coordinator, edit tx: Tx, agreement_id: Int, line: N
       (agreement_id, activity_id, hours, min_group, max_group)
     values ({agreement_id}, {line.activity_id}, {line.hours}, {line.min_group}, {line.max_group})
     """)
+}
+
+// ## Amendments
+// Each applies to the whole of the agreement's period, including outings that have already
+// happened.
+
+data Heading { reference: Name, starts_on: Day, ends_on: Day }
+  where starts_on <= ends_on, "ends_on can't be before starts_on"
+
+Heading is Json
+
+fn amend_agreement(coordinator: Coordinator, edit tx: Tx, id: Int, new: Heading) -> WithLines {
+  current = find(coordinator, edit tx, id)
+  tx.must_change("""
+    update {access.agreements(coordinator)}
+    set reference = {new.reference}, starts_on = {new.starts_on}, ends_on = {new.ends_on}
+    where id = {id}
+    """)
+
+  (first, last) = (min(current.starts_on, new.starts_on), max(current.ends_on, new.ends_on))
+  shares.recalculate_for(edit tx, current.participant_id, first, last)
+  show_agreement(coordinator, edit tx, id)
+}
+
+fn add_line(coordinator: Coordinator, edit tx: Tx, id: Int, new: NewLine) -> Created<WithLines> {
+  if show_agreement(coordinator, edit tx, id).lines.size >= max_lines {
+    fail error.conflict("An agreement can have at most {max_lines} lines.", code: "agreement_full")
+  }
+
+  insert_line(coordinator, edit tx, id, new)
+  Created(apply_lines(coordinator, edit tx, id))
+}
+
+fn amend_line(
+  coordinator: Coordinator,
+  edit tx: Tx,
+  id: Int,
+  line_id: Int,
+  new: NewLine,
+) -> WithLines {
+  activities.check_exists(edit tx, new.activity_id)
+  tx.must_change("""
+    update {access.agreement_lines(coordinator)}
+    set activity_id = {new.activity_id}, hours = {new.hours},
+      min_group = {new.min_group}, max_group = {new.max_group}
+    where id = {line_id} and agreement_id = {id}
+    """)
+  apply_lines(coordinator, edit tx, id)
+}
+
+fn remove_line(coordinator: Coordinator, edit tx: Tx, id: Int, line_id: Int) -> WithLines {
+  claimed_by = tx.one<Int>(
+    "select claim_line_id from {access.portions(coordinator)} where agreement_line_id = {line_id} limit 1"
+  )
+  if claimed_by is not none {
+    fail error.conflict("A line that has been claimed against has to be kept.", code: "has_claims")
+  }
+
+  tx.must_change(
+    "delete from {access.agreement_lines(coordinator)} where id = {line_id} and agreement_id = {id}"
+  )
+  apply_lines(coordinator, edit tx, id)
+}
+
+// Brings the participant's shares up to date with the agreement's lines, and returns the agreement.
+fn apply_lines(coordinator: Coordinator, edit tx: Tx, id: Int) -> WithLines {
+  shown = show_agreement(coordinator, edit tx, id)
+  agreement = shown.agreement.value
+  shares.recalculate_for(edit tx, agreement.participant_id, agreement.starts_on, agreement.ends_on)
+  shown
 }

@@ -177,5 +177,14 @@ pub Migrations is db.Schema {
       "add_claim_line_reasons",
       "alter table claim_line add rejection_reason text, add withdrawal_reason text",
     ),
+    db.step(
+      "shares_go_with_their_line",
+      """
+        alter table share
+          drop constraint share_agreement_line_id_fkey,
+          add constraint share_agreement_line_id_fkey
+            foreign key (agreement_line_id) references agreement_line on delete cascade
+        """,
+    ),
   ]
 }
