@@ -10,3 +10,5 @@ pub fn zone_from_settings() -> Zone {
 }
 
 pub fn start_of(date: Date) -> Moment { settings.Given<Zone>.get().start_of_day(date) }
+
+pub fn today() -> Date { settings.Given<Zone>.get().to_local(Clock.now()).date }

@@ -14,6 +14,7 @@ import ./access { Role }
 import ./accounts
 import ./calendar
 import ./database
+import ./forecasts
 import ./claims
 import ./shares
 import ./timesheets
@@ -31,6 +32,7 @@ fn add_routes(edit router: http.Router<Text>) {
   timesheets.add_routes(edit router)
   shares.add_routes(edit router)
   claims.add_routes(edit router)
+  forecasts.add_routes(edit router)
   router.health("/healthz", () => true)
 }
 
