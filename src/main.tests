@@ -1,0 +1,73 @@
+import keys
+import server/access_test { Customer }
+import server/request_search
+import server/scenarios
+import server/test_db
+import ./scenes { add_account, admin, agree, attend, created, line, times, with_server, work }
+
+with scenarios
+with Keys, keys.KeyChecks = scenes.test_keys()
+
+// Takes an outing from its agreement to a resubmitted claim line, so that each route has work to
+// do.
+fn set_up_team(name: Str) -> Customer {
+  coordinator = add_account("{name} coordinator", "coordinator")
+  worker_name: Text = "{name} worker"
+  (worker, other) = (add_account(worker_name, "worker"), add_account("{name} other", "worker"))
+  (participant, _) = (scenes.add_participant(name), scenes.add_activity(name))
+  agreement = created(agree(participant, [line("2", 2, 4)]))
+  spare = coordinator.post("/agreements/{agreement}/lines", line("1", 5, 5)).int_at("lines.1.id")
+  _ = coordinator.put("/agreements/{agreement}/lines/{spare}", line("2", 5, 6))
+
+  (claimed, open) = (scenes.plan_outing(2), scenes.plan_outing(2))
+  for (outing, start, end) in [(claimed, "09:00", "10:00"), (open, "11:00", "12:00")] {
+    shift = created(work(worker, outing, start, end))
+    stay = created(attend(worker, outing, participant, start, end))
+    _ = worker.put("/shifts/{shift}", times(start, end).finish())
+    _ = worker.put("/attendance/{stay}", times(start, end).finish())
+  }
+
+  first = coordinator.post("/outings/{claimed}/claims", "").int_at("lines.0.id")
+  expect scenes.reject_line(first).status() == 200
+  expect scenes.reject_line(scenes.resubmit_line(first).int_at("lines.0.id")).status() == 200
+
+  workers_reads = "/participants /activities /outings /outings/:id /outings/:id/timesheet /healthz"
+  workers_writes = "/outings/:id/shifts /outings/:id/attendance /shifts/* /attendance/*"
+  Customer {
+    people: [coordinator, worker, other],
+    refused: [
+      (worker, "GET /* except {workers_reads}"),
+      (worker, "POST PUT DELETE /* except {workers_writes}"),
+    ],
+    never_changes: [
+      ([worker], "select * from claim_line order by id"),
+      (
+        [other],
+        "select shift.* from shift join account on account.id = worker_id where name = {worker_name} order by id",
+      ),
+    ],
+    never_sees: [
+      ([worker], "select reference from agreement"),
+      ([worker], "select rejection_reason from claim_line"),
+    ],
+  }
+}
+
+// This finds each route by itself, including any that's added later.
+test "workers never see agreements or claims, or change each other's shifts" {
+  set_time_limit(10m)
+
+  // Only the admin writes accounts, and accounts.tests covers that.
+  access_test.run(
+    with_server,
+    set_up_team,
+    [:shared("/*"), :untested("POST /accounts"), :untested("/accounts/:id/token")],
+    read_rows: test_db.rows,
+  )
+}
+
+test "no request panics or breaks one of the database's rules" (seed: request_search.Seed) {
+  set_time_limit(10m)
+  admin_only: [Str] = ["POST /accounts", "POST /accounts/:id/token", "DELETE /accounts/:id/token"]
+  request_search.run(with_server, seed, set_up_team, except: admin_only, requests: 200)
+}
