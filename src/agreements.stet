@@ -73,7 +73,7 @@ fn show_agreement(coordinator: Coordinator, edit tx: Tx, id: Int) -> WithLines {
 data NewLine { activity_id: Int, hours: Hours, min_group: GroupSize, max_group: GroupSize }
   where min_group <= max_group, "min_group can't be more than max_group"
 
-NewLine is Json
+NewLine is Json, Row
 
 type NewLines = List<NewLine> where it.size <= max_lines
 
@@ -93,19 +93,19 @@ fn add_agreement(coordinator: Coordinator, edit tx: Tx, new: NewAgreement) -> Cr
     insert into {access.agreements(coordinator)} (participant_id, reference, starts_on, ends_on)
     values ({new.participant_id}, {new.reference}, {new.starts_on}, {new.ends_on}) returning id
     """))
-  for line in new.lines { insert_line(coordinator, edit tx, id, line) }
+  insert_lines(coordinator, edit tx, id, new.lines)
 
   shares.recalculate_for(edit tx, new.participant_id, new.starts_on, new.ends_on)
   Created(show_agreement(coordinator, edit tx, id))
 }
 
-fn insert_line(coordinator: Coordinator, edit tx: Tx, agreement_id: Int, line: NewLine) {
-  activities.check_exists(edit tx, line.activity_id)
-  tx.execute("""
-    insert into {access.agreement_lines(coordinator)}
-      (agreement_id, activity_id, hours, min_group, max_group)
-    values ({agreement_id}, {line.activity_id}, {line.hours}, {line.min_group}, {line.max_group})
-    """)
+data LineRow is Row { agreement_id: Int, line: NewLine }
+
+fn insert_lines(coordinator: Coordinator, edit tx: Tx, agreement_id: Int, lines: [NewLine]) {
+  for id in Set.of(lines.map(line => line.activity_id)) { activities.check_exists(edit tx, id) }
+
+  rows = lines.map(line => LineRow { agreement_id, line })
+  _ = tx.insert_all(access.agreement_lines(coordinator), rows)
 }
 
 // ## Amendments
@@ -135,7 +135,7 @@ fn add_line(coordinator: Coordinator, edit tx: Tx, id: Int, new: NewLine) -> Cre
     fail error.conflict("An agreement can have at most {max_lines} lines.", code: "agreement_full")
   }
 
-  insert_line(coordinator, edit tx, id, new)
+  insert_lines(coordinator, edit tx, id, [new])
   Created(apply_lines(coordinator, edit tx, id))
 }
 

@@ -57,7 +57,9 @@ pub fn main() {
   }
 
   time_zone = calendar.zone_from_settings()
-  http_config = http.Config { max_body: 65_536, staff_role: Int(Role.coordinator) }
+
+  // Most changes recalculate an outing, and an amendment may recalculate years of them.
+  http_config = http.Config { max_body: 65_536, cpu: 5s, staff_role: Int(Role.coordinator) }
 
   // Check the settings first, since a migration can't be undone.
   http_config.validate(host)

@@ -136,7 +136,7 @@ pub fn charges(records: Records) -> List<Charge> {
     }
   }
 
-  var totals = List<Total>()
+  var totals: Totals = Map()
   slices = slicing.slice(records.shifts, records.stays)
   for at, group in slices {
     invariant all_parts(totals) <= slices[..at].sum(each => each.supplied()) * parts_per_minute
@@ -153,19 +153,20 @@ pub fn charges(records: Records) -> List<Charge> {
   round_down(totals)
 }
 
-data Total { participant_id: Int, line_id: Int, parts: Size }
+data Payer { participant_id: Int, line_id: Int }
+type Totals = Map<Payer, Size>  // in parts of a minute
 
-spec fn all_parts(totals: [Total]) -> Int { totals.sum(total => total.parts) }
+spec fn all_parts(totals: Totals) -> Int { totals.entry_list().sum(total => total.value) }
 
-spec fn parts_of(totals: [Total], who: Int) -> Int {
-  totals.sum(total => if total.participant_id == who { total.parts } else { 0 })
+spec fn parts_of(totals: Totals, who: Int) -> Int {
+  totals.entry_list().sum(total => if total.key.participant_id == who { total.value } else { 0 })
 }
 
 spec fn charged_to(found: [Charge], who: Int) -> Int {
   found.sum(charge => if charge.participant_id == who { charge.minutes } else { 0 })
 }
 
-fn add_shares(edit totals: List<Total>, group: GroupSlice, records: Records) {
+fn add_shares(edit totals: Totals, group: GroupSlice, records: Records) {
   claim all_parts(totals) - all_parts(old totals) <= group.supplied() * parts_per_minute
   claim every who: Int, smallest: GroupSize {
     if has_agreed(records.lines_of(who), records.planned_group, smallest) {
@@ -177,7 +178,7 @@ fn add_shares(edit totals: List<Total>, group: GroupSlice, records: Records) {
   for at, participant in group.participants {
     invariant (all_parts(totals) - all_parts(old totals)) * group.participants.size
       <= at * group.supplied() * parts_per_minute
-    invariant if at == 0 { totals == old totals }
+    invariant if at == 0 { identical(totals, old totals) }
     invariant every who: Int, smallest: GroupSize {
       if has_agreed(records.lines_of(who), records.planned_group, smallest) {
         (parts_of(totals, who) - parts_of(old totals, who)) * smallest
@@ -193,30 +194,25 @@ fn add_shares(edit totals: List<Total>, group: GroupSlice, records: Records) {
   }
 }
 
-fn add_parts(edit totals: List<Total>, participant_id: Int, line_id: Int, parts: Parts) {
+fn add_parts(edit totals: Totals, participant_id: Int, line_id: Int, parts: Parts) {
   claim all_parts(totals) == all_parts(old totals) + parts
   claim every who: Int {
     parts_of(totals, who)
       == parts_of(old totals, who) + if who == participant_id { parts } else { 0 }
   }
 
-  match totals.find_where(
-    total => total.participant_id == participant_id and total.line_id == line_id
-  ) {
-    some(at) => totals[at].parts += parts
-    none => totals.push(Total { participant_id, line_id, parts })
-  }
+  totals.get_or_insert(Payer { participant_id, line_id }, 0) += parts
 }
 
-fn round_down(totals: [Total]) -> List<Charge> {
+fn round_down(totals: Totals) -> List<Charge> {
   claim result.sum(charge => charge.minutes) * parts_per_minute <= all_parts(totals)
   claim every who: Int {
     charged_to(result, who) * parts_per_minute <= parts_of(totals, who)
   }
 
-  totals.map(total => Charge {
-    participant_id: total.participant_id,
-    line_id: total.line_id,
-    minutes: total.parts / parts_per_minute,
+  totals.entry_list().map(total => Charge {
+    participant_id: total.key.participant_id,
+    line_id: total.key.line_id,
+    minutes: total.value / parts_per_minute,
   })
 }
