@@ -14,3 +14,34 @@
 5. No more is claimed against an agreement line than the hours that it funds.
 6. A correction never leaves someone charged for more than the records support.
 7. Workers never see agreements or claims, and never change each other's shifts.
+
+## Other rules
+Shares
+- A group size that isn't whole is rounded up to find a line, so five people with two workers match a line for groups of three.
+- If no line permits the size, the person's next line for larger groups is used. If they have none, the time isn't charged.
+- A share is rounded down to whole minutes once for each outing and agreement line. Funded hours have two decimal places, and are rounded down to whole minutes too.
+- A share doesn't move to another line when its own runs out.
+
+Outings and timesheets
+- The outing's date decides which agreements apply, even if it runs past midnight. The date can't be changed.
+- Correcting an outing's planned group size can change everyone's agreed share of it.
+- Times are whole minutes that have already passed, within 36 hours after the outing's day starts.
+- A worker sees and changes only their own shifts, and the attendance of outings where they have one. So they submit their shift first, which they may do for any outing.
+
+Agreements
+- An agreement includes its first and last dates. Two of a person's lines can't fund the same activity, day and group size.
+- A new or amended agreement applies to past outings in its period. A line that has ever been claimed against can't be removed.
+
+Claims
+- A claim line is one participant's charge for one outing. It's live while it's submitted or paid.
+- Only a submitted line can be paid or rejected. A submitted, paid or rejected line can be withdrawn, and any repayment happens outside the service.
+- Only a line's latest version can be resubmitted, once it's rejected or withdrawn. Until then its hours are free for other claims.
+- When hours run short, the first claim to be made gets them. A line shows what was left out as `unfunded_minutes`, and someone with nothing funded gets no line.
+- Any change that would make a live line too high, including a late shift or attendance, is refused until that line is rejected or withdrawn. One that raises a share leaves the line as it is.
+
+Forecasts
+- The pace is the average from the agreement's first day through today, so it's rough in the first few weeks.
+- Every chargeable minute counts as used, even if it's unclaimed, rejected, withdrawn or beyond the funded hours. Agreements that have ended aren't listed as running out.
+
+Limits
+- An outing has up to 100 shifts and 200 attendance records, and an agreement up to 100 lines of up to a million hours. A group size is 1 to 200. Names have up to 200 characters and reasons 2,000. Dates are in the years 2000 to 2999.

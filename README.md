@@ -1,3 +1,84 @@
 # Shared Support Hours
 
 An HTTP service, on Postgres, that divides support workers' shifts among the people who share them, and claims each portion against that person's service agreement.
+
+It slices an outing wherever someone comes or goes, and shares each slice's worker minutes equally. A *group size* is the number of participants for each worker. A share goes to the person's agreement line for the planned size, or for the actual size if that's larger. If the group is smaller than the line permits, they pay only what they would in its smallest group. NOTES.md has the finer rules, and the open questions.
+
+## Running it
+
+Build it with `stet build`, which writes tmp/main. Postgres 14 or later has to be installed.
+
+    export ADMIN_TOKEN=$(openssl rand -hex 16) TIME_ZONE=Australia/Sydney
+    kit/bin/with-database tmp/main &
+
+That serves http://127.0.0.1:8080 on a development database. In production, set DATABASE_URL and run the program itself. HOST and PORT say where it listens, and HOSTS lists the names that it answers to. TIME_ZONE is the provider's, and is UTC if it isn't set.
+
+On an empty database, this claims for an outing where Bo leaves after an hour:
+
+    post() { curl -s -w '\n' "127.0.0.1:8080$1" -H "Authorization: Bearer $ADMIN_TOKEN" --json "$2"; }
+    during() { echo '"starts_at":"2027-01-04T'$1':00+11:00","ends_at":"2027-01-04T'$2':00+11:00"'; }
+
+    post /accounts '{"name":"Wes","role":"worker"}'
+    post /activities '{"name":"Community access"}'
+    post /participants '{"name":"Ann"}'
+    post /participants '{"name":"Bo"}'
+    for id in 1 2; do
+      post /agreements '{"participant_id":'$id',"reference":"2027 plan",
+        "starts_on":"2027-01-01","ends_on":"2027-12-31",
+        "lines":[{"activity_id":1,"hours":40,"min_group":2,"max_group":4}]}'
+    done
+    post /outings '{"title":"Beach","activity_id":1,"date":"2027-01-04","planned_group":2}'
+    post /outings/1/shifts '{"worker_id":2,'$(during 09:00 12:00)'}'
+    post /outings/1/attendance '{"participant_id":1,'$(during 09:00 12:00)'}'
+    post /outings/1/attendance '{"participant_id":2,'$(during 09:00 10:00)'}'
+    post /outings/1/claims ''
+    post /claim-lines/1/reject '{"reason":"Unknown plan"}'
+    post /claim-lines/1/resubmit ''
+
+Of the 180 minutes supplied, Bo is charged 30 and Ann 90, since she agreed to half a worker at most.
+
+## Routes
+
+Send `Authorization: Bearer TOKEN`. The admin may do all that a coordinator may, and a coordinator all that a worker may.
+
+| Who | Route | Body, or what it does |
+|-|-|-|
+| Anyone | `GET /healthz` | |
+| Admin | `POST /accounts` | `name`, and a `role` of `worker` or `coordinator` |
+| Admin | `POST`, `DELETE /accounts/:id/token` | Replaces or revokes the account's token |
+| Worker | `GET /participants`, `/activities`, `/outings?date=`, `/outings/:id` | |
+| Worker | `POST /outings/:id/shifts` | `starts_at`, `ends_at`. A coordinator adds `worker_id` |
+| Worker | `POST /outings/:id/attendance` | `participant_id`, `starts_at`, `ends_at` |
+| Worker | `PUT`, `DELETE /shifts/:id` and `/attendance/:id` | `starts_at`, `ends_at` |
+| Worker | `GET /outings/:id/timesheet` | Shifts and attendance |
+| Coordinator | `POST /participants`, `/activities` | `name` |
+| Coordinator | `POST /agreements` | `participant_id`, `reference`, `starts_on`, `ends_on`, `lines` |
+| Coordinator | `PUT /agreements/:id` | `reference`, `starts_on`, `ends_on` |
+| Coordinator | `POST /agreements/:id/lines`, and `PUT`, `DELETE …/lines/:line_id` | `activity_id`, `hours`, `min_group`, `max_group` |
+| Coordinator | `GET /accounts`, `/agreements?participant_id=`, `/agreements/:id` | |
+| Coordinator | `GET /agreements/running-out` | Every line that will run out early, soonest first |
+| Coordinator | `GET /agreements/:id/forecast` | Each line's use, and `runs_out_on` if it won't last |
+| Coordinator | `POST /outings`, `PUT /outings/:id` | `title`, `activity_id`, `planned_group`, and a new one's `date` |
+| Coordinator | `GET /outings/:id/shares` | Totals, and each slice's shares with their `basis`: `equal_share`, `capped`, `no_worker`, `no_agreement` or `group_too_large` |
+| Coordinator | `POST /outings/:id/claims` | Claims for everyone who has no line for the outing yet |
+| Coordinator | `GET /claims/:id`, `/claim-lines/:id` | |
+| Coordinator | `GET /claim-lines?outing_id=&participant_id=&status=&latest=` | `?status=rejected&latest=true` lists those awaiting correction |
+| Coordinator | `POST /claim-lines/:id/pay`, `…/reject`, `…/withdraw` | The last two take a `reason` |
+| Coordinator | `POST /claim-lines/:id/resubmit` | Claims a new version, from the corrected records |
+
+A list has `items`, and a `next` to pass as `?after=` if there are more. A refusal has an `error`, and often a `code` or a `field`. A write that's repeated with the same `Idempotency-Key` header is done once, apart from replacing a token.
+
+## What's checked
+
+**Proved,** for any shifts, attendance and agreement lines that the calculation is given:
+- An outing's charges add up to no more than the minutes that its workers supplied.
+- Whoever else comes or goes, a person with a line for the planned group size pays at most their agreed share of the time that they attended. This assumes that their lines don't overlap. While that line permits the actual size too, their share of a slice is an equal one.
+- The minutes allowed for a claim are the whole share, or else all the funded minutes that are left.
+- A resubmission is allowed only if none of the line's versions is live, and no allowed change of status brings a version back to life.
+- The forecast finds the first day of an agreement that its hours won't cover at the pace so far, counting days by number.
+
+**Enforced by the database** on every write: a claim line has at most one live version, live claims exceed neither an outing's shifts nor a line's hours, nobody is in two places at once, and a person's agreement lines don't overlap.
+
+**Checked on each correction:** no live claim line is left above what the records support.
+
+**Only tested:** that the slices miss nobody and the totals aren't too low or on the wrong line (against a minute-by-minute model), loading and saving the records that the proved rules are given, keeping stored shares up to date, dates and time zones, who may use each route, retries, and requests that race. slow/largest.py tries the largest outing.
