@@ -37,7 +37,7 @@ Claims
 - Only a submitted line can be paid or rejected. A submitted, paid or rejected line can be withdrawn, and any repayment happens outside the service.
 - Only a line's latest version can be resubmitted, once it's rejected or withdrawn. Until then its hours are free for other claims.
 - When hours run short, the first claim to be made gets them. A line shows what was left out as `unfunded_minutes`, and someone with nothing funded gets no line.
-- Any change that would make a live line too high, including a late shift or attendance, is refused until that line is rejected or withdrawn. One that raises a share leaves the line as it is.
+- Any change that would make a live line too high, including a late shift or attendance, is refused until that line is rejected or withdrawn. The refusal gives the line's id, even to a worker. One that raises a share leaves the line as it is.
 
 Forecasts
 - The pace is the average from the agreement's first day through today, so it's rough in the first few weeks.

@@ -90,8 +90,9 @@ fn count_awaiting_correction() -> Int {
 }
 
 test "a rejected line waits for correction, and its new version replaces it for good" {
-  with_beach_day(_ => {
+  with_beach_day(wes => {
     _ = created(claim_for(1))
+    expect wes.post("/claim-lines/2/reject", `{"reason":"No"}`).status() == 403
     expect resubmit_line(2).text_at("code") == "still_live"
     expect reject_line(2).text_at("rejection_reason") == "Wrong times"
     expect count_awaiting_correction() == 1

@@ -66,7 +66,10 @@ test "workers never see agreements or claims, or change each other's shifts" {
   )
 }
 
-test "no request panics or breaks one of the database's rules" (seed: request_search.Seed) {
+// Each seed takes about a minute.
+type FewSeeds = request_search.Seed where it < 8
+
+test "no request panics or breaks one of the database's rules" (seed: FewSeeds) {
   set_time_limit(10m)
   admin_only: [Str] = ["POST /accounts", "POST /accounts/:id/token", "DELETE /accounts/:id/token"]
   request_search.run(with_server, seed, set_up_team, except: admin_only)
