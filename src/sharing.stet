@@ -110,9 +110,7 @@ pub fn share(group: GroupSlice, planned_group: GroupSize, lines: [Line]) -> Shar
   equal = one_worker * group.workers / group.participants.size
   cap = one_worker / line.min_group
   prove if line.min_group * group.workers <= group.participants.size { equal <= cap } by {
-    prove equal * group.participants.size <= one_worker * group.workers
     prove equal * line.min_group * group.workers <= one_worker * group.workers
-    prove equal * line.min_group <= one_worker
   }
 
   Share {
@@ -178,7 +176,6 @@ fn add_shares(edit totals: Totals, group: GroupSlice, records: Records) {
   for at, participant in group.participants {
     invariant (all_parts(totals) - all_parts(old totals)) * group.participants.size
       <= at * group.supplied() * parts_per_minute
-    invariant if at == 0 { identical(totals, old totals) }
     invariant every who: Int, smallest: GroupSize {
       if has_agreed(records.lines_of(who), records.planned_group, smallest) {
         (parts_of(totals, who) - parts_of(old totals, who)) * smallest
