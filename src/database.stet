@@ -51,7 +51,7 @@ pub Migrations is db.Schema {
         create index on agreement_line (agreement_id)
         """,
     ),
-    // The proof that nobody pays more than their agreed share relies on this.
+    // So one line at most permits a planned size, and that line sets the agreed share.
     db_rules.always(
       "agreement_lines_are_apart",
       "participant",

@@ -40,6 +40,12 @@ pub data Share { basis: Basis, line_id: Int? = none, parts: Parts = 0 }
 
 spec fn Line.permits(self, size: Int) -> Bool { @min_group <= size <= @max_group }
 
+spec fn none_permits(lines: [Line], least: Int, below: Int) -> Bool {
+  every size in least..below {
+    not any line in lines { line.permits(size) }
+  }
+}
+
 // No size of group is permitted by two of the lines. The database refuses any that overlap.
 spec fn are_apart(lines: [Line]) -> Bool {
   every a in lines {
@@ -49,10 +55,30 @@ spec fn are_apart(lines: [Line]) -> Bool {
   }
 }
 
-// The person has agreed to pay for at most one worker divided by `smallest`.
+// The person has agreed to pay for at most one worker divided by `smallest`, since none of their
+// lines for the planned size or above permits a smaller group.
 spec fn has_agreed(lines: [Line], planned_group: Int, smallest: Int) -> Bool {
-  are_apart(lines)
-    and any line in lines { line.permits(planned_group) and line.min_group == smallest }
+  every line in lines { line.max_group < planned_group or smallest <= line.min_group }
+}
+
+// So their line for the planned size sets their agreed share, and failing that, their next line for
+// larger groups does.
+pub proof fn sets_agreed_share(line: Line, lines: [Line], planned_group: Int) {
+  require lines.has(line), are_apart(lines)
+
+  claim if line.permits(planned_group) { has_agreed(lines, planned_group, line.min_group) }
+  claim if none_permits(lines, planned_group, line.min_group) {
+    has_agreed(lines, planned_group, line.min_group)
+  }
+
+  prove every other in lines {
+    other.max_group < planned_group or other.permits(max(planned_group, other.min_group))
+  }
+}
+
+// One of the lines has this id, and is for the planned size or above.
+spec fn can_charge(lines: [Line], planned_group: Int, line_id: Int) -> Bool {
+  any line in lines { line.id == line_id and planned_group <= line.max_group }
 }
 
 // Returns the line that permits a group of this size, or failing that the next for larger groups.
@@ -80,10 +106,18 @@ pub fn share(group: GroupSlice, planned_group: GroupSize, lines: [Line]) -> Shar
   }
 
   // A share only goes to one of their own lines, and never in a larger group than that permits.
+  // Nor is it more than they'd pay in that line's smallest group.
   claim if result.line_id is some(id) {
-    any line in lines {
-      line.id == id and group.participants.size <= line.max_group * group.workers
+    can_charge(lines, planned_group, id) and any line in lines {
+      line.id == id
+        and group.participants.size <= line.max_group * group.workers
+        and result.parts * line.min_group <= group.span.minutes() * parts_per_minute
     }
+  }
+
+  // It's charged to a line whenever they have one for a group as large as this and as planned.
+  claim (result.line_id is not none) == any line in lines {
+    planned_group <= line.max_group and group.participants.size <= line.max_group * group.workers
   }
 
   // While their agreed line permits the group's size, they pay an equal share on that line.
@@ -134,9 +168,16 @@ pub fn charges(records: Records) -> List<Charge> {
     }
   }
 
+  // Nobody is charged on another's line, or on one for smaller groups than were planned. So someone
+  // who has no other line isn't charged at all.
+  claim every charge in result {
+    can_charge(records.lines_of(charge.participant_id), records.planned_group, charge.line_id)
+  }
+
   var totals: Totals = Map()
   slices = slicing.slice(records.shifts, records.stays)
   for at, group in slices {
+    invariant are_on_own_lines(totals, records)
     invariant all_parts(totals) <= slices[..at].sum(each => each.supplied()) * parts_per_minute
     invariant every who: Int, smallest: GroupSize {
       if has_agreed(records.lines_of(who), records.planned_group, smallest) {
@@ -164,7 +205,14 @@ spec fn charged_to(found: [Charge], who: Int) -> Int {
   found.sum(charge => if charge.participant_id == who { charge.minutes } else { 0 })
 }
 
+spec fn are_on_own_lines(totals: Totals, records: Records) -> Bool {
+  every payer, _ in totals {
+    can_charge(records.lines_of(payer.participant_id), records.planned_group, payer.line_id)
+  }
+}
+
 fn add_shares(edit totals: Totals, group: GroupSlice, records: Records) {
+  claim if are_on_own_lines(old totals, records) { are_on_own_lines(totals, records) }
   claim all_parts(totals) - all_parts(old totals) <= group.supplied() * parts_per_minute
   claim every who: Int, smallest: GroupSize {
     if has_agreed(records.lines_of(who), records.planned_group, smallest) {
@@ -174,6 +222,7 @@ fn add_shares(edit totals: Totals, group: GroupSlice, records: Records) {
   }
 
   for at, participant in group.participants {
+    invariant if are_on_own_lines(old totals, records) { are_on_own_lines(totals, records) }
     invariant (all_parts(totals) - all_parts(old totals)) * group.participants.size
       <= at * group.supplied() * parts_per_minute
     invariant every who: Int, smallest: GroupSize {

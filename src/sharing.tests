@@ -41,6 +41,12 @@ test "whoever is left alone pays their agreed share, even if they have a one-to-
   expect minutes_by_line(records) == [(11, 60), (21, 20), (31, 20)]
 }
 
+test "without a line for the planned size, the next for larger groups sets the agreed share" {
+  (shifts, stays) = ([(0, 120)], [(0, 120), (0, 60)])
+  expect minutes_by_line(outing(2, [(6, 8), (1, 1), (4, 5)], shifts, stays)) == [(12, 30), (22, 15)]
+  expect minutes_by_line(outing(2, [(1, 1)], shifts, stays)).is_empty()
+}
+
 test "when a worker leaves, the larger group goes to the line that permits it, or is free" {
   (shifts, stays) = ([(0, 120), (0, 60)], [(0, 120); 4])
   expect minutes_by_line(outing(2, [(2, 2), (3, 4)], shifts, stays))[..2] == [(10, 30), (11, 15)]
