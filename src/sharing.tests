@@ -1,3 +1,5 @@
+import ./model
+
 fn during(start: Int, end: Int) -> Span { Span { start, end } }
 
 // Participants are numbered from 1, and each has a line for each range of sizes. Participant 2's
@@ -69,46 +71,46 @@ test "minutes are rounded down once, however many slices they come from" {
     == [(10, 6), (20, 6), (30, 6)]
 }
 
+test "someone who leaves and comes back is charged for both stays, by their own agreement" {
+  var records = outing(3, [(2, 4)], [(0, 180)], [(0, 180), (0, 60)])
+  records.stays.push(Stay { participant: 2, span: during(120, 180) })
+  records.lines[1] = [Line { id: 10, min_group: 3, max_group: 3 }]
+  expect minutes_by_line(records) == [(10, 60), (20, 60)]
+}
+
 type Early = Int where 0 <= it < 30
 type Few = Int where 1 <= it <= 6
 
-// This walks through the day a minute at a time, in 840ths, which groups of up to 8 divide exactly.
-fn minute_by_minute(records: Records) -> List<(Int, Int)> {
-  var owed = Map<Int, Int>()
-  for minute in 0..60 {
-    workers = records.shifts.count(shift => shift.start <= minute < shift.end)
-    there = records.stays.filter(stay => stay.span.start <= minute < stay.span.end)
-    for stay in there {
-      lines = records.lines.get(stay.participant) else continue
-      for line in lines.sorted_by(each => each.min_group) {
-        if line.max_group < records.planned_group or line.max_group * workers < there.size {
-          continue
-        }
+// The group sizes of each of their lines, and how long they're away and then there, for each stay.
+data Person { ranges: List<(Few, Few)>, visits: List<(Early, Early)> }
 
-        owed.get_or_insert(line.id, 0) += min(840 * workers / there.size, 840 / line.min_group)
-        break
-      }
+// Their lines and their stays don't overlap, since the database refuses any that do.
+fn Records.add_person(edit self, participant: Int, person: Person) {
+  for index, (a, b) in person.ranges.first_items(10) {
+    line = Line { id: participant * 10 + index, min_group: min(a, b), max_group: max(a, b) }
+    edit lines = @lines.get_or_insert(participant, [])
+    if lines.all(other => line.max_group < other.min_group or other.max_group < line.min_group) {
+      lines.push(line)
     }
   }
 
-  owed.map((id, amount) => (id, amount / 840)).sorted()
+  var left = 0
+  for (away, more) in person.visits.first_items(4) {
+    span = during(left + away, left + away + 1 + more)
+    @stays.push(Stay { participant, span })
+    left = span.end
+  }
 }
 
 test "charges match a minute-by-minute model" (
   planned_group: Few,
-  ranges: [(Few, Few)],
   worked: [(Early, Early)],
-  attended: [(Early, Early)],
+  people: [Person],
 ) {
-  var sizes = List<(Int, Int)>()
-  for (a, b) in ranges {
-    if sizes.all(((low, high)) => max(a, b) < low or high < min(a, b)) {
-      sizes.push((min(a, b), max(a, b)))
-    }
-  }
+  shifts = worked.first_items(4).map(((start, more)) => (Int(start), start + 1 + 4 * more))
+  var records = outing(planned_group, [], shifts, [])
+  for at, person in people.first_items(8) { records.add_person(at + 1, person) }
 
-  shifts = worked.first_items(3).map(((start, more)) => (Int(start), start + 1 + more))
-  stays = attended.first_items(8).map(((start, more)) => (Int(start), start + 1 + more))
-  records = outing(planned_group, sizes, shifts, stays)
-  expect minutes_by_line(records) == minute_by_minute(records)
+  expect minutes_by_line(records) == model.minute_by_minute(records)
+  expect charges(records).all(charge => charge.participant_id == charge.line_id / 10)
 }
