@@ -1,10 +1,9 @@
 import keys
 import tasks
 import server/scenarios
-import server/test_db
 import ./scenes {
-  admin, agree, attend, created, line, pay_line, plan_outing, reject_line, resubmit_line,
-  with_beach_day, withdraw_line, work,
+  admin, agree, attend, created, line, pay_line, plan_outing, refusal_of, reject_line,
+  resubmit_line, with_beach_day, withdraw_line, work,
 }
 
 with scenarios
@@ -67,21 +66,40 @@ test "a retry gets the same claim, even if a reply is lost" {
   })
 }
 
-fn is_refused(statement: sql.Statement) -> Bool {
-  with db.Pool = db.new_pool(), db.Db = test_db.of_scene() {
-    _ = db.execute(statement) catch _ { return true }
-  }
-
-  false
+// Sets both Ann's share and her claim, so that the one is still within the other.
+fn charge_ann(minutes: Int) -> Text? {
+  refusal_of("""
+    with raised as (update share set minutes = {minutes} where participant_id = 1)
+    update portion set minutes = {minutes} where claim_line_id = 1
+    """)
 }
 
 test "the database refuses more minutes than were supplied or funded" {
   with_beach_day(_ => {
     _ = created(claim_for(1))
-    expect not is_refused("update portion set minutes = 110 where claim_line_id = 1")
-    expect is_refused("update portion set minutes = 111 where claim_line_id = 1")
-    expect not is_refused("update agreement_line set hours = 1 where id = 2")
-    expect is_refused("update agreement_line set hours = 1 where id = 1")
+    expect charge_ann(110) is none
+    expect charge_ann(111) == "it broke the rule claims_within_supply"
+    expect refusal_of("update agreement_line set hours = 1 where id = 2") is none
+    expect refusal_of("update agreement_line set hours = 1 where id = 1")
+      == "More would be claimed against the agreement line than it funds."
+  })
+}
+
+test "the database refuses a live line that's above its share" {
+  with_beach_day(_ => {
+    _ = created(claim_for(1))
+    over = "it broke the rule claims_within_shares"
+    expect refusal_of("update portion set minutes = 79 where claim_line_id = 1") is none
+    expect refusal_of("update portion set minutes = 81 where claim_line_id = 1") == over
+    expect refusal_of("update share set minutes = 49 where participant_id = 2") == over
+    expect refusal_of("delete from share where participant_id = 2") == over
+
+    // Ann's share would cover Cy's minutes, but it isn't his.
+    expect refusal_of("update portion set agreement_line_id = 1 where claim_line_id = 3") == over
+
+    expect reject_line(2).status() == 200
+    expect refusal_of("delete from share where participant_id = 2") is none
+    expect refusal_of("update claim_line set status = 'paid' where id = 2") == over
   })
 }
 
@@ -136,8 +154,8 @@ test "the database refuses a second live version" {
   with_beach_day(_ => {
     _ = created(claim_for(1))
     expect reject_line(3).status() == 200 and resubmit_line(3).status() == 201
-    expect is_refused("update claim_line set status = 'paid' where id = 3")
+    expect refusal_of("update claim_line set status = 'paid' where id = 3") is not none
     expect reject_line(4).status() == 200
-    expect not is_refused("update claim_line set status = 'paid' where id = 3")
+    expect refusal_of("update claim_line set status = 'paid' where id = 3") is none
   })
 }

@@ -186,5 +186,20 @@ pub Migrations is db.Schema {
             foreign key (agreement_line_id) references agreement_line on delete cascade
         """,
     ),
+    // shares.recalculate refuses such a change first, and says why.
+    db_rules.always(
+      "claims_within_shares",
+      "claim_line",
+      """
+        not is_live or not exists (
+          select 1 from portion
+          where portion.claim_line_id = claim_line.id and not exists (
+            select 1 from share
+            where share.outing_id = claim_line.outing_id
+              and share.agreement_line_id = portion.agreement_line_id
+              and share.participant_id = claim_line.participant_id
+              and share.minutes >= portion.minutes))
+        """,
+    ),
   ]
 }

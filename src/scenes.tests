@@ -2,6 +2,7 @@
 // and clock. The clock starts on 2027-03-01, just after 09:00 UTC.
 import json
 import keys { FakeKeys }
+import sql
 import server/db { Schema }
 import server/scenarios { Reply, TestClient, as_user }
 import server/test_db
@@ -143,3 +144,13 @@ pub fn withdraw_line(id: Int) -> Reply {
 
 pub fn pay_line(id: Int) -> Reply { admin().post("/claim-lines/{id}/pay", "") }
 pub fn resubmit_line(id: Int) -> Reply { admin().post("/claim-lines/{id}/resubmit", "") }
+
+// Sends a statement straight to the database, as a route with a bug might, and returns why it was
+// refused.
+pub fn refusal_of(statement: sql.Statement) -> Text? {
+  with db.Pool = db.new_pool(), db.Db = test_db.of_scene() {
+    _ = db.execute(statement) catch e { return "{e}" }
+  }
+
+  none
+}
