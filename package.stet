@@ -9,5 +9,5 @@ limits src/main.stet
   only src/access may use server/tables
   only src/shares may use src/access.all_shifts, src/access.all_attendance, src/access.all_shares
   only src/shares may use src/access.all_agreements, src/access.all_agreement_lines
-  only src/shares may use src/access.all_live_portions
+  only src/shares may use src/access.all_outings, src/access.all_live_portions
   nobody may use db.unchecked

@@ -203,6 +203,7 @@ pub fn live_portions(_: Coordinator) -> sql.Rows<LivePortion> { all_live_portion
 // A worker's change alters shares too, so these have no caller. package.stet lets only shares.stet
 // use them.
 
+pub fn all_outings() -> sql.Writable<Outings, sql.Everyone> { Outings.rows() }
 pub fn all_shifts() -> sql.Rows<Shifts> { Shifts.rows().read_only() }
 pub fn all_attendance() -> sql.Rows<Attendances> { Attendances.rows().read_only() }
 pub fn all_agreements() -> sql.Rows<Agreements> { Agreements.rows().read_only() }

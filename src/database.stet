@@ -201,5 +201,56 @@ pub Migrations is db.Schema {
               and share.minutes >= portion.minutes))
         """,
     ),
+    // A write to anything that shares.load_records reads marks the outings that it can affect, and
+    // shares.recalculate clears the mark. An older build doesn't, so it couldn't save a timesheet.
+    db.step(
+      "mark_stale_shares",
+      """
+        alter table outing add shares_are_stale boolean not null default false;
+
+        create function plan_changed() returns trigger language plpgsql as $$ begin
+          new.shares_are_stale = true;
+          return new;
+        end $$;
+        create trigger marks_stale
+          before update of activity_id, planned_group, date, day_starts_at on outing
+          for each row execute function plan_changed();
+
+        create function timesheet_changed() returns trigger language plpgsql as $$ begin
+          update outing set shares_are_stale = true where id in (old.outing_id, new.outing_id);
+          return null;
+        end $$;
+        create trigger marks_stale after insert or update or delete on shift
+          for each row execute function timesheet_changed();
+        create trigger marks_stale after insert or update or delete on attendance
+          for each row execute function timesheet_changed();
+
+        create function mark_outings_under(changed agreement) returns void language sql as $$
+          update outing set shares_are_stale = true where id in (
+            select id from outing
+            where not shares_are_stale and date between changed.starts_on and changed.ends_on
+              and id in (
+                select outing_id from attendance where participant_id = changed.participant_id)
+            order by id for no key update)
+        $$;
+
+        create function agreement_changed() returns trigger language plpgsql as $$ begin
+          perform mark_outings_under(old), mark_outings_under(new);
+          return null;
+        end $$;
+        create trigger marks_stale after update of participant_id, starts_on, ends_on on agreement
+          for each row execute function agreement_changed();
+
+        create function agreement_line_changed() returns trigger language plpgsql as $$ begin
+          perform mark_outings_under(agreement) from agreement
+          where id in (old.agreement_id, new.agreement_id);
+          return null;
+        end $$;
+        create trigger marks_stale
+          after insert or delete or update of agreement_id, activity_id, min_group, max_group
+          on agreement_line for each row execute function agreement_line_changed()
+        """,
+    ).block_rollback(),
+    db_rules.always("shares_are_fresh", "outing", "not shares_are_stale"),
   ]
 }

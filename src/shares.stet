@@ -1,12 +1,13 @@
 // Keeps the table `share`, which has what each outing may charge to each agreement line, and shows
 // how that was worked out. Any change that can alter a share has to call `recalculate`, or
-// `recalculate_for`, in its own transaction.
+// `recalculate_for`, in its own transaction, or the database refuses to commit it.
 import error
 import json { Json }
 import sql { Row }
 import time { Date }
 import server/db { Tx }
 import server/http
+import server/row
 import server/verbs { Verbs }
 import ./access { Coordinator }
 import ./outings { Outing }
@@ -69,7 +70,12 @@ fn stored_totals(edit tx: Tx, outing: Outing) -> List<Total> {
 }
 
 // Fails if the outing's records no longer support one of its live claim lines.
-pub fn recalculate(edit tx: Tx, outing: Outing) {
+pub fn recalculate(edit tx: Tx, outing_id: Int) {
+  outing = row.required(
+    tx.execute_one<Outing>(
+      "update {access.all_outings()} set shares_are_stale = false where id = {outing_id} returning *"
+    )
+  )
   charges = sharing.charges(load_records(edit tx, outing)).filter(charge => charge.minutes > 0)
   totals = charges.sorted_by(charge => charge.line_id).map(charge => Total {
     outing_id: outing.id.value,
@@ -104,12 +110,12 @@ fn check_live_lines(edit tx: Tx, outing: Outing) {
 
 // Recalculates the outings that a participant attended from one date through another.
 pub fn recalculate_for(edit tx: Tx, participant_id: Int, first: Date, last: Date) {
-  attended = tx.all<Outing>("""
-    select * from {access.outings()} where {first} <= date and date <= {last}
+  attended = tx.all<Int>("""
+    select id from {access.outings()} where {first} <= date and date <= {last}
       and id in (select outing_id from {access.all_attendance()} where participant_id = {participant_id})
     order by id
     """)
-  for outing in attended { recalculate(edit tx, outing) }
+  for outing_id in attended { recalculate(edit tx, outing_id) }
 }
 
 type Hundredths = Decimal(2)

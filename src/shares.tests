@@ -1,6 +1,10 @@
 import keys
+import sql
+import tasks
 import server/scenarios
-import ./scenes { admin, agree, attend, created, line, plan_outing, with_beach_day, work }
+import ./scenes {
+  admin, agree, attend, created, line, plan_outing, refusal_of, with_beach_day, work,
+}
 
 with scenarios
 with Keys, keys.KeyChecks = scenes.test_keys()
@@ -41,5 +45,63 @@ test "only an agreement for the outing's activity and date applies, even if it's
 
     _ = created(agree(1, [line("5", 1, 1)], "2026-12-30", "2026-12-30"))
     expect admin().get("/outings/{outing}/shares").int_at("chargeable_minutes") == 60
+  })
+}
+
+fn is_stale_after(statement: sql.Statement) -> Bool {
+  refusal_of(statement) == "it broke the rule shares_are_fresh"
+}
+
+test "the database refuses a change to an outing's records that isn't recalculated" {
+  with_beach_day(_ => {
+    expect is_stale_after("update outing set planned_group = 2")
+    expect is_stale_after("update outing set activity_id = 2")
+    expect is_stale_after("update outing set date = date + 1")
+    expect is_stale_after("update outing set day_starts_at = day_starts_at + interval '1 hour'")
+
+    expect is_stale_after("update shift set ends_at = ends_at - interval '1 hour'")
+    expect is_stale_after("delete from shift")
+    expect is_stale_after("""
+      insert into shift (outing_id, worker_id, starts_at, ends_at)
+      select outing_id, 1, starts_at, ends_at from shift
+      """)
+
+    expect is_stale_after("update attendance set ends_at = ends_at - interval '1 minute'")
+    expect is_stale_after("delete from attendance where id = 3")
+    expect is_stale_after("""
+      insert into attendance (outing_id, participant_id, starts_at, ends_at)
+      select outing_id, participant_id, ends_at, ends_at + interval '1 hour' from attendance
+      """)
+
+    expect refusal_of("update outing set title = 'Pool'") is none
+  })
+}
+
+test "the database refuses a change to an agreement that isn't recalculated" {
+  with_beach_day(_ => {
+    later = created(agree(1, [line("1", 5, 5)], "2027-02-02", "2027-12-31"))
+    expect is_stale_after("update agreement set ends_on = '2027-01-31' where id = 1")
+    expect is_stale_after("update agreement set starts_on = '2027-02-01' where id = {later}")
+    expect is_stale_after("update agreement_line set min_group = 3 where id = 1")
+    expect is_stale_after("update agreement_line set max_group = 2 where id = 1")
+    expect is_stale_after("update agreement_line set activity_id = 2 where id = 1")
+    expect is_stale_after("update agreement_line set agreement_id = {later} where id = 1")
+    expect is_stale_after("delete from agreement_line where id = 1")
+    expect is_stale_after("""
+      insert into agreement_line (agreement_id, activity_id, hours, min_group, max_group)
+      values (1, 1, 1, 1, 1)
+      """)
+
+    // No outing is in that one's period.
+    expect refusal_of("delete from agreement_line where agreement_id = {later}") is none
+  })
+}
+
+test "a dozen workers can submit their shifts for one outing together" {
+  with_beach_day(_ => {
+    workers = List.filled_by(12, n => scenes.add_account("worker {n}", "worker"))
+    expect tasks.map_index(12, n => work(workers[n], 1, "09:00", "12:00").status())
+      == List.filled(12, 201)
+    expect admin().get("/outings/1/shares").int_at("chargeable_minutes") == 90 + 60 + 30
   })
 }
