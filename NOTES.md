@@ -1,6 +1,7 @@
 # Notes
 
 ## Open questions
+- **May workers change a timesheet once its outing has a live claim line?** Today they may, and rule 6 refuses a change that would leave a live line too high. That refusal falls short of rule 7. It names nothing, but it shows that the outing has a live line, and by trying other times a worker can work out a line's minutes. From those they can infer the person's agreed share, or that their hours ran out. Refusing all of a worker's changes to such an outing would show only that it has a live line, but a coordinator would have to enter every late timesheet.
 - **What is a person's "agreed share"?** Each outing is planned for a group size, in participants for each worker. We take the person's agreement line that permits that size, and their agreed share is one worker divided by that line's smallest group. A line for groups of 2 to 4 agrees to half a worker at most, and one for exactly 3 agrees to a third. When others leave, a charge may rise as far as that, and the provider bears the rest.
 - **Does it matter why a group is small?** We assume not. A late arrival, an absence or an extra worker is treated as an early departure is. Time that is meant to be one to one needs an outing of its own.
 - **Are funded hours a worker's hours, or hours of attendance?** We take them as a worker's, so three hours in a group of three use one funded hour.
@@ -37,7 +38,7 @@ Claims
 - Only a submitted line can be paid or rejected. A submitted, paid or rejected line can be withdrawn, and any repayment happens outside the service.
 - Only a line's latest version can be resubmitted, once it's rejected or withdrawn. Until then its hours are free for other claims.
 - When hours run short, the first claim to be made gets them. A line shows what was left out as `unfunded_minutes`, and someone with nothing funded gets no line.
-- Any change that would make a live line too high, including a late shift or attendance, is refused until that line is rejected or withdrawn. The refusal gives the line's id, even to a worker. One that raises a share leaves the line as it is.
+- Any change that would make a live line too high, including a late shift or attendance, is refused until that line is rejected or withdrawn. The refusal gives the line's id to a coordinator, and tells a worker only that a coordinator has to deal with it. A change that raises a share leaves the line as it is.
 
 Forecasts
 - The pace is the average from the agreement's first day through today, so it's rough in the first few weeks.

@@ -95,7 +95,7 @@ fn add_agreement(coordinator: Coordinator, edit tx: Tx, new: NewAgreement) -> Cr
     """))
   insert_lines(coordinator, edit tx, id, new.lines)
 
-  shares.recalculate_for(edit tx, new.participant_id, new.starts_on, new.ends_on)
+  shares.recalculate_for(coordinator, edit tx, new.participant_id, new.starts_on, new.ends_on)
   Created(show_agreement(coordinator, edit tx, id))
 }
 
@@ -126,7 +126,7 @@ fn amend_agreement(coordinator: Coordinator, edit tx: Tx, id: Int, new: Heading)
     """)
 
   (first, last) = (min(current.starts_on, new.starts_on), max(current.ends_on, new.ends_on))
-  shares.recalculate_for(edit tx, current.participant_id, first, last)
+  shares.recalculate_for(coordinator, edit tx, current.participant_id, first, last)
   show_agreement(coordinator, edit tx, id)
 }
 
@@ -174,6 +174,12 @@ fn remove_line(coordinator: Coordinator, edit tx: Tx, id: Int, line_id: Int) -> 
 fn apply_lines(coordinator: Coordinator, edit tx: Tx, id: Int) -> WithLines {
   shown = show_agreement(coordinator, edit tx, id)
   agreement = shown.agreement.value
-  shares.recalculate_for(edit tx, agreement.participant_id, agreement.starts_on, agreement.ends_on)
+  shares.recalculate_for(
+    coordinator,
+    edit tx,
+    agreement.participant_id,
+    agreement.starts_on,
+    agreement.ends_on,
+  )
   shown
 }

@@ -69,8 +69,9 @@ fn stored_totals(edit tx: Tx, outing: Outing) -> List<Total> {
   )
 }
 
-// Fails if the outing's records no longer support one of its live claim lines.
-pub fn recalculate(edit tx: Tx, outing_id: Int) {
+// Fails if the outing's records no longer support one of its live claim lines. The refusal only
+// names that line if it's for a coordinator.
+pub fn recalculate(edit tx: Tx, outing_id: Int, coordinator: Coordinator?) {
   outing = row.required(
     tx.execute_one<Outing>(
       "update {access.all_outings()} set shares_are_stale = false where id = {outing_id} returning *"
@@ -88,34 +89,45 @@ pub fn recalculate(edit tx: Tx, outing_id: Int) {
 
   tx.execute("delete from {access.all_shares()} where outing_id = {outing.id}")
   _ = tx.insert_all(access.all_shares(), totals)
-  check_live_lines(edit tx, outing)
+  if first_overcharged_line(edit tx, outing) is some(id) { fail would_overcharge(id, coordinator) }
 }
 
 // One person's times change what the others owe, so this looks at everyone's lines.
-fn check_live_lines(edit tx: Tx, outing: Outing) {
-  overcharged = tx.one<Int>("""
+fn first_overcharged_line(edit tx: Tx, outing: Outing) -> Int? {
+  tx.one<Int>("""
     select live.claim_line_id from {access.all_live_portions()} live
     left join {access.all_shares()}
       on share.outing_id = live.outing_id and share.agreement_line_id = live.agreement_line_id
     where live.outing_id = {outing.id} and live.minutes > coalesce(share.minutes, 0)
     order by live.claim_line_id limit 1
     """)
-  if overcharged is some(id) {
-    fail error.conflict(
-      "Claim line {id} would charge more than the records support, so it has to be withdrawn first.",
-      code: "would_overcharge",
-    )
+}
+
+fn would_overcharge(claim_line_id: Int, coordinator: Coordinator?) -> error.Error {
+  if coordinator is none {
+    return error.conflict("A coordinator has to deal with that change.", code: "would_overcharge")
   }
+
+  error.conflict(
+    "Claim line {claim_line_id} would charge more than the records support, so it has to be withdrawn first.",
+    code: "would_overcharge",
+  )
 }
 
 // Recalculates the outings that a participant attended from one date through another.
-pub fn recalculate_for(edit tx: Tx, participant_id: Int, first: Date, last: Date) {
+pub fn recalculate_for(
+  coordinator: Coordinator,
+  edit tx: Tx,
+  participant_id: Int,
+  first: Date,
+  last: Date,
+) {
   attended = tx.all<Int>("""
     select id from {access.outings()} where {first} <= date and date <= {last}
       and id in (select outing_id from {access.all_attendance()} where participant_id = {participant_id})
     order by id
     """)
-  for outing_id in attended { recalculate(edit tx, outing_id) }
+  for outing_id in attended { recalculate(edit tx, outing_id, coordinator) }
 }
 
 type Hundredths = Decimal(2)

@@ -81,7 +81,7 @@ fn add_shift(user: User, edit tx: Tx, id: Int, new: NewShift) -> Created<Shift> 
     insert into {access.shifts(user)} (outing_id, worker_id, starts_at, ends_at)
     values ({id}, {worker_id}, {new.starts_at}, {new.ends_at}) returning *
     """))
-  shares.recalculate(edit tx, id)
+  shares.recalculate(edit tx, id, user.staff)
   Created(added)
 }
 
@@ -99,7 +99,7 @@ fn add_attendance(user: User, edit tx: Tx, id: Int, new: NewAttendance) -> Creat
     insert into {attendance} (outing_id, participant_id, starts_at, ends_at)
     values ({id}, {new.participant_id}, {new.starts_at}, {new.ends_at}) returning *
     """))
-  shares.recalculate(edit tx, id)
+  shares.recalculate(edit tx, id, user.staff)
   Created(added)
 }
 
@@ -114,14 +114,14 @@ fn correct_shift(user: User, edit tx: Tx, id: Int, new: Times) -> Shift {
 
   corrected = Shift { ..current, starts_at: new.starts_at, ends_at: new.ends_at }
   tx.save(access.shifts(user), current, corrected)
-  shares.recalculate(edit tx, current.outing_id)
+  shares.recalculate(edit tx, current.outing_id, user.staff)
   corrected
 }
 
 fn remove_shift(user: User, edit tx: Tx, id: Int) {
   current = error.found(tx.find<Shift>(access.shifts(user), id))
   tx.delete(access.shifts(user), current)
-  shares.recalculate(edit tx, current.outing_id)
+  shares.recalculate(edit tx, current.outing_id, user.staff)
 }
 
 fn correct_attendance(user: User, edit tx: Tx, id: Int, new: Times) -> Attendance {
@@ -131,12 +131,12 @@ fn correct_attendance(user: User, edit tx: Tx, id: Int, new: Times) -> Attendanc
 
   corrected = Attendance { ..current, starts_at: new.starts_at, ends_at: new.ends_at }
   tx.save(access.attendance(user), current, corrected)
-  shares.recalculate(edit tx, current.outing_id)
+  shares.recalculate(edit tx, current.outing_id, user.staff)
   corrected
 }
 
 fn remove_attendance(user: User, edit tx: Tx, id: Int) {
   current = error.found(tx.find<Attendance>(access.attendance(user), id))
   tx.delete(access.attendance(user), current)
-  shares.recalculate(edit tx, current.outing_id)
+  shares.recalculate(edit tx, current.outing_id, user.staff)
 }

@@ -113,7 +113,9 @@ test "correcting one person's line can't leave another's too high" {
     // Cy really stayed until 11:00, so Ann and Bo were charged for part of Cy's share.
     longer = times("09:00", "11:00").finish()
     for id in [1, 2] {
-      expect wes.put("/attendance/3", longer).text_at("error").starts_with("Claim line {id} ")
+      expect wes.put("/attendance/3", longer).body
+        == `{"error":"A coordinator has to deal with that change.","code":"would_overcharge"}`
+      expect admin().put("/attendance/3", longer).text_at("error").starts_with("Claim line {id} ")
       expect withdraw_line(id).status() == 200
     }
 

@@ -1,0 +1,106 @@
+// How much a worker can learn of agreements and claims. Each scene runs in two worlds that differ
+// in a secret, and the worker's replies have to be the same in both, byte for byte.
+import keys
+import server/scenarios { Reply, TestClient }
+import server/two_worlds
+import ./scenes {
+  add_account, admin, agree, attend, created, line, pay_line, reject_line, resubmit_line, times,
+  with_server, withdraw_line, work,
+}
+
+with scenarios
+with Keys, keys.KeyChecks = scenes.test_keys()
+
+// Ann and Bo share Wes from 09:00 to 12:00.
+fn set_up() -> TestClient {
+  _ = scenes.add_activity("Swimming")
+  (wes, outing) = (add_account("wes", "worker"), scenes.plan_outing(2))
+  _ = created(work(wes, outing, "09:00", "12:00"))
+  for name in ["Ann", "Bo"] {
+    _ = created(attend(wes, outing, scenes.add_participant(name), "09:00", "12:00"))
+  }
+
+  _ = scenes.add_participant("Cy")
+  wes
+}
+
+fn claim_for_both(hours: Str = "10") -> Reply {
+  for participant in [1, 2] { _ = created(agree(participant, [line(hours, 2, 4)])) }
+  admin().post("/outings/1/claims", "")
+}
+
+// Sends each kind of write that can lower a share, and returns their statuses.
+fn lower_shares(wes: TestClient) -> List<Int> {
+  shorter = times("09:00", "10:00").finish()
+  replies = [
+    attend(wes, 1, 3, "09:00", "12:00"),
+    wes.put("/attendance/1", shorter),
+    wes.put("/shifts/1", shorter),
+    wes.delete("/attendance/2"),
+    wes.delete("/shifts/1"),
+  ]
+
+  replies.map(reply => reply.status())
+}
+
+test "while no line is live, a worker can't tell that there are agreements or claims" {
+  set_time_limit(10m)
+  two_worlds.run(with_server, worlds => {
+    wes = set_up()
+    _ = worlds.secretly(admin(), [wes], () => {
+      _ = claim_for_both()
+      expect reject_line(1).status() == 200 and pay_line(2).status() == 200
+      withdraw_line(2)
+    })
+
+    expect wes.delete("/agreements/1/lines/1").status() == 403
+    expect lower_shares(wes) == [201, 200, 200, 204, 204]
+  })
+}
+
+test "a worker's refusal is the same, whichever line is in the way" {
+  set_time_limit(10m)
+  two_worlds.run(with_server, worlds => {
+    wes = set_up()
+    _ = created(claim_for_both())
+    _ = worlds.secretly(admin(), [wes], () => {
+      for id in [1, 2] {
+        expect reject_line(id).status() == 200
+        expect pay_line(resubmit_line(id).int_at("lines.0.id")).status() == 200
+      }
+
+      admin().put("/agreements/1/lines/1", line("3", 2, 6))
+    })
+
+    expect lower_shares(wes) == [409; 5]
+  })
+}
+
+test "only a change to the timesheet tells a worker that there's a live line" {
+  set_time_limit(10m)
+  timesheet_writes: [Str] = [
+    "POST /outings/:id/shifts",
+    "PUT /shifts/:id",
+    "DELETE /shifts/:id",
+    "POST /outings/:id/attendance",
+    "PUT /attendance/:id",
+    "DELETE /attendance/:id",
+  ]
+
+  two_worlds.run(with_server, except: timesheet_writes, worlds => {
+    wes = set_up()
+    _ = worlds.secretly(admin(), [wes], () => claim_for_both())
+    expect wes.delete("/agreements/1/lines/1").status() == 403
+  })
+}
+
+// This is the open question in NOTES.md. A refusal shows that a live line needs the minutes.
+test "by trying corrections, a worker can find how many minutes a live line has" {
+  (hours, earliest, too_early) = each(("1", "11:00", "10:59"), ("0.5", "10:00", "09:59"))
+  with_server(() => {
+    wes = set_up()
+    _ = created(claim_for_both(hours))
+    expect wes.put("/attendance/2", times("09:00", earliest).finish()).status() == 200
+    expect wes.put("/attendance/2", times("09:00", too_early).finish()).status() == 409
+  })
+}
