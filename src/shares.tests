@@ -2,6 +2,7 @@ import keys
 import sql
 import tasks
 import server/scenarios
+import ./books
 import ./scenes {
   admin, agree, attend, created, line, plan_outing, refusal_of, with_beach_day, work,
 }
@@ -103,5 +104,31 @@ test "a dozen workers can submit their shifts for one outing together" {
     expect tasks.map_index(12, n => work(workers[n], 1, "09:00", "12:00").status())
       == List.filled(12, 201)
     expect admin().get("/outings/1/shares").int_at("chargeable_minutes") == 90 + 60 + 30
+  })
+}
+
+test "a claim, an amendment and late timesheets that race leave fresh shares and every rule kept" {
+  first = each(0..4)
+  with_beach_day(wes => {
+    di = scenes.add_participant("Di")
+    statuses = tasks.map_index(4, i => {
+      reply = match (first + i) % 4 {
+        0 => admin().post("/outings/1/claims", "")
+        1 => admin().put("/agreements/1/lines/1", line("10", 3, 4))
+        2 => attend(wes, 1, di, "09:00", "12:00")
+        else => agree(di, [line("10", 1, 4)])
+      }
+
+      reply.status()
+    })
+
+    // Only the two that lower Ann's share can be refused, if the claim is made before them.
+    for i, status in statuses {
+      expect [[201, 201], [200, 409], [201, 409], [201, 201]][(first + i) % 4].has(status)
+    }
+
+    stored = books.load()
+    expect not stored.charged().is_empty()
+    expect stored.shares == stored.fresh_shares() and stored.broken_rule() is none
   })
 }
