@@ -1,0 +1,360 @@
+// Sends the server drawn series of requests, and makes the same changes to a plain copy of its
+// rows. A change has to be refused just when it would break a rule, and the rows have to agree
+// after each.
+import json
+import keys
+import server/db
+import server/scenarios { Reply, TestClient }
+import server/test_db
+import ./books { Agreement, Books, ClaimLine, Entry, Line, Outing, Portion }
+import ./claim_rules { Status }
+import ./scenes { admin, created }
+
+with scenarios
+with Keys, keys.KeyChecks = scenes.test_keys()
+
+// Each has few values, so that requests often meet. A Pick chooses among the rows that there are.
+type Pick = Int where 0 <= it < 12
+type Id = Int where 1 <= it <= 3
+type Group = Int where 1 <= it <= 4
+type Day = Int where -1 <= it <= 2
+type Slot = Int where 0 <= it < 6
+
+data Times { first: Slot, last: Slot }
+data Period { first: Day, last: Day }
+data Terms { is_art: Bool, is_short: Bool, first: Group, last: Group }
+type Outcome = pay | reject | withdraw
+
+type Step =
+  | add_shift(Id, Bool, Times)
+  | correct_shift(Pick, Times)
+  | remove_shift(Pick)
+  | add_stay(Id, Id, Times)
+  | correct_stay(Pick, Times)
+  | remove_stay(Pick)
+  | correct_outing(Id, Bool, Group)
+  | add_agreement(Id, Period, Terms)
+  | amend_agreement(Pick, Period)
+  | add_line(Pick, Terms)
+  | amend_line(Pick, Terms)
+  | remove_line(Pick)
+  | claim_outing(Id)
+  | settle(Pick, Outcome)
+  | resubmit(Pick)
+
+// ## Values, as rows and as JSON
+
+fn date_of(day: Int) -> Text {
+  if day < 0 { "2027-01-31" } else { "2027-02-0{day + 1}" }
+}
+
+// A slot is 13 minutes, so that shares seldom come out whole.
+fn Times.onto(self, entry: Entry, outing: Outing) -> Entry {
+  midnight = outing.day * 24 * 60
+  Entry {
+    ..entry,
+    start: midnight + 13 * min(@first, @last),
+    end: midnight + 13 * (max(@first, @last) + 1),
+  }
+}
+
+fn times_json(entry: Entry) -> json.Writer {
+  scenes.times(clock_time(entry.start), clock_time(entry.end), date_of(entry.start / (24 * 60)))
+}
+
+fn clock_time(minute: Int) -> Text {
+  "{(minute / 60 % 24).zero_pad(2)}:{(minute % 60).zero_pad(2)}"
+}
+
+fn Period.onto(self, agreement: Agreement) -> Agreement {
+  Agreement { ..agreement, first_day: min(@first, @last), last_day: max(@first, @last) }
+}
+
+fn Terms.line(self, id: Int, agreement_id: Int) -> Line {
+  Line {
+    id,
+    agreement_id,
+    activity_id: if @is_art { 2 } else { 1 },
+    funded_minutes: if @is_short { 19 } else { 600 },
+    min_group: min(@first, @last),
+    max_group: max(@first, @last),
+  }
+}
+
+fn line_json(line: Line) -> Text {
+  hours = if line.funded_minutes == 19 { "0.33" } else { "10" }
+  scenes.line(hours, line.min_group, line.max_group, line.activity_id)
+}
+
+fn next_id(table_name: Str) -> Int {
+  with db.Pool = db.new_pool(), db.Db = test_db.of_scene() {
+    last = db.one<Int>(
+      "select coalesce(last_value, 0) from pg_sequences where sequencename = {table_name} || '_id_seq'"
+    )
+    (last else panic("the table has no sequence")) + 1
+  }
+}
+
+// ## Steps
+// Each changes the copy without looking at the rules, and returns what the server made of it.
+
+// `is_possible` is false if the change makes no sense, as when a paid line is rejected.
+data Sent { reply: Reply, is_by_worker: Bool = false, is_possible: Bool = true }
+
+fn position<T>(rows: [T], pick: Pick) -> Int? {
+  if rows.is_empty() { none } else { pick % rows.size }
+}
+
+// Workers have the accounts 2 and 3. The admin records attendance if neither has a shift there.
+fn Books.send_stay(
+  self,
+  workers: [TestClient],
+  stay: Entry,
+  send: fn(TestClient) -> Reply,
+) -> Sent {
+  shift = @shifts.first_where(each => each.outing_id == stay.outing_id)
+    else return Sent { reply: send(admin()) }
+  Sent { reply: send(workers[shift.person - 2]), is_by_worker: true }
+}
+
+fn Books.send(edit self, step: Step, workers: [TestClient]) -> Sent? {
+  match step {
+    :add_shift(outing_id, is_val, times) => {
+      blank = Entry {
+        id: next_id("shift"),
+        outing_id,
+        person: if is_val { 3 } else { 2 },
+        start: 0,
+        end: 0,
+      }
+
+      shift = times.onto(blank, @outing(outing_id))
+      @shifts.push(shift)
+      reply =
+        workers[shift.person - 2].post("/outings/{outing_id}/shifts", times_json(shift).finish())
+      Sent { reply, is_by_worker: true }
+    }
+    :correct_shift(pick, times) => {
+      at = try position(@shifts, pick)
+      shift = times.onto(@shifts[at], @outing(@shifts[at].outing_id))
+      @shifts[at] = shift
+      reply = workers[shift.person - 2].put("/shifts/{shift.id}", times_json(shift).finish())
+      Sent { reply, is_by_worker: true }
+    }
+    :remove_shift(pick) => {
+      shift = @shifts.remove(try position(@shifts, pick))
+      Sent { reply: workers[shift.person - 2].delete("/shifts/{shift.id}"), is_by_worker: true }
+    }
+    :add_stay(outing_id, person, times) => {
+      blank = Entry { id: next_id("attendance"), outing_id, person, start: 0, end: 0 }
+      stay = times.onto(blank, @outing(outing_id))
+      @stays.push(stay)
+      body = times_json(stay).put("participant_id", person).finish()
+      @send_stay(workers, stay, client => client.post("/outings/{outing_id}/attendance", body))
+    }
+    :correct_stay(pick, times) => {
+      at = try position(@stays, pick)
+      stay = times.onto(@stays[at], @outing(@stays[at].outing_id))
+      @stays[at] = stay
+      @send_stay(
+        workers,
+        stay,
+        client => client.put("/attendance/{stay.id}", times_json(stay).finish()),
+      )
+    }
+    :remove_stay(pick) => {
+      stay = @stays.remove(try position(@stays, pick))
+      @send_stay(workers, stay, client => client.delete("/attendance/{stay.id}"))
+    }
+    :correct_outing(id, is_art, planned_group) => {
+      activity_id = if is_art { 2 } else { 1 }
+      @outings[id - 1] = Outing { ..@outing(id), activity_id, planned_group }
+      body = json.object().put("title", "Beach").put("activity_id", activity_id)
+      Sent {
+        reply: admin().put("/outings/{id}", body.put("planned_group", planned_group).finish()),
+      }
+    }
+    :add_agreement(participant_id, period, terms) => {
+      agreement = period.onto(Agreement {
+        id: next_id("agreement"),
+        participant_id,
+        first_day: 0,
+        last_day: 0,
+      })
+
+      line = terms.line(next_id("agreement_line"), agreement.id)
+      @agreements.push(agreement)
+      @lines.push(line)
+      (first, last) = (date_of(agreement.first_day), date_of(agreement.last_day))
+      Sent { reply: scenes.agree(participant_id, [line_json(line)], first, last) }
+    }
+    :amend_agreement(pick, period) => {
+      at = try position(@agreements, pick)
+      agreement = period.onto(@agreements[at])
+      @agreements[at] = agreement
+      body = json.object()
+        .put("reference", "Amended")
+        .put("starts_on", date_of(agreement.first_day))
+        .put("ends_on", date_of(agreement.last_day))
+      Sent { reply: admin().put("/agreements/{agreement.id}", body.finish()) }
+    }
+    :add_line(pick, terms) => {
+      line = terms.line(next_id("agreement_line"), @agreements[try position(@agreements, pick)].id)
+      @lines.push(line)
+      Sent { reply: admin().post("/agreements/{line.agreement_id}/lines", line_json(line)) }
+    }
+    :amend_line(pick, terms) => {
+      at = try position(@lines, pick)
+      line = terms.line(@lines[at].id, @lines[at].agreement_id)
+      @lines[at] = line
+      Sent {
+        reply: admin().put("/agreements/{line.agreement_id}/lines/{line.id}", line_json(line)),
+      }
+    }
+    :remove_line(pick) => {
+      line = @lines.remove(try position(@lines, pick))
+      Sent {
+        reply: admin().delete("/agreements/{line.agreement_id}/lines/{line.id}"),
+        is_possible: @portions.all(portion => portion.line_id != line.id),
+      }
+    }
+    :claim_outing(outing_id) => {
+      (first_id, count) = (next_id("claim_line"), @claim_lines.size)
+      for participant_id in 1..=3 {
+        if @versions(outing_id, participant_id) == 0 {
+          @claim_for(first_id + @claim_lines.size - count, outing_id, participant_id)
+        }
+      }
+
+      Sent {
+        reply: admin().post("/outings/{outing_id}/claims", ""),
+        is_possible: @claim_lines.size > count,
+      }
+    }
+    :settle(pick, outcome) => {
+      edit line = @claim_lines[try position(@claim_lines, pick)]
+      is_possible = if outcome == :withdraw {
+        line.status != :withdrawn
+      } else {
+        line.status == :submitted
+      }
+
+      (status, reply) = match outcome {
+        :pay => (Status.paid, scenes.pay_line(line.id))
+        :reject => (Status.rejected, scenes.reject_line(line.id))
+        :withdraw => (Status.withdrawn, scenes.withdraw_line(line.id))
+      }
+
+      line.status = status
+      Sent { reply, is_possible }
+    }
+    :resubmit(pick) => {
+      (line, count) = (@claim_lines[try position(@claim_lines, pick)], @claim_lines.size)
+      if line.version == @versions(line.outing_id, line.participant_id) {
+        @claim_for(next_id("claim_line"), line.outing_id, line.participant_id)
+      }
+
+      Sent { reply: scenes.resubmit_line(line.id), is_possible: @claim_lines.size > count }
+    }
+  }
+}
+
+fn Books.versions(self, outing_id: Int, participant_id: Int) -> Int {
+  @claim_lines.count(line => line.outing_id == outing_id and line.participant_id == participant_id)
+}
+
+// Adds the person's next version, unless none of their share is funded.
+fn Books.claim_for(edit self, id: Int, outing_id: Int, participant_id: Int) {
+  due = @fresh_shares()
+    .filter(share => share.outing_id == outing_id and share.participant_id == participant_id)
+  portions = due
+    .map(share => Portion {
+      claim_line_id: id,
+      line_id: share.line_id,
+      minutes: min(share.minutes, @minutes_left(share.line_id)),
+    })
+    .filter(portion => portion.minutes > 0)
+  if portions.is_empty() { return }
+
+  version = @versions(outing_id, participant_id) + 1
+  unfunded_minutes = due.sum(share => share.minutes) - portions.sum(portion => portion.minutes)
+  @claim_lines.push(ClaimLine {
+    id,
+    outing_id,
+    participant_id,
+    version,
+    status: :submitted,
+    unfunded_minutes,
+  })
+
+  @portions.extend(portions)
+}
+
+// ## The test
+
+fn take_step(edit current: Books, step: Step, workers: [TestClient]) {
+  var changed = copy current
+  sent = changed.send(step, workers) else return
+  if sent.is_possible and changed.broken_rule() is none {
+    expect sent.reply.status() is 200 | 201 | 204
+    current = Books { ..changed, shares: changed.fresh_shares() }
+  } else {
+    expect sent.reply.status() == 409
+
+    // All that a worker learns of claims is that their change would break rule 6.
+    if sent.is_by_worker and changed.broken_rule() != :in_one_place {
+      expect sent.reply.body
+        == `{"error":"A coordinator has to deal with that change.","code":"would_overcharge"}`
+    }
+  }
+
+  expect books.load() == current
+}
+
+fn during(first: Slot, last: Slot) -> Times { Times { first, last } }
+
+fn swimming(first: Group, last: Group, is_short: Bool = false) -> Terms {
+  Terms { is_art: false, is_short, first, last }
+}
+
+// Everyone has different lines, and Bo leaves and comes back. Outing 1 is claimed, with Cy's line
+// rejected. Outing 2 is later that day, and outing 3 the next.
+fn opening() -> List<Step> {
+  always = Period { first: -1, last: 2 }
+  [
+    :add_agreement(1, always, swimming(1, 2)),
+    :add_line(0, swimming(3, 4)),
+    :add_agreement(2, always, swimming(2, 3, is_short: true)),
+    :add_agreement(3, always, swimming(3, 3)),
+    :add_shift(1, false, during(0, 3)),
+    :add_stay(1, 1, during(0, 3)),
+    :add_stay(1, 2, during(0, 0)),
+    :add_stay(1, 2, during(2, 3)),
+    :add_stay(1, 3, during(0, 1)),
+    :add_shift(2, true, during(3, 5)),
+    :add_stay(2, 3, during(3, 5)),
+    :add_shift(3, true, during(0, 5)),
+    :add_stay(3, 1, during(0, 5)),
+    :add_stay(3, 2, during(1, 4)),
+    :claim_outing(1),
+    :settle(2, :reject),
+  ]
+}
+
+type Steps = List<Step> where it.size <= 40
+
+test "stored shares and claims match fresh ones, after each of a series of requests" (
+  steps: Steps,
+) {
+  set_time_limit(5m)
+  scenes.with_people(() => {
+    workers = [scenes.add_account("wes", "worker"), scenes.add_account("val", "worker")]
+    for day in [0, 0, 1] { _ = scenes.plan_outing(2, date_of(day)) }
+
+    var current = books.load()
+    for step in opening() { take_step(edit current, step, workers) }
+    expect current.charged().size == 3
+
+    for step in steps { take_step(edit current, step, workers) }
+  })
+}
