@@ -55,3 +55,17 @@ test "an agreement that lasts, or hasn't begun, has no date for running out" {
     expect admin().get("/agreements/9/forecast").status() == 404
   })
 }
+
+test "an agreement's last day has 25 hours, if the clocks go back on it" {
+  with_beach_day(_ => {
+    heading = `{"reference":"Short","starts_on":"2027-01-01","ends_on":"2027-04-04"}`
+    expect admin().put("/agreements/1", heading).status() == 200
+    expect admin().put("/agreements/1/lines/1", line("1", 2, 4)).status() == 200
+
+    // From 20:00 on 1 March, that's 23:30 on 4 April by the changed clocks.
+    scenarios.move_clock(34 * 24h + 4h + 30m)
+    expect admin().get("/agreements/running-out").int_at("items.size") == 1
+    scenarios.move_clock(1h)
+    expect admin().get("/agreements/running-out").int_at("items.size") == 0
+  })
+}

@@ -34,6 +34,18 @@ pub data Outing is Json, Row {
 
 // Returns none unless the times are in order, and are whole minutes that the outing can include.
 pub fn Outing.span(self, starts_at: Moment, ends_at: Moment) -> Span? {
+  // A span counts the minutes that really passed, whatever the clocks did meanwhile.
+  claim if result is some(span) {
+    starts_at == @day_starts_at + 1m * span.start and ends_at - starts_at == 1m * span.minutes()
+  }
+
+  // No such times are refused.
+  claim every span: Span {
+    if starts_at - @day_starts_at == 1m * span.start and ends_at - @day_starts_at == 1m * span.end {
+      result == span
+    }
+  }
+
   start = try @minute(starts_at)
   end = try @minute(ends_at)
   if start < end { Span { start, end } } else { none }
