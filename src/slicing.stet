@@ -33,26 +33,29 @@ pub spec fn GroupSlice.attended(self, who: Int) -> Int {
 
 // Returns the slices in order of time, leaving out those in which nobody is there.
 pub fn slice(shifts: [Span], stays: [Stay]) -> List<GroupSlice> {
-  // Slicing makes up no time, for the workers or for any participant.
-  claim result.sum(each => each.supplied()) <= supplied_minutes(shifts)
+  // Slicing neither makes up time nor loses any, for the workers or for any participant.
+  claim result.sum(each => each.supplied()) == supplied_minutes(shifts)
   claim every who: Int {
-    result.sum(each => each.attended(who)) <= attended_minutes(stays, who)
+    result.sum(each => each.attended(who)) == attended_minutes(stays, who)
   }
 
+  times = changes(shifts, stays)
   var slices = List<GroupSlice>(), start: Minute = 0
-  for end in changes(shifts, stays) {
-    invariant slices.sum(each => each.supplied()) <= supplied_before(shifts, start)
+  for at, end in times {
+    invariant every earlier in 0..at { times[earlier] <= start }
+    invariant slices.sum(each => each.supplied()) == supplied_before(shifts, start)
     invariant every who: Int {
-      slices.sum(each => each.attended(who)) <= attended_before(stays, who, start)
+      slices.sum(each => each.attended(who)) == attended_before(stays, who, start)
     }
 
     if end <= start { continue }  // Several people came or went at once.
 
     span = Span { start, end }
     group = group_during(span, shifts, stays)
+    prove every time in times { time <= start or end <= time }
     proof supply_grows(shifts, span)
     prove every who: Int {
-      attended_before(stays, who, start) + group.attended(who) <= attended_before(stays, who, end)
+      attended_before(stays, who, start) + group.attended(who) == attended_before(stays, who, end)
     } by {
       attendance_grows(stays, who, span)
     }
@@ -65,6 +68,10 @@ pub fn slice(shifts: [Span], stays: [Stay]) -> List<GroupSlice> {
 }
 
 fn changes(shifts: [Span], stays: [Stay]) -> List<Minute> {
+  claim result.is_sorted()
+  claim every shift in shifts { result.has(shift.start) and result.has(shift.end) }
+  claim every stay in stays { result.has(stay.span.start) and result.has(stay.span.end) }
+
   var times = List<Minute>()
   for shift in shifts { times.extend([shift.start, shift.end]) }
   for stay in stays { times.extend([stay.span.start, stay.span.end]) }
@@ -101,17 +108,26 @@ spec fn stays_covering(stays: [Stay], who: Int, span: Span) -> Int {
   stays.count(stay => stay.span.covers(span) and stay.participant == who)
 }
 
+// Neither of its ends is partway through `span`.
+spec fn Span.is_steady_in(self, span: Span) -> Bool {
+  not (span.start < @start < span.end) and not (span.start < @end < span.end)
+}
+
 proof fn supply_grows(shifts: [Span], span: Span) {
+  require every shift in shifts { shift.is_steady_in(span) }
+
   claim supplied_before(shifts, span.start)
       + span.minutes() * shifts.count(shift => shift.covers(span))
-    <= supplied_before(shifts, span.end)
+    == supplied_before(shifts, span.end)
 
   if not shifts.is_empty() { supply_grows(shifts[..shifts.size - 1], span) }
 }
 
 proof fn attendance_grows(stays: [Stay], who: Int, span: Span) {
+  require every stay in stays { stay.span.is_steady_in(span) }
+
   claim attended_before(stays, who, span.start) + span.minutes() * stays_covering(stays, who, span)
-    <= attended_before(stays, who, span.end)
+    == attended_before(stays, who, span.end)
 
   if not stays.is_empty() { attendance_grows(stays[..stays.size - 1], who, span) }
 }
