@@ -19,7 +19,12 @@ pub data Records {
   lines: Map<Int, List<Line>>,  // by participant
 }
 
-pub fn Records.lines_of(self, participant: Int) -> [Line] { @lines.get(participant) else [] }
+pub fn Records.lines_of(self, participant: Int) -> [Line] {
+  // The claims about charges call this too, so they'd miss a slip in it.
+  claim if @lines.get(participant) is some(own) { result == own[..] } else { result.is_empty() }
+
+  @lines.get(participant) else []
+}
 
 // Shares are added up in parts of a minute, so that cutting an outing into many slices doesn't
 // round its minutes away. Every number up to 22 divides this one.
