@@ -1,0 +1,35 @@
+import keys
+import sql
+import server/scenarios
+import server/test_db
+import ./main
+import ./scenes { admin, times }
+
+with scenarios
+with Keys, keys.KeyChecks = scenes.test_keys()
+
+const claimed_outing: Sql = """
+  insert into account (name, role) values ('Wes', 'worker');
+  insert into participant (name) values ('Ann');
+  insert into activity (name) values ('Swimming');
+  insert into agreement values (1, 1, 'Plan', '2027-01-01', '2027-12-31');
+  insert into agreement_line (agreement_id, activity_id, hours, min_group, max_group)
+    values (1, 1, 10, 1, 1);
+  insert into outing values (1, 'Beach', 1, 1, '2027-02-01', '2027-02-01T00:00+11');
+  insert into shift values (1, 1, 2, '2027-02-01T09:00+11', '2027-02-01T10:00+11');
+  insert into attendance values (1, 1, 1, '2027-02-01T09:00+11', '2027-02-01T12:00+11');
+  insert into share values (1, 1, 1, 60);
+  insert into claim (outing_id) values (1);
+  insert into claim_line (claim_id, outing_id, participant_id, version, status, unfunded_minutes)
+    values (1, 1, 1, 1, 'paid', 0);
+  insert into portion values (1, 1, 60)
+  """
+
+test "the rules about shares can be added to a database that has claims" {
+  before_those_rules = Migrations.steps[..15]
+  test_db.run(main.main, before_those_rules, inserts: [claimed_outing], () => {
+    expect scenes.refusal_of("delete from share") == "it broke the rule claims_within_shares"
+    expect admin().put("/shifts/1", times("09:00", "11:00").finish()).status() == 200
+    expect admin().get("/outings/1/shares").int_at("chargeable_minutes") == 120
+  })
+}
