@@ -52,6 +52,8 @@ pub fn slice(shifts: [Span], stays: [Stay]) -> List<GroupSlice> {
 
     span = Span { start, end }
     group = group_during(span, shifts, stays)
+
+    // Nobody comes or goes partway through the span.
     prove every time in times { time <= start or end <= time }
     proof supply_grows(shifts, span)
     prove every who: Int {
