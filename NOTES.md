@@ -2,7 +2,7 @@
 
 ## Open questions
 - **May workers change a timesheet once its outing has a live claim line?** Today they may, and rule 6 refuses a change that would leave a live line too high. That refusal falls short of rule 7. It names nothing, but it shows that the outing has a live line, and by trying other times a worker can work out a line's minutes. From those they can infer the person's agreed share, or that their hours ran out. Refusing all of a worker's changes to such an outing would show only that it has a live line, but a coordinator would have to enter every late timesheet.
-- **What is a person's "agreed share"?** Each outing is planned for a group size, in participants for each worker. We take the person's agreement line that permits that size, and their agreed share is one worker divided by that line's smallest group. A line for groups of 2 to 4 agrees to half a worker at most, and one for exactly 3 agrees to a third. When others leave, a charge may rise as far as that, and the provider bears the rest.
+- **What is a person's "agreed share"?** Each outing is planned for a group size, in participants for each worker. We take the person's agreement line that permits that size, or failing that their next for larger groups, and their agreed share is one worker divided by that line's smallest group. A line for groups of 2 to 4 agrees to half a worker at most, and one for exactly 3 agrees to a third. When others leave, a charge may rise as far as that, and the provider bears the rest.
 - **Does it matter why a group is small?** We assume not. A late arrival, an absence or an extra worker is treated as an early departure is. Time that is meant to be one to one needs an outing of its own.
 - **Are funded hours a worker's hours, or hours of attendance?** We take them as a worker's, so three hours in a group of three use one funded hour.
 - **Should claims have prices?** The spec gives none, so claims are in minutes. It names no funder either, so a coordinator passes claims on and enters the answers.
@@ -26,7 +26,7 @@ Shares
 Outings and timesheets
 - The outing's date decides which agreements apply, even if it runs past midnight. The date can't be changed.
 - Correcting an outing's planned group size can change everyone's agreed share of it.
-- Times are whole minutes that have already passed, within 36 hours after the outing's day starts.
+- Times are whole minutes that have already passed, within 36 hours after the outing's day starts. When the clocks change, the minutes that really passed are the ones that count.
 - A worker sees and changes only their own shifts, and the attendance of outings where they have one. So they submit their shift first, which they may do for any outing.
 
 Agreements
