@@ -24,6 +24,17 @@ test "an outing's shares show each slice, and why it's charged as it is" {
   })
 }
 
+test "an agreed share of one 25th is shown and charged in full" {
+  with_beach_day(wes => {
+    expect admin().put("/agreements/2/lines/2", line("10", 25, 25)).status() == 200
+    expect wes.put("/attendance/2", scenes.times("09:00", "10:40").finish()).status() == 200
+    expect wes.put("/attendance/3", scenes.times("09:00", "09:33").finish()).status() == 200
+    shown = admin().get("/outings/1/shares")
+    expect shown.json_at("slices.0.shares.1.minutes") == "1.32"
+    expect shown.int_at("totals.1.minutes") == 4
+  })
+}
+
 test "a shift that's submitted after the attendance still counts" {
   with_beach_day(wes => {
     _ = created(attend(wes, 1, 3, "13:00", "14:00"))

@@ -71,6 +71,12 @@ test "minutes are rounded down once, however many slices they come from" {
     == [(10, 6), (20, 6), (30, 6)]
 }
 
+test "a handover between workers costs a large group none of its minutes" {
+  shifts = List.filled(5, (0, 100)) + [(0, 33), (33, 100)]
+  expect charges(outing(4, [(2, 8)], shifts, [(0, 100); 25])).map(charge => charge.minutes)
+    == List.filled(25, 24)
+}
+
 test "someone who leaves and comes back is charged for both stays, by their own agreement" {
   var records = outing(3, [(2, 4)], [(0, 180)], [(0, 180), (0, 60)])
   records.stays.push(Stay { participant: 2, span: during(120, 180) })
