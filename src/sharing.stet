@@ -7,6 +7,9 @@ import ./slicing { GroupSlice, Span, Stay, attended_minutes, supplied_minutes }
 // How many participants there are for each worker.
 pub type GroupSize = Int where 1 <= it <= 200
 
+// The most participants that an outing can have at once.
+pub const max_people = 200
+
 // An agreement line that funds the outing's activity on its date.
 pub data Line { id: Int, min_group: GroupSize, max_group: GroupSize } where min_group <= max_group
 pub Line is Row
@@ -120,20 +123,29 @@ pub fn share(group: GroupSlice, planned_group: GroupSize, lines: [Line]) -> Shar
     }
   }
 
+  // Nothing is rounded off. It's exactly an equal share, or what they'd pay in that smallest group.
+  claim if result.line_id is some(id) and group.participants.size <= max_people {
+    result.parts * group.participants.size == group.supplied() * parts_per_minute
+      or any line in lines {
+        line.id == id and result.parts * line.min_group == group.span.minutes() * parts_per_minute
+      }
+  }
+
   // It's charged to a line whenever they have one for a group as large as this and as planned.
   claim (result.line_id is not none) == any line in lines {
     planned_group <= line.max_group and group.participants.size <= line.max_group * group.workers
   }
 
-  // While their agreed line permits the group's size, they pay an equal share on that line.
+  // While their agreed line permits the group's size, they pay exactly an equal share on that line.
   claim every line in lines {
     if are_apart(lines)
+        and group.participants.size <= max_people
         and line.permits(planned_group)
         and line.min_group * group.workers
           <= group.participants.size
           <= line.max_group * group.workers {
       result.line_id == line.id
-        and result.parts == group.supplied() * parts_per_minute / group.participants.size
+        and result.parts * group.participants.size == group.supplied() * parts_per_minute
     }
   }
 

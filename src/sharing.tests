@@ -120,3 +120,32 @@ test "charges match a minute-by-minute model" (
   expect minutes_by_line(records) == model.minute_by_minute(records)
   expect charges(records).all(charge => charge.participant_id == charge.line_id / 10)
 }
+
+test "a share that comes to whole minutes is charged in full, in a group of any size" {
+  size = each(2..=200)
+  with_handover = [(0, 1), (1, size)]
+  expect minutes_by_line(outing(1, [(1, 200)], with_handover, List.filled(size, (0, size))))
+    == List.filled_by(size, at => (10 * (at + 1), 1))
+  expect minutes_by_line(outing(1, [(size, size)], with_handover, [(0, size)])) == [(10, 1)]
+}
+
+// Most stay for a minute for each person, so that their totals are often whole, or only just short.
+test "a crowd's charges match the model too" (
+  size: GroupSize,
+  min_group: GroupSize,
+  workers: Few,
+  handovers: [Early],
+  leave_at: [Early],
+) {
+  var shifts = List.filled(workers, (0, Int(size)))
+  for minute in handovers.first_items(4) {
+    shifts.extend([(0, minute + 1), (minute + 1, size + 30)])
+  }
+
+  stays = List.filled_by(
+    size,
+    at => (0, if at < min(leave_at.size, 4) { leave_at[at] + 1 } else { size }),
+  )
+  records = outing(1, [(min_group, 200)], shifts, stays)
+  expect minutes_by_line(records) == model.minute_by_minute(records)
+}

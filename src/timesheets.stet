@@ -10,6 +10,7 @@ import ./access { User }
 import ./outings { Outing }
 import ./participants
 import ./shares
+import ./sharing
 
 pub fn add_routes(edit router: http.Router<Text>) {
   router.query("GET /outings/:id/timesheet", show_timesheet)
@@ -23,7 +24,7 @@ pub fn add_routes(edit router: http.Router<Text>) {
 
 // For each outing.
 const max_shifts = 100
-const max_attendance = 200
+const max_attendance = sharing.max_people
 
 data Shift is Json, Row {
   id: Int,
