@@ -164,7 +164,7 @@ fn show_shares(_: Coordinator, edit tx: Tx, id: Int) -> Breakdown {
 fn view_slice(group: GroupSlice, records: Records, day_starts_at: Moment) -> SliceView {
   shares = group.participants.map(participant_id => {
     share = sharing.share(group, records.planned_group, records.lines_of(participant_id))
-    minutes = Hundredths.units(share.parts * 100 / sharing.parts_per_minute)
+    minutes = Hundredths.units(sharing.whole_minutes(share.parts.mul_int(100)))
     ShareView { participant_id, basis: share.basis, agreement_line_id: share.line_id, minutes }
   })
 

@@ -1,5 +1,6 @@
 // Divides each slice of an outing among the people in it, and matches the shares to agreement
 // lines.
+import big { Integer }
 import json { Json }
 import sql { Row }
 import ./slicing { GroupSlice, Span, Stay, attended_minutes, supplied_minutes }
@@ -29,11 +30,56 @@ pub fn Records.lines_of(self, participant: Int) -> [Line] {
   @lines.get(participant) else []
 }
 
-// Shares are added up in parts of a minute, so that cutting an outing into many slices doesn't
-// round its minutes away. Every number up to 22 divides this one.
-pub const parts_per_minute = 232_792_560
+// ## Parts of a minute
+// Shares are added up in these, so that cutting an outing into slices doesn't round its minutes
+// away. A minute has to divide exactly among any number of people, so it has about 10^89 of them.
 
-pub type Parts = Int where 0 <= it <= slicing.last_minute * parts_per_minute
+pub type Parts = Integer where not it.negative
+
+const one_minute: Integer = least_multiple_of_all_to(max_people)
+
+spec fn parts_per_minute() -> Int { one_minute.value() }
+
+fn least_multiple_of_all_to(last: Size) -> Integer {
+  var multiple = Integer.from_int(1)
+  for n in 1..=last {
+    shared = multiple.magnitude.gcd(big.Nat.from_u64(u64(n)))
+    multiple = divide(multiple.mul_int(n), shared.to_integer())
+  }
+
+  multiple
+}
+
+fn divide(parts: Integer, by: Integer) -> Integer {
+  claim by.value() != 0
+  claim if parts.value() >= 0 and by.value() > 0 { result.value() == parts.value() / by.value() }
+
+  (parts.div_rem_floor(by) else panic("nothing is shared among nobody")).quotient
+}
+
+// Returns `minutes / among`, in parts.
+fn parts_for_each(minutes: Size, among: Size) -> Parts {
+  require among >= 1
+
+  claim result.value() == minutes * parts_per_minute() / among
+  claim if among <= max_people { result.value() * among == minutes * parts_per_minute() }
+
+  prove every n in 1..=max_people { parts_per_minute() % n == 0 }
+  prove if among <= max_people {
+    minutes * parts_per_minute() == minutes * (parts_per_minute() / among) * among
+  }
+
+  divide(one_minute.mul_int(minutes), Integer.from_int(among))
+}
+
+// Rounds down.
+pub fn whole_minutes(parts: Parts) -> Int {
+  claim result * parts_per_minute() <= parts.value() < (result + 1) * parts_per_minute()
+
+  divide(parts, one_minute).to_int() else panic("an outing is 36 hours at most")
+}
+
+// ## A slice
 
 pub type Basis =
   | equal_share
@@ -44,7 +90,7 @@ pub type Basis =
 
 pub Basis is Json
 
-pub data Share { basis: Basis, line_id: Int? = none, parts: Parts = 0 }
+pub data Share { basis: Basis, line_id: Int? = none, parts: Parts = Integer.from_int(0) }
 
 spec fn Line.permits(self, size: Int) -> Bool { @min_group <= size <= @max_group }
 
@@ -106,10 +152,10 @@ pub fn share(group: GroupSlice, planned_group: GroupSize, lines: [Line]) -> Shar
   require not group.participants.is_empty()
 
   // Nobody pays for more than an equal share of the workers, or more than their agreed share.
-  claim result.parts * group.participants.size <= group.supplied() * parts_per_minute
+  claim result.parts.value() * group.participants.size <= group.supplied() * parts_per_minute()
   claim every smallest: GroupSize {
     if has_agreed(lines, planned_group, smallest) {
-      result.parts * smallest <= group.span.minutes() * parts_per_minute
+      result.parts.value() * smallest <= group.span.minutes() * parts_per_minute()
     }
   }
 
@@ -119,15 +165,16 @@ pub fn share(group: GroupSlice, planned_group: GroupSize, lines: [Line]) -> Shar
     can_charge(lines, planned_group, id) and any line in lines {
       line.id == id
         and group.participants.size <= line.max_group * group.workers
-        and result.parts * line.min_group <= group.span.minutes() * parts_per_minute
+        and result.parts.value() * line.min_group <= group.span.minutes() * parts_per_minute()
     }
   }
 
   // Nothing is rounded off. It's exactly an equal share, or what they'd pay in that smallest group.
   claim if result.line_id is some(id) and group.participants.size <= max_people {
-    result.parts * group.participants.size == group.supplied() * parts_per_minute
+    result.parts.value() * group.participants.size == group.supplied() * parts_per_minute()
       or any line in lines {
-        line.id == id and result.parts * line.min_group == group.span.minutes() * parts_per_minute
+        line.id == id
+          and result.parts.value() * line.min_group == group.span.minutes() * parts_per_minute()
       }
   }
 
@@ -145,7 +192,7 @@ pub fn share(group: GroupSlice, planned_group: GroupSize, lines: [Line]) -> Shar
           <= group.participants.size
           <= line.max_group * group.workers {
       result.line_id == line.id
-        and result.parts * group.participants.size == group.supplied() * parts_per_minute
+        and result.parts.value() * group.participants.size == group.supplied() * parts_per_minute()
     }
   }
 
@@ -157,19 +204,22 @@ pub fn share(group: GroupSlice, planned_group: GroupSize, lines: [Line]) -> Shar
   size = max(planned_group, group.participants.size.ceil_div(group.workers))
   line = line_for(size, lines) else return Share { basis: :group_too_large }
 
-  one_worker = group.span.minutes() * parts_per_minute
-  equal = one_worker * group.workers / group.participants.size
-  cap = one_worker / line.min_group
-  prove if line.min_group * group.workers <= group.participants.size { equal <= cap } by {
-    prove equal * line.min_group * group.workers <= one_worker * group.workers
+  if group.participants.size < line.min_group * group.workers {
+    cap = parts_for_each(group.span.minutes(), among: line.min_group)
+    return Share { basis: :capped, line_id: line.id, parts: cap }
   }
 
-  Share {
-    basis: if equal > cap { :capped } else { :equal_share },
-    line_id: line.id,
-    parts: min(equal, cap),
+  equal = parts_for_each(group.span.minutes() * group.workers, among: group.participants.size)
+  spec one_worker = group.span.minutes() * parts_per_minute()
+  prove equal.value() * line.min_group <= one_worker by {
+    prove equal.value() * group.participants.size <= one_worker * group.workers
+    prove equal.value() * line.min_group * group.workers <= one_worker * group.workers
   }
+
+  Share { basis: :equal_share, line_id: line.id, parts: equal }
 }
+
+// ## An outing
 
 pub data Charge { participant_id: Int, line_id: Int, minutes: Int }
 
@@ -195,11 +245,11 @@ pub fn charges(records: Records) -> List<Charge> {
   slices = slicing.slice(records.shifts, records.stays)
   for at, group in slices {
     invariant are_on_own_lines(totals, records)
-    invariant all_parts(totals) <= slices[..at].sum(each => each.supplied()) * parts_per_minute
+    invariant all_parts(totals) <= slices[..at].sum(each => each.supplied()) * parts_per_minute()
     invariant every who: Int, smallest: GroupSize {
       if has_agreed(records.lines_of(who), records.planned_group, smallest) {
         parts_of(totals, who) * smallest
-          <= slices[..at].sum(each => each.attended(who)) * parts_per_minute
+          <= slices[..at].sum(each => each.attended(who)) * parts_per_minute()
       }
     }
 
@@ -210,12 +260,13 @@ pub fn charges(records: Records) -> List<Charge> {
 }
 
 data Payer { participant_id: Int, line_id: Int }
-type Totals = Map<Payer, Size>  // in parts of a minute
+type Totals = Map<Payer, Parts>
 
-spec fn all_parts(totals: Totals) -> Int { totals.entry_list().sum(total => total.value) }
+spec fn all_parts(totals: Totals) -> Int { totals.entry_list().sum(total => total.value.value()) }
 
 spec fn parts_of(totals: Totals, who: Int) -> Int {
-  totals.entry_list().sum(total => if total.key.participant_id == who { total.value } else { 0 })
+  totals.entry_list()
+    .sum(total => if total.key.participant_id == who { total.value.value() } else { 0 })
 }
 
 spec fn charged_to(found: [Charge], who: Int) -> Int {
@@ -230,23 +281,23 @@ spec fn are_on_own_lines(totals: Totals, records: Records) -> Bool {
 
 fn add_shares(edit totals: Totals, group: GroupSlice, records: Records) {
   claim if are_on_own_lines(old totals, records) { are_on_own_lines(totals, records) }
-  claim all_parts(totals) - all_parts(old totals) <= group.supplied() * parts_per_minute
+  claim all_parts(totals) - all_parts(old totals) <= group.supplied() * parts_per_minute()
   claim every who: Int, smallest: GroupSize {
     if has_agreed(records.lines_of(who), records.planned_group, smallest) {
       (parts_of(totals, who) - parts_of(old totals, who)) * smallest
-        <= group.attended(who) * parts_per_minute
+        <= group.attended(who) * parts_per_minute()
     }
   }
 
   for at, participant in group.participants {
     invariant if are_on_own_lines(old totals, records) { are_on_own_lines(totals, records) }
     invariant (all_parts(totals) - all_parts(old totals)) * group.participants.size
-      <= at * group.supplied() * parts_per_minute
+      <= at * group.supplied() * parts_per_minute()
     invariant every who: Int, smallest: GroupSize {
       if has_agreed(records.lines_of(who), records.planned_group, smallest) {
         (parts_of(totals, who) - parts_of(old totals, who)) * smallest
           <= group.span.minutes() * group.participants[..at].count(each => each == who)
-            * parts_per_minute
+            * parts_per_minute()
       }
     }
 
@@ -258,24 +309,42 @@ fn add_shares(edit totals: Totals, group: GroupSlice, records: Records) {
 }
 
 fn add_parts(edit totals: Totals, participant_id: Int, line_id: Int, parts: Parts) {
-  claim all_parts(totals) == all_parts(old totals) + parts
+  claim all_parts(totals) == all_parts(old totals) + parts.value()
   claim every who: Int {
     parts_of(totals, who)
-      == parts_of(old totals, who) + if who == participant_id { parts } else { 0 }
+      == parts_of(old totals, who) + if who == participant_id { parts.value() } else { 0 }
   }
 
-  totals.get_or_insert(Payer { participant_id, line_id }, 0) += parts
+  edit total = totals.get_or_insert(Payer { participant_id, line_id }, Integer.from_int(0))
+  total = total.add(parts)
 }
 
 fn round_down(totals: Totals) -> List<Charge> {
-  claim result.sum(charge => charge.minutes) * parts_per_minute <= all_parts(totals)
+  claim result.sum(charge => charge.minutes) * parts_per_minute() <= all_parts(totals)
   claim every who: Int {
-    charged_to(result, who) * parts_per_minute <= parts_of(totals, who)
+    charged_to(result, who) * parts_per_minute() <= parts_of(totals, who)
   }
 
-  totals.entry_list().map(total => Charge {
-    participant_id: total.key.participant_id,
-    line_id: total.key.line_id,
-    minutes: total.value / parts_per_minute,
-  })
+  entries = totals.entry_list()
+  var found = List<Charge>()
+  for at, total in entries {
+    invariant found.sum(charge => charge.minutes) * parts_per_minute()
+      <= entries[..at].sum(each => each.value.value())
+    invariant every who: Int {
+      charged_to(found, who) * parts_per_minute()
+        <= entries[..at].sum(each => if each.key.participant_id == who {
+          each.value.value()
+        } else {
+          0
+        })
+    }
+
+    found.push(Charge {
+      participant_id: total.key.participant_id,
+      line_id: total.key.line_id,
+      minutes: whole_minutes(total.value),
+    })
+  }
+
+  found
 }
