@@ -33,6 +33,9 @@ pub fn refusal_to_resubmit(history: [Status], version: Int) -> Refusal? {
     (history + [Status.submitted]).count(status => status.is_live) == 1
   }
 
+  // Nobody is charged again while the funder has yet to answer, or has paid.
+  claim if history.has(:submitted) or history.has(:paid) { result is not none }
+
   // A rejected line can be resubmitted.
   claim if version == history.size and history.all(status => status == :rejected) { result is none }
 

@@ -223,10 +223,30 @@ pub fn share(group: GroupSlice, planned_group: GroupSize, lines: [Line]) -> Shar
 
 pub data Charge { participant_id: Int, line_id: Int, minutes: Int }
 
+// Everyone in the slice has a line that permits both the planned size and the actual one.
+spec fn is_as_agreed(group: GroupSlice, records: Records) -> Bool {
+  size = group.participants.size
+  1 <= size <= max_people and every who in group.participants {
+    are_apart(records.lines_of(who)) and any line in records.lines_of(who) {
+      line.permits(records.planned_group)
+        and line.min_group * group.workers <= size <= line.max_group * group.workers
+    }
+  }
+}
+
+spec fn supplied_as_agreed(slices: [GroupSlice], records: Records) -> Int {
+  slices.sum(group => if is_as_agreed(group, records) { group.supplied() } else { 0 })
+}
+
 // Returns the total for each agreement line, rounded down. The provider bears the fractions.
 pub fn charges(records: Records) -> List<Charge> {
   // The minutes charged to participants never exceed the minutes that workers supplied.
   claim result.sum(charge => charge.minutes) <= supplied_minutes(records.shifts)
+
+  // Of what workers supplied while the group was as everyone agreed, the provider bears less than a
+  // minute for each charge.
+  claim supplied_as_agreed(slicing.slice(records.shifts, records.stays), records)
+    < result.sum(charge => charge.minutes) + max(result.size, 1)
 
   // Whoever else comes or goes, nobody pays more than their agreed share of the time they attended.
   claim every who: Int, smallest: GroupSize {
@@ -245,6 +265,7 @@ pub fn charges(records: Records) -> List<Charge> {
   slices = slicing.slice(records.shifts, records.stays)
   for at, group in slices {
     invariant are_on_own_lines(totals, records)
+    invariant supplied_as_agreed(slices[..at], records) * parts_per_minute() <= all_parts(totals)
     invariant all_parts(totals) <= slices[..at].sum(each => each.supplied()) * parts_per_minute()
     invariant every who: Int, smallest: GroupSize {
       if has_agreed(records.lines_of(who), records.planned_group, smallest) {
@@ -282,6 +303,11 @@ spec fn are_on_own_lines(totals: Totals, records: Records) -> Bool {
 fn add_shares(edit totals: Totals, group: GroupSlice, records: Records) {
   claim if are_on_own_lines(old totals, records) { are_on_own_lines(totals, records) }
   claim all_parts(totals) - all_parts(old totals) <= group.supplied() * parts_per_minute()
+  claim all_parts(old totals) <= all_parts(totals)
+  claim if is_as_agreed(group, records) {
+    all_parts(totals) - all_parts(old totals) == group.supplied() * parts_per_minute()
+  }
+
   claim every who: Int, smallest: GroupSize {
     if has_agreed(records.lines_of(who), records.planned_group, smallest) {
       (parts_of(totals, who) - parts_of(old totals, who)) * smallest
@@ -293,6 +319,12 @@ fn add_shares(edit totals: Totals, group: GroupSlice, records: Records) {
     invariant if are_on_own_lines(old totals, records) { are_on_own_lines(totals, records) }
     invariant (all_parts(totals) - all_parts(old totals)) * group.participants.size
       <= at * group.supplied() * parts_per_minute()
+    invariant all_parts(old totals) <= all_parts(totals)
+    invariant if is_as_agreed(group, records) {
+      (all_parts(totals) - all_parts(old totals)) * group.participants.size
+        == at * group.supplied() * parts_per_minute()
+    }
+
     invariant every who: Int, smallest: GroupSize {
       if has_agreed(records.lines_of(who), records.planned_group, smallest) {
         (parts_of(totals, who) - parts_of(old totals, who)) * smallest
@@ -320,7 +352,13 @@ fn add_parts(edit totals: Totals, participant_id: Int, line_id: Int, parts: Part
 }
 
 fn round_down(totals: Totals) -> List<Charge> {
+  claim every charge in result {
+    totals.has(Payer { participant_id: charge.participant_id, line_id: charge.line_id })
+  }
+
   claim result.sum(charge => charge.minutes) * parts_per_minute() <= all_parts(totals)
+  claim all_parts(totals)
+    < (result.sum(charge => charge.minutes) + max(result.size, 1)) * parts_per_minute()
   claim every who: Int {
     charged_to(result, who) * parts_per_minute() <= parts_of(totals, who)
   }
@@ -328,6 +366,12 @@ fn round_down(totals: Totals) -> List<Charge> {
   entries = totals.entry_list()
   var found = List<Charge>()
   for at, total in entries {
+    invariant every charge in found {
+      totals.has(Payer { participant_id: charge.participant_id, line_id: charge.line_id })
+    }
+
+    invariant entries[..at].sum(each => each.value.value()) + found.size
+      <= (found.sum(charge => charge.minutes) + found.size) * parts_per_minute()
     invariant found.sum(charge => charge.minutes) * parts_per_minute()
       <= entries[..at].sum(each => each.value.value())
     invariant every who: Int {

@@ -31,6 +31,17 @@ pub spec fn GroupSlice.attended(self, who: Int) -> Int {
   (@span.end - @span.start) * @participants.count(participant => participant == who)
 }
 
+spec fn GroupSlice.is_recorded_in(self, shifts: [Span], stays: [Stay]) -> Bool {
+  @workers == shifts.count(shift => shift.start <= @span.start and @span.end <= shift.end)
+    and every who: Int {
+      @participants.count(participant => participant == who) == stays.count(
+        stay => stay.span.start <= @span.start
+          and @span.end <= stay.span.end
+          and stay.participant == who
+      )
+    }
+}
+
 // Returns the slices in order of time, leaving out those in which nobody is there.
 pub fn slice(shifts: [Span], stays: [Stay]) -> List<GroupSlice> {
   // Slicing neither makes up time nor loses any, for the workers or for any participant.
@@ -39,9 +50,13 @@ pub fn slice(shifts: [Span], stays: [Stay]) -> List<GroupSlice> {
     result.sum(each => each.attended(who)) == attended_minutes(stays, who)
   }
 
+  // A slice has just the workers and the participants who were there throughout it.
+  claim every group in result { group.is_recorded_in(shifts, stays) }
+
   times = changes(shifts, stays)
   var slices = List<GroupSlice>(), start: Minute = 0
   for at, end in times {
+    invariant every each in slices { each.is_recorded_in(shifts, stays) }
     invariant every earlier in 0..at { times[earlier] <= start }
     invariant slices.sum(each => each.supplied()) == supplied_before(shifts, start)
     invariant every who: Int {
@@ -82,6 +97,7 @@ fn changes(shifts: [Span], stays: [Stay]) -> List<Minute> {
 }
 
 fn group_during(span: Span, shifts: [Span], stays: [Stay]) -> GroupSlice {
+  claim result.is_recorded_in(shifts, stays)
   claim result.supplied() == span.minutes() * shifts.count(shift => shift.covers(span))
   claim every who: Int {
     result.attended(who) == span.minutes() * stays_covering(stays, who, span)
