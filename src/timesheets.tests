@@ -24,6 +24,14 @@ test "a worker records their own shift, and attendance where they worked" {
   })
 }
 
+test "a worker with no shift there is refused, whether or not the participant was there" {
+  with_beach_day(_ => {
+    val = add_account("val", "worker")
+    expect attend(val, 1, 3, "10:00", "10:01").status() == 403
+    expect attend(val, 1, 3, "09:59", "10:00").status() == 403
+  })
+}
+
 test "only a coordinator enters a shift for someone else" {
   with_people(() => {
     (wes, cora) = (add_account("wes", "worker"), add_account("cora", "coordinator"))
