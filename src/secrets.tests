@@ -1,5 +1,6 @@
-// How much a worker can learn of agreements and claims. Each scene runs in two worlds that differ
-// in a secret, and the worker's replies have to be the same in both, byte for byte.
+// How much a worker can learn of agreements, claims and others' timesheets. Each scene runs in two
+// worlds that differ in a secret, and the worker's replies have to be the same in both, byte for
+// byte.
 import keys
 import server/scenarios { Reply, TestClient }
 import server/two_worlds
@@ -102,5 +103,30 @@ test "by trying corrections, a worker can find how many minutes a live line has"
     _ = created(claim_for_both(hours))
     expect wes.put("/attendance/2", times("09:00", earliest).finish()).status() == 200
     expect wes.put("/attendance/2", times("09:00", too_early).finish()).status() == 409
+  })
+}
+
+test "a worker who has no shift can't tell what's on any timesheet" {
+  set_time_limit(10m)
+
+  // Submitting a shift is how they come to see the attendance.
+  two_worlds.run(with_server, except: ["POST /outings/:id/shifts"], worlds => {
+    (wes, val) = (add_account("wes", "worker"), add_account("val", "worker"))
+    (_, ann) = (scenes.add_activity("Swimming"), scenes.add_participant("Ann"))
+    outings = [scenes.plan_outing(2), scenes.plan_outing(2)]
+    _ = worlds.secretly(admin(), [val], () => {
+      _ = created(work(wes, outings[0], "09:00", "12:00"))
+      attend(wes, outings[0], ann, "09:00", "12:00")
+    })
+
+    for (start, end) in [
+      ("08:00", "09:00"),
+      ("08:00", "13:00"),
+      ("10:00", "11:00"),
+      ("11:00", "10:00"),
+    ] {
+      for outing in outings { _ = attend(val, outing, ann, start, end) }
+      for path in ["/shifts/1", "/attendance/1"] { _ = val.put(path, times(start, end).finish()) }
+    }
   })
 }
