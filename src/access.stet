@@ -148,6 +148,17 @@ pub fn attendance(user: User) -> sql.Writable<Attendances, sql.Everyone> {
   )
 }
 
+// Call this before adding attendance. `attendance` refuses the row too, but only after the database
+// has said whether it overlaps one that the worker may not see.
+pub fn check_may_record_attendance(user: User, edit tx: Tx, outing_id: Int) {
+  if user.staff is not none { return }
+
+  own = tx.one<Int>("select id from {shifts(user)} where outing_id = {outing_id} limit 1")
+  if own is none {
+    fail error.forbidden("Submit your shift for the outing first.")
+  }
+}
+
 // ## Agreements and claims, which workers never see
 
 pub type Agreements {}

@@ -119,6 +119,7 @@ test "a worker who has no shift can't tell what's on any timesheet" {
       attend(wes, outings[0], ann, "09:00", "12:00")
     })
 
+    expect val.post("/outings/1/claims", "").status() == 403
     for (start, end) in [
       ("08:00", "09:00"),
       ("08:00", "13:00"),

@@ -90,6 +90,7 @@ data NewAttendance is Json { participant_id: Int, starts_at: Moment, ends_at: Mo
 
 fn add_attendance(user: User, edit tx: Tx, id: Int, new: NewAttendance) -> Created<Attendance> {
   outing = outings.find(edit tx, id)
+  access.check_may_record_attendance(user, edit tx, id)
   participants.check_exists(edit tx, new.participant_id)
   check_times(outing, new.starts_at, new.ends_at)
   attendance = access.attendance(user)
