@@ -3,6 +3,7 @@ import server/access_test { Customer }
 import server/request_search
 import server/scenarios
 import server/test_db
+import ./books
 import ./scenes { add_account, admin, agree, attend, created, line, times, with_server, work }
 
 with scenarios
@@ -64,6 +65,46 @@ test "workers never see agreements or claims, or change each other's shifts" {
     [:shared("/*"), :untested("POST /accounts"), :untested("/accounts/:id/token")],
     read_rows: test_db.rows,
   )
+}
+
+// Outing 1 is claimed, and each participant's agreement and line have their id.
+test "a write to a path that names nothing gets 404, whatever its ids name elsewhere" {
+  scenes.with_beach_day(_ => {
+    _ = created(admin().post("/outings/1/claims", ""))
+    before = books.load()
+    for agreement in 1..=4 {
+      for line_id in 1..=4 {
+        if agreement == line_id and agreement < 4 { continue }
+
+        path: Text = "/agreements/{agreement}/lines/{line_id}"
+        expect admin().put(path, line("1", 2, 4)).status() == 404
+        expect admin().delete(path).status() == 404
+      }
+    }
+
+    for reply in [
+      admin()
+        .put("/agreements/4", `{"reference":"No","starts_on":"2027-01-01","ends_on":"2027-01-02"}`),
+      admin().post("/agreements/4/lines", line("1", 2, 4)),
+      admin().put("/outings/4", `{"title":"No","activity_id":1,"planned_group":2}`),
+      admin().post("/outings/4/shifts", times("09:00", "10:00").put("worker_id", 2).finish()),
+      attend(admin(), 4, 1, "09:00", "10:00"),
+      admin().post("/outings/4/claims", ""),
+      scenes.pay_line(4),
+      scenes.reject_line(4),
+      scenes.withdraw_line(4),
+      scenes.resubmit_line(4),
+    ] {
+      expect reply.status() == 404
+    }
+
+    for path in ["/shifts/4", "/attendance/4"] {
+      expect admin().put(path, times("09:00", "10:00").finish()).status() == 404
+      expect admin().delete(path).status() == 404
+    }
+
+    expect books.load() == before
+  })
 }
 
 // Each seed takes about a minute.
