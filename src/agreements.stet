@@ -157,6 +157,8 @@ fn amend_line(
 }
 
 fn remove_line(coordinator: Coordinator, edit tx: Tx, id: Int, line_id: Int) -> WithLines {
+  lines = access.agreement_lines(coordinator).where("agreement_id = {id}")
+  line = error.found(tx.find<Line>(lines, line_id))
   claimed_by = tx.one<Int>(
     "select claim_line_id from {access.portions(coordinator)} where agreement_line_id = {line_id} limit 1"
   )
@@ -164,9 +166,7 @@ fn remove_line(coordinator: Coordinator, edit tx: Tx, id: Int, line_id: Int) -> 
     fail error.conflict("A line that has been claimed against has to be kept.", code: "has_claims")
   }
 
-  tx.must_change(
-    "delete from {access.agreement_lines(coordinator)} where id = {line_id} and agreement_id = {id}"
-  )
+  tx.delete(lines, line)
   apply_lines(coordinator, edit tx, id)
 }
 
