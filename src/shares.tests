@@ -89,6 +89,13 @@ test "the database refuses a change to an outing's records that isn't recalculat
   })
 }
 
+test "attendance can't be emptied from under a live claim" {
+  with_beach_day(_ => {
+    _ = created(admin().post("/outings/1/claims", ""))
+    expect is_stale_after("truncate attendance")
+  })
+}
+
 test "the database refuses a change to an agreement that isn't recalculated" {
   with_beach_day(_ => {
     later = created(agree(1, [line("1", 5, 5)], "2027-02-02", "2027-12-31"))
