@@ -2,6 +2,7 @@ import keys
 import sql
 import tasks
 import server/scenarios
+import server/test_db
 import ./books
 import ./scenes {
   admin, agree, attend, created, line, plan_outing, refusal_of, with_beach_day, work,
@@ -93,6 +94,24 @@ test "attendance can't be emptied from under a live claim" {
   with_beach_day(_ => {
     _ = created(admin().post("/outings/1/claims", ""))
     expect is_stale_after("truncate attendance")
+  })
+}
+
+test "no table that shares depend on can be truncated, and leave them as they were" {
+  with_beach_day(_ => {
+    watched = test_db.rows(
+      "select distinct tgrelid::regclass::text from pg_trigger where tgname like 'marks_stale%' order by 1"
+    )
+    expect watched.filter_map(row => row[0])
+      == ["agreement", "agreement_line", "attendance", "outing", "shift"]
+
+    before = books.load()
+    expect refusal_of("truncate agreement cascade") is not none
+    expect refusal_of("truncate agreement_line cascade") is not none
+    expect refusal_of("truncate attendance cascade") is not none
+    expect refusal_of("truncate outing cascade") is not none
+    expect refusal_of("truncate shift cascade") is not none
+    expect books.load() == before
   })
 }
 
