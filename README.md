@@ -86,7 +86,7 @@ The proofs stop at those functions. They don't cover SQL, or that a route passes
 **Checked by the database** at every commit, whichever route or program writes:
 - A claim line has at most one live version, nobody is in two places at once, and a person's agreement lines don't overlap.
 - Live claims exceed neither an outing's shifts, nor a line's hours, nor the person's stored share of the outing.
-- If an outing's plan, shifts or attendance change, or the agreement lines that apply to it, its shares are marked as recalculated afterwards. The database takes the program's word for what they come to, and this check doesn't notice a `truncate`.
+- If an outing's plan, shifts or attendance change, or the agreement lines that apply to it, its shares are marked as recalculated afterwards. The database takes the program's word for what they come to.
 
 **Only tested:**
 - That charges aren't too low, or on the wrong one of a person's lines. They're compared with a minute-by-minute model, in which people have different agreements, and leave and come back.

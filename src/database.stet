@@ -252,5 +252,18 @@ pub Migrations is db.Schema {
         """,
     ).block_rollback(),
     db_rules.always("shares_are_fresh", "outing", "not shares_are_stale"),
+    // A truncate fires no row's trigger. db_rules refuses one of the tables that a rule reads, but
+    // none reads attendance.
+    db.step(
+      "mark_stale_on_truncate",
+      """
+        create function attendance_emptied() returns trigger language plpgsql as $$ begin
+          update outing set shares_are_stale = true where id in (select outing_id from share);
+          return null;
+        end $$;
+        create trigger marks_stale_on_truncate after truncate on attendance
+          execute function attendance_emptied()
+        """,
+    ).ignorable(),
   ]
 }
