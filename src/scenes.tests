@@ -90,6 +90,10 @@ pub fn plan_outing(planned_group: Int, date: Str = "2027-02-01") -> Int {
   )
 }
 
+pub fn clock_time(minute: Int) -> Text {
+  "{(minute / 60 % 24).zero_pad(2)}:{(minute % 60).zero_pad(2)}"
+}
+
 // Begins a body with two times of day, in Sydney's summer time.
 pub fn times(start: Str, end: Str, date: Str = "2027-02-01") -> json.Writer {
   json.object().put("starts_at", "{date}T{start}:00+11:00").put("ends_at", "{date}T{end}:00+11:00")

@@ -8,7 +8,7 @@ import server/scenarios { Reply, TestClient }
 import server/test_db
 import ./books { Agreement, Books, ClaimLine, Entry, Line, Outing, Portion }
 import ./claim_rules { Status }
-import ./scenes { admin, created }
+import ./scenes { admin, clock_time, created }
 
 with scenarios
 with Keys, keys.KeyChecks = scenes.test_keys()
@@ -60,10 +60,6 @@ fn Times.onto(self, entry: Entry, outing: Outing) -> Entry {
 
 fn times_json(entry: Entry) -> json.Writer {
   scenes.times(clock_time(entry.start), clock_time(entry.end), date_of(entry.start / (24 * 60)))
-}
-
-fn clock_time(minute: Int) -> Text {
-  "{(minute / 60 % 24).zero_pad(2)}:{(minute % 60).zero_pad(2)}"
 }
 
 fn Period.onto(self, agreement: Agreement) -> Agreement {

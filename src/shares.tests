@@ -169,3 +169,46 @@ test "a claim, an amendment and late timesheets that race leave fresh shares and
     expect stored.shares == stored.fresh_shares() and stored.broken_rule() is none
   })
 }
+
+// Returns how many requests Postgres has for an amendment, which has to leave every share fresh.
+fn requests_for(amend: fn() -> scenarios.Reply) -> Int {
+  before = scenarios.checkpoint().requests
+  expect amend().status() is 200 | 201
+  requests = scenarios.checkpoint().requests - before
+
+  stored = books.load()
+  expect stored.shares == stored.fresh_shares()
+  requests
+}
+
+// Ann has this many outings to herself, and each kind of amendment changes her share of them all.
+fn requests_for_amendments(outings: Int) -> List<Int> {
+  var requests = List<Int>()
+  scenes.with_people(() => {
+    wes = scenes.add_account("wes", "worker")
+    for n in 0..outings {
+      (outing, start, end) =
+        (plan_outing(2), scenes.clock_time(2 * n), scenes.clock_time(2 * n + 2))
+      _ = created(work(wes, outing, start, end))
+      _ = created(attend(wes, outing, 1, start, end))
+    }
+
+    january = `{"reference":"Short","starts_on":"2027-01-01","ends_on":"2027-01-31"}`
+    requests = [
+      requests_for(() => agree(1, [line("10", 2, 4)])),
+      requests_for(() => admin().put("/agreements/1/lines/1", line("10", 1, 4))),
+      requests_for(() => admin().delete("/agreements/1/lines/1")),
+      requests_for(() => admin().post("/agreements/1/lines", line("10", 2, 4))),
+      requests_for(() => admin().put("/agreements/1", january)),
+    ]
+  })
+
+  requests
+}
+
+// A transaction that waits for the database on each outing is too long to commit on a busy day.
+test "an amendment takes well under one request to the database for each outing" {
+  set_time_limit(5m)
+  (few, many) = (requests_for_amendments(1), requests_for_amendments(121))
+  for at, requests in many { expect requests - few[at] < 120 / 4 }
+}
