@@ -1,7 +1,7 @@
 #!/usr/bin/env python3
 """Amends an agreement that has five years of daily outings, while others record and claim theirs.
 
-It takes about two minutes, and needs an empty database:
+It takes up to two minutes, depends on a machine that keeps up, and needs an empty database:
 
     DATA=$(mktemp -d) PROGRAM=tmp/main PORT=8123 kit/bin/with-database slow/long_agreement.py
 """
@@ -30,8 +30,8 @@ def record_outing(group, days_ago):
     date = str((DAY - timedelta(days_ago)).date())
     outing = add("/outings", title="Walk", activity_id=1, planned_group=2, date=date)
     add(f"/outings/{outing}/shifts", worker_id=worker, **times(start, start + 120))
-    for person in people:
-        add(f"/outings/{outing}/attendance", participant_id=person, **times(start, start + 120))
+    for person, stayed in zip(people, [120, 60]):
+        add(f"/outings/{outing}/attendance", participant_id=person, **times(start, start + stayed))
     add(f"/outings/{outing}/claims")
 
 
@@ -55,6 +55,7 @@ def amend_while_busy():
                 ("PUT", "/agreements/1/lines/1", {**LINE, "hours": 6000}, 200),
                 ("PUT", "/agreements/1", {"reference": "Renamed", **PERIOD}, 200),
                 ("POST", "/agreements/1/lines", {**LINE, "min_group": 5, "max_group": 6}, 201),
+                ("PUT", "/agreements/1/lines/1", {**LINE, "min_group": 1}, 200),
             ]:
                 time.sleep(1)
                 began = time.monotonic()
@@ -64,7 +65,8 @@ def amend_while_busy():
             done.set()
         list(others)
 
-    assert call("GET", "/agreements/1/forecast")["items"][0]["used_minutes"] == 60 * DAYS
+    # The last amendment raised their share of every outing from 60 minutes.
+    assert call("GET", "/agreements/1/forecast")["items"][0]["used_minutes"] == 90 * DAYS
 
 
 with_server(amend_while_busy)

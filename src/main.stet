@@ -67,6 +67,9 @@ pub fn main() {
   // Transactions behave as if they ran one at a time, across all copies of the server. So what a
   // handler has checked is still true when it commits.
   var opened = db.open_from_settings(db.all_serializable())
+
+  // The usual ten tries can all be used up while an amendment rewrites years of shares.
+  opened.max_attempts = 30
   opened.migrate<database.Migrations>()
 
   cores.each(config.core_count(port), _ => {

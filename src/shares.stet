@@ -7,7 +7,6 @@ import sql { Row }
 import time { Date }
 import server/db { Tx }
 import server/http
-import server/row
 import server/verbs { Verbs }
 import ./access { Coordinator }
 import ./outings { Outing }
@@ -18,36 +17,69 @@ pub fn add_routes(edit router: http.Router<Text>) {
   router.query("GET /outings/:id/shares", show_shares)
 }
 
-data Times is Row { starts_at: Moment, ends_at: Moment }
+data Times is Row { outing_id: Int, starts_at: Moment, ends_at: Moment }
 data StayRow is Row { participant_id: Int, times: Times }
-data LineRow is Row { participant_id: Int, line: Line }
+
+data LineRow is Row {
+  participant_id: Int,
+  activity_id: Int,
+  starts_on: Date,
+  ends_on: Date,
+  line: Line,
+}
 
 fn Times.span(self, outing: Outing) -> Span {
   outing.span(@starts_at, @ends_at) else panic("times are checked before they're saved")
 }
 
-fn load_records(edit tx: Tx, outing: Outing) -> Records {
-  shifts = tx.all<Times>("select * from {access.all_shifts()} where outing_id = {outing.id}")
+// The rows that some outings' shares depend on.
+data Loaded {
+  shifts: Map<Int, List<Times>>,   // by outing
+  stays: Map<Int, List<StayRow>>,  // by outing
+  lines: Map<Int, List<LineRow>>,  // by participant
+}
+
+fn load_records(edit tx: Tx, wanted: [Outing]) -> Loaded {
+  ids = wanted.map(outing => outing.id.value)
+  shifts = tx.all<Times>("select * from {access.all_shifts()} where outing_id = any({ids})")
   stays = tx.all<StayRow>(
-    "select * from {access.all_attendance()} where outing_id = {outing.id} order by participant_id"
+    "select * from {access.all_attendance()} where outing_id = any({ids}) order by participant_id"
   )
 
   attended = stays.map(stay => stay.participant_id)
-  funded = tx.all<LineRow>("""
-    select participant_id, line.id, min_group, max_group from {access.all_agreements()}
+  (activities, dates) =
+    (wanted.map(outing => outing.activity_id), wanted.map(outing => outing.date))
+  lines = tx.all<LineRow>("""
+    select participant_id, activity_id, starts_on, ends_on, line.id, min_group, max_group
+    from {access.all_agreements()}
     join {access.all_agreement_lines()} line on line.agreement_id = agreement.id
-    where participant_id = any({attended}) and activity_id = {outing.activity_id}
-      and starts_on <= {outing.date} and {outing.date} <= ends_on
+    where participant_id = any({attended}) and activity_id = any({activities})
+      and starts_on <= {dates.max()} and {dates.min()} <= ends_on
     """)
 
+  Loaded {
+    shifts: shifts.group_by(shift => shift.outing_id),
+    stays: stays.group_by(stay => stay.times.outing_id),
+    lines: lines.group_by(line => line.participant_id),
+  }
+}
+
+fn LineRow.applies_to(self, outing: Outing) -> Bool {
+  @activity_id == outing.activity_id and @starts_on <= outing.date <= @ends_on
+}
+
+fn Loaded.records_of(self, outing: Outing) -> Records {
+  stays = @stays.get(outing.id.value) else []
   var lines = Map<Int, List<Line>>()
-  for found in funded {
-    lines.get_or_insert(found.participant_id, []).push(found.line)
+  for stay in stays {
+    theirs = @lines.get(stay.participant_id) else []
+    lines[stay.participant_id] =
+      theirs.filter(each => each.applies_to(outing)).map(each => each.line)
   }
 
   Records {
     planned_group: outing.planned_group,
-    shifts: shifts.map(shift => shift.span(outing)),
+    shifts: (@shifts.get(outing.id.value) else []).map(shift => shift.span(outing)),
     stays: stays.map(stay => Stay {
       participant: stay.participant_id,
       span: stay.times.span(outing),
@@ -63,42 +95,58 @@ data Total is Json, Row {
   minutes: Int,
 }
 
-fn stored_totals(edit tx: Tx, outing: Outing) -> List<Total> {
+fn stored_totals(edit tx: Tx, outing_ids: [Int]) -> List<Total> {
   tx.all<Total>(
-    "select * from {access.all_shares()} where outing_id = {outing.id} order by agreement_line_id"
+    "select * from {access.all_shares()} where outing_id = any({outing_ids}) order by agreement_line_id"
   )
 }
 
-// Fails if the outing's records no longer support one of its live claim lines. The refusal only
-// names that line if it's for a coordinator.
-pub fn recalculate(edit tx: Tx, outing_id: Int, coordinator: Coordinator?) {
-  outing = row.required(
-    tx.execute_one<Outing>(
-      "update {access.all_outings()} set shares_are_stale = false where id = {outing_id} returning *"
-    )
-  )
-  charges = sharing.charges(load_records(edit tx, outing)).filter(charge => charge.minutes > 0)
-  totals = charges.sorted_by(charge => charge.line_id).map(charge => Total {
+fn fresh_totals(outing: Outing, loaded: Loaded) -> List<Total> {
+  charges = sharing.charges(loaded.records_of(outing)).filter(charge => charge.minutes > 0)
+  charges.map(charge => Total {
     outing_id: outing.id.value,
     participant_id: charge.participant_id,
     agreement_line_id: charge.line_id,
     minutes: charge.minutes,
   })
+}
 
-  if totals == stored_totals(edit tx, outing) { return }
+// Fails if the outing's records no longer support one of its live claim lines. The refusal only
+// names that line if it's for a coordinator.
+pub fn recalculate(edit tx: Tx, outing_id: Int, coordinator: Coordinator?) {
+  recalculate_all(edit tx, [outing_id], coordinator)
+}
 
-  tx.execute("delete from {access.all_shares()} where outing_id = {outing.id}")
-  _ = tx.insert_all(access.all_shares(), totals)
-  if first_overcharged_line(edit tx, outing) is some(id) { fail would_overcharge(id, coordinator) }
+fn recalculate_all(edit tx: Tx, outing_ids: [Int], coordinator: Coordinator?) {
+  cleared = tx.execute_all<Outing>(
+    "update {access.all_outings()} set shares_are_stale = false where id = any({outing_ids}) returning *"
+  )
+  loaded = load_records(edit tx, cleared)
+  fresh = Set.of(cleared.flat_map(outing => fresh_totals(outing, loaded)))
+  stored = Set.of(stored_totals(edit tx, outing_ids))
+  if fresh == stored { return }
+
+  // The database checks its rules for each row that's written, so those that are right are left.
+  wrong = stored.difference(fresh)
+  (of_outings, of_lines) =
+    (wrong.map(total => total.outing_id), wrong.map(total => total.agreement_line_id))
+  tx.execute("""
+    delete from {access.all_shares()} where (outing_id, agreement_line_id) in
+      (select unnest({of_outings}::bigint[]), unnest({of_lines}::bigint[]))
+    """)
+  _ = tx.insert_all(access.all_shares(), fresh.difference(stored).keys())
+  if first_overcharged_line(edit tx, outing_ids) is some(id) {
+    fail would_overcharge(id, coordinator)
+  }
 }
 
 // One person's times change what the others owe, so this looks at everyone's lines.
-fn first_overcharged_line(edit tx: Tx, outing: Outing) -> Int? {
+fn first_overcharged_line(edit tx: Tx, outing_ids: [Int]) -> Int? {
   tx.one<Int>("""
     select live.claim_line_id from {access.all_live_portions()} live
     left join {access.all_shares()}
       on share.outing_id = live.outing_id and share.agreement_line_id = live.agreement_line_id
-    where live.outing_id = {outing.id} and live.minutes > coalesce(share.minutes, 0)
+    where live.outing_id = any({outing_ids}) and live.minutes > coalesce(share.minutes, 0)
     order by live.claim_line_id limit 1
     """)
 }
@@ -114,6 +162,11 @@ fn would_overcharge(claim_line_id: Int, coordinator: Coordinator?) -> error.Erro
   )
 }
 
+// A transaction that takes seconds may conflict on every try, so outings are recalculated many at a
+// time. Other requests on this core wait for each batch, which is about 0.4 s of the largest
+// outings.
+const batch_size = 32
+
 // Recalculates the outings that a participant attended from one date through another.
 pub fn recalculate_for(
   coordinator: Coordinator,
@@ -127,7 +180,7 @@ pub fn recalculate_for(
       and id in (select outing_id from {access.all_attendance()} where participant_id = {participant_id})
     order by id
     """)
-  for outing_id in attended { recalculate(edit tx, outing_id, coordinator) }
+  for batch in attended.chunks(batch_size) { recalculate_all(edit tx, batch, coordinator) }
 }
 
 type Hundredths = Decimal(2)
@@ -150,8 +203,8 @@ data Breakdown is Json {
 
 fn show_shares(_: Coordinator, edit tx: Tx, id: Int) -> Breakdown {
   outing = outings.find(edit tx, id)
-  records = load_records(edit tx, outing)
-  totals = stored_totals(edit tx, outing)
+  records = load_records(edit tx, [outing]).records_of(outing)
+  totals = stored_totals(edit tx, [id])
   slices = slicing.slice(records.shifts, records.stays)
   Breakdown {
     supplied_minutes: records.shifts.sum(shift => shift.minutes()),

@@ -5,7 +5,7 @@ import server/scenarios
 import server/test_db
 import ./books
 import ./scenes {
-  admin, agree, attend, created, line, plan_outing, refusal_of, with_beach_day, work,
+  admin, agree, attend, created, line, plan_outing, refusal_of, with_beach_day, with_people, work,
 }
 
 with scenarios
@@ -58,6 +58,27 @@ test "only an agreement for the outing's activity and date applies, even if it's
 
     _ = created(agree(1, [line("5", 1, 1)], "2026-12-30", "2026-12-30"))
     expect admin().get("/outings/{outing}/shares").int_at("chargeable_minutes") == 60
+  })
+}
+
+test "outings that are recalculated together each keep to their own date and activity" {
+  with_people(() => {
+    wes = scenes.add_account("wes", "worker")
+    dates = ["2027-02-01", "2027-02-02", "2027-02-03", "2027-02-04"]
+    for date in dates {
+      outing = plan_outing(2, date)
+      _ = created(work(wes, outing, "09:00", "10:00", date))
+      for participant in [1, 2] {
+        _ = created(attend(wes, outing, participant, "09:00", "10:00", date))
+      }
+    }
+
+    art = `{"title":"Studio","activity_id":2,"planned_group":2}`
+    expect admin().put("/outings/3", art).status() == 200
+    _ = created(agree(2, [line("10", 2, 4)], dates[1], dates[2]))
+    _ = created(agree(1, [line("10", 2, 4), line("10", 2, 4, activity: 2)]))
+    expect books.load().shares.map(share => (share.outing_id, share.line_id))
+      == [(1, 2), (2, 1), (2, 2), (3, 3), (4, 2)]
   })
 }
 
