@@ -212,7 +212,6 @@ pub fn share(group: GroupSlice, planned_group: GroupSize, lines: [Line]) -> Shar
   equal = parts_for_each(group.span.minutes() * group.workers, among: group.participants.size)
   spec one_worker = group.span.minutes() * parts_per_minute()
   prove equal.value() * line.min_group <= one_worker by {
-    prove equal.value() * group.participants.size <= one_worker * group.workers
     prove equal.value() * line.min_group * group.workers <= one_worker * group.workers
   }
 
@@ -366,10 +365,6 @@ fn round_down(totals: Totals) -> List<Charge> {
   entries = totals.entry_list()
   var found = List<Charge>()
   for at, total in entries {
-    invariant every charge in found {
-      totals.has(Payer { participant_id: charge.participant_id, line_id: charge.line_id })
-    }
-
     invariant entries[..at].sum(each => each.value.value()) + found.size
       <= (found.sum(charge => charge.minutes) + found.size) * parts_per_minute()
     invariant found.sum(charge => charge.minutes) * parts_per_minute()

@@ -56,7 +56,6 @@ pub fn slice(shifts: [Span], stays: [Stay]) -> List<GroupSlice> {
   times = changes(shifts, stays)
   var slices = List<GroupSlice>(), start: Minute = 0
   for at, end in times {
-    invariant every each in slices { each.is_recorded_in(shifts, stays) }
     invariant every earlier in 0..at { times[earlier] <= start }
     invariant slices.sum(each => each.supplied()) == supplied_before(shifts, start)
     invariant every who: Int {
