@@ -1,8 +1,11 @@
 # Notes
 
 ## Open questions
-- **May workers change a timesheet once its outing has a live claim line?** Today they may, and rule 6 refuses a change that would leave a live line too high. That refusal falls short of rule 7. It names nothing, but it shows that the outing has a live line, and by trying other times a worker can work out a line's minutes. From those they can infer the person's agreed share, or that their hours ran out. Refusing all of a worker's changes to such an outing would show only that it has a live line, but a coordinator would have to enter every late timesheet.
-- **What is a person's "agreed share"?** Each outing is planned for a group size, in participants for each worker. We take the person's agreement line that permits that size, or failing that their next for larger groups, and their agreed share is one worker divided by that line's smallest group. A line for groups of 2 to 4 agrees to half a worker at most, and one for exactly 3 agrees to a third. When others leave, a charge may rise as far as that, and the provider bears the rest.
+- **May workers change a timesheet once its outing has a live claim line?** Today they may, and rule 6 refuses a change that would leave a live line too high. That refusal falls short of rule 7. It names nothing, but it shows that the outing has a live line, and by trying other times a worker can work out a line's minutes. From those they can infer the person's agreed share, or that their hours ran out. Refusing all of a worker's changes to such an outing would show only that it has a live line, but a coordinator would have to enter every late timesheet. Either way a refused correction isn't recorded, so the line stays too high unless the worker tells someone. Holding it for a coordinator to approve would fix that. A reply also takes a few milliseconds longer when it changes a share, which can show that someone there has an agreement.
+- **What is a person's "agreed share"?** Each outing is planned for a group size, in participants for each worker. We take the person's agreement line that permits that size, or failing that their next for larger groups, and their agreed share is one worker divided by that line's smallest group. A line for groups of 2 to 4 agrees to half a worker at most, and one for exactly 3 agrees to a third. When others leave, a charge may rise as far as that, and the provider bears the rest. So a line for groups of 1 to 4 gives no protection: on a four-hour outing planned for four, someone whose companions leave after an hour pays 195 minutes, and not 60. The alternative is to cap everyone at their share of the planned group.
+- **Should a forecast follow recent use?** It uses the average since the agreement began, so it misses support that started late. Someone with 20 hours for the year to March, who has used 15 in the last three weeks, isn't listed in January. Once hours are gone, `runs_out_on` comes from that average too, and can be before their first outing. The alternative is the pace of the last few weeks, and the real date for hours that have run out.
+- **Should a paid line that's withdrawn be tracked until it's repaid?** Today nothing shows that it was paid, and it can be resubmitted in full at once. So if nobody repays it, the provider is paid twice. The alternative is a status for lines that await repayment.
+- **Should workers be rostered to outings?** Today any worker may submit a shift for any outing. That lets them see, change or remove its attendance, and they can then remove the shift. The alternative is for a coordinator to say who works each outing.
 - **Does it matter why a group is small?** We assume not. A late arrival, an absence or an extra worker is treated as an early departure is. Time that is meant to be one to one needs an outing of its own.
 - **Are funded hours a worker's hours, or hours of attendance?** We take them as a worker's, so three hours in a group of three use one funded hour.
 - **Should claims have prices?** The spec gives none, so claims are in minutes. It names no funder either, so a coordinator passes claims on and enters the answers.
@@ -14,7 +17,7 @@
 4. Nobody is counted in two places at once, as a worker or as a participant.
 5. No more is claimed against an agreement line than the hours that it funds.
 6. A correction never leaves someone charged for more than the records support.
-7. Workers never see agreements or claims, and never change each other's shifts.
+7. Workers never see agreements or claims, and never change each other's shifts. What they can still infer is the first question above.
 
 ## Other rules
 Shares
@@ -27,7 +30,7 @@ Outings and timesheets
 - The outing's date decides which agreements apply, even if it runs past midnight. The date can't be changed.
 - Correcting an outing's planned group size can change everyone's agreed share of it.
 - Times are whole minutes that have already passed, within 36 hours after the outing's day starts. When the clocks change, the minutes that really passed are the ones that count.
-- A worker sees and changes only their own shifts, and the attendance of outings where they have one. So they submit their shift first, which they may do for any outing.
+- A worker sees and changes only their own shifts, and the attendance of outings where they have one. So they submit their shift first, which they may do for any outing. There, a refusal for an overlap tells them that the participant was recorded somewhere at that time.
 
 Agreements
 - An agreement includes its first and last dates. Two of a person's lines can't fund the same activity, day and group size.

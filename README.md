@@ -15,6 +15,8 @@ That serves http://127.0.0.1:8080 on a development database. In production, set 
 
 Stop any build from before the migration `mark_stale_shares` when you upgrade. Once that has run, such a build can't save a change that affects shares, or start again.
 
+Builds from before the migration `mark_stale_on_truncate` could round a share a minute too low, where a group or a line's smallest group was over 22. Saving the outing again with `PUT /outings/:id` corrects its shares.
+
 On an empty database, this claims for an outing where Bo leaves after an hour:
 
     post() { curl -s -w '\n' "127.0.0.1:8080$1" -H "Authorization: Bearer $ADMIN_TOKEN" --json "$2"; }
@@ -74,14 +76,15 @@ A list has `items`, and a `next` to pass as `?after=` if there are more. A refus
 
 **Proved,** for any shifts, attendance and agreement lines that the calculation is given:
 - An outing's charges add up to no more than the minutes that its workers supplied.
+- They add up to at least what was supplied while everyone there had a line for both the planned and the actual group size, less under a minute for each charge.
 - Whoever else comes or goes, a person pays at most their agreed share of the time that they attended. Their line for the planned group size sets that share, or failing that their next line for larger groups, provided that their lines don't overlap. If they have neither, they aren't charged.
-- Charges only go to the person's own lines. Their share of a slice is no more than they'd pay in the smallest group of the line that it goes to. While their line for the planned size permits the actual size too, that share is an equal one.
-- The slices add up to exactly the minutes that workers supplied, and that each person attended. Recorded times become the minutes that really passed between them.
+- Charges only go to the person's own lines. Their share of a slice is no more than they'd pay in the smallest group of the line that it goes to. It's exactly that or exactly an equal share, with nothing rounded off, and it's the equal share while their line for the planned size permits the actual size too.
+- Each slice has just the workers and participants who were there throughout it. The slices add up to exactly the minutes that workers supplied, and that each person attended. Recorded times become the minutes that really passed between them.
 - The minutes allowed for a claim are the whole share, or else all the funded minutes that are left.
 - A resubmission is allowed only if none of the line's versions is live, and no allowed change of status brings a version back to life.
 - The forecast finds the first day of an agreement that its hours won't cover at the pace so far, counting days by number.
 
-The proofs stop at those functions. They don't cover SQL, or that a route passes in the right records and saves the answer, and they put no lower limit on an outing's total charges.
+The lower limit and the exact shares are for up to 200 people at once, which is all that an outing holds, and for lines that don't overlap. The proofs stop at those functions. They don't cover SQL, or that a route passes in the right records and saves the answer.
 
 **Checked by the database** at every commit, whichever route or program writes:
 - A claim line has at most one live version, nobody is in two places at once, and a person's agreement lines don't overlap.
@@ -89,7 +92,8 @@ The proofs stop at those functions. They don't cover SQL, or that a route passes
 - If an outing's plan, shifts or attendance change, or the agreement lines that apply to it, its shares are marked as recalculated afterwards. The database takes the program's word for what they come to.
 
 **Only tested:**
-- That charges aren't too low, or on the wrong one of a person's lines. They're compared with a minute-by-minute model, in which people have different agreements, and leave and come back.
+- That each person's total is just the sum of their shares, and on the right one of their lines. The proved limits leave room for a mistake there. Totals are compared with an exact minute-by-minute model, for crowds of up to 200, and for people who have different agreements, and leave and come back.
 - That the right records are loaded and saved. After each of a drawn series of requests, stored shares and claims have to match ones worked out afresh, and a change has to be refused just when it would break a rule.
 - What a worker can learn of agreements and claims. While no line is live, their replies are the same with those and without. Once one is, they learn whether each change to the timesheet would leave a live line too high, and the refusal says no more. That's still enough to work out a line's minutes, which is the first question in NOTES.md. How long a reply takes isn't tested.
-- Dates and time zones, including days when the clocks change, who may use each route, retries, and requests that race. slow/largest.py tries the largest outing.
+- That a worker learns nothing of any timesheet until they submit a shift.
+- Dates and time zones, including days when the clocks change, who may use each route, retries, and requests that race. slow/largest.py tries the largest outing, and slow/long_agreement.py amends five years of outings while others work.
