@@ -140,6 +140,14 @@ test "a paid line stays live until it's withdrawn" {
   })
 }
 
+test "a paid line that's withdrawn can't be claimed again at once" {
+  with_beach_day(_ => {
+    _ = created(claim_for(1))
+    expect pay_line(1).status() == 200 and withdraw_line(1).status() == 200
+    expect resubmit_line(1).status() == 409
+  })
+}
+
 test "when coordinators claim or resubmit together, only one succeeds" {
   with_beach_day(_ => {
     expect tasks.map_index(3, _ => claim_for(1).status()).sorted() == [201, 409, 409]
