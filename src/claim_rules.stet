@@ -43,6 +43,12 @@ pub fn refusal_to_resubmit(history: [Status], version: Int) -> Refusal? {
   if history.any(status => status.is_live) { :still_live } else { none }
 }
 
+// Nobody is paid twice. Whatever is done with a paid line, that alone never lets it be claimed
+// again.
+claim every earlier: [Status], next: Status, version: Int {
+  if can_become(:paid, next) { refusal_to_resubmit(earlier + [next], version) is not none }
+}
+
 // Returns how many of a share's minutes can be claimed against an agreement line.
 pub fn claimable(share: Size, funded: Size, already_claimed: Size) -> Size {
   require already_claimed <= funded
