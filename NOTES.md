@@ -4,7 +4,6 @@
 - **May workers change a timesheet once its outing has a live claim line?** Today they may, and rule 6 refuses a change that would leave a live line too high. That refusal falls short of rule 7. It names nothing, but it shows that the outing has a live line, and by trying other times a worker can work out a line's minutes. From those they can infer the person's agreed share, or that their hours ran out. Refusing all of a worker's changes to such an outing would show only that it has a live line, but a coordinator would have to enter every late timesheet. Either way a refused correction isn't recorded, so the line stays too high unless the worker tells someone. Holding it for a coordinator to approve would fix that. A reply also takes a few milliseconds longer when it changes a share, which can show that someone there has an agreement.
 - **What is a person's "agreed share"?** Each outing is planned for a group size, in participants for each worker. We take the person's agreement line that permits that size, or failing that their next for larger groups, and their agreed share is one worker divided by that line's smallest group. A line for groups of 2 to 4 agrees to half a worker at most, and one for exactly 3 agrees to a third. When others leave, a charge may rise as far as that, and the provider bears the rest. So a line for groups of 1 to 4 gives no protection: on a four-hour outing planned for four, someone whose companions leave after an hour pays 195 minutes, and not 60. The alternative is to cap everyone at their share of the planned group.
 - **Should a forecast follow recent use?** It uses the average since the agreement began, so it misses support that started late. Someone with 20 hours for the year to March, who has used 15 in the last three weeks, isn't listed in January. Once hours are gone, `runs_out_on` comes from that average too, and can be before their first outing. The alternative is the pace of the last few weeks, and the real date for hours that have run out.
-- **Should a paid line that's withdrawn be tracked until it's repaid?** Today nothing shows that it was paid, and it can be resubmitted in full at once. So if nobody repays it, the provider is paid twice. The alternative is a status for lines that await repayment.
 - **Should workers be rostered to outings?** Today any worker may submit a shift for any outing. That lets them see, change or remove its attendance, and they can then remove the shift. The alternative is for a coordinator to say who works each outing.
 - **Does it matter why a group is small?** We assume not. A late arrival, an absence or an extra worker is treated as an early departure is. Time that is meant to be one to one needs an outing of its own.
 - **Are funded hours a worker's hours, or hours of attendance?** We take them as a worker's, so three hours in a group of three use one funded hour.
@@ -18,6 +17,7 @@
 5. No more is claimed against an agreement line than the hours that it funds.
 6. A correction never leaves someone charged for more than the records support.
 7. Workers never see agreements or claims, and never change each other's shifts. What they can still infer is the first question above.
+8. A line that was paid is never claimed again until it's been repaid.
 
 ## Other rules
 Shares
@@ -38,8 +38,9 @@ Agreements
 
 Claims
 - A claim line is one participant's charge for one outing. It's live while it's submitted or paid.
-- Only a submitted line can be paid or rejected. A submitted, paid or rejected line can be withdrawn, and any repayment happens outside the service.
-- Only a line's latest version can be resubmitted, once it's rejected or withdrawn. Until then its hours are free for other claims.
+- Only a submitted line can be paid or rejected. A submitted or rejected line that's withdrawn becomes `withdrawn`, and a paid one `repayment_due`. Only that can become `repaid`, which a coordinator enters once the money has gone back outside the service.
+- A line that awaits repayment isn't live, so its hours are free and its records can be corrected. Lines that were withdrawn before repayments were tracked stay `withdrawn`, even if they had been paid.
+- Only a line's latest version can be resubmitted, once it's rejected, withdrawn or repaid. Until then its hours are free for other claims.
 - When hours run short, the first claim to be made gets them. A line shows what was left out as `unfunded_minutes`, and someone with nothing funded gets no line.
 - Any change that would make a live line too high, including a late shift or attendance, is refused until that line is rejected or withdrawn. The refusal gives the line's id to a coordinator, and tells a worker only that a coordinator has to deal with it. A change that raises a share leaves the line as it is.
 

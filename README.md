@@ -13,7 +13,7 @@ Build it with `stet build`, which writes tmp/main. Postgres 14 or later has to b
 
 That serves http://127.0.0.1:8080 on a development database. In production, set DATABASE_URL and run the program itself. HOST and PORT say where it listens, and HOSTS lists the names that it answers to. TIME_ZONE is the provider's, and is UTC if it isn't set.
 
-Stop any build from before the migration `mark_stale_shares` when you upgrade. Once that has run, such a build can't save a change that affects shares, or start again.
+Stop any build from before the migration `track_repayments` when you upgrade. Once that has run, such a build can't withdraw a paid line, read one that has a new status, or start again. One from before `mark_stale_shares` can't save a change that affects shares either.
 
 Builds from before the migration `mark_stale_on_truncate` could round a share a minute too low, where a group or a line's smallest group was over 22. Saving the outing again with `PUT /outings/:id` corrects its shares.
 
@@ -67,7 +67,8 @@ Send `Authorization: Bearer TOKEN`. The admin may do all that a coordinator may,
 | Coordinator | `POST /outings/:id/claims` | Claims for everyone who has no line for the outing yet |
 | Coordinator | `GET /claims/:id`, `/claim-lines/:id` | |
 | Coordinator | `GET /claim-lines?outing_id=&participant_id=&status=&latest=` | `?status=rejected&latest=true` lists those awaiting correction |
-| Coordinator | `POST /claim-lines/:id/pay`, `…/reject`, `…/withdraw` | The last two take a `reason` |
+| Coordinator | `POST /claim-lines/:id/pay`, `…/reject`, `…/withdraw` | The last two take a `reason`. A paid line that's withdrawn becomes `repayment_due` |
+| Coordinator | `POST /claim-lines/:id/repay` | Makes such a line `repaid`, so that it can be resubmitted |
 | Coordinator | `POST /claim-lines/:id/resubmit` | Claims a new version, from the corrected records |
 
 A list has `items`, and a `next` to pass as `?after=` if there are more. A refusal has an `error`, and often a `code` or a `field`. A write that's repeated with the same `Idempotency-Key` header is done once, apart from replacing a token.
@@ -81,13 +82,14 @@ A list has `items`, and a `next` to pass as `?after=` if there are more. A refus
 - Charges only go to the person's own lines. Their share of a slice is no more than they'd pay in the smallest group of the line that it goes to. It's exactly that or exactly an equal share, with nothing rounded off, and it's the equal share while their line for the planned size permits the actual size too.
 - Each slice has just the workers and participants who were there throughout it. The slices add up to exactly the minutes that workers supplied, and that each person attended. Recorded times become the minutes that really passed between them.
 - The minutes allowed for a claim are the whole share, or else all the funded minutes that are left.
-- A resubmission is allowed only if none of the line's versions is live, and no allowed change of status brings a version back to life.
+- A resubmission is allowed only if none of the line's versions is live or awaits repayment, and no allowed change of status brings a version back to life. A paid line can only go on to await repayment, and from there to be repaid.
 - The forecast finds the first day of an agreement that its hours won't cover at the pace so far, counting days by number.
 
 The lower limit and the exact shares are for up to 200 people at once, which is all that an outing holds, and for lines that don't overlap. The proofs stop at those functions. They don't cover SQL, or that a route passes in the right records and saves the answer.
 
 **Checked by the database** at every commit, whichever route or program writes:
 - A claim line has at most one live version, nobody is in two places at once, and a person's agreement lines don't overlap.
+- A paid line's status only goes on to `repayment_due` and then `repaid`, and until then no other version of it is live.
 - Live claims exceed neither an outing's shifts, nor a line's hours, nor the person's stored share of the outing.
 - If an outing's plan, shifts or attendance change, or the agreement lines that apply to it, its shares are marked as recalculated afterwards. The database takes the program's word for what they come to.
 

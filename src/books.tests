@@ -174,6 +174,7 @@ pub type Rule =
   | within_supply
   | within_funding
   | one_live_version
+  | repaid_first
 
 pub fn Books.broken_rule(self) -> Rule? {
   if any_pair(@shifts, Entry.overlaps) or any_pair(@stays, Entry.overlaps) { return :in_one_place }
@@ -200,6 +201,15 @@ pub fn Books.broken_rule(self) -> Rule? {
   live = @claim_lines.filter(line => line.is_live())
   if any_pair(live, (a, b) => a.outing_id == b.outing_id and a.participant_id == b.participant_id) {
     return :one_live_version
+  }
+
+  if any_pair(
+    @claim_lines,
+    (earlier, later) => earlier.status is :paid | :repayment_due
+      and earlier.outing_id == later.outing_id
+      and earlier.participant_id == later.participant_id,
+  ) {
+    return :repaid_first
   }
 
   none

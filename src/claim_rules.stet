@@ -2,21 +2,25 @@
 import json { Json }
 import sql { Row }
 
-// A live line is one that the provider is asking to be paid for, or has been paid for.
+// A live line is one that the provider is asking to be paid for, or keeps the payment for.
 pub table Status | is_live: Bool {
   submitted      | true
   paid           | true
   rejected       | false
   withdrawn      | false
+  repayment_due  | false
+  repaid         | false
 }
 
 pub Status is Json
 pub Status is Row
 
 pub table can_become(current: Status, next: Status) -> Bool {
-  :submitted                       | :paid or :rejected => true
-  :submitted or :paid or :rejected | :withdrawn         => true
-  _                                | _                  => false
+  :submitted              | :paid or :rejected => true
+  :submitted or :rejected | :withdrawn         => true
+  :paid                   | :repayment_due     => true
+  :repayment_due          | :repaid            => true
+  _                       | _                  => false
 }
 
 // A version that has stopped being live never comes back, since another may have replaced it.
@@ -24,7 +28,14 @@ claim every current: Status, next: Status {
   if can_become(current, next) and next.is_live { current.is_live }
 }
 
-pub type Refusal = still_live | replaced
+// Money that has been paid is kept track of until it's repaid.
+claim every current: Status, next: Status {
+  if current is :paid | :repayment_due and can_become(current, next) {
+    next is :repayment_due | :repaid
+  }
+}
+
+pub type Refusal = still_live | repayment_due | replaced
 
 // `history` has the status of each of a line's versions, which are numbered from 1.
 pub fn refusal_to_resubmit(history: [Status], version: Int) -> Refusal? {
@@ -33,20 +44,28 @@ pub fn refusal_to_resubmit(history: [Status], version: Int) -> Refusal? {
     (history + [Status.submitted]).count(status => status.is_live) == 1
   }
 
-  // Nobody is charged again while the funder has yet to answer, or has paid.
-  claim if history.has(:submitted) or history.has(:paid) { result is not none }
+  // Nobody is charged again while the funder has yet to answer, or has paid and not been repaid.
+  claim if history.has(:submitted) or history.has(:paid) or history.has(:repayment_due) {
+    result is not none
+  }
 
-  // A rejected line can be resubmitted.
-  claim if version == history.size and history.all(status => status == :rejected) { result is none }
+  // A rejected, withdrawn or repaid line can be resubmitted.
+  claim if version == history.size
+      and history.all(status => status is :rejected | :withdrawn | :repaid) {
+    result is none
+  }
 
   if version != history.size { return :replaced }
+  if history.has(:repayment_due) { return :repayment_due }
   if history.any(status => status.is_live) { :still_live } else { none }
 }
 
 // Nobody is paid twice. Whatever is done with a paid line, that alone never lets it be claimed
 // again.
-claim every earlier: [Status], next: Status, version: Int {
-  if can_become(:paid, next) { refusal_to_resubmit(earlier + [next], version) is not none }
+claim every history: [Status], version: Int {
+  if history.size <= Size.max_items() and history.any(status => can_become(:paid, status)) {
+    refusal_to_resubmit(history, version) is not none
+  }
 }
 
 // Returns how many of a share's minutes can be claimed against an agreement line.

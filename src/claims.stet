@@ -23,6 +23,7 @@ pub fn add_routes(edit router: http.Router<Text>) {
   router.change("POST /claim-lines/:id/pay", pay)
   router.change("POST /claim-lines/:id/reject", reject)
   router.change("POST /claim-lines/:id/withdraw", withdraw)
+  router.change("POST /claim-lines/:id/repay", repay)
   router.change("POST /claim-lines/:id/resubmit", resubmit)
 }
 
@@ -210,10 +211,16 @@ fn reject(coordinator: Coordinator, edit tx: Tx, id: Int, why: Why) -> Line {
 }
 
 fn withdraw(coordinator: Coordinator, edit tx: Tx, id: Int, why: Why) -> Line {
-  set_status(coordinator, edit tx, id, :withdrawn)
+  is_paid = find_line(coordinator, edit tx, id).status == :paid
+  set_status(coordinator, edit tx, id, if is_paid { :repayment_due } else { :withdrawn })
   tx.must_change(
     "update {access.claim_lines(coordinator)} set withdrawal_reason = {why.reason} where id = {id}"
   )
+  show_line(coordinator, edit tx, id)
+}
+
+fn repay(coordinator: Coordinator, edit tx: Tx, id: Int) -> Line {
+  set_status(coordinator, edit tx, id, :repaid)
   show_line(coordinator, edit tx, id)
 }
 
@@ -228,6 +235,7 @@ fn resubmit(coordinator: Coordinator, edit tx: Tx, id: Int) -> Created<Claim> {
     fail match refusal {
       :still_live =>
         error.conflict("The line hasn't been rejected or withdrawn.", code: "still_live")
+      :repayment_due => error.conflict("The line has to be repaid first.", code: "repayment_due")
       :replaced => error.conflict("The line has a later version.", code: "replaced")
     }
   }

@@ -1,9 +1,10 @@
 import keys
 import tasks
 import server/scenarios
+import ./claim_rules { Status }
 import ./scenes {
-  admin, agree, attend, created, line, pay_line, plan_outing, refusal_of, reject_line,
-  resubmit_line, with_beach_day, withdraw_line, work,
+  admin, agree, attend, created, line, pay_line, plan_outing, refusal_of, reject_line, repay_line,
+  with_one_to_one_claimed, resubmit_line, with_beach_day, withdraw_line, work,
 }
 
 with scenarios
@@ -136,6 +137,7 @@ test "a paid line stays live until it's withdrawn" {
     expect reject_line(1).text_at("error") == "A paid line can't become rejected."
     expect resubmit_line(1).text_at("code") == "still_live"
     expect withdraw_line(1).text_at("withdrawal_reason") == "Our mistake"
+    expect repay_line(1).status() == 200
     expect resubmit_line(1).status() == 201
   })
 }
@@ -145,6 +147,134 @@ test "a paid line that's withdrawn can't be claimed again at once" {
     _ = created(claim_for(1))
     expect pay_line(1).status() == 200 and withdraw_line(1).status() == 200
     expect resubmit_line(1).status() == 409
+  })
+}
+
+fn is_conflict(reply: scenarios.Reply, code: Str) -> Bool {
+  reply.status() == 409 and reply.text_at("code") == code
+}
+
+test "a paid line that's withdrawn can be corrected, and is claimed again once it's repaid" {
+  with_one_to_one_claimed("40", wes => {
+    expect pay_line(1).int_at("minutes") == 180
+    owed = withdraw_line(1)
+    expect owed.text_at("status") == "repayment_due"
+    expect owed.text_at("withdrawal_reason") == "Our mistake"
+
+    expect is_conflict(resubmit_line(1), "repayment_due")
+    for reply in [pay_line(1), reject_line(1), withdraw_line(1)] {
+      expect is_conflict(reply, "wrong_status")
+    }
+
+    expect is_conflict(claim_for(1), "nothing_to_claim")
+    expect admin().get("/claim-lines?status=repayment_due").json_at("items") == "[{owed.body}]"
+    expect wes.put("/attendance/1", scenes.times("09:00", "11:00").finish()).status() == 200
+
+    expect wes.post("/claim-lines/1/repay", "").status() == 403
+    repaid = repay_line(1)
+    expect repaid.status() == 200 and repaid.text_at("status") == "repaid"
+    expect is_conflict(repay_line(1), "wrong_status")
+    expect admin().get("/claim-lines?status=repaid").json_at("items") == "[{repaid.body}]"
+    expect admin().get("/claim-lines?status=repayment_due").int_at("items.size") == 0
+
+    again = resubmit_line(1)
+    expect again.int_at("lines.0.version") == 2 and again.int_at("lines.0.minutes") == 120
+  })
+}
+
+test "a line's hours are free while it awaits repayment" {
+  with_one_to_one_claimed("3", wes => {
+    outing = plan_outing(1)
+    _ = created(work(wes, outing, "13:00", "16:00"))
+    _ = created(attend(wes, outing, 1, "13:00", "16:00"))
+    expect pay_line(1).status() == 200 and is_conflict(claim_for(outing), "nothing_to_claim")
+    expect withdraw_line(1).status() == 200 and claim_for(outing).int_at("lines.0.minutes") == 180
+  })
+}
+
+type Action = pay | reject | withdraw | repay
+
+fn act(client: scenarios.TestClient, action: Action, id: Int) -> scenarios.Reply {
+  body = if action is :reject | :withdraw { `{"reason":"Wrong"}` } else { "" }
+  client.post("/claim-lines/{id}/{action}", body)
+}
+
+table way_to(status: Status) -> List<Action> {
+  :submitted     => []
+  :paid          => [:pay]
+  :rejected      => [:reject]
+  :withdrawn     => [:withdraw]
+  :repayment_due => [:pay, :withdraw]
+  :repaid        => [:pay, :withdraw, :repay]
+}
+
+table outcome(status: Status, action: Action) -> Status? {
+  :submitted              | :pay      => :paid
+  :submitted              | :reject   => :rejected
+  :submitted or :rejected | :withdraw => :withdrawn
+  :paid                   | :withdraw => :repayment_due
+  :repayment_due          | :repay    => :repaid
+  _                       | _         => none
+}
+
+test "each change is tried on a line of each status, and then a resubmission" {
+  (status, action) = (each(Status.all), each(Action.all))
+  with_one_to_one_claimed("40", wes => {
+    for step in way_to(status) { expect act(admin(), step, 1).status() == 200 }
+    expect act(wes, action, 1).status() == 403
+
+    (reply, next) = (act(admin(), action, 1), outcome(status, action))
+    expect if next is none { is_conflict(reply, "wrong_status") } else { reply.status() == 200 }
+    now = next else status
+    expect admin().get("/claim-lines/1").text_at("status") == now.name
+
+    again = resubmit_line(1)
+    expect match now {
+      :submitted | :paid => is_conflict(again, "still_live")
+      :repayment_due => is_conflict(again, "repayment_due")
+      :rejected | :withdrawn | :repaid => again.status() == 201
+    }
+  })
+}
+
+test "a payment that races with a withdrawal is refused, or else has to be repaid" {
+  delay = each(0ms, 1ms, 2ms, 5ms, 20ms)
+  with_one_to_one_claimed("40", _ => {
+    statuses = tasks.map_index(3, i => {
+      if i == 0 { _ = tasks.sleep(delay) }
+      reply = match i {
+        0 => pay_line(1)
+        1 => withdraw_line(1)
+        else => resubmit_line(1)
+      }
+
+      reply.status()
+    })
+
+    lines = admin().get("/claim-lines")
+    if statuses[0] == 200 {
+      expect lines.text_at("items.0.status") == "repayment_due" and lines.int_at("items.size") == 1
+    } else {
+      expect statuses[0] == 409 and lines.text_at("items.0.status") == "withdrawn"
+    }
+  })
+}
+
+test "the database refuses to forget a payment, or to claim again before it's repaid" {
+  with_one_to_one_claimed("40", _ => {
+    expect reject_line(1).status() == 200 and resubmit_line(1).status() == 201
+    for (step, kept) in [(Action.pay, Status.paid), (Action.withdraw, Status.repayment_due)] {
+      expect act(admin(), step, 2).text_at("status") == kept.name
+      for status in [Status.submitted, Status.rejected, Status.withdrawn] {
+        expect refusal_of("update claim_line set status = {status} where id = 2")
+          == "it broke the rule paid_until_repaid"
+      }
+
+      expect refusal_of("update claim_line set status = 'submitted' where id = 1") is not none
+    }
+
+    expect repay_line(2).status() == 200
+    expect refusal_of("update claim_line set status = 'submitted' where id = 1") is none
   })
 }
 

@@ -265,5 +265,26 @@ pub Migrations is db.Schema {
           execute function attendance_emptied()
         """,
     ).ignorable(),
+    // An older build can't read the new statuses, and would forget that a line had been paid.
+    db.step(
+      "track_repayments",
+      """
+        alter table claim_line
+          drop constraint claim_line_status_check,
+          add constraint claim_line_status_check check (
+            status in ('submitted', 'paid', 'rejected', 'withdrawn', 'repayment_due', 'repaid'));
+        create unique index one_version_live_or_owed on claim_line (outing_id, participant_id)
+          where is_live or status = 'repayment_due'
+        """,
+    ).block_rollback(),
+    db_rules.on_update(
+      "paid_until_repaid",
+      "claim_line",
+      """
+        old.status not in ('paid', 'repayment_due') or new.status = old.status
+          or (old.status = 'paid' and new.status = 'repayment_due')
+          or (old.status = 'repayment_due' and new.status = 'repaid')
+        """,
+    ),
   ]
 }

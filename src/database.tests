@@ -33,3 +33,18 @@ test "the rules about shares can be added to a database that has claims" {
     expect admin().get("/outings/1/shares").int_at("chargeable_minutes") == 120
   })
 }
+
+test "a line that was withdrawn before repayments were tracked stays so" {
+  withdrawn: Sql = "update claim_line set status = 'withdrawn'"
+  test_db.run(main.main, Migrations.steps[..15], inserts: [claimed_outing, withdrawn], () => {
+    expect admin().get("/claim-lines/1").text_at("status") == "withdrawn"
+    expect scenes.repay_line(1).text_at("code") == "wrong_status"
+  })
+}
+
+test "a line that was paid before repayments were tracked has to be repaid" {
+  test_db.run(main.main, Migrations.steps[..15], inserts: [claimed_outing], () => {
+    expect scenes.withdraw_line(1).text_at("status") == "repayment_due"
+    expect scenes.repay_line(1).text_at("status") == "repaid"
+  })
+}

@@ -138,6 +138,19 @@ pub fn with_beach_day(scene: fn(TestClient)) {
   })
 }
 
+// Starts after outing 1, and passes its worker to the scene. He was with Ann alone from 09:00 to
+// 12:00, and that has been claimed as line 1, against her hours for groups of 1.
+pub fn with_one_to_one_claimed(hours: Str, scene: fn(TestClient)) {
+  with_people(() => {
+    (wes, outing) = (add_account("wes", "worker"), plan_outing(1))
+    _ = created(agree(1, [line(hours, 1, 1)]))
+    _ = created(work(wes, outing, "09:00", "12:00"))
+    _ = created(attend(wes, outing, 1, "09:00", "12:00"))
+    _ = created(admin().post("/outings/{outing}/claims", ""))
+    scene(wes)
+  })
+}
+
 pub fn reject_line(id: Int) -> Reply {
   admin().post("/claim-lines/{id}/reject", `{"reason":"Wrong times"}`)
 }
@@ -147,6 +160,7 @@ pub fn withdraw_line(id: Int) -> Reply {
 }
 
 pub fn pay_line(id: Int) -> Reply { admin().post("/claim-lines/{id}/pay", "") }
+pub fn repay_line(id: Int) -> Reply { admin().post("/claim-lines/{id}/repay", "") }
 pub fn resubmit_line(id: Int) -> Reply { admin().post("/claim-lines/{id}/resubmit", "") }
 
 // Sends a statement straight to the database, as a route with a bug might, and returns why it was

@@ -73,6 +73,7 @@ test "a worker's refusal is the same, whichever line is in the way" {
       admin().put("/agreements/1/lines/1", line("3", 2, 6))
     })
 
+    expect wes.post("/claim-lines/1/repay", "").status() == 403
     expect lower_shares(wes) == [409; 5]
   })
 }

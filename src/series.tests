@@ -23,7 +23,7 @@ type Slot = Int where 0 <= it < 6
 data Times { first: Slot, last: Slot }
 data Period { first: Day, last: Day }
 data Terms { is_art: Bool, is_short: Bool, first: Group, last: Group }
-type Outcome = pay | reject | withdraw
+type Outcome = pay | reject | withdraw | repay
 
 type Step =
   | add_shift(Id, Bool, Times)
@@ -229,16 +229,18 @@ fn Books.send(edit self, step: Step, workers: [TestClient]) -> Sent? {
     }
     :settle(pick, outcome) => {
       edit line = @claim_lines[try position(@claim_lines, pick)]
-      is_possible = if outcome == :withdraw {
-        line.status != :withdrawn
-      } else {
-        line.status == :submitted
+      is_possible = match outcome {
+        :pay | :reject => line.status == :submitted
+        :withdraw => line.status is :submitted | :paid | :rejected
+        :repay => line.status == :repayment_due
       }
 
       (status, reply) = match outcome {
         :pay => (Status.paid, scenes.pay_line(line.id))
         :reject => (Status.rejected, scenes.reject_line(line.id))
+        :withdraw if line.status == :paid => (Status.repayment_due, scenes.withdraw_line(line.id))
         :withdraw => (Status.withdrawn, scenes.withdraw_line(line.id))
+        :repay => (Status.repaid, scenes.repay_line(line.id))
       }
 
       line.status = status
@@ -313,8 +315,8 @@ fn swimming(first: Group, last: Group, is_short: Bool = false) -> Terms {
   Terms { is_art: false, is_short, first, last }
 }
 
-// Everyone has different lines, and Bo leaves and comes back. Outing 1 is claimed, with Cy's line
-// rejected. Outing 2 is later that day, and outing 3 the next.
+// Everyone has different lines, and Bo leaves and comes back. Outing 1 is claimed, with Bo's line
+// paid and Cy's rejected. Outing 2 is later that day, and outing 3 the next.
 fn opening() -> List<Step> {
   always = Period { first: -1, last: 2 }
   [
@@ -333,6 +335,7 @@ fn opening() -> List<Step> {
     :add_stay(3, 1, during(0, 5)),
     :add_stay(3, 2, during(1, 4)),
     :claim_outing(1),
+    :settle(1, :pay),
     :settle(2, :reject),
   ]
 }

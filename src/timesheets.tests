@@ -128,6 +128,7 @@ test "correcting one person's line can't leave another's too high" {
     }
 
     expect wes.put("/attendance/3", longer).status() == 200
+    expect scenes.repay_line(2).status() == 200
     expect [1, 2, 3].map(id => resubmit_line(id).int_at("lines.0.minutes")) == [70, 40, 40]
   })
 }
