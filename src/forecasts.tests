@@ -1,6 +1,6 @@
 import keys
-import server/scenarios
-import ./scenes { admin, agree, created, line, with_beach_day }
+import server/scenarios { TestClient }
+import ./scenes { admin, agree, clock_time, created, line, with_beach_day }
 
 with scenarios
 with Keys, keys.KeyChecks = scenes.test_keys()
@@ -67,5 +67,44 @@ test "an agreement's last day has 25 hours, if the clocks go back on it" {
     expect admin().get("/agreements/running-out").int_at("items.size") == 1
     scenarios.move_clock(1h)
     expect admin().get("/agreements/running-out").int_at("items.size") == 0
+  })
+}
+
+// Starts at 20:00 on 2027-01-09, and passes a worker to the scene.
+fn with_january(scene: fn(TestClient)) {
+  scenes.with_people(() => {
+    scenarios.move_clock(-51 * 24h)
+    scene(scenes.add_account("wes", "worker"))
+  })
+}
+
+// Records a one-to-one outing. `start` is a minute of its day.
+fn support(wes: TestClient, participant: Int, date: Str, minutes: Int, start: Int = 120) {
+  (outing, from, to) = (scenes.plan_outing(1, date), clock_time(start), clock_time(start + minutes))
+  _ = created(scenes.work(wes, outing, from, to, date))
+  _ = created(scenes.attend(wes, outing, participant, from, to, date))
+}
+
+fn agree_year_to_march(hours: Str) {
+  _ = created(agree(1, [line(hours, 1, 1)], "2026-04-01", "2027-03-31"))
+}
+
+fn shown_date(agreement: Int = 1) -> Text? {
+  shown = admin().get("/agreements/{agreement}/forecast")
+  expect shown.int_at("items.size") == 1
+  if shown.contains("runs_out_on") { shown.text_at("items.0.runs_out_on") } else { none }
+}
+
+const three_mondays: List<Text> = ["2026-12-21", "2026-12-28", "2027-01-04"]
+
+test "someone who started late is listed as running out" {
+  with_january(wes => {
+    agree_year_to_march("20")
+    for date in three_mondays { support(wes, 1, date, 300) }
+
+    expect shown_date() == "2027-01-19"
+    short = admin().get("/agreements/running-out")
+    expect short.int_at("items.0.used_minutes") == 900
+    expect short.body == admin().get("/agreements/1/forecast").body
   })
 }
