@@ -108,3 +108,89 @@ test "someone who started late is listed as running out" {
     expect short.body == admin().get("/agreements/1/forecast").body
   })
 }
+
+// ## Drawn histories, against a forecast that goes a day at a time
+// Here day 0 is today. The days crowd around it, and around the edge of its 28 days.
+
+const past_days: List<Int> = [-27, -28, 0, -1, -26, -29, -13, -45, -90]
+const last_days: List<Int> = [200, 30, 2, 1, 0, -1, -28]
+
+type PastDay = Int where 0 <= it < 9
+type LastDay = Int where 0 <= it < 7
+type Tenths = Int where 1 <= it <= 5  // of an hour
+
+data Visit { is_bo: Bool, on: PastDay, tenths: Tenths }
+type Visits = List<Visit> where it.size <= 10
+
+fn date_of(day: Int) -> Text {
+  today = Date { year: 2027, month: 1, day: 9 }
+  "{today.plus_days(day) else panic("it's within a year")}"
+}
+
+data History { first: Int, last: Int, visits: List<Visit> }
+
+fn History.used(self, from: Int, through: Int) -> Int {
+  @visits.sum(visit => {
+    day = past_days[visit.on]
+    if max(from, @first) <= day <= min(through, @last) { 6 * visit.tenths } else { 0 }
+  })
+}
+
+fn History.runs_out_on(self, funded: Int) -> Text? {
+  (used, age) = (@used(@first, 0), 1 - @first)
+  for day in 1..=@last {
+    if used * age + used * day > funded * age { return date_of(day) }
+    if age >= 28 and used * 28 + @used(-27, 0) * day > funded * 28 { return date_of(day) }
+  }
+
+  none
+}
+
+test "forecasts match ones that are worked out a day at a time" (
+  began: PastDay,
+  ends: LastDay,
+  drawn: Visits,
+) {
+  set_time_limit(5m)
+
+  // Whatever is drawn, Bo has an outing on each side of that edge.
+  visits = drawn + [0, 1].map(on => Visit { is_bo: true, on, tenths: 2 })
+  with_january(wes => {
+    for at, visit in visits {
+      who = if visit.is_bo { 2 } else { 1 }
+      support(wes, who, date_of(past_days[visit.on]), 6 * visit.tenths, start: 120 + 30 * at)
+    }
+
+    // Bo's agreement is the older, so the same outings count differently for the two.
+    first = past_days[began]
+    histories = [
+      History {
+        first,
+        last: max(first, last_days[ends]),
+        visits: visits.filter(each => not each.is_bo),
+      },
+      History { first: -90, last: last_days[ends], visits: visits.filter(each => each.is_bo) },
+    ]
+    for at, history in histories {
+      _ = created(agree(at + 1, [line("0", 1, 1)], date_of(history.first), date_of(history.last)))
+    }
+
+    for spare in [0, 1, 2, 7, 30] {
+      var listed = List<Text>()
+      for at, history in histories {
+        (id, tenths) = (at + 1, history.used(history.first, 0) / 6 + spare)
+        terms = line("{tenths / 10}.{tenths % 10}", 1, 1)
+        expect admin().put("/agreements/{id}/lines/{id}", terms).status() == 200
+
+        expected = history.runs_out_on(6 * tenths)
+        expect shown_date(id) == expected
+        if expected is some(date) and history.last >= 0 { listed.push(date) }
+      }
+
+      short = admin().get("/agreements/running-out")
+      dates =
+        List.filled_by(short.int_at("items.size"), at => short.text_at("items.{at}.runs_out_on"))
+      expect dates == listed.sorted()
+    }
+  })
+}
