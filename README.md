@@ -83,7 +83,7 @@ A list has `items`, and a `next` to pass as `?after=` if there are more. A refus
 - Each slice has just the workers and participants who were there throughout it. The slices add up to exactly the minutes that workers supplied, and that each person attended. Recorded times become the minutes that really passed between them.
 - The minutes allowed for a claim are the whole share, or else all the funded minutes that are left.
 - A resubmission is allowed only if none of the line's versions is live or awaits repayment, and no allowed change of status brings a version back to life. A paid line can only go on to await repayment, and from there to be repaid.
-- The forecast finds the first day of an agreement that its hours won't cover at the pace so far, counting days by number.
+- Until a line's hours are exceeded, the forecast finds the first day that they won't cover at the greater of its two paces, counting days by number.
 
 The lower limit and the exact shares are for up to 200 people at once, which is all that an outing holds, and for lines that don't overlap. The proofs stop at those functions. They don't cover SQL, or that a route passes in the right records and saves the answer.
 
@@ -96,6 +96,7 @@ The lower limit and the exact shares are for up to 200 people at once, which is 
 **Only tested:**
 - That each person's total is just the sum of their shares, and on the right one of their lines. The proved limits leave room for a mistake there. Totals are compared with an exact minute-by-minute model, for crowds of up to 200, and for people who have different agreements, and leave and come back.
 - That the right records are loaded and saved. After each of a drawn series of requests, stored shares and claims have to match ones worked out afresh, and a change has to be refused just when it would break a rule.
+- That a forecast is given the right outings, including which are in the last 28 days, and turns its days into the right dates. Drawn histories are compared with a model that goes a day at a time.
 - What a worker can learn of agreements and claims. While no line is live, their replies are the same with those and without. Once one is, they learn whether each change to the timesheet would leave a live line too high, and the refusal says no more. That's still enough to work out a line's minutes, which is the first question in NOTES.md. How long a reply takes isn't tested.
 - That a worker learns nothing of any timesheet until they submit a shift.
 - Dates and time zones, including days when the clocks change, who may use each route, retries, and requests that race. slow/largest.py tries the largest outing, and slow/long_agreement.py amends five years of outings while others work.

@@ -1,5 +1,6 @@
-// Which agreements will run out early, if support goes on at its average pace so far. Minutes count
-// as used whether or not they've been claimed, so a backlog of claims doesn't hide a shortfall.
+// Which agreements will run out early, if support goes on at its average pace so far, or at its
+// recent pace if that's greater. Minutes count as used whether or not they've been claimed, so a
+// backlog of claims doesn't hide a shortfall.
 import error
 import format
 import json { Json }
@@ -8,7 +9,7 @@ import time { Date }
 import server/db { Tx }
 import server/http
 import server/verbs { Verbs }
-import ./access { Agreements, Coordinator }
+import ./access { Agreements, Coordinator, Outings }
 import ./calendar
 
 pub fn add_routes(edit router: http.Router<Text>) {
@@ -16,20 +17,60 @@ pub fn add_routes(edit router: http.Router<Text>) {
   router.query("GET /agreements/:id/forecast", show_forecast)
 }
 
-// Returns the first day that the funded minutes won't cover, or none if they last. The agreement's
-// days are numbered from 1 to `days`, and `used` was used in the first `elapsed` of them.
-fn first_short_day(funded: Size, used: Size, elapsed: Size, days: Size) -> Int? {
-  require 1 <= elapsed <= days
+const recent_days = 28
 
-  claim (result is none) == (used * days <= funded * elapsed)
+// Whether the funded minutes are exceeded by `day`, at either of the two averages.
+spec fn is_short(funded: Int, used: Int, recent: Int, elapsed: Int, day: Int) -> Bool {
+  used * day > funded * elapsed
+    or (elapsed >= 28 and used * 28 + recent * (day - elapsed) > funded * 28)
+}
+
+// Returns the first day that the funded minutes won't cover, or none if they last. The agreement's
+// days are numbered from 1 to `days`. `used` was used in the first `elapsed` of them, and `recent`
+// in the last 28 of those.
+fn first_short_day(funded: Size, used: Size, recent: Size, elapsed: Size, days: Size) -> Int? {
+  require 1 <= elapsed <= days and used <= funded
+
+  claim (result is none) == not is_short(funded, used, recent, elapsed, days)
   claim if result is some(day) {
-    1 <= day <= days and used * (day - 1) <= funded * elapsed < used * day
+    elapsed < day <= days
+      and is_short(funded, used, recent, elapsed, day)
+      and not is_short(funded, used, recent, elapsed, day - 1)
   }
 
   // Hours that are already used up, with days still to go, are never said to last.
-  claim if used > 0 and used >= funded and elapsed < days { result is not none }
+  claim if used > 0 and used == funded and elapsed < days { result == elapsed + 1 }
 
-  if used * days <= funded * elapsed { none } else { funded * elapsed / used + 1 }
+  // The pace is `minutes` in each `period` of days.
+  is_speeding_up = elapsed >= recent_days and recent * elapsed > used * recent_days
+  (minutes, period) = if is_speeding_up { (recent, recent_days) } else { (used, elapsed) }
+  left = funded - used
+  covered = if minutes * (days - elapsed) <= left * period {
+    days - elapsed
+  } else {
+    left * period / minutes
+  }
+
+  proof slower_lasts(left, covered, minutes, period, used, elapsed)
+  if elapsed >= recent_days {
+    proof slower_lasts(left, covered, minutes, period, recent, 28)
+  }
+
+  if elapsed + covered < days { elapsed + covered + 1 } else { none }
+}
+
+// Minutes that last some days at one pace also last them at a slower one.
+proof fn slower_lasts(
+  left: Int,
+  days: Int,
+  fast: Int,
+  fast_period: Int,
+  slow: Int,
+  slow_period: Int,
+) {
+  require days >= 0 and fast_period > 0 and slow_period > 0
+  require slow * fast_period <= fast * slow_period and fast * days <= left * fast_period
+  claim slow * days <= left * slow_period
 }
 
 data Usage is Json, Row {
@@ -43,12 +84,36 @@ data Usage is Json, Row {
   used_minutes: Size,
 }
 
-fn Usage.runs_out_on(self, today: Date) -> Date? {
+// What one outing used of an agreement line.
+data Use is Row { agreement_line_id: Int, date: Date, minutes: Size }
+
+// Returns what those outings used of each line, by the line's id.
+fn load_use(
+  coordinator: Coordinator,
+  edit tx: Tx,
+  lines: [Usage],
+  outings: sql.Rows<Outings>,
+) -> Map<Int, List<Use>> {
+  ids = lines.map(line => line.agreement_line_id)
+  found = tx.all<Use>("""
+    select agreement_line_id, date, minutes
+    from {access.shares(coordinator)} join {outings} on outing.id = share.outing_id
+    where agreement_line_id = any({ids})
+    """)
+  found.group_by(each => each.agreement_line_id)
+}
+
+fn Usage.runs_out_on(self, recent: Size, today: Date) -> Date? {
   if today < @starts_on { return none }
 
   days = time.days_between(@starts_on, @ends_on) + 1
   elapsed = time.days_between(@starts_on, min(today, @ends_on)) + 1
-  day = try first_short_day(@funded_minutes, @used_minutes, elapsed, days)
+  day = if @used_minutes > @funded_minutes {
+    @funded_minutes * elapsed / @used_minutes + 1
+  } else {
+    try first_short_day(@funded_minutes, @used_minutes, recent, elapsed, days)
+  }
+
   Date.from_day_number(@starts_on.day_number() + day - 1)
 }
 
@@ -70,7 +135,12 @@ fn forecast(
     join {access.agreement_lines(coordinator)} line on line.agreement_id = agreement.id
     order by line.id
     """)
-  usages.map(usage => Forecast { usage: format.Flat(usage), runs_out_on: usage.runs_out_on(today) })
+  lately = access.outings().where("{today}::date - {recent_days}::int < date and date <= {today}")
+  recent = load_use(coordinator, edit tx, usages, lately)
+  usages.map(usage => {
+    recent_minutes = (recent.get(usage.agreement_line_id) else []).sum(each => each.minutes)
+    Forecast { usage: format.Flat(usage), runs_out_on: usage.runs_out_on(recent_minutes, today) }
+  })
 }
 
 fn show_forecast(coordinator: Coordinator, edit tx: Tx, id: Int) -> Forecasts {

@@ -5,11 +5,12 @@ import ./scenes { admin, agree, clock_time, created, line, with_beach_day }
 with scenarios
 with Keys, keys.KeyChecks = scenes.test_keys()
 
-expect first_short_day(100, 10, 1, 10) is none
-expect first_short_day(99, 10, 1, 10) == 10
-expect first_short_day(100, 100, 4, 10) == 5
-expect first_short_day(0, 0, 4, 10) is none
-expect first_short_day(0, 1, 4, 10) == 1
+expect first_short_day(100, 10, 10, 1, 10) is none
+expect first_short_day(99, 10, 10, 1, 10) == 10
+expect first_short_day(100, 100, 100, 4, 10) == 5
+expect first_short_day(0, 0, 0, 4, 10) is none
+expect first_short_day(100, 56, 56, 56, 100) == 79
+expect first_short_day(100, 56, 0, 56, 100) is none
 
 test "agreements that will run out early are listed soonest first, claimed or not" {
   with_beach_day(wes => {
@@ -106,6 +107,20 @@ test "someone who started late is listed as running out" {
     short = admin().get("/agreements/running-out")
     expect short.int_at("items.0.used_minutes") == 900
     expect short.body == admin().get("/agreements/1/forecast").body
+  })
+}
+
+test "the pace is the greater of the last 28 days' and the whole agreement's" {
+  (date, minutes, runs_out_on) = each(
+    ("2026-12-13", 900, some("2027-01-19")),
+    ("2026-12-12", 900, none),
+    ("2026-04-06", 1000, some("2027-03-07")),
+  )
+
+  with_january(wes => {
+    agree_year_to_march("20")
+    support(wes, 1, date, minutes)
+    expect shown_date() == runs_out_on.map(each => "{each}")
   })
 }
 
