@@ -124,6 +124,14 @@ test "the pace is the greater of the last 28 days' and the whole agreement's" {
   })
 }
 
+test "hours don't run out before anyone has used them" {
+  with_january(wes => {
+    agree_year_to_march("8")
+    for date in three_mondays { support(wes, 1, date, 300) }
+    expect shown_date() == "2026-12-28"
+  })
+}
+
 // ## Drawn histories, against a forecast that goes a day at a time
 // Here day 0 is today. The days crowd around it, and around the edge of its 28 days.
 
