@@ -160,6 +160,10 @@ fn History.used(self, from: Int, through: Int) -> Int {
 }
 
 fn History.runs_out_on(self, funded: Int) -> Text? {
+  for day in @first..=0 {
+    if @used(@first, day) > funded { return date_of(day) }
+  }
+
   (used, age) = (@used(@first, 0), 1 - @first)
   for day in 1..=@last {
     if used * age + used * day > funded * age { return date_of(day) }
@@ -198,10 +202,10 @@ test "forecasts match ones that are worked out a day at a time" (
       _ = created(agree(at + 1, [line("0", 1, 1)], date_of(history.first), date_of(history.last)))
     }
 
-    for spare in [0, 1, 2, 7, 30] {
+    for spare in [-50, -7, -4, -3, -2, -1, 0, 1, 2, 7, 30] {
       var listed = List<Text>()
       for at, history in histories {
-        (id, tenths) = (at + 1, history.used(history.first, 0) / 6 + spare)
+        (id, tenths) = (at + 1, max(history.used(history.first, 0) / 6 + spare, 0))
         terms = line("{tenths / 10}.{tenths % 10}", 1, 1)
         expect admin().put("/agreements/{id}/lines/{id}", terms).status() == 200
 
