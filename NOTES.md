@@ -3,7 +3,6 @@
 ## Open questions
 - **May workers change a timesheet once its outing has a live claim line?** Today they may, and rule 6 refuses a change that would leave a live line too high. That refusal falls short of rule 7. It names nothing, but it shows that the outing has a live line, and by trying other times a worker can work out a line's minutes. From those they can infer the person's agreed share, or that their hours ran out. Refusing all of a worker's changes to such an outing would show only that it has a live line, but a coordinator would have to enter every late timesheet. Either way a refused correction isn't recorded, so the line stays too high unless the worker tells someone. Holding it for a coordinator to approve would fix that. A reply also takes a few milliseconds longer when it changes a share, which can show that someone there has an agreement.
 - **What is a person's "agreed share"?** Each outing is planned for a group size, in participants for each worker. We take the person's agreement line that permits that size, or failing that their next for larger groups, and their agreed share is one worker divided by that line's smallest group. A line for groups of 2 to 4 agrees to half a worker at most, and one for exactly 3 agrees to a third. When others leave, a charge may rise as far as that, and the provider bears the rest. So a line for groups of 1 to 4 gives no protection: on a four-hour outing planned for four, someone whose companions leave after an hour pays 195 minutes, and not 60. The alternative is to cap everyone at their share of the planned group.
-- **Should hours that have run out have their real date?** Today `runs_out_on` then comes from the average since the agreement began, and can be before the first outing.
 - **Should workers be rostered to outings?** Today any worker may submit a shift for any outing. That lets them see, change or remove its attendance, and they can then remove the shift. The alternative is for a coordinator to say who works each outing.
 - **Does it matter why a group is small?** We assume not. A late arrival, an absence or an extra worker is treated as an early departure is. Time that is meant to be one to one needs an outing of its own.
 - **Are funded hours a worker's hours, or hours of attendance?** We take them as a worker's, so three hours in a group of three use one funded hour.
@@ -18,6 +17,7 @@
 6. A correction never leaves someone charged for more than the records support.
 7. Workers never see agreements or claims, and never change each other's shifts. What they can still infer is the first question above.
 8. A line that was paid is never claimed again until it's been repaid.
+9. A line whose use exceeds its hours is given the date on which they really ran out.
 
 ## Other rules
 Shares
@@ -46,7 +46,8 @@ Claims
 
 Forecasts
 - The pace is the greater of two daily averages, with nothing rounded: from the agreement's first day through today, and over the 28 days that end today. Outings count by their date. An agreement younger than 28 days has only the first, so it's rough in the first few weeks.
-- `runs_out_on` is the first day after today on which the minutes used, plus that pace for each day after today, would exceed the funded minutes. It's absent if that's after the agreement's last day.
+- Where the minutes used exceed those funded, `runs_out_on` is the earliest outing date through which they did, even if the agreement has ended.
+- Otherwise `runs_out_on` is the first day after today on which the minutes used, plus that pace for each day after today, would exceed the funded minutes. It's absent if that's after the agreement's last day.
 - Every chargeable minute counts as used, even if it's unclaimed, rejected, withdrawn or beyond the funded hours. Agreements that have ended aren't listed as running out.
 
 Limits

@@ -61,7 +61,7 @@ Send `Authorization: Bearer TOKEN`. The admin may do all that a coordinator may,
 | Coordinator | `POST /agreements/:id/lines`, and `PUT`, `DELETE …/lines/:line_id` | `activity_id`, `hours`, `min_group`, `max_group` |
 | Coordinator | `GET /accounts`, `/agreements?participant_id=`, `/agreements/:id` | |
 | Coordinator | `GET /agreements/running-out` | Every line that will run out early, soonest first |
-| Coordinator | `GET /agreements/:id/forecast` | Each line's use, and `runs_out_on` if it won't last |
+| Coordinator | `GET /agreements/:id/forecast` | Each line's use, and `runs_out_on` if it won't last or has run out |
 | Coordinator | `POST /outings`, `PUT /outings/:id` | `title`, `activity_id`, `planned_group`, and a new one's `date` |
 | Coordinator | `GET /outings/:id/shares` | Totals, and each slice's shares with their `basis`: `equal_share`, `capped`, `no_worker`, `no_agreement` or `group_too_large` |
 | Coordinator | `POST /outings/:id/claims` | Claims for everyone who has no line for the outing yet |
@@ -84,6 +84,7 @@ A list has `items`, and a `next` to pass as `?after=` if there are more. A refus
 - The minutes allowed for a claim are the whole share, or else all the funded minutes that are left.
 - A resubmission is allowed only if none of the line's versions is live or awaits repayment, and no allowed change of status brings a version back to life. A paid line can only go on to await repayment, and from there to be repaid.
 - Until a line's hours are exceeded, the forecast finds the first day that they won't cover at the greater of its two paces, counting days by number.
+- Once they're exceeded, it finds the earliest outing date through which they were, whatever order the outings are in.
 
 The lower limit and the exact shares are for up to 200 people at once, which is all that an outing holds, and for lines that don't overlap. The proofs stop at those functions. They don't cover SQL, or that a route passes in the right records and saves the answer.
 

@@ -9,7 +9,7 @@ import time { Date }
 import server/db { Tx }
 import server/http
 import server/verbs { Verbs }
-import ./access { Agreements, Coordinator, Outings }
+import ./access { Agreements, Coordinator }
 import ./calendar
 
 pub fn add_routes(edit router: http.Router<Text>) {
@@ -87,36 +87,62 @@ data Usage is Json, Row {
 // What one outing used of an agreement line.
 data Use is Row { agreement_line_id: Int, date: Date, minutes: Size }
 
-// Returns what those outings used of each line, by the line's id.
-fn load_use(
-  coordinator: Coordinator,
-  edit tx: Tx,
-  lines: [Usage],
-  outings: sql.Rows<Outings>,
-) -> Map<Int, List<Use>> {
-  ids = lines.map(line => line.agreement_line_id)
-  found = tx.all<Use>("""
-    select agreement_line_id, date, minutes
-    from {access.shares(coordinator)} join {outings} on outing.id = share.outing_id
-    where agreement_line_id = any({ids})
-    """)
-  found.group_by(each => each.agreement_line_id)
+// Returns the earliest outing date through which more than the funded minutes were used.
+fn date_exceeded(funded: Size, used: [Use]) -> Date? {
+  claim (result is none) == (used.sum(each => each.minutes) <= funded)
+  claim if result is some(date) {
+    used.any(each => each.date == date)
+      and used.sum(each => if each.date < date { each.minutes } else { 0 }) <= funded
+      and used.sum(each => if each.date <= date { each.minutes } else { 0 }) > funded
+  }
+
+  in_order = used.sorted_by(each => each.date)
+  var total = 0
+  for at, next in in_order {
+    invariant total == in_order[..at].sum(each => each.minutes) and total <= funded
+
+    total += next.minutes
+    if total > funded { return next.date }
+  }
+
+  none
 }
 
-fn Usage.runs_out_on(self, recent: Size, today: Date) -> Date? {
+// A line may have years of outings, so only this many lines are loaded at a time.
+const batch_size = 32
+
+// Returns when each line that's exceeded ran out, by the line's id.
+fn dates_exceeded(coordinator: Coordinator, edit tx: Tx, lines: [Usage]) -> Map<Int, Date> {
+  exceeded = lines.filter(line => line.used_minutes > line.funded_minutes)
+  var dates = Map<Int, Date>()
+  for batch in exceeded.chunks(batch_size) {
+    ids = batch.map(line => line.agreement_line_id)
+    found = tx.all<Use>("""
+      select agreement_line_id, date, minutes from {access.shares(coordinator)}
+      join {access.outings()} on outing.id = share.outing_id where agreement_line_id = any({ids})
+      """)
+    used = found.group_by(each => each.agreement_line_id)
+    for line in batch {
+      id = line.agreement_line_id
+      dates[id] = date_exceeded(line.funded_minutes, used.get(id) else [])
+        else panic("those shares add up to used_minutes")
+    }
+  }
+
+  dates
+}
+
+// For a line that isn't exceeded yet. `recent` is its use in the 28 days that end today.
+fn Usage.will_run_out_on(self, recent: Size, today: Date) -> Date? {
   if today < @starts_on { return none }
 
   days = time.days_between(@starts_on, @ends_on) + 1
   elapsed = time.days_between(@starts_on, min(today, @ends_on)) + 1
-  day = if @used_minutes > @funded_minutes {
-    @funded_minutes * elapsed / @used_minutes + 1
-  } else {
-    try first_short_day(@funded_minutes, @used_minutes, recent, elapsed, days)
-  }
-
+  day = try first_short_day(@funded_minutes, @used_minutes, recent, elapsed, days)
   Date.from_day_number(@starts_on.day_number() + day - 1)
 }
 
+data UsageRow is Row { usage: Usage, recent_minutes: Size }
 data Forecast is Json { usage: format.Flat<Usage>, runs_out_on: Date? }
 data Forecasts is Json { items: List<Forecast> }
 
@@ -126,20 +152,24 @@ fn forecast(
   agreements: sql.Rows<Agreements>,
   today: Date,
 ) -> List<Forecast> {
-  usages = tx.all<Usage>("""
+  lately = access.outings().where("{today}::date - {recent_days}::int < date and date <= {today}")
+  rows = tx.all<UsageRow>("""
     select agreement_id, participant_id, starts_on, ends_on,
-      line.id as agreement_line_id, activity_id, funded_minutes,
-      (select coalesce(sum(share.minutes), 0)::bigint from {access.shares(coordinator)}
-        where share.agreement_line_id = line.id) as used_minutes
+      line.id as agreement_line_id, activity_id, funded_minutes, used_minutes, recent_minutes
     from {agreements}
     join {access.agreement_lines(coordinator)} line on line.agreement_id = agreement.id
+    cross join lateral (
+      select coalesce(sum(minutes), 0)::bigint as used_minutes,
+        coalesce(sum(minutes) filter (where share.outing_id in (select id from {lately})), 0)::bigint
+          as recent_minutes
+      from {access.shares(coordinator)} where share.agreement_line_id = line.id) totals
     order by line.id
     """)
-  lately = access.outings().where("{today}::date - {recent_days}::int < date and date <= {today}")
-  recent = load_use(coordinator, edit tx, usages, lately)
-  usages.map(usage => {
-    recent_minutes = (recent.get(usage.agreement_line_id) else []).sum(each => each.minutes)
-    Forecast { usage: format.Flat(usage), runs_out_on: usage.runs_out_on(recent_minutes, today) }
+  exceeded_on = dates_exceeded(coordinator, edit tx, rows.map(row => row.usage))
+  rows.map(row => {
+    runs_out_on = exceeded_on.get(row.usage.agreement_line_id)
+      else row.usage.will_run_out_on(row.recent_minutes, today)
+    Forecast { usage: format.Flat(row.usage), runs_out_on }
   })
 }
 

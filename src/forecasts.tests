@@ -132,6 +132,63 @@ test "hours don't run out before anyone has used them" {
   })
 }
 
+test "hours run out on the same date, in whichever order the outings were entered" {
+  order = each([0, 1, 2], [2, 1, 0], [1, 2, 0])
+  with_january(wes => {
+    agree_year_to_march("60")
+    for at in order { support(wes, 1, three_mondays[at], 300) }
+    expect shown_date() is none
+
+    for (hours, date) in [
+      ("15", "2027-01-10"),
+      ("10", "2027-01-04"),
+      ("8", "2026-12-28"),
+      ("0", "2026-12-21"),
+    ] {
+      expect admin().put("/agreements/1/lines/1", line(hours, 1, 1)).status() == 200
+      expect shown_date() == date
+    }
+  })
+}
+
+test "hours that were exceeded keep their date once the agreement has ended" {
+  with_january(wes => {
+    agree_year_to_march("8")
+    for date in three_mondays { support(wes, 1, date, 300) }
+    scenarios.move_clock(400 * 24h)
+    expect shown_date() == "2026-12-28"
+    expect admin().get("/agreements/running-out").int_at("items.size") == 0
+
+    expect admin().put("/agreements/1/lines/1", line("15", 1, 1)).status() == 200
+    expect shown_date() is none
+  })
+}
+
+test "hours that are exceeded have their date, even if a new TIME_ZONE puts it after today" {
+  with_january(wes => {
+    _ = created(agree(1, [line("1", 1, 1)], "2027-01-09", "2027-03-31"))
+    support(wes, 1, "2027-01-09", 61)
+    scenarios.start(["TIME_ZONE=Pacific/Pago_Pago"])
+    expect shown_date() == "2027-01-09"
+  })
+}
+
+test "each of many exceeded lines has its own date" {
+  with_january(wes => {
+    // That's more lines than are loaded at a time.
+    dates = List.filled_by(batch_size + 2, n => date_of(n - 50))
+    for date in dates {
+      participant = scenes.add_participant("Starts on {date}")
+      _ = created(agree(participant, [line("0.5", 1, 1)], "2026-04-01", "2027-03-31"))
+      support(wes, participant, date, 31)
+    }
+
+    short = admin().get("/agreements/running-out")
+    expect short.int_at("items.size") == dates.size
+    for at, date in dates { expect short.text_at("items.{at}.runs_out_on") == date }
+  })
+}
+
 // ## Drawn histories, against a forecast that goes a day at a time
 // Here day 0 is today. The days crowd around it, and around the edge of its 28 days.
 
