@@ -107,6 +107,14 @@ test "by trying corrections, a worker can find how many minutes a live line has"
   })
 }
 
+test "a worker gets the same reply for cutting their shift to a line's minutes, or below them" {
+  scenes.with_one_to_one_claimed("0.62", wes => {
+    expect admin().get("/claim-lines/1").int_at("minutes") == 37
+    replies = ["09:36", "09:37"].map(end => wes.put("/shifts/1", times("09:00", end).finish()).body)
+    expect replies[0] == replies[1]
+  })
+}
+
 test "a worker who has no shift can't tell what's on any timesheet" {
   set_time_limit(10m)
 
