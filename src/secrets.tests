@@ -115,6 +115,51 @@ test "a worker gets the same reply for cutting their shift to a line's minutes, 
   })
 }
 
+type Tenths = Int where 1 <= it <= 15  // of an hour
+type Whose = ann | bo | both
+
+// Claims the outing, and returns Wes's replies as he tries ever shorter times there, and on an
+// outing that's unclaimed.
+fn replies_with(tenths: Tenths, live: Whose, is_paid: Bool) -> List<(Int, Text)> {
+  var replies = List<Reply>()
+  with_server(() => {
+    (wes, unclaimed) = (set_up(), scenes.plan_outing(2))
+    _ = created(claim_for_both("{tenths / 10}.{tenths % 10}"))
+    for (id, whose) in [(1, Whose.ann), (2, Whose.bo)] {
+      if live != whose and live != :both {
+        expect reject_line(id).status() == 200
+      } else if is_paid {
+        expect pay_line(id).status() == 200
+      }
+    }
+
+    for at, minutes in [200, 179, 150, 120, 90, 60, 36, 24, 12, 1] {
+      end = scenes.clock_time(9 * 60 + minutes)
+      for path in ["/attendance/1", "/attendance/2", "/shifts/1"] {
+        replies.push(wes.put(path, times("09:00", end).finish()))
+      }
+
+      replies.push(attend(wes, 1, 3, "09:00", end))
+      replies.push(work(wes, unclaimed, "{13 + at}:00", "{13 + at}:30"))
+      replies.push(attend(wes, unclaimed, 1, "{13 + at}:00", "{13 + at}:30"))
+    }
+
+    replies.push(work(wes, 1, "08:00", "09:00"))
+    for path in ["/attendance/1", "/attendance/2", "/shifts/1"] { replies.push(wes.delete(path)) }
+  })
+
+  replies.map(reply => (reply.status(), reply.body))
+}
+
+test "a worker's replies don't depend on a live line's minutes, or on whose it is" (
+  tenths: Tenths,
+  live: Whose,
+  is_paid: Bool,
+) {
+  set_time_limit(5m)
+  expect replies_with(tenths, live, is_paid) == replies_with(15, :both, false)
+}
+
 test "a worker who has no shift can't tell what's on any timesheet" {
   set_time_limit(10m)
 
