@@ -1,7 +1,6 @@
 # Notes
 
 ## Open questions
-- **May workers change a timesheet once its outing has a live claim line?** Today they may, and rule 6 refuses a change that would leave a live line too high. That refusal falls short of rule 7. It names nothing, but it shows that the outing has a live line, and by trying other times a worker can work out a line's minutes. From those they can infer the person's agreed share, or that their hours ran out. Refusing all of a worker's changes to such an outing would show only that it has a live line, but a coordinator would have to enter every late timesheet. Either way a refused correction isn't recorded, so the line stays too high unless the worker tells someone. Holding it for a coordinator to approve would fix that. A reply also takes a few milliseconds longer when it changes a share, which can show that someone there has an agreement.
 - **What is a person's "agreed share"?** Each outing is planned for a group size, in participants for each worker. We take the person's agreement line that permits that size, or failing that their next for larger groups, and their agreed share is one worker divided by that line's smallest group. A line for groups of 2 to 4 agrees to half a worker at most, and one for exactly 3 agrees to a third. When others leave, a charge may rise as far as that, and the provider bears the rest. So a line for groups of 1 to 4 gives no protection: on a four-hour outing planned for four, someone whose companions leave after an hour pays 195 minutes, and not 60. The alternative is to cap everyone at their share of the planned group.
 - **Should workers be rostered to outings?** Today any worker may submit a shift for any outing. That lets them see, change or remove its attendance, and they can then remove the shift. The alternative is for a coordinator to say who works each outing.
 - **Does it matter why a group is small?** We assume not. A late arrival, an absence or an extra worker is treated as an early departure is. Time that is meant to be one to one needs an outing of its own.
@@ -15,7 +14,7 @@
 4. Nobody is counted in two places at once, as a worker or as a participant.
 5. No more is claimed against an agreement line than the hours that it funds.
 6. A correction never leaves someone charged for more than the records support.
-7. Workers never see agreements or claims, and never change each other's shifts. What they can still infer is the first question above.
+7. Workers never see agreements or claims, and never change each other's shifts. Replies to a worker never depend on a claim's minutes, or on whose it is.
 8. A line that was paid is never claimed again until it's been repaid.
 9. A line whose use exceeds its hours is given the date on which they really ran out.
 
@@ -30,7 +29,8 @@ Outings and timesheets
 - The outing's date decides which agreements apply, even if it runs past midnight. The date can't be changed.
 - Correcting an outing's planned group size can change everyone's agreed share of it.
 - Times are whole minutes that have already passed, within 36 hours after the outing's day starts. When the clocks change, the minutes that really passed are the ones that count.
-- A worker sees and changes only their own shifts, and the attendance of outings where they have one. So they submit their shift first, which they may do for any outing. There, a refusal for an overlap tells them that the participant was recorded somewhere at that time.
+- A worker sees and changes only their own shifts, and the attendance of outings where they have one. So they submit their shift first, which they may do for any unclaimed outing. There, a refusal for an overlap tells them that the participant was recorded somewhere at that time.
+- While an outing has any live line, a worker may not add, change or remove its shifts or attendance, though they may still read them. They get a 400, 403 or 404 if one applies, and otherwise always the same 409, `outing_claimed`. A coordinator enters the change for them.
 
 Agreements
 - An agreement includes its first and last dates. Two of a person's lines can't fund the same activity, day and group size.
@@ -42,7 +42,7 @@ Claims
 - A line that awaits repayment isn't live, so its hours are free and its records can be corrected. Lines that were withdrawn before repayments were tracked stay `withdrawn`, even if they had been paid.
 - Only a line's latest version can be resubmitted, once it's rejected, withdrawn or repaid. Until then its hours are free for other claims.
 - When hours run short, the first claim to be made gets them. A line shows what was left out as `unfunded_minutes`, and someone with nothing funded gets no line.
-- Any change that would make a live line too high, including a late shift or attendance, is refused until that line is rejected or withdrawn. The refusal gives the line's id to a coordinator, and tells a worker only that a coordinator has to deal with it. A change that raises a share leaves the line as it is.
+- Any change that would make a live line too high, including a late shift or attendance, is refused until that line is rejected or withdrawn. The refusal gives the line's id. A change that raises a share leaves the line as it is.
 
 Forecasts
 - The pace is the greater of two daily averages, with nothing rounded: from the agreement's first day through today, and over the 28 days that end today. Outings count by their date. An agreement younger than 28 days has only the first, so it's rough in the first few weeks.

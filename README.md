@@ -4,6 +4,10 @@ An HTTP service, on Postgres, that divides support workers' shifts among the peo
 
 It slices an outing wherever someone comes or goes, and shares each slice's worker minutes equally. A *group size* is the number of participants for each worker. A share goes to the person's agreement line for the planned size, or for the actual size if that's larger. If the group is smaller than the line permits, they pay only what they would in its smallest group. NOTES.md has the finer rules, and the open questions.
 
+## What to know before you rely on it
+
+- **A worker may learn that an outing has a live claim line,** since their changes to its timesheet are then refused with `outing_claimed`, and a coordinator has to enter them. Reply times aren't hidden. A change that alters a share takes a few milliseconds longer, which can show that someone there has an agreement.
+
 ## Running it
 
 Build it with `stet build`, which writes tmp/main. Postgres 14 or later has to be installed.
@@ -98,6 +102,6 @@ The lower limit and the exact shares are for up to 200 people at once, which is 
 - That each person's total is just the sum of their shares, and on the right one of their lines. The proved limits leave room for a mistake there. Totals are compared with an exact minute-by-minute model, for crowds of up to 200, and for people who have different agreements, and leave and come back.
 - That the right records are loaded and saved. After each of a drawn series of requests, stored shares and claims have to match ones worked out afresh, and a change has to be refused just when it would break a rule.
 - That a forecast is given the right outings, including which are in the last 28 days, and turns its days into the right dates. Drawn histories are compared with a model that goes a day at a time.
-- What a worker can learn of agreements and claims. While no line is live, their replies are the same with those and without. Once one is, they learn whether each change to the timesheet would leave a live line too high, and the refusal says no more. That's still enough to work out a line's minutes, which is the first question in NOTES.md. How long a reply takes isn't tested.
+- What a worker can learn of agreements and claims. While no line is live, their replies are the same with those and without. Once one is, each change to that outing's timesheet gets the same refusal, whatever the line's minutes and whoever's it is.
 - That a worker learns nothing of any timesheet until they submit a shift.
 - Dates and time zones, including days when the clocks change, who may use each route, retries, and requests that race. slow/largest.py tries the largest outing, and slow/long_agreement.py amends five years of outings while others work.

@@ -130,9 +130,20 @@ pub fn worker_for(user: User, edit tx: Tx, named: Int?) -> Int {
 }
 
 // A worker reaches only their own.
-pub fn shifts(user: User) -> sql.Writable<Shifts, sql.Everyone> {
+fn shifts_of(user: User) -> sql.Writable<Shifts, sql.Everyone> {
   if user.staff is not none { return Shifts.rows() }
   Shifts.rows().restrict_to("worker_id = {account_id(user)}")
+}
+
+pub fn shifts(user: User) -> sql.Rows<Shifts> { shifts_of(user).read_only() }
+
+pub fn shifts_to_edit(
+  user: User,
+  edit tx: Tx,
+  outing_id: Int,
+) -> sql.Writable<Shifts, sql.Everyone> {
+  check_open_to(user, edit tx, outing_id)
+  shifts_of(user).restrict_to("outing_id = {outing_id}")
 }
 
 // This counts every worker's.
@@ -141,15 +152,42 @@ pub fn count_shifts(edit tx: Tx, outing_id: Int) -> Int {
 }
 
 // A worker reaches only that of the outings where they have a shift.
-pub fn attendance(user: User) -> sql.Writable<Attendances, sql.Everyone> {
+fn attendance_of(user: User) -> sql.Writable<Attendances, sql.Everyone> {
   if user.staff is not none { return Attendances.rows() }
   Attendances.rows().restrict_to(
     "exists (select 1 from {shifts(user)} own where own.outing_id = attendance.outing_id)"
   )
 }
 
-// Call this before adding attendance. `attendance` refuses the row too, but only after the database
-// has said whether it overlaps one that the worker may not see.
+pub fn attendance(user: User) -> sql.Rows<Attendances> { attendance_of(user).read_only() }
+
+pub fn attendance_to_edit(
+  user: User,
+  edit tx: Tx,
+  outing_id: Int,
+) -> sql.Writable<Attendances, sql.Everyone> {
+  check_open_to(user, edit tx, outing_id)
+  attendance_of(user).restrict_to("outing_id = {outing_id}")
+}
+
+// An outing with a live line is closed to workers, whatever the change. If only the changes that
+// overcharge were refused, they could find a line's minutes by trying some.
+fn check_open_to(user: User, edit tx: Tx, outing_id: Int) {
+  if user.staff is not none { return }
+
+  live = tx.one<Int>(
+    "select id from {ClaimLines.rows()} where outing_id = {outing_id} and is_live limit 1"
+  )
+  if live is not none {
+    fail error.conflict(
+      "The outing has been claimed, so ask a coordinator to make that change.",
+      code: "outing_claimed",
+    )
+  }
+}
+
+// Call this before adding attendance. `attendance_to_edit` refuses the row too, but only after the
+// database has said whether it overlaps one that the worker may not see.
 pub fn check_may_record_attendance(user: User, edit tx: Tx, outing_id: Int) {
   if user.staff is not none { return }
 

@@ -228,6 +228,7 @@ test "each change is tried on a line of each status, and then a resubmission" {
     now = next else status
     expect admin().get("/claim-lines/1").text_at("status") == now.name
 
+    expect wes.post("/claim-lines/1/resubmit", "").status() == 403
     again = resubmit_line(1)
     expect match now {
       :submitted | :paid => is_conflict(again, "still_live")

@@ -91,6 +91,6 @@ fn correct_outing(coordinator: Coordinator, edit tx: Tx, id: Int, new: Plan) -> 
     set title = {new.title}, activity_id = {new.activity_id}, planned_group = {new.planned_group}
     where id = {id} returning *
     """))
-  shares.recalculate(edit tx, id, coordinator)
+  shares.recalculate(edit tx, id)
   outing
 }

@@ -96,17 +96,6 @@ test "only a change to the timesheet tells a worker that there's a live line" {
   })
 }
 
-// This is the open question in NOTES.md. A refusal shows that a live line needs the minutes.
-test "by trying corrections, a worker can find how many minutes a live line has" {
-  (hours, earliest, too_early) = each(("1", "11:00", "10:59"), ("0.5", "10:00", "09:59"))
-  with_server(() => {
-    wes = set_up()
-    _ = created(claim_for_both(hours))
-    expect wes.put("/attendance/2", times("09:00", earliest).finish()).status() == 200
-    expect wes.put("/attendance/2", times("09:00", too_early).finish()).status() == 409
-  })
-}
-
 test "a worker gets the same reply for cutting their shift to a line's minutes, or below them" {
   scenes.with_one_to_one_claimed("0.62", wes => {
     expect admin().get("/claim-lines/1").int_at("minutes") == 37

@@ -95,10 +95,19 @@ fn next_id(table_name: Str) -> Int {
 // Each changes the copy without looking at the rules, and returns what the server made of it.
 
 // `is_possible` is false if the change makes no sense, as when a paid line is rejected.
-data Sent { reply: Reply, is_by_worker: Bool = false, is_possible: Bool = true }
+data Sent { reply: Reply, is_possible: Bool = true }
 
 fn position<T>(rows: [T], pick: Pick) -> Int? {
   if rows.is_empty() { none } else { pick % rows.size }
+}
+
+// While the outing has a live line, the worker has to be refused, and the admin then tries for
+// them.
+fn Books.send_as(self, worker: TestClient, outing_id: Int, send: fn(TestClient) -> Reply) -> Sent {
+  reply = send(worker)
+  is_claimed = @claim_lines.any(line => line.outing_id == outing_id and line.is_live())
+  expect scenes.is_outing_claimed(reply) == is_claimed
+  Sent { reply: if is_claimed { send(admin()) } else { reply } }
 }
 
 // Workers have the accounts 2 and 3. The admin records attendance if neither has a shift there.
@@ -110,7 +119,7 @@ fn Books.send_stay(
 ) -> Sent {
   shift = @shifts.first_where(each => each.outing_id == stay.outing_id)
     else return Sent { reply: send(admin()) }
-  Sent { reply: send(workers[shift.person - 2]), is_by_worker: true }
+  @send_as(workers[shift.person - 2], stay.outing_id, send)
 }
 
 fn Books.send(edit self, step: Step, workers: [TestClient]) -> Sent? {
@@ -126,20 +135,30 @@ fn Books.send(edit self, step: Step, workers: [TestClient]) -> Sent? {
 
       shift = times.onto(blank, @outing(outing_id))
       @shifts.push(shift)
-      reply =
-        workers[shift.person - 2].post("/outings/{outing_id}/shifts", times_json(shift).finish())
-      Sent { reply, is_by_worker: true }
+      body = times_json(shift).put("worker_id", shift.person).finish()
+      @send_as(
+        workers[shift.person - 2],
+        outing_id,
+        client => client.post("/outings/{outing_id}/shifts", body),
+      )
     }
     :correct_shift(pick, times) => {
       at = try position(@shifts, pick)
       shift = times.onto(@shifts[at], @outing(@shifts[at].outing_id))
       @shifts[at] = shift
-      reply = workers[shift.person - 2].put("/shifts/{shift.id}", times_json(shift).finish())
-      Sent { reply, is_by_worker: true }
+      @send_as(
+        workers[shift.person - 2],
+        shift.outing_id,
+        client => client.put("/shifts/{shift.id}", times_json(shift).finish()),
+      )
     }
     :remove_shift(pick) => {
       shift = @shifts.remove(try position(@shifts, pick))
-      Sent { reply: workers[shift.person - 2].delete("/shifts/{shift.id}"), is_by_worker: true }
+      @send_as(
+        workers[shift.person - 2],
+        shift.outing_id,
+        client => client.delete("/shifts/{shift.id}"),
+      )
     }
     :add_stay(outing_id, person, times) => {
       blank = Entry { id: next_id("attendance"), outing_id, person, start: 0, end: 0 }
@@ -298,12 +317,6 @@ fn take_step(edit current: Books, step: Step, workers: [TestClient]) {
     current = Books { ..changed, shares: changed.fresh_shares() }
   } else {
     expect sent.reply.status() == 409
-
-    // All that a worker learns of claims is that their change would break rule 6.
-    if sent.is_by_worker and changed.broken_rule() != :in_one_place {
-      expect sent.reply.body
-        == `{"error":"A coordinator has to deal with that change.","code":"would_overcharge"}`
-    }
   }
 
   expect books.load() == current

@@ -111,13 +111,11 @@ fn fresh_totals(outing: Outing, loaded: Loaded) -> List<Total> {
   })
 }
 
-// Fails if the outing's records no longer support one of its live claim lines. The refusal only
-// names that line if it's for a coordinator.
-pub fn recalculate(edit tx: Tx, outing_id: Int, coordinator: Coordinator?) {
-  recalculate_all(edit tx, [outing_id], coordinator)
-}
+// Fails if the outing's records no longer support one of its live claim lines, and names that line.
+// A worker never gets that refusal, since they can't change an outing that has one.
+pub fn recalculate(edit tx: Tx, outing_id: Int) { recalculate_all(edit tx, [outing_id]) }
 
-fn recalculate_all(edit tx: Tx, outing_ids: [Int], coordinator: Coordinator?) {
+fn recalculate_all(edit tx: Tx, outing_ids: [Int]) {
   cleared = tx.execute_all<Outing>(
     "update {access.all_outings()} set shares_are_stale = false where id = any({outing_ids}) returning *"
   )
@@ -135,9 +133,7 @@ fn recalculate_all(edit tx: Tx, outing_ids: [Int], coordinator: Coordinator?) {
       (select unnest({of_outings}::bigint[]), unnest({of_lines}::bigint[]))
     """)
   _ = tx.insert_all(access.all_shares(), fresh.difference(stored).keys())
-  if first_overcharged_line(edit tx, outing_ids) is some(id) {
-    fail would_overcharge(id, coordinator)
-  }
+  if first_overcharged_line(edit tx, outing_ids) is some(id) { fail would_overcharge(id) }
 }
 
 // One person's times change what the others owe, so this looks at everyone's lines.
@@ -151,11 +147,7 @@ fn first_overcharged_line(edit tx: Tx, outing_ids: [Int]) -> Int? {
     """)
 }
 
-fn would_overcharge(claim_line_id: Int, coordinator: Coordinator?) -> error.Error {
-  if coordinator is none {
-    return error.conflict("A coordinator has to deal with that change.", code: "would_overcharge")
-  }
-
+fn would_overcharge(claim_line_id: Int) -> error.Error {
   error.conflict(
     "Claim line {claim_line_id} would charge more than the records support, so it has to be withdrawn first.",
     code: "would_overcharge",
@@ -168,19 +160,13 @@ fn would_overcharge(claim_line_id: Int, coordinator: Coordinator?) -> error.Erro
 const batch_size = 32
 
 // Recalculates the outings that a participant attended from one date through another.
-pub fn recalculate_for(
-  coordinator: Coordinator,
-  edit tx: Tx,
-  participant_id: Int,
-  first: Date,
-  last: Date,
-) {
+pub fn recalculate_for(_: Coordinator, edit tx: Tx, participant_id: Int, first: Date, last: Date) {
   attended = tx.all<Int>("""
     select id from {access.outings()} where {first} <= date and date <= {last}
       and id in (select outing_id from {access.all_attendance()} where participant_id = {participant_id})
     order by id
     """)
-  for batch in attended.chunks(batch_size) { recalculate_all(edit tx, batch, coordinator) }
+  for batch in attended.chunks(batch_size) { recalculate_all(edit tx, batch) }
 }
 
 type Hundredths = Decimal(2)

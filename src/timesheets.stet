@@ -76,13 +76,14 @@ fn add_shift(user: User, edit tx: Tx, id: Int, new: NewShift) -> Created<Shift> 
   outing = outings.find(edit tx, id)
   worker_id = access.worker_for(user, edit tx, new.worker_id)
   check_times(outing, new.starts_at, new.ends_at)
+  shifts = access.shifts_to_edit(user, edit tx, id)
   if access.count_shifts(edit tx, id) >= max_shifts { fail outing_full() }
 
   added = row.required(tx.execute_one<Shift>("""
-    insert into {access.shifts(user)} (outing_id, worker_id, starts_at, ends_at)
+    insert into {shifts} (outing_id, worker_id, starts_at, ends_at)
     values ({id}, {worker_id}, {new.starts_at}, {new.ends_at}) returning *
     """))
-  shares.recalculate(edit tx, id, user.staff)
+  shares.recalculate(edit tx, id)
   Created(added)
 }
 
@@ -93,7 +94,7 @@ fn add_attendance(user: User, edit tx: Tx, id: Int, new: NewAttendance) -> Creat
   access.check_may_record_attendance(user, edit tx, id)
   participants.check_exists(edit tx, new.participant_id)
   check_times(outing, new.starts_at, new.ends_at)
-  attendance = access.attendance(user)
+  attendance = access.attendance_to_edit(user, edit tx, id)
   count = row.required(tx.one<Int>("select count(*) from {attendance} where outing_id = {id}"))
   if count >= max_attendance { fail outing_full() }
 
@@ -101,7 +102,7 @@ fn add_attendance(user: User, edit tx: Tx, id: Int, new: NewAttendance) -> Creat
     insert into {attendance} (outing_id, participant_id, starts_at, ends_at)
     values ({id}, {new.participant_id}, {new.starts_at}, {new.ends_at}) returning *
     """))
-  shares.recalculate(edit tx, id, user.staff)
+  shares.recalculate(edit tx, id)
   Created(added)
 }
 
@@ -115,15 +116,17 @@ fn correct_shift(user: User, edit tx: Tx, id: Int, new: Times) -> Shift {
   check_times(outing, new.starts_at, new.ends_at)
 
   corrected = Shift { ..current, starts_at: new.starts_at, ends_at: new.ends_at }
-  tx.save(access.shifts(user), current, corrected)
-  shares.recalculate(edit tx, current.outing_id, user.staff)
+  shifts = access.shifts_to_edit(user, edit tx, current.outing_id)
+  tx.save(shifts, current, corrected)
+  shares.recalculate(edit tx, current.outing_id)
   corrected
 }
 
 fn remove_shift(user: User, edit tx: Tx, id: Int) {
   current = error.found(tx.find<Shift>(access.shifts(user), id))
-  tx.delete(access.shifts(user), current)
-  shares.recalculate(edit tx, current.outing_id, user.staff)
+  shifts = access.shifts_to_edit(user, edit tx, current.outing_id)
+  tx.delete(shifts, current)
+  shares.recalculate(edit tx, current.outing_id)
 }
 
 fn correct_attendance(user: User, edit tx: Tx, id: Int, new: Times) -> Attendance {
@@ -132,13 +135,15 @@ fn correct_attendance(user: User, edit tx: Tx, id: Int, new: Times) -> Attendanc
   check_times(outing, new.starts_at, new.ends_at)
 
   corrected = Attendance { ..current, starts_at: new.starts_at, ends_at: new.ends_at }
-  tx.save(access.attendance(user), current, corrected)
-  shares.recalculate(edit tx, current.outing_id, user.staff)
+  attendance = access.attendance_to_edit(user, edit tx, current.outing_id)
+  tx.save(attendance, current, corrected)
+  shares.recalculate(edit tx, current.outing_id)
   corrected
 }
 
 fn remove_attendance(user: User, edit tx: Tx, id: Int) {
   current = error.found(tx.find<Attendance>(access.attendance(user), id))
-  tx.delete(access.attendance(user), current)
-  shares.recalculate(edit tx, current.outing_id, user.staff)
+  attendance = access.attendance_to_edit(user, edit tx, current.outing_id)
+  tx.delete(attendance, current)
+  shares.recalculate(edit tx, current.outing_id)
 }

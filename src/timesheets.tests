@@ -1,9 +1,10 @@
 import keys
 import tasks
 import server/scenarios
+import ./books
 import ./scenes {
-  add_account, admin, attend, created, plan_outing, reject_line, resubmit_line, times,
-  with_beach_day, with_people, withdraw_line, work,
+  is_outing_claimed, add_account, admin, attend, created, plan_outing, reject_line, resubmit_line,
+  times, with_beach_day, with_people, withdraw_line, work,
 }
 
 with scenarios
@@ -103,11 +104,12 @@ test "a resubmitted line has the corrected minutes" {
   with_beach_day(wes => {
     _ = created(admin().post("/outings/1/claims", ""))
     shorter = times("09:00", "11:30").finish()
-    expect wes.put("/shifts/1", shorter).text_at("code") == "would_overcharge"
+    expect admin().put("/shifts/1", shorter).text_at("code") == "would_overcharge"
     expect chargeable_minutes() == 150
 
     expect reject_line(1).status() == 200
-    expect wes.put("/shifts/1", shorter).status() == 200
+    expect is_outing_claimed(wes.put("/shifts/1", shorter))
+    expect admin().put("/shifts/1", shorter).status() == 200
     expect resubmit_line(1).int_at("lines.0.minutes") == 65
     expect admin().get("/claim-lines/1").int_at("minutes") == 80
   })
@@ -121,8 +123,7 @@ test "correcting one person's line can't leave another's too high" {
     // Cy really stayed until 11:00, so Ann and Bo were charged for part of Cy's share.
     longer = times("09:00", "11:00").finish()
     for id in [1, 2] {
-      expect wes.put("/attendance/3", longer).body
-        == `{"error":"A coordinator has to deal with that change.","code":"would_overcharge"}`
+      expect is_outing_claimed(wes.put("/attendance/3", longer))
       expect admin().put("/attendance/3", longer).text_at("error").starts_with("Claim line {id} ")
       expect withdraw_line(id).status() == 200
     }
@@ -130,6 +131,100 @@ test "correcting one person's line can't leave another's too high" {
     expect wes.put("/attendance/3", longer).status() == 200
     expect scenes.repay_line(2).status() == 200
     expect [1, 2, 3].map(id => resubmit_line(id).int_at("lines.0.minutes")) == [70, 40, 40]
+  })
+}
+
+test "a worker can't change an outing's timesheet while it has a live line" {
+  is_paid = each(false, true)
+  scenes.with_one_to_one_claimed("0.62", wes => {
+    if is_paid { expect scenes.pay_line(1).status() == 200 }
+    (before, timesheet) = (books.load(), admin().get("/outings/1/timesheet"))
+    for reply in [
+      wes.put("/shifts/1", times("09:00", "09:36").finish()),
+      wes.put("/shifts/1", times("09:00", "09:37").finish()),
+      wes.put("/shifts/1", times("09:00", "12:30").finish()),
+      wes.delete("/shifts/1"),
+      work(wes, 1, "13:00", "14:00"),
+      attend(wes, 1, 2, "09:00", "12:00"),
+      wes.put("/attendance/1", times("09:00", "11:00").finish()),
+      wes.delete("/attendance/1"),
+      // These would overlap, or change nothing.
+      work(wes, 1, "09:00", "10:00"),
+      attend(wes, 1, 1, "09:00", "10:00"),
+      wes.put("/shifts/1", times("09:00", "12:00").finish()),
+    ] {
+      expect is_outing_claimed(reply)
+    }
+
+    expect books.load() == before and wes.get("/outings/1/timesheet").body == timesheet.body
+    expect work(wes, plan_outing(1), "13:00", "14:00").status() == 201
+  })
+}
+
+test "a worker's 400, 403 and 404 refusals come before a claimed outing's" {
+  scenes.with_one_to_one_claimed("0.62", wes => {
+    (val, backwards) = (add_account("val", "worker"), times("10:00", "09:00").finish())
+    expect work(wes, 1, "14:00", "13:00").status() == 400
+    expect attend(wes, 1, 2, "14:00", "13:00").status() == 400
+    expect attend(wes, 1, 9, "13:00", "14:00").status() == 400
+    for path in ["/shifts/1", "/attendance/1"] {
+      expect wes.put(path, backwards).status() == 400
+      expect val.put(path, times("09:00", "10:00").finish()).status() == 404
+      expect val.delete(path).status() == 404
+    }
+
+    for_wes = times("13:00", "14:00").put("worker_id", 2).finish()
+    expect val.post("/outings/1/shifts", for_wes).status() == 403
+    expect attend(val, 1, 2, "09:00", "10:00").status() == 403
+    expect is_outing_claimed(work(val, 1, "09:00", "10:00"))
+  })
+}
+
+test "a claimed outing that's full gives a worker the same refusal" {
+  scenes.with_one_to_one_claimed("0.62", wes => {
+    for n in 1..max_attendance {
+      (start, end) = (scenes.clock_time(720 + n), scenes.clock_time(721 + n))
+      _ = created(attend(admin(), 1, 1, start, end))
+      if n < max_shifts {
+        _ = created(
+          admin().post("/outings/1/shifts", times(start, end).put("worker_id", 2).finish())
+        )
+      }
+    }
+
+    expect is_outing_claimed(work(wes, 1, "07:00", "08:00"))
+    expect is_outing_claimed(attend(wes, 1, 1, "07:00", "08:00"))
+    expect reject_line(1).status() == 200
+    expect work(wes, 1, "07:00", "08:00").text_at("code") == "outing_full"
+    expect attend(wes, 1, 1, "07:00", "08:00").text_at("code") == "outing_full"
+  })
+}
+
+test "a coordinator can change a claimed outing, and a worker can again once no line is live" {
+  scenes.with_one_to_one_claimed("0.62", wes => {
+    (cora, too_short) = (add_account("cora", "coordinator"), times("09:00", "09:36").finish())
+    expect cora.put("/shifts/1", times("09:00", "12:30").finish()).status() == 200
+    refused = cora.put("/shifts/1", too_short)
+    expect refused.status() == 409 and refused.text_at("code") == "would_overcharge"
+    expect reject_line(1).status() == 200 and wes.put("/shifts/1", too_short).status() == 200
+  })
+}
+
+test "a late shift that races with a claim is either in the claim or refused" {
+  (later, delay) = (each(0, 1), each(0ms, 1ms, 2ms, 20ms))
+  with_beach_day(wes => {
+    _ = created(attend(wes, 1, 1, "13:00", "14:00"))
+    replies = tasks.map_index(2, i => {
+      if i == later { _ = tasks.sleep(delay) }
+      if i == 0 { work(wes, 1, "13:00", "14:00") } else { admin().post("/outings/1/claims", "") }
+    })
+
+    claimed = replies[1].int_at("lines.0.minutes")
+    if replies[0].status() == 201 {
+      expect claimed == 80 + 30
+    } else {
+      expect is_outing_claimed(replies[0]) and claimed == 80
+    }
   })
 }
 
