@@ -1,12 +1,5 @@
 # Notes
 
-## Open questions
-- **What is a person's "agreed share"?** Each outing is planned for a group size, in participants for each worker. We take the person's agreement line that permits that size, or failing that their next for larger groups, and their agreed share is one worker divided by that line's smallest group. A line for groups of 2 to 4 agrees to half a worker at most, and one for exactly 3 agrees to a third. When others leave, a charge may rise as far as that, and the provider bears the rest. So a line for groups of 1 to 4 gives no protection: on a four-hour outing planned for four, someone whose companions leave after an hour pays 195 minutes, and not 60. The alternative is to cap everyone at their share of the planned group.
-- **Should workers be rostered to outings?** Today any worker may submit a shift for any outing. That lets them see, change or remove its attendance, and they can then remove the shift. The alternative is for a coordinator to say who works each outing.
-- **Does it matter why a group is small?** We assume not. A late arrival, an absence or an extra worker is treated as an early departure is. Time that is meant to be one to one needs an outing of its own.
-- **Are funded hours a worker's hours, or hours of attendance?** We take them as a worker's, so three hours in a group of three use one funded hour.
-- **Should claims have prices?** The spec gives none, so claims are in minutes. It names no funder either, so a coordinator passes claims on and enters the answers.
-
 ## Rules that must always hold
 1. The minutes charged to participants never exceed the minutes that workers supplied.
 2. Nobody pays more than their agreed share because someone else left early.
@@ -20,6 +13,8 @@
 
 ## Other rules
 Shares
+- Each outing is planned for a group size. A person's agreed share is one worker divided by the smallest group of their line that permits that size, or failing that of their next line for larger groups. When others leave, a charge may rise as far as that, and the provider bears the rest.
+- It doesn't matter why a group is small. A late arrival, an absence or an extra worker is treated as an early departure is, so time that is meant to be one to one needs an outing of its own.
 - A group size that isn't whole is rounded up to find a line, so five people with two workers match a line for groups of three.
 - If no line permits the size, the person's next line for larger groups is used. If they have none, the time isn't charged.
 - A share is rounded down to whole minutes once for each outing and agreement line. Funded hours have two decimal places, and are rounded down to whole minutes too.
@@ -29,14 +24,17 @@ Outings and timesheets
 - The outing's date decides which agreements apply, even if it runs past midnight. The date can't be changed.
 - Correcting an outing's planned group size can change everyone's agreed share of it.
 - Times are whole minutes that have already passed, within 36 hours after the outing's day starts. When the clocks change, the minutes that really passed are the ones that count.
+- Workers aren't rostered, since relief workers step in at short notice.
 - A worker sees and changes only their own shifts, and the attendance of outings where they have one. So they submit their shift first, which they may do for any unclaimed outing. There, a refusal for an overlap tells them that the participant was recorded somewhere at that time.
 - While an outing has any live line, a worker may not add, change or remove its shifts or attendance, though they may still read them. They get a 400, 403 or 404 if one applies, and otherwise always the same 409, `outing_claimed`. A coordinator enters the change for them.
 
 Agreements
+- Funded hours are a worker's hours, so three hours in a group of three use one funded hour.
 - An agreement includes its first and last dates. Two of a person's lines can't fund the same activity, day and group size.
 - A new or amended agreement applies to past outings in its period. A line that has ever been claimed against can't be removed.
 
 Claims
+- Claims are in minutes, and have no prices. A coordinator passes them on to the funder, and enters the answers.
 - A claim line is one participant's charge for one outing. It's live while it's submitted or paid.
 - Only a submitted line can be paid or rejected. A submitted or rejected line that's withdrawn becomes `withdrawn`, and a paid one `repayment_due`. Only that can become `repaid`, which a coordinator enters once the money has gone back outside the service.
 - A line that awaits repayment isn't live, so its hours are free and its records can be corrected. Lines that were withdrawn before repayments were tracked stay `withdrawn`, even if they had been paid.

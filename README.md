@@ -2,10 +2,12 @@
 
 An HTTP service, on Postgres, that divides support workers' shifts among the people who share them, and claims each portion against that person's service agreement.
 
-It slices an outing wherever someone comes or goes, and shares each slice's worker minutes equally. A *group size* is the number of participants for each worker. A share goes to the person's agreement line for the planned size, or for the actual size if that's larger. If the group is smaller than the line permits, they pay only what they would in its smallest group. NOTES.md has the finer rules, and the open questions.
+It slices an outing wherever someone comes or goes, and shares each slice's worker minutes equally. A *group size* is the number of participants for each worker. A share goes to the person's agreement line for the planned size, or for the actual size if that's larger. If the group is smaller than the line permits, they pay only what they would in its smallest group. NOTES.md has the finer rules.
 
 ## What to know before you rely on it
 
+- **A line for groups of 1 to 4 agrees to a whole worker,** since the agreed share comes from a line's smallest group. On a four-hour outing planned for four, someone whose companions leave after an hour then pays 195 minutes, and not 60. So enter separate lines for groups of 1 and for groups of 2 to 4. They then pay 105.
+- **Any worker is trusted with any unclaimed outing,** which is one with no live claim line. By submitting a shift for it they can see, change or remove its attendance, and they can then remove the shift.
 - **A worker may learn that an outing has a live claim line,** since their changes to its timesheet are then refused with `outing_claimed`, and a coordinator has to enter them. Reply times aren't hidden. A change that alters a share takes a few milliseconds longer, which can show that someone there has an agreement.
 
 ## Running it

@@ -233,3 +233,26 @@ test "an amendment takes well under one request to the database for each outing"
   (few, many) = (requests_for_amendments(1), requests_for_amendments(121))
   for at, requests in many { expect requests - few[at] < 120 / 4 }
 }
+
+test "a line for groups of 1 to 4 agrees to a whole worker, and separate lines don't" {
+  is_separate = each(false, true)
+  lines: List<Text> = if is_separate {
+    [line("10", 1, 1), line("10", 2, 4)]
+  } else {
+    [line("10", 1, 4)]
+  }
+
+  with_people(() => {
+    (wes, outing, di) =
+      (scenes.add_account("wes", "worker"), plan_outing(4), scenes.add_participant("Di"))
+    _ = created(agree(di, lines))
+    _ = created(work(wes, outing, "09:00", "13:00"))
+    _ = created(attend(wes, outing, di, "09:00", "13:00"))
+    for companion in 1..=3 {
+      _ = created(attend(wes, outing, companion, "09:00", "10:00"))
+    }
+
+    expect admin().get("/outings/{outing}/shares").int_at("chargeable_minutes")
+      == if is_separate { 105 } else { 195 }
+  })
+}
