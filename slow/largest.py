@@ -60,6 +60,11 @@ def claim_largest_outing():
     again = call("POST", f"/claim-lines/{first['id']}/resubmit", status=201)
     assert again["lines"][0]["portions"] == first["portions"]
 
+    path = f"/claim-lines/{claim['lines'][1]['id']}"
+    call("POST", f"{path}/pay")
+    call("POST", f"{path}/withdraw", {"reason": "é" * 2000})
+    assert call("POST", f"{path}/repay")["status"] == "repaid"
+
     short = call("GET", "/agreements/running-out")["items"]
     assert len({line["agreement_id"] for line in short}) == PARTICIPANTS
     return again
