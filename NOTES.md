@@ -37,7 +37,8 @@ Claims
 - Claims are in minutes, and have no prices. A coordinator passes them on to the funder, and enters the answers.
 - A claim line is one participant's charge for one outing. It's live while it's submitted or paid.
 - Only a submitted line can be paid or rejected. A submitted or rejected line that's withdrawn becomes `withdrawn`, and a paid one `repayment_due`. Only that can become `repaid`, which a coordinator enters once the money has gone back outside the service.
-- A line that awaits repayment isn't live, so its hours are free and its records can be corrected. Lines that were withdrawn before repayments were tracked stay `withdrawn`, even if they had been paid.
+- A line that awaits repayment isn't live, so its hours are free and its records can be corrected. Time that's moved to another outing can be claimed there as a new line, while the first still awaits repayment.
+- Lines that were withdrawn before repayments were tracked stay `withdrawn`, even if they had been paid.
 - Only a line's latest version can be resubmitted, once it's rejected, withdrawn or repaid. Until then its hours are free for other claims.
 - When hours run short, the first claim to be made gets them. A line shows what was left out as `unfunded_minutes`, and someone with nothing funded gets no line.
 - Any change that would make a live line too high, including a late shift or attendance, is refused until that line is rejected or withdrawn. The refusal gives the line's id. A change that raises a share leaves the line as it is.

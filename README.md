@@ -104,6 +104,6 @@ The lower limit and the exact shares are for up to 200 people at once, which is 
 - That each person's total is just the sum of their shares, and on the right one of their lines. The proved limits leave room for a mistake there. Totals are compared with an exact minute-by-minute model, for crowds of up to 200, and for people who have different agreements, and leave and come back.
 - That the right records are loaded and saved. After each of a drawn series of requests, stored shares and claims have to match ones worked out afresh, and a change has to be refused just when it would break a rule.
 - That a forecast is given the right outings, including which are in the last 28 days, and turns its days into the right dates. Drawn histories are compared with a model that goes a day at a time.
-- What a worker can learn of agreements and claims. While no line is live, their replies are the same with those and without. Once one is, each change to that outing's timesheet gets the same refusal, whatever the line's minutes and whoever's it is.
+- What a worker can learn of agreements and claims. While no line is live, their replies are the same with those and without. Once one is, each change to that outing's timesheet gets the same refusal, whatever the line's minutes and whose it is.
 - That a worker learns nothing of any timesheet until they submit a shift.
 - Dates and time zones, including days when the clocks change, who may use each route, retries, and requests that race. slow/largest.py tries the largest outing, and slow/long_agreement.py amends five years of outings while others work.
