@@ -9,8 +9,8 @@ import ./scenes { add_account, admin, agree, attend, created, line, times, with_
 with scenarios
 with Keys, keys.KeyChecks = scenes.test_keys()
 
-// Takes one outing from its agreement to a resubmitted claim line, and leaves another's line
-// awaiting repayment, so that each route has work to do.
+// Takes one outing from its agreement to a resubmitted claim line, and leaves others with a line
+// that's live and one that awaits repayment, so that each route has work to do.
 fn set_up_team(name: Str) -> Customer {
   coordinator = add_account("{name} coordinator", "coordinator")
   worker_name: Text = "{name} worker"
@@ -20,11 +20,13 @@ fn set_up_team(name: Str) -> Customer {
   spare = coordinator.post("/agreements/{agreement}/lines", line("1", 5, 5)).int_at("lines.1.id")
   _ = coordinator.put("/agreements/{agreement}/lines/{spare}", line("2", 5, 6))
 
-  (claimed, owed, open) = (scenes.plan_outing(2), scenes.plan_outing(2), scenes.plan_outing(2))
+  (claimed, owed) = (scenes.plan_outing(2), scenes.plan_outing(2))
+  (live, open) = (scenes.plan_outing(2), scenes.plan_outing(2))
   for (outing, start, end) in [
     (claimed, "09:00", "10:00"),
     (owed, "10:00", "11:00"),
     (open, "11:00", "12:00"),
+    (live, "12:00", "13:00"),
   ] {
     shift = created(work(worker, outing, start, end))
     stay = created(attend(worker, outing, participant, start, end))
@@ -37,6 +39,7 @@ fn set_up_team(name: Str) -> Customer {
   expect scenes.reject_line(scenes.resubmit_line(first).int_at("lines.0.id")).status() == 200
   paid = coordinator.post("/outings/{owed}/claims", "").int_at("lines.0.id")
   expect scenes.pay_line(paid).status() == 200 and scenes.withdraw_line(paid).status() == 200
+  _ = created(coordinator.post("/outings/{live}/claims", ""))
 
   workers_reads = "/participants /activities /outings /outings/:id /outings/:id/timesheet /healthz"
   workers_writes = "/outings/:id/shifts /outings/:id/attendance /shifts/* /attendance/*"
@@ -114,7 +117,7 @@ test "a write to a path that names nothing gets 404, whatever its ids name elsew
   })
 }
 
-// Each seed takes about a minute.
+// Each seed takes a minute or two.
 type FewSeeds = request_search.Seed where it < 8
 
 test "no request panics or breaks one of the database's rules" (seed: FewSeeds) {
