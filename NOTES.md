@@ -10,6 +10,9 @@
 7. Workers never see agreements or claims, and never change each other's shifts. Replies to a worker never depend on a claim's minutes, or on whose it is.
 8. A line that was paid is never claimed again until it's been repaid.
 9. A line whose use exceeds its hours is given the date on which they really ran out.
+10. A correction takes effect whole and once, or not at all, however requests race.
+11. If nothing else changes meanwhile, approval does exactly what its preview showed.
+12. After an approval, no live line is too high, and nothing that was paid has been claimed again.
 
 ## Other rules
 Shares
@@ -26,7 +29,7 @@ Outings and timesheets
 - Times are whole minutes that have already passed, within 36 hours after the outing's day starts. When the clocks change, the minutes that really passed are the ones that count.
 - Workers aren't rostered, since relief workers step in at short notice.
 - A worker sees and changes only their own shifts, and the attendance of outings where they have one. So they submit their shift first, which they may do for any unclaimed outing. There, a refusal for an overlap tells them that the participant was recorded somewhere at that time.
-- While an outing has any live line, a worker may not add, change or remove its shifts or attendance, though they may still read them. They get a 400, 403 or 404 if one applies, and otherwise always the same 409, `outing_claimed`. A coordinator enters the change for them.
+- While an outing has any live line, a worker may not add, change or remove its shifts or attendance, though they may still read them. They get a 400, 403 or 404 if one applies, and otherwise always the same 409, `outing_claimed`. It suggests proposing a correction.
 
 Agreements
 - Funded hours are a worker's hours, so three hours in a group of three use one funded hour.
@@ -41,7 +44,20 @@ Claims
 - Lines that were withdrawn before repayments were tracked stay `withdrawn`, even if they had been paid.
 - Only a line's latest version can be resubmitted, once it's rejected, withdrawn or repaid. Until then its hours are free for other claims.
 - When hours run short, the first claim to be made gets them. A line shows what was left out as `unfunded_minutes`, and someone with nothing funded gets no line.
-- Any change that would make a live line too high, including a late shift or attendance, is refused until that line is rejected or withdrawn. The refusal gives the line's id. A change that raises a share leaves the line as it is.
+- Any direct change that would make a live line too high, including a late shift or attendance, is refused until that line is rejected or withdrawn. The refusal gives the line's id. A direct change that raises a share leaves the line as it is.
+
+Corrections
+- Anyone may propose one on any outing, and that alters nothing else. Each change gets the 400, 403 or 404 that its own route would give, but never a 409. A worker with no shift there may add attendance if the correction also adds their shift.
+- Another outing's record gets 404, and naming a record twice gets 400. A shift that a worker adds is shown with their `worker_id`.
+- Workers see only their own corrections, and never `effects` or `claim_id`. A coordinator may approve their own.
+- Only a pending correction can be previewed, approved or declined, and one that's refused stays pending.
+- Only the resulting timesheet is judged. The refusal is `stale` if a named record is gone or no longer matches `was`, then `overlap`, and then `outing_full`.
+- Approval goes by the records and claims as they are then, even if they've changed since a preview. It doesn't ask again whether the proposer may make the changes.
+- `effects` has everyone whose share on any agreement line changes, even if their total doesn't. Nobody else's line is touched.
+- Their submitted line is withdrawn, and is `replaced` by what a resubmission would claim, or just `withdrawn` if that's nothing. If the portions would be the same, the line stays as it is, with its old `unfunded_minutes`.
+- Their paid line becomes `repayment_due` if any of its portions is above the new share on that agreement line. Otherwise it stays paid, even if the share rose.
+- If they've never had a line there, their funded minutes are `claimed`, provided that the outing had a live line just before. Lines that aren't live are left for the coordinator.
+- Withdrawn lines take the correction's reason, and all new lines go in one claim.
 
 Forecasts
 - The pace is the greater of two daily averages, with nothing rounded: from the agreement's first day through today, and over the 28 days that end today. Outings count by their date. An agreement younger than 28 days has only the first, so it's rough in the first few weeks.
@@ -50,4 +66,4 @@ Forecasts
 - Every chargeable minute counts as used, even if it's unclaimed, rejected, withdrawn or beyond the funded hours. Agreements that have ended aren't listed as running out.
 
 Limits
-- An outing has up to 100 shifts and 200 attendance records, and an agreement up to 100 lines of up to a million hours. A group size is 1 to 200. Names have up to 200 characters and reasons 2,000. Dates are in the years 2000 to 2999.
+- An outing has up to 100 shifts and 200 attendance records, and an agreement up to 100 lines of up to a million hours. A correction has 1 to 100 changes. A group size is 1 to 200. Names have up to 200 characters and reasons 2,000. Dates are in the years 2000 to 2999.
