@@ -54,6 +54,10 @@ pub type Paging = owned.Wanted<100>
 
 // ## Accounts
 
+pub fn account_id(user: User) -> Int {
+  user.caller.id.to_int() else panic("sign_in gives numbers as ids")
+}
+
 pub type Accounts {}
 Accounts is tables.Shared { name = "account" }
 
@@ -113,10 +117,6 @@ Shifts is tables.Shared { name = "shift" }
 
 pub type Attendances {}
 Attendances is tables.Shared { name = "attendance" }
-
-fn account_id(user: User) -> Int {
-  user.caller.id.to_int() else panic("sign_in gives numbers as ids")
-}
 
 // Returns whose shift is being entered. A worker's is their own, and a coordinator has to say.
 pub fn worker_for(user: User, edit tx: Tx, named: Int?) -> Int {
@@ -195,6 +195,26 @@ pub fn check_may_record_attendance(user: User, edit tx: Tx, outing_id: Int) {
   if own is none {
     fail error.forbidden("Submit your shift for the outing first.")
   }
+}
+
+// ## Corrections
+
+pub type Corrections {}
+Corrections is tables.Shared { name = "correction" }
+
+pub Corrections is row_ids.Table {
+  Key = Int
+  fn column() -> row_ids.Column { Corrections.whole().ids_in("id") }
+}
+
+// A worker reaches only their own.
+pub fn corrections(user: User) -> sql.Rows<Corrections> {
+  if user.staff is not none { return Corrections.rows().read_only() }
+  Corrections.rows().where("proposed_by = {account_id(user)}").read_only()
+}
+
+pub fn corrections_to_propose(user: User) -> sql.Writable<Corrections, sql.Everyone> {
+  Corrections.rows().restrict_to("proposed_by = {account_id(user)} and status = 'pending'")
 }
 
 // ## Agreements and claims, which workers never see

@@ -286,5 +286,27 @@ pub Migrations is db.Schema {
           or (old.status = 'repayment_due' and new.status = 'repaid')
         """,
     ),
+    db.step(
+      "create_correction",
+      """
+        create table correction (
+          id bigserial primary key,
+          outing_id bigint not null references outing,
+          status text not null check (status in ('pending', 'approved', 'declined')),
+          reason text not null,
+          changes jsonb not null,
+          proposed_by bigint not null references account,
+          decided_by bigint references account,
+          decline_reason text,
+          effects jsonb,
+          claim_id bigint references claim,
+          check ((status = 'pending') = (decided_by is null)),
+          check ((status = 'declined') = (decline_reason is not null)),
+          check (status = 'approved' or (effects is null and claim_id is null)));
+        create index on correction (outing_id, id);
+        create index on correction (status, id);
+        create index on correction (proposed_by, id)
+        """,
+    ),
   ]
 }

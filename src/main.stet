@@ -16,6 +16,7 @@ import ./calendar
 import ./database
 import ./forecasts
 import ./claims
+import ./corrections
 import ./shares
 import ./timesheets
 import ./outings
@@ -32,6 +33,7 @@ fn add_routes(edit router: http.Router<Text>) {
   timesheets.add_routes(edit router)
   shares.add_routes(edit router)
   claims.add_routes(edit router)
+  corrections.add_routes(edit router)
   forecasts.add_routes(edit router)
   router.health("/healthz", () => true)
 }

@@ -41,8 +41,15 @@ fn set_up_team(name: Str) -> Customer {
   expect scenes.pay_line(paid).status() == 200 and scenes.withdraw_line(paid).status() == 200
   _ = created(coordinator.post("/outings/{live}/claims", ""))
 
-  workers_reads = "/participants /activities /outings /outings/:id /outings/:id/timesheet /healthz"
-  workers_writes = "/outings/:id/shifts /outings/:id/attendance /shifts/* /attendance/*"
+  forgotten = scenes.attendance_added(participant, "13:00", "14:00")
+  _ = created(scenes.propose(worker, [forgotten, scenes.shift_added("13:00", "14:00")], live))
+
+  workers_reads = [
+    "/participants /activities /outings /outings/:id /outings/:id/timesheet /healthz",
+    "/corrections /corrections/:id",
+  ].join(" ")
+  workers_writes =
+    "/outings/:id/shifts /outings/:id/attendance /shifts/* /attendance/* /outings/:id/corrections"
   Customer {
     people: [coordinator, worker, other],
     refused: [
@@ -99,6 +106,7 @@ test "a write to a path that names nothing gets 404, whatever its ids name elsew
       admin().post("/outings/4/shifts", times("09:00", "10:00").put("worker_id", 2).finish()),
       attend(admin(), 4, 1, "09:00", "10:00"),
       admin().post("/outings/4/claims", ""),
+      scenes.propose(admin(), [scenes.attendance_removed(1)], outing: 4),
       scenes.pay_line(4),
       scenes.reject_line(4),
       scenes.withdraw_line(4),

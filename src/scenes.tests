@@ -169,6 +169,70 @@ pub fn pay_line(id: Int) -> Reply { admin().post("/claim-lines/{id}/pay", "") }
 pub fn repay_line(id: Int) -> Reply { admin().post("/claim-lines/{id}/repay", "") }
 pub fn resubmit_line(id: Int) -> Reply { admin().post("/claim-lines/{id}/resubmit", "") }
 
+// Starts after outing 1, which was planned for three, and passes the workers Wes and Kim to the
+// scene. Their accounts are 2 and 3. Wes worked from 09:00 to 15:00, and Ann, Bo and Cy stayed
+// throughout, so each has a share of 120 minutes. Di, who is participant 4, isn't recorded. Each
+// has `hours` in groups of 2 to 4, on the agreement and the line that have their own id.
+pub fn with_day_out(hours: [Str], scene: fn(TestClient, TestClient)) {
+  with_people(() => {
+    (wes, kim) = (add_account("wes", "worker"), add_account("kim", "worker"))
+    (outing, _) = (plan_outing(3), add_participant("Di"))
+    for at, theirs in hours { _ = created(agree(at + 1, [line(theirs, 2, 4)])) }
+    _ = created(work(wes, outing, "09:00", "15:00"))
+    for participant in 1..=3 {
+      _ = created(attend(wes, outing, participant, "09:00", "15:00"))
+    }
+
+    scene(wes, kim)
+  })
+}
+
+// The same, once Ann, Bo and Cy have submitted lines with their own ids.
+pub fn with_day_out_claimed(
+  hours: [Str] = ["40", "40", "40", "40"],
+  scene: fn(TestClient, TestClient),
+) {
+  with_day_out(hours, (wes, kim) => {
+    _ = created(admin().post("/outings/1/claims", ""))
+    scene(wes, kim)
+  })
+}
+
+// These return the JSON of a correction's changes.
+pub fn shift_added(start: Str, end: Str, worker: Int? = none) -> Text {
+  change = times(start, end).put("action", "add_shift")
+  if worker is some(id) { change.put("worker_id", id).finish() } else { change.finish() }
+}
+
+pub fn shift_changed(id: Int, start: Str, end: Str) -> Text {
+  times(start, end).put("action", "change_shift").put("id", id).finish()
+}
+
+pub fn shift_removed(id: Int) -> Text {
+  json.object().put("action", "remove_shift").put("id", id).finish()
+}
+
+pub fn attendance_added(participant: Int, start: Str, end: Str) -> Text {
+  times(start, end).put("action", "add_attendance").put("participant_id", participant).finish()
+}
+
+pub fn attendance_changed(id: Int, start: Str, end: Str) -> Text {
+  times(start, end).put("action", "change_attendance").put("id", id).finish()
+}
+
+pub fn attendance_removed(id: Int) -> Text {
+  json.object().put("action", "remove_attendance").put("id", id).finish()
+}
+
+pub fn propose(client: TestClient, changes: [Text], outing: Int = 1) -> Reply {
+  client.post(
+    "/outings/{outing}/corrections",
+    """
+      \{"reason":"The sheet was wrong","changes":[{changes.join(",")}]}
+      """,
+  )
+}
+
 // Sends a statement straight to the database, as a route with a bug might, and returns why it was
 // refused.
 pub fn refusal_of(statement: sql.Statement) -> Text? {

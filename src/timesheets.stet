@@ -26,7 +26,7 @@ pub fn add_routes(edit router: http.Router<Text>) {
 const max_shifts = 100
 const max_attendance = sharing.max_people
 
-data Shift is Json, Row {
+pub data Shift is Json, Row {
   id: Int,
   outing_id: Int,
   worker_id: Int,
@@ -34,7 +34,7 @@ data Shift is Json, Row {
   ends_at: Moment,
 }
 
-data Attendance is Json, Row {
+pub data Attendance is Json, Row {
   id: Int,
   outing_id: Int,
   participant_id: Int,
@@ -42,17 +42,25 @@ data Attendance is Json, Row {
   ends_at: Moment,
 }
 
-data Timesheet is Json { shifts: List<Shift>, attendance: List<Attendance> }
+pub fn Shift.times(self) -> Times { Times { starts_at: @starts_at, ends_at: @ends_at } }
+pub fn Attendance.times(self) -> Times { Times { starts_at: @starts_at, ends_at: @ends_at } }
+
+pub data Timesheet is Json { shifts: List<Shift>, attendance: List<Attendance> }
 
 fn show_timesheet(user: User, edit tx: Tx, id: Int) -> Timesheet {
   _ = outings.find(edit tx, id)
+  load(user, edit tx, id)
+}
+
+// Returns as much of an outing's timesheet as the user may see.
+pub fn load(user: User, edit tx: Tx, id: Int) -> Timesheet {
   shifts = tx.all<Shift>("select * from {access.shifts(user)} where outing_id = {id} order by id")
   attendance =
     tx.all<Attendance>("select * from {access.attendance(user)} where outing_id = {id} order by id")
   Timesheet { shifts, attendance }
 }
 
-fn check_times(outing: Outing, starts_at: Moment, ends_at: Moment) {
+pub fn check_times(outing: Outing, starts_at: Moment, ends_at: Moment) {
   error.check(starts_at < ends_at, "ends_at has to be after starts_at.", code: "bad_times")
   error.check(
     outing.span(starts_at, ends_at) is not none,
@@ -70,7 +78,7 @@ fn outing_full() -> error.Error {
   error.conflict("The outing has as many of those as it can hold.", code: "outing_full")
 }
 
-data NewShift is Json { worker_id: Int?, starts_at: Moment, ends_at: Moment }
+pub data NewShift is Json { worker_id: Int?, starts_at: Moment, ends_at: Moment }
 
 fn add_shift(user: User, edit tx: Tx, id: Int, new: NewShift) -> Created<Shift> {
   outing = outings.find(edit tx, id)
@@ -87,7 +95,7 @@ fn add_shift(user: User, edit tx: Tx, id: Int, new: NewShift) -> Created<Shift> 
   Created(added)
 }
 
-data NewAttendance is Json { participant_id: Int, starts_at: Moment, ends_at: Moment }
+pub data NewAttendance is Json { participant_id: Int, starts_at: Moment, ends_at: Moment }
 
 fn add_attendance(user: User, edit tx: Tx, id: Int, new: NewAttendance) -> Created<Attendance> {
   outing = outings.find(edit tx, id)
@@ -106,9 +114,9 @@ fn add_attendance(user: User, edit tx: Tx, id: Int, new: NewAttendance) -> Creat
   Created(added)
 }
 
-// ## Corrections
+// ## Changing and removing
 
-data Times is Json { starts_at: Moment, ends_at: Moment }
+pub data Times is Json { starts_at: Moment, ends_at: Moment }
 
 fn correct_shift(user: User, edit tx: Tx, id: Int, new: Times) -> Shift {
   current = error.found(tx.find<Shift>(access.shifts(user), id))

@@ -1,0 +1,67 @@
+// A correction is some changes to an outing's timesheet, which anyone may propose and a coordinator
+// decides.
+import error
+import json { Json }
+import sql { Row }
+import server/db { Page, Tx }
+import server/http { Created }
+import server/row
+import server/row_ids { Id }
+import server/verbs { Verbs }
+import ./access { Corrections, Paging, User }
+import ./changes { Asked, Change }
+import ./inputs { Reason }
+import ./outings
+
+pub fn add_routes(edit router: http.Router<Text>) {
+  router.change("POST /outings/:id/corrections", add_correction)
+  router.read("GET /corrections", list_corrections)
+  router.query("GET /corrections/:id", show_correction)
+}
+
+// ## Reading
+
+pub type Status = pending | approved | declined
+pub Status is Json
+pub Status is Row
+
+pub type Changes = distinct List<Change>
+pub Changes is Json { is_saved = true }
+
+pub data Correction is Json, Row {
+  id: Id<Corrections>,
+  outing_id: Int,
+  status: Status,
+  reason: Text,
+  changes: json.AsText<Changes>,
+  proposed_by: Int,
+}
+
+fn show_correction(user: User, edit tx: Tx, id: Int) -> Correction {
+  error.found(tx.find<Correction>(access.corrections(user), id))
+}
+
+data Filter is http.Query { status: Status?, outing_id: Int? }
+
+fn list_corrections(user: User, filter: Filter, paging: Paging) -> Page<Correction> {
+  var rows = access.corrections(user)
+  if filter.status is some(status) { rows = rows.where("status = {status}") }
+  if filter.outing_id is some(id) { rows = rows.where("outing_id = {id}") }
+  db.page<Correction>(rows, "id", paging.page())
+}
+
+// ## Proposing
+
+type AskedChanges = List<Asked> where 1 <= it.size <= 100, "must have 1 to 100 changes"
+data Proposal is Json { reason: Reason, changes: AskedChanges }
+
+fn add_correction(user: User, edit tx: Tx, id: Int, new: Proposal) -> Created<Correction> {
+  outing = outings.find(edit tx, id)
+  checked = json.AsText(Changes(changes.check(user, edit tx, outing, new.changes)))
+  added = row.required(tx.execute_one<Int>("""
+    insert into {access.corrections_to_propose(user)}
+      (outing_id, status, reason, changes, proposed_by)
+    values ({id}, 'pending', {new.reason}, {checked}, {access.account_id(user)}) returning id
+    """))
+  Created(show_correction(user, edit tx, added))
+}

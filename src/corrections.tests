@@ -1,0 +1,118 @@
+import keys
+import server/scenarios { Reply, TestClient }
+import ./books
+import ./scenes {
+  admin, attendance_added, attendance_changed, attendance_removed, created, propose, shift_added,
+  shift_changed, shift_removed, with_day_out_claimed,
+}
+
+with scenarios
+with Keys, keys.KeyChecks = scenes.test_keys()
+
+fn add_di() -> Text { attendance_added(4, "09:00", "15:00") }
+
+fn listed(client: TestClient, query: Str = "") -> List<Int> {
+  page = client.get("/corrections{query}")
+  List.filled_by(page.int_at("items.size"), at => page.int_at("items.{at}.id"))
+}
+
+// ## Proposing and reading
+
+test "a worker proposes a correction to a claimed outing, which alters nothing else" {
+  with_day_out_claimed((wes, _) => {
+    before = books.load()
+    proposed = propose(wes, [add_di()])
+    expect proposed.status() == 201 and books.load() == before
+    expect proposed.body
+      == [
+        `{"id":1,"outing_id":1,"status":"pending","reason":"The sheet was wrong","changes":[`,
+        `{"action":"add_attendance","participant_id":4,`,
+        `"starts_at":"2027-01-31T22:00:00.000Z","ends_at":"2027-02-01T04:00:00.000Z"}],"proposed_by":2}`,
+      ].join("")
+    for client in [wes, admin()] { expect client.get("/corrections/1").body == proposed.body }
+  })
+}
+
+test "a change keeps the times that its record had when it was proposed" {
+  with_day_out_claimed((wes, _) => {
+    _ = created(propose(wes, [attendance_changed(1, "09:00", "12:00"), shift_removed(1)]))
+    expect admin().put("/shifts/1", scenes.times("08:00", "16:00").finish()).status() == 200
+
+    shown = wes.get("/corrections/1")
+    expect shown.text_at("changes.0.ends_at") == "2027-02-01T01:00:00.000Z"
+    for at in [0, 1] {
+      expect shown.json_at("changes.{at}.was")
+        == `{"starts_at":"2027-01-31T22:00:00.000Z","ends_at":"2027-02-01T04:00:00.000Z"}`
+    }
+  })
+}
+
+test "a worker may propose attendance along with their own shift, and nothing of another's" {
+  with_day_out_claimed((_, kim) => {
+    own = shift_added("09:00", "15:00")
+    expect propose(kim, [add_di()]).status() == 403
+    expect propose(kim, [add_di(), shift_added("09:00", "15:00", worker: 2)]).status() == 403
+    for change in [
+      shift_changed(1, "09:00", "12:00"),
+      shift_removed(1),
+      attendance_changed(1, "09:00", "12:00"),
+      attendance_removed(1),
+    ] {
+      expect propose(kim, [change]).status() == 404 and propose(kim, [own, change]).status() == 404
+    }
+
+    proposed = propose(kim, [add_di(), own])
+    expect proposed.status() == 201 and proposed.int_at("changes.1.worker_id") == 3
+  })
+}
+
+test "a correction that's malformed, or names another outing's record, isn't kept" {
+  with_day_out_claimed((wes, _) => {
+    for changes in [
+      List<Text>(),
+      List.filled(101, add_di()),
+      [attendance_changed(3, "09:00", "12:00"), attendance_removed(3)],
+      [shift_removed(1), add_di(), shift_removed(1)],
+      [add_di(), shift_added("16:00", "15:30")],
+      [shift_changed(1, "12:00", "09:00")],
+      [attendance_changed(1, "12:00", "12:00")],
+      [attendance_added(4, "12:00", "09:00")],
+      [attendance_added(9, "09:00", "12:00")],
+      [`{"action":"remove_outing","id":1}`],
+      [`{"action":"remove_shift"}`],
+      [`{"action":"remove_shift","id":1,"was":{}}`],
+    ] {
+      expect propose(wes, changes).status() == 400
+    }
+
+    expect wes.post("/outings/1/corrections", "\{\"changes\":[{add_di()}]}").status() == 400
+    expect propose(admin(), [shift_added("09:00", "10:00")]).text_at("field") == "worker_id"
+
+    other = scenes.plan_outing(3)
+    for client in [wes, admin()] {
+      for change in [shift_removed(1), attendance_changed(1, "09:00", "12:00")] {
+        expect propose(client, [change], other).status() == 404
+      }
+    }
+
+    expect listed(admin()).is_empty()
+    expect propose(wes, List.filled(100, add_di())).status() == 201
+  })
+}
+
+test "corrections are listed oldest first, and workers see only their own" {
+  with_day_out_claimed((wes, kim) => {
+    (other, shift) = (scenes.plan_outing(3), shift_added("16:00", "17:00"))
+    for (client, outing) in [(wes, 1), (kim, 1), (wes, other)] {
+      _ = created(propose(client, [shift], outing))
+    }
+
+    expect listed(admin()) == [1, 2, 3] and listed(wes) == [1, 3] and listed(kim) == [2]
+    expect listed(admin(), "?outing_id=1") == [1, 2] and listed(wes, "?outing_id=1") == [1]
+    expect listed(admin(), "?status=pending&outing_id={other}") == [3]
+    expect listed(admin(), "?status=approved").is_empty()
+    expect listed(wes, "?after={wes.get("/corrections?limit=1").text_at("next")}") == [3]
+    expect kim.get("/corrections/1").status() == 404
+      and admin().get("/corrections/4").status() == 404
+  })
+}
