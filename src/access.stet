@@ -54,9 +54,10 @@ pub type Paging = owned.Wanted<100>
 
 // ## Accounts
 
-pub fn account_id(user: User) -> Int {
-  user.caller.id.to_int() else panic("sign_in gives numbers as ids")
-}
+pub fn account_id(user: User) -> Int { as_number(user.caller.id) }
+pub fn coordinator_id(coordinator: Coordinator) -> Int { as_number(coordinator.id) }
+
+fn as_number(id: Str) -> Int { id.to_int() else panic("sign_in gives numbers as ids") }
 
 pub type Accounts {}
 Accounts is tables.Shared { name = "account" }
@@ -200,7 +201,11 @@ pub fn check_may_record_attendance(user: User, edit tx: Tx, outing_id: Int) {
 // ## Corrections
 
 pub type Corrections {}
-Corrections is tables.Shared { name = "correction" }
+
+Corrections is tables.Shared {
+  name = "correction"
+  fixed = ["outing_id", "reason", "changes", "proposed_by"]
+}
 
 pub Corrections is row_ids.Table {
   Key = Int
@@ -215,6 +220,10 @@ pub fn corrections(user: User) -> sql.Rows<Corrections> {
 
 pub fn corrections_to_propose(user: User) -> sql.Writable<Corrections, sql.Everyone> {
   Corrections.rows().restrict_to("proposed_by = {account_id(user)} and status = 'pending'")
+}
+
+pub fn corrections_to_decide(_: Coordinator) -> sql.Writable<Corrections, sql.Everyone> {
+  Corrections.rows()
 }
 
 // ## Agreements and claims, which workers never see

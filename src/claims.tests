@@ -4,7 +4,7 @@ import server/scenarios
 import ./claim_rules { Status }
 import ./scenes {
   admin, agree, attend, created, line, pay_line, plan_outing, refusal_of, reject_line, repay_line,
-  with_one_to_one_claimed, resubmit_line, with_beach_day, withdraw_line, work,
+  with_one_to_one_claimed, resubmit_line, with_beach_day, withdraw_line, work, is_conflict,
 }
 
 with scenarios
@@ -148,10 +148,6 @@ test "a paid line that's withdrawn can't be claimed again at once" {
     expect pay_line(1).status() == 200 and withdraw_line(1).status() == 200
     expect resubmit_line(1).status() == 409
   })
-}
-
-fn is_conflict(reply: scenarios.Reply, code: Str) -> Bool {
-  reply.status() == 409 and reply.text_at("code") == code
 }
 
 test "a paid line that's withdrawn can be corrected, and is claimed again once it's repaid" {

@@ -8,7 +8,7 @@ import server/http { Created }
 import server/row
 import server/row_ids { Id }
 import server/verbs { Verbs }
-import ./access { Corrections, Paging, User }
+import ./access { Coordinator, Corrections, Paging, User }
 import ./changes { Asked, Change }
 import ./inputs { Reason }
 import ./outings
@@ -17,6 +17,7 @@ pub fn add_routes(edit router: http.Router<Text>) {
   router.change("POST /outings/:id/corrections", add_correction)
   router.read("GET /corrections", list_corrections)
   router.query("GET /corrections/:id", show_correction)
+  router.change("POST /corrections/:id/decline", decline_correction)
 }
 
 // ## Reading
@@ -35,6 +36,8 @@ pub data Correction is Json, Row {
   reason: Text,
   changes: json.AsText<Changes>,
   proposed_by: Int,
+  decided_by: Int?,
+  decline_reason: Text?,
 }
 
 fn show_correction(user: User, edit tx: Tx, id: Int) -> Correction {
@@ -64,4 +67,27 @@ fn add_correction(user: User, edit tx: Tx, id: Int, new: Proposal) -> Created<Co
     values ({id}, 'pending', {new.reason}, {checked}, {access.account_id(user)}) returning id
     """))
   Created(show_correction(user, edit tx, added))
+}
+
+// ## Deciding
+
+fn find_pending(coordinator: Coordinator, edit tx: Tx, id: Int) -> Correction {
+  found = error.found(tx.find<Correction>(access.corrections_to_decide(coordinator), id))
+  if found.status != :pending {
+    fail error.conflict("The correction has already been {found.status}.", code: "wrong_status")
+  }
+
+  found
+}
+
+data Why is Json { reason: Reason }
+
+fn decline_correction(coordinator: Coordinator, edit tx: Tx, id: Int, why: Why) -> Correction {
+  _ = find_pending(coordinator, edit tx, id)
+  row.required(tx.execute_one<Correction>("""
+    update {access.corrections_to_decide(coordinator)}
+    set status = 'declined', decided_by = {access.coordinator_id(coordinator)},
+      decline_reason = {why.reason}
+    where id = {id} returning *
+    """))
 }

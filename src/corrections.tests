@@ -2,8 +2,8 @@ import keys
 import server/scenarios { Reply, TestClient }
 import ./books
 import ./scenes {
-  admin, attendance_added, attendance_changed, attendance_removed, created, propose, shift_added,
-  shift_changed, shift_removed, with_day_out_claimed,
+  admin, attendance_added, attendance_changed, attendance_removed, created, decline, is_conflict,
+  propose, shift_added, shift_changed, shift_removed, with_day_out_claimed,
 }
 
 with scenarios
@@ -114,5 +114,36 @@ test "corrections are listed oldest first, and workers see only their own" {
     expect listed(wes, "?after={wes.get("/corrections?limit=1").text_at("next")}") == [3]
     expect kim.get("/corrections/1").status() == 404
       and admin().get("/corrections/4").status() == 404
+  })
+}
+
+// ## Declining
+
+test "a coordinator declines a correction once, and its proposer sees why" {
+  with_day_out_claimed((wes, _) => {
+    (id, before) = (created(propose(wes, [add_di()])), books.load())
+    (cora, path) = (scenes.add_account("cora", "coordinator"), "/corrections/{id}/decline")
+    expect wes.post(path, `{"reason":"Mine"}`).status() == 403
+    expect cora.post(path, `{"reason":" "}`).status() == 400
+
+    declined = cora.post(path, `{"reason":"Di was away"}`)
+    expect declined.status() == 200 and declined.text_at("status") == "declined"
+    expect declined.text_at("decline_reason") == "Di was away"
+      and declined.int_at("decided_by") == 4
+    expect is_conflict(decline(id), "wrong_status")
+    expect wes.get("/corrections/{id}").body == declined.body and books.load() == before
+    expect listed(wes, "?status=declined") == [id] and listed(wes, "?status=pending").is_empty()
+  })
+}
+
+test "the database refuses any change to a correction but its decision" {
+  with_day_out_claimed((wes, _) => {
+    broken = "it broke the rule corrections_are_decided_once"
+    _ = created(propose(wes, [add_di()]))
+    expect scenes.refusal_of("update correction set changes = '[]'") == broken
+    expect decline(1).status() == 200
+    expect scenes.refusal_of(
+      "update correction set status = 'pending', decided_by = null, decline_reason = null"
+    ) == broken
   })
 }

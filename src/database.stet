@@ -308,5 +308,11 @@ pub Migrations is db.Schema {
         create index on correction (proposed_by, id)
         """,
     ),
+    // The only change to a correction is its decision.
+    db_rules.on_update(
+      "corrections_are_decided_once",
+      "correction",
+      "old.status = 'pending' and new.status <> 'pending'",
+    ),
   ]
 }

@@ -41,8 +41,23 @@ fn set_up_team(name: Str) -> Customer {
   expect scenes.pay_line(paid).status() == 200 and scenes.withdraw_line(paid).status() == 200
   _ = created(coordinator.post("/outings/{live}/claims", ""))
 
-  forgotten = scenes.attendance_added(participant, "13:00", "14:00")
-  _ = created(scenes.propose(worker, [forgotten, scenes.shift_added("13:00", "14:00")], live))
+  // These have each kind of change between them.
+  sheet = worker.get("/outings/{live}/timesheet")
+  (shift, stay) = (sheet.int_at("shifts.0.id"), sheet.int_at("attendance.0.id"))
+  removal = [scenes.shift_removed(shift), scenes.attendance_removed(stay)]
+  expect scenes.decline(created(scenes.propose(worker, removal, live))).status() == 200
+  _ = created(
+    scenes.propose(
+      worker,
+      [
+        scenes.shift_changed(shift, "12:00", "12:30"),
+        scenes.attendance_changed(stay, "12:00", "12:30"),
+        scenes.shift_added("13:00", "14:00", sheet.int_at("shifts.0.worker_id")),
+        scenes.attendance_added(participant, "13:00", "14:00"),
+      ],
+      live,
+    )
+  )
 
   workers_reads = [
     "/participants /activities /outings /outings/:id /outings/:id/timesheet /healthz",
@@ -107,6 +122,7 @@ test "a write to a path that names nothing gets 404, whatever its ids name elsew
       attend(admin(), 4, 1, "09:00", "10:00"),
       admin().post("/outings/4/claims", ""),
       scenes.propose(admin(), [scenes.attendance_removed(1)], outing: 4),
+      scenes.decline(4),
       scenes.pay_line(4),
       scenes.reject_line(4),
       scenes.withdraw_line(4),

@@ -233,6 +233,14 @@ pub fn propose(client: TestClient, changes: [Text], outing: Int = 1) -> Reply {
   )
 }
 
+pub fn decline(id: Int) -> Reply {
+  admin().post("/corrections/{id}/decline", `{"reason":"The sheet was right"}`)
+}
+
+pub fn is_conflict(reply: Reply, code: Str) -> Bool {
+  reply.status() == 409 and reply.text_at("code") == code
+}
+
 // Sends a statement straight to the database, as a route with a bug might, and returns why it was
 // refused.
 pub fn refusal_of(statement: sql.Statement) -> Text? {
