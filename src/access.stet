@@ -226,6 +226,13 @@ pub fn corrections_to_decide(_: Coordinator) -> sql.Writable<Corrections, sql.Ev
   Corrections.rows()
 }
 
+// For a correction that's being approved. They include other outings' rows, which it may overlap.
+pub fn shifts_to_correct(_: Coordinator) -> sql.Writable<Shifts, sql.Everyone> { Shifts.rows() }
+
+pub fn attendance_to_correct(_: Coordinator) -> sql.Writable<Attendances, sql.Everyone> {
+  Attendances.rows()
+}
+
 // ## Agreements and claims, which workers never see
 
 pub type Agreements {}

@@ -1,8 +1,9 @@
 // The changes that a correction makes to an outing's timesheet.
 import error
 import json { Json }
+import sql { Row }
 import server/db { Tx }
-import ./access { User }
+import ./access { Coordinator, User }
 import ./outings { Outing }
 import ./participants
 import ./timesheets { NewAttendance, NewShift, Times, check_times }
@@ -90,4 +91,135 @@ fn changed(outing: Outing, recorded: Map<Int, Times>, new: NewTimes) -> Changed 
 
 fn removed(recorded: Map<Int, Times>, id: Int) -> Removed {
   Removed { id, was: error.found(copy recorded.get(id)) }
+}
+
+// ## Working out the resulting timesheet
+
+// A worker's shift, or a participant's attendance. One that's being added has no id yet.
+pub data Entry is Row { id: Int?, person: Int, starts_at: Moment, ends_at: Moment }
+
+fn Entry.overlaps(self, other: Entry) -> Bool {
+  @person == other.person and @starts_at < other.ends_at and other.starts_at < @ends_at
+}
+
+// What becomes of an outing's shifts, or of its attendance. A record that's changed is both removed
+// and written.
+pub type Edits { kept: List<Entry>, removed: List<Int> = [], written: List<Entry> = [] }
+
+pub fn Edits.result(self) -> List<Entry> { @kept + @written }
+
+fn Edits.add(edit self, person: Int, starts_at: Moment, ends_at: Moment) {
+  @written.push(Entry { id: none, person, starts_at, ends_at })
+}
+
+fn Edits.remove(edit self, id: Int, was: Times) -> Entry {
+  at = @kept.find_where(
+    each => each.id == id and each.starts_at == was.starts_at and each.ends_at == was.ends_at
+  ) else fail error.conflict("A record has changed since this was proposed.", code: "stale")
+  @removed.push(id)
+  @kept.remove(at)
+}
+
+fn Edits.change(edit self, new: Changed) {
+  current = @remove(new.id, new.was)
+  @written.push(Entry { ..current, starts_at: new.starts_at, ends_at: new.ends_at })
+}
+
+pub type Revision { outing_id: Int, pub readonly shifts: Edits, pub readonly attendance: Edits }
+
+data Recorded is Row { outing_id: Int, entry: Entry }
+
+// Fails with 409 unless all of the changes can be made together. It writes nothing.
+pub fn revise(
+  coordinator: Coordinator,
+  edit tx: Tx,
+  outing_id: Int,
+  changes: [Change],
+) -> Revision {
+  all_shifts: sql.Rows<Recorded> = """
+    select outing_id, id, worker_id as person, starts_at, ends_at
+    from {access.shifts_to_correct(coordinator)}
+    """
+  all_attendance: sql.Rows<Recorded> = """
+    select outing_id, id, participant_id as person, starts_at, ends_at
+    from {access.attendance_to_correct(coordinator)}
+    """
+
+  var shifts = unedited(edit tx, all_shifts, outing_id)
+  var attendance = unedited(edit tx, all_attendance, outing_id)
+  for change in changes {
+    match change {
+      :add_shift(new) => shifts.add(new.worker_id, new.starts_at, new.ends_at)
+      :change_shift(new) => shifts.change(new)
+      :remove_shift(named) => _ = shifts.remove(named.id, named.was)
+      :add_attendance(new) => attendance.add(new.participant_id, new.starts_at, new.ends_at)
+      :change_attendance(new) => attendance.change(new)
+      :remove_attendance(named) => _ = attendance.remove(named.id, named.was)
+    }
+  }
+
+  check_apart(edit tx, all_shifts, outing_id, shifts)
+  check_apart(edit tx, all_attendance, outing_id, attendance)
+  if shifts.result().size > timesheets.max_shifts
+      or attendance.result().size > timesheets.max_attendance {
+    fail timesheets.outing_full()
+  }
+
+  Revision { outing_id, shifts, attendance }
+}
+
+fn unedited(edit tx: Tx, recorded: sql.Rows<Recorded>, outing_id: Int) -> Edits {
+  Edits { kept: tx.all<Entry>("select * from {recorded} entry where outing_id = {outing_id}") }
+}
+
+// The database refuses an overlap too, but only once it's written.
+fn check_apart(edit tx: Tx, recorded: sql.Rows<Recorded>, outing_id: Int, edits: Edits) {
+  for at, entry in edits.written {
+    if edits.kept.any(other => entry.overlaps(other))
+        or edits.written[..at].any(other => entry.overlaps(other)) {
+      fail timesheets.overlap()
+    }
+  }
+
+  people = edits.written.map(entry => entry.person)
+  starts = edits.written.map(entry => entry.starts_at)
+  ends = edits.written.map(entry => entry.ends_at)
+
+  // This is worded as the constraints are, so that it can use their indexes.
+  elsewhere = tx.one<Int>("""
+    select other.outing_id
+    from unnest({people}::bigint[], {starts}::timestamptz[], {ends}::timestamptz[])
+      as entry (person, starts_at, ends_at)
+    join {recorded} other
+      on int8range(other.person, other.person, '[]') && int8range(entry.person, entry.person, '[]')
+        and tstzrange(other.starts_at, other.ends_at) && tstzrange(entry.starts_at, entry.ends_at)
+    where other.outing_id <> {outing_id} limit 1
+    """)
+  if elsewhere is not none { fail timesheets.overlap() }
+}
+
+// ## Saving
+
+// The database looks for overlaps after each row, so records can't be changed where they are, or
+// two couldn't trade times. They're all deleted first, and are then put back under the same ids.
+pub fn Revision.save(self, coordinator: Coordinator, edit tx: Tx) {
+  shifts = access.shifts_to_correct(coordinator)
+  tx.execute("delete from {shifts} where id = any({@shifts.removed})")
+  for entry in @shifts.written {
+    tx.execute("""
+      insert into {shifts} (id, outing_id, worker_id, starts_at, ends_at)
+      values (coalesce({entry.id}, nextval('shift_id_seq')),
+        {@outing_id}, {entry.person}, {entry.starts_at}, {entry.ends_at})
+      """)
+  }
+
+  attendance = access.attendance_to_correct(coordinator)
+  tx.execute("delete from {attendance} where id = any({@attendance.removed})")
+  for entry in @attendance.written {
+    tx.execute("""
+      insert into {attendance} (id, outing_id, participant_id, starts_at, ends_at)
+      values (coalesce({entry.id}, nextval('attendance_id_seq')),
+        {@outing_id}, {entry.person}, {entry.starts_at}, {entry.ends_at})
+      """)
+  }
 }

@@ -12,12 +12,14 @@ import ./access { Coordinator, Corrections, Paging, User }
 import ./changes { Asked, Change }
 import ./inputs { Reason }
 import ./outings
+import ./shares
 
 pub fn add_routes(edit router: http.Router<Text>) {
   router.change("POST /outings/:id/corrections", add_correction)
   router.read("GET /corrections", list_corrections)
   router.query("GET /corrections/:id", show_correction)
   router.change("POST /corrections/:id/decline", decline_correction)
+  router.change("POST /corrections/:id/approve", approve_correction)
 }
 
 // ## Reading
@@ -88,6 +90,19 @@ fn decline_correction(coordinator: Coordinator, edit tx: Tx, id: Int, why: Why) 
     update {access.corrections_to_decide(coordinator)}
     set status = 'declined', decided_by = {access.coordinator_id(coordinator)},
       decline_reason = {why.reason}
+    where id = {id} returning *
+    """))
+}
+
+fn approve_correction(coordinator: Coordinator, edit tx: Tx, id: Int) -> Correction {
+  correction = find_pending(coordinator, edit tx, id)
+  revision =
+    changes.revise(coordinator, edit tx, correction.outing_id, correction.changes.value.value)
+  revision.save(coordinator, edit tx)
+  shares.recalculate(edit tx, correction.outing_id)
+  row.required(tx.execute_one<Correction>("""
+    update {access.corrections_to_decide(coordinator)}
+    set status = 'approved', decided_by = {access.coordinator_id(coordinator)}
     where id = {id} returning *
     """))
 }

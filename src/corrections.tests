@@ -2,8 +2,8 @@ import keys
 import server/scenarios { Reply, TestClient }
 import ./books
 import ./scenes {
-  admin, attendance_added, attendance_changed, attendance_removed, created, decline, is_conflict,
-  propose, shift_added, shift_changed, shift_removed, with_day_out_claimed,
+  admin, approve, with_day_out, attendance_added, attendance_changed, attendance_removed, created,
+  decline, is_conflict, propose, shift_added, shift_changed, shift_removed, with_day_out_claimed,
 }
 
 with scenarios
@@ -145,5 +145,128 @@ test "the database refuses any change to a correction but its decision" {
     expect scenes.refusal_of(
       "update correction set status = 'pending', decided_by = null, decline_reason = null"
     ) == broken
+  })
+}
+
+// ## Approving changes to the timesheet
+
+fn correct(changes: [Text]) -> Reply { approve(created(propose(admin(), changes))) }
+
+// Returns each record's id, its person, and the hours at which it starts and ends.
+fn in_hours(entries: [books.Entry]) -> List<(Int, Int, Int, Int)> {
+  entries.map(each => (each.id, each.person, each.start / 60, each.end / 60))
+}
+
+test "a coordinator hands part of a shift over, and approves that themselves" {
+  with_day_out_claimed((wes, _) => {
+    cora = scenes.add_account("cora", "coordinator")
+    handover = [shift_changed(1, "09:00", "12:00"), shift_added("12:00", "15:00", worker: 3)]
+    (id, before) = (created(propose(cora, handover)), books.load())
+    expect wes.post("/corrections/{id}/approve", "").status() == 403
+
+    approved = cora.post("/corrections/{id}/approve", "")
+    expect approved.status() == 200 and approved.text_at("status") == "approved"
+    expect approved.int_at("proposed_by") == 4 and approved.int_at("decided_by") == 4
+    expect is_conflict(approve(id), "wrong_status") and is_conflict(decline(id), "wrong_status")
+
+    after = books.load()
+    expect in_hours(after.shifts) == [(1, 2, 9, 12), (2, 3, 12, 15)]
+    expect after == books.Books { ..before, shifts: after.shifts }
+  })
+}
+
+test "only the resulting timesheet is judged, so records can trade times" {
+  with_day_out(["40"], (_, _) => {
+    split = [
+      attendance_added(1, "13:00", "15:00"),
+      shift_added("13:00", "15:00", worker: 2),
+      attendance_changed(1, "09:00", "12:00"),
+      shift_changed(1, "09:00", "12:00"),
+    ]
+    trade = [
+      attendance_changed(1, "13:00", "15:00"),
+      attendance_changed(4, "09:00", "12:00"),
+      shift_changed(1, "13:00", "15:00"),
+      shift_changed(2, "09:00", "12:00"),
+      attendance_removed(2),
+    ]
+
+    expect correct(split).status() == 200 and correct(trade).status() == 200
+    after = books.load()
+    expect in_hours(after.shifts) == [(1, 2, 13, 15), (2, 2, 9, 12)]
+    expect in_hours(after.stays) == [(1, 1, 13, 15), (3, 3, 9, 15), (4, 1, 9, 12)]
+    expect after.shares.map(share => share.minutes) == [150]
+  })
+}
+
+// The correction has to stay pending, with nothing altered.
+fn is_refused(id: Int, code: Str) -> Bool {
+  before = books.load()
+  is_conflict(approve(id), code)
+    and books.load() == before
+    and admin().get("/corrections/{id}").text_at("status") == "pending"
+}
+
+test "a correction is stale once a record that it names has changed or gone" {
+  with_day_out(["40"], (wes, _) => {
+    // Each would overlap too.
+    ids = [
+      attendance_changed(3, "09:00", "13:00"),
+      attendance_removed(2),
+      shift_changed(1, "09:00", "12:00"),
+      shift_removed(1),
+    ].map(change => created(propose(wes, [attendance_added(1, "10:00", "11:00"), change])))
+
+    expect correct([attendance_changed(3, "09:00", "12:00")]).status() == 200
+    expect wes.delete("/attendance/2").status() == 204
+    expect wes.put("/shifts/1", scenes.times("08:00", "15:00").finish()).status() == 200
+    for id in ids {
+      expect is_refused(id, "stale") and decline(id).status() == 200
+    }
+  })
+}
+
+test "a correction can't put anyone in two places, here or on another outing" {
+  with_day_out_claimed((wes, kim) => {
+    other = scenes.plan_outing(3)
+    _ = created(scenes.work(kim, other, "14:00", "16:00"))
+    _ = created(scenes.attend(kim, other, 4, "14:00", "16:00"))
+    overlapping: List<List<Text>> = [
+      [attendance_removed(2), add_di()],
+      [shift_added("09:00", "14:01", worker: 3)],
+      [attendance_added(1, "14:59", "16:00")],
+      [shift_added("08:00", "09:01", worker: 2)],
+      [attendance_added(4, "07:00", "08:00"), attendance_added(4, "07:59", "09:00")],
+      [attendance_added(1, "15:00", "16:00"), attendance_changed(1, "09:00", "15:01")],
+    ]
+    for changes in overlapping {
+      expect is_refused(created(propose(admin(), changes)), "overlap")
+    }
+
+    touching = [shift_added("09:00", "14:00", worker: 3), attendance_added(4, "09:00", "14:00")]
+    expect correct(touching + [attendance_added(1, "15:00", "16:00")]).status() == 200
+    expect approve(created(propose(wes, [shift_added("15:00", "16:00")]))).status() == 200
+  })
+}
+
+fn one_minute(at: Int, is_shift: Bool) -> Text {
+  (start, end) = (scenes.clock_time(at), scenes.clock_time(at + 1))
+  if is_shift { shift_added(start, end, worker: 3) } else { attendance_added(4, start, end) }
+}
+
+test "a correction can fill an outing, and can then only add what it makes room for" {
+  is_shift = each(true, false)
+  with_day_out(["40"], (_, _) => {
+    room = if is_shift { 100 - 1 } else { 200 - 3 }
+    for some_more in List.filled_by(room, at => one_minute(at, is_shift)).chunks(100) {
+      expect correct(some_more).status() == 200
+    }
+
+    extra = one_minute(room, is_shift)
+    expect is_refused(created(propose(admin(), [extra])), "outing_full")
+    expect is_refused(created(propose(admin(), [one_minute(0, is_shift)])), "overlap")
+    expect correct([extra, if is_shift { shift_removed(2) } else { attendance_removed(4) }])
+        .status()
+      == 200
   })
 }

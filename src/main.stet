@@ -40,9 +40,7 @@ fn add_routes(edit router: http.Router<Text>) {
 
 fn errors(request: http.Request, failure: error.Error) -> http.Response {
   if failure.cause is :duplicate(constraint) and constraint.ends_with("_in_one_place") {
-    overlap =
-      error.conflict("That person is already recorded for some of that time.", code: "overlap")
-    return http.json_errors(request, overlap)
+    return http.json_errors(request, timesheets.overlap())
   }
 
   http.json_errors(request, failure)

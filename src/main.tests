@@ -122,6 +122,7 @@ test "a write to a path that names nothing gets 404, whatever its ids name elsew
       attend(admin(), 4, 1, "09:00", "10:00"),
       admin().post("/outings/4/claims", ""),
       scenes.propose(admin(), [scenes.attendance_removed(1)], outing: 4),
+      scenes.approve(4),
       scenes.decline(4),
       scenes.pay_line(4),
       scenes.reject_line(4),

@@ -233,6 +233,8 @@ pub fn propose(client: TestClient, changes: [Text], outing: Int = 1) -> Reply {
   )
 }
 
+pub fn approve(id: Int) -> Reply { admin().post("/corrections/{id}/approve", "") }
+
 pub fn decline(id: Int) -> Reply {
   admin().post("/corrections/{id}/decline", `{"reason":"The sheet was right"}`)
 }

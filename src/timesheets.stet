@@ -23,8 +23,8 @@ pub fn add_routes(edit router: http.Router<Text>) {
 }
 
 // For each outing.
-const max_shifts = 100
-const max_attendance = sharing.max_people
+pub const max_shifts = 100
+pub const max_attendance = sharing.max_people
 
 pub data Shift is Json, Row {
   id: Int,
@@ -74,7 +74,11 @@ pub fn check_times(outing: Outing, starts_at: Moment, ends_at: Moment) {
   )
 }
 
-fn outing_full() -> error.Error {
+pub fn overlap() -> error.Error {
+  error.conflict("That person is already recorded for some of that time.", code: "overlap")
+}
+
+pub fn outing_full() -> error.Error {
   error.conflict("The outing has as many of those as it can hold.", code: "outing_full")
 }
 
