@@ -81,3 +81,34 @@ pub fn claimable(share: Size, funded: Size, already_claimed: Size) -> Size {
 expect claimable(80, 600, 0) == 80
 expect claimable(80, 600, 570) == 30
 expect claimable(80, 600, 600) == 0
+
+// One of a person's shares of an outing, with the state of its agreement line.
+pub data Due is Row {
+  participant_id: Int,
+  agreement_line_id: Int,
+  minutes: Size,
+  funded_minutes: Size,
+  claimed_minutes: Size,  // for other outings
+}
+
+pub data Portion is Json, Row { agreement_line_id: Int, minutes: Int }
+
+spec fn is_too_high(portions: [Portion], due: [Due]) -> Bool {
+  any portion in portions {
+    every share in due {
+      share.agreement_line_id != portion.agreement_line_id or share.minutes < portion.minutes
+    }
+  }
+}
+
+// Returns the portions of a new line for one person's shares. They're empty if nothing is funded.
+pub fn portions_for(due: [Due]) -> List<Portion> {
+  claim not is_too_high(result, due)
+
+  portions = due.map(share => Portion {
+    agreement_line_id: share.agreement_line_id,
+    minutes: claimable(share.minutes, share.funded_minutes, share.claimed_minutes),
+  })
+
+  portions.filter(portion => portion.minutes > 0)
+}

@@ -11,9 +11,10 @@ import server/row
 import server/row_ids { Id }
 import server/verbs { Verbs }
 import ./access { ClaimLines, Coordinator, Paging }
-import ./claim_rules { Status }
+import ./claim_rules { Due, Portion, Status }
 import ./inputs { Reason }
 import ./outings
+import ./shares { Total }
 
 pub fn add_routes(edit router: http.Router<Text>) {
   router.change("POST /outings/:id/claims", claim_outing)
@@ -29,7 +30,7 @@ pub fn add_routes(edit router: http.Router<Text>) {
 
 // ## Reading
 
-data LineRow is Json, Row {
+pub data LineRow is Json, Row {
   id: Id<ClaimLines>,
   claim_id: Int,
   outing_id: Int,
@@ -41,7 +42,6 @@ data LineRow is Json, Row {
   unfunded_minutes: Int,  // What was left out of their share, as the hours had run out.
 }
 
-data Portion is Json, Row { agreement_line_id: Int, minutes: Int }
 data PortionRow is Row { claim_line_id: Int, portion: Portion }
 data Line is Json { line: format.Flat<LineRow>, minutes: Int, portions: List<Portion> }
 
@@ -109,27 +109,24 @@ fn show_claim(coordinator: Coordinator, edit tx: Tx, id: Int) -> Claim {
 
 // ## Claiming
 
-// One of an outing's shares, with the state of its agreement line.
-data Due is Row {
-  participant_id: Int,
-  agreement_line_id: Int,
-  minutes: Size,
-  funded_minutes: Size,
-  claimed_minutes: Size,
-}
-
-fn Due.claimable(self) -> Size {
-  claim_rules.claimable(@minutes, @funded_minutes, @claimed_minutes)
-}
-
 fn load_due(coordinator: Coordinator, edit tx: Tx, outing_id: Int) -> List<Due> {
+  due_for(
+    coordinator,
+    edit tx,
+    "select * from {access.shares(coordinator)} where outing_id = {outing_id}",
+  )
+}
+
+// The outing's own lines aren't counted as claimed, since a new version takes their place.
+pub fn due_for(coordinator: Coordinator, edit tx: Tx, totals: sql.Rows<Total>) -> List<Due> {
   tx.all<Due>("""
     select share.participant_id, share.agreement_line_id, share.minutes, line.funded_minutes,
       (select coalesce(sum(live.minutes), 0)::bigint from {access.live_portions(coordinator)} live
-        where live.agreement_line_id = line.id) as claimed_minutes
-    from {access.shares(coordinator)}
+        where live.agreement_line_id = line.id and live.outing_id <> share.outing_id)
+        as claimed_minutes
+    from {totals} share
     join {access.agreement_lines(coordinator)} line on line.id = share.agreement_line_id
-    where share.outing_id = {outing_id} order by share.participant_id
+    order by share.participant_id, share.agreement_line_id
     """)
 }
 
@@ -152,10 +149,27 @@ fn submit(
   version: Int,
   due: [Due],
 ) -> Claim {
-  if due.all(each => each.claimable() == 0) {
+  lines = due
+    .group_by(each => each.participant_id)
+    .map((participant_id, theirs) => NewLine(participant_id, version, theirs))
+    .filter(line => not line.portions.is_empty())
+  if lines.is_empty() {
     fail error.conflict("There are no funded minutes to claim.", code: "nothing_to_claim")
   }
 
+  show_claim(coordinator, edit tx, save_claim(coordinator, edit tx, outing_id, lines))
+}
+
+pub type NewLine { participant_id: Int, version: Int, portions: List<Portion>, unfunded: Int }
+
+pub fn NewLine.new(participant_id: Int, version: Int, due: [Due]) -> NewLine {
+  portions = claim_rules.portions_for(due)
+  unfunded = due.sum(share => share.minutes) - portions.sum(portion => portion.minutes)
+  NewLine { participant_id, version, portions, unfunded }
+}
+
+// Returns the claim's id.
+pub fn save_claim(coordinator: Coordinator, edit tx: Tx, outing_id: Int, lines: [NewLine]) -> Int {
   claim_id = row.required(
     tx.execute_one<Int>(
       "insert into {access.claims(coordinator)} (outing_id) values ({outing_id}) returning id"
@@ -163,47 +177,42 @@ fn submit(
   )
 
   var portions = List<PortionRow>()
-  for participant_id, theirs in due.group_by(each => each.participant_id) {
-    funded = theirs.filter(each => each.claimable() > 0)
-    if funded.is_empty() { continue }
-
-    unfunded = theirs.sum(each => each.minutes - each.claimable())
+  for line in lines {
     claim_line_id = row.required(tx.execute_one<Int>("""
       insert into {access.claim_lines(coordinator)}
         (claim_id, outing_id, participant_id, version, status, unfunded_minutes)
-      values ({claim_id}, {outing_id}, {participant_id}, {version}, 'submitted', {unfunded})
+      values ({claim_id}, {outing_id}, {line.participant_id}, {line.version}, 'submitted',
+        {line.unfunded})
       returning id
       """))
-    for each in funded {
-      portion = Portion { agreement_line_id: each.agreement_line_id, minutes: each.claimable() }
-      portions.push(PortionRow { claim_line_id, portion })
-    }
+    for portion in line.portions { portions.push(PortionRow { claim_line_id, portion }) }
   }
 
   _ = tx.insert_all(access.portions(coordinator), portions)
-  show_claim(coordinator, edit tx, claim_id)
+  claim_id
 }
 
 // ## Outcomes
 
-fn set_status(coordinator: Coordinator, edit tx: Tx, id: Int, next: Status) {
-  current = find_line(coordinator, edit tx, id).status
-  if not claim_rules.can_become(current, next) {
-    fail error.conflict("A {current} line can't become {next}.", code: "wrong_status")
+fn set_status(coordinator: Coordinator, edit tx: Tx, line: LineRow, next: Status) {
+  if not claim_rules.can_become(line.status, next) {
+    fail error.conflict("A {line.status} line can't become {next}.", code: "wrong_status")
   }
 
-  tx.must_change("update {access.claim_lines(coordinator)} set status = {next} where id = {id}")
+  tx.must_change(
+    "update {access.claim_lines(coordinator)} set status = {next} where id = {line.id}"
+  )
 }
 
 fn pay(coordinator: Coordinator, edit tx: Tx, id: Int) -> Line {
-  set_status(coordinator, edit tx, id, :paid)
+  set_status(coordinator, edit tx, find_line(coordinator, edit tx, id), :paid)
   show_line(coordinator, edit tx, id)
 }
 
 data Why is Json { reason: Reason }
 
 fn reject(coordinator: Coordinator, edit tx: Tx, id: Int, why: Why) -> Line {
-  set_status(coordinator, edit tx, id, :rejected)
+  set_status(coordinator, edit tx, find_line(coordinator, edit tx, id), :rejected)
   tx.must_change(
     "update {access.claim_lines(coordinator)} set rejection_reason = {why.reason} where id = {id}"
   )
@@ -211,16 +220,24 @@ fn reject(coordinator: Coordinator, edit tx: Tx, id: Int, why: Why) -> Line {
 }
 
 fn withdraw(coordinator: Coordinator, edit tx: Tx, id: Int, why: Why) -> Line {
-  is_paid = find_line(coordinator, edit tx, id).status == :paid
-  set_status(coordinator, edit tx, id, if is_paid { :repayment_due } else { :withdrawn })
-  tx.must_change(
-    "update {access.claim_lines(coordinator)} set withdrawal_reason = {why.reason} where id = {id}"
-  )
+  take_back(coordinator, edit tx, find_line(coordinator, edit tx, id), why.reason)
   show_line(coordinator, edit tx, id)
 }
 
+pub fn take_back(coordinator: Coordinator, edit tx: Tx, line: LineRow, reason: Str) {
+  set_status(
+    coordinator,
+    edit tx,
+    line,
+    if line.status == :paid { :repayment_due } else { :withdrawn },
+  )
+  tx.must_change(
+    "update {access.claim_lines(coordinator)} set withdrawal_reason = {reason} where id = {line.id}"
+  )
+}
+
 fn repay(coordinator: Coordinator, edit tx: Tx, id: Int) -> Line {
-  set_status(coordinator, edit tx, id, :repaid)
+  set_status(coordinator, edit tx, find_line(coordinator, edit tx, id), :repaid)
   show_line(coordinator, edit tx, id)
 }
 

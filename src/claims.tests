@@ -235,10 +235,10 @@ test "each change is tried on a line of each status, and then a resubmission" {
 }
 
 test "a payment that races with a withdrawal is refused, or else has to be repaid" {
-  delay = each(0ms, 1ms, 2ms, 5ms, 20ms)
+  (later, delay) = (each(0, 1), each(0ms, 1ms, 2ms, 5ms, 20ms))
   with_one_to_one_claimed("40", _ => {
     statuses = tasks.map_index(3, i => {
-      if i == 0 { _ = tasks.sleep(delay) }
+      if i == later { _ = tasks.sleep(delay) }
       reply = match i {
         0 => pay_line(1)
         1 => withdraw_line(1)

@@ -88,7 +88,7 @@ fn Loaded.records_of(self, outing: Outing) -> Records {
   }
 }
 
-data Total is Json, Row {
+pub data Total is Json, Row {
   outing_id: Int,
   participant_id: Int,
   agreement_line_id: Int,
