@@ -13,6 +13,7 @@ import server/row
 import server/row_ids
 import server/tables
 import server/verbs
+import ./corrections { Correction }
 
 // ## Callers
 
@@ -212,10 +213,14 @@ pub Corrections is row_ids.Table {
   fn column() -> row_ids.Column { Corrections.whole().ids_in("id") }
 }
 
-// A worker reaches only their own.
-pub fn corrections(user: User) -> sql.Rows<Corrections> {
-  if user.staff is not none { return Corrections.rows().read_only() }
-  Corrections.rows().where("proposed_by = {account_id(user)}").read_only()
+// A worker reaches only their own, and not what those did to shares and claims.
+pub fn corrections(user: User) -> sql.Rows<Correction> {
+  if user.staff is not none { return "select * from {Corrections.rows()}" }
+  """
+    select id, outing_id, status, reason, changes, proposed_by, decided_by, decline_reason,
+      null::jsonb as effects, null::bigint as claim_id
+    from {Corrections.rows()} where proposed_by = {account_id(user)}
+    """
 }
 
 pub fn corrections_to_propose(user: User) -> sql.Writable<Corrections, sql.Everyone> {

@@ -112,3 +112,67 @@ pub fn portions_for(due: [Due]) -> List<Portion> {
 
   portions.filter(portion => portion.minutes > 0)
 }
+
+// ## Corrections
+
+// What an approved correction does about someone whose share it changes.
+pub table Outcome | withdraws: Bool | claims_anew: Bool {
+  replaced        | true            | true
+  withdrawn       | true            | false
+  repayment_due   | true            | false
+  claimed         | false           | true
+  left_alone      | false           | false
+}
+
+pub Outcome is Json { left_alone as "none" }
+
+// `latest` and `charged` are the status and the portions of the person's latest version, if they
+// have one. `due` has their shares after the correction, and `was_claimed` says whether the outing
+// had a live line before it.
+pub fn outcome(latest: Status?, charged: [Portion], due: [Due], was_claimed: Bool) -> Outcome {
+  // No line that stays live is too high.
+  claim if latest is some(status) and status.is_live and not result.withdraws {
+    not is_too_high(charged, due)
+  }
+
+  // Nothing that was paid is claimed again, and no line is brought back without a coordinator.
+  claim if result.claims_anew { latest is none or latest == :submitted and result.withdraws }
+
+  // Only a live line is withdrawn, and money only has to go back if too much was paid.
+  claim if result.withdraws { latest == :submitted or latest == :paid }
+  claim if latest == :paid {
+    result == if is_too_high(charged, due) { Outcome.repayment_due } else { Outcome.left_alone }
+  }
+
+  // The provider doesn't lose what it could still claim, and never sends an empty line.
+  claim if latest == :submitted and not result.claims_anew {
+    if result.withdraws { portions_for(due).is_empty() } else { portions_for(due)[..] == charged }
+  }
+
+  claim if latest is none {
+    result.claims_anew == (was_claimed and not portions_for(due).is_empty())
+  }
+
+  claim if result.claims_anew { not portions_for(due).is_empty() }
+
+  next = portions_for(due)
+  status = latest
+    else return if was_claimed and not next.is_empty() { :claimed } else { :left_alone }
+  match status {
+    :submitted if next.is_empty() => :withdrawn
+    :submitted => if next[..] == charged { :left_alone } else { :replaced }
+    :paid => if charged.all(portion => is_covered(portion, due)) {
+      :left_alone
+    } else {
+      :repayment_due
+    }
+    :rejected | :withdrawn | :repayment_due | :repaid => :left_alone
+  }
+}
+
+fn is_covered(portion: Portion, due: [Due]) -> Bool {
+  due.any(
+    share => share.agreement_line_id == portion.agreement_line_id
+      and portion.minutes <= share.minutes
+  )
+}

@@ -43,7 +43,7 @@ pub data LineRow is Json, Row {
 }
 
 data PortionRow is Row { claim_line_id: Int, portion: Portion }
-data Line is Json { line: format.Flat<LineRow>, minutes: Int, portions: List<Portion> }
+pub data Line is Json { line: format.Flat<LineRow>, minutes: Int, portions: List<Portion> }
 
 fn with_portions(coordinator: Coordinator, edit tx: Tx, lines: [LineRow]) -> List<Line> {
   ids = lines.map(line => line.id.value)
@@ -65,6 +65,15 @@ fn find_line(coordinator: Coordinator, edit tx: Tx, id: Int) -> LineRow {
 fn show_line(coordinator: Coordinator, edit tx: Tx, id: Int) -> Line {
   line = find_line(coordinator, edit tx, id)
   with_portions(coordinator, edit tx, [line])[0]
+}
+
+// Returns each participant's latest version for the outing. No earlier one can be live.
+pub fn latest_lines(coordinator: Coordinator, edit tx: Tx, outing_id: Int) -> List<Line> {
+  lines = tx.all<LineRow>("""
+    select distinct on (participant_id) * from {access.claim_lines(coordinator)}
+    where outing_id = {outing_id} order by participant_id, version desc
+    """)
+  with_portions(coordinator, edit tx, lines)
 }
 
 data Filter is http.Query {

@@ -10,9 +10,9 @@ import server/row_ids { Id }
 import server/verbs { Verbs }
 import ./access { Coordinator, Corrections, Paging, User }
 import ./changes { Asked, Change }
+import ./effects { Effect, Plan }
 import ./inputs { Reason }
 import ./outings
-import ./shares
 
 pub fn add_routes(edit router: http.Router<Text>) {
   router.change("POST /outings/:id/corrections", add_correction)
@@ -31,6 +31,9 @@ pub Status is Row
 pub type Changes = distinct List<Change>
 pub Changes is Json { is_saved = true }
 
+pub type Effects = distinct List<Effect>
+pub Effects is Json { is_saved = true }
+
 pub data Correction is Json, Row {
   id: Id<Corrections>,
   outing_id: Int,
@@ -40,6 +43,8 @@ pub data Correction is Json, Row {
   proposed_by: Int,
   decided_by: Int?,
   decline_reason: Text?,
+  effects: json.AsText<Effects>?,
+  claim_id: Int?,
 }
 
 fn show_correction(user: User, edit tx: Tx, id: Int) -> Correction {
@@ -94,15 +99,18 @@ fn decline_correction(coordinator: Coordinator, edit tx: Tx, id: Int, why: Why) 
     """))
 }
 
+fn plan_approval(coordinator: Coordinator, edit tx: Tx, correction: Correction) -> Plan {
+  effects.plan(coordinator, edit tx, correction.outing_id, correction.changes.value.value)
+}
+
 fn approve_correction(coordinator: Coordinator, edit tx: Tx, id: Int) -> Correction {
   correction = find_pending(coordinator, edit tx, id)
-  revision =
-    changes.revise(coordinator, edit tx, correction.outing_id, correction.changes.value.value)
-  revision.save(coordinator, edit tx)
-  shares.recalculate(edit tx, correction.outing_id)
+  plan = plan_approval(coordinator, edit tx, correction)
+  claim_id = plan.carry_out(coordinator, edit tx, correction.reason)
   row.required(tx.execute_one<Correction>("""
     update {access.corrections_to_decide(coordinator)}
-    set status = 'approved', decided_by = {access.coordinator_id(coordinator)}
+    set status = 'approved', decided_by = {access.coordinator_id(coordinator)},
+      effects = {json.AsText(Effects(plan.effects))}, claim_id = {claim_id}
     where id = {id} returning *
     """))
 }

@@ -167,6 +167,7 @@ test "a coordinator hands part of a shift over, and approves that themselves" {
     approved = cora.post("/corrections/{id}/approve", "")
     expect approved.status() == 200 and approved.text_at("status") == "approved"
     expect approved.int_at("proposed_by") == 4 and approved.int_at("decided_by") == 4
+    expect approved.json_at("effects") == "[]" and not approved.contains("claim_id")
     expect is_conflict(approve(id), "wrong_status") and is_conflict(decline(id), "wrong_status")
 
     after = books.load()

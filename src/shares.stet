@@ -9,6 +9,7 @@ import server/db { Tx }
 import server/http
 import server/verbs { Verbs }
 import ./access { Coordinator }
+import ./changes { Revision }
 import ./outings { Outing }
 import ./sharing { Basis, Line, Records }
 import ./slicing { GroupSlice, Span, Stay }
@@ -45,7 +46,10 @@ fn load_records(edit tx: Tx, wanted: [Outing]) -> Loaded {
   stays = tx.all<StayRow>(
     "select * from {access.all_attendance()} where outing_id = any({ids}) order by participant_id"
   )
+  with_lines(edit tx, wanted, shifts, stays)
+}
 
+fn with_lines(edit tx: Tx, wanted: [Outing], shifts: [Times], stays: [StayRow]) -> Loaded {
   attended = stays.map(stay => stay.participant_id)
   (activities, dates) =
     (wanted.map(outing => outing.activity_id), wanted.map(outing => outing.date))
@@ -109,6 +113,23 @@ fn fresh_totals(outing: Outing, loaded: Loaded) -> List<Total> {
     agreement_line_id: charge.line_id,
     minutes: charge.minutes,
   })
+}
+
+pub fn as_stored(_: Coordinator, edit tx: Tx, outing_id: Int) -> List<Total> {
+  stored_totals(edit tx, [outing_id])
+}
+
+// Returns what `recalculate` would store once the revision was saved.
+pub fn if_revised(_: Coordinator, edit tx: Tx, outing: Outing, revision: Revision) -> List<Total> {
+  outing_id = outing.id.value
+  shifts = revision.shifts.result()
+    .map(entry => Times { outing_id, starts_at: entry.starts_at, ends_at: entry.ends_at })
+  stays = revision.attendance.result().map(entry => StayRow {
+    participant_id: entry.person,
+    times: Times { outing_id, starts_at: entry.starts_at, ends_at: entry.ends_at },
+  })
+
+  fresh_totals(outing, with_lines(edit tx, [outing], shifts, stays))
 }
 
 // Fails if the outing's records no longer support one of its live claim lines, and names that line.

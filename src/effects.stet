@@ -1,0 +1,93 @@
+// What a correction does to an outing's claims. All of it is worked out before anything is written.
+import json { Json }
+import sql
+import server/db { Tx }
+import ./access { Coordinator }
+import ./changes { Change, Revision }
+import ./claim_rules { Outcome }
+import ./claims { LineRow, NewLine }
+import ./outings
+import ./shares { Total }
+
+pub data Effect is Json {
+  participant_id: Int,
+  minutes_before: Int,
+  minutes_after: Int,
+  outcome: Outcome,
+}
+
+pub type Plan {
+  outing_id: Int,
+  revision: Revision,
+  pub readonly effects: List<Effect> = [],
+  withdrawals: List<LineRow> = [],
+  new_lines: List<NewLine> = [],
+}
+
+// Fails with 409 if the changes can't be made.
+pub fn plan(coordinator: Coordinator, edit tx: Tx, outing_id: Int, proposed: [Change]) -> Plan {
+  revision = changes.revise(coordinator, edit tx, outing_id, proposed)
+  before = shares.as_stored(coordinator, edit tx, outing_id)
+  after = shares.if_revised(coordinator, edit tx, outings.find(edit tx, outing_id), revision)
+  due = claims.due_for(coordinator, edit tx, as_rows(after))
+  latest = claims.latest_lines(coordinator, edit tx, outing_id)
+  was_claimed = latest.any(each => each.line.value.status.is_live)
+
+  var planned = Plan { outing_id, revision }
+  for participant_id in affected(before, after) {
+    theirs = due.filter(each => each.participant_id == participant_id)
+    last = latest.first_where(each => each.line.value.participant_id == participant_id)
+    line = last.map(each => each.line.value)
+    outcome = claim_rules.outcome(line?.status, last?.portions else [], theirs, was_claimed)
+    if outcome.withdraws {
+      planned.withdrawals.push(line else panic("only a live line is withdrawn"))
+    }
+
+    if outcome.claims_anew {
+      planned.new_lines.push(NewLine(participant_id, (line?.version else 0) + 1, theirs))
+    }
+
+    planned.effects.push(Effect {
+      participant_id,
+      minutes_before: minutes_of(participant_id, before),
+      minutes_after: minutes_of(participant_id, after),
+      outcome,
+    })
+  }
+
+  planned
+}
+
+// Returns those whose share on any agreement line differs, in order of id.
+fn affected(before: [Total], after: [Total]) -> List<Int> {
+  (was, now) = (Set.of(before), Set.of(after))
+  differing = was.difference(now).union(now.difference(was))
+  Set.of(differing.map(total => total.participant_id)).keys().sorted()
+}
+
+fn minutes_of(participant_id: Int, totals: [Total]) -> Int {
+  totals.filter(total => total.participant_id == participant_id).sum(total => total.minutes)
+}
+
+fn as_rows(totals: [Total]) -> sql.Rows<Total> {
+  outing_ids = totals.map(total => total.outing_id)
+  people = totals.map(total => total.participant_id)
+  lines = totals.map(total => total.agreement_line_id)
+  minutes = totals.map(total => total.minutes)
+  """
+    select unnest({outing_ids}::bigint[]) as outing_id, unnest({people}::bigint[]) as participant_id,
+      unnest({lines}::bigint[]) as agreement_line_id, unnest({minutes}::bigint[]) as minutes
+    """
+}
+
+// Returns the id of the claim that has the new lines, if there are any.
+pub fn Plan.carry_out(self, coordinator: Coordinator, edit tx: Tx, reason: Str) -> Int? {
+  @revision.save(coordinator, edit tx)
+
+  // These come first, since `recalculate` refuses to leave a live line too high.
+  for line in @withdrawals { claims.take_back(coordinator, edit tx, line, reason) }
+  shares.recalculate(edit tx, @outing_id)
+
+  if @new_lines.is_empty() { return none }
+  claims.save_claim(coordinator, edit tx, @outing_id, @new_lines)
+}

@@ -1,0 +1,186 @@
+// The ticket's cases for what an approval does to claims.
+import keys
+import server/scenarios { Reply, TestClient }
+import ./books
+import ./scenes {
+  admin, approve, attendance_added, attendance_changed, attendance_removed, created, is_conflict,
+  pay_line, propose, resubmit_line, shift_added, with_day_out, with_day_out_claimed,
+}
+
+with scenarios
+with Keys, keys.KeyChecks = scenes.test_keys()
+
+const names: [Str] = ["", "Ann", "Bo", "Cy", "Di"]
+
+fn add_di() -> Text { attendance_added(4, "09:00", "15:00") }
+
+// Has a correction approved, and describes its effects.
+fn correct(proposer: TestClient, changes: [Text]) -> Text {
+  approved = approve(created(propose(proposer, changes)))
+  expect approved.status() == 200
+  List
+    .filled_by(approved.int_at("effects.size"), at => {
+      (before, after) = (
+        approved.int_at("effects.{at}.minutes_before"),
+        approved.int_at("effects.{at}.minutes_after"),
+      )
+      who = names[approved.int_at("effects.{at}.participant_id")]
+      "{who} {before} to {after} {approved.text_at("effects.{at}.outcome")}"
+    })
+    .join(", ")
+}
+
+fn describe_lines(reply: Reply, list: Str) -> Text {
+  List
+    .filled_by(reply.int_at("{list}.size"), at => {
+      who = names[reply.int_at("{list}.{at}.participant_id")]
+      (version, minutes) =
+        (reply.int_at("{list}.{at}.version"), reply.int_at("{list}.{at}.minutes"))
+      "{who} v{version} {minutes}"
+    })
+    .join(", ")
+}
+
+fn lines(status: Str) -> Text {
+  describe_lines(admin().get("/claim-lines?status={status}"), "items")
+}
+
+// The lines of the first correction's claim.
+fn new_claim() -> Text {
+  describe_lines(admin().get("/claims/{admin().get("/corrections/1").int_at("claim_id")}"), "lines")
+}
+
+fn made_no_claim() -> Bool { not admin().get("/corrections/1").contains("claim_id") }
+
+test "adding someone who was forgotten replaces everyone's line, in one claim" {
+  with_day_out_claimed((wes, _) => {
+    expect correct(wes, [add_di()])
+      == "Ann 120 to 90 replaced, Bo 120 to 90 replaced, Cy 120 to 90 replaced, Di 0 to 90 claimed"
+    expect lines("withdrawn") == "Ann v1 120, Bo v1 120, Cy v1 120"
+    for id in 1..=3 {
+      expect admin().get("/claim-lines/{id}").text_at("withdrawal_reason") == "The sheet was wrong"
+    }
+
+    expect new_claim() == "Ann v2 90, Bo v2 90, Cy v2 90, Di v1 90"
+      and lines("submitted") == new_claim()
+    expect is_conflict(approve(1), "wrong_status")
+      and is_conflict(scenes.decline(1), "wrong_status")
+
+    expect wes.get("/corrections/1").text_at("status") == "approved"
+    for path in ["/corrections/1", "/corrections", "/corrections?status=approved&outing_id=1"] {
+      for field in ["effects", "claim_id"] {
+        expect admin().get(path).contains(field) and not wes.get(path).contains(field)
+      }
+    }
+  })
+}
+
+test "a paid line that's too high awaits repayment, and a rejected one is left" {
+  with_day_out_claimed((wes, _) => {
+    expect pay_line(1).status() == 200 and scenes.reject_line(2).status() == 200
+    expect correct(wes, [add_di()])
+      == "Ann 120 to 90 repayment_due, Bo 120 to 90 none, Cy 120 to 90 replaced, Di 0 to 90 claimed"
+    expect new_claim() == "Cy v2 90, Di v1 90" and lines("rejected") == "Bo v1 120"
+    expect admin().get("/claim-lines/1").text_at("withdrawal_reason") == "The sheet was wrong"
+
+    expect resubmit_line(2).int_at("lines.0.minutes") == 90
+    expect is_conflict(resubmit_line(1), "repayment_due") and scenes.repay_line(1).status() == 200
+    expect resubmit_line(1).int_at("lines.0.minutes") == 90
+  })
+}
+
+test "a paid line stays paid when the share rises" {
+  with_day_out_claimed((wes, _) => {
+    expect pay_line(1).status() == 200
+    expect correct(wes, [attendance_changed(3, "09:00", "12:00")])
+      == "Ann 120 to 150 none, Bo 120 to 150 replaced, Cy 120 to 60 replaced"
+    expect lines("paid") == "Ann v1 120" and lines("submitted") == "Bo v2 150, Cy v2 60"
+  })
+}
+
+test "someone who wasn't there has their line withdrawn, with no new version" {
+  with_day_out_claimed((wes, _) => {
+    expect pay_line(1).status() == 200
+    expect correct(wes, [attendance_removed(3)])
+      == "Ann 120 to 180 none, Bo 120 to 180 replaced, Cy 120 to 0 withdrawn"
+    expect lines("submitted") == "Bo v2 180" and lines("withdrawn") == "Bo v1 120, Cy v1 120"
+  })
+}
+
+test "a line that's held to its hours is replaced only if its portions would differ" {
+  (hours, outcome, line) = each(("1", "none", "Cy v1 60"), ("1.75", "replaced", "Cy v2 90"))
+  with_day_out_claimed(["40", "40", hours, "40"], (wes, _) => {
+    expect correct(wes, [add_di()]).contains("Cy 120 to 90 {outcome}")
+    expect lines("submitted").contains(line)
+  })
+}
+
+test "someone with no agreement isn't in the effects, and one with no hours gets no line" {
+  has_agreement = each(false, true)
+  with_day_out_claimed(["40", "40", "40"], (wes, _) => {
+    if has_agreement { _ = created(scenes.agree(4, [scenes.line("0", 2, 4)])) }
+    others = "Ann 120 to 90 replaced, Bo 120 to 90 replaced, Cy 120 to 90 replaced"
+    expect correct(wes, [add_di()])
+      == if has_agreement { "{others}, Di 0 to 90 none" } else { others }
+    expect lines("submitted") == "Ann v2 90, Bo v2 90, Cy v2 90"
+  })
+}
+
+test "a break in someone's attendance can be added before their record is shortened" {
+  with_day_out_claimed((_, _) => {
+    _ = correct(admin(), [
+      attendance_added(1, "13:00", "15:00"),
+      attendance_changed(1, "09:00", "12:00"),
+    ])
+    expect lines("submitted") == "Ann v2 100, Bo v2 130, Cy v2 130"
+  })
+}
+
+test "a second worker adds their own shift, and someone who was forgotten" {
+  with_day_out_claimed((_, kim) => {
+    _ = correct(kim, [add_di(), shift_added("09:00", "15:00")])
+    expect lines("submitted") == "Ann v2 180, Bo v2 180, Cy v2 180, Di v1 180"
+  })
+}
+
+test "nothing is claimed for an outing that had no live line" {
+  was_rejected = each(false, true)
+  with_day_out(["40", "40", "40", "40"], (wes, _) => {
+    if was_rejected {
+      _ = created(admin().post("/outings/1/claims", ""))
+      for id in 1..=3 { expect scenes.reject_line(id).status() == 200 }
+    }
+
+    expect correct(wes, [add_di()])
+      == "Ann 120 to 90 none, Bo 120 to 90 none, Cy 120 to 90 none, Di 0 to 90 none"
+    expect books.load().stays.size == 4 and lines("submitted") == "" and made_no_claim()
+  })
+}
+
+test "a newcomer is claimed for even if the correction withdraws every other line" {
+  with_day_out_claimed((wes, _) => {
+    _ = correct(wes, [1, 2, 3].map(id => attendance_removed(id)) + [add_di()])
+    expect lines("submitted") == "Di v1 180"
+  })
+}
+
+test "a share that moves to another agreement line is affected, though its total is the same" {
+  is_paid = each(false, true)
+  with_day_out_claimed((wes, _) => {
+    _ = created(admin().post("/agreements/1/lines", scenes.line("40", 5, 6)))
+    if is_paid { expect pay_line(1).status() == 200 }
+
+    // Ann stays four hours longer, but it's all in a group of five.
+    var more: List<Text> = [
+      attendance_added(4, "09:00", "19:00"),
+      scenes.shift_changed(1, "09:00", "19:00"),
+    ]
+    more.push(attendance_added(scenes.add_participant("Ed"), "09:00", "19:00"))
+    for id in 1..=3 { more.push(attendance_changed(id, "09:00", "19:00")) }
+
+    outcome = if is_paid { "repayment_due" } else { "replaced" }
+    expect correct(wes, more)
+      == "Ann 120 to 120 {outcome}, Bo 120 to 0 withdrawn, Cy 120 to 0 withdrawn"
+    expect if is_paid { made_no_claim() } else { new_claim() == "Ann v2 120" }
+  })
+}
