@@ -19,6 +19,7 @@ pub fn add_routes(edit router: http.Router<Text>) {
   router.read("GET /corrections", list_corrections)
   router.query("GET /corrections/:id", show_correction)
   router.change("POST /corrections/:id/decline", decline_correction)
+  router.query("GET /corrections/:id/preview", preview_correction)
   router.change("POST /corrections/:id/approve", approve_correction)
 }
 
@@ -101,6 +102,13 @@ fn decline_correction(coordinator: Coordinator, edit tx: Tx, id: Int, why: Why) 
 
 fn plan_approval(coordinator: Coordinator, edit tx: Tx, correction: Correction) -> Plan {
   effects.plan(coordinator, edit tx, correction.outing_id, correction.changes.value.value)
+}
+
+data Preview is Json { effects: List<Effect> }
+
+fn preview_correction(coordinator: Coordinator, edit tx: Tx, id: Int) -> Preview {
+  correction = find_pending(coordinator, edit tx, id)
+  Preview { effects: plan_approval(coordinator, edit tx, correction).effects }
 }
 
 fn approve_correction(coordinator: Coordinator, edit tx: Tx, id: Int) -> Correction {

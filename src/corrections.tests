@@ -2,8 +2,9 @@ import keys
 import server/scenarios { Reply, TestClient }
 import ./books
 import ./scenes {
-  admin, approve, with_day_out, attendance_added, attendance_changed, attendance_removed, created,
-  decline, is_conflict, propose, shift_added, shift_changed, shift_removed, with_day_out_claimed,
+  admin, approve, preview, with_day_out, attendance_added, attendance_changed, attendance_removed,
+  created, decline, is_conflict, propose, shift_added, shift_changed, shift_removed,
+  with_day_out_claimed,
 }
 
 with scenarios
@@ -63,6 +64,15 @@ test "a worker may propose attendance along with their own shift, and nothing of
 
     proposed = propose(kim, [add_di(), own])
     expect proposed.status() == 201 and proposed.int_at("changes.1.worker_id") == 3
+    for reply in [
+      kim.get("/corrections/1/preview"),
+      kim.post("/corrections/1/approve", ""),
+      kim.post("/corrections/1/decline", `{"reason":"Mine"}`),
+    ] {
+      expect reply.status() == 403
+    }
+
+    expect preview(1).status() == 200 and preview(2).status() == 404
   })
 }
 
@@ -130,7 +140,10 @@ test "a coordinator declines a correction once, and its proposer sees why" {
     expect declined.status() == 200 and declined.text_at("status") == "declined"
     expect declined.text_at("decline_reason") == "Di was away"
       and declined.int_at("decided_by") == 4
-    expect is_conflict(decline(id), "wrong_status")
+    for again in [decline(id), preview(id), approve(id)] {
+      expect is_conflict(again, "wrong_status")
+    }
+
     expect wes.get("/corrections/{id}").body == declined.body and books.load() == before
     expect listed(wes, "?status=declined") == [id] and listed(wes, "?status=pending").is_empty()
   })
@@ -200,10 +213,12 @@ test "only the resulting timesheet is judged, so records can trade times" {
   })
 }
 
-// The correction has to stay pending, with nothing altered.
+// Its preview has to get the same refusal, and the correction has to stay pending, with nothing
+// altered.
 fn is_refused(id: Int, code: Str) -> Bool {
-  before = books.load()
-  is_conflict(approve(id), code)
+  (before, shown) = (books.load(), preview(id))
+  is_conflict(shown, code)
+    and is_conflict(approve(id), code)
     and books.load() == before
     and admin().get("/corrections/{id}").text_at("status") == "pending"
 }

@@ -4,7 +4,7 @@ import server/scenarios { Reply, TestClient }
 import ./books
 import ./scenes {
   admin, approve, attendance_added, attendance_changed, attendance_removed, created, is_conflict,
-  pay_line, propose, resubmit_line, shift_added, with_day_out, with_day_out_claimed,
+  pay_line, preview, propose, resubmit_line, shift_added, with_day_out, with_day_out_claimed,
 }
 
 with scenarios
@@ -14,10 +14,15 @@ const names: [Str] = ["", "Ann", "Bo", "Cy", "Di"]
 
 fn add_di() -> Text { attendance_added(4, "09:00", "15:00") }
 
-// Has a correction approved, and describes its effects.
+// Has a correction approved, which has to go as its preview showed, and describes its effects.
 fn correct(proposer: TestClient, changes: [Text]) -> Text {
-  approved = approve(created(propose(proposer, changes)))
-  expect approved.status() == 200
+  (id, rows) = (created(propose(proposer, changes)), books.load())
+  shown = preview(id)
+  expect shown.status() == 200 and books.load() == rows
+
+  approved = approve(id)
+  expect approved.status() == 200 and approved.json_at("effects") == shown.json_at("effects")
+  expect admin().get("/corrections/{id}").body == approved.body
   List
     .filled_by(approved.int_at("effects.size"), at => {
       (before, after) = (
@@ -63,8 +68,9 @@ test "adding someone who was forgotten replaces everyone's line, in one claim" {
 
     expect new_claim() == "Ann v2 90, Bo v2 90, Cy v2 90, Di v1 90"
       and lines("submitted") == new_claim()
-    expect is_conflict(approve(1), "wrong_status")
-      and is_conflict(scenes.decline(1), "wrong_status")
+    for again in [approve(1), scenes.decline(1), preview(1)] {
+      expect is_conflict(again, "wrong_status")
+    }
 
     expect wes.get("/corrections/1").text_at("status") == "approved"
     for path in ["/corrections/1", "/corrections", "/corrections?status=approved&outing_id=1"] {

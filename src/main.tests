@@ -41,23 +41,18 @@ fn set_up_team(name: Str) -> Customer {
   expect scenes.pay_line(paid).status() == 200 and scenes.withdraw_line(paid).status() == 200
   _ = created(coordinator.post("/outings/{live}/claims", ""))
 
-  // These have each kind of change between them.
+  // One is approved and one declined, and the rest are left pending.
   sheet = worker.get("/outings/{live}/timesheet")
   (shift, stay) = (sheet.int_at("shifts.0.id"), sheet.int_at("attendance.0.id"))
-  removal = [scenes.shift_removed(shift), scenes.attendance_removed(stay)]
-  expect scenes.decline(created(scenes.propose(worker, removal, live))).status() == 200
-  _ = created(
-    scenes.propose(
-      worker,
-      [
-        scenes.shift_changed(shift, "12:00", "12:30"),
-        scenes.attendance_changed(stay, "12:00", "12:30"),
-        scenes.shift_added("13:00", "14:00", sheet.int_at("shifts.0.worker_id")),
-        scenes.attendance_added(participant, "13:00", "14:00"),
-      ],
-      live,
-    )
-  )
+  proposed = [
+    scenes.attendance_changed(stay, "12:00", "12:30"),
+    scenes.attendance_removed(stay),
+    scenes.attendance_added(participant, "12:30", "13:00"),
+    scenes.shift_changed(shift, "12:00", "12:20"),
+    scenes.shift_removed(shift),
+    scenes.shift_added("13:00", "14:00", sheet.int_at("shifts.0.worker_id")),
+  ].map(change => created(scenes.propose(worker, [change], live)))
+  expect scenes.approve(proposed[0]).status() == 200 and scenes.decline(proposed[1]).status() == 200
 
   workers_reads = [
     "/participants /activities /outings /outings/:id /outings/:id/timesheet /healthz",
@@ -73,6 +68,7 @@ fn set_up_team(name: Str) -> Customer {
     ],
     never_changes: [
       ([worker], "select * from claim_line order by id"),
+      ([worker], "select * from correction where status <> 'pending' order by id"),
       (
         [other],
         "select shift.* from shift join account on account.id = worker_id where name = {worker_name} order by id",

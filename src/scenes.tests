@@ -233,6 +233,7 @@ pub fn propose(client: TestClient, changes: [Text], outing: Int = 1) -> Reply {
   )
 }
 
+pub fn preview(id: Int) -> Reply { admin().get("/corrections/{id}/preview") }
 pub fn approve(id: Int) -> Reply { admin().post("/corrections/{id}/approve", "") }
 
 pub fn decline(id: Int) -> Reply {
