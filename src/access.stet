@@ -182,7 +182,7 @@ fn check_open_to(user: User, edit tx: Tx, outing_id: Int) {
   )
   if live is not none {
     fail error.conflict(
-      "The outing has been claimed, so ask a coordinator to make that change.",
+      "The outing has been claimed, so propose a correction instead.",
       code: "outing_claimed",
     )
   }

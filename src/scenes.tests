@@ -154,7 +154,7 @@ pub fn with_one_to_one_claimed(hours: Str, scene: fn(TestClient)) {
 pub fn is_outing_claimed(reply: Reply) -> Bool {
   reply.status() == 409
     and reply.body
-      == `{"error":"The outing has been claimed, so ask a coordinator to make that change.","code":"outing_claimed"}`
+      == `{"error":"The outing has been claimed, so propose a correction instead.","code":"outing_claimed"}`
 }
 
 pub fn reject_line(id: Int) -> Reply {
