@@ -355,10 +355,7 @@ fn opening() -> List<Step> {
 
 type Steps = List<Step> where it.size <= 40
 
-test "stored shares and claims match fresh ones, after each of a series of requests" (
-  steps: Steps,
-) {
-  set_time_limit(5m)
+fn after_opening(scene: fn(edit Books, [TestClient])) {
   scenes.with_people(() => {
     workers = [scenes.add_account("wes", "worker"), scenes.add_account("val", "worker")]
     for day in [0, 0, 1] { _ = scenes.plan_outing(2, date_of(day)) }
@@ -367,6 +364,187 @@ test "stored shares and claims match fresh ones, after each of a series of reque
     for step in opening() { take_step(edit current, step, workers) }
     expect current.charged().size == 3
 
+    scene(edit current, workers)
+  })
+}
+
+test "stored shares and claims match fresh ones, after each of a series of requests" (
+  steps: Steps,
+) {
+  set_time_limit(5m)
+  after_opening((current, workers) => {
     for step in steps { take_step(edit current, step, workers) }
+  })
+}
+
+// ## Corrections
+
+type Action = add(Id, Times) | change(Pick, Times) | remove(Pick)
+data Drawn { is_shift: Bool, action: Action }
+
+// A record as it was when the change was proposed, and as it's to be.
+data Change { is_shift: Bool, was: Entry?, now: Entry? }
+
+// Leaves out those that would name a record twice, or have none to name.
+fn Books.changes_for(self, outing_id: Int, drawn: [Drawn]) -> List<Change> {
+  var changes = List<Change>()
+  for Drawn { is_shift, action } in drawn {
+    unnamed = (if is_shift { @shifts } else { @stays }).filter(entry => {
+      entry.outing_id == outing_id
+        and not changes.any(other => other.is_shift == is_shift and other.was == entry)
+    })
+
+    changes.push(match action {
+      :add(id, times) => {
+        person = if is_shift { 2 + id % 2 } else { id }
+        blank = Entry { id: 0, outing_id, person, start: 0, end: 0 }
+        Change { is_shift, was: none, now: times.onto(blank, @outing(outing_id)) }
+      }
+      :change(pick, times) => {
+        was = unnamed[position(unnamed, pick) else continue]
+        Change { is_shift, was, now: times.onto(was, @outing(outing_id)) }
+      }
+      :remove(pick) => Change {
+        is_shift,
+        was: unnamed[position(unnamed, pick) else continue],
+        now: none,
+      }
+    })
+  }
+
+  changes
+}
+
+fn Change.to_json(self) -> Text {
+  (kind, person) = if @is_shift { ("shift", "worker_id") } else { ("attendance", "participant_id") }
+  var body = if @now is some(now) { times_json(now) } else { json.object() }
+  if @was is some(was) { body = body.put("id", was.id) }
+  if @was is none and @now is some(now) { body = body.put(person, now.person) }
+  verb = if @was is none { "add" } else if @now is none { "remove" } else { "change" }
+  body.put("action", "{verb}_{kind}").finish()
+}
+
+// Returns the code of the refusal, if there should be one.
+fn Books.change_timesheet(edit self, changes: [Change]) -> Text? {
+  var next_ids = [next_id("attendance"), next_id("shift")]
+  for change in changes {
+    edit entries = if change.is_shift { @shifts } else { @stays }
+    if change.was is some(was) {
+      at = entries.find(was) else return "stale"
+      if change.now is some(now) { entries[at] = now } else { _ = entries.remove(at) }
+    } else if change.now is some(now) {
+      edit id = next_ids[if change.is_shift { 1 } else { 0 }]
+      entries.push(Entry { ..now, id })
+      id += 1
+    }
+  }
+
+  if @broken_rule() == :in_one_place { "overlap" } else { none }
+}
+
+fn Books.portions_of(self, claim_line_id: Int) -> List<(Int, Int)> {
+  @portions
+    .filter(portion => portion.claim_line_id == claim_line_id)
+    .map(portion => (portion.line_id, portion.minutes))
+}
+
+// Puts one person's claim right, and returns the outcome. A new line gets the id `id`.
+fn Books.put_right(edit self, id: Int, outing_id: Int, person: Int, was_claimed: Bool) -> Text {
+  if @versions(outing_id, person) == 0 {
+    if was_claimed { @claim_for(id, outing_id, person) }
+    return if @versions(outing_id, person) == 0 { "none" } else { "claimed" }
+  }
+
+  at = @claim_lines.find_where(
+    line => line.outing_id == outing_id and line.participant_id == person and line.is_live()
+  ) else return "none"
+  charged = @portions_of(@claim_lines[at].id)
+  if @claim_lines[at].status == :paid {
+    shares = @fresh_shares().filter(share => share.outing_id == outing_id)
+    if charged.all(
+      ((line_id, minutes)) => shares.any(
+        share => share.line_id == line_id and share.minutes >= minutes
+      )
+    ) {
+      return "none"
+    }
+
+    @claim_lines[at].status = :repayment_due
+    return "repayment_due"
+  }
+
+  var resubmitted = copy self
+  resubmitted.claim_lines[at].status = :withdrawn
+  resubmitted.claim_for(id, outing_id, person)
+  if resubmitted.portions_of(id) == charged { return "none" }
+
+  self = resubmitted
+  if @portions_of(id).is_empty() { "withdrawn" } else { "replaced" }
+}
+
+// Returns the JSON of the effects. The stored shares have to be those from before the correction.
+fn Books.put_claims_right(edit self, outing_id: Int) -> Text {
+  was_claimed = @claim_lines.any(line => line.outing_id == outing_id and line.is_live())
+  (first_id, count, fresh) = (next_id("claim_line"), @claim_lines.size, @fresh_shares())
+  var effects = List<Text>()
+  for person in 1..=3 {
+    before = @shares.filter(each => each.outing_id == outing_id and each.participant_id == person)
+    after = fresh.filter(each => each.outing_id == outing_id and each.participant_id == person)
+    if before == after { continue }
+
+    outcome = @put_right(first_id + @claim_lines.size - count, outing_id, person, was_claimed)
+    effects.push(
+      json.object()
+        .put("participant_id", person)
+        .put("minutes_before", before.sum(share => share.minutes))
+        .put("minutes_after", after.sum(share => share.minutes))
+        .put("outcome", outcome)
+        .finish()
+    )
+  }
+
+  @shares = fresh
+  "[{effects.join(",")}]"
+}
+
+type FewDrawn = List<Drawn> where it.size <= 2
+type FewSteps = List<Step> where it.size <= 2
+
+// A correction, and the requests that come between its proposal and its approval.
+data Round { outing_id: Id, first: Drawn, more: FewDrawn, meanwhile: FewSteps }
+
+fn play_round(edit current: Books, round: Round, workers: [TestClient]) {
+  changes = current.changes_for(round.outing_id, [round.first] + round.more)
+  if changes.is_empty() { return }
+
+  id = created(scenes.propose(admin(), changes.map(change => change.to_json()), round.outing_id))
+  for step in round.meanwhile { take_step(edit current, step, workers) }
+
+  var changed = copy current
+  if changed.change_timesheet(changes) is some(code) {
+    expect scenes.is_conflict(scenes.preview(id), code)
+    expect scenes.is_conflict(scenes.approve(id), code)
+  } else {
+    effects = changed.put_claims_right(round.outing_id)
+    expect scenes.preview(id).json_at("effects") == effects
+
+    approved = scenes.approve(id)
+    expect approved.json_at("effects") == effects and changed.broken_rule() is none
+    expect approved.contains("claim_id") == (changed.claim_lines.size > current.claim_lines.size)
+    current = changed
+  }
+
+  expect books.load() == current
+}
+
+type Rounds = List<Round> where it.size <= 12
+
+test "each of a series of corrections does what the rules say, and what its preview showed" (
+  rounds: Rounds,
+) {
+  set_time_limit(5m)
+  after_opening((current, workers) => {
+    take_step(edit current, :claim_outing(3), workers)
+    for round in rounds { play_round(edit current, round, workers) }
   })
 }
