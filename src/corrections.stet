@@ -12,7 +12,7 @@ import ./access { Coordinator, Corrections, Paging, User }
 import ./changes { Asked, Change }
 import ./effects { Effect, Plan }
 import ./inputs { Reason }
-import ./outings
+import ./outings { Outing }
 
 pub fn add_routes(edit router: http.Router<Text>) {
   router.change("POST /outings/:id/corrections", add_correction)
@@ -113,6 +113,11 @@ fn preview_correction(coordinator: Coordinator, edit tx: Tx, id: Int) -> Preview
 
 fn approve_correction(coordinator: Coordinator, edit tx: Tx, id: Int) -> Correction {
   correction = find_pending(coordinator, edit tx, id)
+
+  // If the timesheet has just changed, this starts the transaction again. Without it, the slower of
+  // two approvals could be refused for overlapping the other, and not for being decided or stale.
+  _ = tx.find_for_update<Outing>(access.outings_to_edit(coordinator), correction.outing_id)
+
   plan = plan_approval(coordinator, edit tx, correction)
   claim_id = plan.carry_out(coordinator, edit tx, correction.reason)
   row.required(tx.execute_one<Correction>("""

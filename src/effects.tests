@@ -1,5 +1,7 @@
-// The ticket's cases for what an approval does to claims.
+// What an approval does to claims, alone and when other requests race with it.
 import keys
+import sim
+import tasks
 import server/scenarios { Reply, TestClient }
 import ./books
 import ./scenes {
@@ -188,5 +190,111 @@ test "a share that moves to another agreement line is affected, though its total
     expect correct(wes, more)
       == "Ann 120 to 120 {outcome}, Bo 120 to 0 withdrawn, Cy 120 to 0 withdrawn"
     expect if is_paid { made_no_claim() } else { new_claim() == "Ann v2 120" }
+  })
+}
+
+// ## Races and faults
+
+// Sends two requests at about the same time, in each of several orders.
+fn race(send: concurrent fn(Int) -> Reply) -> List<Reply> {
+  (later, delay) = (each(0, 1), each(0ms, 1ms, 3ms, 10ms, 50ms, 100ms, 1s))
+  tasks.map_index(2, i => {
+    if i == later { _ = tasks.sleep(delay) }
+    send(i)
+  })
+}
+
+// Exactly one request has to succeed, and the other get this refusal. Returns which succeeded.
+fn winner(replies: [Reply], code: Str) -> Int {
+  won = if replies[0].status() == 200 { 0 } else { 1 }
+  expect replies[won].status() == 200 and is_conflict(replies[1 - won], code)
+  won
+}
+
+const with_di: Str = "Ann v2 90, Bo v2 90, Cy v2 90, Di v1 90"
+
+test "a correction that's decided twice at once takes effect once, or not at all" {
+  is_declined_too = each(false, true)
+  with_day_out_claimed((wes, _) => {
+    (id, before) = (created(propose(wes, [add_di()])), books.load())
+    replies = race(i => if i == 1 and is_declined_too { scenes.decline(id) } else { approve(id) })
+    if winner(replies, "wrong_status") == 1 and is_declined_too {
+      expect books.load() == before
+    } else {
+      expect lines("submitted") == with_di and books.load().claim_lines.size == 7
+    }
+  })
+}
+
+test "of two corrections to one record that are approved together, the later is stale" {
+  with_day_out_claimed((wes, _) => {
+    for end in ["12:00", "13:00"] {
+      _ = created(propose(wes, [attendance_changed(3, "09:00", end)]))
+    }
+
+    won = winner(race(i => approve(i + 1)), "stale")
+    expect lines("submitted")
+      == if won == 0 {
+        "Ann v2 150, Bo v2 150, Cy v2 60"
+      } else {
+        "Ann v2 140, Bo v2 140, Cy v2 80"
+      }
+
+    expect scenes.decline(2 - won).status() == 200
+  })
+}
+
+test "corrections to different records that are approved together both reach the claims" {
+  with_day_out_claimed((wes, _) => {
+    for change in [add_di(), attendance_changed(3, "09:00", "12:00")] {
+      _ = created(propose(wes, [change]))
+    }
+
+    expect race(i => approve(i + 1)).all(reply => reply.status() == 200)
+    expect books.load().charged().map(each => each.minutes) == [105, 105, 45, 105]
+  })
+}
+
+test "two outings' corrections can't both add the same person" {
+  with_day_out_claimed((wes, _) => {
+    for outing in [1, scenes.plan_outing(3)] { _ = created(propose(admin(), [add_di()], outing)) }
+    won = winner(race(i => approve(i + 1)), "overlap")
+    expect lines("submitted") == if won == 0 { with_di } else { "Ann v1 120, Bo v1 120, Cy v1 120" }
+    expect wes.get("/outings/1/timesheet").int_at("attendance.size") == 4 - won
+  })
+}
+
+test "a payment that races with an approval is refused, or else isn't claimed again" {
+  with_day_out_claimed((wes, _) => {
+    id = created(propose(wes, [add_di()]))
+    replies = race(i => if i == 0 { approve(id) } else { pay_line(1) })
+    if replies[0].text_at("effects.0.outcome") == "repayment_due" {
+      expect replies[1].status() == 200 and lines("repayment_due") == "Ann v1 120"
+      expect lines("submitted") == "Bo v2 90, Cy v2 90, Di v1 90"
+    } else {
+      expect is_conflict(replies[1], "wrong_status") and lines("submitted") == with_di
+    }
+  })
+}
+
+test "a claim that races with an approval ends up with the corrected minutes" {
+  with_day_out(["40", "40", "40", "40"], (wes, _) => {
+    id = created(propose(wes, [add_di()]))
+    replies = race(i => if i == 0 { approve(id) } else { admin().post("/outings/1/claims", "") })
+    expect replies.map(reply => reply.status()) == [200, 201]
+    expect books.load().charged().map(each => each.minutes) == [90, 90, 90, 90]
+  })
+}
+
+test "an approval is whole or absent whatever fails, and can be sent again" {
+  set_time_limit(5m)
+  with_day_out_claimed((wes, _) => {
+    (id, before) = (created(propose(wes, [add_di()])), books.load())
+    client = admin().with_header("idempotency-key", "k")
+    _ = simulate(() => client.post("/corrections/{id}/approve", ""))
+
+    if wes.get("/corrections/{id}").text_at("status") == "pending" { expect books.load() == before }
+    expect client.post("/corrections/{id}/approve", "").int_at("effects.size") == 4
+    expect lines("submitted") == with_di and books.load().claim_lines.size == 7
   })
 }

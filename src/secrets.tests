@@ -74,6 +74,8 @@ test "a worker's refusal is the same, whichever line is in the way" {
     })
 
     expect wes.post("/claim-lines/1/repay", "").status() == 403
+    id = created(scenes.propose(wes, [scenes.attendance_removed(1)]))
+    expect wes.post("/corrections/{id}/approve", "").status() == 403
     expect lower_shares(wes) == [409; 5]
   })
 }
@@ -108,7 +110,7 @@ type Tenths = Int where 1 <= it <= 15  // of an hour
 type Whose = ann | bo | both
 
 // Claims the outing, and returns Wes's replies as he tries ever shorter times there, and on an
-// outing that's unclaimed.
+// outing that's unclaimed. He then has shorter ones approved as corrections.
 fn replies_with(tenths: Tenths, live: Whose, is_paid: Bool) -> List<(Int, Text)> {
   var replies = List<Reply>()
   with_server(() => {
@@ -135,6 +137,15 @@ fn replies_with(tenths: Tenths, live: Whose, is_paid: Bool) -> List<(Int, Text)>
 
     replies.push(work(wes, 1, "08:00", "09:00"))
     for path in ["/attendance/1", "/attendance/2", "/shifts/1"] { replies.push(wes.delete(path)) }
+
+    for end in ["11:00", "09:30", "09:01"] {
+      proposed = scenes.propose(wes, [scenes.shift_changed(1, "09:00", end)])
+      replies.push(proposed)
+      expect scenes.approve(created(proposed)).status() == 200
+      for path in ["/corrections/{created(proposed)}", "/corrections", "/outings/1/timesheet"] {
+        replies.push(wes.get(path))
+      }
+    }
   })
 
   replies.map(reply => (reply.status(), reply.body))
@@ -171,6 +182,13 @@ test "a worker who has no shift can't tell what's on any timesheet" {
     ] {
       for outing in outings { _ = attend(val, outing, ann, start, end) }
       for path in ["/shifts/1", "/attendance/1"] { _ = val.put(path, times(start, end).finish()) }
+      for change in [
+        scenes.attendance_added(ann, start, end),
+        scenes.attendance_changed(1, start, end),
+        scenes.shift_changed(1, start, end),
+      ] {
+        _ = scenes.propose(val, [scenes.shift_added(start, end), change])
+      }
     }
   })
 }
