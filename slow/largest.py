@@ -1,15 +1,16 @@
 #!/usr/bin/env python3
-"""Takes the largest outing and agreements through the built program, and restarts it.
+"""Takes the largest outing, agreements and corrections through the built program, and restarts it.
 
 It takes about a minute, and needs an empty database:
 
     DATA=$(mktemp -d) PROGRAM=tmp/main PORT=8123 kit/bin/with-database slow/largest.py
 """
+import time
 from concurrent.futures import ThreadPoolExecutor
 
 from service import DAY, add, call, times, with_server
 
-SHIFTS, PARTICIPANTS, LINES = 100, 200, 100
+SHIFTS, PARTICIPANTS, LINES, CHANGES = 100, 200, 100, 100
 
 
 def fill_outing():
@@ -44,6 +45,38 @@ def fill_outing():
     return outing
 
 
+def timed(method, path):
+    start = time.monotonic()
+    reply = call(method, path)
+    print(f"{method} {path} took {time.monotonic() - start:.2f} s")
+    return reply
+
+
+def correct_largest_outing(outing):
+    """Each correction has the most changes, and alters everyone's share."""
+    sheet = call("GET", f"/outings/{outing}/timesheet")
+    for action, records in [("change_shift", sheet["shifts"]), ("change_attendance", sheet["attendance"])]:
+        changes = [
+            {"action": action, "id": record["id"], **times(400 + n * 3, 1700 - n * 3)}
+            for n, record in enumerate(records[:CHANGES])
+        ]
+        proposed = add(f"/outings/{outing}/corrections", reason="é" * 2000, changes=changes)
+        preview = timed("GET", f"/corrections/{proposed}/preview")
+        approved = timed("POST", f"/corrections/{proposed}/approve")
+        assert approved["effects"] == preview["effects"] and len(preview["effects"]) == PARTICIPANTS
+
+        # Everyone's line is replaced, apart from the one that was repaid.
+        lines = call("GET", f"/claims/{approved['claim_id']}")["lines"]
+        after = {each["participant_id"]: each["minutes_after"] for each in preview["effects"]}
+        assert len(lines) == PARTICIPANTS - 1
+        assert all(line["minutes"] == after[line["participant_id"]] for line in lines)
+        assert sum(after.values()) == call("GET", f"/outings/{outing}/shares")["chargeable_minutes"]
+
+    for _ in range(100):
+        add(f"/outings/{outing}/corrections", reason="é" * 2000, changes=changes)
+    assert len(timed("GET", "/corrections")["items"]) == 100
+
+
 def claim_largest_outing():
     outing = fill_outing()
     shares = call("GET", f"/outings/{outing}/shares")
@@ -67,7 +100,9 @@ def claim_largest_outing():
 
     short = call("GET", "/agreements/running-out")["items"]
     assert len({line["agreement_id"] for line in short}) == PARTICIPANTS
-    return again
+
+    correct_largest_outing(outing)
+    return call("GET", f"/claims/{again['id']}")
 
 
 saved = with_server(claim_largest_outing)
