@@ -105,6 +105,12 @@ spec fn is_too_high(portions: [Portion], due: [Due]) -> Bool {
 pub fn portions_for(due: [Due]) -> List<Portion> {
   claim not is_too_high(result, due)
 
+  // Nothing that's funded is left out.
+  claim every share in due {
+    minutes = min(share.minutes, share.funded_minutes - share.claimed_minutes)
+    minutes == 0 or result.has(Portion { agreement_line_id: share.agreement_line_id, minutes })
+  }
+
   portions = due.map(share => Portion {
     agreement_line_id: share.agreement_line_id,
     minutes: claimable(share.minutes, share.funded_minutes, share.claimed_minutes),
