@@ -8,7 +8,7 @@ It slices an outing wherever someone comes or goes, and shares each slice's work
 
 - **A line for groups of 1 to 4 agrees to a whole worker,** since the agreed share comes from a line's smallest group. On a four-hour outing planned for four, someone whose companions leave after an hour then pays 195 minutes, and not 60. So enter separate lines for groups of 1 and for groups of 2 to 4. They then pay 105.
 - **Any worker is trusted with any unclaimed outing,** which is one with no live claim line. By submitting a shift for it they can see, change or remove its attendance, and they can then remove the shift.
-- **A worker may learn that an outing has a live claim line,** since their changes to its timesheet are then refused with `outing_claimed`, and a coordinator has to enter them. Reply times aren't hidden. A change that alters a share takes a few milliseconds longer, which can show that someone there has an agreement.
+- **A worker may learn that an outing has a live claim line,** since their changes to its timesheet are then refused with `outing_claimed`, and they have to propose a correction. Reply times aren't hidden. A change that alters a share takes a few milliseconds longer, which can show that someone there has an agreement.
 
 ## Running it
 
@@ -45,7 +45,11 @@ On an empty database, this claims for an outing where Bo leaves after an hour:
     post /claim-lines/1/reject '{"reason":"Unknown plan"}'
     post /claim-lines/1/resubmit ''
 
-Of the 180 minutes supplied, Bo is charged 30 and Ann 90, since she agreed to half a worker at most.
+Of the 180 minutes supplied, Bo is charged 30 and Ann 90, since she agreed to half a worker at most. If Bo really stayed until 11:00, this replaces his line with one of 60:
+
+    post /outings/1/corrections '{"reason":"Bo left later",
+      "changes":[{"action":"change_attendance","id":2,'$(during 09:00 11:00)'}]}'
+    post /corrections/1/approve ''
 
 ## Routes
 
@@ -61,6 +65,8 @@ Send `Authorization: Bearer TOKEN`. The admin may do all that a coordinator may,
 | Worker | `POST /outings/:id/attendance` | `participant_id`, `starts_at`, `ends_at` |
 | Worker | `PUT`, `DELETE /shifts/:id` and `/attendance/:id` | `starts_at`, `ends_at` |
 | Worker | `GET /outings/:id/timesheet` | Shifts and attendance |
+| Worker | `POST /outings/:id/corrections` | `reason`, and 1 to 100 `changes` |
+| Worker | `GET /corrections?status=&outing_id=`, `/corrections/:id` | Oldest first. The status is `pending`, `approved` or `declined` |
 | Coordinator | `POST /participants`, `/activities` | `name` |
 | Coordinator | `POST /agreements` | `participant_id`, `reference`, `starts_on`, `ends_on`, `lines` |
 | Coordinator | `PUT /agreements/:id` | `reference`, `starts_on`, `ends_on` |
@@ -76,6 +82,11 @@ Send `Authorization: Bearer TOKEN`. The admin may do all that a coordinator may,
 | Coordinator | `POST /claim-lines/:id/pay`, `…/reject`, `…/withdraw` | The last two take a `reason`. A paid line that's withdrawn becomes `repayment_due` |
 | Coordinator | `POST /claim-lines/:id/repay` | Makes such a line `repaid`, so that it can be resubmitted |
 | Coordinator | `POST /claim-lines/:id/resubmit` | Claims a new version, from the corrected records |
+| Coordinator | `GET /corrections/:id/preview` | The `effects` that approval would have now, or its refusal |
+| Coordinator | `POST /corrections/:id/approve` | Makes all of the changes, and puts the claims right. Gives `effects`, and a `claim_id` if there are new lines |
+| Coordinator | `POST /corrections/:id/decline` | `reason`, which is shown as `decline_reason` |
+
+A change has an `action` of `add_shift`, `change_shift`, `remove_shift`, `add_attendance`, `change_attendance` or `remove_attendance`. It has the fields that its own route takes, and the record's `id` unless it adds one. That record's times are then kept in `was`. An effect has a `participant_id`, `minutes_before`, `minutes_after`, and an `outcome` of `replaced`, `withdrawn`, `repayment_due`, `claimed` or `none`.
 
 A list has `items`, and a `next` to pass as `?after=` if there are more. A refusal has an `error`, and often a `code` or a `field`. A write that's repeated with the same `Idempotency-Key` header is done once, apart from replacing a token.
 
@@ -89,6 +100,7 @@ A list has `items`, and a `next` to pass as `?after=` if there are more. A refus
 - Each slice has just the workers and participants who were there throughout it. The slices add up to exactly the minutes that workers supplied, and that each person attended. Recorded times become the minutes that really passed between them.
 - The minutes allowed for a claim are the whole share, or else all the funded minutes that are left.
 - A resubmission is allowed only if none of the line's versions is live or awaits repayment, and no allowed change of status brings a version back to life. A paid line can only go on to await repayment, and from there to be repaid.
+- Given a person's latest line and their corrected shares, the outcome that's chosen leaves no live line above those shares. It only claims for someone who has had no line, or whose submitted line it withdraws. It withdraws a paid line just when that's too high.
 - Until a line's hours are exceeded, the forecast finds the first day that they won't cover at the greater of its two paces, counting days by number.
 - Once they're exceeded, it finds the earliest outing date through which they were, whatever order the outings are in.
 
@@ -97,13 +109,15 @@ The lower limit and the exact shares are for up to 200 people at once, which is 
 **Checked by the database** at every commit, whichever route or program writes:
 - A claim line has at most one live version, nobody is in two places at once, and a person's agreement lines don't overlap.
 - A paid line's status only goes on to `repayment_due` and then `repaid`, and until then no other version of it is live.
+- A correction is decided once, and isn't altered after that.
 - Live claims exceed neither an outing's shifts, nor a line's hours, nor the person's stored share of the outing.
 - If an outing's plan, shifts or attendance change, or the agreement lines that apply to it, its shares are marked as recalculated afterwards. The database takes the program's word for what they come to.
 
 **Only tested:**
 - That each person's total is just the sum of their shares, and on the right one of their lines. The proved limits leave room for a mistake there. Totals are compared with an exact minute-by-minute model, for crowds of up to 200, and for people who have different agreements, and leave and come back.
 - That the right records are loaded and saved. After each of a drawn series of requests, stored shares and claims have to match ones worked out afresh, and a change has to be refused just when it would break a rule.
+- That an approval finds the right people and lines, carries out their outcomes, and does what its preview showed. Drawn corrections are compared with a model, with other requests between proposal and approval. Approvals also race with each other, payments and claims, and meet simulated faults.
 - That a forecast is given the right outings, including which are in the last 28 days, and turns its days into the right dates. Drawn histories are compared with a model that goes a day at a time.
-- What a worker can learn of agreements and claims. While no line is live, their replies are the same with those and without. Once one is, each change to that outing's timesheet gets the same refusal, whatever the line's minutes and whose it is.
-- That a worker learns nothing of any timesheet until they submit a shift.
-- Dates and time zones, including days when the clocks change, who may use each route, retries, and requests that race. slow/largest.py tries the largest outing, and slow/long_agreement.py amends five years of outings while others work.
+- What a worker can learn of agreements and claims. While no line is live, their replies are the same with those and without. Once one is, each direct change to that outing's timesheet gets the same refusal, and their corrections read the same, whatever the line's minutes and whose it is.
+- That a worker learns nothing of any timesheet until they have a shift there.
+- Dates and time zones, including days when the clocks change, who may use each route, retries, and requests that race. slow/largest.py tries the largest outing and corrections, and slow/long_agreement.py amends five years of outings while others work.

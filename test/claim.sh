@@ -31,10 +31,13 @@ post /outings/1/attendance '{"participant_id":2,'$(during 09:00 10:00)'}'
 post /outings/1/claims ''
 post /claim-lines/1/reject '{"reason":"Unknown plan"}'
 post /claim-lines/1/resubmit ''
+post /outings/1/corrections '{"reason":"Bo left later",
+  "changes":[{"action":"change_attendance","id":2,'$(during 09:00 11:00)'}]}'
+post /corrections/1/approve ''
 
 kill -9 $server
 wait $server || true
 start
 lines=$(get /claim-lines | jq -c '[.items[] | [.participant_id, .version, .status, .minutes]]')
 echo "$lines"
-[ "$lines" = '[[1,1,"rejected",90],[2,1,"submitted",30],[1,2,"submitted",90]]' ]
+[ "$lines" = '[[1,1,"rejected",90],[2,1,"withdrawn",30],[1,2,"submitted",90],[2,2,"submitted",60]]' ]
