@@ -1,5 +1,8 @@
 # Notes
 
+## Open question
+- Should a live claim line stop its outing from moving? The ticket's only case has rejected lines. For now it does so only if the move would make it too high. Otherwise it stays live under its old `service_date`, and it's up to a coordinator to withdraw and resubmit it.
+
 ## Rules that must always hold
 1. The minutes charged to participants never exceed the minutes that workers supplied.
 2. Nobody pays more than their agreed share because someone else left early.
@@ -13,6 +16,8 @@
 10. A correction takes effect whole and once, or not at all, however requests race.
 11. If nothing else changes meanwhile, approval does exactly what its preview showed.
 12. After an approval, no live line is too high, and nothing that was paid has been claimed again.
+13. An outing moves with its whole timesheet, or nothing changes.
+14. A moved outing has the shares that it would have had if it had been entered on that date, with those clock times.
 
 ## Other rules
 Shares
@@ -24,12 +29,17 @@ Shares
 - A share doesn't move to another line when its own runs out.
 
 Outings and timesheets
-- The outing's date decides which agreements apply, even if it runs past midnight. The date can't be changed.
+- The outing's date decides which agreements apply, even if it runs past midnight.
 - Correcting an outing's planned group size can change everyone's agreed share of it.
 - Times are whole minutes that have already passed, within 36 hours after the outing's day starts. When the clocks change, the minutes that really passed are the ones that count.
 - Workers aren't rostered, since relief workers step in at short notice.
 - A worker sees and changes only their own shifts, and the attendance of outings where they have one. So they submit their shift first, which they may do for any unclaimed outing. There, a refusal for an overlap tells them that the participant was recorded somewhere at that time.
 - While an outing has any live line, a worker may not add, change or remove its shifts or attendance, though they may still read them. They get a 400, 403 or 404 if one applies, and otherwise always the same 409, `outing_claimed`. It suggests proposing a correction.
+
+Moving an outing
+- A coordinator moves one by giving it another `date`. Its shifts and attendance move by as many calendar days, and keep their ids, people and clock times. Those are read in today's TIME_ZONE, even if the outing was entered under another.
+- It gets 400 `bad_times` if a moved time breaks a rule for times, including that it has passed, or if the clocks skip or repeat it. A time may move out of a repeated hour.
+- Failing that, it gets 409 `overlap` if someone would be in two places at once, and then `would_overcharge` if a live line would be too high. A line is too high if its agreement doesn't cover the new date.
 
 Agreements
 - Funded hours are a worker's hours, so three hours in a group of three use one funded hour.
@@ -38,6 +48,7 @@ Agreements
 
 Claims
 - Claims are in minutes, and have no prices. A coordinator passes them on to the funder, and enters the answers.
+- A claim's `service_date` is the date that its outing had when the claim was made, and never changes.
 - A claim line is one participant's charge for one outing. It's live while it's submitted or paid.
 - Only a submitted line can be paid or rejected. A submitted or rejected line that's withdrawn becomes `withdrawn`, and a paid one `repayment_due`. Only that can become `repaid`, which a coordinator enters once the money has gone back outside the service.
 - A line that awaits repayment isn't live, so its hours are free and its records can be corrected. Time that's moved to another outing can be claimed there as a new line, while the first still awaits repayment.
@@ -51,7 +62,8 @@ Corrections
 - Another outing's record gets 404, and naming a record twice gets 400. A shift that a worker adds is shown with their `worker_id`.
 - Workers see only their own corrections, and never `effects` or `claim_id`. A coordinator may approve their own.
 - Only a pending correction can be previewed, approved or declined, and one that's refused stays pending.
-- Only the resulting timesheet is judged. The refusal is `stale` if a named record is gone or no longer matches `was`, then `overlap`, and then `outing_full`.
+- Only the resulting timesheet is judged. The refusal is `stale` if a named record is gone or no longer matches `was`, or if the outing has moved from the day that it was proposed for, then `overlap`, and then `outing_full`.
+- A correction's times don't move with its outing, so one that's pending has to be proposed again.
 - Approval goes by the records and claims as they are then, even if they've changed since a preview. It doesn't ask again whether the proposer may make the changes.
 - `effects` has everyone whose share on any agreement line changes, even if their total doesn't. Nobody else's line is touched.
 - Their submitted line is withdrawn, and is `replaced` by what a resubmission would claim, or just `withdrawn` if that's nothing. If the portions would be the same, the line stays as it is, with its old `unfunded_minutes`.
@@ -66,4 +78,4 @@ Forecasts
 - Every chargeable minute counts as used, even if it's unclaimed, rejected, withdrawn or beyond the funded hours. Agreements that have ended aren't listed as running out.
 
 Limits
-- An outing has up to 100 shifts and 200 attendance records, and an agreement up to 100 lines of up to a million hours. A correction has 1 to 100 changes. A group size is 1 to 200. Names have up to 200 characters and reasons 2,000. Dates are in the years 2000 to 2999.
+- An outing has up to 100 shifts and 200 attendance records, and an agreement up to 100 lines of up to a million hours. A correction has 1 to 100 changes, and any number may be pending. A group size is 1 to 200. Names have up to 200 characters and reasons 2,000. Dates are in the years 2000 to 2999.
