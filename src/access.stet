@@ -263,7 +263,7 @@ Shares is tables.Shared { name = "share" }
 pub fn shares(_: Coordinator) -> sql.Rows<Shares> { Shares.rows().read_only() }
 
 pub type Claims {}
-Claims is tables.Shared { name = "claim" }
+Claims is tables.Shared { name = "claim"; fixed = ["service_date"] }
 
 pub type ClaimLines {}
 ClaimLines is tables.Shared { name = "claim_line" }

@@ -101,19 +101,15 @@ fn list_lines(coordinator: Coordinator, edit tx: Tx, filter: Filter, paging: Pag
   Page { items: with_portions(coordinator, edit tx, page.items), next: page.next }
 }
 
-data ClaimRow is Json, Row { id: Int, outing_id: Int, created_at: Moment }
-data Claim is Json { heading: format.Flat<ClaimRow>, service_date: Date, lines: List<Line> }
+data ClaimRow is Json, Row { id: Int, outing_id: Int, created_at: Moment, service_date: Date }
+data Claim is Json { heading: format.Flat<ClaimRow>, lines: List<Line> }
 
 fn show_claim(coordinator: Coordinator, edit tx: Tx, id: Int) -> Claim {
   heading = error.found(tx.find<ClaimRow>(access.claims(coordinator), id))
   lines = tx.all<LineRow>(
     "select * from {access.claim_lines(coordinator)} where claim_id = {id} order by id"
   )
-  Claim {
-    heading: format.Flat(heading),
-    service_date: outings.find(edit tx, heading.outing_id).date,
-    lines: with_portions(coordinator, edit tx, lines),
-  }
+  Claim { heading: format.Flat(heading), lines: with_portions(coordinator, edit tx, lines) }
 }
 
 // ## Claiming
@@ -179,11 +175,11 @@ pub fn NewLine.new(participant_id: Int, version: Int, due: [Due]) -> NewLine {
 
 // Returns the claim's id.
 pub fn save_claim(coordinator: Coordinator, edit tx: Tx, outing_id: Int, lines: [NewLine]) -> Int {
-  claim_id = row.required(
-    tx.execute_one<Int>(
-      "insert into {access.claims(coordinator)} (outing_id) values ({outing_id}) returning id"
-    )
-  )
+  service_date = outings.find(edit tx, outing_id).date
+  claim_id = row.required(tx.execute_one<Int>("""
+    insert into {access.claims(coordinator)} (outing_id, service_date)
+    values ({outing_id}, {service_date}) returning id
+    """))
 
   var portions = List<PortionRow>()
   for line in lines {

@@ -314,5 +314,14 @@ pub Migrations is db.Schema {
       "correction",
       "old.status = 'pending' and new.status <> 'pending'",
     ),
+    // An older build can't save a claim, and would show a moved outing's date on those it has.
+    db.step(
+      "add_service_date",
+      """
+        alter table claim add service_date date;
+        update claim set service_date = (select date from outing where id = claim.outing_id);
+        alter table claim alter service_date set not null
+        """,
+    ).block_rollback(),
   ]
 }

@@ -48,3 +48,14 @@ test "a line that was paid before repayments were tracked has to be repaid" {
     expect scenes.repay_line(1).text_at("status") == "repaid"
   })
 }
+
+test "a claim from before service dates were kept has its own outing's date" {
+  another: Sql = """
+    insert into outing values (2, 'Pool', 1, 1, '2027-02-05', '2027-02-05T00:00+11');
+    insert into claim (outing_id) values (2)
+    """
+  test_db.run(main.main, Migrations.steps[..15], inserts: [claimed_outing, another], () => {
+    expect admin().get("/claims/1").text_at("service_date") == "2027-02-01"
+    expect admin().get("/claims/2").text_at("service_date") == "2027-02-05"
+  })
+}
