@@ -231,7 +231,7 @@ pub fn corrections_to_decide(_: Coordinator) -> sql.Writable<Corrections, sql.Ev
   Corrections.rows()
 }
 
-// For a correction that's being approved. They include other outings' rows, which it may overlap.
+// For an approval or a move. They include other outings' rows, which it may overlap.
 pub fn shifts_to_correct(_: Coordinator) -> sql.Writable<Shifts, sql.Everyone> { Shifts.rows() }
 
 pub fn attendance_to_correct(_: Coordinator) -> sql.Writable<Attendances, sql.Everyone> {
@@ -263,7 +263,11 @@ Shares is tables.Shared { name = "share" }
 pub fn shares(_: Coordinator) -> sql.Rows<Shares> { Shares.rows().read_only() }
 
 pub type Claims {}
-Claims is tables.Shared { name = "claim"; fixed = ["service_date"] }
+
+Claims is tables.Shared {
+  name = "claim"
+  fixed = ["service_date"]
+}
 
 pub type ClaimLines {}
 ClaimLines is tables.Shared { name = "claim_line" }

@@ -2,7 +2,7 @@
 import settings
 import time { Date }
 import tzdata
-import zone { Zone }
+import zone { LocalTime, Zone }
 
 pub fn zone_from_settings() -> Zone {
   settings.parsed("TIME_ZONE", tzdata.load, "a time zone, such as Australia/Sydney")
@@ -12,3 +12,14 @@ pub fn zone_from_settings() -> Zone {
 pub fn start_of(date: Date) -> Moment { settings.Given<Zone>.get().start_of_day(date) }
 
 pub fn today() -> Date { settings.Given<Zone>.get().to_local(Clock.now()).date }
+
+// Returns when the clocks show the same time some days later, or none if they skip or repeat it.
+pub fn days_later(at: Moment, days: Int) -> Moment? {
+  same_clock_time(settings.Given<Zone>.get(), at, days)
+}
+
+fn same_clock_time(clocks: Zone, at: Moment, days: Int) -> Moment? {
+  local = clocks.to_local(at)
+  wanted = LocalTime { ..local, date: try local.date.plus_days(days) }
+  if clocks.to_moment(wanted) is :unique(later) { later } else { none }
+}

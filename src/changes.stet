@@ -1,9 +1,10 @@
-// The changes that a correction makes to an outing's timesheet.
+// The changes that a correction, or a move to another date, makes to an outing's timesheet.
 import error
 import json { Json }
 import sql { Row }
 import server/db { Tx }
 import ./access { Coordinator, User }
+import ./calendar
 import ./outings { Outing }
 import ./participants
 import ./timesheets { NewAttendance, NewShift, Times, check_times }
@@ -129,6 +130,20 @@ pub type Revision { outing_id: Int, pub readonly shifts: Edits, pub readonly att
 
 data Recorded is Row { outing_id: Int, entry: Entry }
 
+fn recorded_shifts(coordinator: Coordinator) -> sql.Rows<Recorded> {
+  """
+    select outing_id, id, worker_id as person, starts_at, ends_at
+    from {access.shifts_to_correct(coordinator)}
+    """
+}
+
+fn recorded_attendance(coordinator: Coordinator) -> sql.Rows<Recorded> {
+  """
+    select outing_id, id, participant_id as person, starts_at, ends_at
+    from {access.attendance_to_correct(coordinator)}
+    """
+}
+
 // Fails with 409 unless all of the changes can be made together. It writes nothing.
 pub fn revise(
   coordinator: Coordinator,
@@ -136,15 +151,7 @@ pub fn revise(
   outing_id: Int,
   changes: [Change],
 ) -> Revision {
-  all_shifts: sql.Rows<Recorded> = """
-    select outing_id, id, worker_id as person, starts_at, ends_at
-    from {access.shifts_to_correct(coordinator)}
-    """
-  all_attendance: sql.Rows<Recorded> = """
-    select outing_id, id, participant_id as person, starts_at, ends_at
-    from {access.attendance_to_correct(coordinator)}
-    """
-
+  (all_shifts, all_attendance) = (recorded_shifts(coordinator), recorded_attendance(coordinator))
   var shifts = unedited(edit tx, all_shifts, outing_id)
   var attendance = unedited(edit tx, all_attendance, outing_id)
   for change in changes {
@@ -196,6 +203,38 @@ fn check_apart(edit tx: Tx, recorded: sql.Rows<Recorded>, outing_id: Int, edits:
     where other.outing_id <> {outing_id} limit 1
     """)
   if elsewhere is not none { fail timesheets.overlap() }
+}
+
+// ## Moving
+
+// Moves every record of an outing whose date has just moved by `days`. Nothing is written until all
+// of the times have passed their checks, and the database then refuses any overlap.
+pub fn move_timesheet(coordinator: Coordinator, edit tx: Tx, moved: Outing, days: Int) {
+  outing_id = moved.id.value
+  shifts = unedited(edit tx, recorded_shifts(coordinator), outing_id).moved_to(moved, days)
+  attendance = unedited(edit tx, recorded_attendance(coordinator), outing_id).moved_to(moved, days)
+  Revision { outing_id, shifts, attendance }.save(coordinator, edit tx)
+}
+
+fn Edits.moved_to(self, outing: Outing, days: Int) -> Edits {
+  Edits {
+    kept: [],
+    removed: @kept.map(entry => entry.id else panic("it was read from the database")),
+    written: @kept.map(entry => entry.moved_to(outing, days)),
+  }
+}
+
+fn Entry.moved_to(self, outing: Outing, days: Int) -> Entry {
+  (starts_at, ends_at) = (moved_time(@starts_at, days), moved_time(@ends_at, days))
+  check_times(outing, starts_at, ends_at, future_code: "bad_times")
+  Entry { ..self, starts_at, ends_at }
+}
+
+fn moved_time(at: Moment, days: Int) -> Moment {
+  calendar.days_later(at, days) else fail error.bad_request(
+    "The clocks skip or repeat one of the outing's times on that date.",
+    code: "bad_times",
+  )
 }
 
 // ## Saving

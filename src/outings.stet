@@ -11,6 +11,7 @@ import server/verbs { Verbs }
 import ./access { Coordinator, Outings, Paging }
 import ./activities
 import ./calendar
+import ./changes
 import ./inputs { Day, Name }
 import ./shares
 import ./sharing { GroupSize }
@@ -81,16 +82,26 @@ fn add_outing(coordinator: Coordinator, edit tx: Tx, new: NewOuting) -> Created<
     """)))
 }
 
-// The date is left out, since the outing's recorded times were checked against it.
-data Plan is Json { title: Name, activity_id: Int, planned_group: GroupSize }
+data Plan is Json { title: Name, activity_id: Int, planned_group: GroupSize, date: Day? }
 
 fn correct_outing(coordinator: Coordinator, edit tx: Tx, id: Int, new: Plan) -> Outing {
   activities.check_exists(edit tx, new.activity_id)
-  outing = error.found(tx.execute_one<Outing>("""
+  var outing = error.found(tx.execute_one<Outing>("""
     update {access.outings_to_edit(coordinator)}
     set title = {new.title}, activity_id = {new.activity_id}, planned_group = {new.planned_group}
     where id = {id} returning *
     """))
+  if new.date is some(date) and date != outing.date {
+    outing = move_to(coordinator, edit tx, outing, date)
+  }
+
   shares.recalculate(edit tx, id)
   outing
+}
+
+fn move_to(coordinator: Coordinator, edit tx: Tx, outing: Outing, date: Date) -> Outing {
+  moved = Outing { ..outing, date, day_starts_at: calendar.start_of(date) }
+  tx.save(access.outings_to_edit(coordinator), outing, moved)
+  changes.move_timesheet(coordinator, edit tx, moved, time.days_between(outing.date, date))
+  moved
 }

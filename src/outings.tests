@@ -1,6 +1,10 @@
+import json
 import keys
-import server/scenarios
-import ./scenes { add_account, plan_outing, admin, with_beach_day, with_people }
+import server/scenarios { Reply, TestClient }
+import ./books
+import ./scenes {
+  add_account, admin, agree, created, is_conflict, line, plan_outing, with_beach_day, with_people,
+}
 
 with scenarios
 with Keys, keys.KeyChecks = scenes.test_keys()
@@ -33,5 +37,180 @@ test "correcting an outing's activity changes its shares, unless they've been cl
     expect admin().put("/outings/1", swimming).status() == 200
     expect admin().post("/outings/1/claims", "").status() == 201
     expect admin().put("/outings/1", art).text_at("code") == "would_overcharge"
+  })
+}
+
+// ## Moving
+
+// These leave out the seconds, as in "2026-12-07T09:00+11:00".
+fn moment(text: Str) -> Moment {
+  time.parse("{text[..16]}:00{text[16..]}") else panic("it's a time")
+}
+
+fn between(starts_at: Str, ends_at: Str) -> json.Writer {
+  json.object().put("starts_at", moment(starts_at)).put("ends_at", moment(ends_at))
+}
+
+// Starts after outing 1, which was planned for two on the date of `start`, and passes its worker to
+// the scene. He and Ann were there throughout. Ann and Bo have 40 hours for all of 2026.
+fn with_outing(start: Str, bo_left: Str, end: Str, scene: fn(TestClient)) {
+  with_people(() => {
+    (wes, _) = (add_account("wes", "worker"), plan_outing(2, start[..10]))
+    _ = created(wes.post("/outings/1/shifts", between(start, end).finish()))
+    for (participant, left) in [(1, end), (2, bo_left)] {
+      _ = created(agree(participant, [line("40", 2, 4)], "2026-01-01", "2026-12-31"))
+      stay = between(start, left).put("participant_id", participant)
+      _ = created(wes.post("/outings/1/attendance", stay.finish()))
+    }
+
+    scene(wes)
+  })
+}
+
+fn with_morning_out(scene: fn(TestClient)) {
+  with_outing("2026-12-07T09:00+11:00", "2026-12-07T11:00+11:00", "2026-12-07T12:00+11:00", scene)
+}
+
+fn with_night_out(bo_left: Str, scene: fn(TestClient)) {
+  with_outing("2026-12-07T22:00+11:00", bo_left, "2026-12-08T06:00+11:00", scene)
+}
+
+// Whether outing 1 has just the records of `with_outing`, with their ids, at these times.
+fn has_times(start: Str, bo_left: Str, end: Str) -> Bool {
+  sheet = admin().get("/outings/1/timesheet")
+  records = [
+    ("shifts.0", 1, "worker_id", 2, end),
+    ("attendance.0", 1, "participant_id", 1, end),
+    ("attendance.1", 2, "participant_id", 2, bo_left),
+  ]
+
+  sheet.int_at("shifts.size") == 1
+    and sheet.int_at("attendance.size") == 2
+    and records.all(((path, id, role, person, left)) => {
+      sheet.int_at("{path}.id") == id
+        and sheet.int_at("{path}.{role}") == person
+        and time.parse(sheet.text_at("{path}.starts_at")) == moment(start)
+        and time.parse(sheet.text_at("{path}.ends_at")) == moment(left)
+    })
+}
+
+fn minutes_shared() -> List<Int> { books.load().shares.map(share => share.minutes) }
+
+fn move_to_date(date: Str) -> Reply { scenes.move_outing(1, 2, date) }
+
+fn renamed(date: Str) -> Text {
+  `{"title":"Pool","activity_id":1,"planned_group":2,"date":"DATE"}`.replace("DATE", date)
+}
+
+// Tries to move and rename outing 1, which has to change nothing. Returns the status and the code.
+fn refusal_to_move(date: Str) -> Text {
+  before = (admin().get("/outings/1").body, books.load())
+  reply = admin().put("/outings/1", renamed(date))
+  expect (admin().get("/outings/1").body, books.load()) == before
+  "{reply.status()} {reply.text_at("code")}"
+}
+
+test "an outing moves to another date with its timesheet" {
+  with_morning_out(wes => {
+    moved = admin().put("/outings/1", renamed("2026-12-08"))
+    expect moved.status() == 200 and moved.body == wes.get("/outings/1").body
+    expect moved.text_at("date") == "2026-12-08" and moved.text_at("title") == "Pool"
+    expect has_times("2026-12-08T09:00+11:00", "2026-12-08T11:00+11:00", "2026-12-08T12:00+11:00")
+    expect minutes_shared() == [90, 60]
+    expect wes.get("/outings?date=2026-12-08").int_at("items.size") == 1
+    expect wes.get("/outings?date=2026-12-07").int_at("items.size") == 0
+
+    on_8th = wes.put("/attendance/2", scenes.times("09:00", "10:00", "2026-12-08").finish())
+    on_7th = wes.put("/attendance/2", scenes.times("09:00", "10:00", "2026-12-07").finish())
+    expect on_8th.status() == 200
+    expect on_7th.status() == 400 and on_7th.text_at("code") == "bad_times"
+  })
+}
+
+test "with no date, or the one that it has, an outing stays where it is" {
+  body = each(`{"title":"Pool","activity_id":1,"planned_group":2}`, renamed("2026-12-07"))
+  time_zone = each("Australia/Sydney", "America/Santiago")
+  with_morning_out(_ => {
+    scenarios.start(["TIME_ZONE={time_zone}"])
+    (shown, before) = (admin().get("/outings/1").body, books.load())
+    expect admin().put("/outings/1", body).body == shown.replace("Beach", "Pool")
+    expect books.load() == before
+  })
+}
+
+test "only a coordinator moves an outing, and only to a date that a new one may have" {
+  with_morning_out(wes => {
+    for date in ["2026-02-30", "1999-12-31", "3000-01-01"] {
+      expect move_to_date(date).status() == 400 and move_to_date(date).text_at("field") == "date"
+    }
+
+    expect wes.put("/outings/1", renamed("2026-12-08")).status() == 403
+    expect scenes.move_outing(2, 2, "2026-12-08").status() == 404
+    expect add_account("cora", "coordinator").put("/outings/1", renamed("2000-01-01")).status()
+      == 200
+  })
+}
+
+test "a moved outing's shares go to the agreements of its new date" {
+  with_morning_out(_ => {
+    _ = created(agree(1, [line("1", 2, 4)]))
+    expect move_to_date("2027-01-04").status() == 200
+
+    used = [1, 2, 3].map(id => admin().get("/agreements/{id}/forecast"))
+    expect used.map(forecast => forecast.int_at("items.0.used_minutes")) == [0, 0, 90]
+    expect used[2].text_at("items.0.runs_out_on") == "2027-01-04"
+    expect admin().get("/outings/1/shares").text_at("slices.0.shares.1.basis") == "no_agreement"
+  })
+}
+
+test "clock times are kept on a move out of daylight saving" {
+  with_morning_out(_ => {
+    expect move_to_date("2026-09-28").status() == 200
+    expect has_times("2026-09-28T09:00+10:00", "2026-09-28T11:00+10:00", "2026-09-28T12:00+10:00")
+    expect minutes_shared() == [90, 60]
+  })
+}
+
+test "an outing that moves to a night when the clocks change has the minutes that really passed" {
+  (date, start, end, minutes) = each(
+    ("2026-10-03", "2026-10-03T22:00+10:00", "2026-10-04T06:00+11:00", 210),
+    ("2026-04-04", "2026-04-04T22:00+11:00", "2026-04-05T06:00+10:00", 270),
+  )
+
+  with_night_out("2026-12-08T06:00+11:00", _ => {
+    expect minutes_shared() == [240, 240]
+    expect move_to_date(date).status() == 200
+    expect has_times(start, end, end) and minutes_shared() == [minutes, minutes]
+  })
+}
+
+test "a time can't move to one that the clocks skip or repeat" {
+  with_night_out("2026-12-08T02:30+11:00", _ => {
+    for date in ["2026-10-03", "2026-04-04"] { expect refusal_to_move(date) == "400 bad_times" }
+  })
+}
+
+test "only an outing with no records can move to the future" {
+  with_morning_out(_ => {
+    expect refusal_to_move("2027-03-02") == "400 bad_times"
+    for date in ["2027-03-02", "2999-12-31"] {
+      expect scenes.move_outing(plan_outing(2), 2, date).text_at("date") == date
+    }
+
+    // It's evening in Sydney, so this morning has passed.
+    expect move_to_date("2027-03-01").status() == 200
+  })
+}
+
+test "a claim keeps its service date, and a later one gets the new date" {
+  with_morning_out(_ => {
+    _ = created(admin().post("/outings/1/claims", ""))
+    for id in [1, 2] { expect scenes.reject_line(id).status() == 200 }
+    expect move_to_date("2026-12-08").status() == 200
+
+    again = scenes.resubmit_line(1)
+    expect again.int_at("lines.0.version") == 2 and again.int_at("lines.0.minutes") == 90
+    expect again.text_at("service_date") == "2026-12-08"
+    expect admin().get("/claims/1").text_at("service_date") == "2026-12-07"
   })
 }

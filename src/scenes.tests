@@ -90,6 +90,12 @@ pub fn plan_outing(planned_group: Int, date: Str = "2027-02-01") -> Int {
   )
 }
 
+// It keeps the title and the activity that `plan_outing` gave it.
+pub fn move_outing(id: Int, planned_group: Int, date: Str) -> Reply {
+  body = json.object().put("title", "Beach").put("activity_id", 1)
+  admin().put("/outings/{id}", body.put("planned_group", planned_group).put("date", date).finish())
+}
+
 pub fn clock_time(minute: Int) -> Text {
   "{(minute / 60 % 24).zero_pad(2)}:{(minute % 60).zero_pad(2)}"
 }

@@ -60,7 +60,12 @@ pub fn load(user: User, edit tx: Tx, id: Int) -> Timesheet {
   Timesheet { shifts, attendance }
 }
 
-pub fn check_times(outing: Outing, starts_at: Moment, ends_at: Moment) {
+pub fn check_times(
+  outing: Outing,
+  starts_at: Moment,
+  ends_at: Moment,
+  future_code: error.Sentence = "not_yet",
+) {
   error.check(starts_at < ends_at, "ends_at has to be after starts_at.", code: "bad_times")
   error.check(
     outing.span(starts_at, ends_at) is not none,
@@ -70,7 +75,7 @@ pub fn check_times(outing: Outing, starts_at: Moment, ends_at: Moment) {
   error.check(
     ends_at <= Clock.now(),
     "Time can't be recorded until it has passed.",
-    code: "not_yet",
+    code: future_code,
   )
 }
 
