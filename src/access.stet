@@ -205,7 +205,7 @@ pub type Corrections {}
 
 Corrections is tables.Shared {
   name = "correction"
-  fixed = ["outing_id", "reason", "changes", "proposed_by"]
+  fixed = ["outing_id", "day_starts_at", "reason", "changes", "proposed_by"]
 }
 
 pub Corrections is row_ids.Table {

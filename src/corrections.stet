@@ -71,8 +71,10 @@ fn add_correction(user: User, edit tx: Tx, id: Int, new: Proposal) -> Created<Co
   checked = json.AsText(Changes(changes.check(user, edit tx, outing, new.changes)))
   added = row.required(tx.execute_one<Int>("""
     insert into {access.corrections_to_propose(user)}
-      (outing_id, status, reason, changes, proposed_by)
-    values ({id}, 'pending', {new.reason}, {checked}, {access.account_id(user)}) returning id
+      (outing_id, day_starts_at, status, reason, changes, proposed_by)
+    values ({id}, {outing.day_starts_at}, 'pending', {new.reason}, {checked},
+      {access.account_id(user)})
+    returning id
     """))
   Created(show_correction(user, edit tx, added))
 }
@@ -101,6 +103,16 @@ fn decline_correction(coordinator: Coordinator, edit tx: Tx, id: Int, why: Why) 
 }
 
 fn plan_approval(coordinator: Coordinator, edit tx: Tx, correction: Correction) -> Plan {
+  // Its times are for the day that the outing was on, and one that only adds records has no `was`.
+  moved = tx.one<Int>("""
+    select outing.id from {access.corrections_to_decide(coordinator)}
+    join {access.outings()} on outing.id = correction.outing_id
+    where correction.id = {correction.id} and correction.day_starts_at <> outing.day_starts_at
+    """)
+  if moved is not none {
+    fail error.conflict("The outing has moved since this was proposed.", code: "stale")
+  }
+
   effects.plan(coordinator, edit tx, correction.outing_id, correction.changes.value.value)
 }
 

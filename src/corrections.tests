@@ -286,3 +286,40 @@ test "a correction can fill an outing, and can then only add what it makes room 
       == 200
   })
 }
+
+// ## After the outing has moved
+
+// A morning on the old date is within 36 hours of the day before, but isn't what was meant.
+test "a correction is stale while its outing is on another day, even if it only adds records" {
+  date = each("2027-01-31", "2027-02-08")
+  change = each(
+    attendance_added(4, "09:00", "11:00"),
+    shift_added("09:00", "11:00", worker: 3),
+    attendance_changed(1, "09:00", "11:00"),
+    shift_removed(1),
+  )
+
+  with_day_out_claimed((_, _) => {
+    proposed = propose(admin(), [change])
+    expect scenes.move_outing(1, 3, date).status() == 200
+
+    before = books.load()
+    expect is_conflict(preview(1), "stale") and is_conflict(approve(1), "stale")
+    expect books.load() == before and admin().get("/corrections/1").body == proposed.body
+
+    expect scenes.move_outing(1, 3, "2027-02-01").status() == 200
+    expect approve(1).status() == 200
+  })
+}
+
+test "a correction that's proposed after a move is claimed for the new date" {
+  with_day_out_claimed((wes, _) => {
+    expect scenes.move_outing(1, 3, "2027-02-08").status() == 200
+    expect propose(wes, [add_di()]).text_at("code") == "bad_times"
+
+    change = scenes.times("09:00", "15:00", "2027-02-08").put("action", "add_attendance")
+    id = created(propose(wes, [change.put("participant_id", 4).finish()]))
+    expect approve(id).int_at("claim_id") == 2
+    expect admin().get("/claims/2").text_at("service_date") == "2027-02-08"
+  })
+}

@@ -323,5 +323,16 @@ pub Migrations is db.Schema {
         alter table claim alter service_date set not null
         """,
     ).block_rollback(),
+    // The day that a correction's times were checked against. corrections_are_decided_once would
+    // refuse to let it be filled in, so that's off within this step's transaction.
+    db.step(
+      "add_correction_day",
+      """
+        alter table correction add day_starts_at timestamptz, disable trigger user;
+        update correction
+          set day_starts_at = (select day_starts_at from outing where id = correction.outing_id);
+        alter table correction alter day_starts_at set not null, enable trigger user
+        """,
+    ).block_rollback(),
   ]
 }

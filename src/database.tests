@@ -59,3 +59,25 @@ test "a claim from before service dates were kept has its own outing's date" {
     expect admin().get("/claims/2").text_at("service_date") == "2027-02-05"
   })
 }
+
+const corrected_outing: Sql = """
+  insert into account (name, role) values ('Wes', 'worker');
+  insert into activity (name) values ('Swimming');
+  insert into outing values (1, 'Beach', 1, 1, '2027-02-01', '2027-02-01T00:00+11');
+  insert into correction (outing_id, status, reason, changes, proposed_by, decided_by)
+  select 1, status, 'Wes was there', jsonb_build_array(jsonb_build_object(
+      'action', 'add_shift', 'worker_id', 2,
+      'starts_at', '2027-01-31T23:00:00.000Z', 'ends_at', '2027-02-01T00:00:00.000Z')),
+    2, decided_by
+  from (values ('pending', null), ('approved', 1)) as kinds (status, decided_by)
+  """
+
+test "a correction from before outings could move is for the day that its outing was on" {
+  test_db.run(main.main, Migrations.steps[..23], inserts: [corrected_outing], () => {
+    expect scenes.refusal_of("update correction set changes = '[]'")
+      == "it broke the rule corrections_are_decided_once"
+    expect scenes.preview(1).status() == 200
+    expect scenes.move_outing(1, 1, "2027-02-08").status() == 200
+    expect scenes.is_conflict(scenes.approve(1), "stale")
+  })
+}
