@@ -1,12 +1,11 @@
 // What an approval does to claims, alone and when other requests race with it.
 import keys
 import sim
-import tasks
 import server/scenarios { Reply, TestClient }
 import ./books
 import ./scenes {
   admin, approve, attendance_added, attendance_changed, attendance_removed, created, is_conflict,
-  pay_line, preview, propose, resubmit_line, shift_added, with_day_out, with_day_out_claimed,
+  pay_line, preview, propose, race, resubmit_line, shift_added, with_day_out, with_day_out_claimed,
 }
 
 with scenarios
@@ -194,15 +193,6 @@ test "a share that moves to another agreement line is affected, though its total
 }
 
 // ## Races and faults
-
-// Sends two requests at about the same time, in each of several orders.
-fn race(send: concurrent fn(Int) -> Reply) -> List<Reply> {
-  (later, delay) = (each(0, 1), each(0ms, 1ms, 3ms, 10ms, 50ms, 100ms, 1s))
-  tasks.map_index(2, i => {
-    if i == later { _ = tasks.sleep(delay) }
-    send(i)
-  })
-}
 
 // Exactly one request has to succeed, and the other get this refusal. Returns which succeeded.
 fn winner(replies: [Reply], code: Str) -> Int {

@@ -3,7 +3,8 @@ import keys
 import server/scenarios { Reply, TestClient }
 import ./books
 import ./scenes {
-  add_account, admin, agree, created, is_conflict, line, plan_outing, with_beach_day, with_people,
+  add_account, admin, agree, created, is_conflict, line, plan_outing, race, with_beach_day,
+  with_people,
 }
 
 with scenarios
@@ -212,5 +213,135 @@ test "a claim keeps its service date, and a later one gets the new date" {
     expect again.int_at("lines.0.version") == 2 and again.int_at("lines.0.minutes") == 90
     expect again.text_at("service_date") == "2026-12-08"
     expect admin().get("/claims/1").text_at("service_date") == "2026-12-07"
+  })
+}
+
+test "an outing can't move onto a time when someone is elsewhere" {
+  is_worker = each(false, true)
+  with_morning_out(wes => {
+    other = plan_outing(2, "2026-12-08")
+    _ = created(
+      if is_worker {
+        scenes.work(wes, other, "11:59", "13:00", "2026-12-08")
+      } else {
+        scenes.attend(admin(), other, 2, "08:00", "09:01", "2026-12-08")
+      }
+    )
+
+    expect refusal_to_move("2026-12-08") == "409 overlap"
+  })
+}
+
+test "a record can move to where another of the outing's was" {
+  date = each("2026-12-06", "2026-12-08")
+  with_morning_out(wes => {
+    _ = created(scenes.work(wes, 1, "09:00", "12:00", "2026-12-08"))
+    _ = created(scenes.attend(wes, 1, 1, "09:00", "12:00", "2026-12-08"))
+    expect move_to_date(date).status() == 200 and minutes_shared() == [180, 60]
+  })
+}
+
+test "a move is refused just when it would make a live line too high" {
+  is_paid = each(false, true)
+  with_night_out("2026-12-08T06:00+11:00", _ => {
+    _ = created(agree(1, [line("40", 2, 4)]))
+    _ = created(admin().post("/outings/1/claims", ""))
+    expect scenes.reject_line(2).status() == 200
+    if is_paid { expect scenes.pay_line(1).status() == 200 }
+
+    // The first night is an hour shorter, and the second is under Ann's next agreement.
+    for date in ["2026-10-03", "2027-01-04"] {
+      expect refusal_to_move(date) == "409 would_overcharge"
+    }
+
+    claimed = admin().get("/claims/1").body
+    for date in ["2026-12-08", "2026-04-04"] {
+      expect move_to_date(date).status() == 200 and admin().get("/claims/1").body == claimed
+    }
+  })
+}
+
+test "a time can move out of a repeated hour, if the records still make sense" {
+  with_outing("2026-04-05T02:30+11:00", "2026-04-05T02:15+10:00", "2026-04-05T02:45+10:00", wes => {
+    expect refusal_to_move("2026-04-06") == "400 bad_times"
+
+    later = between("2026-04-05T02:30+11:00", "2026-04-05T02:40+10:00")
+    expect wes.put("/attendance/2", later.finish()).status() == 200
+    expect move_to_date("2026-04-06").status() == 200
+    expect has_times("2026-04-06T02:30+10:00", "2026-04-06T02:40+10:00", "2026-04-06T02:45+10:00")
+  })
+}
+
+test "a move can't take a time past the outing's 36 hours" {
+  with_night_out("2026-12-08T12:00+11:00", _ => {
+    expect refusal_to_move("2026-04-04") == "400 bad_times"
+  })
+}
+
+// ## Moves that race or meet faults
+
+fn is_on(date: Str) -> Bool {
+  admin().get("/outings/1").text_at("date") == date
+    and has_times("{date}T09:00+11:00", "{date}T11:00+11:00", "{date}T12:00+11:00")
+}
+
+test "an outing that's moved twice at once is whole on one of the dates" {
+  with_morning_out(_ => {
+    dates = ["2026-12-08", "2026-12-09"]
+    expect race(i => move_to_date(dates[i])).all(reply => reply.status() == 200)
+    expect dates.any(date => is_on(date)) and minutes_shared() == [90, 60]
+  })
+}
+
+test "attendance that's added during a move goes with it, or is refused" {
+  is_correction = each(false, true)
+  with_morning_out(wes => {
+    stay = scenes.times("09:00", "12:00", "2026-12-07").put("participant_id", 3)
+    body = stay.finish()
+    _ = created(scenes.propose(wes, [stay.put("action", "add_attendance").finish()]))
+    replies = race(i => {
+      if i == 0 { return move_to_date("2026-12-14") }
+      if is_correction { scenes.approve(1) } else { wes.post("/outings/1/attendance", body) }
+    })
+
+    expect replies[0].status() == 200
+    if replies[1].status() == if is_correction { 200 } else { 201 } {
+      stays = books.load().stays
+      expect stays[2].start == stays[0].start and minutes_shared() == [70, 40]
+      expect wes.delete("/attendance/{stays[2].id}").status() == 204
+    } else {
+      expect replies[1].text_at("code") == if is_correction { "stale" } else { "bad_times" }
+    }
+
+    expect is_on("2026-12-14") and minutes_shared() == [90, 60]
+  })
+}
+
+test "a claim that races with a move has the date and the agreement of the same day" {
+  with_morning_out(_ => {
+    _ = created(agree(1, [line("40", 2, 4)]))
+    replies = race(i => if i == 0 {
+      move_to_date("2027-01-04")
+    } else {
+      admin().post("/outings/1/claims", "")
+    })
+
+    (date, line_id) = if replies[0].status() == 200 { ("2027-01-04", 3) } else { ("2026-12-07", 1) }
+    expect replies[0].status() == 200 or is_conflict(replies[0], "would_overcharge")
+    expect is_on(date) and replies[1].text_at("service_date") == date
+    expect replies[1].int_at("lines.0.portions.0.agreement_line_id") == line_id
+  })
+}
+
+test "a move is whole or absent whatever fails, and can be sent again" {
+  set_time_limit(5m)
+  with_morning_out(_ => {
+    _ = created(agree(1, [line("40", 2, 4)]))
+    before = books.load()
+    _ = simulate(() => move_to_date("2027-01-04"))
+
+    expect books.load() == before or (is_on("2027-01-04") and minutes_shared() == [90])
+    expect move_to_date("2027-01-04").status() == 200
+    expect is_on("2027-01-04") and minutes_shared() == [90]
   })
 }

@@ -3,6 +3,7 @@
 import json
 import keys { FakeKeys }
 import sql
+import tasks
 import server/db { Schema }
 import server/scenarios { Reply, TestClient, as_user }
 import server/test_db
@@ -248,6 +249,15 @@ pub fn decline(id: Int) -> Reply {
 
 pub fn is_conflict(reply: Reply, code: Str) -> Bool {
   reply.status() == 409 and reply.text_at("code") == code
+}
+
+// Sends two requests at about the same time, in each of several orders.
+pub fn race(send: concurrent fn(Int) -> Reply) -> List<Reply> {
+  (later, delay) = (each(0, 1), each(0ms, 1ms, 3ms, 10ms, 50ms, 100ms, 1s))
+  tasks.map_index(2, i => {
+    if i == later { _ = tasks.sleep(delay) }
+    send(i)
+  })
 }
 
 // Sends a statement straight to the database, as a route with a bug might, and returns why it was
