@@ -33,6 +33,7 @@ pub data ClaimLine is Row {
   version: Int,
   status: Status,
   unfunded_minutes: Int,
+  service_day: Int,
 }
 
 pub fn ClaimLine.is_live(self) -> Bool { @status is :submitted | :paid }
@@ -73,7 +74,10 @@ pub fn load() -> Books {
       shares: db.all<Share>(
         "select *, agreement_line_id as line_id from share order by outing_id, line_id"
       ),
-      claim_lines: db.all<ClaimLine>("select * from claim_line order by id"),
+      claim_lines: db.all<ClaimLine>("""
+        select claim_line.*, service_date - '2027-02-01' as service_day
+        from claim_line join claim on claim.id = claim_id order by claim_line.id
+        """),
       portions: db.all<Portion>(
         "select *, agreement_line_id as line_id from portion order by claim_line_id, line_id"
       ),
@@ -89,17 +93,19 @@ fn Books.agreement_of(self, line: Line) -> Agreement {
   @agreements.first_where(each => each.id == line.agreement_id) else panic("there's a foreign key")
 }
 
+fn Entry.span_in(self, outing: Outing) -> Span {
+  midnight = outing.day * 24 * 60
+  Span { start: @start - midnight, end: @end - midnight }
+}
+
 fn Books.records_of(self, outing: Outing) -> Records {
   var records = Records { planned_group: outing.planned_group, shifts: [], stays: [], lines: Map() }
   for shift in @shifts.filter(each => each.outing_id == outing.id) {
-    records.shifts.push(Span { start: shift.start, end: shift.end })
+    records.shifts.push(shift.span_in(outing))
   }
 
   for stay in @stays.filter(each => each.outing_id == outing.id) {
-    records.stays.push(Stay {
-      participant: stay.person,
-      span: Span { start: stay.start, end: stay.end },
-    })
+    records.stays.push(Stay { participant: stay.person, span: stay.span_in(outing) })
   }
 
   for line in @lines.filter(each => each.activity_id == outing.activity_id) {

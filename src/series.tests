@@ -33,6 +33,7 @@ type Step =
   | correct_stay(Pick, Times)
   | remove_stay(Pick)
   | correct_outing(Id, Bool, Group)
+  | move_outing(Id, Day, Group)
   | add_agreement(Id, Period, Terms)
   | amend_agreement(Pick, Period)
   | add_line(Pick, Terms)
@@ -59,7 +60,9 @@ fn Times.onto(self, entry: Entry, outing: Outing) -> Entry {
 }
 
 fn times_json(entry: Entry) -> json.Writer {
-  scenes.times(clock_time(entry.start), clock_time(entry.end), date_of(entry.start / (24 * 60)))
+  day = entry.start.floor_div(24 * 60)
+  midnight = day * 24 * 60
+  scenes.times(clock_time(entry.start - midnight), clock_time(entry.end - midnight), date_of(day))
 }
 
 fn Period.onto(self, agreement: Agreement) -> Agreement {
@@ -189,6 +192,13 @@ fn Books.send(edit self, step: Step, workers: [TestClient]) -> Sent? {
         reply: admin().put("/outings/{id}", body.put("planned_group", planned_group).finish()),
       }
     }
+    :move_outing(id, day, planned_group) => {
+      minutes = (day - @outing(id).day) * 24 * 60
+      move_entries(edit @shifts, id, minutes)
+      move_entries(edit @stays, id, minutes)
+      @outings[id - 1] = Outing { ..@outing(id), activity_id: 1, planned_group, day }
+      Sent { reply: scenes.move_outing(id, planned_group, date_of(day)) }
+    }
     :add_agreement(participant_id, period, terms) => {
       agreement = period.onto(Agreement {
         id: next_id("agreement"),
@@ -276,6 +286,15 @@ fn Books.send(edit self, step: Step, workers: [TestClient]) -> Sent? {
   }
 }
 
+// The clocks don't change on any of these days. calendar.tests has moves where they do.
+fn move_entries(edit entries: [Entry], outing_id: Int, minutes: Int) {
+  for edit entry in entries {
+    if entry.outing_id != outing_id { continue }
+    entry.start += minutes
+    entry.end += minutes
+  }
+}
+
 fn Books.versions(self, outing_id: Int, participant_id: Int) -> Int {
   @claim_lines.count(line => line.outing_id == outing_id and line.participant_id == participant_id)
 }
@@ -302,6 +321,7 @@ fn Books.claim_for(edit self, id: Int, outing_id: Int, participant_id: Int) {
     version,
     status: :submitted,
     unfunded_minutes,
+    service_day: @outing(outing_id).day,
   })
 
   @portions.extend(portions)
@@ -518,10 +538,13 @@ fn play_round(edit current: Books, round: Round, workers: [TestClient]) {
   if changes.is_empty() { return }
 
   id = created(scenes.propose(admin(), changes.map(change => change.to_json()), round.outing_id))
+  proposed_for = current.outing(round.outing_id).day
   for step in round.meanwhile { take_step(edit current, step, workers) }
 
   var changed = copy current
-  if changed.change_timesheet(changes) is some(code) {
+  has_moved = current.outing(round.outing_id).day != proposed_for
+  refusal: Text? = if has_moved { "stale" } else { changed.change_timesheet(changes) }
+  if refusal is some(code) {
     expect scenes.is_conflict(scenes.preview(id), code)
     expect scenes.is_conflict(scenes.approve(id), code)
   } else {
