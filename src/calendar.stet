@@ -19,7 +19,17 @@ pub fn days_later(at: Moment, days: Int) -> Moment? {
 }
 
 fn same_clock_time(clocks: Zone, at: Moment, days: Int) -> Moment? {
+  // It's the only moment at which they show that time on that day, and none if there isn't just
+  // one.
+  claim every wanted: LocalTime, later: Moment {
+    if wanted.time == clocks.to_local(at).time
+        and time.days_between(clocks.to_local(at).date, wanted.date) == days
+        and 0 < wanted.date.year < 9999 {
+      (result == later) == every other: Moment { clocks.shows(other, wanted) == (other == later) }
+    }
+  }
+
   local = clocks.to_local(at)
-  wanted = LocalTime { ..local, date: try local.date.plus_days(days) }
-  if clocks.to_moment(wanted) is :unique(later) { later } else { none }
+  shifted = LocalTime { ..local, date: try local.date.plus_days(days) }
+  if clocks.to_moment(shifted) is :unique(only) { only } else { none }
 }
