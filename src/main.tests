@@ -1,27 +1,37 @@
+import json
 import keys
 import server/access_test { Customer }
 import server/request_search
-import server/scenarios
+import server/scenarios { Reply }
 import server/test_db
 import ./books
-import ./scenes { add_account, admin, agree, attend, created, line, times, with_server, work }
+import ./scenes { add_account, admin, attend, created, line, times, with_server, work }
 
 with scenarios
 with Keys, keys.KeyChecks = scenes.test_keys()
 
+fn done(reply: Reply) { expect reply.status() == 200 }
+
 // Takes one outing from its agreement to a resubmitted claim line, and leaves others with a line
-// that's live and one that awaits repayment, so that each route has work to do.
+// that's live and one that awaits repayment, so that each route has work to do. The request search
+// only learns from what the team's own people send, so the admin just makes their accounts.
 fn set_up_team(name: Str) -> Customer {
   coordinator = add_account("{name} coordinator", "coordinator")
   worker_name: Text = "{name} worker"
   (worker, other) = (add_account(worker_name, "worker"), add_account("{name} other", "worker"))
-  (participant, _) = (scenes.add_participant(name), scenes.add_activity(name))
-  agreement = created(agree(participant, [line("2", 2, 4)]))
-  spare = coordinator.post("/agreements/{agreement}/lines", line("1", 5, 5)).int_at("lines.1.id")
-  _ = coordinator.put("/agreements/{agreement}/lines/{spare}", line("2", 5, 6))
+  named = json.object().put("name", name).finish()
+  participant = created(coordinator.post("/participants", named))
+  activity = created(coordinator.post("/activities", named))
+  terms =
+    scenes.agreement_json(participant, [line("2", 2, 4, activity)], "2027-01-01", "2027-12-31")
+  agreement = created(coordinator.post("/agreements", terms))
+  spare = coordinator.post("/agreements/{agreement}/lines", line("1", 5, 5, activity))
+    .int_at("lines.1.id")
+  _ = coordinator.put("/agreements/{agreement}/lines/{spare}", line("2", 5, 6, activity))
 
-  (claimed, owed) = (scenes.plan_outing(2), scenes.plan_outing(2))
-  (live, open) = (scenes.plan_outing(2), scenes.plan_outing(2))
+  plan = scenes.outing_json(2, "2027-02-01", activity)
+  planned = List.filled_by(4, _ => created(coordinator.post("/outings", plan)))
+  (claimed, owed, live, open) = (planned[0], planned[1], planned[2], planned[3])
   for (outing, start, end) in [
     (claimed, "09:00", "10:00"),
     (owed, "10:00", "11:00"),
@@ -34,11 +44,14 @@ fn set_up_team(name: Str) -> Customer {
     _ = worker.put("/attendance/{stay}", times(start, end).finish())
   }
 
+  done(coordinator.put("/outings/{claimed}", scenes.outing_json(2, "2027-02-02", activity)))
   first = coordinator.post("/outings/{claimed}/claims", "").int_at("lines.0.id")
-  expect scenes.reject_line(first).status() == 200
-  expect scenes.reject_line(scenes.resubmit_line(first).int_at("lines.0.id")).status() == 200
+  done(coordinator.post("/claim-lines/{first}/reject", `{"reason":"Wrong times"}`))
+  second = coordinator.post("/claim-lines/{first}/resubmit", "").int_at("lines.0.id")
+  done(coordinator.post("/claim-lines/{second}/reject", `{"reason":"Wrong times"}`))
   paid = coordinator.post("/outings/{owed}/claims", "").int_at("lines.0.id")
-  expect scenes.pay_line(paid).status() == 200 and scenes.withdraw_line(paid).status() == 200
+  done(coordinator.post("/claim-lines/{paid}/pay", ""))
+  done(coordinator.post("/claim-lines/{paid}/withdraw", `{"reason":"Our mistake"}`))
   _ = created(coordinator.post("/outings/{live}/claims", ""))
 
   // One is approved and one declined, and the rest are left pending.
@@ -52,7 +65,8 @@ fn set_up_team(name: Str) -> Customer {
     scenes.shift_removed(shift),
     scenes.shift_added("13:00", "14:00", sheet.int_at("shifts.0.worker_id")),
   ].map(change => created(scenes.propose(worker, [change], live)))
-  expect scenes.approve(proposed[0]).status() == 200 and scenes.decline(proposed[1]).status() == 200
+  done(coordinator.post("/corrections/{proposed[0]}/approve", ""))
+  done(coordinator.post("/corrections/{proposed[1]}/decline", `{"reason":"The sheet was right"}`))
 
   workers_reads = [
     "/participants /activities /outings /outings/:id /outings/:id/timesheet /healthz",
@@ -138,11 +152,11 @@ test "a write to a path that names nothing gets 404, whatever its ids name elsew
   })
 }
 
-// Each seed takes a minute or two.
+// Each seed takes about three minutes.
 type FewSeeds = request_search.Seed where it < 8
 
 test "no request panics or breaks one of the database's rules" (seed: FewSeeds) {
-  set_time_limit(10m)
+  set_time_limit(20m)
   admin_only: [Str] = ["POST /accounts", "POST /accounts/:id/token", "DELETE /accounts/:id/token"]
   request_search.run(with_server, seed, set_up_team, except: admin_only)
 }

@@ -64,37 +64,35 @@ pub fn line(hours: Str, min_group: Int, max_group: Int, activity: Int = 1) -> Te
     """
 }
 
+pub fn agreement_json(participant: Int, lines: [Text], starts_on: Str, ends_on: Str) -> Text {
+  """
+    \{"participant_id":{participant},"reference":"Plan of participant {participant}",
+    "starts_on":"{starts_on}","ends_on":"{ends_on}","lines":[{lines.join(",")}]}
+    """
+}
+
 pub fn agree(
   participant: Int,
   lines: [Text],
   starts_on: Str = "2027-01-01",
   ends_on: Str = "2027-12-31",
 ) -> Reply {
-  admin().post(
-    "/agreements",
+  admin().post("/agreements", agreement_json(participant, lines, starts_on, ends_on))
+}
+
+pub fn outing_json(planned_group: Int, date: Str, activity: Int = 1) -> Text {
+  """
+    \{"title":"Beach","activity_id":{activity},"planned_group":{planned_group},"date":"{date}"}
     """
-      \{"participant_id":{participant},"reference":"Plan of participant {participant}",
-      "starts_on":"{starts_on}","ends_on":"{ends_on}","lines":[{lines.join(",")}]}
-      """,
-  )
 }
 
 // The outing is for activity 1.
 pub fn plan_outing(planned_group: Int, date: Str = "2027-02-01") -> Int {
-  created(
-    admin().post(
-      "/outings",
-      """
-        \{"title":"Beach","activity_id":1,"planned_group":{planned_group},"date":"{date}"}
-        """,
-    )
-  )
+  created(admin().post("/outings", outing_json(planned_group, date)))
 }
 
-// It keeps the title and the activity that `plan_outing` gave it.
 pub fn move_outing(id: Int, planned_group: Int, date: Str) -> Reply {
-  body = json.object().put("title", "Beach").put("activity_id", 1)
-  admin().put("/outings/{id}", body.put("planned_group", planned_group).put("date", date).finish())
+  admin().put("/outings/{id}", outing_json(planned_group, date))
 }
 
 pub fn clock_time(minute: Int) -> Text {
