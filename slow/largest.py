@@ -1,5 +1,5 @@
 #!/usr/bin/env python3
-"""Takes the largest outing, agreements and corrections through the built program, and restarts it.
+"""Takes the largest outing, agreements, corrections and a move through the built program.
 
 It takes about a minute, and needs an empty database:
 
@@ -7,6 +7,7 @@ It takes about a minute, and needs an empty database:
 """
 import time
 from concurrent.futures import ThreadPoolExecutor
+from datetime import datetime, timedelta
 
 from service import DAY, add, call, times, with_server
 
@@ -45,9 +46,9 @@ def fill_outing():
     return outing
 
 
-def timed(method, path):
+def timed(method, path, body=None, status=200):
     start = time.monotonic()
-    reply = call(method, path)
+    reply = call(method, path, body, status)
     print(f"{method} {path} took {time.monotonic() - start:.2f} s")
     return reply
 
@@ -77,6 +78,25 @@ def correct_largest_outing(outing):
     assert len(timed("GET", "/corrections")["items"]) == 100
 
 
+def move_largest_outing(outing):
+    """It goes a day on and back again, with every line live. The agreements start on its date."""
+    path = f"/outings/{outing}"
+    shown, sheet, shares = (call("GET", path + part) for part in ["", "/timesheet", "/shares"])
+
+    def move(days, status=200):
+        plan = {field: shown[field] for field in ["title", "activity_id", "planned_group"]}
+        return timed("PUT", path, {**plan, "date": str(DAY.date() + timedelta(days))}, status)
+
+    assert move(-1, 409)["code"] == "would_overcharge"
+    move(1)
+    moved = call("GET", f"{path}/timesheet")
+    for was, now in zip(sheet["shifts"] + sheet["attendance"], moved["shifts"] + moved["attendance"]):
+        for end in ["starts_at", "ends_at"]:
+            assert datetime.fromisoformat(now[end]) - datetime.fromisoformat(was[end]) == timedelta(1)
+    assert call("GET", f"{path}/shares")["totals"] == shares["totals"]
+    assert move(0) == shown and call("GET", f"{path}/timesheet") == sheet
+
+
 def claim_largest_outing():
     outing = fill_outing()
     shares = call("GET", f"/outings/{outing}/shares")
@@ -102,6 +122,7 @@ def claim_largest_outing():
     assert len({line["agreement_id"] for line in short}) == PARTICIPANTS
 
     correct_largest_outing(outing)
+    move_largest_outing(outing)
     return call("GET", f"/claims/{again['id']}")
 
 
