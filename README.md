@@ -8,6 +8,7 @@ It slices an outing wherever someone comes or goes, and shares each slice's work
 
 - **A line for groups of 1 to 4 agrees to a whole worker,** since the agreed share comes from a line's smallest group. On a four-hour outing planned for four, someone whose companions leave after an hour then pays 195 minutes, and not 60. So enter separate lines for groups of 1 and for groups of 2 to 4. They then pay 105.
 - **Any worker is trusted with any unclaimed outing,** which is one with no live claim line. By submitting a shift for it they can see, change or remove its attendance, and they can then remove the shift.
+- **Moving an outing doesn't tell the funder.** A live line keeps its claim's `service_date`, so withdraw and resubmit it if the funder needs the new date. Pending corrections become `stale`, and have to be proposed again.
 - **A worker may learn that an outing has a live claim line,** since their changes to its timesheet are then refused with `outing_claimed`, and they have to propose a correction. Reply times aren't hidden. A change that alters a share takes a few milliseconds longer, which can show that someone there has an agreement.
 
 ## Running it
@@ -19,7 +20,7 @@ Build it with `stet build`, which writes tmp/main. Postgres 14 or later has to b
 
 That serves http://127.0.0.1:8080 on a development database. In production, set DATABASE_URL and run the program itself. HOST and PORT say where it listens, and HOSTS lists the names that it answers to. TIME_ZONE is the provider's, and is UTC if it isn't set.
 
-Stop any build from before the migration `track_repayments` when you upgrade. Once that has run, such a build can't withdraw a paid line, read one that has a new status, or start again. One from before `mark_stale_shares` can't save a change that affects shares either.
+Stop any build from before the migration `add_correction_day` when you upgrade. Once that has run, such a build can't make a claim, save a proposed correction, or start again. One from before `track_repayments` can't withdraw a paid line or read one that has a new status either, and one from before `mark_stale_shares` can't save a change that affects shares.
 
 Builds from before the migration `mark_stale_on_truncate` could round a share a minute too low, where a group or a line's smallest group was over 22. Saving the outing again with `PUT /outings/:id` corrects its shares.
 
@@ -74,7 +75,7 @@ Send `Authorization: Bearer TOKEN`. The admin may do all that a coordinator may,
 | Coordinator | `GET /accounts`, `/agreements?participant_id=`, `/agreements/:id` | |
 | Coordinator | `GET /agreements/running-out` | Every line that will run out early, soonest first |
 | Coordinator | `GET /agreements/:id/forecast` | Each line's use, and `runs_out_on` if it won't last or has run out |
-| Coordinator | `POST /outings`, `PUT /outings/:id` | `title`, `activity_id`, `planned_group`, and a new one's `date` |
+| Coordinator | `POST /outings`, `PUT /outings/:id` | `title`, `activity_id`, `planned_group`, `date`. A `PUT` may leave out the date, and another one moves the outing with its timesheet |
 | Coordinator | `GET /outings/:id/shares` | Totals, and each slice's shares with their `basis`: `equal_share`, `capped`, `no_worker`, `no_agreement` or `group_too_large` |
 | Coordinator | `POST /outings/:id/claims` | Claims for everyone who has no line for the outing yet |
 | Coordinator | `GET /claims/:id`, `/claim-lines/:id` | |
@@ -98,6 +99,7 @@ A list has `items`, and a `next` to pass as `?after=` if there are more. A refus
 - Whoever else comes or goes, a person pays at most their agreed share of the time that they attended. Their line for the planned group size sets that share, or failing that their next line for larger groups, provided that their lines don't overlap. If they have neither, they aren't charged.
 - Charges only go to the person's own lines. Their share of a slice is no more than they'd pay in the smallest group of the line that it goes to. It's exactly that or exactly an equal share, with nothing rounded off, and it's the equal share while their line for the planned size permits the actual size too.
 - Each slice has just the workers and participants who were there throughout it. The slices add up to exactly the minutes that workers supplied, and that each person attended. Recorded times become the minutes that really passed between them.
+- A time that's moved by some days becomes the one moment at which the clocks show the same time on that day. It has none just when they skip or repeat it.
 - The minutes allowed for a claim are the whole share, or else all the funded minutes that are left.
 - A resubmission is allowed only if none of the line's versions is live or awaits repayment, and no allowed change of status brings a version back to life. A paid line can only go on to await repayment, and from there to be repaid.
 - Given a person's latest line and their corrected shares, the outcome that's chosen leaves no live line above those shares. It only claims for someone who has had no line, or whose submitted line it withdraws. It withdraws a paid line just when that's too high.
@@ -117,7 +119,8 @@ The lower limit and the exact shares are for up to 200 people at once, which is 
 - That each person's total is just the sum of their shares, and on the right one of their lines. The proved limits leave room for a mistake there. Totals are compared with an exact minute-by-minute model, for crowds of up to 200, and for people who have different agreements, and leave and come back.
 - That the right records are loaded and saved. After each of a drawn series of requests, stored shares and claims have to match ones worked out afresh, and a change has to be refused just when it would break a rule.
 - That an approval finds the right people and lines, carries out their outcomes, and does what its preview showed. Drawn corrections are compared with a model, with other requests between proposal and approval. Approvals also race with each other, payments and claims, and meet simulated faults.
+- That an outing moves with its whole timesheet or not at all, and that claims keep their dates. Drawn outings, on days around the clock changes, are compared with the same ones entered on the new date. Moves also race with each other, attendance, approvals and claims, and meet simulated faults.
 - That a forecast is given the right outings, including which are in the last 28 days, and turns its days into the right dates. Drawn histories are compared with a model that goes a day at a time.
 - What a worker can learn of agreements and claims. While no line is live, their replies are the same with those and without. Once one is, each direct change to that outing's timesheet gets the same refusal, and their corrections read the same, whatever the line's minutes and whose it is.
 - That a worker learns nothing of any timesheet until they have a shift there.
-- Dates and time zones, including days when the clocks change, who may use each route, retries, and requests that race. slow/largest.py tries the largest outing and corrections, and slow/long_agreement.py amends five years of outings while others work.
+- Dates and time zones, including days when the clocks change, who may use each route, retries, and requests that race. slow/largest.py tries the largest outing, corrections and move, and slow/long_agreement.py amends five years of outings while others work.
