@@ -93,20 +93,27 @@ A list has `items`, and a `next` to pass as `?after=` if there are more. A refus
 
 ## What's checked
 
-**Proved,** for any shifts, attendance and agreement lines that the calculation is given:
-- An outing's charges add up to no more than the minutes that its workers supplied.
-- They add up to at least what was supplied while everyone there had a line for both the planned and the actual group size, less under a minute for each charge.
-- Whoever else comes or goes, a person pays at most their agreed share of the time that they attended. Their line for the planned group size sets that share, or failing that their next line for larger groups, provided that their lines don't overlap. If they have neither, they aren't charged.
-- Charges only go to the person's own lines. Their share of a slice is no more than they'd pay in the smallest group of the line that it goes to. It's exactly that or exactly an equal share, with nothing rounded off, and it's the equal share while their line for the planned size permits the actual size too.
-- Each slice has just the workers and participants who were there throughout it. The slices add up to exactly the minutes that workers supplied, and that each person attended. Recorded times become the minutes that really passed between them.
-- A time that's moved by some days becomes the one moment at which the clocks show the same time on that day. It has none just when they skip or repeat it.
-- The minutes allowed for a claim are the whole share, or else all the funded minutes that are left.
-- A resubmission is allowed only if none of the line's versions is live or awaits repayment, and no allowed change of status brings a version back to life. A paid line can only go on to await repayment, and from there to be repaid.
-- Given a person's latest line and their corrected shares, the outcome that's chosen leaves no live line above those shares. It only claims for someone who has had no line, or whose submitted line it withdraws. It withdraws a paid line just when that's too high.
-- Until a line's hours are exceeded, the forecast finds the first day that they won't cover at the greater of its two paces, counting days by number.
-- Once they're exceeded, it finds the earliest outing date through which they were, whatever order the outings are in.
+**Proved.** The proofs cover the calculations, for any records that they're given. They don't cover SQL, or that a route passes in the right records and saves the answer.
 
-The lower limit and the exact shares are for up to 200 people at once, which is all that an outing holds, and for lines that don't overlap. The proofs stop at those functions. They don't cover SQL, or that a route passes in the right records and saves the answer.
+Shares, for up to the 200 people that an outing holds, and for agreement lines that don't overlap:
+- An outing's charges add up to no more than the minutes that its workers supplied.
+- They add up to at least the minutes supplied while the group was as agreed, apart from under a minute of rounding for each charge. A group is *as agreed* for a person if one and the same line of theirs permits both the planned size and the actual size, unrounded. Here it has to be so for everyone present.
+- Whoever else comes or goes, a person pays at most their agreed share of the time that they attended. That's one worker divided by the smallest group of their line for the planned size, or failing that of their next line for larger groups. If they have neither, they aren't charged.
+- Charges only go to the person's own lines. Where a slice is charged, they pay exactly an equal share, or what they'd pay in that line's smallest group if that's less. While the group is as agreed for them, it's the equal share.
+- Each slice has just the workers and participants who were there throughout it. The slices add up to exactly the minutes that workers supplied, and that each person attended.
+
+Times:
+- The minutes between two recorded times are those that really passed, even if the clocks changed.
+- A time that's moved to another day keeps its clock time. It has no new time only if the clocks skip or repeat it on that day. The rest of moving an outing is only tested.
+
+Claims. These rules are about one person's line for one outing, so they don't stop the same hours being claimed under another outing, once the first has been moved or its records removed:
+- A new line takes the person's whole share, or else all the funded minutes that are left. That it takes nothing more is checked by the database.
+- A line can't be resubmitted while any version of it is live or awaits repayment, and a version that has stopped being live never becomes live again. A paid line can only go on to await repayment, and from there to be repaid.
+- When a correction changes someone's share, the outcome that's chosen for them leaves no live line above the new share. Their paid line is withdrawn if it's too high, and only then. A new line is only chosen if they've had none, or to replace a submitted one. Finding those people and carrying out the outcomes is only tested.
+
+Forecasts:
+- Until a line's hours are exceeded, the forecast finds the first day of the agreement that they won't cover, if there is one. It goes at the average pace so far, or at that of the last 28 days if the agreement is that old and that pace is greater. Turning that day into a date is only tested.
+- Once they're exceeded, it finds the date of the outing that took them over.
 
 **Checked by the database** at every commit, whichever route or program writes:
 - A claim line has at most one live version, nobody is in two places at once, and a person's agreement lines don't overlap.
