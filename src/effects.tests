@@ -192,6 +192,55 @@ test "a share that moves to another agreement line is affected, though its total
   })
 }
 
+// ## Payments that come after a correction
+
+fn add_cy() -> Text { attendance_added(3, "09:00", "12:00", "2026-12-07") }
+
+// Lines 1 and 2 have been replaced by Ann's line 3 and Bo's line 4, and the funder has paid line 1
+// all the same.
+fn with_late_payment(scene: fn(TestClient)) {
+  scenes.with_pair_out(wes => {
+    _ = created(admin().post("/outings/1/claims", ""))
+    expect correct(wes, [add_cy()])
+      == "Ann 90 to 60 replaced, Bo 90 to 60 replaced, Cy 0 to 60 claimed"
+
+    late = pay_line(1)
+    expect late.status() == 200 and late.text_at("status") == "repayment_due"
+    scene(wes)
+  })
+}
+
+test "a late payment awaits repayment, and the later version can still be paid" {
+  with_late_payment(_ => {
+    expect lines("repayment_due") == "Ann v1 90" and is_conflict(pay_line(1), "wrong_status")
+    expect lines("submitted") == "Ann v2 60, Bo v2 60, Cy v1 60"
+    expect is_conflict(resubmit_line(1), "replaced") and is_conflict(resubmit_line(3), "still_live")
+    expect pay_line(3).text_at("status") == "paid"
+    expect scenes.withdraw_line(3).text_at("status") == "repayment_due"
+
+    expect scenes.repay_line(3).status() == 200 and is_conflict(resubmit_line(3), "repayment_due")
+    expect scenes.repay_line(1).status() == 200
+    expect describe_lines(resubmit_line(3), "lines") == "Ann v3 60"
+  })
+}
+
+test "a rejected version isn't resubmitted until a late payment is repaid" {
+  with_late_payment(_ => {
+    expect scenes.reject_line(3).status() == 200 and is_conflict(pay_line(3), "wrong_status")
+    expect is_conflict(resubmit_line(3), "repayment_due") and scenes.repay_line(1).status() == 200
+    expect describe_lines(resubmit_line(3), "lines") == "Ann v3 60"
+  })
+}
+
+test "an approval withdraws a line, and doesn't replace it, until a late payment is repaid" {
+  with_late_payment(wes => {
+    expect correct(wes, [attendance_removed(3)])
+      == "Ann 60 to 90 withdrawn, Bo 60 to 90 replaced, Cy 60 to 0 withdrawn"
+    expect lines("submitted") == "Bo v3 90" and scenes.repay_line(1).status() == 200
+    expect describe_lines(resubmit_line(3), "lines") == "Ann v3 90"
+  })
+}
+
 // ## Races and faults
 
 // Exactly one request has to succeed, and the other get this refusal. Returns which succeeded.

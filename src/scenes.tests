@@ -203,6 +203,25 @@ pub fn with_day_out_claimed(
   })
 }
 
+// Starts after outing 1, which was planned for two on 2026-12-07, and passes its worker to the scene.
+// He worked from 09:00 to 12:00, and Ann and Bo stayed throughout, so each has a share of 90
+// minutes. They and Cy have 40 hours in groups of 2 to 4, for all of 2026.
+pub fn with_pair_out(scene: fn(TestClient)) {
+  with_people(() => {
+    (wes, outing) = (add_account("wes", "worker"), plan_outing(2, "2026-12-07"))
+    for participant in 1..=3 {
+      _ = created(agree(participant, [line("40", 2, 4)], "2026-01-01", "2026-12-31"))
+    }
+
+    _ = created(work(wes, outing, "09:00", "12:00", "2026-12-07"))
+    for participant in [1, 2] {
+      _ = created(attend(wes, outing, participant, "09:00", "12:00", "2026-12-07"))
+    }
+
+    scene(wes)
+  })
+}
+
 // These return the JSON of a correction's changes.
 pub fn shift_added(start: Str, end: Str, worker: Int? = none) -> Text {
   change = times(start, end).put("action", "add_shift")
@@ -217,8 +236,8 @@ pub fn shift_removed(id: Int) -> Text {
   json.object().put("action", "remove_shift").put("id", id).finish()
 }
 
-pub fn attendance_added(participant: Int, start: Str, end: Str) -> Text {
-  times(start, end).put("action", "add_attendance").put("participant_id", participant).finish()
+pub fn attendance_added(participant: Int, start: Str, end: Str, date: Str = "2027-02-01") -> Text {
+  times(start, end, date).put("action", "add_attendance").put("participant_id", participant).finish()
 }
 
 pub fn attendance_changed(id: Int, start: Str, end: Str) -> Text {
