@@ -38,6 +38,10 @@ pub data ClaimLine is Row {
 
 pub fn ClaimLine.is_live(self) -> Bool { @status is :submitted | :paid }
 
+fn ClaimLine.is_version_of(self, other: ClaimLine) -> Bool {
+  @outing_id == other.outing_id and @participant_id == other.participant_id
+}
+
 pub data Portion is Row { claim_line_id: Int, line_id: Int, minutes: Int }
 
 pub data Books {
@@ -205,17 +209,21 @@ pub fn Books.broken_rule(self) -> Rule? {
   if @lines.any(line => @minutes_left(line.id) < 0) { return :within_funding }
 
   live = @claim_lines.filter(line => line.is_live())
-  if any_pair(live, (a, b) => a.outing_id == b.outing_id and a.participant_id == b.participant_id) {
-    return :one_live_version
-  }
+  if any_pair(live, ClaimLine.is_version_of) { return :one_live_version }
 
-  if any_pair(
-    @claim_lines,
-    (earlier, later) => earlier.status is :paid | :repayment_due
-      and earlier.outing_id == later.outing_id
-      and earlier.participant_id == later.participant_id,
-  ) {
-    return :repaid_first
+  none
+}
+
+// Adds the rules about what a request may change, given the rows from before it.
+pub fn Books.broken_since(self, before: Books) -> Rule? {
+  if @broken_rule() is some(rule) { return rule }
+
+  for made in @claim_lines[before.claim_lines.size..] {
+    if before.claim_lines.any(
+      line => line.is_version_of(made) and line.status is :paid | :repayment_due
+    ) {
+      return :repaid_first
+    }
   }
 
   none

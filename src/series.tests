@@ -14,7 +14,7 @@ with scenarios
 with Keys, keys.KeyChecks = scenes.test_keys()
 
 // Each has few values, so that requests often meet. A Pick chooses among the rows that there are.
-type Pick = Int where 0 <= it < 12
+type Pick = Int where 0 <= it < 120
 type Id = Int where 1 <= it <= 3
 type Group = Int where 1 <= it <= 4
 type Day = Int where -1 <= it <= 2
@@ -259,12 +259,14 @@ fn Books.send(edit self, step: Step, workers: [TestClient]) -> Sent? {
     :settle(pick, outcome) => {
       edit line = @claim_lines[try position(@claim_lines, pick)]
       is_possible = match outcome {
-        :pay | :reject => line.status == :submitted
+        :pay => line.status is :submitted | :withdrawn
+        :reject => line.status == :submitted
         :withdraw => line.status is :submitted | :paid | :rejected
         :repay => line.status == :repayment_due
       }
 
       (status, reply) = match outcome {
+        :pay if line.status == :withdrawn => (Status.repayment_due, scenes.pay_line(line.id))
         :pay => (Status.paid, scenes.pay_line(line.id))
         :reject => (Status.rejected, scenes.reject_line(line.id))
         :withdraw if line.status == :paid => (Status.repayment_due, scenes.withdraw_line(line.id))
@@ -332,7 +334,7 @@ fn Books.claim_for(edit self, id: Int, outing_id: Int, participant_id: Int) {
 fn take_step(edit current: Books, step: Step, workers: [TestClient]) {
   var changed = copy current
   sent = changed.send(step, workers) else return
-  if sent.is_possible and changed.broken_rule() is none {
+  if sent.is_possible and changed.broken_since(current) is none {
     expect sent.reply.status() is 200 | 201 | 204
     current = Books { ..changed, shares: changed.fresh_shares() }
   } else {
@@ -468,6 +470,12 @@ fn Books.portions_of(self, claim_line_id: Int) -> List<(Int, Int)> {
     .map(portion => (portion.line_id, portion.minutes))
 }
 
+fn Books.awaits_repayment(self, outing_id: Int, person: Int) -> Bool {
+  @claim_lines.any(line => {
+    line.outing_id == outing_id and line.participant_id == person and line.status == :repayment_due
+  })
+}
+
 // Puts one person's claim right, and returns the outcome. A new line gets the id `id`.
 fn Books.put_right(edit self, id: Int, outing_id: Int, person: Int, was_claimed: Bool) -> Text {
   if @versions(outing_id, person) == 0 {
@@ -498,7 +506,8 @@ fn Books.put_right(edit self, id: Int, outing_id: Int, person: Int, was_claimed:
   resubmitted.claim_for(id, outing_id, person)
   if resubmitted.portions_of(id) == charged { return "none" }
 
-  self = resubmitted
+  @claim_lines[at].status = :withdrawn
+  if not @awaits_repayment(outing_id, person) { @claim_for(id, outing_id, person) }
   if @portions_of(id).is_empty() { "withdrawn" } else { "replaced" }
 }
 
@@ -552,7 +561,7 @@ fn play_round(edit current: Books, round: Round, workers: [TestClient]) {
     expect scenes.preview(id).json_at("effects") == effects
 
     approved = scenes.approve(id)
-    expect approved.json_at("effects") == effects and changed.broken_rule() is none
+    expect approved.json_at("effects") == effects and changed.broken_since(current) is none
     expect approved.contains("claim_id") == (changed.claim_lines.size > current.claim_lines.size)
     current = changed
   }
@@ -569,5 +578,66 @@ test "each of a series of corrections does what the rules say, and what its prev
   after_opening((current, workers) => {
     take_step(edit current, :claim_outing(3), workers)
     for round in rounds { play_round(edit current, round, workers) }
+  })
+}
+
+// ## The life of one outing's lines
+// The series above seldom come back to the same line. These only touch outing 3's.
+
+type Event =
+  | settle_latest(Id, Outcome)
+  | settle_previous(Id, Outcome)
+  | resubmit_latest(Id)
+  | toggle_stay(Id)
+  | toggle_shift
+
+// Returns where a person's line is among the rows, counting back from their latest version.
+fn Books.pick_line(self, person: Int, back: Int) -> Pick? {
+  version = @versions(3, person) - back
+  Pick.of(
+    try @claim_lines.find_where(
+      line => line.outing_id == 3 and line.participant_id == person and line.version == version
+    )
+  )
+}
+
+// A correction that removes the person's record, or adds it if there's none.
+fn Books.toggle(self, is_shift: Bool, person: Id) -> Round {
+  entries = (if is_shift { @shifts } else { @stays }).filter(entry => entry.outing_id == 3)
+  action = match entries.find_where(entry => entry.person == person) {
+    some(at) => Action.remove(at)
+    none => Action.add(person, during(0, 5))
+  }
+
+  Round { outing_id: 3, first: Drawn { is_shift, action }, more: [], meanwhile: [] }
+}
+
+fn play_event(edit current: Books, event: Event, workers: [TestClient]) {
+  step: Step = match event {
+    :settle_latest(person, outcome) => :settle(current.pick_line(person, 0) else return, outcome)
+    :settle_previous(person, outcome) => :settle(current.pick_line(person, 1) else return, outcome)
+    :resubmit_latest(person) => :resubmit(current.pick_line(person, 0) else return)
+    :toggle_stay(person) => return play_round(edit current, current.toggle(false, person), workers)
+    :toggle_shift => return play_round(edit current, current.toggle(true, 3), workers)
+  }
+
+  take_step(edit current, step, workers)
+}
+
+type Events = List<Event> where it.size <= 30
+
+test "lines follow the rules, in whatever order corrections and the funder's answers come" (
+  is_paid_late: Bool,
+  events: Events,
+) {
+  set_time_limit(5m)
+  after_opening((current, workers) => {
+    // Cy joins after the claim, which replaces Ann's line.
+    take_step(edit current, :claim_outing(3), workers)
+    play_event(edit current, :toggle_stay(3), workers)
+    expect current.versions(3, 1) == 2
+    if is_paid_late { play_event(edit current, :settle_previous(1, :pay), workers) }
+
+    for event in events { play_event(edit current, event, workers) }
   })
 }
