@@ -11,7 +11,7 @@
 5. No more is claimed against an agreement line than the hours that it funds.
 6. A correction never leaves someone charged for more than the records support.
 7. Workers never see agreements or claims, and never change each other's shifts. Replies to a worker never depend on a claim's minutes, or on whose it is.
-8. A line that was paid is never claimed again until it's been repaid.
+8. A line that was paid is never claimed again until it's been repaid: no version is made while another is paid or awaits repayment.
 9. A line whose use exceeds its hours is given the date on which they really ran out.
 10. A correction takes effect whole and once, or not at all, however requests race.
 11. If nothing else changes meanwhile, approval does exactly what its preview showed.
@@ -50,10 +50,11 @@ Claims
 - Claims are in minutes, and have no prices. A coordinator passes them on to the funder, and enters the answers.
 - A claim's `service_date` is the date that its outing had when the claim was made, and never changes.
 - A claim line is one participant's charge for one outing. It's live while it's submitted or paid.
-- Only a submitted line can be paid or rejected. A submitted or rejected line that's withdrawn becomes `withdrawn`, and a paid one `repayment_due`. Only that can become `repaid`, which a coordinator enters once the money has gone back outside the service.
+- Only a submitted line can become `paid` or `rejected`. A submitted or rejected line that's withdrawn becomes `withdrawn`, and a paid one `repayment_due`. Only that can become `repaid`, which a coordinator enters once the money has gone back outside the service.
+- Paying any `withdrawn` line makes it `repayment_due`. A later version stays as it is, and can still be paid, rejected or withdrawn.
 - A line that awaits repayment isn't live, so its hours are free and its records can be corrected. Time that's moved to another outing can be claimed there as a new line, while the first still awaits repayment.
-- Lines that were withdrawn before repayments were tracked stay `withdrawn`, even if they had been paid.
-- Only a line's latest version can be resubmitted, once it's rejected, withdrawn or repaid. Until then its hours are free for other claims.
+- Lines that were withdrawn before repayments were tracked stay `withdrawn`, even if they had been paid, until that payment is entered again.
+- Only a line's latest version can be resubmitted, once it's rejected, withdrawn or repaid. Until then its hours are free for other claims. The refusal is `replaced`, then `still_live`, then `repayment_due` if any version awaits repayment, and then `nothing_to_claim`.
 - When hours run short, the first claim to be made gets them. A line shows what was left out as `unfunded_minutes`, and someone with nothing funded gets no line.
 - Any direct change that would make a live line too high, including a late shift or attendance, is refused until that line is rejected or withdrawn. The refusal gives the line's id. A direct change that raises a share leaves the line as it is.
 
@@ -66,7 +67,7 @@ Corrections
 - A correction's times don't move with its outing, so one that's pending has to be proposed again.
 - Approval goes by the records and claims as they are then, even if they've changed since a preview. It doesn't ask again whether the proposer may make the changes.
 - `effects` has everyone whose share on any agreement line changes, even if their total doesn't. Nobody else's line is touched.
-- Their submitted line is withdrawn, and is `replaced` by what a resubmission would claim, or just `withdrawn` if that's nothing. If the portions would be the same, the line stays as it is, with its old `unfunded_minutes`.
+- Their submitted line is withdrawn, and is `replaced` by what a resubmission would claim, or just `withdrawn` if that's nothing or another version awaits repayment. If the portions would be the same, the line stays as it is, with its old `unfunded_minutes`.
 - Their paid line becomes `repayment_due` if any of its portions is above the new share on that agreement line. Otherwise it stays paid, even if the share rose.
 - If they've never had a line there, their funded minutes are `claimed`, provided that the outing had a live line just before. Lines that aren't live are left for the coordinator.
 - Withdrawn lines take the correction's reason, and all new lines go in one claim.

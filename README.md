@@ -80,8 +80,8 @@ Send `Authorization: Bearer TOKEN`. The admin may do all that a coordinator may,
 | Coordinator | `POST /outings/:id/claims` | Claims for everyone who has no line for the outing yet |
 | Coordinator | `GET /claims/:id`, `/claim-lines/:id` | |
 | Coordinator | `GET /claim-lines?outing_id=&participant_id=&status=&latest=` | `?status=rejected&latest=true` lists those awaiting correction |
-| Coordinator | `POST /claim-lines/:id/pay`, `…/reject`, `…/withdraw` | The last two take a `reason`. A paid line that's withdrawn becomes `repayment_due` |
-| Coordinator | `POST /claim-lines/:id/repay` | Makes such a line `repaid`, so that it can be resubmitted |
+| Coordinator | `POST /claim-lines/:id/pay`, `…/reject`, `…/withdraw` | The last two take a `reason`. A paid line that's withdrawn becomes `repayment_due`, and so does a withdrawn line that's paid |
+| Coordinator | `POST /claim-lines/:id/repay` | Makes such a line `repaid`. No new version is made until every one that awaits repayment is repaid |
 | Coordinator | `POST /claim-lines/:id/resubmit` | Claims a new version, from the corrected records |
 | Coordinator | `GET /corrections/:id/preview` | The `effects` that approval would have now, or its refusal |
 | Coordinator | `POST /corrections/:id/approve` | Makes all of the changes, and puts the claims right. Gives `effects`, and a `claim_id` if there are new lines |
@@ -108,8 +108,8 @@ Times:
 
 Claims. These rules are about one person's line for one outing, so they don't stop the same hours being claimed under another outing, once the first has been moved or its records removed:
 - A new line takes the person's whole share, or else all the funded minutes that are left. That it takes nothing more is checked by the database.
-- A line can't be resubmitted while any version of it is live or awaits repayment, and a version that has stopped being live never becomes live again. A paid line can only go on to await repayment, and from there to be repaid.
-- When a correction changes someone's share, the outcome that's chosen for them leaves no live line above the new share. Their paid line is withdrawn if it's too high, and only then. A new line is only chosen if they've had none, or to replace a submitted one. Finding those people and carrying out the outcomes is only tested.
+- A line can't be resubmitted while any version of it is live or awaits repayment, and a version that has stopped being live never becomes live again. A paid line can only go on to await repayment, and from there to be repaid. A line that's withdrawn before the funder answers can still go on to await repayment.
+- When a correction changes someone's share, the outcome that's chosen for them leaves no live line above the new share. Their paid line is withdrawn if it's too high, and only then. A new line is only chosen if they've had none, or to replace a submitted one, and never while a version awaits repayment. Finding those people and carrying out the outcomes is only tested.
 
 Forecasts:
 - Until a line's hours are exceeded, the forecast finds the first day of the agreement that they won't cover, if there is one. It goes at the average pace so far, or at that of the last 28 days if the agreement is that old and that pace is greater. Turning that day into a date is only tested.
@@ -117,7 +117,7 @@ Forecasts:
 
 **Checked by the database** at every commit, whichever route or program writes:
 - A claim line has at most one live version, nobody is in two places at once, and a person's agreement lines don't overlap.
-- A paid line's status only goes on to `repayment_due` and then `repaid`, and until then no other version of it is live.
+- A paid line's status only goes on to `repayment_due` and then `repaid`, and no version of a line is made, or made live again, while another awaits repayment.
 - A correction is decided once, and isn't altered after that.
 - Live claims exceed neither an outing's shifts, nor a line's hours, nor the person's stored share of the outing.
 - If an outing's plan, shifts or attendance change, or the agreement lines that apply to it, its shares are marked as recalculated afterwards. The database takes the program's word for what they come to.

@@ -18,7 +18,7 @@ pub Status is Row
 pub table can_become(current: Status, next: Status) -> Bool {
   :submitted              | :paid or :rejected => true
   :submitted or :rejected | :withdrawn         => true
-  :paid                   | :repayment_due     => true
+  :paid or :withdrawn     | :repayment_due     => true
   :repayment_due          | :repaid            => true
   _                       | _                  => false
 }
@@ -64,8 +64,8 @@ pub fn refusal_to_resubmit(history: [Status], version: Int) -> Refusal? {
   }
 
   if version != history.size { return :replaced }
-  if history.has(:repayment_due) { return :repayment_due }
-  if history.any(status => status.is_live) { :still_live } else { none }
+  if history.any(status => status.is_live) { return :still_live }
+  if history.has(:repayment_due) { :repayment_due } else { none }
 }
 
 // Nobody is paid twice. Whatever is done with a paid line, that alone never lets it be claimed
@@ -141,9 +141,15 @@ pub table Outcome | withdraws: Bool | claims_anew: Bool {
 pub Outcome is Json { left_alone as "none" }
 
 // `latest` and `charged` are the status and the portions of the person's latest version, if they
-// have one. `due` has their shares after the correction, and `was_claimed` says whether the outing
-// had a live line before it.
-pub fn outcome(latest: Status?, charged: [Portion], due: [Due], was_claimed: Bool) -> Outcome {
+// have one, and `awaits_repayment` says whether any of their versions does. `due` has their shares
+// after the correction, and `was_claimed` says whether the outing had a live line before it.
+pub fn outcome(
+  latest: Status?,
+  charged: [Portion],
+  awaits_repayment: Bool,
+  due: [Due],
+  was_claimed: Bool,
+) -> Outcome {
   // No line that stays live is too high.
   claim if latest is some(status) and status.is_live and not result.withdraws {
     not is_too_high(charged, due)
@@ -151,6 +157,7 @@ pub fn outcome(latest: Status?, charged: [Portion], due: [Due], was_claimed: Boo
 
   // Nothing that was paid is claimed again, and no line is brought back without a coordinator.
   claim if result.claims_anew { latest is none or latest == :submitted and result.withdraws }
+  claim if awaits_repayment { not result.claims_anew }
 
   // Only a live line is withdrawn, and money only has to go back if too much was paid.
   claim if result.withdraws { latest == :submitted or latest == :paid }
@@ -160,21 +167,25 @@ pub fn outcome(latest: Status?, charged: [Portion], due: [Due], was_claimed: Boo
 
   // The provider doesn't lose what it could still claim, and never sends an empty line.
   claim if latest == :submitted and not result.claims_anew {
-    if result.withdraws { portions_for(due).is_empty() } else { portions_for(due)[..] == charged }
+    if result.withdraws {
+      portions_for(due).is_empty() or (awaits_repayment and portions_for(due)[..] != charged)
+    } else {
+      portions_for(due)[..] == charged
+    }
   }
 
-  claim if latest is none {
+  claim if latest is none and not awaits_repayment {
     result.claims_anew == (was_claimed and not portions_for(due).is_empty())
   }
 
   claim if result.claims_anew { not portions_for(due).is_empty() }
 
   next = portions_for(due)
-  status = latest
-    else return if was_claimed and not next.is_empty() { :claimed } else { :left_alone }
+  can_claim = not next.is_empty() and not awaits_repayment
+  status = latest else return if was_claimed and can_claim { :claimed } else { :left_alone }
   match status {
-    :submitted if next.is_empty() => :withdrawn
-    :submitted => if next[..] == charged { :left_alone } else { :replaced }
+    :submitted if not next.is_empty() and next[..] == charged => :left_alone
+    :submitted => if can_claim { :replaced } else { :withdrawn }
     :paid => if charged.all(portion => is_covered(portion, due)) {
       :left_alone
     } else {

@@ -76,6 +76,14 @@ pub fn latest_lines(coordinator: Coordinator, edit tx: Tx, outing_id: Int) -> Li
   with_portions(coordinator, edit tx, lines)
 }
 
+// Returns the participants who have a version for the outing that awaits repayment.
+pub fn awaiting_repayment(coordinator: Coordinator, edit tx: Tx, outing_id: Int) -> List<Int> {
+  tx.all<Int>("""
+    select participant_id from {access.claim_lines(coordinator)}
+    where outing_id = {outing_id} and status = 'repayment_due'
+    """)
+}
+
 data Filter is http.Query {
   outing_id: Int?,
   participant_id: Int?,
@@ -209,8 +217,15 @@ fn set_status(coordinator: Coordinator, edit tx: Tx, line: LineRow, next: Status
   )
 }
 
+// The funder may pay a line after it has been withdrawn here, and that money has to go back.
 fn pay(coordinator: Coordinator, edit tx: Tx, id: Int) -> Line {
-  set_status(coordinator, edit tx, find_line(coordinator, edit tx, id), :paid)
+  line = find_line(coordinator, edit tx, id)
+  set_status(
+    coordinator,
+    edit tx,
+    line,
+    if line.status == :withdrawn { :repayment_due } else { :paid },
+  )
   show_line(coordinator, edit tx, id)
 }
 

@@ -1,4 +1,5 @@
 import keys
+import sql
 import tasks
 import server/scenarios
 import ./claim_rules { Status }
@@ -209,6 +210,7 @@ table outcome(status: Status, action: Action) -> Status? {
   :submitted              | :reject   => :rejected
   :submitted or :rejected | :withdraw => :withdrawn
   :paid                   | :withdraw => :repayment_due
+  :withdrawn              | :pay      => :repayment_due
   :repayment_due          | :repay    => :repaid
   _                       | _         => none
 }
@@ -234,7 +236,7 @@ test "each change is tried on a line of each status, and then a resubmission" {
   })
 }
 
-test "a payment that races with a withdrawal is refused, or else has to be repaid" {
+test "a payment that races with a withdrawal and a resubmission has to be repaid" {
   (later, delay) = (each(0, 1), each(0ms, 1ms, 2ms, 5ms, 20ms))
   with_one_to_one_claimed("40", _ => {
     statuses = tasks.map_index(3, i => {
@@ -249,11 +251,9 @@ test "a payment that races with a withdrawal is refused, or else has to be repai
     })
 
     lines = admin().get("/claim-lines")
-    if statuses[0] == 200 {
-      expect lines.text_at("items.0.status") == "repayment_due" and lines.int_at("items.size") == 1
-    } else {
-      expect statuses[0] == 409 and lines.text_at("items.0.status") == "withdrawn"
-    }
+    expect statuses[0] == 200 and statuses[1] == 200 and statuses[2] is 201 | 409
+    expect lines.text_at("items.0.status") == "repayment_due"
+    expect lines.int_at("items.size") == if statuses[2] == 201 { 2 } else { 1 }
   })
 }
 
@@ -272,6 +272,20 @@ test "the database refuses to forget a payment, or to claim again before it's re
 
     expect repay_line(2).status() == 200
     expect refusal_of("update claim_line set status = 'submitted' where id = 1") is none
+  })
+}
+
+test "the database refuses a new version while a late payment awaits repayment" {
+  with_one_to_one_claimed("40", _ => {
+    expect withdraw_line(1).status() == 200 and resubmit_line(1).status() == 201
+    expect pay_line(1).status() == 200 and reject_line(2).status() == 200
+
+    third: sql.Statement = """
+      insert into claim_line (claim_id, outing_id, participant_id, version, status, unfunded_minutes)
+      values (2, 1, 1, 3, 'submitted', 0)
+      """
+    expect refusal_of(third) == "it broke the rule none_made_until_repaid"
+    expect repay_line(1).status() == 200 and refusal_of(third) is none
   })
 }
 

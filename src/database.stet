@@ -334,5 +334,28 @@ pub Migrations is db.Schema {
         alter table correction alter day_starts_at set not null, enable trigger user
         """,
     ).block_rollback(),
+    // The next two rules take over from the index one_version_live_or_owed. A late payment can
+    // leave a version awaiting repayment beside one that was already live.
+    db_rules.on_insert(
+      "none_made_until_repaid",
+      "claim_line",
+      """
+        not exists (
+          select 1 from claim_line other
+          where other.outing_id = new.outing_id and other.participant_id = new.participant_id
+            and other.status = 'repayment_due')
+        """,
+    ),
+    db_rules.on_update(
+      "none_revived_until_repaid",
+      "claim_line",
+      """
+        old.is_live or not new.is_live or not exists (
+          select 1 from claim_line other
+          where other.outing_id = new.outing_id and other.participant_id = new.participant_id
+            and other.status = 'repayment_due')
+        """,
+    ),
+    db.step("allow_late_payments", "drop index one_version_live_or_owed"),
   ]
 }

@@ -32,13 +32,21 @@ pub fn plan(coordinator: Coordinator, edit tx: Tx, outing_id: Int, proposed: [Ch
   due = claims.due_for(coordinator, edit tx, as_rows(after))
   latest = claims.latest_lines(coordinator, edit tx, outing_id)
   was_claimed = latest.any(each => each.line.value.status.is_live)
+  awaiting_repayment = claims.awaiting_repayment(coordinator, edit tx, outing_id)
 
   var planned = Plan { outing_id, revision }
   for participant_id in affected(before, after) {
     theirs = due.filter(each => each.participant_id == participant_id)
     last = latest.first_where(each => each.line.value.participant_id == participant_id)
     line = last.map(each => each.line.value)
-    outcome = claim_rules.outcome(line?.status, last?.portions else [], theirs, was_claimed)
+    outcome = claim_rules.outcome(
+      latest: line?.status,
+      charged: last?.portions else [],
+      awaits_repayment: awaiting_repayment.has(participant_id),
+      due: theirs,
+      was_claimed: was_claimed,
+    )
+
     if outcome.withdraws {
       planned.withdrawals.push(line else panic("only a live line is withdrawn"))
     }

@@ -241,6 +241,15 @@ test "an approval withdraws a line, and doesn't replace it, until a late payment
   })
 }
 
+test "a late payment doesn't cost someone a line that a correction would have left as it is" {
+  with_day_out_claimed(["1", "40", "40", "40"], (wes, _) => {
+    expect scenes.withdraw_line(1).status() == 200 and resubmit_line(1).status() == 201
+    expect pay_line(1).status() == 200
+    expect correct(wes, [add_di()]).starts_with("Ann 120 to 90 none")
+    expect lines("submitted").starts_with("Ann v2 60")
+  })
+}
+
 // ## Races and faults
 
 // Exactly one request has to succeed, and the other get this refusal. Returns which succeeded.
@@ -303,15 +312,31 @@ test "two outings' corrections can't both add the same person" {
   })
 }
 
-test "a payment that races with an approval is refused, or else isn't claimed again" {
+test "a payment that races with an approval has to be repaid, whichever comes first" {
   with_day_out_claimed((wes, _) => {
     id = created(propose(wes, [add_di()]))
     replies = race(i => if i == 0 { approve(id) } else { pay_line(1) })
+    expect replies[1].status() == 200 and lines("repayment_due") == "Ann v1 120"
     if replies[0].text_at("effects.0.outcome") == "repayment_due" {
-      expect replies[1].status() == 200 and lines("repayment_due") == "Ann v1 120"
       expect lines("submitted") == "Bo v2 90, Cy v2 90, Di v1 90"
     } else {
-      expect is_conflict(replies[1], "wrong_status") and lines("submitted") == with_di
+      expect replies[1].text_at("status") == "repayment_due" and lines("submitted") == with_di
+    }
+  })
+}
+
+test "a late payment that races with an approval is kept, and the line follows the outcome" {
+  with_day_out_claimed((wes, _) => {
+    _ = correct(wes, [add_di()])
+    id = created(propose(wes, [attendance_removed(4)]))
+    replies = race(i => if i == 0 { approve(id) } else { pay_line(1) })
+    expect replies[1].status() == 200 and lines("repayment_due") == "Ann v1 120"
+
+    others = "Bo v3 120, Cy v3 120"
+    if replies[0].text_at("effects.0.outcome") == "withdrawn" {
+      expect lines("submitted") == others
+    } else {
+      expect lines("submitted") == "Ann v3 120, {others}"
     }
   })
 }
