@@ -261,6 +261,26 @@ test "a move is refused just when it would make a live line too high" {
   })
 }
 
+test "an outing keeps its date while a line is live" {
+  scenes.with_pair_out(_ => {
+    _ = created(admin().post("/outings/1/claims", ""))
+    expect scenes.reject_line(2).status() == 200
+    for is_paid in [false, true] {
+      if is_paid { expect scenes.pay_line(1).status() == 200 }
+      expect refusal_to_move("2026-12-08") == "409 would_overcharge"
+      expect move_to_date("2026-12-08").text_at("error").starts_with("Claim line 1 ")
+    }
+
+    expect admin().put("/outings/1", renamed("2026-12-07")).text_at("title") == "Pool"
+    expect refusal_to_move("2027-03-02") == "400 bad_times"
+
+    expect scenes.withdraw_line(1).text_at("status") == "repayment_due"
+    expect move_to_date("2026-12-08").status() == 200 and scenes.repay_line(1).status() == 200
+    again = scenes.resubmit_line(1)
+    expect again.int_at("lines.0.minutes") == 90 and again.text_at("service_date") == "2026-12-08"
+  })
+}
+
 test "a time can move out of a repeated hour, if the records still make sense" {
   with_outing("2026-04-05T02:30+11:00", "2026-04-05T02:15+10:00", "2026-04-05T02:45+10:00", wes => {
     expect refusal_to_move("2026-04-06") == "400 bad_times"
