@@ -184,6 +184,7 @@ pub type Rule =
   | within_supply
   | within_funding
   | one_live_version
+  | billed_on_its_date
   | repaid_first
 
 pub fn Books.broken_rule(self) -> Rule? {
@@ -210,6 +211,7 @@ pub fn Books.broken_rule(self) -> Rule? {
 
   live = @claim_lines.filter(line => line.is_live())
   if any_pair(live, ClaimLine.is_version_of) { return :one_live_version }
+  if live.any(line => line.service_day != @outing(line.outing_id).day) { return :billed_on_its_date }
 
   none
 }

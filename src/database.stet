@@ -357,5 +357,11 @@ pub Migrations is db.Schema {
         """,
     ),
     db.step("allow_late_payments", "drop index one_version_live_or_owed"),
+    // The funder has a live line under that date.
+    db_rules.on_update(
+      "date_stays_while_live",
+      "outing",
+      "new.date = old.date or not exists (select 1 from claim_line where outing_id = new.id and is_live)",
+    ),
   ]
 }

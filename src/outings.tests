@@ -1,5 +1,6 @@
 import json
 import keys
+import sql
 import server/scenarios { Reply, TestClient }
 import ./books
 import ./scenes {
@@ -278,6 +279,19 @@ test "an outing keeps its date while a line is live" {
     expect move_to_date("2026-12-08").status() == 200 and scenes.repay_line(1).status() == 200
     again = scenes.resubmit_line(1)
     expect again.int_at("lines.0.minutes") == 90 and again.text_at("service_date") == "2026-12-08"
+  })
+}
+
+test "the database refuses a new date for an outing that has a live line" {
+  scenes.with_one_to_one_claimed("40", _ => {
+    move: sql.Statement = """
+      do $$ begin
+        update outing set date = date + 1;
+        update outing set shares_are_stale = false;
+      end $$
+      """
+    expect scenes.refusal_of(move) == "it broke the rule date_stays_while_live"
+    expect scenes.reject_line(1).status() == 200 and scenes.refusal_of(move) is none
   })
 }
 

@@ -590,6 +590,7 @@ type Event =
   | resubmit_latest(Id)
   | toggle_stay(Id)
   | toggle_shift
+  | move_to(Day)
 
 // Returns where a person's line is among the rows, counting back from their latest version.
 fn Books.pick_line(self, person: Int, back: Int) -> Pick? {
@@ -617,6 +618,7 @@ fn play_event(edit current: Books, event: Event, workers: [TestClient]) {
     :settle_latest(person, outcome) => :settle(current.pick_line(person, 0) else return, outcome)
     :settle_previous(person, outcome) => :settle(current.pick_line(person, 1) else return, outcome)
     :resubmit_latest(person) => :resubmit(current.pick_line(person, 0) else return)
+    :move_to(day) => :move_outing(3, day, 2)
     :toggle_stay(person) => return play_round(edit current, current.toggle(false, person), workers)
     :toggle_shift => return play_round(edit current, current.toggle(true, 3), workers)
   }
@@ -626,7 +628,7 @@ fn play_event(edit current: Books, event: Event, workers: [TestClient]) {
 
 type Events = List<Event> where it.size <= 30
 
-test "lines follow the rules, in whatever order corrections and the funder's answers come" (
+test "lines follow the rules, in whatever order corrections, moves and the funder's answers come" (
   is_paid_late: Bool,
   events: Events,
 ) {
