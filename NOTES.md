@@ -1,8 +1,5 @@
 # Notes
 
-## Open question
-- Should a live claim line stop its outing from moving? The ticket's only case has rejected lines. For now it does so only if the move would make it too high. Otherwise it stays live under its old `service_date`, and it's up to a coordinator to withdraw and resubmit it.
-
 ## Rules that must always hold
 1. The minutes charged to participants never exceed the minutes that workers supplied.
 2. Nobody pays more than their agreed share because someone else left early.
@@ -18,6 +15,7 @@
 12. After an approval, no live line is too high, and nothing that was paid has been claimed again.
 13. An outing moves with its whole timesheet, or nothing changes.
 14. A moved outing has the shares that it would have had if it had been entered on that date, with those clock times.
+15. An outing's date never changes while it has a live line.
 
 ## Other rules
 Shares
@@ -39,7 +37,7 @@ Outings and timesheets
 Moving an outing
 - A coordinator moves one by giving it another `date`. Its shifts and attendance move by as many calendar days, and keep their ids, people and clock times. Those are read in today's TIME_ZONE, even if the outing was entered under another.
 - It gets 400 `bad_times` if a moved time breaks a rule for times, including that it has passed, or if the clocks skip or repeat it. A time may move out of a repeated hour.
-- Failing that, it gets 409 `overlap` if someone would be in two places at once, and then `would_overcharge` if a live line would be too high. A line is too high if its agreement doesn't cover the new date.
+- Failing that, it gets 409 `overlap` if someone would be in two places at once, and then `would_overcharge` if any line is live. That refusal gives the first live line's id. Lines that aren't live don't stop a move, even if they await repayment.
 
 Agreements
 - Funded hours are a worker's hours, so three hours in a group of three use one funded hour.

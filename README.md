@@ -8,7 +8,7 @@ It slices an outing wherever someone comes or goes, and shares each slice's work
 
 - **A line for groups of 1 to 4 agrees to a whole worker,** since the agreed share comes from a line's smallest group. On a four-hour outing planned for four, someone whose companions leave after an hour then pays 195 minutes, and not 60. So enter separate lines for groups of 1 and for groups of 2 to 4. They then pay 105.
 - **Any worker is trusted with any unclaimed outing,** which is one with no live claim line. By submitting a shift for it they can see, change or remove its attendance, and they can then remove the shift.
-- **Moving an outing doesn't tell the funder.** A live line keeps its claim's `service_date`, so withdraw and resubmit it if the funder needs the new date. Pending corrections become `stale`, and have to be proposed again.
+- **An outing can't move while it has a live line.** Withdraw its lines, move it, and resubmit them, which gives them the new `service_date`. Any that were paid have to be repaid before they're resubmitted. Pending corrections become `stale`, and have to be proposed again.
 - **A worker may learn that an outing has a live claim line,** since their changes to its timesheet are then refused with `outing_claimed`, and they have to propose a correction. Reply times aren't hidden. A change that alters a share takes a few milliseconds longer, which can show that someone there has an agreement.
 
 ## Running it
@@ -118,6 +118,7 @@ Forecasts:
 **Checked by the database** at every commit, whichever route or program writes:
 - A claim line has at most one live version, nobody is in two places at once, and a person's agreement lines don't overlap.
 - A paid line's status only goes on to `repayment_due` and then `repaid`, and no version of a line is made, or made live again, while another awaits repayment.
+- An outing's date doesn't change while it has a live line.
 - A correction is decided once, and isn't altered after that.
 - Live claims exceed neither an outing's shifts, nor a line's hours, nor the person's stored share of the outing.
 - If an outing's plan, shifts or attendance change, or the agreement lines that apply to it, its shares are marked as recalculated afterwards. The database takes the program's word for what they come to.

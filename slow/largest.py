@@ -79,7 +79,7 @@ def correct_largest_outing(outing):
 
 
 def move_largest_outing(outing):
-    """It goes a day on and back again, with every line live. The agreements start on its date."""
+    """It goes a day on and back again, once no line is live."""
     path = f"/outings/{outing}"
     shown, sheet, shares = (call("GET", path + part) for part in ["", "/timesheet", "/shares"])
 
@@ -87,7 +87,11 @@ def move_largest_outing(outing):
         plan = {field: shown[field] for field in ["title", "activity_id", "planned_group"]}
         return timed("PUT", path, {**plan, "date": str(DAY.date() + timedelta(days))}, status)
 
-    assert move(-1, 409)["code"] == "would_overcharge"
+    assert move(1, 409)["code"] == "would_overcharge"
+    while live := call("GET", "/claim-lines?status=submitted")["items"]:
+        for line in live:
+            call("POST", f"/claim-lines/{line['id']}/withdraw", {"reason": "Wrong date"})
+
     move(1)
     moved = call("GET", f"{path}/timesheet")
     for was, now in zip(sheet["shifts"] + sheet["attendance"], moved["shifts"] + moved["attendance"]):

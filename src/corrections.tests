@@ -299,7 +299,7 @@ test "a correction is stale while its outing is on another day, even if it only 
     shift_removed(1),
   )
 
-  with_day_out_claimed((_, _) => {
+  with_day_out(["40", "40", "40", "40"], (_, _) => {
     proposed = propose(admin(), [change])
     expect scenes.move_outing(1, 3, date).status() == 200
 
@@ -313,8 +313,9 @@ test "a correction is stale while its outing is on another day, even if it only 
 }
 
 test "a correction that's proposed after a move is claimed for the new date" {
-  with_day_out_claimed((wes, _) => {
+  with_day_out(["40", "40", "40", "40"], (wes, _) => {
     expect scenes.move_outing(1, 3, "2027-02-08").status() == 200
+    _ = created(admin().post("/outings/1/claims", ""))
     expect propose(wes, [add_di()]).text_at("code") == "bad_times"
 
     change = scenes.times("09:00", "15:00", "2027-02-08").put("action", "add_attendance")

@@ -103,5 +103,19 @@ fn move_to(coordinator: Coordinator, edit tx: Tx, outing: Outing, date: Date) ->
   moved = Outing { ..outing, date, day_starts_at: calendar.start_of(date) }
   tx.save(access.outings_to_edit(coordinator), outing, moved)
   changes.move_timesheet(coordinator, edit tx, moved, time.days_between(outing.date, date))
+
+  // This comes last, so that bad times and overlaps are reported first.
+  check_no_live_line(coordinator, edit tx, outing.id.value)
   moved
+}
+
+// The funder has a live line under the old date, where the same hours could then be billed again.
+fn check_no_live_line(coordinator: Coordinator, edit tx: Tx, id: Int) {
+  live = tx.one<Int>(
+    "select id from {access.claim_lines(coordinator)} where outing_id = {id} and is_live order by id limit 1"
+  ) else return
+  fail error.conflict(
+    "Claim line {live} is live under the outing's date, so it has to be withdrawn first.",
+    code: "would_overcharge",
+  )
 }

@@ -218,8 +218,9 @@ test "a claim keeps its service date, and a later one gets the new date" {
 }
 
 test "an outing can't move onto a time when someone is elsewhere" {
-  is_worker = each(false, true)
+  (is_worker, is_claimed) = (each(false, true), each(false, true))
   with_morning_out(wes => {
+    if is_claimed { _ = created(admin().post("/outings/1/claims", "")) }
     other = plan_outing(2, "2026-12-08")
     _ = created(
       if is_worker {
@@ -242,7 +243,7 @@ test "a record can move to where another of the outing's was" {
   })
 }
 
-test "a move is refused just when it would make a live line too high" {
+test "a live line stops a move, whether the share would fall, stay or rise" {
   is_paid = each(false, true)
   with_night_out("2026-12-08T06:00+11:00", _ => {
     _ = created(agree(1, [line("40", 2, 4)]))
@@ -250,13 +251,14 @@ test "a move is refused just when it would make a live line too high" {
     expect scenes.reject_line(2).status() == 200
     if is_paid { expect scenes.pay_line(1).status() == 200 }
 
-    // The first night is an hour shorter, and the second is under Ann's next agreement.
-    for date in ["2026-10-03", "2027-01-04"] {
-      expect refusal_to_move(date) == "409 would_overcharge"
-    }
+    // The first night is an hour shorter, the second is under Ann's next agreement, and the last is
+    // an hour longer.
+    dates = ["2026-10-03", "2027-01-04", "2026-12-08", "2026-04-04"]
+    for date in dates { expect refusal_to_move(date) == "409 would_overcharge" }
 
+    expect scenes.withdraw_line(1).status() == 200
     claimed = admin().get("/claims/1").body
-    for date in ["2026-12-08", "2026-04-04"] {
+    for date in dates {
       expect move_to_date(date).status() == 200 and admin().get("/claims/1").body == claimed
     }
   })
@@ -364,6 +366,22 @@ test "a claim that races with a move has the date and the agreement of the same 
     expect replies[0].status() == 200 or is_conflict(replies[0], "would_overcharge")
     expect is_on(date) and replies[1].text_at("service_date") == date
     expect replies[1].int_at("lines.0.portions.0.agreement_line_id") == line_id
+  })
+}
+
+test "a line that's made during a move stops it, or has the new date" {
+  is_resubmitted = each(false, true)
+  with_morning_out(_ => {
+    if is_resubmitted {
+      _ = created(admin().post("/outings/1/claims", ""))
+      for id in [1, 2] { expect scenes.reject_line(id).status() == 200 }
+    }
+
+    path = if is_resubmitted { "/claim-lines/1/resubmit" } else { "/outings/1/claims" }
+    replies = race(i => if i == 0 { move_to_date("2026-12-08") } else { admin().post(path, "") })
+    expect replies[0].status() == 200 or is_conflict(replies[0], "would_overcharge")
+    date = if replies[0].status() == 200 { "2026-12-08" } else { "2026-12-07" }
+    expect is_on(date) and replies[1].text_at("service_date") == date
   })
 }
 
