@@ -1,7 +1,9 @@
+import json
 import keys
 import sql
 import tasks
 import server/scenarios
+import ./books
 import ./claim_rules { Status }
 import ./scenes {
   admin, agree, attend, created, line, pay_line, plan_outing, refusal_of, reject_line, repay_line,
@@ -306,5 +308,72 @@ test "the database refuses a second live version" {
     expect refusal_of("update claim_line set status = 'paid' where id = 3") is not none
     expect reject_line(4).status() == 200
     expect refusal_of("update claim_line set status = 'paid' where id = 3") is none
+  })
+}
+
+// ## An outing with no record on its own date
+
+const next_day: Str = "2027-01-01"
+
+// Starts after outing 1, of 2026-12-31, when Ann's and Bo's agreements end. They were there from
+// 09:00 to 12:00 on the next morning, and so was Wes, who is passed to the scene.
+fn with_next_morning(scene: fn(scenarios.TestClient)) {
+  scenes.with_people(() => {
+    (wes, outing) = (scenes.add_account("wes", "worker"), plan_outing(2, "2026-12-31"))
+    _ = created(work(wes, outing, "09:00", "12:00", next_day))
+    for participant in [1, 2] {
+      _ = created(agree(participant, [line("40", 2, 4)], "2026-01-01", "2026-12-31"))
+      _ = created(attend(wes, outing, participant, "09:00", "12:00", next_day))
+    }
+
+    scene(wes)
+  })
+}
+
+fn start_shift_at(time: Str) {
+  times =
+    json.object().put("starts_at", "{time}:00+11:00").put("ends_at", "{next_day}T12:00:00+11:00")
+  expect admin().put("/shifts/1", times.finish()).status() == 200
+}
+
+test "an outing isn't claimed until one of its records starts on its date" {
+  with_next_morning(_ => {
+    expect is_conflict(claim_for(1), "wrong_date")
+    start_shift_at("2027-01-01T00:00")
+    expect is_conflict(claim_for(1), "wrong_date") and books.load().claim_lines.is_empty()
+
+    start_shift_at("2026-12-31T23:59")
+    made = claim_for(1)
+    expect made.status() == 201 and [0, 1].map(at => made.int_at("lines.{at}.minutes")) == [90, 90]
+  })
+}
+
+test "an approval makes no line if the resulting timesheet has nothing on the outing's date" {
+  with_next_morning(wes => {
+    start_shift_at("2026-12-31T23:59")
+    _ = created(claim_for(1))
+    id = created(scenes.propose(wes, [
+      scenes.shift_changed(1, "09:00", "12:00", next_day),
+      scenes.attendance_changed(2, "09:00", "11:00", next_day),
+    ]))
+
+    before = books.load()
+    expect is_conflict(scenes.preview(id), "wrong_date")
+    expect is_conflict(scenes.approve(id), "wrong_date") and books.load() == before
+    expect admin().get("/corrections/{id}").text_at("status") == "pending"
+  })
+}
+
+test "a line stays when the last record leaves its outing's date, but isn't resubmitted" {
+  with_next_morning(wes => {
+    start_shift_at("2026-12-31T23:59")
+    _ = created(claim_for(1))
+    id = created(scenes.propose(wes, [scenes.shift_changed(1, "09:00", "12:00", next_day)]))
+    expect scenes.approve(id).json_at("effects") == "[]"
+
+    expect is_conflict(claim_for(1), "nothing_to_claim")
+      and is_conflict(resubmit_line(1), "still_live")
+    expect pay_line(2).status() == 200 and reject_line(1).status() == 200
+    expect is_conflict(resubmit_line(1), "wrong_date") and books.load().claim_lines.size == 2
   })
 }

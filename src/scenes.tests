@@ -228,8 +228,8 @@ pub fn shift_added(start: Str, end: Str, worker: Int? = none) -> Text {
   if worker is some(id) { change.put("worker_id", id).finish() } else { change.finish() }
 }
 
-pub fn shift_changed(id: Int, start: Str, end: Str) -> Text {
-  times(start, end).put("action", "change_shift").put("id", id).finish()
+pub fn shift_changed(id: Int, start: Str, end: Str, date: Str = "2027-02-01") -> Text {
+  times(start, end, date).put("action", "change_shift").put("id", id).finish()
 }
 
 pub fn shift_removed(id: Int) -> Text {
@@ -240,8 +240,8 @@ pub fn attendance_added(participant: Int, start: Str, end: Str, date: Str = "202
   times(start, end, date).put("action", "add_attendance").put("participant_id", participant).finish()
 }
 
-pub fn attendance_changed(id: Int, start: Str, end: Str) -> Text {
-  times(start, end).put("action", "change_attendance").put("id", id).finish()
+pub fn attendance_changed(id: Int, start: Str, end: Str, date: Str = "2027-02-01") -> Text {
+  times(start, end, date).put("action", "change_attendance").put("id", id).finish()
 }
 
 pub fn attendance_removed(id: Int) -> Text {
