@@ -13,6 +13,8 @@ pub data Outing is Row { id: Int, activity_id: Int, planned_group: Int, day: Int
 // A worker's shift, or a participant's stay.
 pub data Entry is Row { id: Int, outing_id: Int, person: Int, start: Int, end: Int }
 
+pub fn Entry.day(self) -> Int { @start.floor_div(24 * 60) }
+
 pub data Agreement is Row { id: Int, participant_id: Int, first_day: Int, last_day: Int }
 
 pub data Line is Row {
@@ -186,6 +188,7 @@ pub type Rule =
   | one_live_version
   | billed_on_its_date
   | repaid_first
+  | happened_on_its_date
 
 pub fn Books.broken_rule(self) -> Rule? {
   if any_pair(@shifts, Entry.overlaps) or any_pair(@stays, Entry.overlaps) { return :in_one_place }
@@ -225,6 +228,12 @@ pub fn Books.broken_since(self, before: Books) -> Rule? {
       line => line.is_version_of(made) and line.status is :paid | :repayment_due
     ) {
       return :repaid_first
+    }
+
+    if not (@shifts + @stays).any(
+      entry => entry.outing_id == made.outing_id and entry.day() == made.service_day
+    ) {
+      return :happened_on_its_date
     }
   }
 

@@ -138,10 +138,11 @@ const dates: [Str] = [
 
 type Which = Int where 0 <= it < 7
 
-// The clock times of a record's ends. They're mostly near a change, or near the end of 36 hours.
-const half_hours: [Int] = [0, 3, 4, 5, 6, 18, 44, 51, 52, 53, 54, 60, 70, 72]
+// The clock times of a record's ends. They're mostly near a change, midnight or the end of 36
+// hours.
+const half_hours: [Int] = [0, 3, 4, 5, 6, 18, 44, 47, 48, 51, 52, 53, 54, 60, 70, 72]
 
-type Slot = Int where 0 <= it < 14
+type Slot = Int where 0 <= it < 16
 data Times { first: Slot, last: Slot }
 data Sheet { wes: Times, ann: Times, bo: Times }
 
@@ -202,6 +203,24 @@ test "a moved outing is just as if it had been entered on its new date" (
       expect reply.status() == 200 and shown() == expected
     } else {
       expect reply.status() == 400 and reply.text_at("code") == "bad_times" and shown() == before
+    }
+  })
+}
+
+// ## Claiming under the outing's date
+
+// Two of these days have 23 or 25 hours. Whoever isn't first starts at 06:00 on the next day.
+test "an outing is claimed just if someone starts before the midnight that ends its date" {
+  (date, first) = (each("2026-04-04", "2026-04-05", "2026-10-03", "2026-10-04"), each(0..3))
+  (slot, is_on_the_day) = each((0, true), (7, true), (8, false))
+  times = [0, 1, 2].map(who => Times { first: if who == first { slot } else { 13 }, last: 14 })
+  with_people(() => {
+    expect enter(date, Sheet { wes: times[0], ann: times[1], bo: times[2] })
+    reply = admin().post("/outings/1/claims", "")
+    expect if is_on_the_day {
+      reply.status() == 201
+    } else {
+      scenes.is_conflict(reply, "wrong_date")
     }
   })
 }

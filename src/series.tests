@@ -60,7 +60,7 @@ fn Times.onto(self, entry: Entry, outing: Outing) -> Entry {
 }
 
 fn times_json(entry: Entry) -> json.Writer {
-  day = entry.start.floor_div(24 * 60)
+  day = entry.day()
   midnight = day * 24 * 60
   scenes.times(clock_time(entry.start - midnight), clock_time(entry.end - midnight), date_of(day))
 }
@@ -544,28 +544,41 @@ data Round { outing_id: Id, first: Drawn, more: FewDrawn, meanwhile: FewSteps }
 
 fn play_round(edit current: Books, round: Round, workers: [TestClient]) {
   changes = current.changes_for(round.outing_id, [round.first] + round.more)
+  correct(edit current, round.outing_id, changes, round.meanwhile, workers)
+}
+
+fn correct(
+  edit current: Books,
+  outing_id: Int,
+  changes: [Change],
+  meanwhile: [Step],
+  workers: [TestClient],
+) {
   if changes.is_empty() { return }
 
-  id = created(scenes.propose(admin(), changes.map(change => change.to_json()), round.outing_id))
-  proposed_for = current.outing(round.outing_id).day
-  for step in round.meanwhile { take_step(edit current, step, workers) }
+  id = created(scenes.propose(admin(), changes.map(change => change.to_json()), outing_id))
+  proposed_for = current.outing(outing_id).day
+  for step in meanwhile { take_step(edit current, step, workers) }
 
   var changed = copy current
-  has_moved = current.outing(round.outing_id).day != proposed_for
-  refusal: Text? = if has_moved { "stale" } else { changed.change_timesheet(changes) }
-  if refusal is some(code) {
-    expect scenes.is_conflict(scenes.preview(id), code)
-    expect scenes.is_conflict(scenes.approve(id), code)
-  } else {
-    effects = changed.put_claims_right(round.outing_id)
-    expect scenes.preview(id).json_at("effects") == effects
+  if current.outing(outing_id).day != proposed_for { return expect_refused(current, id, "stale") }
+  if changed.change_timesheet(changes) is some(code) { return expect_refused(current, id, code) }
 
-    approved = scenes.approve(id)
-    expect approved.json_at("effects") == effects and changed.broken_since(current) is none
-    expect approved.contains("claim_id") == (changed.claim_lines.size > current.claim_lines.size)
-    current = changed
-  }
+  effects = changed.put_claims_right(outing_id)
+  broken = changed.broken_since(current)
+  if broken == :happened_on_its_date { return expect_refused(current, id, "wrong_date") }
 
+  expect scenes.preview(id).json_at("effects") == effects
+  approved = scenes.approve(id)
+  expect approved.json_at("effects") == effects and broken is none
+  expect approved.contains("claim_id") == (changed.claim_lines.size > current.claim_lines.size)
+  current = changed
+  expect books.load() == current
+}
+
+fn expect_refused(current: Books, correction_id: Int, code: Str) {
+  expect scenes.is_conflict(scenes.preview(correction_id), code)
+  expect scenes.is_conflict(scenes.approve(correction_id), code)
   expect books.load() == current
 }
 
@@ -588,9 +601,11 @@ type Event =
   | settle_latest(Id, Outcome)
   | settle_previous(Id, Outcome)
   | resubmit_latest(Id)
+  | claim_the_rest
+  | move_to(Day)
   | toggle_stay(Id)
   | toggle_shift
-  | move_to(Day)
+  | redate(Bool)
 
 // Returns where a person's line is among the rows, counting back from their latest version.
 fn Books.pick_line(self, person: Int, back: Int) -> Pick? {
@@ -602,28 +617,53 @@ fn Books.pick_line(self, person: Int, back: Int) -> Pick? {
   )
 }
 
-// A correction that removes the person's record, or adds it if there's none.
-fn Books.toggle(self, is_shift: Bool, person: Id) -> Round {
-  entries = (if is_shift { @shifts } else { @stays }).filter(entry => entry.outing_id == 3)
-  action = match entries.find_where(entry => entry.person == person) {
-    some(at) => Action.remove(at)
-    none => Action.add(person, during(0, 5))
+// Removes the person's record, or adds it if there's none.
+fn Books.toggled(self, is_shift: Bool, person: Int) -> Change {
+  entries = if is_shift { @shifts } else { @stays }
+  was = copy entries.first_where(entry => entry.outing_id == 3 and entry.person == person)
+  blank = Entry { id: 0, outing_id: 3, person, start: 0, end: 0 }
+  Change {
+    is_shift,
+    was,
+    now: if was is none { during(0, 5).onto(blank, @outing(3)) } else { none },
   }
+}
 
-  Round { outing_id: 3, first: Drawn { is_shift, action }, more: [], meanwhile: [] }
+// Puts every record on the outing's own day, or on the next morning.
+fn Books.redated(self, is_next_day: Bool) -> List<Change> {
+  day = @outing(3).day + if is_next_day { 1 } else { 0 }
+  [true, false].flat_map(is_shift => {
+    (if is_shift { @shifts } else { @stays }).filter(entry => entry.outing_id == 3).map(was => {
+      minutes = (day - was.day()) * 24 * 60
+      Change {
+        is_shift,
+        was,
+        now: Entry { ..was, start: was.start + minutes, end: was.end + minutes },
+      }
+    })
+  })
+}
+
+fn Books.step_for(self, event: Event) -> Step? {
+  match event {
+    :settle_latest(person, outcome) => Step.settle(try @pick_line(person, 0), outcome)
+    :settle_previous(person, outcome) => Step.settle(try @pick_line(person, 1), outcome)
+    :resubmit_latest(person) => Step.resubmit(try @pick_line(person, 0))
+    :claim_the_rest => Step.claim_outing(3)
+    :move_to(day) => Step.move_outing(3, day, 2)
+    :toggle_stay(_) | :toggle_shift | :redate(_) => none
+  }
 }
 
 fn play_event(edit current: Books, event: Event, workers: [TestClient]) {
-  step: Step = match event {
-    :settle_latest(person, outcome) => :settle(current.pick_line(person, 0) else return, outcome)
-    :settle_previous(person, outcome) => :settle(current.pick_line(person, 1) else return, outcome)
-    :resubmit_latest(person) => :resubmit(current.pick_line(person, 0) else return)
-    :move_to(day) => :move_outing(3, day, 2)
-    :toggle_stay(person) => return play_round(edit current, current.toggle(false, person), workers)
-    :toggle_shift => return play_round(edit current, current.toggle(true, 3), workers)
+  changes: List<Change> = match event {
+    :toggle_stay(person) => [current.toggled(false, person)]
+    :toggle_shift => [current.toggled(true, 3)]
+    :redate(is_next_day) => current.redated(is_next_day)
+    else => return take_step(edit current, current.step_for(event) else return, workers)
   }
 
-  take_step(edit current, step, workers)
+  correct(edit current, 3, changes, [], workers)
 }
 
 type Events = List<Event> where it.size <= 30
