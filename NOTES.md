@@ -16,6 +16,7 @@
 13. An outing moves with its whole timesheet, or nothing changes.
 14. A moved outing has the shares that it would have had if it had been entered on that date, with those clock times.
 15. An outing's date never changes while it has a live line.
+16. No line is made for an outing unless one of its shifts or attendance records starts on its date.
 
 ## Other rules
 Shares
@@ -47,6 +48,7 @@ Agreements
 Claims
 - Claims are in minutes, and have no prices. A coordinator passes them on to the funder, and enters the answers.
 - A claim's `service_date` is the date that its outing had when the claim was made, and never changes.
+- `wrong_date` is the last refusal of a claim, a resubmission or an approval, so it's only given if a line would otherwise be made. A record's start is read in today's TIME_ZONE, even if the outing was entered under another.
 - A claim line is one participant's charge for one outing. It's live while it's submitted or paid.
 - Only a submitted line can become `paid` or `rejected`. A submitted or rejected line that's withdrawn becomes `withdrawn`, and a paid one `repayment_due`. Only that can become `repaid`, which a coordinator enters once the money has gone back outside the service.
 - Paying any `withdrawn` line makes it `repayment_due`. A later version stays as it is, and can still be paid, rejected or withdrawn.
@@ -61,7 +63,7 @@ Corrections
 - Another outing's record gets 404, and naming a record twice gets 400. A shift that a worker adds is shown with their `worker_id`.
 - Workers see only their own corrections, and never `effects` or `claim_id`. A coordinator may approve their own.
 - Only a pending correction can be previewed, approved or declined, and one that's refused stays pending.
-- Only the resulting timesheet is judged. The refusal is `stale` if a named record is gone or no longer matches `was`, or if the outing has moved from the day that it was proposed for, then `overlap`, and then `outing_full`.
+- Only the resulting timesheet is judged. The refusal is `stale` if a named record is gone or no longer matches `was`, or if the outing has moved from the day that it was proposed for, then `overlap`, `outing_full` and `wrong_date`.
 - A correction's times don't move with its outing, so one that's pending has to be proposed again.
 - Approval goes by the records and claims as they are then, even if they've changed since a preview. It doesn't ask again whether the proposer may make the changes.
 - `effects` has everyone whose share on any agreement line changes, even if their total doesn't. Nobody else's line is touched.

@@ -11,6 +11,22 @@ It slices an outing wherever someone comes or goes, and shares each slice's work
 - **An outing can't move while it has a live line.** Withdraw its lines, move it, and resubmit them, which gives them the new `service_date`. Any that were paid have to be repaid before they're resubmitted. Pending corrections become `stale`, and have to be proposed again.
 - **A worker may learn that an outing has a live claim line,** since their changes to its timesheet are then refused with `outing_claimed`, and they have to propose a correction. Reply times aren't hidden. A change that alters a share takes a few milliseconds longer, which can show that someone there has an agreement.
 
+## An outing that's entered under the day before
+
+Times may run into the morning after an outing's date, and can be entered in any order. But no line is made unless one of the outing's shifts or attendance records starts on its own date, in TIME_ZONE. A claim, a resubmission, or an approval or its preview, that would otherwise make one gets 409 `wrong_date`, and changes nothing. An approval is judged by the timesheet that it would leave.
+
+That doesn't catch everything:
+- One record that starts on the date is enough, even at 23:59, and whoever's it is. All of the next morning is then claimed under the outing's date and agreements, as it is for a night out.
+- Lines that already exist stay as they are, even if a later change takes the last record off the date.
+- Shares and forecasts still count the time under the outing's date.
+- If the date and the times are wrong by the same number of days, nothing shows it. Moving the outing puts that right.
+
+Moving doesn't put a `wrong_date` outing right by itself, since its times move too. If it really began the evening before, add or correct that record. Otherwise:
+1. Withdraw any live lines.
+2. Note its times, and remove its attendance and shifts.
+3. Give it the right `date` with `PUT /outings/:id`, and enter the records again.
+4. Claim it, and resubmit the lines that it had. Any that were paid have to be repaid first.
+
 ## Running it
 
 Build it with `stet build`, which writes tmp/main. Postgres 14 or later has to be installed.
@@ -128,6 +144,7 @@ Forecasts:
 - That the right records are loaded and saved. After each of a drawn series of requests, stored shares and claims have to match ones worked out afresh, and a change has to be refused just when it would break a rule.
 - That an approval finds the right people and lines, carries out their outcomes, and does what its preview showed. Drawn corrections are compared with a model, with other requests between proposal and approval. Approvals also race with each other, payments and claims, and meet simulated faults.
 - That an outing moves with its whole timesheet or not at all, and that claims keep their dates. Drawn outings, on days around the clock changes, are compared with the same ones entered on the new date. Moves also race with each other, attendance, approvals and claims, and meet simulated faults.
+- That no line is made for an outing with no record on its date. That's part of the drawn series, and is tried on either side of midnight on days when the clocks change.
 - That a forecast is given the right outings, including which are in the last 28 days, and turns its days into the right dates. Drawn histories are compared with a model that goes a day at a time.
 - What a worker can learn of agreements and claims. While no line is live, their replies are the same with those and without. Once one is, each direct change to that outing's timesheet gets the same refusal, and their corrections read the same, whatever the line's minutes and whose it is.
 - That a worker learns nothing of any timesheet until they have a shift there.

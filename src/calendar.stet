@@ -11,7 +11,9 @@ pub fn zone_from_settings() -> Zone {
 
 pub fn start_of(date: Date) -> Moment { settings.Given<Zone>.get().start_of_day(date) }
 
-pub fn today() -> Date { settings.Given<Zone>.get().to_local(Clock.now()).date }
+pub fn date_of(at: Moment) -> Date { settings.Given<Zone>.get().to_local(at).date }
+
+pub fn today() -> Date { date_of(Clock.now()) }
 
 // Returns when the clocks show the same time some days later, or none if they skip or repeat it.
 pub fn days_later(at: Moment, days: Int) -> Moment? {

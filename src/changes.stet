@@ -128,6 +128,11 @@ fn Edits.change(edit self, new: Changed) {
 
 pub type Revision { outing_id: Int, pub readonly shifts: Edits, pub readonly attendance: Edits }
 
+// Returns when each record of the resulting timesheet starts.
+pub fn Revision.starts(self) -> List<Moment> {
+  (@shifts.result() + @attendance.result()).map(entry => entry.starts_at)
+}
+
 data Recorded is Row { outing_id: Int, entry: Entry }
 
 fn recorded_shifts(coordinator: Coordinator) -> sql.Rows<Recorded> {
@@ -173,6 +178,15 @@ pub fn revise(
   }
 
   Revision { outing_id, shifts, attendance }
+}
+
+// Returns the timesheet as it is.
+pub fn unrevised(coordinator: Coordinator, edit tx: Tx, outing_id: Int) -> Revision {
+  Revision {
+    outing_id,
+    shifts: unedited(edit tx, recorded_shifts(coordinator), outing_id),
+    attendance: unedited(edit tx, recorded_attendance(coordinator), outing_id),
+  }
 }
 
 fn unedited(edit tx: Tx, recorded: sql.Rows<Recorded>, outing_id: Int) -> Edits {

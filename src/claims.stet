@@ -11,9 +11,11 @@ import server/row
 import server/row_ids { Id }
 import server/verbs { Verbs }
 import ./access { ClaimLines, Coordinator, Paging }
+import ./calendar
+import ./changes { Revision }
 import ./claim_rules { Due, Portion, Status }
 import ./inputs { Reason }
-import ./outings
+import ./outings { Outing }
 import ./shares { Total }
 
 pub fn add_routes(edit router: http.Router<Text>) {
@@ -170,7 +172,9 @@ fn submit(
     fail error.conflict("There are no funded minutes to claim.", code: "nothing_to_claim")
   }
 
-  show_claim(coordinator, edit tx, save_claim(coordinator, edit tx, outing_id, lines))
+  timesheet = changes.unrevised(coordinator, edit tx, outing_id)
+  new = NewClaim(outings.find(edit tx, outing_id), timesheet, lines)
+  show_claim(coordinator, edit tx, new.save(coordinator, edit tx))
 }
 
 pub type NewLine { participant_id: Int, version: Int, portions: List<Portion>, unfunded: Int }
@@ -181,20 +185,34 @@ pub fn NewLine.new(participant_id: Int, version: Int, due: [Due]) -> NewLine {
   NewLine { participant_id, version, portions, unfunded }
 }
 
+// Every line is saved through one of these, so none can skip the check of its date.
+pub type NewClaim { outing_id: Int, service_date: Date, lines: List<NewLine> }
+
+// A timesheet may run into the next day, but one that's wholly there belongs to that day.
+pub fn NewClaim.new(outing: Outing, timesheet: Revision, lines: [NewLine]) -> NewClaim {
+  if not timesheet.starts().any(at => calendar.date_of(at) == outing.date) {
+    fail error.conflict(
+      "None of the outing's shifts or attendance starts on its date.",
+      code: "wrong_date",
+    )
+  }
+
+  NewClaim { outing_id: outing.id.value, service_date: outing.date, lines }
+}
+
 // Returns the claim's id.
-pub fn save_claim(coordinator: Coordinator, edit tx: Tx, outing_id: Int, lines: [NewLine]) -> Int {
-  service_date = outings.find(edit tx, outing_id).date
+pub fn NewClaim.save(self, coordinator: Coordinator, edit tx: Tx) -> Int {
   claim_id = row.required(tx.execute_one<Int>("""
     insert into {access.claims(coordinator)} (outing_id, service_date)
-    values ({outing_id}, {service_date}) returning id
+    values ({@outing_id}, {@service_date}) returning id
     """))
 
   var portions = List<PortionRow>()
-  for line in lines {
+  for line in @lines {
     claim_line_id = row.required(tx.execute_one<Int>("""
       insert into {access.claim_lines(coordinator)}
         (claim_id, outing_id, participant_id, version, status, unfunded_minutes)
-      values ({claim_id}, {outing_id}, {line.participant_id}, {line.version}, 'submitted',
+      values ({claim_id}, {@outing_id}, {line.participant_id}, {line.version}, 'submitted',
         {line.unfunded})
       returning id
       """))

@@ -377,3 +377,24 @@ test "a line stays when the last record leaves its outing's date, but isn't resu
     expect is_conflict(resubmit_line(1), "wrong_date") and books.load().claim_lines.size == 2
   })
 }
+
+test "such an outing is put right by emptying it, moving it and entering its records again" {
+  with_next_morning(wes => {
+    _ = created(agree(1, [line("40", 2, 4)]))
+    expect is_conflict(claim_for(1), "wrong_date")
+    for path in ["/attendance/1", "/attendance/2", "/shifts/1"] {
+      expect wes.delete(path).status() == 204
+    }
+
+    expect scenes.move_outing(1, 2, next_day).status() == 200
+    _ = created(work(wes, 1, "09:00", "12:00", next_day))
+    for participant in [1, 2] {
+      _ = created(attend(wes, 1, participant, "09:00", "12:00", next_day))
+    }
+
+    // Only Ann has an agreement for the new year.
+    made = claim_for(1)
+    expect made.text_at("service_date") == next_day and made.int_at("lines.size") == 1
+    expect made.json_at("lines.0.portions") == `[{"agreement_line_id":3,"minutes":90}]`
+  })
+}

@@ -5,7 +5,7 @@ import server/db { Tx }
 import ./access { Coordinator }
 import ./changes { Change, Revision }
 import ./claim_rules { Outcome }
-import ./claims { LineRow, NewLine }
+import ./claims { LineRow, NewClaim, NewLine }
 import ./outings
 import ./shares { Total }
 
@@ -21,20 +21,21 @@ pub type Plan {
   revision: Revision,
   pub readonly effects: List<Effect> = [],
   withdrawals: List<LineRow> = [],
-  new_lines: List<NewLine> = [],
+  new_claim: NewClaim? = none,
 }
 
-// Fails with 409 if the changes can't be made.
+// Fails with 409 if the changes, or the lines that they call for, can't be made.
 pub fn plan(coordinator: Coordinator, edit tx: Tx, outing_id: Int, proposed: [Change]) -> Plan {
   revision = changes.revise(coordinator, edit tx, outing_id, proposed)
   before = shares.as_stored(coordinator, edit tx, outing_id)
-  after = shares.if_revised(coordinator, edit tx, outings.find(edit tx, outing_id), revision)
+  outing = outings.find(edit tx, outing_id)
+  after = shares.if_revised(coordinator, edit tx, outing, revision)
   due = claims.due_for(coordinator, edit tx, as_rows(after))
   latest = claims.latest_lines(coordinator, edit tx, outing_id)
   was_claimed = latest.any(each => each.line.value.status.is_live)
   awaiting_repayment = claims.awaiting_repayment(coordinator, edit tx, outing_id)
 
-  var planned = Plan { outing_id, revision }
+  var planned = Plan { outing_id, revision }, new_lines = List<NewLine>()
   for participant_id in affected(before, after) {
     theirs = due.filter(each => each.participant_id == participant_id)
     last = latest.first_where(each => each.line.value.participant_id == participant_id)
@@ -52,7 +53,7 @@ pub fn plan(coordinator: Coordinator, edit tx: Tx, outing_id: Int, proposed: [Ch
     }
 
     if outcome.claims_anew {
-      planned.new_lines.push(NewLine(participant_id, (line?.version else 0) + 1, theirs))
+      new_lines.push(NewLine(participant_id, (line?.version else 0) + 1, theirs))
     }
 
     planned.effects.push(Effect {
@@ -61,6 +62,10 @@ pub fn plan(coordinator: Coordinator, edit tx: Tx, outing_id: Int, proposed: [Ch
       minutes_after: minutes_of(participant_id, after),
       outcome,
     })
+  }
+
+  if not new_lines.is_empty() {
+    planned.new_claim = NewClaim(outing, planned.revision, new_lines)
   }
 
   planned
@@ -96,6 +101,6 @@ pub fn Plan.carry_out(self, coordinator: Coordinator, edit tx: Tx, reason: Str) 
   for line in @withdrawals { claims.take_back(coordinator, edit tx, line, reason) }
   shares.recalculate(edit tx, @outing_id)
 
-  if @new_lines.is_empty() { return none }
-  claims.save_claim(coordinator, edit tx, @outing_id, @new_lines)
+  new_claim = try @new_claim
+  new_claim.save(coordinator, edit tx)
 }
