@@ -311,6 +311,25 @@ test "the database refuses a second live version" {
   })
 }
 
+test "a claim, a payment or an approval that's sent with a field is refused" {
+  scenes.with_pair_out(wes => {
+    only_ann = admin().post("/outings/1/claims", `{"participant_id":1}`)
+    expect only_ann.status() == 400 and only_ann.text_at("code") == "unknown_name"
+    expect only_ann.text_at("field") == "participant_id" and books.load().claim_lines.is_empty()
+    expect admin().post("/outings/1/claims", `{}`).status() == 201
+
+    part = admin().post("/claim-lines/1/pay", `{"minutes":30}`)
+    expect part.status() == 400 and part.text_at("code") == "unknown_name"
+    expect admin().post("/claim-lines/1/pay", "[30]").status() == 400
+    expect admin().get("/claim-lines/1").text_at("status") == "submitted"
+    expect pay_line(1).text_at("status") == "paid"
+
+    _ = created(scenes.propose(wes, [scenes.attendance_removed(2)]))
+    expect admin().post("/corrections/1/approve", `{"reason":"ok"}`).status() == 400
+    expect admin().get("/corrections/1").text_at("status") == "pending"
+  })
+}
+
 // ## An outing with no record on its own date
 
 const next_day: Str = "2027-01-01"
