@@ -105,7 +105,7 @@ Send `Authorization: Bearer TOKEN`. The admin may do all that a coordinator may,
 
 A change has an `action` of `add_shift`, `change_shift`, `remove_shift`, `add_attendance`, `change_attendance` or `remove_attendance`. It has the fields that its own route takes, and the record's `id` unless it adds one. That record's times are then kept in `was`. An effect has a `participant_id`, `minutes_before`, `minutes_after`, and an `outcome` of `replaced`, `withdrawn`, `repayment_due`, `claimed` or `none`.
 
-A list has `items`, and a `next` to pass as `?after=` if there are more. A refusal has an `error`, and often a `code` or a `field`. A write that's repeated with the same `Idempotency-Key` header is done once, apart from replacing a token.
+A list has `items`, and a `next` to pass as `?after=` if there are more. A refusal has an `error`, and often a `code` or a `field`. A field that a write doesn't take gets 400 `unknown_name`. A write that takes no body accepts none or `{}`, and gives 400 for anything else. A write that's repeated with the same `Idempotency-Key` header is done once, apart from replacing a token.
 
 ## What's checked
 
@@ -146,6 +146,7 @@ Forecasts:
 - That an outing moves with its whole timesheet or not at all, and that claims keep their dates. Drawn outings, on days around the clock changes, are compared with the same ones entered on the new date. Moves also race with each other, attendance, approvals and claims, and meet simulated faults.
 - That no line is made for an outing with no record on its date. That's part of the drawn series, and is tried on either side of midnight on days when the clocks change.
 - That a forecast is given the right outings, including which are in the last 28 days, and turns its days into the right dates. Drawn histories are compared with a model that goes a day at a time.
+- That no write ignores a field in its body. Every route that writes is sent stray ones.
 - What a worker can learn of agreements and claims. While no line is live, their replies are the same with those and without. Once one is, each direct change to that outing's timesheet gets the same refusal, and their corrections read the same, whatever the line's minutes and whose it is.
 - That a worker learns nothing of any timesheet until they have a shift there.
 - Dates and time zones, including days when the clocks change, who may use each route, retries, and requests that race. slow/largest.py tries the largest outing, corrections and move, and slow/long_agreement.py amends five years of outings while others work.

@@ -11,3 +11,6 @@ limits src/main.stet
   only src/shares may use src/access.all_agreements, src/access.all_agreement_lines
   only src/shares may use src/access.all_outings, src/access.all_live_portions
   nobody may use db.unchecked
+
+  // Every other input is read by the library.
+  only src/inputs may use http.Request.any_sent

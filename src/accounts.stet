@@ -7,7 +7,7 @@ import server/http { Created }
 import server/row
 import server/verbs { Verbs }
 import ./access { Admin, Coordinator, Paging, Role }
-import ./inputs { Name }
+import ./inputs { Name, NoBody }
 
 pub fn add_routes(edit router: http.Router<Text>) {
   router.read("GET /accounts", list_accounts)
@@ -36,7 +36,7 @@ fn add_account(admin: Admin, edit tx: Tx, new: NewAccount) -> Created<Added> {
 }
 
 // The account's last token stops working.
-fn replace_token(admin: Admin, edit tx: Tx, id: Int) -> http.Response {
+fn replace_token(admin: Admin, edit tx: Tx, id: Int, _: NoBody) -> http.Response {
   token = auth.new_token()
   tx.must_change(
     "update {access.accounts_to_edit(admin)} set token_hash = {token.hash} where id = {id}"
@@ -44,6 +44,6 @@ fn replace_token(admin: Admin, edit tx: Tx, id: Int) -> http.Response {
   http.json_with_token(201, "token", token)
 }
 
-fn revoke_token(admin: Admin, edit tx: Tx, id: Int) {
+fn revoke_token(admin: Admin, edit tx: Tx, id: Int, _: NoBody) {
   tx.must_change("update {access.accounts_to_edit(admin)} set token_hash = null where id = {id}")
 }

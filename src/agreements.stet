@@ -12,7 +12,7 @@ import server/row_ids { Id }
 import server/verbs { Verbs }
 import ./access { Agreements, Coordinator, Paging }
 import ./activities
-import ./inputs { Day, Name }
+import ./inputs { Day, Name, NoBody }
 import ./participants
 import ./shares
 import ./sharing { GroupSize }
@@ -156,7 +156,13 @@ fn amend_line(
   apply_lines(coordinator, edit tx, id)
 }
 
-fn remove_line(coordinator: Coordinator, edit tx: Tx, id: Int, line_id: Int) -> WithLines {
+fn remove_line(
+  coordinator: Coordinator,
+  edit tx: Tx,
+  id: Int,
+  line_id: Int,
+  _: NoBody,
+) -> WithLines {
   lines = access.agreement_lines(coordinator).where("agreement_id = {id}")
   line = error.found(tx.find<Line>(lines, line_id))
   claimed_by = tx.one<Int>(

@@ -214,7 +214,9 @@ pub fn Books.broken_rule(self) -> Rule? {
 
   live = @claim_lines.filter(line => line.is_live())
   if any_pair(live, ClaimLine.is_version_of) { return :one_live_version }
-  if live.any(line => line.service_day != @outing(line.outing_id).day) { return :billed_on_its_date }
+  if live.any(line => line.service_day != @outing(line.outing_id).day) {
+    return :billed_on_its_date
+  }
 
   none
 }

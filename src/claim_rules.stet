@@ -35,8 +35,8 @@ claim every current: Status, next: Status {
   }
 }
 
-// Nothing that's done here stops the funder paying a line that it hasn't answered, so there's always
-// a way to keep track of that money.
+// Nothing that's done here stops the funder paying a line that it hasn't answered, so there's
+// always a way to keep track of that money.
 claim every next: Status {
   if can_become(:submitted, next) and next is not :paid | :rejected {
     can_become(next, :repayment_due)

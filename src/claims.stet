@@ -14,7 +14,7 @@ import ./access { ClaimLines, Coordinator, Paging }
 import ./calendar
 import ./changes { Revision }
 import ./claim_rules { Due, Portion, Status }
-import ./inputs { Reason }
+import ./inputs { NoBody, Reason }
 import ./outings { Outing }
 import ./shares { Total }
 
@@ -147,7 +147,7 @@ pub fn due_for(coordinator: Coordinator, edit tx: Tx, totals: sql.Rows<Total>) -
 
 // Claims for those who have no line for the outing yet. A line that was rejected or withdrawn is
 // left for a coordinator to correct and resubmit.
-fn claim_outing(coordinator: Coordinator, edit tx: Tx, id: Int) -> Created<Claim> {
+fn claim_outing(coordinator: Coordinator, edit tx: Tx, id: Int, _: NoBody) -> Created<Claim> {
   _ = outings.find(edit tx, id)
   claimed = tx.all<Int>(
     "select participant_id from {access.claim_lines(coordinator)} where outing_id = {id} and version = 1"
@@ -236,7 +236,7 @@ fn set_status(coordinator: Coordinator, edit tx: Tx, line: LineRow, next: Status
 }
 
 // The funder may pay a line after it has been withdrawn here, and that money has to go back.
-fn pay(coordinator: Coordinator, edit tx: Tx, id: Int) -> Line {
+fn pay(coordinator: Coordinator, edit tx: Tx, id: Int, _: NoBody) -> Line {
   line = find_line(coordinator, edit tx, id)
   set_status(
     coordinator,
@@ -274,13 +274,13 @@ pub fn take_back(coordinator: Coordinator, edit tx: Tx, line: LineRow, reason: S
   )
 }
 
-fn repay(coordinator: Coordinator, edit tx: Tx, id: Int) -> Line {
+fn repay(coordinator: Coordinator, edit tx: Tx, id: Int, _: NoBody) -> Line {
   set_status(coordinator, edit tx, find_line(coordinator, edit tx, id), :repaid)
   show_line(coordinator, edit tx, id)
 }
 
 // The new version is worked out from the records as they are now, and goes in a claim of its own.
-fn resubmit(coordinator: Coordinator, edit tx: Tx, id: Int) -> Created<Claim> {
+fn resubmit(coordinator: Coordinator, edit tx: Tx, id: Int, _: NoBody) -> Created<Claim> {
   line = find_line(coordinator, edit tx, id)
   history = tx.all<Status>("""
     select status from {access.claim_lines(coordinator)}

@@ -11,7 +11,7 @@ import server/verbs { Verbs }
 import ./access { Coordinator, Corrections, Paging, User }
 import ./changes { Asked, Change }
 import ./effects { Effect, Plan }
-import ./inputs { Reason }
+import ./inputs { NoBody, Reason }
 import ./outings { Outing }
 
 pub fn add_routes(edit router: http.Router<Text>) {
@@ -123,7 +123,7 @@ fn preview_correction(coordinator: Coordinator, edit tx: Tx, id: Int) -> Preview
   Preview { effects: plan_approval(coordinator, edit tx, correction).effects }
 }
 
-fn approve_correction(coordinator: Coordinator, edit tx: Tx, id: Int) -> Correction {
+fn approve_correction(coordinator: Coordinator, edit tx: Tx, id: Int, _: NoBody) -> Correction {
   correction = find_pending(coordinator, edit tx, id)
 
   // If the timesheet has just changed, this starts the transaction again. Without it, the slower of

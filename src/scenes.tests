@@ -203,8 +203,8 @@ pub fn with_day_out_claimed(
   })
 }
 
-// Starts after outing 1, which was planned for two on 2026-12-07, and passes its worker to the scene.
-// He worked from 09:00 to 12:00, and Ann and Bo stayed throughout, so each has a share of 90
+// Starts after outing 1, which was planned for two on 2026-12-07, and passes its worker to the
+// scene. He worked from 09:00 to 12:00, and Ann and Bo stayed throughout, so each has a share of 90
 // minutes. They and Cy have 40 hours in groups of 2 to 4, for all of 2026.
 pub fn with_pair_out(scene: fn(TestClient)) {
   with_people(() => {
@@ -237,7 +237,10 @@ pub fn shift_removed(id: Int) -> Text {
 }
 
 pub fn attendance_added(participant: Int, start: Str, end: Str, date: Str = "2027-02-01") -> Text {
-  times(start, end, date).put("action", "add_attendance").put("participant_id", participant).finish()
+  times(start, end, date)
+    .put("action", "add_attendance")
+    .put("participant_id", participant)
+    .finish()
 }
 
 pub fn attendance_changed(id: Int, start: Str, end: Str, date: Str = "2027-02-01") -> Text {

@@ -7,6 +7,7 @@ import server/http { Created }
 import server/row
 import server/verbs { Verbs }
 import ./access { User }
+import ./inputs { NoBody }
 import ./outings { Outing }
 import ./participants
 import ./shares
@@ -139,7 +140,7 @@ fn correct_shift(user: User, edit tx: Tx, id: Int, new: Times) -> Shift {
   corrected
 }
 
-fn remove_shift(user: User, edit tx: Tx, id: Int) {
+fn remove_shift(user: User, edit tx: Tx, id: Int, _: NoBody) {
   current = error.found(tx.find<Shift>(access.shifts(user), id))
   shifts = access.shifts_to_edit(user, edit tx, current.outing_id)
   tx.delete(shifts, current)
@@ -158,7 +159,7 @@ fn correct_attendance(user: User, edit tx: Tx, id: Int, new: Times) -> Attendanc
   corrected
 }
 
-fn remove_attendance(user: User, edit tx: Tx, id: Int) {
+fn remove_attendance(user: User, edit tx: Tx, id: Int, _: NoBody) {
   current = error.found(tx.find<Attendance>(access.attendance(user), id))
   attendance = access.attendance_to_edit(user, edit tx, current.outing_id)
   tx.delete(attendance, current)
