@@ -51,9 +51,9 @@ fn lines(status: Str) -> Text {
   describe_lines(admin().get("/claim-lines?status={status}"), "items")
 }
 
-// The lines of the first correction's claim.
-fn new_claim() -> Text {
-  describe_lines(admin().get("/claims/{admin().get("/corrections/1").int_at("claim_id")}"), "lines")
+fn new_claim(correction: Int = 1) -> Text {
+  id = admin().get("/corrections/{correction}").int_at("claim_id")
+  describe_lines(admin().get("/claims/{id}"), "lines")
 }
 
 fn made_no_claim() -> Bool { not admin().get("/corrections/1").contains("claim_id") }
@@ -247,6 +247,69 @@ test "a late payment doesn't cost someone a line that a correction would have le
     expect pay_line(1).status() == 200
     expect correct(wes, [add_di()]).starts_with("Ann 120 to 90 none")
     expect lines("submitted").starts_with("Ann v2 60")
+  })
+}
+
+// ## Undoing a correction
+
+// Ann, Bo and Cy have submitted lines of 60 minutes, with their own ids.
+fn with_three_claimed(scene: fn(TestClient)) {
+  scenes.with_pair_out(wes => {
+    _ = created(scenes.attend(wes, 1, 3, "09:00", "12:00", "2026-12-07"))
+    _ = created(admin().post("/outings/1/claims", ""))
+    scene(wes)
+  })
+}
+
+const others_return: Str = "Ann 90 to 60 replaced, Bo 90 to 60 replaced"
+
+test "someone who's removed by one correction is claimed for when another puts them back" {
+  with_three_claimed(wes => {
+    _ = correct(wes, [attendance_removed(3)])
+    expect correct(wes, [add_cy()]) == "{others_return}, Cy 0 to 60 claimed"
+    expect new_claim(2) == "Ann v3 60, Bo v3 60, Cy v2 60"
+  })
+}
+
+type Fate = withdrawn_by_hand | rejected | paid_late | repaid
+
+test "a line that a coordinator or the funder has dealt with is left for the coordinator" {
+  fate = each(Fate.all)
+  with_three_claimed(wes => {
+    if fate == :withdrawn_by_hand {
+      // The correction has the same reason.
+      body = `{"reason":"The sheet was wrong"}`
+      expect admin().post("/claim-lines/3/withdraw", body).status() == 200
+    }
+
+    if fate == :rejected { expect scenes.reject_line(3).status() == 200 }
+    _ = correct(wes, [attendance_removed(3)])
+    if fate is :paid_late | :repaid { expect pay_line(3).status() == 200 }
+    if fate == :repaid { expect scenes.repay_line(3).status() == 200 }
+
+    expect correct(wes, [add_cy()]) == "{others_return}, Cy 0 to 60 none"
+    expect lines("submitted") == "Ann v3 60, Bo v3 60"
+  })
+}
+
+test "lines come back with their shift, though the outing has no live line" {
+  scenes.with_pair_out(wes => {
+    _ = created(admin().post("/outings/1/claims", ""))
+    expect correct(wes, [scenes.shift_removed(1)]) == "Ann 90 to 0 withdrawn, Bo 90 to 0 withdrawn"
+    expect correct(wes, [shift_added("09:00", "12:00", date: "2026-12-07")])
+      == "Ann 0 to 90 claimed, Bo 0 to 90 claimed"
+    expect lines("submitted") == "Ann v2 90, Bo v2 90"
+  })
+}
+
+test "a line that an approval withdrew only comes back once no version awaits repayment" {
+  is_repaid = each(false, true)
+  with_late_payment(wes => {
+    expect correct(wes, [attendance_removed(3)]).starts_with("Ann 60 to 90 withdrawn")
+    if is_repaid { expect scenes.repay_line(1).status() == 200 }
+    outcome = if is_repaid { "claimed" } else { "none" }
+    expect correct(wes, [add_cy()])
+      == "Ann 90 to 60 {outcome}, Bo 90 to 60 replaced, Cy 0 to 60 claimed"
   })
 }
 

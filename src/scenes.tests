@@ -223,8 +223,8 @@ pub fn with_pair_out(scene: fn(TestClient)) {
 }
 
 // These return the JSON of a correction's changes.
-pub fn shift_added(start: Str, end: Str, worker: Int? = none) -> Text {
-  change = times(start, end).put("action", "add_shift")
+pub fn shift_added(start: Str, end: Str, worker: Int? = none, date: Str = "2027-02-01") -> Text {
+  change = times(start, end, date).put("action", "add_shift")
   if worker is some(id) { change.put("worker_id", id).finish() } else { change.finish() }
 }
 
