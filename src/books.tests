@@ -36,6 +36,7 @@ pub data ClaimLine is Row {
   status: Status,
   unfunded_minutes: Int,
   service_day: Int,
+  withdrawal_reason: Text? = none,
 }
 
 pub fn ClaimLine.is_live(self) -> Bool { @status is :submitted | :paid }

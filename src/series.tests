@@ -100,6 +100,10 @@ fn next_id(table_name: Str) -> Int {
 // `is_possible` is false if the change makes no sense, as when a paid line is rejected.
 data Sent { reply: Reply, is_possible: Bool = true }
 
+// The reasons that scenes gives, which tell the copy who withdrew a line.
+const by_hand: Str = "Our mistake"
+const by_approval: Str = "The sheet was wrong"
+
 fn position<T>(rows: [T], pick: Pick) -> Int? {
   if rows.is_empty() { none } else { pick % rows.size }
 }
@@ -275,6 +279,7 @@ fn Books.send(edit self, step: Step, workers: [TestClient]) -> Sent? {
       }
 
       line.status = status
+      if outcome == :withdraw { line.withdrawal_reason = by_hand }
       Sent { reply, is_possible }
     }
     :resubmit(pick) => {
@@ -483,9 +488,15 @@ fn Books.put_right(edit self, id: Int, outing_id: Int, person: Int, was_claimed:
     return if @versions(outing_id, person) == 0 { "none" } else { "claimed" }
   }
 
-  at = @claim_lines.find_where(
-    line => line.outing_id == outing_id and line.participant_id == person and line.is_live()
-  ) else return "none"
+  at = @claim_lines.find_last_where(
+    line => line.outing_id == outing_id and line.participant_id == person
+  ) else panic("they have a version")
+  if @claim_lines[at].status == :withdrawn and @claim_lines[at].withdrawal_reason == by_approval {
+    if not @awaits_repayment(outing_id, person) { @claim_for(id, outing_id, person) }
+    return if @portions_of(id).is_empty() { "none" } else { "claimed" }
+  }
+
+  if not @claim_lines[at].is_live() { return "none" }
   charged = @portions_of(@claim_lines[at].id)
   if @claim_lines[at].status == :paid {
     shares = @fresh_shares().filter(share => share.outing_id == outing_id)
@@ -498,6 +509,7 @@ fn Books.put_right(edit self, id: Int, outing_id: Int, person: Int, was_claimed:
     }
 
     @claim_lines[at].status = :repayment_due
+    @claim_lines[at].withdrawal_reason = by_approval
     return "repayment_due"
   }
 
@@ -507,6 +519,7 @@ fn Books.put_right(edit self, id: Int, outing_id: Int, person: Int, was_claimed:
   if resubmitted.portions_of(id) == charged { return "none" }
 
   @claim_lines[at].status = :withdrawn
+  @claim_lines[at].withdrawal_reason = by_approval
   if not @awaits_repayment(outing_id, person) { @claim_for(id, outing_id, person) }
   if @portions_of(id).is_empty() { "withdrawn" } else { "replaced" }
 }
@@ -681,5 +694,27 @@ test "lines follow the rules, in whatever order corrections, moves and the funde
     if is_paid_late { play_event(edit current, :settle_previous(1, :pay), workers) }
 
     for event in events { play_event(edit current, event, workers) }
+  })
+}
+
+// A participant's record, or else the shift.
+type Toggles = List<Id?> where it.size <= 4
+
+// This doesn't rely on the model's outcomes, which could share a mistake with the rules.
+test "corrections that are undone leave everyone billed as they were" (toggles: Toggles) {
+  set_time_limit(5m)
+  after_opening((current, workers) => {
+    // Bo and Cy now stay throughout, as they will whenever they're put back.
+    for event in [Event.toggle_stay(2), :toggle_stay(2), :toggle_stay(3), :claim_the_rest] {
+      play_event(edit current, event, workers)
+    }
+
+    billed = current.charged()
+    for toggle in toggles + toggles.reversed() {
+      change = books.load().toggled(toggle is none, toggle else 3)
+      expect scenes.approve(created(scenes.propose(admin(), [change.to_json()], 3))).status() == 200
+    }
+
+    expect Set.of(books.load().charged()) == Set.of(billed)
   })
 }
