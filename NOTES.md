@@ -69,7 +69,9 @@ Corrections
 - `effects` has everyone whose share on any agreement line changes, even if their total doesn't. Nobody else's line is touched.
 - Their submitted line is withdrawn, and is `replaced` by what a resubmission would claim, or just `withdrawn` if that's nothing or another version awaits repayment. If the portions would be the same, the line stays as it is, with its old `unfunded_minutes`.
 - Their paid line becomes `repayment_due` if any of its portions is above the new share on that agreement line. Otherwise it stays paid, even if the share rose.
-- If they've never had a line there, their funded minutes are `claimed`, provided that the outing had a live line just before. Lines that aren't live are left for the coordinator.
+- If they've never had a line there, their funded minutes are `claimed`, provided that the outing had a live line just before.
+- If their latest line is `withdrawn`, and an approval withdrew it, they get what a resubmission would claim, as `claimed`, even if the outing has no live line. That's nothing while another version awaits repayment. A line doesn't show who withdrew it.
+- Any other line that isn't live is left for the coordinator, as is one that was withdrawn before the migration `add_withdrawn_by_approval`.
 - Withdrawn lines take the correction's reason, and all new lines go in one claim.
 
 Forecasts

@@ -125,7 +125,7 @@ Times:
 Claims. These rules are about one person's line for one outing, so they don't stop the same hours being claimed under another outing, once the first has been moved or its records removed:
 - A new line takes the person's whole share, or else all the funded minutes that are left. That it takes nothing more is checked by the database.
 - A line can't be resubmitted while any version of it is live or awaits repayment, and a version that has stopped being live never becomes live again. A paid line can only go on to await repayment, and from there to be repaid. A line that's withdrawn before the funder answers can still go on to await repayment.
-- When a correction changes someone's share, the outcome that's chosen for them leaves no live line above the new share. Their paid line is withdrawn if it's too high, and only then. A new line is only chosen if they've had none, or to replace a submitted one, and never while a version awaits repayment. Finding those people and carrying out the outcomes is only tested.
+- When a correction changes someone's share, the outcome that's chosen for them leaves no live line above the new share. Their paid line is withdrawn if it's too high, and only then. A new line is only chosen if they've had none, or to replace one that's submitted or that an approval withdrew, and never while a version awaits repayment. Otherwise, one that an approval withdrew always comes back if anything is funded. Finding those people and carrying out the outcomes is only tested.
 
 Forecasts:
 - Until a line's hours are exceeded, the forecast finds the first day of the agreement that they won't cover, if there is one. It goes at the average pace so far, or at that of the last 28 days if the agreement is that old and that pace is greater. Turning that day into a date is only tested.
@@ -142,7 +142,7 @@ Forecasts:
 **Only tested:**
 - That each person's total is just the sum of their shares, and on the right one of their lines. The proved limits leave room for a mistake there. Totals are compared with an exact minute-by-minute model, for crowds of up to 200, and for people who have different agreements, and leave and come back.
 - That the right records are loaded and saved. After each of a drawn series of requests, stored shares and claims have to match ones worked out afresh, and a change has to be refused just when it would break a rule.
-- That an approval finds the right people and lines, carries out their outcomes, and does what its preview showed. Drawn corrections are compared with a model, with other requests between proposal and approval. Approvals also race with each other, payments and claims, and meet simulated faults.
+- That an approval finds the right people and lines, carries out their outcomes, and does what its preview showed. Drawn corrections are compared with a model, with other requests between proposal and approval. They're also mixed with late payments and moves, and undone, which has to leave everyone billed as before. Approvals also race with each other, payments and claims, and meet simulated faults.
 - That an outing moves with its whole timesheet or not at all, and that claims keep their dates. Drawn outings, on days around the clock changes, are compared with the same ones entered on the new date. Moves also race with each other, attendance, approvals and claims, and meet simulated faults.
 - That no line is made for an outing with no record on its date. That's part of the drawn series, and is tried on either side of midnight on days when the clocks change.
 - That a forecast is given the right outings, including which are in the last 28 days, and turns its days into the right dates. Drawn histories are compared with a model that goes a day at a time.

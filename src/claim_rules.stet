@@ -141,11 +141,13 @@ pub table Outcome | withdraws: Bool | claims_anew: Bool {
 pub Outcome is Json { left_alone as "none" }
 
 // `latest` and `charged` are the status and the portions of the person's latest version, if they
-// have one, and `awaits_repayment` says whether any of their versions does. `due` has their shares
-// after the correction, and `was_claimed` says whether the outing had a live line before it.
+// have one, and `withdrawn_by_approval` is about that version too. `awaits_repayment` says whether
+// any of their versions does. `due` has their shares after the correction, and `was_claimed` says
+// whether the outing had a live line before it.
 pub fn outcome(
   latest: Status?,
   charged: [Portion],
+  withdrawn_by_approval: Bool,
   awaits_repayment: Bool,
   due: [Due],
   was_claimed: Bool,
@@ -155,8 +157,13 @@ pub fn outcome(
     not is_too_high(charged, due)
   }
 
-  // Nothing that was paid is claimed again, and no line is brought back without a coordinator.
-  claim if result.claims_anew { latest is none or latest == :submitted and result.withdraws }
+  // Nothing that was paid is claimed again, and an approval only brings back what one withdrew.
+  claim if result.claims_anew {
+    latest is none
+      or (latest == :submitted and result.withdraws)
+      or (latest == :withdrawn and withdrawn_by_approval)
+  }
+
   claim if awaits_repayment { not result.claims_anew }
 
   // Only a live line is withdrawn, and money only has to go back if too much was paid.
@@ -178,6 +185,10 @@ pub fn outcome(
     result.claims_anew == (was_claimed and not portions_for(due).is_empty())
   }
 
+  claim if latest == :withdrawn and withdrawn_by_approval and not awaits_repayment {
+    result.claims_anew == not portions_for(due).is_empty()
+  }
+
   claim if result.claims_anew { not portions_for(due).is_empty() }
 
   next = portions_for(due)
@@ -191,6 +202,7 @@ pub fn outcome(
     } else {
       :repayment_due
     }
+    :withdrawn if withdrawn_by_approval and can_claim => :claimed
     :rejected | :withdrawn | :repayment_due | :repaid => :left_alone
   }
 }

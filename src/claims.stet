@@ -32,7 +32,7 @@ pub fn add_routes(edit router: http.Router<Text>) {
 
 // ## Reading
 
-pub data LineRow is Json, Row {
+pub data LineRow is Row {
   id: Id<ClaimLines>,
   claim_id: Int,
   outing_id: Int,
@@ -42,7 +42,11 @@ pub data LineRow is Json, Row {
   rejection_reason: Text?,
   withdrawal_reason: Text?,
   unfunded_minutes: Int,  // What was left out of their share, as the hours had run out.
+  withdrawn_by_approval: Bool = false,
 }
+
+pub LineRow is Json { skip withdrawn_by_approval }
+pub LineRow is row_ids.Searchable
 
 data PortionRow is Row { claim_line_id: Int, portion: Portion }
 pub data Line is Json { line: format.Flat<LineRow>, minutes: Int, portions: List<Portion> }
@@ -258,20 +262,28 @@ fn reject(coordinator: Coordinator, edit tx: Tx, id: Int, why: Why) -> Line {
 }
 
 fn withdraw(coordinator: Coordinator, edit tx: Tx, id: Int, why: Why) -> Line {
-  take_back(coordinator, edit tx, find_line(coordinator, edit tx, id), why.reason)
+  line = find_line(coordinator, edit tx, id)
+  take_back(coordinator, edit tx, line, why.reason, by_approval: false)
   show_line(coordinator, edit tx, id)
 }
 
-pub fn take_back(coordinator: Coordinator, edit tx: Tx, line: LineRow, reason: Str) {
+pub fn take_back(
+  coordinator: Coordinator,
+  edit tx: Tx,
+  line: LineRow,
+  reason: Str,
+  by_approval: Bool,
+) {
   set_status(
     coordinator,
     edit tx,
     line,
     if line.status == :paid { :repayment_due } else { :withdrawn },
   )
-  tx.must_change(
-    "update {access.claim_lines(coordinator)} set withdrawal_reason = {reason} where id = {line.id}"
-  )
+  tx.must_change("""
+    update {access.claim_lines(coordinator)}
+    set withdrawal_reason = {reason}, withdrawn_by_approval = {by_approval} where id = {line.id}
+    """)
 }
 
 fn repay(coordinator: Coordinator, edit tx: Tx, id: Int, _: NoBody) -> Line {

@@ -21,6 +21,7 @@ test "an outing is claimed once, with a line for each participant" {
     made = claim_for(1)
     expect made.text_at("service_date") == "2027-02-01"
     expect [0, 1, 2].map(at => made.int_at("lines.{at}.minutes")) == [80, 50, 20]
+    expect not made.contains("withdrawn_by_approval")
     expect made.json_at("lines.1.portions") == `[{"agreement_line_id":2,"minutes":50}]`
     expect admin().get("/claims/1").body == made.body
     expect admin().get("/claim-lines?participant_id=2").json_at("items")

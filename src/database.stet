@@ -363,5 +363,10 @@ pub Migrations is db.Schema {
       "outing",
       "new.date = old.date or not exists (select 1 from claim_line where outing_id = new.id and is_live)",
     ),
+    // Lines that are already withdrawn count as withdrawn by hand, so no approval brings them back.
+    db.step(
+      "add_withdrawn_by_approval",
+      "alter table claim_line add withdrawn_by_approval boolean not null default false",
+    ),
   ]
 }

@@ -42,6 +42,19 @@ test "a line that was withdrawn before repayments were tracked stays so" {
   })
 }
 
+test "an approval doesn't bring back a line from before it was recorded who withdrew one" {
+  withdrawn: Sql = """
+    update claim_line set status = 'withdrawn', withdrawal_reason = 'The sheet was wrong'
+    """
+  test_db.run(main.main, Migrations.steps[..15], inserts: [claimed_outing, withdrawn], () => {
+    scenarios.start(["TIME_ZONE=Australia/Sydney"])
+    _ = scenes.created(scenes.propose(admin(), [scenes.shift_changed(1, "09:00", "11:00")]))
+    expect scenes.approve(1).json_at("effects")
+      == `[{"participant_id":1,"minutes_before":60,"minutes_after":120,"outcome":"none"}]`
+    expect scenes.resubmit_line(1).int_at("lines.0.minutes") == 120
+  })
+}
+
 test "a line that was paid before repayments were tracked has to be repaid" {
   test_db.run(main.main, Migrations.steps[..15], inserts: [claimed_outing], () => {
     expect scenes.withdraw_line(1).text_at("status") == "repayment_due"

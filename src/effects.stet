@@ -43,6 +43,7 @@ pub fn plan(coordinator: Coordinator, edit tx: Tx, outing_id: Int, proposed: [Ch
     outcome = claim_rules.outcome(
       latest: line?.status,
       charged: last?.portions else [],
+      withdrawn_by_approval: line?.withdrawn_by_approval else false,
       awaits_repayment: awaiting_repayment.has(participant_id),
       due: theirs,
       was_claimed: was_claimed,
@@ -98,7 +99,10 @@ pub fn Plan.carry_out(self, coordinator: Coordinator, edit tx: Tx, reason: Str) 
   @revision.save(coordinator, edit tx)
 
   // These come first, since `recalculate` refuses to leave a live line too high.
-  for line in @withdrawals { claims.take_back(coordinator, edit tx, line, reason) }
+  for line in @withdrawals {
+    claims.take_back(coordinator, edit tx, line, reason, by_approval: true)
+  }
+
   shares.recalculate(edit tx, @outing_id)
 
   new_claim = try @new_claim
