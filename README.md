@@ -9,6 +9,7 @@ It slices an outing wherever someone comes or goes, and shares each slice's work
 - **A line for groups of 1 to 4 agrees to a whole worker,** since the agreed share comes from a line's smallest group. On a four-hour outing planned for four, someone whose companions leave after an hour then pays 195 minutes, and not 60. So enter separate lines for groups of 1 and for groups of 2 to 4. They then pay 105.
 - **Any worker is trusted with any unclaimed outing,** which is one with no live claim line. By submitting a shift for it they can see, change or remove its attendance, and they can then remove the shift.
 - **An outing can't move while it has a live line.** Withdraw its lines, move it, and resubmit them, which gives them the new `service_date`. Any that were paid have to be repaid before they're resubmitted. Pending corrections become `stale`, and have to be proposed again.
+- **Repaying a line doesn't claim it again.** While a late payment awaits repayment, an approval withdraws that person's submitted line instead of replacing it. Resubmit it afterwards. `GET /claim-lines?status=withdrawn&latest=true` lists such lines.
 - **A worker may learn that an outing has a live claim line,** since their changes to its timesheet are then refused with `outing_claimed`, and they have to propose a correction. Reply times aren't hidden. A change that alters a share takes a few milliseconds longer, which can show that someone there has an agreement.
 
 ## An outing that's entered under the day before
@@ -16,7 +17,7 @@ It slices an outing wherever someone comes or goes, and shares each slice's work
 Times may run into the morning after an outing's date, and can be entered in any order. But no line is made unless one of the outing's shifts or attendance records starts on its own date, in TIME_ZONE. A claim, a resubmission, or an approval or its preview, that would otherwise make one gets 409 `wrong_date`, and changes nothing. An approval is judged by the timesheet that it would leave.
 
 That doesn't catch everything:
-- One record that starts on the date is enough, even at 23:59, and whoever's it is. All of the next morning is then claimed under the outing's date and agreements, as it is for a night out.
+- One record that starts on the date is enough, even at 23:59, whoever it belongs to. All of the next morning is then claimed under the outing's date and agreements, as it is for a night out.
 - Lines that already exist stay as they are, even if a later change takes the last record off the date.
 - Shares and forecasts still count the time under the outing's date.
 - If the date and the times are wrong by the same number of days, nothing shows it. Moving the outing puts that right.
@@ -25,7 +26,7 @@ Moving doesn't put a `wrong_date` outing right by itself, since its times move t
 1. Withdraw any live lines.
 2. Note its times, and remove its attendance and shifts.
 3. Give it the right `date` with `PUT /outings/:id`, and enter the records again.
-4. Claim it, and resubmit the lines that it had. Any that were paid have to be repaid first.
+4. Resubmit any lines that it had, once those that were paid are repaid, and claim it for everyone else.
 
 ## Running it
 
@@ -36,7 +37,9 @@ Build it with `stet build`, which writes tmp/main. Postgres 14 or later has to b
 
 That serves http://127.0.0.1:8080 on a development database. In production, set DATABASE_URL and run the program itself. HOST and PORT say where it listens, and HOSTS lists the names that it answers to. TIME_ZONE is the provider's, and is UTC if it isn't set.
 
-Stop any build from before the migration `add_correction_day` when you upgrade. Once that has run, such a build can't make a claim, save a proposed correction, or start again. One from before `track_repayments` can't withdraw a paid line or read one that has a new status either, and one from before `mark_stale_shares` can't save a change that affects shares.
+Stop any build from before the migration `add_withdrawn_by_approval` when you upgrade. Such a build gives 500 where the database refuses a move or a new version, and the lines that its approvals withdraw count as withdrawn by hand. One from before `add_correction_day` can't make a claim, save a proposed correction, or start again. One from before `track_repayments` can't withdraw a paid line or read one that has a new status either, and one from before `mark_stale_shares` can't save a change that affects shares.
+
+An outing that moved before the migration `date_stays_while_live` may still have live lines under its old date. Withdraw and resubmit any whose claim's `service_date` isn't the outing's `date`.
 
 Builds from before the migration `mark_stale_on_truncate` could round a share a minute too low, where a group or a line's smallest group was over 22. Saving the outing again with `PUT /outings/:id` corrects its shares.
 
@@ -125,7 +128,7 @@ Times:
 Claims. These rules are about one person's line for one outing, so they don't stop the same hours being claimed under another outing, once the first has been moved or its records removed:
 - A new line takes the person's whole share, or else all the funded minutes that are left. That it takes nothing more is checked by the database.
 - A line can't be resubmitted while any version of it is live or awaits repayment, and a version that has stopped being live never becomes live again. A paid line can only go on to await repayment, and from there to be repaid. A line that's withdrawn before the funder answers can still go on to await repayment.
-- When a correction changes someone's share, the outcome that's chosen for them leaves no live line above the new share. Their paid line is withdrawn if it's too high, and only then. A new line is only chosen if they've had none, or to replace one that's submitted or that an approval withdrew, and never while a version awaits repayment. Otherwise, one that an approval withdrew always comes back if anything is funded. Finding those people and carrying out the outcomes is only tested.
+- When a correction changes someone's share, the outcome that's chosen for them leaves no live line above the new share. Their paid line is withdrawn if it's too high, and only then. A new line is only chosen if they've had none, or to replace one that's submitted or that an approval withdrew, and never while a version awaits repayment. If an approval withdrew their latest line, and none awaits repayment, a new one is chosen whenever anything is funded. Finding those people and carrying out the outcomes is only tested.
 
 Forecasts:
 - Until a line's hours are exceeded, the forecast finds the first day of the agreement that they won't cover, if there is one. It goes at the average pace so far, or at that of the last 28 days if the agreement is that old and that pace is greater. Turning that day into a date is only tested.
