@@ -6,21 +6,17 @@
 3. A rejected claim line can be resubmitted, but only one version is ever live.
 4. Nobody is counted in two places at once, as a worker or as a participant.
 5. No more is claimed against an agreement line than the hours that it funds.
-6. A correction never leaves someone charged for more than the records support.
+6. No change, whether it's direct or an approved correction, leaves a live line charging more than the records support.
 7. Workers never see agreements or claims, and never change each other's shifts. Replies to a worker never depend on a claim's minutes, or on whose it is.
-8. A line that was paid is never claimed again until it's been repaid: no version is made while another is paid or awaits repayment.
-9. A line whose use exceeds its hours is given the date on which they really ran out.
-10. A correction takes effect whole and once, or not at all, however requests race.
-11. If nothing else changes meanwhile, approval does exactly what its preview showed.
-12. After an approval, no live line is too high, and nothing that was paid has been claimed again.
-13. An outing moves with its whole timesheet, or nothing changes.
-14. A moved outing has the shares that it would have had if it had been entered on that date, with those clock times.
-15. An outing's date never changes while it has a live line.
-16. No line is made for an outing unless one of its shifts or attendance records starts on its date.
+8. A line that was paid is never claimed again until it's been repaid. No resubmission or approval makes a version while another is paid or awaits repayment.
+9. An agreement line whose use exceeds its hours is given the date on which they really ran out.
+10. A correction takes effect whole and once, or not at all, however requests race. If nothing else changes meanwhile, its approval does exactly what its preview showed.
+11. An outing moves with its whole timesheet, or nothing changes. It then has the shares that it would have had if it had been entered on that date, with those clock times.
+12. An outing's date never changes while it has a live line.
+13. No line is made for an outing unless one of its shifts or attendance records starts on its date.
 
 ## Other rules
 Shares
-- Each outing is planned for a group size. A person's agreed share is one worker divided by the smallest group of their line that permits that size, or failing that of their next line for larger groups. When others leave, a charge may rise as far as that, and the provider bears the rest.
 - It doesn't matter why a group is small. A late arrival, an absence or an extra worker is treated as an early departure is, so time that is meant to be one to one needs an outing of its own.
 - A group size that isn't whole is rounded up to find a line, so five people with two workers match a line for groups of three.
 - If no line permits the size, the person's next line for larger groups is used. If they have none, the time isn't charged.
@@ -29,16 +25,16 @@ Shares
 
 Outings and timesheets
 - The outing's date decides which agreements apply, even if it runs past midnight.
-- Correcting an outing's planned group size can change everyone's agreed share of it.
-- Times are whole minutes that have already passed, within 36 hours after the outing's day starts. When the clocks change, the minutes that really passed are the ones that count.
-- Workers aren't rostered, since relief workers step in at short notice.
-- A worker sees and changes only their own shifts, and the attendance of outings where they have one. So they submit their shift first, which they may do for any unclaimed outing. There, a refusal for an overlap tells them that the participant was recorded somewhere at that time.
-- While an outing has any live line, a worker may not add, change or remove its shifts or attendance, though they may still read them. They get a 400, 403 or 404 if one applies, and otherwise always the same 409, `outing_claimed`. It suggests proposing a correction.
+- Changing an outing's planned group size can change everyone's agreed share of it.
+- Times are whole minutes that have already passed, within 36 hours after the outing's day starts.
+- A worker sees and changes only their own shifts, and the attendance of outings where they have one, so they submit their shift first. A refusal for an overlap then tells them that the participant was recorded somewhere at that time.
+- A worker may still read a claimed outing's timesheet. Their change to it gets a 400, 403 or 404 if one applies, and otherwise always the same 409, `outing_claimed`.
+- A move and the check for `wrong_date` both read times in today's TIME_ZONE, even if the outing was entered under another.
 
 Moving an outing
-- A coordinator moves one by giving it another `date`. Its shifts and attendance move by as many calendar days, and keep their ids, people and clock times. Those are read in today's TIME_ZONE, even if the outing was entered under another.
-- It gets 400 `bad_times` if a moved time breaks a rule for times, including that it has passed, or if the clocks skip or repeat it. A time may move out of a repeated hour.
-- Failing that, it gets 409 `overlap` if someone would be in two places at once, and then `would_overcharge` if any line is live. That refusal gives the first live line's id. Lines that aren't live don't stop a move, even if they await repayment.
+- Its shifts and attendance move by as many calendar days, and keep their ids, people and clock times.
+- A move gets 400 `bad_times` if a moved time breaks a rule for times, including that it has passed, or if the clocks skip or repeat it. A time may move out of a repeated hour.
+- Failing that, it gets 409 `overlap` if someone would be in two places at once, and then `would_overcharge`, with the first live line's id, if any line is live.
 
 Agreements
 - Funded hours are a worker's hours, so three hours in a group of three use one funded hour.
@@ -47,14 +43,12 @@ Agreements
 
 Claims
 - Claims are in minutes, and have no prices. A coordinator passes them on to the funder, and enters the answers.
-- A claim's `service_date` is the date that its outing had when the claim was made, and never changes.
-- `wrong_date` is the last refusal of a claim, a resubmission or an approval, so it's only given if a line would otherwise be made. A record's start is read in today's TIME_ZONE, even if the outing was entered under another.
 - A claim line is one participant's charge for one outing. It's live while it's submitted or paid.
-- Only a submitted line can become `paid` or `rejected`. A submitted or rejected line that's withdrawn becomes `withdrawn`, and a paid one `repayment_due`. Only that can become `repaid`, which a coordinator enters once the money has gone back outside the service.
-- Paying any `withdrawn` line makes it `repayment_due`. A later version stays as it is, and can still be paid, rejected or withdrawn.
-- A line that awaits repayment isn't live, so its hours are free and its records can be corrected. Time that's moved to another outing can be claimed there as a new line, while the first still awaits repayment.
-- Lines that were withdrawn before repayments were tracked stay `withdrawn`, even if they had been paid, until that payment is entered again.
-- Only a line's latest version can be resubmitted, once it's rejected, withdrawn or repaid. Until then its hours are free for other claims. The refusal is `replaced`, then `still_live`, then `repayment_due` if any version awaits repayment, and then `nothing_to_claim`.
+- A claim's `service_date` is the date that its outing had when the claim was made, and never changes.
+- Only a submitted line can become `paid` or `rejected`, and only a submitted or rejected one `withdrawn`.
+- A line that isn't live, even one that awaits repayment, uses no funded hours, and doesn't stop its outing from being changed or moved.
+- A late payment leaves any later version as it is, and that can still be paid, rejected or withdrawn.
+- Only a line's latest version can be resubmitted, once it's rejected, withdrawn or repaid. The refusal is `replaced`, then `still_live`, then `repayment_due` if any version awaits repayment, then `nothing_to_claim`, and then `wrong_date`, which is a claim's last refusal too.
 - When hours run short, the first claim to be made gets them. A line shows what was left out as `unfunded_minutes`, and someone with nothing funded gets no line.
 - Any direct change that would make a live line too high, including a late shift or attendance, is refused until that line is rejected or withdrawn. The refusal gives the line's id. A direct change that raises a share leaves the line as it is.
 
@@ -63,15 +57,13 @@ Corrections
 - Another outing's record gets 404, and naming a record twice gets 400. A shift that a worker adds is shown with their `worker_id`.
 - Workers see only their own corrections, and never `effects` or `claim_id`. A coordinator may approve their own.
 - Only a pending correction can be previewed, approved or declined, and one that's refused stays pending.
-- Only the resulting timesheet is judged. The refusal is `stale` if a named record is gone or no longer matches `was`, or if the outing has moved from the day that it was proposed for, then `overlap`, `outing_full` and `wrong_date`.
-- A correction's times don't move with its outing, so one that's pending has to be proposed again.
+- Only the resulting timesheet is judged. The refusal is `stale` if a named record is gone or no longer matches `was`, or if the outing isn't on the day that it was proposed for, then `overlap`, `outing_full` and `wrong_date`.
 - Approval goes by the records and claims as they are then, even if they've changed since a preview. It doesn't ask again whether the proposer may make the changes.
 - `effects` has everyone whose share on any agreement line changes, even if their total doesn't. Nobody else's line is touched.
-- Their submitted line is withdrawn, and is `replaced` by what a resubmission would claim, or just `withdrawn` if that's nothing or another version awaits repayment. If the portions would be the same, the line stays as it is, with its old `unfunded_minutes`.
+- Their submitted line is withdrawn, and is `replaced` by what a resubmission would claim, or just `withdrawn` if that's nothing or rule 8 forbids it. If the portions would be the same, the line stays as it is, with its old `unfunded_minutes`.
 - Their paid line becomes `repayment_due` if any of its portions is above the new share on that agreement line. Otherwise it stays paid, even if the share rose.
 - If they've never had a line there, their funded minutes are `claimed`, provided that the outing had a live line just before.
-- If their latest line is `withdrawn`, and an approval withdrew it, they get what a resubmission would claim, as `claimed`, even if the outing has no live line. That's nothing while another version awaits repayment. A line doesn't show who withdrew it.
-- Any other line that isn't live is left for the coordinator, as is one that was withdrawn before the migration `add_withdrawn_by_approval`.
+- If their latest line is `withdrawn`, and an approval withdrew it, what a resubmission would claim is `claimed`, even if the outing has no live line. Any other line that isn't live is left for the coordinator. A line doesn't show who withdrew it.
 - Withdrawn lines take the correction's reason, and all new lines go in one claim.
 
 Forecasts
