@@ -1,6 +1,9 @@
 import keys
 import server/scenarios
-import ./scenes { add_account, admin, agree, created, line, with_beach_day, with_people }
+import ./scenes {
+  add_account, admin, agree, chargeable_minutes, claim_for, created, line, with_beach_day,
+  with_people,
+}
 
 with scenarios
 with Keys, keys.KeyChecks = scenes.test_keys()
@@ -42,10 +45,6 @@ test "two of a person's lines never fund the same activity, day and group size" 
   })
 }
 
-fn chargeable_minutes() -> Int {
-  admin().get("/outings/1/shares").int_at("chargeable_minutes")
-}
-
 const january: Str = `{"reference":"Amended","starts_on":"2027-01-01","ends_on":"2027-01-31"}`
 
 test "each amendment reaches the outings that have already happened" {
@@ -74,7 +73,7 @@ test "an amendment can't make two lines overlap" {
 
 test "an amendment can't take away what a live line was claimed against" {
   with_beach_day(_ => {
-    _ = created(admin().post("/outings/1/claims", ""))
+    _ = created(claim_for(1))
     expect admin().put("/agreements/1", january).text_at("code") == "would_overcharge"
     expect admin().put("/agreements/1/lines/1", line("10", 3, 3)).text_at("code")
       == "would_overcharge"
@@ -89,7 +88,7 @@ test "an amendment can't take away what a live line was claimed against" {
 
 test "another agreement's line isn't found, even if it has been claimed against" {
   with_beach_day(_ => {
-    _ = created(admin().post("/outings/1/claims", ""))
+    _ = created(claim_for(1))
     expect admin().delete("/agreements/1/lines/2").status() == 404
   })
 }

@@ -1,14 +1,11 @@
-import json
 import keys
 import server/scenarios
-import ./scenes { add_account, admin, agree, created, line, plan_outing, with_people }
+import ./scenes {
+  add_account, admin, agree, between, claim_for, created, line, plan_outing, with_people,
+}
 
 with scenarios
 with Keys, keys.KeyChecks = scenes.test_keys()
-
-fn between(starts_at: Str, ends_at: Str) -> json.Writer {
-  json.object().put("starts_at", starts_at).put("ends_at", ends_at)
-}
 
 // Records one worker with Ann, whose one-to-one agreement is for the outing's date alone, and
 // returns the minutes that are claimed.
@@ -19,7 +16,7 @@ fn claim_one_to_one(date: Str, starts_at: Str, ends_at: Str) -> Int {
   stay = between(starts_at, ends_at).put("participant_id", 1).finish()
   _ = created(wes.post("/outings/{outing}/attendance", stay))
 
-  minutes = admin().post("/outings/{outing}/claims", "").int_at("lines.0.minutes")
+  minutes = claim_for(outing).int_at("lines.0.minutes")
   expect admin().get("/outings/{outing}/shares").int_at("supplied_minutes") == minutes
   minutes
 }
@@ -216,7 +213,7 @@ test "an outing is claimed just if someone starts before the midnight that ends 
   times = [0, 1, 2].map(who => Times { first: if who == first { slot } else { 13 }, last: 14 })
   with_people(() => {
     expect enter(date, Sheet { wes: times[0], ann: times[1], bo: times[2] })
-    reply = admin().post("/outings/1/claims", "")
+    reply = claim_for(1)
     expect if is_on_the_day {
       reply.status() == 201
     } else {

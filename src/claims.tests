@@ -1,4 +1,3 @@
-import json
 import keys
 import sql
 import tasks
@@ -6,14 +5,13 @@ import server/scenarios
 import ./books
 import ./claim_rules { Status }
 import ./scenes {
-  admin, agree, attend, created, line, pay_line, plan_outing, refusal_of, reject_line, repay_line,
-  with_one_to_one_claimed, resubmit_line, with_beach_day, withdraw_line, work, is_conflict,
+  admin, agree, attend, between, claim_for, created, is_conflict, line, pay_line, plan_outing,
+  refusal_of, reject_line, repay_line, resubmit_line, with_beach_day, with_one_to_one_claimed,
+  withdraw_line, work,
 }
 
 with scenarios
 with Keys, keys.KeyChecks = scenes.test_keys()
-
-fn claim_for(outing: Int) -> scenarios.Reply { admin().post("/outings/{outing}/claims", "") }
 
 test "an outing is claimed once, with a line for each participant" {
   with_beach_day(wes => {
@@ -351,8 +349,7 @@ fn with_next_morning(scene: fn(scenarios.TestClient)) {
 }
 
 fn start_shift_at(time: Str) {
-  times =
-    json.object().put("starts_at", "{time}:00+11:00").put("ends_at", "{next_day}T12:00:00+11:00")
+  times = between("{time}+11:00", "{next_day}T12:00+11:00")
   expect admin().put("/shifts/1", times.finish()).status() == 200
 }
 

@@ -2,15 +2,13 @@ import keys
 import server/scenarios { Reply, TestClient }
 import ./books
 import ./scenes {
-  admin, approve, preview, with_day_out, attendance_added, attendance_changed, attendance_removed,
-  created, decline, is_conflict, propose, shift_added, shift_changed, shift_removed,
-  with_day_out_claimed,
+  add_di, admin, approve, attendance_added, attendance_changed, attendance_removed, claim_for,
+  created, decline, is_conflict, preview, propose, shift_added, shift_changed, shift_removed,
+  with_day_out, with_day_out_claimed,
 }
 
 with scenarios
 with Keys, keys.KeyChecks = scenes.test_keys()
-
-fn add_di() -> Text { attendance_added(4, "09:00", "15:00") }
 
 fn listed(client: TestClient, query: Str = "") -> List<Int> {
   page = client.get("/corrections{query}")
@@ -315,7 +313,7 @@ test "a correction is stale while its outing is on another day, even if it only 
 test "a correction that's proposed after a move is claimed for the new date" {
   with_day_out(["40", "40", "40", "40"], (wes, _) => {
     expect scenes.move_outing(1, 3, "2027-02-08").status() == 200
-    _ = created(admin().post("/outings/1/claims", ""))
+    _ = created(claim_for(1))
     expect propose(wes, [add_di()]).text_at("code") == "bad_times"
 
     change = scenes.times("09:00", "15:00", "2027-02-08").put("action", "add_attendance")

@@ -3,7 +3,7 @@ import sql
 import server/scenarios
 import server/test_db
 import ./main
-import ./scenes { admin, times }
+import ./scenes { admin, chargeable_minutes, times }
 
 with scenarios
 with Keys, keys.KeyChecks = scenes.test_keys()
@@ -30,7 +30,7 @@ test "the rules about shares can be added to a database that has claims" {
   test_db.run(main.main, before_those_rules, inserts: [claimed_outing], () => {
     expect scenes.refusal_of("delete from share") == "it broke the rule claims_within_shares"
     expect admin().put("/shifts/1", times("09:00", "11:00").finish()).status() == 200
-    expect admin().get("/outings/1/shares").int_at("chargeable_minutes") == 120
+    expect chargeable_minutes() == 120
   })
 }
 

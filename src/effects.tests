@@ -4,16 +4,15 @@ import sim
 import server/scenarios { Reply, TestClient }
 import ./books
 import ./scenes {
-  admin, approve, attendance_added, attendance_changed, attendance_removed, created, is_conflict,
-  pay_line, preview, propose, race, resubmit_line, shift_added, with_day_out, with_day_out_claimed,
+  add_di, admin, approve, attendance_added, attendance_changed, attendance_removed, claim_for,
+  created, is_conflict, pay_line, preview, propose, race, resubmit_line, shift_added, with_day_out,
+  with_day_out_claimed,
 }
 
 with scenarios
 with Keys, keys.KeyChecks = scenes.test_keys()
 
 const names: [Str] = ["", "Ann", "Bo", "Cy", "Di"]
-
-fn add_di() -> Text { attendance_added(4, "09:00", "15:00") }
 
 // Has a correction approved, which has to go as its preview showed, and describes its effects.
 fn correct(proposer: TestClient, changes: [Text]) -> Text {
@@ -154,7 +153,7 @@ test "nothing is claimed for an outing that had no live line" {
   was_rejected = each(false, true)
   with_day_out(["40", "40", "40", "40"], (wes, _) => {
     if was_rejected {
-      _ = created(admin().post("/outings/1/claims", ""))
+      _ = created(claim_for(1))
       for id in 1..=3 { expect scenes.reject_line(id).status() == 200 }
     }
 
@@ -200,7 +199,7 @@ fn add_cy() -> Text { attendance_added(3, "09:00", "12:00", "2026-12-07") }
 // all the same.
 fn with_late_payment(scene: fn(TestClient)) {
   scenes.with_pair_out(wes => {
-    _ = created(admin().post("/outings/1/claims", ""))
+    _ = created(claim_for(1))
     expect correct(wes, [add_cy()])
       == "Ann 90 to 60 replaced, Bo 90 to 60 replaced, Cy 0 to 60 claimed"
 
@@ -256,7 +255,7 @@ test "a late payment doesn't cost someone a line that a correction would have le
 fn with_three_claimed(scene: fn(TestClient)) {
   scenes.with_pair_out(wes => {
     _ = created(scenes.attend(wes, 1, 3, "09:00", "12:00", "2026-12-07"))
-    _ = created(admin().post("/outings/1/claims", ""))
+    _ = created(claim_for(1))
     scene(wes)
   })
 }
@@ -294,7 +293,7 @@ test "a line that a coordinator or the funder has dealt with is left for the coo
 
 test "lines come back with their shift, though the outing has no live line" {
   scenes.with_pair_out(wes => {
-    _ = created(admin().post("/outings/1/claims", ""))
+    _ = created(claim_for(1))
     expect correct(wes, [scenes.shift_removed(1)]) == "Ann 90 to 0 withdrawn, Bo 90 to 0 withdrawn"
     expect correct(wes, [shift_added("09:00", "12:00", date: "2026-12-07")])
       == "Ann 0 to 90 claimed, Bo 0 to 90 claimed"
@@ -407,7 +406,7 @@ test "a late payment that races with an approval is kept, and the line follows t
 test "a claim that races with an approval ends up with the corrected minutes" {
   with_day_out(["40", "40", "40", "40"], (wes, _) => {
     id = created(propose(wes, [add_di()]))
-    replies = race(i => if i == 0 { approve(id) } else { admin().post("/outings/1/claims", "") })
+    replies = race(i => if i == 0 { approve(id) } else { claim_for(1) })
     expect replies.map(reply => reply.status()) == [200, 201]
     expect books.load().charged().map(each => each.minutes) == [90, 90, 90, 90]
   })

@@ -1,6 +1,6 @@
 import keys
 import server/scenarios { TestClient }
-import ./scenes { admin, agree, clock_time, created, line, with_beach_day }
+import ./scenes { admin, agree, claim_for, clock_time, created, line, with_beach_day }
 
 with scenarios
 with Keys, keys.KeyChecks = scenes.test_keys()
@@ -26,7 +26,7 @@ test "agreements that will run out early are listed soonest first, claimed or no
     expect short.text_at("items.0.runs_out_on") == "2027-03-14"
     expect short.text_at("items.1.runs_out_on") == "2027-04-01"
 
-    _ = created(admin().post("/outings/1/claims", ""))
+    _ = created(claim_for(1))
     expect scenes.reject_line(1).status() == 200
     expect admin().get("/agreements/running-out").body == short.body
   })

@@ -5,7 +5,7 @@ import server/request_search
 import server/scenarios { Reply }
 import server/test_db
 import ./books
-import ./scenes { add_account, admin, attend, created, line, times, with_server, work }
+import ./scenes { add_account, admin, attend, claim_for, created, line, times, with_server, work }
 
 with scenarios
 with Keys, keys.KeyChecks = scenes.test_keys()
@@ -111,7 +111,7 @@ test "workers never see agreements or claims, or change each other's shifts" {
 // Outing 1 is claimed, and each participant's agreement and line have their id.
 test "a write to a path that names nothing gets 404, whatever its ids name elsewhere" {
   scenes.with_beach_day(_ => {
-    _ = created(admin().post("/outings/1/claims", ""))
+    _ = created(claim_for(1))
     before = books.load()
     for agreement in 1..=4 {
       for line_id in 1..=4 {
@@ -130,7 +130,7 @@ test "a write to a path that names nothing gets 404, whatever its ids name elsew
       admin().put("/outings/4", `{"title":"No","activity_id":1,"planned_group":2}`),
       admin().post("/outings/4/shifts", times("09:00", "10:00").put("worker_id", 2).finish()),
       attend(admin(), 4, 1, "09:00", "10:00"),
-      admin().post("/outings/4/claims", ""),
+      claim_for(4),
       scenes.propose(admin(), [scenes.attendance_removed(1)], outing: 4),
       scenes.approve(4),
       scenes.decline(4),

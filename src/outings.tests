@@ -1,11 +1,10 @@
-import json
 import keys
 import sql
 import server/scenarios { Reply, TestClient }
 import ./books
 import ./scenes {
-  add_account, admin, agree, created, is_conflict, line, plan_outing, race, with_beach_day,
-  with_people,
+  add_account, admin, agree, between, claim_for, created, is_conflict, line, plan_outing, race,
+  with_beach_day, with_people,
 }
 
 with scenarios
@@ -35,22 +34,17 @@ test "correcting an outing's activity changes its shares, unless they've been cl
       `{"title":"Gallery","activity_id":2,"planned_group":3}`,
     )
     expect admin().put("/outings/1", art).text_at("title") == "Gallery"
-    expect admin().post("/outings/1/claims", "").text_at("code") == "nothing_to_claim"
+    expect claim_for(1).text_at("code") == "nothing_to_claim"
     expect admin().put("/outings/1", swimming).status() == 200
-    expect admin().post("/outings/1/claims", "").status() == 201
+    expect claim_for(1).status() == 201
     expect admin().put("/outings/1", art).text_at("code") == "would_overcharge"
   })
 }
 
 // ## Moving
 
-// These leave out the seconds, as in "2026-12-07T09:00+11:00".
 fn moment(text: Str) -> Moment {
-  time.parse("{text[..16]}:00{text[16..]}") else panic("it's a time")
-}
-
-fn between(starts_at: Str, ends_at: Str) -> json.Writer {
-  json.object().put("starts_at", moment(starts_at)).put("ends_at", moment(ends_at))
+  time.parse(scenes.with_seconds(text)) else panic("it's a time")
 }
 
 // Starts after outing 1, which was planned for two on the date of `start`, and passes its worker to
@@ -206,7 +200,7 @@ test "only an outing with no records can move to the future" {
 
 test "a claim keeps its service date, and a later one gets the new date" {
   with_morning_out(_ => {
-    _ = created(admin().post("/outings/1/claims", ""))
+    _ = created(claim_for(1))
     for id in [1, 2] { expect scenes.reject_line(id).status() == 200 }
     expect move_to_date("2026-12-08").status() == 200
 
@@ -220,7 +214,7 @@ test "a claim keeps its service date, and a later one gets the new date" {
 test "an outing can't move onto a time when someone is elsewhere" {
   (is_worker, is_claimed) = (each(false, true), each(false, true))
   with_morning_out(wes => {
-    if is_claimed { _ = created(admin().post("/outings/1/claims", "")) }
+    if is_claimed { _ = created(claim_for(1)) }
     other = plan_outing(2, "2026-12-08")
     _ = created(
       if is_worker {
@@ -247,7 +241,7 @@ test "a live line stops a move, whether the share would fall, stay or rise" {
   is_paid = each(false, true)
   with_night_out("2026-12-08T06:00+11:00", _ => {
     _ = created(agree(1, [line("40", 2, 4)]))
-    _ = created(admin().post("/outings/1/claims", ""))
+    _ = created(claim_for(1))
     expect scenes.reject_line(2).status() == 200
     if is_paid { expect scenes.pay_line(1).status() == 200 }
 
@@ -266,7 +260,7 @@ test "a live line stops a move, whether the share would fall, stay or rise" {
 
 test "an outing keeps its date while a line is live" {
   scenes.with_pair_out(_ => {
-    _ = created(admin().post("/outings/1/claims", ""))
+    _ = created(claim_for(1))
     expect scenes.reject_line(2).status() == 200
     for is_paid in [false, true] {
       if is_paid { expect scenes.pay_line(1).status() == 200 }
@@ -356,11 +350,7 @@ test "attendance that's added during a move goes with it, or is refused" {
 test "a claim that races with a move has the date and the agreement of the same day" {
   with_morning_out(_ => {
     _ = created(agree(1, [line("40", 2, 4)]))
-    replies = race(i => if i == 0 {
-      move_to_date("2027-01-04")
-    } else {
-      admin().post("/outings/1/claims", "")
-    })
+    replies = race(i => if i == 0 { move_to_date("2027-01-04") } else { claim_for(1) })
 
     (date, line_id) = if replies[0].status() == 200 { ("2027-01-04", 3) } else { ("2026-12-07", 1) }
     expect replies[0].status() == 200 or is_conflict(replies[0], "would_overcharge")
@@ -373,7 +363,7 @@ test "a line that's made during a move stops it, or has the new date" {
   is_resubmitted = each(false, true)
   with_morning_out(_ => {
     if is_resubmitted {
-      _ = created(admin().post("/outings/1/claims", ""))
+      _ = created(claim_for(1))
       for id in [1, 2] { expect scenes.reject_line(id).status() == 200 }
     }
 

@@ -1,6 +1,6 @@
 import keys
 import server/scenarios
-import ./scenes { add_account, admin, with_server }
+import ./scenes { add_account, with_server }
 
 with scenarios
 with Keys, keys.KeyChecks = scenes.test_keys()

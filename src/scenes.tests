@@ -99,9 +99,19 @@ pub fn clock_time(minute: Int) -> Text {
   "{(minute / 60 % 24).zero_pad(2)}:{(minute % 60).zero_pad(2)}"
 }
 
+// A test may leave the seconds out of a time, as in "2026-12-07T09:00+11:00".
+pub fn with_seconds(time: Str) -> Text {
+  if time[16..].starts_with(":") { time } else { "{time[..16]}:00{time[16..]}" }
+}
+
+// Begins a body with two times, which each have their date and offset.
+pub fn between(starts_at: Str, ends_at: Str) -> json.Writer {
+  json.object().put("starts_at", with_seconds(starts_at)).put("ends_at", with_seconds(ends_at))
+}
+
 // Begins a body with two times of day, in Sydney's summer time.
 pub fn times(start: Str, end: Str, date: Str = "2027-02-01") -> json.Writer {
-  json.object().put("starts_at", "{date}T{start}:00+11:00").put("ends_at", "{date}T{end}:00+11:00")
+  between("{date}T{start}+11:00", "{date}T{end}+11:00")
 }
 
 pub fn work(
@@ -151,7 +161,7 @@ pub fn with_one_to_one_claimed(hours: Str, scene: fn(TestClient)) {
     _ = created(agree(1, [line(hours, 1, 1)]))
     _ = created(work(wes, outing, "09:00", "12:00"))
     _ = created(attend(wes, outing, 1, "09:00", "12:00"))
-    _ = created(admin().post("/outings/{outing}/claims", ""))
+    _ = created(claim_for(outing))
     scene(wes)
   })
 }
@@ -161,6 +171,12 @@ pub fn is_outing_claimed(reply: Reply) -> Bool {
     and reply.body
       == `{"error":"The outing has been claimed, so propose a correction instead.","code":"outing_claimed"}`
 }
+
+pub fn chargeable_minutes(outing: Int = 1) -> Int {
+  admin().get("/outings/{outing}/shares").int_at("chargeable_minutes")
+}
+
+pub fn claim_for(outing: Int) -> Reply { admin().post("/outings/{outing}/claims", "") }
 
 pub fn reject_line(id: Int) -> Reply {
   admin().post("/claim-lines/{id}/reject", `{"reason":"Wrong times"}`)
@@ -198,7 +214,7 @@ pub fn with_day_out_claimed(
   scene: fn(TestClient, TestClient),
 ) {
   with_day_out(hours, (wes, kim) => {
-    _ = created(admin().post("/outings/1/claims", ""))
+    _ = created(claim_for(1))
     scene(wes, kim)
   })
 }
@@ -250,6 +266,9 @@ pub fn attendance_changed(id: Int, start: Str, end: Str, date: Str = "2027-02-01
 pub fn attendance_removed(id: Int) -> Text {
   json.object().put("action", "remove_attendance").put("id", id).finish()
 }
+
+// Adds Di to the whole of `with_day_out`'s outing.
+pub fn add_di() -> Text { attendance_added(4, "09:00", "15:00") }
 
 pub fn propose(client: TestClient, changes: [Text], outing: Int = 1) -> Reply {
   client.post(

@@ -5,8 +5,8 @@ import keys
 import server/scenarios { Reply, TestClient }
 import server/two_worlds
 import ./scenes {
-  add_account, admin, agree, attend, created, line, pay_line, reject_line, resubmit_line, times,
-  with_server, withdraw_line, work,
+  add_account, admin, agree, attend, claim_for, created, line, pay_line, reject_line, resubmit_line,
+  times, with_server, withdraw_line, work,
 }
 
 with scenarios
@@ -27,7 +27,7 @@ fn set_up() -> TestClient {
 
 fn claim_for_both(hours: Str = "10") -> Reply {
   for participant in [1, 2] { _ = created(agree(participant, [line(hours, 2, 4)])) }
-  admin().post("/outings/1/claims", "")
+  claim_for(1)
 }
 
 // Sends each kind of write that can lower a share, and returns their statuses.

@@ -8,7 +8,7 @@ import server/scenarios { Reply, TestClient }
 import server/test_db
 import ./books { Agreement, Books, ClaimLine, Entry, Line, Outing, Portion }
 import ./claim_rules { Status }
-import ./scenes { admin, clock_time, created }
+import ./scenes { admin, claim_for, clock_time, created, move_outing }
 
 with scenarios
 with Keys, keys.KeyChecks = scenes.test_keys()
@@ -201,7 +201,7 @@ fn Books.send(edit self, step: Step, workers: [TestClient]) -> Sent? {
       move_entries(edit @shifts, id, minutes)
       move_entries(edit @stays, id, minutes)
       @outings[id - 1] = Outing { ..@outing(id), activity_id: 1, planned_group, day }
-      Sent { reply: scenes.move_outing(id, planned_group, date_of(day)) }
+      Sent { reply: move_outing(id, planned_group, date_of(day)) }
     }
     :add_agreement(participant_id, period, terms) => {
       agreement = period.onto(Agreement {
@@ -255,10 +255,7 @@ fn Books.send(edit self, step: Step, workers: [TestClient]) -> Sent? {
         }
       }
 
-      Sent {
-        reply: admin().post("/outings/{outing_id}/claims", ""),
-        is_possible: @claim_lines.size > count,
-      }
+      Sent { reply: claim_for(outing_id), is_possible: @claim_lines.size > count }
     }
     :settle(pick, outcome) => {
       edit line = @claim_lines[try position(@claim_lines, pick)]

@@ -5,7 +5,8 @@ import server/scenarios
 import server/test_db
 import ./books
 import ./scenes {
-  admin, agree, attend, created, line, plan_outing, refusal_of, with_beach_day, with_people, work,
+  admin, agree, attend, chargeable_minutes, claim_for, created, line, plan_outing, refusal_of,
+  with_beach_day, with_people, work,
 }
 
 with scenarios
@@ -57,7 +58,7 @@ test "only an agreement for the outing's activity and date applies, even if it's
       == "no_agreement"
 
     _ = created(agree(1, [line("5", 1, 1)], "2026-12-30", "2026-12-30"))
-    expect admin().get("/outings/{outing}/shares").int_at("chargeable_minutes") == 60
+    expect chargeable_minutes(outing) == 60
   })
 }
 
@@ -113,7 +114,7 @@ test "the database refuses a change to an outing's records that isn't recalculat
 
 test "attendance can't be emptied from under a live claim" {
   with_beach_day(_ => {
-    _ = created(admin().post("/outings/1/claims", ""))
+    _ = created(claim_for(1))
     expect is_stale_after("truncate attendance")
   })
 }
@@ -161,7 +162,7 @@ test "a dozen workers can submit their shifts for one outing together" {
     workers = List.filled_by(12, n => scenes.add_account("worker {n}", "worker"))
     expect tasks.map_index(12, n => work(workers[n], 1, "09:00", "12:00").status())
       == List.filled(12, 201)
-    expect admin().get("/outings/1/shares").int_at("chargeable_minutes") == 90 + 60 + 30
+    expect chargeable_minutes() == 90 + 60 + 30
   })
 }
 
@@ -171,7 +172,7 @@ test "a claim, an amendment and late timesheets that race leave fresh shares and
     di = scenes.add_participant("Di")
     statuses = tasks.map_index(4, i => {
       reply = match (first + i) % 4 {
-        0 => admin().post("/outings/1/claims", "")
+        0 => claim_for(1)
         1 => admin().put("/agreements/1/lines/1", line("10", 3, 4))
         2 => attend(wes, 1, di, "09:00", "12:00")
         else => agree(di, [line("10", 1, 4)])
@@ -205,7 +206,7 @@ fn requests_for(amend: fn() -> scenarios.Reply) -> Int {
 // Ann has this many outings to herself, and each kind of amendment changes her share of them all.
 fn requests_for_amendments(outings: Int) -> List<Int> {
   var requests = List<Int>()
-  scenes.with_people(() => {
+  with_people(() => {
     wes = scenes.add_account("wes", "worker")
     for n in 0..outings {
       (outing, start, end) =
@@ -252,7 +253,6 @@ test "a line for groups of 1 to 4 agrees to a whole worker, and separate lines d
       _ = created(attend(wes, outing, companion, "09:00", "10:00"))
     }
 
-    expect admin().get("/outings/{outing}/shares").int_at("chargeable_minutes")
-      == if is_separate { 105 } else { 195 }
+    expect chargeable_minutes(outing) == if is_separate { 105 } else { 195 }
   })
 }

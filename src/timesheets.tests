@@ -3,8 +3,8 @@ import tasks
 import server/scenarios
 import ./books
 import ./scenes {
-  is_outing_claimed, add_account, admin, attend, created, plan_outing, reject_line, resubmit_line,
-  times, with_beach_day, with_people, withdraw_line, work,
+  add_account, admin, attend, between, chargeable_minutes, claim_for, created, is_outing_claimed,
+  plan_outing, reject_line, resubmit_line, times, with_beach_day, with_people, withdraw_line, work,
 }
 
 with scenarios
@@ -54,7 +54,7 @@ test "times are whole minutes of the outing's day or the next morning, and have 
       ("2027-02-01T09:00:00", "2027-02-02T12:01:00", 400),
       ("2027-02-01T00:00:00", "2027-02-02T12:00:00", 201),
     ] {
-      body = json.object().put("starts_at", "{starts_at}+11:00").put("ends_at", "{ends_at}+11:00")
+      body = between("{starts_at}+11:00", "{ends_at}+11:00")
       expect wes.post(path, body.finish()).status() == status
     }
 
@@ -81,10 +81,6 @@ test "nobody is in two places at once, even if both are submitted together" {
   })
 }
 
-fn chargeable_minutes() -> Int {
-  admin().get("/outings/1/shares").int_at("chargeable_minutes")
-}
-
 test "a worker corrects and removes their own records, and the shares follow" {
   with_beach_day(wes => {
     (val, shorter) = (add_account("val", "worker"), times("09:00", "11:00").finish())
@@ -102,7 +98,7 @@ test "a worker corrects and removes their own records, and the shares follow" {
 
 test "a resubmitted line has the corrected minutes" {
   with_beach_day(wes => {
-    _ = created(admin().post("/outings/1/claims", ""))
+    _ = created(claim_for(1))
     shorter = times("09:00", "11:30").finish()
     expect admin().put("/shifts/1", shorter).text_at("code") == "would_overcharge"
     expect chargeable_minutes() == 150
@@ -117,7 +113,7 @@ test "a resubmitted line has the corrected minutes" {
 
 test "correcting one person's line can't leave another's too high" {
   with_beach_day(wes => {
-    _ = created(admin().post("/outings/1/claims", ""))
+    _ = created(claim_for(1))
     expect scenes.pay_line(2).status() == 200 and reject_line(3).status() == 200
 
     // Cy really stayed until 11:00, so Ann and Bo were charged for part of Cy's share.
@@ -216,7 +212,7 @@ test "a late shift that races with a claim is either in the claim or refused" {
     _ = created(attend(wes, 1, 1, "13:00", "14:00"))
     replies = tasks.map_index(2, i => {
       if i == later { _ = tasks.sleep(delay) }
-      if i == 0 { work(wes, 1, "13:00", "14:00") } else { admin().post("/outings/1/claims", "") }
+      if i == 0 { work(wes, 1, "13:00", "14:00") } else { claim_for(1) }
     })
 
     claimed = replies[1].int_at("lines.0.minutes")
@@ -231,7 +227,7 @@ test "a late shift that races with a claim is either in the claim or refused" {
 test "a claim and the removal of its shift can't both succeed" {
   with_beach_day(wes => {
     statuses = tasks.map_index(2, i => {
-      reply = if i == 0 { admin().post("/outings/1/claims", "") } else { wes.delete("/shifts/1") }
+      reply = if i == 0 { claim_for(1) } else { wes.delete("/shifts/1") }
       reply.status()
     })
 
