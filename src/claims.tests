@@ -5,9 +5,9 @@ import server/scenarios
 import ./books
 import ./claim_rules { Status }
 import ./scenes {
-  admin, agree, attend, between, claim_for, created, is_conflict, line, pay_line, plan_outing,
-  refusal_of, reject_line, repay_line, resubmit_line, with_beach_day, with_one_to_one_claimed,
-  withdraw_line, work,
+  admin, agree, attend, between, claim_for, created, expect_refused, is_conflict, line, pay_line,
+  plan_outing, refusal_of, reject_line, repay_line, resubmit_line, with_beach_day,
+  with_one_to_one_claimed, withdraw_line, work,
 }
 
 with scenarios
@@ -374,10 +374,7 @@ test "an approval makes no line if the resulting timesheet has nothing on the ou
       scenes.attendance_changed(2, "09:00", "11:00", next_day),
     ]))
 
-    before = books.load()
-    expect is_conflict(scenes.preview(id), "wrong_date")
-    expect is_conflict(scenes.approve(id), "wrong_date") and books.load() == before
-    expect admin().get("/corrections/{id}").text_at("status") == "pending"
+    expect_refused(id, "wrong_date")
   })
 }
 

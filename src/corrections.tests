@@ -1,10 +1,10 @@
 import keys
-import server/scenarios { Reply, TestClient }
+import server/scenarios { TestClient }
 import ./books
 import ./scenes {
   add_di, admin, approve, attendance_added, attendance_changed, attendance_removed, claim_for,
-  created, decline, is_conflict, preview, propose, shift_added, shift_changed, shift_removed,
-  with_day_out, with_day_out_claimed,
+  created, decline, expect_refused, is_conflict, preview, propose, propose_and_approve, shift_added,
+  shift_changed, shift_removed, with_day_out, with_day_out_claimed,
 }
 
 with scenarios
@@ -161,8 +161,6 @@ test "the database refuses any change to a correction but its decision" {
 
 // ## Approving changes to the timesheet
 
-fn correct(changes: [Text]) -> Reply { approve(created(propose(admin(), changes))) }
-
 // Returns each record's id, its person, and the hours at which it starts and ends.
 fn in_hours(entries: [books.Entry]) -> List<(Int, Int, Int, Int)> {
   entries.map(each => (each.id, each.person, each.start / 60, each.end / 60))
@@ -203,22 +201,12 @@ test "only the resulting timesheet is judged, so records can trade times" {
       attendance_removed(2),
     ]
 
-    expect correct(split).status() == 200 and correct(trade).status() == 200
+    expect propose_and_approve(split).status() == 200 and propose_and_approve(trade).status() == 200
     after = books.load()
     expect in_hours(after.shifts) == [(1, 2, 13, 15), (2, 2, 9, 12)]
     expect in_hours(after.stays) == [(1, 1, 13, 15), (3, 3, 9, 15), (4, 1, 9, 12)]
     expect after.shares.map(share => share.minutes) == [150]
   })
-}
-
-// Its preview has to get the same refusal, and the correction has to stay pending, with nothing
-// altered.
-fn is_refused(id: Int, code: Str) -> Bool {
-  (before, shown) = (books.load(), preview(id))
-  is_conflict(shown, code)
-    and is_conflict(approve(id), code)
-    and books.load() == before
-    and admin().get("/corrections/{id}").text_at("status") == "pending"
 }
 
 test "a correction is stale once a record that it names has changed or gone" {
@@ -231,11 +219,12 @@ test "a correction is stale once a record that it names has changed or gone" {
       shift_removed(1),
     ].map(change => created(propose(wes, [attendance_added(1, "10:00", "11:00"), change])))
 
-    expect correct([attendance_changed(3, "09:00", "12:00")]).status() == 200
+    expect propose_and_approve([attendance_changed(3, "09:00", "12:00")]).status() == 200
     expect wes.delete("/attendance/2").status() == 204
     expect wes.put("/shifts/1", scenes.times("08:00", "15:00").finish()).status() == 200
     for id in ids {
-      expect is_refused(id, "stale") and decline(id).status() == 200
+      expect_refused(id, "stale")
+      expect decline(id).status() == 200
     }
   })
 }
@@ -254,11 +243,11 @@ test "a correction can't put anyone in two places, here or on another outing" {
       [attendance_added(1, "15:00", "16:00"), attendance_changed(1, "09:00", "15:01")],
     ]
     for changes in overlapping {
-      expect is_refused(created(propose(admin(), changes)), "overlap")
+      expect_refused(created(propose(admin(), changes)), "overlap")
     }
 
     touching = [shift_added("09:00", "14:00", worker: 3), attendance_added(4, "09:00", "14:00")]
-    expect correct(touching + [attendance_added(1, "15:00", "16:00")]).status() == 200
+    expect propose_and_approve(touching + [attendance_added(1, "15:00", "16:00")]).status() == 200
     expect approve(created(propose(wes, [shift_added("15:00", "16:00")]))).status() == 200
   })
 }
@@ -273,15 +262,14 @@ test "a correction can fill an outing, and can then only add what it makes room 
   with_day_out(["40"], (_, _) => {
     room = if is_shift { 100 - 1 } else { 200 - 3 }
     for some_more in List.filled_by(room, at => one_minute(at, is_shift)).chunks(100) {
-      expect correct(some_more).status() == 200
+      expect propose_and_approve(some_more).status() == 200
     }
 
     extra = one_minute(room, is_shift)
-    expect is_refused(created(propose(admin(), [extra])), "outing_full")
-    expect is_refused(created(propose(admin(), [one_minute(0, is_shift)])), "overlap")
-    expect correct([extra, if is_shift { shift_removed(2) } else { attendance_removed(4) }])
-        .status()
-      == 200
+    expect_refused(created(propose(admin(), [extra])), "outing_full")
+    expect_refused(created(propose(admin(), [one_minute(0, is_shift)])), "overlap")
+    makes_room = if is_shift { shift_removed(2) } else { attendance_removed(4) }
+    expect propose_and_approve([extra, makes_room]).status() == 200
   })
 }
 
@@ -301,9 +289,8 @@ test "a correction is stale while its outing is on another day, even if it only 
     proposed = propose(admin(), [change])
     expect scenes.move_outing(1, 3, date).status() == 200
 
-    before = books.load()
-    expect is_conflict(preview(1), "stale") and is_conflict(approve(1), "stale")
-    expect books.load() == before and admin().get("/corrections/1").body == proposed.body
+    expect_refused(1, "stale")
+    expect admin().get("/corrections/1").body == proposed.body
 
     expect scenes.move_outing(1, 3, "2027-02-01").status() == 200
     expect approve(1).status() == 200

@@ -15,7 +15,7 @@ with Keys, keys.KeyChecks = scenes.test_keys()
 const names: [Str] = ["", "Ann", "Bo", "Cy", "Di"]
 
 // Has a correction approved, which has to go as its preview showed, and describes its effects.
-fn correct(proposer: TestClient, changes: [Text]) -> Text {
+fn effects_of(proposer: TestClient, changes: [Text]) -> Text {
   (id, rows) = (created(propose(proposer, changes)), books.load())
   shown = preview(id)
   expect shown.status() == 200 and books.load() == rows
@@ -59,7 +59,7 @@ fn made_no_claim() -> Bool { not admin().get("/corrections/1").contains("claim_i
 
 test "adding someone who was forgotten replaces everyone's line, in one claim" {
   with_day_out_claimed((wes, _) => {
-    expect correct(wes, [add_di()])
+    expect effects_of(wes, [add_di()])
       == "Ann 120 to 90 replaced, Bo 120 to 90 replaced, Cy 120 to 90 replaced, Di 0 to 90 claimed"
     expect lines("withdrawn") == "Ann v1 120, Bo v1 120, Cy v1 120"
     for id in 1..=3 {
@@ -84,7 +84,7 @@ test "adding someone who was forgotten replaces everyone's line, in one claim" {
 test "a paid line that's too high awaits repayment, and a rejected one is left" {
   with_day_out_claimed((wes, _) => {
     expect pay_line(1).status() == 200 and scenes.reject_line(2).status() == 200
-    expect correct(wes, [add_di()])
+    expect effects_of(wes, [add_di()])
       == "Ann 120 to 90 repayment_due, Bo 120 to 90 none, Cy 120 to 90 replaced, Di 0 to 90 claimed"
     expect new_claim() == "Cy v2 90, Di v1 90" and lines("rejected") == "Bo v1 120"
     expect admin().get("/claim-lines/1").text_at("withdrawal_reason") == "The sheet was wrong"
@@ -98,7 +98,7 @@ test "a paid line that's too high awaits repayment, and a rejected one is left" 
 test "a paid line stays paid when the share rises" {
   with_day_out_claimed((wes, _) => {
     expect pay_line(1).status() == 200
-    expect correct(wes, [attendance_changed(3, "09:00", "12:00")])
+    expect effects_of(wes, [attendance_changed(3, "09:00", "12:00")])
       == "Ann 120 to 150 none, Bo 120 to 150 replaced, Cy 120 to 60 replaced"
     expect lines("paid") == "Ann v1 120" and lines("submitted") == "Bo v2 150, Cy v2 60"
   })
@@ -107,7 +107,7 @@ test "a paid line stays paid when the share rises" {
 test "someone who wasn't there has their line withdrawn, with no new version" {
   with_day_out_claimed((wes, _) => {
     expect pay_line(1).status() == 200
-    expect correct(wes, [attendance_removed(3)])
+    expect effects_of(wes, [attendance_removed(3)])
       == "Ann 120 to 180 none, Bo 120 to 180 replaced, Cy 120 to 0 withdrawn"
     expect lines("submitted") == "Bo v2 180" and lines("withdrawn") == "Bo v1 120, Cy v1 120"
   })
@@ -116,7 +116,7 @@ test "someone who wasn't there has their line withdrawn, with no new version" {
 test "a line that's held to its hours is replaced only if its portions would differ" {
   (hours, outcome, line) = each(("1", "none", "Cy v1 60"), ("1.75", "replaced", "Cy v2 90"))
   with_day_out_claimed(["40", "40", hours, "40"], (wes, _) => {
-    expect correct(wes, [add_di()]).contains("Cy 120 to 90 {outcome}")
+    expect effects_of(wes, [add_di()]).contains("Cy 120 to 90 {outcome}")
     expect lines("submitted").contains(line)
   })
 }
@@ -126,7 +126,7 @@ test "someone with no agreement isn't in the effects, and one with no hours gets
   with_day_out_claimed(["40", "40", "40"], (wes, _) => {
     if has_agreement { _ = created(scenes.agree(4, [scenes.line("0", 2, 4)])) }
     others = "Ann 120 to 90 replaced, Bo 120 to 90 replaced, Cy 120 to 90 replaced"
-    expect correct(wes, [add_di()])
+    expect effects_of(wes, [add_di()])
       == if has_agreement { "{others}, Di 0 to 90 none" } else { others }
     expect lines("submitted") == "Ann v2 90, Bo v2 90, Cy v2 90"
   })
@@ -134,7 +134,7 @@ test "someone with no agreement isn't in the effects, and one with no hours gets
 
 test "a break in someone's attendance can be added before their record is shortened" {
   with_day_out_claimed((_, _) => {
-    _ = correct(admin(), [
+    _ = effects_of(admin(), [
       attendance_added(1, "13:00", "15:00"),
       attendance_changed(1, "09:00", "12:00"),
     ])
@@ -144,7 +144,7 @@ test "a break in someone's attendance can be added before their record is shorte
 
 test "a second worker adds their own shift, and someone who was forgotten" {
   with_day_out_claimed((_, kim) => {
-    _ = correct(kim, [add_di(), shift_added("09:00", "15:00")])
+    _ = effects_of(kim, [add_di(), shift_added("09:00", "15:00")])
     expect lines("submitted") == "Ann v2 180, Bo v2 180, Cy v2 180, Di v1 180"
   })
 }
@@ -157,7 +157,7 @@ test "nothing is claimed for an outing that had no live line" {
       for id in 1..=3 { expect scenes.reject_line(id).status() == 200 }
     }
 
-    expect correct(wes, [add_di()])
+    expect effects_of(wes, [add_di()])
       == "Ann 120 to 90 none, Bo 120 to 90 none, Cy 120 to 90 none, Di 0 to 90 none"
     expect books.load().stays.size == 4 and lines("submitted") == "" and made_no_claim()
   })
@@ -165,7 +165,7 @@ test "nothing is claimed for an outing that had no live line" {
 
 test "a newcomer is claimed for even if the correction withdraws every other line" {
   with_day_out_claimed((wes, _) => {
-    _ = correct(wes, [1, 2, 3].map(id => attendance_removed(id)) + [add_di()])
+    _ = effects_of(wes, [1, 2, 3].map(id => attendance_removed(id)) + [add_di()])
     expect lines("submitted") == "Di v1 180"
   })
 }
@@ -185,7 +185,7 @@ test "a share that moves to another agreement line is affected, though its total
     for id in 1..=3 { more.push(attendance_changed(id, "09:00", "19:00")) }
 
     outcome = if is_paid { "repayment_due" } else { "replaced" }
-    expect correct(wes, more)
+    expect effects_of(wes, more)
       == "Ann 120 to 120 {outcome}, Bo 120 to 0 withdrawn, Cy 120 to 0 withdrawn"
     expect if is_paid { made_no_claim() } else { new_claim() == "Ann v2 120" }
   })
@@ -200,7 +200,7 @@ fn add_cy() -> Text { attendance_added(3, "09:00", "12:00", "2026-12-07") }
 fn with_late_payment(scene: fn(TestClient)) {
   scenes.with_pair_out(wes => {
     _ = created(claim_for(1))
-    expect correct(wes, [add_cy()])
+    expect effects_of(wes, [add_cy()])
       == "Ann 90 to 60 replaced, Bo 90 to 60 replaced, Cy 0 to 60 claimed"
 
     late = pay_line(1)
@@ -233,7 +233,7 @@ test "a rejected version isn't resubmitted until a late payment is repaid" {
 
 test "an approval withdraws a line, and doesn't replace it, until a late payment is repaid" {
   with_late_payment(wes => {
-    expect correct(wes, [attendance_removed(3)])
+    expect effects_of(wes, [attendance_removed(3)])
       == "Ann 60 to 90 withdrawn, Bo 60 to 90 replaced, Cy 60 to 0 withdrawn"
     expect lines("submitted") == "Bo v3 90" and scenes.repay_line(1).status() == 200
     expect describe_lines(resubmit_line(3), "lines") == "Ann v3 90"
@@ -244,7 +244,7 @@ test "a late payment doesn't cost someone a line that a correction would have le
   with_day_out_claimed(["1", "40", "40", "40"], (wes, _) => {
     expect scenes.withdraw_line(1).status() == 200 and resubmit_line(1).status() == 201
     expect pay_line(1).status() == 200
-    expect correct(wes, [add_di()]).starts_with("Ann 120 to 90 none")
+    expect effects_of(wes, [add_di()]).starts_with("Ann 120 to 90 none")
     expect lines("submitted").starts_with("Ann v2 60")
   })
 }
@@ -264,8 +264,8 @@ const others_return: Str = "Ann 90 to 60 replaced, Bo 90 to 60 replaced"
 
 test "someone who's removed by one correction is claimed for when another puts them back" {
   with_three_claimed(wes => {
-    _ = correct(wes, [attendance_removed(3)])
-    expect correct(wes, [add_cy()]) == "{others_return}, Cy 0 to 60 claimed"
+    _ = effects_of(wes, [attendance_removed(3)])
+    expect effects_of(wes, [add_cy()]) == "{others_return}, Cy 0 to 60 claimed"
     expect new_claim(2) == "Ann v3 60, Bo v3 60, Cy v2 60"
   })
 }
@@ -282,11 +282,11 @@ test "a line that a coordinator or the funder has dealt with is left for the coo
     }
 
     if fate == :rejected { expect scenes.reject_line(3).status() == 200 }
-    _ = correct(wes, [attendance_removed(3)])
+    _ = effects_of(wes, [attendance_removed(3)])
     if fate is :paid_late | :repaid { expect pay_line(3).status() == 200 }
     if fate == :repaid { expect scenes.repay_line(3).status() == 200 }
 
-    expect correct(wes, [add_cy()]) == "{others_return}, Cy 0 to 60 none"
+    expect effects_of(wes, [add_cy()]) == "{others_return}, Cy 0 to 60 none"
     expect lines("submitted") == "Ann v3 60, Bo v3 60"
   })
 }
@@ -294,8 +294,9 @@ test "a line that a coordinator or the funder has dealt with is left for the coo
 test "lines come back with their shift, though the outing has no live line" {
   scenes.with_pair_out(wes => {
     _ = created(claim_for(1))
-    expect correct(wes, [scenes.shift_removed(1)]) == "Ann 90 to 0 withdrawn, Bo 90 to 0 withdrawn"
-    expect correct(wes, [shift_added("09:00", "12:00", date: "2026-12-07")])
+    expect effects_of(wes, [scenes.shift_removed(1)])
+      == "Ann 90 to 0 withdrawn, Bo 90 to 0 withdrawn"
+    expect effects_of(wes, [shift_added("09:00", "12:00", date: "2026-12-07")])
       == "Ann 0 to 90 claimed, Bo 0 to 90 claimed"
     expect lines("submitted") == "Ann v2 90, Bo v2 90"
   })
@@ -304,10 +305,10 @@ test "lines come back with their shift, though the outing has no live line" {
 test "a line that an approval withdrew only comes back once no version awaits repayment" {
   is_repaid = each(false, true)
   with_late_payment(wes => {
-    expect correct(wes, [attendance_removed(3)]).starts_with("Ann 60 to 90 withdrawn")
+    expect effects_of(wes, [attendance_removed(3)]).starts_with("Ann 60 to 90 withdrawn")
     if is_repaid { expect scenes.repay_line(1).status() == 200 }
     outcome = if is_repaid { "claimed" } else { "none" }
-    expect correct(wes, [add_cy()])
+    expect effects_of(wes, [add_cy()])
       == "Ann 90 to 60 {outcome}, Bo 90 to 60 replaced, Cy 0 to 60 claimed"
   })
 }
@@ -389,7 +390,7 @@ test "a payment that races with an approval has to be repaid, whichever comes fi
 
 test "a late payment that races with an approval is kept, and the line follows the outcome" {
   with_day_out_claimed((wes, _) => {
-    _ = correct(wes, [add_di()])
+    _ = effects_of(wes, [add_di()])
     id = created(propose(wes, [attendance_removed(4)]))
     replies = race(i => if i == 0 { approve(id) } else { pay_line(1) })
     expect replies[1].status() == 200 and lines("repayment_due") == "Ann v1 120"

@@ -7,6 +7,7 @@ import tasks
 import server/db { Schema }
 import server/scenarios { Reply, TestClient, as_user }
 import server/test_db
+import ./books
 import ./database
 import ./main
 
@@ -286,8 +287,21 @@ pub fn decline(id: Int) -> Reply {
   admin().post("/corrections/{id}/decline", `{"reason":"The sheet was right"}`)
 }
 
+pub fn propose_and_approve(changes: [Text], outing: Int = 1) -> Reply {
+  approve(created(propose(admin(), changes, outing)))
+}
+
 pub fn is_conflict(reply: Reply, code: Str) -> Bool {
   reply.status() == 409 and reply.text_at("code") == code
+}
+
+// A correction's preview and its approval both have to get this refusal, and leave it pending with
+// nothing altered.
+pub fn expect_refused(correction: Int, code: Str) {
+  before = books.load()
+  expect is_conflict(preview(correction), code) and is_conflict(approve(correction), code)
+  expect books.load() == before
+  expect admin().get("/corrections/{correction}").text_at("status") == "pending"
 }
 
 // Sends two requests at about the same time, in each of several orders.

@@ -8,7 +8,9 @@ import server/scenarios { Reply, TestClient }
 import server/test_db
 import ./books { Agreement, Books, ClaimLine, Entry, Line, Outing, Portion }
 import ./claim_rules { Status }
-import ./scenes { admin, claim_for, clock_time, created, move_outing }
+import ./scenes {
+  admin, claim_for, clock_time, created, expect_refused, move_outing, propose_and_approve,
+}
 
 with scenarios
 with Keys, keys.KeyChecks = scenes.test_keys()
@@ -554,10 +556,10 @@ data Round { outing_id: Id, first: Drawn, more: FewDrawn, meanwhile: FewSteps }
 
 fn play_round(edit current: Books, round: Round, workers: [TestClient]) {
   changes = current.changes_for(round.outing_id, [round.first] + round.more)
-  correct(edit current, round.outing_id, changes, round.meanwhile, workers)
+  play_correction(edit current, round.outing_id, changes, round.meanwhile, workers)
 }
 
-fn correct(
+fn play_correction(
   edit current: Books,
   outing_id: Int,
   changes: [Change],
@@ -569,26 +571,21 @@ fn correct(
   id = created(scenes.propose(admin(), changes.map(change => change.to_json()), outing_id))
   proposed_for = current.outing(outing_id).day
   for step in meanwhile { take_step(edit current, step, workers) }
+  expect books.load() == current
 
   var changed = copy current
-  if current.outing(outing_id).day != proposed_for { return expect_refused(current, id, "stale") }
-  if changed.change_timesheet(changes) is some(code) { return expect_refused(current, id, code) }
+  if current.outing(outing_id).day != proposed_for { return expect_refused(id, "stale") }
+  if changed.change_timesheet(changes) is some(code) { return expect_refused(id, code) }
 
   effects = changed.put_claims_right(outing_id)
   broken = changed.broken_since(current)
-  if broken == :happened_on_its_date { return expect_refused(current, id, "wrong_date") }
+  if broken == :happened_on_its_date { return expect_refused(id, "wrong_date") }
 
   expect scenes.preview(id).json_at("effects") == effects
   approved = scenes.approve(id)
   expect approved.json_at("effects") == effects and broken is none
   expect approved.contains("claim_id") == (changed.claim_lines.size > current.claim_lines.size)
   current = changed
-  expect books.load() == current
-}
-
-fn expect_refused(current: Books, correction_id: Int, code: Str) {
-  expect scenes.is_conflict(scenes.preview(correction_id), code)
-  expect scenes.is_conflict(scenes.approve(correction_id), code)
   expect books.load() == current
 }
 
@@ -673,7 +670,7 @@ fn play_event(edit current: Books, event: Event, workers: [TestClient]) {
     else => return take_step(edit current, current.step_for(event) else return, workers)
   }
 
-  correct(edit current, 3, changes, [], workers)
+  play_correction(edit current, 3, changes, [], workers)
 }
 
 type Events = List<Event> where it.size <= 30
@@ -709,7 +706,7 @@ test "corrections that are undone leave everyone billed as they were" (toggles: 
     billed = current.charged()
     for toggle in toggles + toggles.reversed() {
       change = books.load().toggled(toggle is none, toggle else 3)
-      expect scenes.approve(created(scenes.propose(admin(), [change.to_json()], 3))).status() == 200
+      expect propose_and_approve([change.to_json()], 3).status() == 200
     }
 
     expect Set.of(books.load().charged()) == Set.of(billed)
