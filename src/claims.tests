@@ -6,7 +6,7 @@ import ./books
 import ./claim_rules { Status }
 import ./scenes {
   admin, agree, attend, between, claim_for, created, expect_refused, is_conflict, line, pay_line,
-  plan_outing, refusal_of, reject_line, repay_line, resubmit_line, with_beach_day,
+  plan_outing, race, refusal_of, reject_line, repay_line, resubmit_line, with_beach_day,
   with_one_to_one_claimed, withdraw_line, work,
 }
 
@@ -238,19 +238,14 @@ test "each change is tried on a line of each status, and then a resubmission" {
 }
 
 test "a payment that races with a withdrawal and a resubmission has to be repaid" {
-  (later, delay) = (each(0, 1), each(0ms, 1ms, 2ms, 5ms, 20ms))
   with_one_to_one_claimed("40", _ => {
-    statuses = tasks.map_index(3, i => {
-      if i == later { _ = tasks.sleep(delay) }
-      reply = match i {
-        0 => pay_line(1)
-        1 => withdraw_line(1)
-        else => resubmit_line(1)
-      }
-
-      reply.status()
+    replies = race(3, i => match i {
+      0 => pay_line(1)
+      1 => withdraw_line(1)
+      else => resubmit_line(1)
     })
 
+    statuses = replies.map(reply => reply.status())
     lines = admin().get("/claim-lines")
     expect statuses[0] == 200 and statuses[1] == 200 and statuses[2] is 201 | 409
     expect lines.text_at("items.0.status") == "repayment_due"

@@ -304,10 +304,10 @@ pub fn expect_refused(correction: Int, code: Str) {
   expect admin().get("/corrections/{correction}").text_at("status") == "pending"
 }
 
-// Sends two requests at about the same time, in each of several orders.
-pub fn race(send: concurrent fn(Int) -> Reply) -> List<Reply> {
-  (later, delay) = (each(0, 1), each(0ms, 1ms, 3ms, 10ms, 50ms, 100ms, 1s))
-  tasks.map_index(2, i => {
+// Sends requests at about the same time, in each of several orders.
+pub fn race(count: Size = 2, send: concurrent fn(Int) -> Reply) -> List<Reply> {
+  (later, delay) = (each(0..count), each(0ms, 1ms, 2ms, 3ms, 5ms, 10ms, 20ms, 50ms, 100ms, 1s))
+  tasks.map_index(count, i => {
     if i == later { _ = tasks.sleep(delay) }
     send(i)
   })

@@ -4,7 +4,8 @@ import server/scenarios
 import ./books
 import ./scenes {
   add_account, admin, attend, between, chargeable_minutes, claim_for, created, is_outing_claimed,
-  plan_outing, reject_line, resubmit_line, times, with_beach_day, with_people, withdraw_line, work,
+  plan_outing, race, reject_line, resubmit_line, times, with_beach_day, with_people, withdraw_line,
+  work,
 }
 
 with scenarios
@@ -207,14 +208,9 @@ test "a coordinator can change a claimed outing, and a worker can again once no 
 }
 
 test "a late shift that races with a claim is either in the claim or refused" {
-  (later, delay) = (each(0, 1), each(0ms, 1ms, 2ms, 20ms))
   with_beach_day(wes => {
     _ = created(attend(wes, 1, 1, "13:00", "14:00"))
-    replies = tasks.map_index(2, i => {
-      if i == later { _ = tasks.sleep(delay) }
-      if i == 0 { work(wes, 1, "13:00", "14:00") } else { claim_for(1) }
-    })
-
+    replies = race(i => if i == 0 { work(wes, 1, "13:00", "14:00") } else { claim_for(1) })
     claimed = replies[1].int_at("lines.0.minutes")
     if replies[0].status() == 201 {
       expect claimed == 80 + 30
