@@ -1,5 +1,6 @@
 import keys
 import sql
+import server/db
 import server/scenarios
 import server/test_db
 import ./main
@@ -7,6 +8,11 @@ import ./scenes { admin, chargeable_minutes, times }
 
 with scenarios
 with Keys, keys.KeyChecks = scenes.test_keys()
+
+// These old schemas are each named for the first migration that they lack. A step's name can't be
+// read, so they're counted, and the counts hold because steps are only ever added at the end.
+fn before_claims_within_shares() -> List<db.Step> { copy Migrations.steps[..15] }
+fn before_add_service_date() -> List<db.Step> { copy Migrations.steps[..23] }
 
 const claimed_outing: Sql = """
   insert into account (name, role) values ('Wes', 'worker');
@@ -25,9 +31,13 @@ const claimed_outing: Sql = """
   insert into portion values (1, 1, 60)
   """
 
+// The server starts on an old database that has those rows, and runs the later migrations.
+fn with_old_claim(more: [Sql] = [], scene: fn()) {
+  test_db.run(main.main, before_claims_within_shares(), inserts: [claimed_outing] + more, scene)
+}
+
 test "the rules about shares can be added to a database that has claims" {
-  before_those_rules = Migrations.steps[..15]
-  test_db.run(main.main, before_those_rules, inserts: [claimed_outing], () => {
+  with_old_claim(() => {
     expect scenes.refusal_of("delete from share") == "it broke the rule claims_within_shares"
     expect admin().put("/shifts/1", times("09:00", "11:00").finish()).status() == 200
     expect chargeable_minutes() == 120
@@ -36,7 +46,7 @@ test "the rules about shares can be added to a database that has claims" {
 
 test "a line that was withdrawn before repayments were tracked stays so" {
   withdrawn: Sql = "update claim_line set status = 'withdrawn'"
-  test_db.run(main.main, Migrations.steps[..15], inserts: [claimed_outing, withdrawn], () => {
+  with_old_claim([withdrawn], () => {
     expect admin().get("/claim-lines/1").text_at("status") == "withdrawn"
     expect scenes.repay_line(1).text_at("code") == "wrong_status"
   })
@@ -46,7 +56,7 @@ test "an approval doesn't bring back a line from before it was recorded who with
   withdrawn: Sql = """
     update claim_line set status = 'withdrawn', withdrawal_reason = 'The sheet was wrong'
     """
-  test_db.run(main.main, Migrations.steps[..15], inserts: [claimed_outing, withdrawn], () => {
+  with_old_claim([withdrawn], () => {
     scenarios.start(["TIME_ZONE=Australia/Sydney"])
     _ = scenes.created(scenes.propose(admin(), [scenes.shift_changed(1, "09:00", "11:00")]))
     expect scenes.approve(1).json_at("effects")
@@ -56,7 +66,7 @@ test "an approval doesn't bring back a line from before it was recorded who with
 }
 
 test "a line that was paid before repayments were tracked has to be repaid" {
-  test_db.run(main.main, Migrations.steps[..15], inserts: [claimed_outing], () => {
+  with_old_claim(() => {
     expect scenes.withdraw_line(1).text_at("status") == "repayment_due"
     expect scenes.repay_line(1).text_at("status") == "repaid"
   })
@@ -67,7 +77,7 @@ test "a claim from before service dates were kept has its own outing's date" {
     insert into outing values (2, 'Pool', 1, 1, '2027-02-05', '2027-02-05T00:00+11');
     insert into claim (outing_id) values (2)
     """
-  test_db.run(main.main, Migrations.steps[..15], inserts: [claimed_outing, another], () => {
+  with_old_claim([another], () => {
     expect admin().get("/claims/1").text_at("service_date") == "2027-02-01"
     expect admin().get("/claims/2").text_at("service_date") == "2027-02-05"
   })
@@ -86,7 +96,7 @@ const corrected_outing: Sql = """
   """
 
 test "a correction from before outings could move is for the day that its outing was on" {
-  test_db.run(main.main, Migrations.steps[..23], inserts: [corrected_outing], () => {
+  test_db.run(main.main, before_add_service_date(), inserts: [corrected_outing], () => {
     expect scenes.refusal_of("update correction set changes = '[]'")
       == "it broke the rule corrections_are_decided_once"
     expect scenes.preview(1).status() == 200
