@@ -5,9 +5,9 @@ import server/scenarios
 import ./books
 import ./claim_rules { Status }
 import ./scenes {
-  admin, agree, attend, between, claim_for, created, expect_refused, is_conflict, line, pay_line,
-  plan_outing, race, refusal_of, reject_line, repay_line, resubmit_line, with_beach_day,
-  with_one_to_one_claimed, withdraw_line, work,
+  PairOut, PairOut, admin, agree, attend, between, claim_for, created, expect_refused, is_conflict,
+  line, pay_line, plan_outing, race, refusal_of, reject_line, repay_line, resubmit_line,
+  with_beach_day, with_one_to_one_claimed, with_pair_out, withdraw_line, work,
 }
 
 with scenarios
@@ -306,7 +306,7 @@ test "the database refuses a second live version" {
 }
 
 test "a claim, a payment or an approval that's sent with a field is refused" {
-  scenes.with_pair_out(wes => {
+  with_pair_out(wes => {
     only_ann = admin().post("/outings/1/claims", `{"participant_id":1}`)
     expect only_ann.status() == 400 and only_ann.text_at("code") == "unknown_name"
     expect only_ann.text_at("field") == "participant_id" and books.load().claim_lines.is_empty()
@@ -328,19 +328,12 @@ test "a claim, a payment or an approval that's sent with a field is refused" {
 
 const next_day: Str = "2027-01-01"
 
-// Starts after outing 1, of 2026-12-31, when Ann's and Bo's agreements end. They were there from
-// 09:00 to 12:00 on the next morning, and so was Wes, who is passed to the scene.
-fn with_next_morning(scene: fn(scenarios.TestClient)) {
-  scenes.with_people(() => {
-    (wes, outing) = (scenes.add_account("wes", "worker"), plan_outing(2, "2026-12-31"))
-    _ = created(work(wes, outing, "09:00", "12:00", next_day))
-    for participant in [1, 2] {
-      _ = created(agree(participant, [line("40", 2, 4)], "2026-01-01", "2026-12-31"))
-      _ = created(attend(wes, outing, participant, "09:00", "12:00", next_day))
-    }
-
-    scene(wes)
-  })
+// It's dated on the day that Ann's and Bo's agreements end, but all of its times are on the next.
+const next_morning = PairOut {
+  date: "2026-12-31",
+  start: "2027-01-01T09:00+11:00",
+  end: "2027-01-01T12:00+11:00",
+  funded: [1, 2],
 }
 
 fn start_shift_at(time: Str) {
@@ -349,7 +342,7 @@ fn start_shift_at(time: Str) {
 }
 
 test "an outing isn't claimed until one of its records starts on its date" {
-  with_next_morning(_ => {
+  with_pair_out(next_morning, _ => {
     expect is_conflict(claim_for(1), "wrong_date")
     start_shift_at("2027-01-01T00:00")
     expect is_conflict(claim_for(1), "wrong_date") and books.load().claim_lines.is_empty()
@@ -361,7 +354,7 @@ test "an outing isn't claimed until one of its records starts on its date" {
 }
 
 test "an approval makes no line if the resulting timesheet has nothing on the outing's date" {
-  with_next_morning(wes => {
+  with_pair_out(next_morning, wes => {
     start_shift_at("2026-12-31T23:59")
     _ = created(claim_for(1))
     id = created(scenes.propose(wes, [
@@ -374,7 +367,7 @@ test "an approval makes no line if the resulting timesheet has nothing on the ou
 }
 
 test "a line stays when the last record leaves its outing's date, but isn't resubmitted" {
-  with_next_morning(wes => {
+  with_pair_out(next_morning, wes => {
     start_shift_at("2026-12-31T23:59")
     _ = created(claim_for(1))
     id = created(scenes.propose(wes, [scenes.shift_changed(1, "09:00", "12:00", next_day)]))
@@ -388,7 +381,7 @@ test "a line stays when the last record leaves its outing's date, but isn't resu
 }
 
 test "such an outing is put right by emptying it, moving it and entering its records again" {
-  with_next_morning(wes => {
+  with_pair_out(next_morning, wes => {
     _ = created(agree(1, [line("40", 2, 4)]))
     expect is_conflict(claim_for(1), "wrong_date")
     for path in ["/attendance/1", "/attendance/2", "/shifts/1"] {

@@ -1,10 +1,10 @@
 import keys
 import sql
-import server/scenarios { Reply, TestClient }
+import server/scenarios { Reply }
 import ./books
 import ./scenes {
-  add_account, admin, agree, between, claim_for, created, is_conflict, line, plan_outing, race,
-  with_beach_day, with_people,
+  PairOut, PairOut, add_account, admin, agree, between, claim_for, created, is_conflict, line,
+  plan_outing, race, with_beach_day, with_pair_out, with_people,
 }
 
 with scenarios
@@ -47,31 +47,14 @@ fn moment(text: Str) -> Moment {
   time.parse(scenes.with_seconds(text)) else panic("it's a time")
 }
 
-// Starts after outing 1, which was planned for two on the date of `start`, and passes its worker to
-// the scene. He and Ann were there throughout. Ann and Bo have 40 hours for all of 2026.
-fn with_outing(start: Str, bo_left: Str, end: Str, scene: fn(TestClient)) {
-  with_people(() => {
-    (wes, _) = (add_account("wes", "worker"), plan_outing(2, start[..10]))
-    _ = created(wes.post("/outings/1/shifts", between(start, end).finish()))
-    for (participant, left) in [(1, end), (2, bo_left)] {
-      _ = created(agree(participant, [line("40", 2, 4)], "2026-01-01", "2026-12-31"))
-      stay = between(start, left).put("participant_id", participant)
-      _ = created(wes.post("/outings/1/attendance", stay.finish()))
-    }
+// Cy has no agreement, so the next that a test adds has the id 3.
+const morning_out = PairOut { bo_left: "2026-12-07T11:00+11:00", funded: [1, 2] }
 
-    scene(wes)
-  })
+fn night_out(bo_left: Str) -> PairOut {
+  PairOut { ..morning_out, start: "2026-12-07T22:00+11:00", end: "2026-12-08T06:00+11:00", bo_left }
 }
 
-fn with_morning_out(scene: fn(TestClient)) {
-  with_outing("2026-12-07T09:00+11:00", "2026-12-07T11:00+11:00", "2026-12-07T12:00+11:00", scene)
-}
-
-fn with_night_out(bo_left: Str, scene: fn(TestClient)) {
-  with_outing("2026-12-07T22:00+11:00", bo_left, "2026-12-08T06:00+11:00", scene)
-}
-
-// Whether outing 1 has just the records of `with_outing`, with their ids, at these times.
+// Whether outing 1 has just the records of a PairOut, with their ids, at these times.
 fn has_times(start: Str, bo_left: Str, end: Str) -> Bool {
   sheet = admin().get("/outings/1/timesheet")
   records = [
@@ -107,7 +90,7 @@ fn refusal_to_move(date: Str) -> Text {
 }
 
 test "an outing moves to another date with its timesheet" {
-  with_morning_out(wes => {
+  with_pair_out(morning_out, wes => {
     moved = admin().put("/outings/1", renamed("2026-12-08"))
     expect moved.status() == 200 and moved.body == wes.get("/outings/1").body
     expect moved.text_at("date") == "2026-12-08" and moved.text_at("title") == "Pool"
@@ -126,7 +109,7 @@ test "an outing moves to another date with its timesheet" {
 test "with no date, or the one that it has, an outing stays where it is" {
   body = each(`{"title":"Pool","activity_id":1,"planned_group":2}`, renamed("2026-12-07"))
   time_zone = each("Australia/Sydney", "America/Santiago")
-  with_morning_out(_ => {
+  with_pair_out(morning_out, _ => {
     scenarios.start(["TIME_ZONE={time_zone}"])
     (shown, before) = (admin().get("/outings/1").body, books.load())
     expect admin().put("/outings/1", body).body == shown.replace("Beach", "Pool")
@@ -135,7 +118,7 @@ test "with no date, or the one that it has, an outing stays where it is" {
 }
 
 test "only a coordinator moves an outing, and only to a date that a new one may have" {
-  with_morning_out(wes => {
+  with_pair_out(morning_out, wes => {
     for date in ["2026-02-30", "1999-12-31", "3000-01-01"] {
       expect move_to_date(date).status() == 400 and move_to_date(date).text_at("field") == "date"
     }
@@ -148,7 +131,7 @@ test "only a coordinator moves an outing, and only to a date that a new one may 
 }
 
 test "a moved outing's shares go to the agreements of its new date" {
-  with_morning_out(_ => {
+  with_pair_out(morning_out, _ => {
     _ = created(agree(1, [line("1", 2, 4)]))
     expect move_to_date("2027-01-04").status() == 200
 
@@ -160,7 +143,7 @@ test "a moved outing's shares go to the agreements of its new date" {
 }
 
 test "clock times are kept on a move out of daylight saving" {
-  with_morning_out(_ => {
+  with_pair_out(morning_out, _ => {
     expect move_to_date("2026-09-28").status() == 200
     expect has_times("2026-09-28T09:00+10:00", "2026-09-28T11:00+10:00", "2026-09-28T12:00+10:00")
     expect minutes_shared() == [90, 60]
@@ -173,7 +156,7 @@ test "an outing that moves to a night when the clocks change has the minutes tha
     ("2026-04-04", "2026-04-04T22:00+11:00", "2026-04-05T06:00+10:00", 270),
   )
 
-  with_night_out("2026-12-08T06:00+11:00", _ => {
+  with_pair_out(night_out("2026-12-08T06:00+11:00"), _ => {
     expect minutes_shared() == [240, 240]
     expect move_to_date(date).status() == 200
     expect has_times(start, end, end) and minutes_shared() == [minutes, minutes]
@@ -181,13 +164,13 @@ test "an outing that moves to a night when the clocks change has the minutes tha
 }
 
 test "a time can't move to one that the clocks skip or repeat" {
-  with_night_out("2026-12-08T02:30+11:00", _ => {
+  with_pair_out(night_out("2026-12-08T02:30+11:00"), _ => {
     for date in ["2026-10-03", "2026-04-04"] { expect refusal_to_move(date) == "400 bad_times" }
   })
 }
 
 test "only an outing with no records can move to the future" {
-  with_morning_out(_ => {
+  with_pair_out(morning_out, _ => {
     expect refusal_to_move("2027-03-02") == "400 bad_times"
     for date in ["2027-03-02", "2999-12-31"] {
       expect scenes.move_outing(plan_outing(2), 2, date).text_at("date") == date
@@ -199,7 +182,7 @@ test "only an outing with no records can move to the future" {
 }
 
 test "a claim keeps its service date, and a later one gets the new date" {
-  with_morning_out(_ => {
+  with_pair_out(morning_out, _ => {
     _ = created(claim_for(1))
     for id in [1, 2] { expect scenes.reject_line(id).status() == 200 }
     expect move_to_date("2026-12-08").status() == 200
@@ -213,7 +196,7 @@ test "a claim keeps its service date, and a later one gets the new date" {
 
 test "an outing can't move onto a time when someone is elsewhere" {
   (is_worker, is_claimed) = (each(false, true), each(false, true))
-  with_morning_out(wes => {
+  with_pair_out(morning_out, wes => {
     if is_claimed { _ = created(claim_for(1)) }
     other = plan_outing(2, "2026-12-08")
     _ = created(
@@ -230,7 +213,7 @@ test "an outing can't move onto a time when someone is elsewhere" {
 
 test "a record can move to where another of the outing's was" {
   date = each("2026-12-06", "2026-12-08")
-  with_morning_out(wes => {
+  with_pair_out(morning_out, wes => {
     _ = created(scenes.work(wes, 1, "09:00", "12:00", "2026-12-08"))
     _ = created(scenes.attend(wes, 1, 1, "09:00", "12:00", "2026-12-08"))
     expect move_to_date(date).status() == 200 and minutes_shared() == [180, 60]
@@ -239,7 +222,7 @@ test "a record can move to where another of the outing's was" {
 
 test "a live line stops a move, whether the share would fall, stay or rise" {
   is_paid = each(false, true)
-  with_night_out("2026-12-08T06:00+11:00", _ => {
+  with_pair_out(night_out("2026-12-08T06:00+11:00"), _ => {
     _ = created(agree(1, [line("40", 2, 4)]))
     _ = created(claim_for(1))
     expect scenes.reject_line(2).status() == 200
@@ -259,7 +242,7 @@ test "a live line stops a move, whether the share would fall, stay or rise" {
 }
 
 test "an outing keeps its date while a line is live" {
-  scenes.with_pair_out(_ => {
+  with_pair_out(_ => {
     _ = created(claim_for(1))
     expect scenes.reject_line(2).status() == 200
     for is_paid in [false, true] {
@@ -292,7 +275,14 @@ test "the database refuses a new date for an outing that has a live line" {
 }
 
 test "a time can move out of a repeated hour, if the records still make sense" {
-  with_outing("2026-04-05T02:30+11:00", "2026-04-05T02:15+10:00", "2026-04-05T02:45+10:00", wes => {
+  in_that_hour = PairOut {
+    date: "2026-04-05",
+    start: "2026-04-05T02:30+11:00",
+    end: "2026-04-05T02:45+10:00",
+    bo_left: "2026-04-05T02:15+10:00",
+  }
+
+  with_pair_out(in_that_hour, wes => {
     expect refusal_to_move("2026-04-06") == "400 bad_times"
 
     later = between("2026-04-05T02:30+11:00", "2026-04-05T02:40+10:00")
@@ -303,7 +293,7 @@ test "a time can move out of a repeated hour, if the records still make sense" {
 }
 
 test "a move can't take a time past the outing's 36 hours" {
-  with_night_out("2026-12-08T12:00+11:00", _ => {
+  with_pair_out(night_out("2026-12-08T12:00+11:00"), _ => {
     expect refusal_to_move("2026-04-04") == "400 bad_times"
   })
 }
@@ -316,7 +306,7 @@ fn is_on(date: Str) -> Bool {
 }
 
 test "an outing that's moved twice at once is whole on one of the dates" {
-  with_morning_out(_ => {
+  with_pair_out(morning_out, _ => {
     dates = ["2026-12-08", "2026-12-09"]
     expect race(i => move_to_date(dates[i])).all(reply => reply.status() == 200)
     expect dates.any(date => is_on(date)) and minutes_shared() == [90, 60]
@@ -325,7 +315,7 @@ test "an outing that's moved twice at once is whole on one of the dates" {
 
 test "attendance that's added during a move goes with it, or is refused" {
   is_correction = each(false, true)
-  with_morning_out(wes => {
+  with_pair_out(morning_out, wes => {
     stay = scenes.times("09:00", "12:00", "2026-12-07").put("participant_id", 3)
     body = stay.finish()
     _ = created(scenes.propose(wes, [stay.put("action", "add_attendance").finish()]))
@@ -348,7 +338,7 @@ test "attendance that's added during a move goes with it, or is refused" {
 }
 
 test "a claim that races with a move has the date and the agreement of the same day" {
-  with_morning_out(_ => {
+  with_pair_out(morning_out, _ => {
     _ = created(agree(1, [line("40", 2, 4)]))
     replies = race(i => if i == 0 { move_to_date("2027-01-04") } else { claim_for(1) })
 
@@ -361,7 +351,7 @@ test "a claim that races with a move has the date and the agreement of the same 
 
 test "a line that's made during a move stops it, or has the new date" {
   is_resubmitted = each(false, true)
-  with_morning_out(_ => {
+  with_pair_out(morning_out, _ => {
     if is_resubmitted {
       _ = created(claim_for(1))
       for id in [1, 2] { expect scenes.reject_line(id).status() == 200 }
@@ -377,7 +367,7 @@ test "a line that's made during a move stops it, or has the new date" {
 
 test "a move is whole or absent whatever fails, and can be sent again" {
   set_time_limit(5m)
-  with_morning_out(_ => {
+  with_pair_out(morning_out, _ => {
     _ = created(agree(1, [line("40", 2, 4)]))
     before = books.load()
     _ = simulate(() => move_to_date("2027-01-04"))

@@ -49,11 +49,15 @@ pub fn add_activity(name: Str) -> Int {
   created(admin().post("/activities", json.object().put("name", name).finish()))
 }
 
-// Starts with participants 1 to 3, and activities 1 and 2.
+// Adds participants 1 to 3, and activities 1 and 2.
+pub fn add_people() {
+  for name in ["Ann", "Bo", "Cy"] { _ = add_participant(name) }
+  for name in ["Swimming", "Art"] { _ = add_activity(name) }
+}
+
 pub fn with_people(scene: fn()) {
   with_server(() => {
-    for name in ["Ann", "Bo", "Cy"] { _ = add_participant(name) }
-    for name in ["Swimming", "Art"] { _ = add_activity(name) }
+    add_people()
     scene()
   })
 }
@@ -220,23 +224,37 @@ pub fn with_day_out_claimed(
   })
 }
 
-// Starts after outing 1, which was planned for two on 2026-12-07, and passes its worker to the
-// scene. He worked from 09:00 to 12:00, and Ann and Bo stayed throughout, so each has a share of 90
-// minutes. They and Cy have 40 hours in groups of 2 to 4, for all of 2026.
-pub fn with_pair_out(scene: fn(TestClient)) {
-  with_people(() => {
-    (wes, outing) = (add_account("wes", "worker"), plan_outing(2, "2026-12-07"))
-    for participant in 1..=3 {
-      _ = created(agree(participant, [line("40", 2, 4)], "2026-01-01", "2026-12-31"))
-    }
+// Outing 1, which is planned for two. Wes works from `start` to `end`, and Ann and Bo attend. With
+// the defaults, each of the two has a share of 90 minutes.
+pub data PairOut {
+  date: Text = "2026-12-07",
+  start: Text = "2026-12-07T09:00+11:00",
+  end: Text = "2026-12-07T12:00+11:00",
+  bo_left: Text? = none,  // He stays to the end if it's none.
 
-    _ = created(work(wes, outing, "09:00", "12:00", "2026-12-07"))
-    for participant in [1, 2] {
-      _ = created(attend(wes, outing, participant, "09:00", "12:00", "2026-12-07"))
-    }
+  // These participants have 40 hours in groups of 2 to 4, for all of 2026.
+  funded: List<Int> = [1, 2, 3],
+}
 
-    scene(wes)
-  })
+// Enters it after `add_people`, and returns Wes.
+pub fn PairOut.enter(self) -> TestClient {
+  (wes, outing) = (add_account("wes", "worker"), plan_outing(2, @date))
+  for participant in @funded {
+    _ = created(agree(participant, [line("40", 2, 4)], "2026-01-01", "2026-12-31"))
+  }
+
+  _ = created(wes.post("/outings/{outing}/shifts", between(@start, @end).finish()))
+  for (participant, left) in [(1, @end), (2, @bo_left else @end)] {
+    stay = between(@start, left).put("participant_id", participant)
+    _ = created(wes.post("/outings/{outing}/attendance", stay.finish()))
+  }
+
+  wes
+}
+
+// Starts after that outing, and passes its worker to the scene.
+pub fn with_pair_out(outing: PairOut = PairOut {}, scene: fn(TestClient)) {
+  with_people(() => scene(outing.enter()))
 }
 
 // These return the JSON of a correction's changes.

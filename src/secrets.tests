@@ -5,24 +5,19 @@ import keys
 import server/scenarios { Reply, TestClient }
 import server/two_worlds
 import ./scenes {
-  add_account, admin, agree, attend, claim_for, created, line, pay_line, reject_line, resubmit_line,
-  times, with_server, withdraw_line, work,
+  PairOut, PairOut, add_account, add_people, admin, agree, attend, claim_for, created, line,
+  pay_line, reject_line, resubmit_line, times, with_pair_out, with_server, withdraw_line, work,
 }
 
 with scenarios
 with Keys, keys.KeyChecks = scenes.test_keys()
 
-// Ann and Bo share Wes from 09:00 to 12:00.
-fn set_up() -> TestClient {
-  _ = scenes.add_activity("Swimming")
-  (wes, outing) = (add_account("wes", "worker"), scenes.plan_outing(2))
-  _ = created(work(wes, outing, "09:00", "12:00"))
-  for name in ["Ann", "Bo"] {
-    _ = created(attend(wes, outing, scenes.add_participant(name), "09:00", "12:00"))
-  }
-
-  _ = scenes.add_participant("Cy")
-  wes
+// Nobody has an agreement until `claim_for_both`, so that a world can keep those secret.
+const unfunded = PairOut {
+  date: "2027-02-01",
+  start: "2027-02-01T09:00+11:00",
+  end: "2027-02-01T12:00+11:00",
+  funded: [],
 }
 
 fn claim_for_both(hours: Str = "10") -> Reply {
@@ -47,7 +42,8 @@ fn lower_shares(wes: TestClient) -> List<Int> {
 test "while no line is live, a worker can't tell that there are agreements or claims" {
   set_time_limit(10m)
   two_worlds.run(with_server, worlds => {
-    wes = set_up()
+    add_people()
+    wes = unfunded.enter()
     _ = worlds.secretly(admin(), [wes], () => {
       _ = claim_for_both()
       expect reject_line(1).status() == 200 and pay_line(2).status() == 200
@@ -62,7 +58,8 @@ test "while no line is live, a worker can't tell that there are agreements or cl
 test "a worker's refusal is the same, whichever line is in the way" {
   set_time_limit(10m)
   two_worlds.run(with_server, worlds => {
-    wes = set_up()
+    add_people()
+    wes = unfunded.enter()
     _ = created(claim_for_both())
     _ = worlds.secretly(admin(), [wes], () => {
       for id in [1, 2] {
@@ -92,7 +89,8 @@ test "only a change to the timesheet tells a worker that there's a live line" {
   ]
 
   two_worlds.run(with_server, except: timesheet_writes, worlds => {
-    wes = set_up()
+    add_people()
+    wes = unfunded.enter()
     _ = worlds.secretly(admin(), [wes], () => claim_for_both())
     expect wes.delete("/agreements/1/lines/1").status() == 403
   })
@@ -113,8 +111,8 @@ type Whose = ann | bo | both
 // outing that's unclaimed. He then has shorter ones approved as corrections.
 fn replies_with(tenths: Tenths, live: Whose, is_paid: Bool) -> List<(Int, Text)> {
   var replies = List<Reply>()
-  with_server(() => {
-    (wes, unclaimed) = (set_up(), scenes.plan_outing(2))
+  with_pair_out(unfunded, wes => {
+    unclaimed = scenes.plan_outing(2)
     _ = created(claim_for_both("{tenths / 10}.{tenths % 10}"))
     for (id, whose) in [(1, Whose.ann), (2, Whose.bo)] {
       if live != whose and live != :both {
