@@ -3,6 +3,7 @@ import server/scenarios
 import ./scenes {
   add_account, admin, agree, between, claim_for, created, line, plan_outing, with_people,
 }
+import ./sheets { Sheet, enter }
 
 with scenarios
 with Keys, keys.KeyChecks = scenes.test_keys()
@@ -135,49 +136,6 @@ const dates: [Str] = [
 
 type Which = Int where 0 <= it < 7
 
-// The clock times of a record's ends. They're mostly near a change, midnight or the end of 36
-// hours.
-const half_hours: [Int] = [0, 3, 4, 5, 6, 18, 44, 47, 48, 51, 52, 53, 54, 60, 70, 72]
-
-type Slot = Int where 0 <= it < 16
-data Times { first: Slot, last: Slot }
-data Sheet { wes: Times, ann: Times, bo: Times }
-
-// Returns none if Sydney skips or repeats the time. It doesn't use the server's time zones.
-fn in_sydney(date: Str, slot: Slot) -> Text? {
-  first_day = time.Date.parse(date) else panic("it's a date")
-  day = first_day.plus_days(half_hours[slot] / 48) else panic("it's in range")
-  local: Text = "{day}T{scenes.clock_time(half_hours[slot] * 30)}"
-  if local.starts_with("2026-04-05T02") or local.starts_with("2026-10-04T02") { return none }
-  if "2026-04-05T02" < local < "2026-10-04T02" { "{local}:00+10:00" } else { "{local}:00+11:00" }
-}
-
-// Enters outing 1, and returns false if one of its times can't be entered on that date.
-fn enter(date: Str, sheet: Sheet) -> Bool {
-  (_, _) = (add_account("wes", "worker"), plan_outing(2, date))
-  _ = created(agree(1, [line("40", 2, 4)], "2026-01-01", "2026-04-04"))
-  _ = created(agree(1, [line("40", 1, 4)], "2026-04-05", "2026-12-31"))
-  _ = created(agree(2, [line("40", 2, 4)], "2026-04-04", "2027-12-31"))
-  for (times, kind, role, person) in [
-    (sheet.wes, "shifts", "worker_id", 2),
-    (sheet.ann, "attendance", "participant_id", 1),
-    (sheet.bo, "attendance", "participant_id", 2),
-  ] {
-    if times.first == times.last { continue }
-
-    starts_at = in_sydney(date, min(times.first, times.last)) else return false
-    ends_at = in_sydney(date, max(times.first, times.last)) else return false
-    reply =
-      admin().post("/outings/1/{kind}", between(starts_at, ends_at).put(role, person).finish())
-    if reply.status() != 201 {
-      expect reply.text_at("code") == "bad_times"
-      return false
-    }
-  }
-
-  true
-}
-
 fn shown() -> List<Text> {
   ["", "/timesheet", "/shares"].map(path => admin().get("/outings/1{path}").body)
 }
@@ -200,24 +158,6 @@ test "a moved outing is just as if it had been entered on its new date" (
       expect reply.status() == 200 and shown() == expected
     } else {
       expect reply.status() == 400 and reply.text_at("code") == "bad_times" and shown() == before
-    }
-  })
-}
-
-// ## Claiming under the outing's date
-
-// Two of these days have 23 or 25 hours. Whoever isn't first starts at 06:00 on the next day.
-test "an outing is claimed just if someone starts before the midnight that ends its date" {
-  (date, first) = (each("2026-04-04", "2026-04-05", "2026-10-03", "2026-10-04"), each(0..3))
-  (slot, is_on_the_day) = each((0, true), (7, true), (8, false))
-  times = [0, 1, 2].map(who => Times { first: if who == first { slot } else { 13 }, last: 14 })
-  with_people(() => {
-    expect enter(date, Sheet { wes: times[0], ann: times[1], bo: times[2] })
-    reply = claim_for(1)
-    expect if is_on_the_day {
-      reply.status() == 201
-    } else {
-      scenes.is_conflict(reply, "wrong_date")
     }
   })
 }

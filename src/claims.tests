@@ -5,9 +5,9 @@ import server/scenarios
 import ./books
 import ./claim_rules { Status }
 import ./scenes {
-  PairOut, PairOut, admin, agree, attend, between, claim_for, created, expect_refused, is_conflict,
-  line, pay_line, plan_outing, race, refusal_of, reject_line, repay_line, resubmit_line,
-  with_beach_day, with_one_to_one_claimed, with_pair_out, withdraw_line, work,
+  admin, agree, attend, claim_for, created, is_conflict, line, pay_line, plan_outing, race,
+  refusal_of, reject_line, repay_line, resubmit_line, with_beach_day, with_one_to_one_claimed,
+  with_pair_out, withdraw_line, work,
 }
 
 with scenarios
@@ -321,82 +321,5 @@ test "a claim, a payment or an approval that's sent with a field is refused" {
     _ = created(scenes.propose(wes, [scenes.attendance_removed(2)]))
     expect admin().post("/corrections/1/approve", `{"reason":"ok"}`).status() == 400
     expect admin().get("/corrections/1").text_at("status") == "pending"
-  })
-}
-
-// ## An outing with no record on its own date
-
-const next_day: Str = "2027-01-01"
-
-// It's dated on the day that Ann's and Bo's agreements end, but all of its times are on the next.
-const next_morning = PairOut {
-  date: "2026-12-31",
-  start: "2027-01-01T09:00+11:00",
-  end: "2027-01-01T12:00+11:00",
-  funded: [1, 2],
-}
-
-fn start_shift_at(time: Str) {
-  times = between("{time}+11:00", "{next_day}T12:00+11:00")
-  expect admin().put("/shifts/1", times.finish()).status() == 200
-}
-
-test "an outing isn't claimed until one of its records starts on its date" {
-  with_pair_out(next_morning, _ => {
-    expect is_conflict(claim_for(1), "wrong_date")
-    start_shift_at("2027-01-01T00:00")
-    expect is_conflict(claim_for(1), "wrong_date") and books.load().claim_lines.is_empty()
-
-    start_shift_at("2026-12-31T23:59")
-    made = claim_for(1)
-    expect made.status() == 201 and [0, 1].map(at => made.int_at("lines.{at}.minutes")) == [90, 90]
-  })
-}
-
-test "an approval makes no line if the resulting timesheet has nothing on the outing's date" {
-  with_pair_out(next_morning, wes => {
-    start_shift_at("2026-12-31T23:59")
-    _ = created(claim_for(1))
-    id = created(scenes.propose(wes, [
-      scenes.shift_changed(1, "09:00", "12:00", next_day),
-      scenes.attendance_changed(2, "09:00", "11:00", next_day),
-    ]))
-
-    expect_refused(id, "wrong_date")
-  })
-}
-
-test "a line stays when the last record leaves its outing's date, but isn't resubmitted" {
-  with_pair_out(next_morning, wes => {
-    start_shift_at("2026-12-31T23:59")
-    _ = created(claim_for(1))
-    id = created(scenes.propose(wes, [scenes.shift_changed(1, "09:00", "12:00", next_day)]))
-    expect scenes.approve(id).json_at("effects") == "[]"
-
-    expect is_conflict(claim_for(1), "nothing_to_claim")
-      and is_conflict(resubmit_line(1), "still_live")
-    expect pay_line(2).status() == 200 and reject_line(1).status() == 200
-    expect is_conflict(resubmit_line(1), "wrong_date") and books.load().claim_lines.size == 2
-  })
-}
-
-test "such an outing is put right by emptying it, moving it and entering its records again" {
-  with_pair_out(next_morning, wes => {
-    _ = created(agree(1, [line("40", 2, 4)]))
-    expect is_conflict(claim_for(1), "wrong_date")
-    for path in ["/attendance/1", "/attendance/2", "/shifts/1"] {
-      expect wes.delete(path).status() == 204
-    }
-
-    expect scenes.move_outing(1, 2, next_day).status() == 200
-    _ = created(work(wes, 1, "09:00", "12:00", next_day))
-    for participant in [1, 2] {
-      _ = created(attend(wes, 1, participant, "09:00", "12:00", next_day))
-    }
-
-    // Only Ann has an agreement for the new year.
-    made = claim_for(1)
-    expect made.text_at("service_date") == next_day and made.int_at("lines.size") == 1
-    expect made.json_at("lines.0.portions") == `[{"agreement_line_id":3,"minutes":90}]`
   })
 }
