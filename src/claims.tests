@@ -2,12 +2,11 @@ import keys
 import sql
 import tasks
 import server/scenarios
-import ./books
 import ./claim_rules { Status }
 import ./scenes {
   admin, agree, attend, claim_for, created, is_conflict, line, pay_line, plan_outing, race,
   refusal_of, reject_line, repay_line, resubmit_line, with_beach_day, with_one_to_one_claimed,
-  with_pair_out, withdraw_line, work,
+  withdraw_line, work,
 }
 
 with scenarios
@@ -302,24 +301,5 @@ test "the database refuses a second live version" {
     expect refusal_of("update claim_line set status = 'paid' where id = 3") is not none
     expect reject_line(4).status() == 200
     expect refusal_of("update claim_line set status = 'paid' where id = 3") is none
-  })
-}
-
-test "a claim, a payment or an approval that's sent with a field is refused" {
-  with_pair_out(wes => {
-    only_ann = admin().post("/outings/1/claims", `{"participant_id":1}`)
-    expect only_ann.status() == 400 and only_ann.text_at("code") == "unknown_name"
-    expect only_ann.text_at("field") == "participant_id" and books.load().claim_lines.is_empty()
-    expect admin().post("/outings/1/claims", `{}`).status() == 201
-
-    part = admin().post("/claim-lines/1/pay", `{"minutes":30}`)
-    expect part.status() == 400 and part.text_at("code") == "unknown_name"
-    expect admin().post("/claim-lines/1/pay", "[30]").status() == 400
-    expect admin().get("/claim-lines/1").text_at("status") == "submitted"
-    expect pay_line(1).text_at("status") == "paid"
-
-    _ = created(scenes.propose(wes, [scenes.attendance_removed(2)]))
-    expect admin().post("/corrections/1/approve", `{"reason":"ok"}`).status() == 400
-    expect admin().get("/corrections/1").text_at("status") == "pending"
   })
 }

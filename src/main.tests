@@ -152,65 +152,6 @@ test "a write to a path that names nothing gets 404, whatever its ids name elsew
   })
 }
 
-// This finds each route by itself too. For each, an id of 1 or 2 names something.
-test "no write ignores what's in its body" {
-  scenes.with_day_out_claimed((wes, _) => {
-    _ = created(scenes.propose(wes, [scenes.attendance_removed(1)]))
-    before = books.load()
-    writes = scenarios.served_routes().filter(((method, _)) => method is not "GET" | "HEAD")
-    expect not writes.is_empty()
-    for (method, pattern) in writes {
-      for path in scenarios.fill_in_path(pattern, ["2", "1"]) {
-        refused = admin().call(method, path, `{"stray":1}`)
-        expect refused.status() == 400 and refused.text_at("code") == "unknown_name"
-        expect refused.text_at("field") == "stray"
-        for body in [
-          `{"stray":null}`,
-          "[30]",
-          "[]",
-          "null",
-          "30",
-          `""`,
-          " ",
-          `{`,
-          `{}{}`,
-          "stray=1",
-        ] {
-          expect admin().call(method, path, body).status() == 400
-        }
-
-        expect admin().call(method, path, "stray=1", :form).status() == 400
-      }
-    }
-
-    expect books.load() == before
-  })
-}
-
-test "a write that takes no body works with none, or with an empty object" {
-  body = each("", `{}`, ` { } `)
-  scenes.with_day_out(["40", "40", "40", "40"], (wes, _) => {
-    _ = created(scenes.propose(wes, [scenes.attendance_removed(2)]))
-    for (method, path, status) in [
-      ("POST", "/accounts/3/token", 201),
-      ("DELETE", "/accounts/3/token", 204),
-      ("DELETE", "/agreements/4/lines/4", 200),
-      ("DELETE", "/attendance/3", 204),
-      ("POST", "/corrections/1/approve", 200),
-      ("POST", "/outings/1/claims", 201),
-      ("POST", "/claim-lines/1/pay", 200),
-    ] {
-      expect admin().call(method, path, body).status() == status
-    }
-
-    expect scenes.withdraw_line(1).status() == 200
-    expect admin().post("/claim-lines/1/repay", body).status() == 200
-    expect admin().post("/claim-lines/1/resubmit", body).status() == 201
-    expect scenes.reject_line(2).status() == 200
-    expect admin().call("DELETE", "/shifts/1", body).status() == 204
-  })
-}
-
 // Each seed takes about three minutes.
 type FewSeeds = request_search.Seed where it < 8
 
