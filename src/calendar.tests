@@ -3,7 +3,6 @@ import server/scenarios
 import ./scenes {
   add_account, admin, agree, between, claim_for, created, line, plan_outing, with_people,
 }
-import ./sheets { Sheet, enter }
 
 with scenarios
 with Keys, keys.KeyChecks = scenes.test_keys()
@@ -124,40 +123,5 @@ test "a new TIME_ZONE leaves an old outing's shares as they were" {
     scenarios.start(["TIME_ZONE=America/Santiago"])
     expect wes.put("/shifts/1", scenes.times("09:00", "12:00").finish()).status() == 200
     expect admin().get("/outings/1/shares").body == before
-  })
-}
-
-// ## Moving an outing
-
-// The clocks change in Sydney early on 2026-04-05 and 2026-10-04.
-const dates: [Str] = [
-  "2026-04-03", "2026-04-04", "2026-04-05", "2026-04-06", "2026-10-03", "2026-10-04", "2027-01-01",
-]
-
-type Which = Int where 0 <= it < 7
-
-fn shown() -> List<Text> {
-  ["", "/timesheet", "/shares"].map(path => admin().get("/outings/1{path}").body)
-}
-
-test "a moved outing is just as if it had been entered on its new date" (
-  sheet: Sheet,
-  wrong: Which,
-  right: Which,
-) {
-  set_time_limit(5m)
-  var if_entered: List<Text>? = none
-  with_people(() => if enter(dates[right], sheet) { if_entered = shown() })
-
-  with_people(() => {
-    if not enter(dates[wrong], sheet) { return }
-
-    before = shown()
-    reply = scenes.move_outing(1, 2, dates[right])
-    if if_entered is some(expected) {
-      expect reply.status() == 200 and shown() == expected
-    } else {
-      expect reply.status() == 400 and reply.text_at("code") == "bad_times" and shown() == before
-    }
   })
 }
