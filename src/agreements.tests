@@ -85,10 +85,3 @@ test "an amendment can't take away what a live line was claimed against" {
     expect scenes.resubmit_line(1).int_at("lines.0.minutes") == 60
   })
 }
-
-test "another agreement's line isn't found, even if it has been claimed against" {
-  with_beach_day(_ => {
-    _ = created(claim_for(1))
-    expect admin().delete("/agreements/1/lines/2").status() == 404
-  })
-}

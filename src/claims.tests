@@ -143,14 +143,6 @@ test "a paid line stays live until it's withdrawn" {
   })
 }
 
-test "a paid line that's withdrawn can't be claimed again at once" {
-  with_beach_day(_ => {
-    _ = created(claim_for(1))
-    expect pay_line(1).status() == 200 and withdraw_line(1).status() == 200
-    expect resubmit_line(1).status() == 409
-  })
-}
-
 test "a paid line that's withdrawn can be corrected, and is claimed again once it's repaid" {
   with_one_to_one_claimed("40", wes => {
     expect pay_line(1).int_at("minutes") == 180

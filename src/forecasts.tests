@@ -124,14 +124,6 @@ test "the pace is the greater of the last 28 days' and the whole agreement's" {
   })
 }
 
-test "hours don't run out before anyone has used them" {
-  with_january(wes => {
-    agree_year_to_march("8")
-    for date in three_mondays { support(wes, 1, date, 300) }
-    expect shown_date() == "2026-12-28"
-  })
-}
-
 test "hours run out on the same date, in whichever order the outings were entered" {
   order = each([0, 1, 2], [2, 1, 0], [1, 2, 0])
   with_january(wes => {
@@ -155,6 +147,8 @@ test "hours that were exceeded keep their date once the agreement has ended" {
   with_january(wes => {
     agree_year_to_march("8")
     for date in three_mondays { support(wes, 1, date, 300) }
+    expect shown_date() == "2026-12-28"
+
     scenarios.move_clock(400 * 24h)
     expect shown_date() == "2026-12-28"
     expect admin().get("/agreements/running-out").int_at("items.size") == 0

@@ -96,14 +96,6 @@ test "only a change to the timesheet tells a worker that there's a live line" {
   })
 }
 
-test "a worker gets the same reply for cutting their shift to a line's minutes, or below them" {
-  scenes.with_one_to_one_claimed("0.62", wes => {
-    expect admin().get("/claim-lines/1").int_at("minutes") == 37
-    replies = ["09:36", "09:37"].map(end => wes.put("/shifts/1", times("09:00", end).finish()).body)
-    expect replies[0] == replies[1]
-  })
-}
-
 type Tenths = Int where 1 <= it <= 15  // of an hour
 type Whose = ann | bo | both
 

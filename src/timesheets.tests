@@ -134,9 +134,12 @@ test "correcting one person's line can't leave another's too high" {
 test "a worker can't change an outing's timesheet while it has a live line" {
   is_paid = each(false, true)
   scenes.with_one_to_one_claimed("0.62", wes => {
+    expect admin().get("/claim-lines/1").int_at("minutes") == 37
     if is_paid { expect scenes.pay_line(1).status() == 200 }
+
     (before, timesheet) = (books.load(), admin().get("/outings/1/timesheet"))
     for reply in [
+      // Only the first of these would make the line too high.
       wes.put("/shifts/1", times("09:00", "09:36").finish()),
       wes.put("/shifts/1", times("09:00", "09:37").finish()),
       wes.put("/shifts/1", times("09:00", "12:30").finish()),
