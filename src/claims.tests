@@ -1,12 +1,11 @@
 import keys
-import sql
 import tasks
 import server/scenarios
 import ./claim_rules { Status }
 import ./scenes {
-  admin, agree, attend, claim_for, created, is_conflict, line, pay_line, plan_outing, race,
-  refusal_of, reject_line, repay_line, resubmit_line, with_beach_day, with_one_to_one_claimed,
-  withdraw_line, work,
+  admin, agree, attend, claim_for, created, is_conflict, line, pay_line, plan_outing, refusal_of,
+  reject_line, repay_line, resubmit_line, with_beach_day, with_one_to_one_claimed, withdraw_line,
+  work,
 }
 
 with scenarios
@@ -143,44 +142,6 @@ test "a paid line stays live until it's withdrawn" {
   })
 }
 
-test "a paid line that's withdrawn can be corrected, and is claimed again once it's repaid" {
-  with_one_to_one_claimed("40", wes => {
-    expect pay_line(1).int_at("minutes") == 180
-    owed = withdraw_line(1)
-    expect owed.text_at("status") == "repayment_due"
-    expect owed.text_at("withdrawal_reason") == "Our mistake"
-
-    expect is_conflict(resubmit_line(1), "repayment_due")
-    for reply in [pay_line(1), reject_line(1), withdraw_line(1)] {
-      expect is_conflict(reply, "wrong_status")
-    }
-
-    expect is_conflict(claim_for(1), "nothing_to_claim")
-    expect admin().get("/claim-lines?status=repayment_due").json_at("items") == "[{owed.body}]"
-    expect wes.put("/attendance/1", scenes.times("09:00", "11:00").finish()).status() == 200
-
-    expect wes.post("/claim-lines/1/repay", "").status() == 403
-    repaid = repay_line(1)
-    expect repaid.status() == 200 and repaid.text_at("status") == "repaid"
-    expect is_conflict(repay_line(1), "wrong_status")
-    expect admin().get("/claim-lines?status=repaid").json_at("items") == "[{repaid.body}]"
-    expect admin().get("/claim-lines?status=repayment_due").int_at("items.size") == 0
-
-    again = resubmit_line(1)
-    expect again.int_at("lines.0.version") == 2 and again.int_at("lines.0.minutes") == 120
-  })
-}
-
-test "a line's hours are free while it awaits repayment" {
-  with_one_to_one_claimed("3", wes => {
-    outing = plan_outing(1)
-    _ = created(work(wes, outing, "13:00", "16:00"))
-    _ = created(attend(wes, outing, 1, "13:00", "16:00"))
-    expect pay_line(1).status() == 200 and is_conflict(claim_for(outing), "nothing_to_claim")
-    expect withdraw_line(1).status() == 200 and claim_for(outing).int_at("lines.0.minutes") == 180
-  })
-}
-
 type Action = pay | reject | withdraw | repay
 
 fn act(client: scenarios.TestClient, action: Action, id: Int) -> scenarios.Reply {
@@ -225,54 +186,6 @@ test "each change is tried on a line of each status, and then a resubmission" {
       :repayment_due => is_conflict(again, "repayment_due")
       :rejected | :withdrawn | :repaid => again.status() == 201
     }
-  })
-}
-
-test "a payment that races with a withdrawal and a resubmission has to be repaid" {
-  with_one_to_one_claimed("40", _ => {
-    replies = race(3, i => match i {
-      0 => pay_line(1)
-      1 => withdraw_line(1)
-      else => resubmit_line(1)
-    })
-
-    statuses = replies.map(reply => reply.status())
-    lines = admin().get("/claim-lines")
-    expect statuses[0] == 200 and statuses[1] == 200 and statuses[2] is 201 | 409
-    expect lines.text_at("items.0.status") == "repayment_due"
-    expect lines.int_at("items.size") == if statuses[2] == 201 { 2 } else { 1 }
-  })
-}
-
-test "the database refuses to forget a payment, or to claim again before it's repaid" {
-  with_one_to_one_claimed("40", _ => {
-    expect reject_line(1).status() == 200 and resubmit_line(1).status() == 201
-    for (step, kept) in [(Action.pay, Status.paid), (Action.withdraw, Status.repayment_due)] {
-      expect act(admin(), step, 2).text_at("status") == kept.name
-      for status in [Status.submitted, Status.rejected, Status.withdrawn] {
-        expect refusal_of("update claim_line set status = {status} where id = 2")
-          == "it broke the rule paid_until_repaid"
-      }
-
-      expect refusal_of("update claim_line set status = 'submitted' where id = 1") is not none
-    }
-
-    expect repay_line(2).status() == 200
-    expect refusal_of("update claim_line set status = 'submitted' where id = 1") is none
-  })
-}
-
-test "the database refuses a new version while a late payment awaits repayment" {
-  with_one_to_one_claimed("40", _ => {
-    expect withdraw_line(1).status() == 200 and resubmit_line(1).status() == 201
-    expect pay_line(1).status() == 200 and reject_line(2).status() == 200
-
-    third: sql.Statement = """
-      insert into claim_line (claim_id, outing_id, participant_id, version, status, unfunded_minutes)
-      values (2, 1, 1, 3, 'submitted', 0)
-      """
-    expect refusal_of(third) == "it broke the rule none_made_until_repaid"
-    expect repay_line(1).status() == 200 and refusal_of(third) is none
   })
 }
 

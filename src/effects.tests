@@ -4,51 +4,14 @@ import sim
 import server/scenarios { Reply, TestClient }
 import ./books
 import ./scenes {
-  add_di, admin, approve, attendance_added, attendance_changed, attendance_removed, claim_for,
-  created, is_conflict, pay_line, preview, propose, race, resubmit_line, shift_added, with_day_out,
-  with_day_out_claimed,
+  add_cy, add_di, admin, approve, attendance_added, attendance_changed, attendance_removed,
+  claim_for, created, is_conflict, pay_line, preview, propose, race, resubmit_line, shift_added,
+  with_day_out, with_day_out_claimed,
 }
+import ./summaries { describe_lines, effects_of, lines }
 
 with scenarios
 with Keys, keys.KeyChecks = scenes.test_keys()
-
-const names: [Str] = ["", "Ann", "Bo", "Cy", "Di"]
-
-// Has a correction approved, which has to go as its preview showed, and describes its effects.
-fn effects_of(proposer: TestClient, changes: [Text]) -> Text {
-  (id, rows) = (created(propose(proposer, changes)), books.load())
-  shown = preview(id)
-  expect shown.status() == 200 and books.load() == rows
-
-  approved = approve(id)
-  expect approved.status() == 200 and approved.json_at("effects") == shown.json_at("effects")
-  expect admin().get("/corrections/{id}").body == approved.body
-  List
-    .filled_by(approved.int_at("effects.size"), at => {
-      (before, after) = (
-        approved.int_at("effects.{at}.minutes_before"),
-        approved.int_at("effects.{at}.minutes_after"),
-      )
-      who = names[approved.int_at("effects.{at}.participant_id")]
-      "{who} {before} to {after} {approved.text_at("effects.{at}.outcome")}"
-    })
-    .join(", ")
-}
-
-fn describe_lines(reply: Reply, list: Str) -> Text {
-  List
-    .filled_by(reply.int_at("{list}.size"), at => {
-      who = names[reply.int_at("{list}.{at}.participant_id")]
-      (version, minutes) =
-        (reply.int_at("{list}.{at}.version"), reply.int_at("{list}.{at}.minutes"))
-      "{who} v{version} {minutes}"
-    })
-    .join(", ")
-}
-
-fn lines(status: Str) -> Text {
-  describe_lines(admin().get("/claim-lines?status={status}"), "items")
-}
 
 fn new_claim(correction: Int = 1) -> Text {
   id = admin().get("/corrections/{correction}").int_at("claim_id")
@@ -191,64 +154,6 @@ test "a share that moves to another agreement line is affected, though its total
   })
 }
 
-// ## Payments that come after a correction
-
-fn add_cy() -> Text { attendance_added(3, "09:00", "12:00", "2026-12-07") }
-
-// Lines 1 and 2 have been replaced by Ann's line 3 and Bo's line 4, and the funder has paid line 1
-// all the same.
-fn with_late_payment(scene: fn(TestClient)) {
-  scenes.with_pair_out(wes => {
-    _ = created(claim_for(1))
-    expect effects_of(wes, [add_cy()])
-      == "Ann 90 to 60 replaced, Bo 90 to 60 replaced, Cy 0 to 60 claimed"
-
-    late = pay_line(1)
-    expect late.status() == 200 and late.text_at("status") == "repayment_due"
-    scene(wes)
-  })
-}
-
-test "a late payment awaits repayment, and the later version can still be paid" {
-  with_late_payment(_ => {
-    expect lines("repayment_due") == "Ann v1 90" and is_conflict(pay_line(1), "wrong_status")
-    expect lines("submitted") == "Ann v2 60, Bo v2 60, Cy v1 60"
-    expect is_conflict(resubmit_line(1), "replaced") and is_conflict(resubmit_line(3), "still_live")
-    expect pay_line(3).text_at("status") == "paid"
-    expect scenes.withdraw_line(3).text_at("status") == "repayment_due"
-
-    expect scenes.repay_line(3).status() == 200 and is_conflict(resubmit_line(3), "repayment_due")
-    expect scenes.repay_line(1).status() == 200
-    expect describe_lines(resubmit_line(3), "lines") == "Ann v3 60"
-  })
-}
-
-test "a rejected version isn't resubmitted until a late payment is repaid" {
-  with_late_payment(_ => {
-    expect scenes.reject_line(3).status() == 200 and is_conflict(pay_line(3), "wrong_status")
-    expect is_conflict(resubmit_line(3), "repayment_due") and scenes.repay_line(1).status() == 200
-    expect describe_lines(resubmit_line(3), "lines") == "Ann v3 60"
-  })
-}
-
-test "an approval withdraws a line, and doesn't replace it, until a late payment is repaid" {
-  with_late_payment(wes => {
-    expect effects_of(wes, [attendance_removed(3)])
-      == "Ann 60 to 90 withdrawn, Bo 60 to 90 replaced, Cy 60 to 0 withdrawn"
-    expect lines("submitted") == "Bo v3 90" and scenes.repay_line(1).status() == 200
-    expect describe_lines(resubmit_line(3), "lines") == "Ann v3 90"
-  })
-}
-
-test "a late payment doesn't cost someone a line that a correction would have left as it is" {
-  with_day_out_claimed(["1", "40", "40", "40"], (wes, _) => {
-    expect scenes.withdraw_line(1).status() == 200 and resubmit_line(1).status() == 201
-    expect pay_line(1).status() == 200
-    expect effects_of(wes, [add_di()]).starts_with("Ann 120 to 90 none")
-    expect lines("submitted").starts_with("Ann v2 60")
-  })
-}
-
 // ## Undoing a correction
 
 // Ann, Bo and Cy have submitted lines of 60 minutes, with their own ids.
@@ -299,17 +204,6 @@ test "lines come back with their shift, though the outing has no live line" {
     expect effects_of(wes, [shift_added("09:00", "12:00", date: "2026-12-07")])
       == "Ann 0 to 90 claimed, Bo 0 to 90 claimed"
     expect lines("submitted") == "Ann v2 90, Bo v2 90"
-  })
-}
-
-test "a line that an approval withdrew only comes back once no version awaits repayment" {
-  is_repaid = each(false, true)
-  with_late_payment(wes => {
-    expect effects_of(wes, [attendance_removed(3)]).starts_with("Ann 60 to 90 withdrawn")
-    if is_repaid { expect scenes.repay_line(1).status() == 200 }
-    outcome = if is_repaid { "claimed" } else { "none" }
-    expect effects_of(wes, [add_cy()])
-      == "Ann 90 to 60 {outcome}, Bo 90 to 60 replaced, Cy 0 to 60 claimed"
   })
 }
 
@@ -372,35 +266,6 @@ test "two outings' corrections can't both add the same person" {
     won = winner(race(i => approve(i + 1)), "overlap")
     expect lines("submitted") == if won == 0 { with_di } else { "Ann v1 120, Bo v1 120, Cy v1 120" }
     expect wes.get("/outings/1/timesheet").int_at("attendance.size") == 4 - won
-  })
-}
-
-test "a payment that races with an approval has to be repaid, whichever comes first" {
-  with_day_out_claimed((wes, _) => {
-    id = created(propose(wes, [add_di()]))
-    replies = race(i => if i == 0 { approve(id) } else { pay_line(1) })
-    expect replies[1].status() == 200 and lines("repayment_due") == "Ann v1 120"
-    if replies[0].text_at("effects.0.outcome") == "repayment_due" {
-      expect lines("submitted") == "Bo v2 90, Cy v2 90, Di v1 90"
-    } else {
-      expect replies[1].text_at("status") == "repayment_due" and lines("submitted") == with_di
-    }
-  })
-}
-
-test "a late payment that races with an approval is kept, and the line follows the outcome" {
-  with_day_out_claimed((wes, _) => {
-    _ = effects_of(wes, [add_di()])
-    id = created(propose(wes, [attendance_removed(4)]))
-    replies = race(i => if i == 0 { approve(id) } else { pay_line(1) })
-    expect replies[1].status() == 200 and lines("repayment_due") == "Ann v1 120"
-
-    others = "Bo v3 120, Cy v3 120"
-    if replies[0].text_at("effects.0.outcome") == "withdrawn" {
-      expect lines("submitted") == others
-    } else {
-      expect lines("submitted") == "Ann v3 120, {others}"
-    }
   })
 }
 

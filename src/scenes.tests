@@ -289,6 +289,9 @@ pub fn attendance_removed(id: Int) -> Text {
 // Adds Di to the whole of `with_day_out`'s outing.
 pub fn add_di() -> Text { attendance_added(4, "09:00", "15:00") }
 
+// Adds Cy to the whole of a default PairOut.
+pub fn add_cy() -> Text { attendance_added(3, "09:00", "12:00", "2026-12-07") }
+
 pub fn propose(client: TestClient, changes: [Text], outing: Int = 1) -> Reply {
   client.post(
     "/outings/{outing}/corrections",
