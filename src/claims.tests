@@ -4,8 +4,8 @@ import server/scenarios
 import ./claim_rules { Status }
 import ./scenes {
   admin, agree, attend, claim_for, created, is_conflict, line, pay_line, plan_outing, refusal_of,
-  reject_line, repay_line, resubmit_line, with_beach_day, with_one_to_one_claimed, withdraw_line,
-  work,
+  reject_line, repay_line, resubmit_line, with_beach_day, with_one_to_one_claimed, with_pair_out,
+  withdraw_line, work,
 }
 
 with scenarios
@@ -127,6 +127,25 @@ test "a rejected line waits for correction, and its new version replaces it for 
     expect reject_line(4).status() == 200
     expect resubmit_line(2).text_at("code") == "replaced"
     expect resubmit_line(4).int_at("lines.0.version") == 3
+  })
+}
+
+test "a resubmission only gets the hours that later claims have left" {
+  with_pair_out(wes => {
+    expect admin().put("/agreements/1/lines/1", line("2", 2, 4)).status() == 200
+    _ = created(claim_for(1))
+    expect reject_line(1).status() == 200
+
+    later = plan_outing(2, "2026-12-08")
+    _ = created(work(wes, later, "09:00", "12:00", "2026-12-08"))
+    for participant in [1, 2] {
+      _ = created(attend(wes, later, participant, "09:00", "12:00", "2026-12-08"))
+    }
+
+    expect claim_for(later).int_at("lines.0.minutes") == 90
+    again = resubmit_line(1)
+    expect again.int_at("lines.0.version") == 2 and again.int_at("lines.0.minutes") == 30
+    expect again.int_at("lines.0.unfunded_minutes") == 60
   })
 }
 

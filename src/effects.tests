@@ -4,9 +4,9 @@ import sim
 import server/scenarios { Reply, TestClient }
 import ./books
 import ./scenes {
-  add_cy, add_di, admin, approve, attendance_added, attendance_changed, attendance_removed,
-  claim_for, created, is_conflict, pay_line, preview, propose, race, resubmit_line, shift_added,
-  with_day_out, with_day_out_claimed,
+  PairOut, PairOut, add_cy, add_di, admin, approve, attendance_added, attendance_changed,
+  attendance_removed, claim_for, created, is_conflict, pay_line, preview, propose, race,
+  resubmit_line, shift_added, with_day_out, with_day_out_claimed, with_pair_out,
 }
 import ./summaries { describe_lines, effects_of, lines }
 
@@ -154,11 +154,28 @@ test "a share that moves to another agreement line is affected, though its total
   })
 }
 
+test "a paid line awaits repayment if one of its portions is too high, though the share rose" {
+  with_pair_out(PairOut { funded: [2, 3] }, wes => {
+    lines_of_ann = [scenes.line("0.5", 2, 2), scenes.line("40", 3, 4)]
+    _ = created(scenes.agree(1, lines_of_ann, "2026-01-01", "2026-12-31"))
+    _ = created(scenes.attend(wes, 1, 3, "11:00", "12:00", "2026-12-07"))
+
+    made = claim_for(1)
+    expect describe_lines(made, "lines") == "Ann v1 50, Bo v1 80, Cy v1 20"
+    expect [0, 1].map(at => made.int_at("lines.0.portions.{at}.minutes")) == [30, 20]
+    expect made.int_at("lines.0.unfunded_minutes") == 30
+
+    expect pay_line(1).status() == 200
+    expect effects_of(wes, [attendance_removed(3)])
+      == "Ann 80 to 90 repayment_due, Bo 80 to 90 replaced, Cy 20 to 0 withdrawn"
+  })
+}
+
 // ## Undoing a correction
 
 // Ann, Bo and Cy have submitted lines of 60 minutes, with their own ids.
 fn with_three_claimed(scene: fn(TestClient)) {
-  scenes.with_pair_out(wes => {
+  with_pair_out(wes => {
     _ = created(scenes.attend(wes, 1, 3, "09:00", "12:00", "2026-12-07"))
     _ = created(claim_for(1))
     scene(wes)
@@ -197,7 +214,7 @@ test "a line that a coordinator or the funder has dealt with is left for the coo
 }
 
 test "lines come back with their shift, though the outing has no live line" {
-  scenes.with_pair_out(wes => {
+  with_pair_out(wes => {
     _ = created(claim_for(1))
     expect effects_of(wes, [scenes.shift_removed(1)])
       == "Ann 90 to 0 withdrawn, Bo 90 to 0 withdrawn"

@@ -85,3 +85,14 @@ test "a write that takes no body works with none, or with an empty object" {
     expect admin().call("DELETE", "/shifts/1", body).status() == 204
   })
 }
+
+test "the caller is checked before the body, and the body before what the path names" {
+  with_pair_out(wes => {
+    expect wes.post("/claim-lines/999/pay", `{"minutes":30}`).status() == 403
+    expect admin().post("/claim-lines/999/pay", `{"minutes":30}`).status() == 400
+    expect pay_line(999).status() == 404
+
+    refused = admin().put("/outings/999", scenes.outing_json(2, "2026-12-07", activity: 999))
+    expect refused.status() == 400 and refused.text_at("field") == "activity_id"
+  })
+}

@@ -151,6 +151,15 @@ test "only an outing with no records can move to the future" {
   })
 }
 
+test "a time that hasn't passed is not_yet in a proposal, and bad_times in a move" {
+  with_pair_out(wes => {
+    shift = scenes.shift_added("09:00", "12:00", date: "2999-01-01")
+    proposed = scenes.propose(wes, [shift], plan_outing(2, "2999-01-01"))
+    expect proposed.status() == 400 and proposed.text_at("code") == "not_yet"
+    expect refusal_to_move("2999-01-01") == "400 bad_times"
+  })
+}
+
 test "a claim keeps its service date, and a later one gets the new date" {
   with_pair_out(morning_out, _ => {
     _ = created(claim_for(1))

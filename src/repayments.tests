@@ -6,7 +6,7 @@ import ./claim_rules { Status }
 import ./scenes {
   add_cy, add_di, admin, approve, attend, attendance_removed, claim_for, created, is_conflict,
   pay_line, plan_outing, propose, race, refusal_of, reject_line, repay_line, resubmit_line,
-  with_day_out_claimed, with_one_to_one_claimed, withdraw_line, work,
+  with_day_out_claimed, with_one_to_one_claimed, with_pair_out, withdraw_line, work,
 }
 import ./summaries { describe_lines, effects_of, lines }
 
@@ -77,7 +77,7 @@ test "the database refuses to forget a payment, or to claim again before it's re
 // Lines 1 and 2 have been replaced by Ann's line 3 and Bo's line 4, and the funder has paid line 1
 // all the same.
 fn with_late_payment(scene: fn(TestClient)) {
-  scenes.with_pair_out(wes => {
+  with_pair_out(wes => {
     _ = created(claim_for(1))
     expect effects_of(wes, [add_cy()])
       == "Ann 90 to 60 replaced, Bo 90 to 60 replaced, Cy 0 to 60 claimed"
@@ -136,6 +136,19 @@ test "a late payment doesn't cost someone a line that a correction would have le
     expect pay_line(1).status() == 200
     expect effects_of(wes, [add_di()]).starts_with("Ann 120 to 90 none")
     expect lines("submitted").starts_with("Ann v2 60")
+  })
+}
+
+test "a line that's rejected, withdrawn and then paid awaits repayment, and keeps both reasons" {
+  with_pair_out(_ => {
+    _ = created(claim_for(1))
+    expect admin().post("/claim-lines/1/reject", `{"reason":"Unknown plan"}`).status() == 200
+    expect withdraw_line(1).status() == 200
+
+    late = pay_line(1)
+    expect late.text_at("status") == "repayment_due"
+    expect late.text_at("rejection_reason") == "Unknown plan"
+    expect late.text_at("withdrawal_reason") == "Our mistake"
   })
 }
 

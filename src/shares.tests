@@ -6,7 +6,7 @@ import server/test_db
 import ./books
 import ./scenes {
   admin, agree, attend, chargeable_minutes, claim_for, created, line, plan_outing, refusal_of,
-  with_beach_day, with_people, work,
+  with_beach_day, with_pair_out, with_people, work,
 }
 
 with scenarios
@@ -23,6 +23,26 @@ test "an outing's shares show each slice, and why it's charged as it is" {
     expect shown.json_at("slices.2.shares")
       == `[{"participant_id":1,"basis":"capped","agreement_line_id":1,"minutes":30.00}]`
     expect wes.get("/outings/1/shares").status() == 403
+  })
+}
+
+test "people with no agreement count toward a group, and can make it too large to charge" {
+  with_pair_out(wes => {
+    for participant in [3, scenes.add_participant("Di"), scenes.add_participant("Ed")] {
+      _ = created(attend(wes, 1, participant, "11:00", "12:00", "2026-12-07"))
+    }
+
+    shown = admin().get("/outings/1/shares")
+    expect shown.int_at("supplied_minutes") == 180 and shown.int_at("chargeable_minutes") == 120
+    for at in 0..5 {
+      expect shown.int_at("slices.1.shares.{at}.participant_id") == at + 1
+      expect shown.text_at("slices.1.shares.{at}.basis")
+        == if at < 3 { "group_too_large" } else { "no_agreement" }
+    }
+
+    made = claim_for(1)
+    expect made.int_at("lines.size") == 2
+    expect [0, 1].map(at => made.int_at("lines.{at}.minutes")) == [60, 60]
   })
 }
 

@@ -7,6 +7,7 @@ import ./scenes {
   line, pay_line, reject_line, resubmit_line, with_pair_out, with_people, work,
 }
 import ./sheets { Sheet, Times, enter }
+import ./summaries { describe_lines, effects_of }
 
 with scenarios
 with Keys, keys.KeyChecks = scenes.test_keys()
@@ -60,6 +61,21 @@ test "an approval makes no line if the resulting timesheet has nothing on the ou
     ]))
 
     expect_refused(id, "wrong_date")
+  })
+}
+
+test "anyone's record on the date is enough, and a correction can add that record itself" {
+  on_the_8th = PairOut { start: "2026-12-08T09:00+11:00", end: "2026-12-08T12:00+11:00" }
+  with_pair_out(on_the_8th, wes => {
+    expect is_conflict(claim_for(1), "wrong_date")
+    stay = created(attend(wes, 1, scenes.add_participant("Di"), "23:00", "23:30", "2026-12-07"))
+    expect describe_lines(claim_for(1), "lines") == "Ann v1 90, Bo v1 90"
+    expect admin().delete("/attendance/{stay}").status() == 204
+
+    cy = scenes.attendance_added(3, "09:00", "12:00", "2026-12-08")
+    expect_refused(created(scenes.propose(wes, [cy])), "wrong_date")
+    expect effects_of(wes, [cy, scenes.shift_added("23:00", "23:30", date: "2026-12-07")])
+      == "Ann 90 to 60 replaced, Bo 90 to 60 replaced, Cy 0 to 60 claimed"
   })
 }
 
