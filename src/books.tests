@@ -92,6 +92,16 @@ pub fn load() -> Books {
   }
 }
 
+// Returns the id that the table's next row will get. Refused requests use some up.
+pub fn next_id(table_name: Str) -> Int {
+  with db.Pool = db.new_pool(), db.Db = test_db.of_scene() {
+    last = db.one<Int>(
+      "select coalesce(last_value, 0) from pg_sequences where sequencename = {table_name} || '_id_seq'"
+    )
+    (last else panic("the table has no sequence")) + 1
+  }
+}
+
 pub fn Books.outing(self, id: Int) -> Outing {
   @outings.first_where(outing => outing.id == id) else panic("there's a foreign key")
 }

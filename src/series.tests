@@ -3,11 +3,9 @@
 // after each.
 import json
 import keys
-import server/db
 import server/scenarios { Reply, TestClient }
-import server/test_db
-import ./books { Agreement, Books, ClaimLine, Entry, Line, Outing, Portion }
-import ./claim_rules { Status }
+import ./billing { Change, Outcome }
+import ./books { Agreement, Books, Entry, Line, Outing, next_id }
 import ./scenes {
   admin, claim_for, clock_time, created, expect_refused, move_outing, propose_and_approve,
 }
@@ -25,7 +23,6 @@ type Slot = Int where 0 <= it < 6
 data Times { first: Slot, last: Slot }
 data Period { first: Day, last: Day }
 data Terms { is_art: Bool, is_short: Bool, first: Group, last: Group }
-type Outcome = pay | reject | withdraw | repay
 
 type Step =
   | add_shift(Id, Bool, Times)
@@ -87,24 +84,11 @@ fn line_json(line: Line) -> Text {
   scenes.line(hours, line.min_group, line.max_group, line.activity_id)
 }
 
-fn next_id(table_name: Str) -> Int {
-  with db.Pool = db.new_pool(), db.Db = test_db.of_scene() {
-    last = db.one<Int>(
-      "select coalesce(last_value, 0) from pg_sequences where sequencename = {table_name} || '_id_seq'"
-    )
-    (last else panic("the table has no sequence")) + 1
-  }
-}
-
 // ## Steps
 // Each changes the copy without looking at the rules, and returns what the server made of it.
 
 // `is_possible` is false if the change makes no sense, as when a paid line is rejected.
 data Sent { reply: Reply, is_possible: Bool = true }
-
-// The reasons that scenes gives, which tell the copy who withdrew a line.
-const by_hand: Str = "Our mistake"
-const by_approval: Str = "The sheet was wrong"
 
 fn position<T>(rows: [T], pick: Pick) -> Int? {
   if rows.is_empty() { none } else { pick % rows.size }
@@ -250,44 +234,25 @@ fn Books.send(edit self, step: Step, workers: [TestClient]) -> Sent? {
       }
     }
     :claim_outing(outing_id) => {
-      (first_id, count) = (next_id("claim_line"), @claim_lines.size)
-      for participant_id in 1..=3 {
-        if @versions(outing_id, participant_id) == 0 {
-          @claim_for(first_id + @claim_lines.size - count, outing_id, participant_id)
-        }
-      }
-
-      Sent { reply: claim_for(outing_id), is_possible: @claim_lines.size > count }
+      is_possible = billing.claim_outing(edit self, outing_id)
+      Sent { reply: claim_for(outing_id), is_possible }
     }
     :settle(pick, outcome) => {
-      edit line = @claim_lines[try position(@claim_lines, pick)]
-      is_possible = match outcome {
-        :pay => line.status is :submitted | :withdrawn
-        :reject => line.status == :submitted
-        :withdraw => line.status is :submitted | :paid | :rejected
-        :repay => line.status == :repayment_due
+      at = try position(@claim_lines, pick)
+      (id, is_possible) = (@claim_lines[at].id, billing.settle(edit self, at, outcome))
+      reply = match outcome {
+        :pay => scenes.pay_line(id)
+        :reject => scenes.reject_line(id)
+        :withdraw => scenes.withdraw_line(id)
+        :repay => scenes.repay_line(id)
       }
 
-      (status, reply) = match outcome {
-        :pay if line.status == :withdrawn => (Status.repayment_due, scenes.pay_line(line.id))
-        :pay => (Status.paid, scenes.pay_line(line.id))
-        :reject => (Status.rejected, scenes.reject_line(line.id))
-        :withdraw if line.status == :paid => (Status.repayment_due, scenes.withdraw_line(line.id))
-        :withdraw => (Status.withdrawn, scenes.withdraw_line(line.id))
-        :repay => (Status.repaid, scenes.repay_line(line.id))
-      }
-
-      line.status = status
-      if outcome == :withdraw { line.withdrawal_reason = by_hand }
       Sent { reply, is_possible }
     }
     :resubmit(pick) => {
-      (line, count) = (@claim_lines[try position(@claim_lines, pick)], @claim_lines.size)
-      if line.version == @versions(line.outing_id, line.participant_id) {
-        @claim_for(next_id("claim_line"), line.outing_id, line.participant_id)
-      }
-
-      Sent { reply: scenes.resubmit_line(line.id), is_possible: @claim_lines.size > count }
+      at = try position(@claim_lines, pick)
+      is_possible = billing.resubmit(edit self, at)
+      Sent { reply: scenes.resubmit_line(@claim_lines[at].id), is_possible }
     }
   }
 }
@@ -299,38 +264,6 @@ fn move_entries(edit entries: [Entry], outing_id: Int, minutes: Int) {
     entry.start += minutes
     entry.end += minutes
   }
-}
-
-fn Books.versions(self, outing_id: Int, participant_id: Int) -> Int {
-  @claim_lines.count(line => line.outing_id == outing_id and line.participant_id == participant_id)
-}
-
-// Adds the person's next version, unless none of their share is funded.
-fn Books.claim_for(edit self, id: Int, outing_id: Int, participant_id: Int) {
-  due = @fresh_shares()
-    .filter(share => share.outing_id == outing_id and share.participant_id == participant_id)
-  portions = due
-    .map(share => Portion {
-      claim_line_id: id,
-      line_id: share.line_id,
-      minutes: min(share.minutes, @minutes_left(share.line_id)),
-    })
-    .filter(portion => portion.minutes > 0)
-  if portions.is_empty() { return }
-
-  version = @versions(outing_id, participant_id) + 1
-  unfunded_minutes = due.sum(share => share.minutes) - portions.sum(portion => portion.minutes)
-  @claim_lines.push(ClaimLine {
-    id,
-    outing_id,
-    participant_id,
-    version,
-    status: :submitted,
-    unfunded_minutes,
-    service_day: @outing(outing_id).day,
-  })
-
-  @portions.extend(portions)
 }
 
 // ## The test
@@ -408,9 +341,6 @@ test "stored shares and claims match fresh ones, after each of a series of reque
 type Action = add(Id, Times) | change(Pick, Times) | remove(Pick)
 data Drawn { is_shift: Bool, action: Action }
 
-// A record as it was when the change was proposed, and as it's to be.
-data Change { is_shift: Bool, was: Entry?, now: Entry? }
-
 // Leaves out those that would name a record twice, or have none to name.
 fn Books.changes_for(self, outing_id: Int, drawn: [Drawn]) -> List<Change> {
   var changes = List<Change>()
@@ -450,104 +380,6 @@ fn Change.to_json(self) -> Text {
   body.put("action", "{verb}_{kind}").finish()
 }
 
-// Returns the code of the refusal, if there should be one.
-fn Books.change_timesheet(edit self, changes: [Change]) -> Text? {
-  var next_ids = [next_id("attendance"), next_id("shift")]
-  for change in changes {
-    edit entries = if change.is_shift { @shifts } else { @stays }
-    if change.was is some(was) {
-      at = entries.find(was) else return "stale"
-      if change.now is some(now) { entries[at] = now } else { _ = entries.remove(at) }
-    } else if change.now is some(now) {
-      edit id = next_ids[if change.is_shift { 1 } else { 0 }]
-      entries.push(Entry { ..now, id })
-      id += 1
-    }
-  }
-
-  if @broken_rule() == :in_one_place { "overlap" } else { none }
-}
-
-fn Books.portions_of(self, claim_line_id: Int) -> List<(Int, Int)> {
-  @portions
-    .filter(portion => portion.claim_line_id == claim_line_id)
-    .map(portion => (portion.line_id, portion.minutes))
-}
-
-fn Books.awaits_repayment(self, outing_id: Int, person: Int) -> Bool {
-  @claim_lines.any(line => {
-    line.outing_id == outing_id and line.participant_id == person and line.status == :repayment_due
-  })
-}
-
-// Puts one person's claim right, and returns the outcome. A new line gets the id `id`.
-fn Books.put_right(edit self, id: Int, outing_id: Int, person: Int, was_claimed: Bool) -> Text {
-  if @versions(outing_id, person) == 0 {
-    if was_claimed { @claim_for(id, outing_id, person) }
-    return if @versions(outing_id, person) == 0 { "none" } else { "claimed" }
-  }
-
-  at = @claim_lines.find_last_where(
-    line => line.outing_id == outing_id and line.participant_id == person
-  ) else panic("they have a version")
-  if @claim_lines[at].status == :withdrawn and @claim_lines[at].withdrawal_reason == by_approval {
-    if not @awaits_repayment(outing_id, person) { @claim_for(id, outing_id, person) }
-    return if @portions_of(id).is_empty() { "none" } else { "claimed" }
-  }
-
-  if not @claim_lines[at].is_live() { return "none" }
-  charged = @portions_of(@claim_lines[at].id)
-  if @claim_lines[at].status == :paid {
-    shares = @fresh_shares().filter(share => share.outing_id == outing_id)
-    if charged.all(
-      ((line_id, minutes)) => shares.any(
-        share => share.line_id == line_id and share.minutes >= minutes
-      )
-    ) {
-      return "none"
-    }
-
-    @claim_lines[at].status = :repayment_due
-    @claim_lines[at].withdrawal_reason = by_approval
-    return "repayment_due"
-  }
-
-  var resubmitted = copy self
-  resubmitted.claim_lines[at].status = :withdrawn
-  resubmitted.claim_for(id, outing_id, person)
-  if resubmitted.portions_of(id) == charged { return "none" }
-
-  @claim_lines[at].status = :withdrawn
-  @claim_lines[at].withdrawal_reason = by_approval
-  if not @awaits_repayment(outing_id, person) { @claim_for(id, outing_id, person) }
-  if @portions_of(id).is_empty() { "withdrawn" } else { "replaced" }
-}
-
-// Returns the JSON of the effects. The stored shares have to be those from before the correction.
-fn Books.put_claims_right(edit self, outing_id: Int) -> Text {
-  was_claimed = @claim_lines.any(line => line.outing_id == outing_id and line.is_live())
-  (first_id, count, fresh) = (next_id("claim_line"), @claim_lines.size, @fresh_shares())
-  var effects = List<Text>()
-  for person in 1..=3 {
-    before = @shares.filter(each => each.outing_id == outing_id and each.participant_id == person)
-    after = fresh.filter(each => each.outing_id == outing_id and each.participant_id == person)
-    if before == after { continue }
-
-    outcome = @put_right(first_id + @claim_lines.size - count, outing_id, person, was_claimed)
-    effects.push(
-      json.object()
-        .put("participant_id", person)
-        .put("minutes_before", before.sum(share => share.minutes))
-        .put("minutes_after", after.sum(share => share.minutes))
-        .put("outcome", outcome)
-        .finish()
-    )
-  }
-
-  @shares = fresh
-  "[{effects.join(",")}]"
-}
-
 type FewDrawn = List<Drawn> where it.size <= 2
 type FewSteps = List<Step> where it.size <= 2
 
@@ -575,9 +407,11 @@ fn play_correction(
 
   var changed = copy current
   if current.outing(outing_id).day != proposed_for { return expect_refused(id, "stale") }
-  if changed.change_timesheet(changes) is some(code) { return expect_refused(id, code) }
+  if billing.change_timesheet(edit changed, changes) is some(code) {
+    return expect_refused(id, code)
+  }
 
-  effects = changed.put_claims_right(outing_id)
+  effects = billing.put_claims_right(edit changed, outing_id)
   broken = changed.broken_since(current)
   if broken == :happened_on_its_date { return expect_refused(id, "wrong_date") }
 
@@ -616,7 +450,7 @@ type Event =
 
 // Returns where a person's line is among the rows, counting back from their latest version.
 fn Books.pick_line(self, person: Int, back: Int) -> Pick? {
-  version = @versions(3, person) - back
+  version = billing.versions(self, 3, person) - back
   Pick.of(
     try @claim_lines.find_where(
       line => line.outing_id == 3 and line.participant_id == person and line.version == version
@@ -684,7 +518,7 @@ test "lines follow the rules, in whatever order corrections, moves and the funde
     // Cy joins after the claim, which replaces Ann's line.
     take_step(edit current, :claim_outing(3), workers)
     play_event(edit current, :toggle_stay(3), workers)
-    expect current.versions(3, 1) == 2
+    expect billing.versions(current, 3, 1) == 2
     if is_paid_late { play_event(edit current, :settle_previous(1, :pay), workers) }
 
     for event in events { play_event(edit current, event, workers) }
