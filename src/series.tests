@@ -1,285 +1,17 @@
-// Sends the server drawn series of requests, and makes the same changes to a plain copy of its
-// rows. A change has to be refused just when it would break a rule, and the rows have to agree
-// after each.
+// Sends the server drawn series of requests, and compares its rows with a plain copy after each.
 import json
 import keys
-import server/scenarios { Reply, TestClient }
+import server/scenarios { TestClient }
 import ./billing { Change, Outcome }
-import ./books { Agreement, Books, Entry, Line, Outing, next_id }
-import ./scenes {
-  admin, claim_for, clock_time, created, expect_refused, move_outing, propose_and_approve,
+import ./books { Books, Entry }
+import ./scenes { admin, created, expect_refused, propose_and_approve }
+import ./steps {
+  Day, Group, Id, Period, Pick, Slot, Step, Terms, Times, date_of, position, take_step, times_json,
+  val_account, wes_account,
 }
 
 with scenarios
 with Keys, keys.KeyChecks = scenes.test_keys()
-
-// Each has few values, so that requests often meet. A Pick chooses among the rows that there are.
-type Pick = Int where 0 <= it < 120
-type Id = Int where 1 <= it <= 3
-type Group = Int where 1 <= it <= 4
-type Day = Int where -1 <= it <= 2
-type Slot = Int where 0 <= it < 6
-
-data Times { first: Slot, last: Slot }
-data Period { first: Day, last: Day }
-data Terms { is_art: Bool, is_short: Bool, first: Group, last: Group }
-
-type Step =
-  | add_shift(Id, Bool, Times)
-  | correct_shift(Pick, Times)
-  | remove_shift(Pick)
-  | add_stay(Id, Id, Times)
-  | correct_stay(Pick, Times)
-  | remove_stay(Pick)
-  | correct_outing(Id, Bool, Group)
-  | move_outing(Id, Day, Group)
-  | add_agreement(Id, Period, Terms)
-  | amend_agreement(Pick, Period)
-  | add_line(Pick, Terms)
-  | amend_line(Pick, Terms)
-  | remove_line(Pick)
-  | claim_outing(Id)
-  | settle(Pick, Outcome)
-  | resubmit(Pick)
-
-// ## Values, as rows and as JSON
-
-fn date_of(day: Int) -> Text {
-  if day < 0 { "2027-01-31" } else { "2027-02-0{day + 1}" }
-}
-
-// A slot is 13 minutes, so that shares seldom come out whole.
-fn Times.onto(self, entry: Entry, outing: Outing) -> Entry {
-  midnight = outing.day * 24 * 60
-  Entry {
-    ..entry,
-    start: midnight + 13 * min(@first, @last),
-    end: midnight + 13 * (max(@first, @last) + 1),
-  }
-}
-
-fn times_json(entry: Entry) -> json.Writer {
-  day = entry.day()
-  midnight = day * 24 * 60
-  scenes.times(clock_time(entry.start - midnight), clock_time(entry.end - midnight), date_of(day))
-}
-
-fn Period.onto(self, agreement: Agreement) -> Agreement {
-  Agreement { ..agreement, first_day: min(@first, @last), last_day: max(@first, @last) }
-}
-
-fn Terms.line(self, id: Int, agreement_id: Int) -> Line {
-  Line {
-    id,
-    agreement_id,
-    activity_id: if @is_art { 2 } else { 1 },
-    funded_minutes: if @is_short { 19 } else { 600 },
-    min_group: min(@first, @last),
-    max_group: max(@first, @last),
-  }
-}
-
-fn line_json(line: Line) -> Text {
-  hours = if line.funded_minutes == 19 { "0.33" } else { "10" }
-  scenes.line(hours, line.min_group, line.max_group, line.activity_id)
-}
-
-// ## Steps
-// Each changes the copy without looking at the rules, and returns what the server made of it.
-
-// `is_possible` is false if the change makes no sense, as when a paid line is rejected.
-data Sent { reply: Reply, is_possible: Bool = true }
-
-fn position<T>(rows: [T], pick: Pick) -> Int? {
-  if rows.is_empty() { none } else { pick % rows.size }
-}
-
-// While the outing has a live line, the worker has to be refused, and the admin then tries for
-// them.
-fn Books.send_as(self, worker: TestClient, outing_id: Int, send: fn(TestClient) -> Reply) -> Sent {
-  reply = send(worker)
-  is_claimed = @claim_lines.any(line => line.outing_id == outing_id and line.is_live())
-  expect scenes.is_outing_claimed(reply) == is_claimed
-  Sent { reply: if is_claimed { send(admin()) } else { reply } }
-}
-
-// Workers have the accounts 2 and 3. The admin records attendance if neither has a shift there.
-fn Books.send_stay(
-  self,
-  workers: [TestClient],
-  stay: Entry,
-  send: fn(TestClient) -> Reply,
-) -> Sent {
-  shift = @shifts.first_where(each => each.outing_id == stay.outing_id)
-    else return Sent { reply: send(admin()) }
-  @send_as(workers[shift.person - 2], stay.outing_id, send)
-}
-
-fn Books.send(edit self, step: Step, workers: [TestClient]) -> Sent? {
-  match step {
-    :add_shift(outing_id, is_val, times) => {
-      blank = Entry {
-        id: next_id("shift"),
-        outing_id,
-        person: if is_val { 3 } else { 2 },
-        start: 0,
-        end: 0,
-      }
-
-      shift = times.onto(blank, @outing(outing_id))
-      @shifts.push(shift)
-      body = times_json(shift).put("worker_id", shift.person).finish()
-      @send_as(
-        workers[shift.person - 2],
-        outing_id,
-        client => client.post("/outings/{outing_id}/shifts", body),
-      )
-    }
-    :correct_shift(pick, times) => {
-      at = try position(@shifts, pick)
-      shift = times.onto(@shifts[at], @outing(@shifts[at].outing_id))
-      @shifts[at] = shift
-      @send_as(
-        workers[shift.person - 2],
-        shift.outing_id,
-        client => client.put("/shifts/{shift.id}", times_json(shift).finish()),
-      )
-    }
-    :remove_shift(pick) => {
-      shift = @shifts.remove(try position(@shifts, pick))
-      @send_as(
-        workers[shift.person - 2],
-        shift.outing_id,
-        client => client.delete("/shifts/{shift.id}"),
-      )
-    }
-    :add_stay(outing_id, person, times) => {
-      blank = Entry { id: next_id("attendance"), outing_id, person, start: 0, end: 0 }
-      stay = times.onto(blank, @outing(outing_id))
-      @stays.push(stay)
-      body = times_json(stay).put("participant_id", person).finish()
-      @send_stay(workers, stay, client => client.post("/outings/{outing_id}/attendance", body))
-    }
-    :correct_stay(pick, times) => {
-      at = try position(@stays, pick)
-      stay = times.onto(@stays[at], @outing(@stays[at].outing_id))
-      @stays[at] = stay
-      @send_stay(
-        workers,
-        stay,
-        client => client.put("/attendance/{stay.id}", times_json(stay).finish()),
-      )
-    }
-    :remove_stay(pick) => {
-      stay = @stays.remove(try position(@stays, pick))
-      @send_stay(workers, stay, client => client.delete("/attendance/{stay.id}"))
-    }
-    :correct_outing(id, is_art, planned_group) => {
-      activity_id = if is_art { 2 } else { 1 }
-      @outings[id - 1] = Outing { ..@outing(id), activity_id, planned_group }
-      body = json.object().put("title", "Beach").put("activity_id", activity_id)
-      Sent {
-        reply: admin().put("/outings/{id}", body.put("planned_group", planned_group).finish()),
-      }
-    }
-    :move_outing(id, day, planned_group) => {
-      minutes = (day - @outing(id).day) * 24 * 60
-      move_entries(edit @shifts, id, minutes)
-      move_entries(edit @stays, id, minutes)
-      @outings[id - 1] = Outing { ..@outing(id), activity_id: 1, planned_group, day }
-      Sent { reply: move_outing(id, planned_group, date_of(day)) }
-    }
-    :add_agreement(participant_id, period, terms) => {
-      agreement = period.onto(Agreement {
-        id: next_id("agreement"),
-        participant_id,
-        first_day: 0,
-        last_day: 0,
-      })
-
-      line = terms.line(next_id("agreement_line"), agreement.id)
-      @agreements.push(agreement)
-      @lines.push(line)
-      (first, last) = (date_of(agreement.first_day), date_of(agreement.last_day))
-      Sent { reply: scenes.agree(participant_id, [line_json(line)], first, last) }
-    }
-    :amend_agreement(pick, period) => {
-      at = try position(@agreements, pick)
-      agreement = period.onto(@agreements[at])
-      @agreements[at] = agreement
-      body = json.object()
-        .put("reference", "Amended")
-        .put("starts_on", date_of(agreement.first_day))
-        .put("ends_on", date_of(agreement.last_day))
-      Sent { reply: admin().put("/agreements/{agreement.id}", body.finish()) }
-    }
-    :add_line(pick, terms) => {
-      line = terms.line(next_id("agreement_line"), @agreements[try position(@agreements, pick)].id)
-      @lines.push(line)
-      Sent { reply: admin().post("/agreements/{line.agreement_id}/lines", line_json(line)) }
-    }
-    :amend_line(pick, terms) => {
-      at = try position(@lines, pick)
-      line = terms.line(@lines[at].id, @lines[at].agreement_id)
-      @lines[at] = line
-      Sent {
-        reply: admin().put("/agreements/{line.agreement_id}/lines/{line.id}", line_json(line)),
-      }
-    }
-    :remove_line(pick) => {
-      line = @lines.remove(try position(@lines, pick))
-      Sent {
-        reply: admin().delete("/agreements/{line.agreement_id}/lines/{line.id}"),
-        is_possible: @portions.all(portion => portion.line_id != line.id),
-      }
-    }
-    :claim_outing(outing_id) => {
-      is_possible = billing.claim_outing(edit self, outing_id)
-      Sent { reply: claim_for(outing_id), is_possible }
-    }
-    :settle(pick, outcome) => {
-      at = try position(@claim_lines, pick)
-      (id, is_possible) = (@claim_lines[at].id, billing.settle(edit self, at, outcome))
-      reply = match outcome {
-        :pay => scenes.pay_line(id)
-        :reject => scenes.reject_line(id)
-        :withdraw => scenes.withdraw_line(id)
-        :repay => scenes.repay_line(id)
-      }
-
-      Sent { reply, is_possible }
-    }
-    :resubmit(pick) => {
-      at = try position(@claim_lines, pick)
-      is_possible = billing.resubmit(edit self, at)
-      Sent { reply: scenes.resubmit_line(@claim_lines[at].id), is_possible }
-    }
-  }
-}
-
-// The clocks don't change on any of these days. calendar.tests has moves where they do.
-fn move_entries(edit entries: [Entry], outing_id: Int, minutes: Int) {
-  for edit entry in entries {
-    if entry.outing_id != outing_id { continue }
-    entry.start += minutes
-    entry.end += minutes
-  }
-}
-
-// ## The test
-
-fn take_step(edit current: Books, step: Step, workers: [TestClient]) {
-  var changed = copy current
-  sent = changed.send(step, workers) else return
-  if sent.is_possible and changed.broken_since(current) is none {
-    expect sent.reply.status() is 200 | 201 | 204
-    current = Books { ..changed, shares: changed.fresh_shares() }
-  } else {
-    expect sent.reply.status() == 409
-  }
-
-  expect books.load() == current
-}
 
 fn during(first: Slot, last: Slot) -> Times { Times { first, last } }
 
@@ -328,11 +60,11 @@ fn after_opening(scene: fn(edit Books, [TestClient])) {
 }
 
 test "stored shares and claims match fresh ones, after each of a series of requests" (
-  steps: Steps,
+  drawn: Steps,
 ) {
   set_time_limit(5m)
   after_opening((current, workers) => {
-    for step in steps { take_step(edit current, step, workers) }
+    for step in drawn { take_step(edit current, step, workers) }
   })
 }
 
@@ -352,9 +84,8 @@ fn Books.changes_for(self, outing_id: Int, drawn: [Drawn]) -> List<Change> {
 
     changes.push(match action {
       :add(id, times) => {
-        person = if is_shift { 2 + id % 2 } else { id }
-        blank = Entry { id: 0, outing_id, person, start: 0, end: 0 }
-        Change { is_shift, was: none, now: times.onto(blank, @outing(outing_id)) }
+        person = if is_shift { [wes_account, val_account][id % 2] } else { id }
+        Change { is_shift, was: none, now: times.entry(0, person, @outing(outing_id)) }
       }
       :change(pick, times) => {
         was = unnamed[position(unnamed, pick) else continue]
