@@ -10,7 +10,9 @@ const by_approval: Str = "The sheet was wrong"
 // ## Claims
 
 pub fn versions(rows: Books, outing_id: Int, participant_id: Int) -> Int {
-  rows.claim_lines.count(line => line.outing_id == outing_id and line.participant_id == participant_id)
+  rows.claim_lines.count(
+    line => line.outing_id == outing_id and line.participant_id == participant_id
+  )
 }
 
 // Adds the person's next version, unless none of their share is funded.
@@ -172,11 +174,13 @@ pub fn put_claims_right(edit rows: Books, outing_id: Int) -> Text {
   (first_id, count, fresh) = (next_id("claim_line"), rows.claim_lines.size, rows.fresh_shares())
   var effects = List<Text>()
   for person in 1..=3 {
-    before = rows.shares.filter(each => each.outing_id == outing_id and each.participant_id == person)
+    before =
+      rows.shares.filter(each => each.outing_id == outing_id and each.participant_id == person)
     after = fresh.filter(each => each.outing_id == outing_id and each.participant_id == person)
     if before == after { continue }
 
-    outcome = rows.put_right(first_id + rows.claim_lines.size - count, outing_id, person, was_claimed)
+    outcome =
+      rows.put_right(first_id + rows.claim_lines.size - count, outing_id, person, was_claimed)
     effects.push(
       json.object()
         .put("participant_id", person)
