@@ -139,6 +139,8 @@ fn shifts_of(user: User) -> sql.Writable<Shifts, sql.Everyone> {
 
 pub fn shifts(user: User) -> sql.Rows<Shifts> { shifts_of(user).read_only() }
 
+pub fn everyones_shifts(_: Coordinator) -> sql.Rows<Shifts> { Shifts.rows().read_only() }
+
 pub fn shifts_to_edit(
   user: User,
   edit tx: Tx,
@@ -162,6 +164,10 @@ fn attendance_of(user: User) -> sql.Writable<Attendances, sql.Everyone> {
 }
 
 pub fn attendance(user: User) -> sql.Rows<Attendances> { attendance_of(user).read_only() }
+
+pub fn everyones_attendance(_: Coordinator) -> sql.Rows<Attendances> {
+  Attendances.rows().read_only()
+}
 
 pub fn attendance_to_edit(
   user: User,
@@ -231,7 +237,7 @@ pub fn corrections_to_decide(_: Coordinator) -> sql.Writable<Corrections, sql.Ev
   Corrections.rows()
 }
 
-// For an approval or a move. They include other outings' rows, which it may overlap.
+// For saving an approval or a move.
 pub fn shifts_to_correct(_: Coordinator) -> sql.Writable<Shifts, sql.Everyone> { Shifts.rows() }
 
 pub fn attendance_to_correct(_: Coordinator) -> sql.Writable<Attendances, sql.Everyone> {

@@ -1,13 +1,13 @@
 // The changes that a correction, or a move to another date, makes to an outing's timesheet.
 import error
 import json { Json }
-import sql { Row }
+import sql
 import server/db { Tx }
 import ./access { Coordinator, User }
 import ./calendar
 import ./outings { Outing }
 import ./participants
-import ./timesheets { NewAttendance, NewShift, Times, check_times }
+import ./timesheets { Entry, NewAttendance, NewShift, Times, Timesheet, check_times }
 
 // ## Proposing
 
@@ -58,7 +58,7 @@ pub fn check(user: User, edit tx: Tx, outing: Outing, asked: [Asked]) -> List<Ch
 
   // A worker can only add a shift of their own.
   adds_shift = asked.any(each => each is :add_shift(_))
-  visible = timesheets.load(user, edit tx, outing.id.value)
+  visible = timesheets.visible_to(user, edit tx, outing.id.value)
   shifts = Map.of(visible.shifts, each => (each.id, each.times()))
   attendance = Map.of(visible.attendance, each => (each.id, each.times()))
 
@@ -96,21 +96,14 @@ fn removed(recorded: Map<Int, Times>, id: Int) -> Removed {
 
 // ## Working out the resulting timesheet
 
-// A worker's shift, or a participant's attendance. One that's being added has no id yet.
-pub data Entry is Row { id: Int?, person: Int, starts_at: Moment, ends_at: Moment }
-
-fn Entry.overlaps(self, other: Entry) -> Bool {
-  @person == other.person and @starts_at < other.ends_at and other.starts_at < @ends_at
-}
-
 // What becomes of an outing's shifts, or of its attendance. A record that's changed is both removed
 // and written.
-pub type Edits { kept: List<Entry>, removed: List<Int> = [], written: List<Entry> = [] }
+type Edits { kept: List<Entry>, removed: List<Int> = [], written: List<Entry> = [] }
 
-pub fn Edits.result(self) -> List<Entry> { @kept + @written }
+fn Edits.result(self) -> List<Entry> { @kept + @written }
 
-fn Edits.add(edit self, person: Int, starts_at: Moment, ends_at: Moment) {
-  @written.push(Entry { id: none, person, starts_at, ends_at })
+fn Edits.add(edit self, outing_id: Int, person: Int, starts_at: Moment, ends_at: Moment) {
+  @written.push(Entry { id: none, outing_id, person, starts_at, ends_at })
 }
 
 fn Edits.remove(edit self, id: Int, was: Times) -> Entry {
@@ -126,27 +119,10 @@ fn Edits.change(edit self, new: Changed) {
   @written.push(Entry { ..current, starts_at: new.starts_at, ends_at: new.ends_at })
 }
 
-pub type Revision { outing_id: Int, pub readonly shifts: Edits, pub readonly attendance: Edits }
+pub type Revision { shifts: Edits, attendance: Edits }
 
-// Returns when each record of the resulting timesheet starts.
-pub fn Revision.starts(self) -> List<Moment> {
-  (@shifts.result() + @attendance.result()).map(entry => entry.starts_at)
-}
-
-data Recorded is Row { outing_id: Int, entry: Entry }
-
-fn recorded_shifts(coordinator: Coordinator) -> sql.Rows<Recorded> {
-  """
-    select outing_id, id, worker_id as person, starts_at, ends_at
-    from {access.shifts_to_correct(coordinator)}
-    """
-}
-
-fn recorded_attendance(coordinator: Coordinator) -> sql.Rows<Recorded> {
-  """
-    select outing_id, id, participant_id as person, starts_at, ends_at
-    from {access.attendance_to_correct(coordinator)}
-    """
+pub fn Revision.result(self) -> Timesheet {
+  Timesheet { shifts: @shifts.result(), attendance: @attendance.result() }
 }
 
 // Fails with 409 unless all of the changes can be made together. It writes nothing.
@@ -156,20 +132,21 @@ pub fn revise(
   outing_id: Int,
   changes: [Change],
 ) -> Revision {
-  (all_shifts, all_attendance) = (recorded_shifts(coordinator), recorded_attendance(coordinator))
-  var shifts = unedited(edit tx, all_shifts, outing_id)
-  var attendance = unedited(edit tx, all_attendance, outing_id)
+  current = timesheets.load(coordinator, edit tx, outing_id)
+  var shifts = Edits { kept: current.shifts }, attendance = Edits { kept: current.attendance }
   for change in changes {
     match change {
-      :add_shift(new) => shifts.add(new.worker_id, new.starts_at, new.ends_at)
+      :add_shift(new) => shifts.add(outing_id, new.worker_id, new.starts_at, new.ends_at)
       :change_shift(new) => shifts.change(new)
       :remove_shift(named) => _ = shifts.remove(named.id, named.was)
-      :add_attendance(new) => attendance.add(new.participant_id, new.starts_at, new.ends_at)
+      :add_attendance(new) => attendance.add(outing_id, new.participant_id, new.starts_at, new.ends_at)
       :change_attendance(new) => attendance.change(new)
       :remove_attendance(named) => _ = attendance.remove(named.id, named.was)
     }
   }
 
+  all_shifts = timesheets.shift_entries(access.everyones_shifts(coordinator))
+  all_attendance = timesheets.attendance_entries(access.everyones_attendance(coordinator))
   check_apart(edit tx, all_shifts, outing_id, shifts)
   check_apart(edit tx, all_attendance, outing_id, attendance)
   if shifts.result().size > timesheets.max_shifts
@@ -177,27 +154,18 @@ pub fn revise(
     fail timesheets.outing_full()
   }
 
-  Revision { outing_id, shifts, attendance }
+  Revision { shifts, attendance }
 }
 
-// Returns the timesheet as it is.
-pub fn unrevised(coordinator: Coordinator, edit tx: Tx, outing_id: Int) -> Revision {
-  Revision {
-    outing_id,
-    shifts: unedited(edit tx, recorded_shifts(coordinator), outing_id),
-    attendance: unedited(edit tx, recorded_attendance(coordinator), outing_id),
-  }
-}
-
-fn unedited(edit tx: Tx, recorded: sql.Rows<Recorded>, outing_id: Int) -> Edits {
-  Edits { kept: tx.all<Entry>("select * from {recorded} entry where outing_id = {outing_id}") }
+fn overlap(a: Entry, b: Entry) -> Bool {
+  a.person == b.person and a.starts_at < b.ends_at and b.starts_at < a.ends_at
 }
 
 // The database refuses an overlap too, but only once it's written.
-fn check_apart(edit tx: Tx, recorded: sql.Rows<Recorded>, outing_id: Int, edits: Edits) {
+fn check_apart(edit tx: Tx, recorded: sql.Rows<Entry>, outing_id: Int, edits: Edits) {
   for at, entry in edits.written {
-    if edits.kept.any(other => entry.overlaps(other))
-        or edits.written[..at].any(other => entry.overlaps(other)) {
+    if edits.kept.any(other => overlap(entry, other))
+        or edits.written[..at].any(other => overlap(entry, other)) {
       fail timesheets.overlap()
     }
   }
@@ -224,24 +192,21 @@ fn check_apart(edit tx: Tx, recorded: sql.Rows<Recorded>, outing_id: Int, edits:
 // Moves every record of an outing whose date has just moved by `days`. Nothing is written until all
 // of the times have passed their checks, and the database then refuses any overlap.
 pub fn move_timesheet(coordinator: Coordinator, edit tx: Tx, moved: Outing, days: Int) {
-  outing_id = moved.id.value
-  shifts = unedited(edit tx, recorded_shifts(coordinator), outing_id).moved_to(moved, days)
-  attendance = unedited(edit tx, recorded_attendance(coordinator), outing_id).moved_to(moved, days)
-  Revision { outing_id, shifts, attendance }.save(coordinator, edit tx)
+  current = timesheets.load(coordinator, edit tx, moved.id.value)
+  shifts = rewritten(current.shifts.map(entry => moved_entry(entry, moved, days)))
+  attendance = rewritten(current.attendance.map(entry => moved_entry(entry, moved, days)))
+  Revision { shifts, attendance }.save(coordinator, edit tx)
 }
 
-fn Edits.moved_to(self, outing: Outing, days: Int) -> Edits {
-  Edits {
-    kept: [],
-    removed: @kept.map(entry => entry.id else panic("it was read from the database")),
-    written: @kept.map(entry => entry.moved_to(outing, days)),
-  }
+fn rewritten(entries: [Entry]) -> Edits {
+  removed = entries.map(entry => entry.id else panic("it was read from the database"))
+  Edits { kept: [], removed, written: entries }
 }
 
-fn Entry.moved_to(self, outing: Outing, days: Int) -> Entry {
-  (starts_at, ends_at) = (moved_time(@starts_at, days), moved_time(@ends_at, days))
+fn moved_entry(entry: Entry, outing: Outing, days: Int) -> Entry {
+  (starts_at, ends_at) = (moved_time(entry.starts_at, days), moved_time(entry.ends_at, days))
   check_times(outing, starts_at, ends_at, future_code: "bad_times")
-  Entry { ..self, starts_at, ends_at }
+  Entry { ..entry, starts_at, ends_at }
 }
 
 fn moved_time(at: Moment, days: Int) -> Moment {
@@ -262,7 +227,7 @@ pub fn Revision.save(self, coordinator: Coordinator, edit tx: Tx) {
     tx.execute("""
       insert into {shifts} (id, outing_id, worker_id, starts_at, ends_at)
       values (coalesce({entry.id}, nextval('shift_id_seq')),
-        {@outing_id}, {entry.person}, {entry.starts_at}, {entry.ends_at})
+        {entry.outing_id}, {entry.person}, {entry.starts_at}, {entry.ends_at})
       """)
   }
 
@@ -272,7 +237,7 @@ pub fn Revision.save(self, coordinator: Coordinator, edit tx: Tx) {
     tx.execute("""
       insert into {attendance} (id, outing_id, participant_id, starts_at, ends_at)
       values (coalesce({entry.id}, nextval('attendance_id_seq')),
-        {@outing_id}, {entry.person}, {entry.starts_at}, {entry.ends_at})
+        {entry.outing_id}, {entry.person}, {entry.starts_at}, {entry.ends_at})
       """)
   }
 }

@@ -12,11 +12,11 @@ import server/row_ids { Id }
 import server/verbs { Verbs }
 import ./access { ClaimLines, Coordinator, Paging }
 import ./calendar
-import ./changes { Revision }
 import ./claim_rules { Due, Portion, Status }
 import ./inputs { NoBody, Reason }
 import ./outings { Outing }
 import ./shares { Total }
+import ./timesheets { Timesheet }
 
 pub fn add_routes(edit router: http.Router<Text>) {
   router.change("POST /outings/:id/claims", claim_outing)
@@ -176,7 +176,7 @@ fn submit(
     fail error.conflict("There are no funded minutes to claim.", code: "nothing_to_claim")
   }
 
-  timesheet = changes.unrevised(coordinator, edit tx, outing_id)
+  timesheet = timesheets.load(coordinator, edit tx, outing_id)
   new = NewClaim(outings.find(edit tx, outing_id), timesheet, lines)
   show_claim(coordinator, edit tx, new.save(coordinator, edit tx))
 }
@@ -193,8 +193,9 @@ pub fn NewLine.new(participant_id: Int, version: Int, due: [Due]) -> NewLine {
 pub type NewClaim { outing_id: Int, service_date: Date, lines: List<NewLine> }
 
 // A timesheet may run into the next day, but one that's wholly there belongs to that day.
-pub fn NewClaim.new(outing: Outing, timesheet: Revision, lines: [NewLine]) -> NewClaim {
-  if not timesheet.starts().any(at => calendar.date_of(at) == outing.date) {
+pub fn NewClaim.new(outing: Outing, timesheet: Timesheet, lines: [NewLine]) -> NewClaim {
+  entries = timesheet.shifts + timesheet.attendance
+  if not entries.any(entry => calendar.date_of(entry.starts_at) == outing.date) {
     fail error.conflict(
       "None of the outing's shifts or attendance starts on its date.",
       code: "wrong_date",

@@ -29,7 +29,8 @@ pub fn plan(coordinator: Coordinator, edit tx: Tx, outing_id: Int, proposed: [Ch
   revision = changes.revise(coordinator, edit tx, outing_id, proposed)
   before = shares.as_stored(coordinator, edit tx, outing_id)
   outing = outings.find(edit tx, outing_id)
-  after = shares.if_revised(coordinator, edit tx, outing, revision)
+  timesheet = revision.result()
+  after = shares.given(coordinator, edit tx, outing, timesheet)
   due = claims.due_for(coordinator, edit tx, as_rows(after))
   latest = claims.latest_lines(coordinator, edit tx, outing_id)
   was_claimed = latest.any(each => each.line.value.status.is_live)
@@ -65,9 +66,7 @@ pub fn plan(coordinator: Coordinator, edit tx: Tx, outing_id: Int, proposed: [Ch
     })
   }
 
-  if not new_lines.is_empty() {
-    planned.new_claim = NewClaim(outing, planned.revision, new_lines)
-  }
+  if not new_lines.is_empty() { planned.new_claim = NewClaim(outing, timesheet, new_lines) }
 
   planned
 }

@@ -9,17 +9,14 @@ import server/db { Tx }
 import server/http
 import server/verbs { Verbs }
 import ./access { Coordinator }
-import ./changes { Revision }
 import ./outings { Outing }
 import ./sharing { Basis, Line, Records }
 import ./slicing { GroupSlice, Span, Stay }
+import ./timesheets { Entry, Timesheet }
 
 pub fn add_routes(edit router: http.Router<Text>) {
   router.query("GET /outings/:id/shares", show_shares)
 }
-
-data Times is Row { outing_id: Int, starts_at: Moment, ends_at: Moment }
-data StayRow is Row { participant_id: Int, times: Times }
 
 data LineRow is Row {
   participant_id: Int,
@@ -29,28 +26,29 @@ data LineRow is Row {
   line: Line,
 }
 
-fn Times.span(self, outing: Outing) -> Span {
-  outing.span(@starts_at, @ends_at) else panic("times are checked before they're saved")
+fn span_of(entry: Entry, outing: Outing) -> Span {
+  outing.span(entry.starts_at, entry.ends_at) else panic("times are checked before they're saved")
 }
 
 // The rows that some outings' shares depend on.
 data Loaded {
-  shifts: Map<Int, List<Times>>,   // by outing
-  stays: Map<Int, List<StayRow>>,  // by outing
+  shifts: Map<Int, List<Entry>>,   // by outing
+  stays: Map<Int, List<Entry>>,    // by outing
   lines: Map<Int, List<LineRow>>,  // by participant
 }
 
 fn load_records(edit tx: Tx, wanted: [Outing]) -> Loaded {
   ids = wanted.map(outing => outing.id.value)
-  shifts = tx.all<Times>("select * from {access.all_shifts()} where outing_id = any({ids})")
-  stays = tx.all<StayRow>(
-    "select * from {access.all_attendance()} where outing_id = any({ids}) order by participant_id"
-  )
+  all_shifts = timesheets.shift_entries(access.all_shifts())
+  all_stays = timesheets.attendance_entries(access.all_attendance())
+  shifts = tx.all<Entry>("select * from {all_shifts} entry where outing_id = any({ids})")
+  stays =
+    tx.all<Entry>("select * from {all_stays} entry where outing_id = any({ids}) order by person")
   with_lines(edit tx, wanted, shifts, stays)
 }
 
-fn with_lines(edit tx: Tx, wanted: [Outing], shifts: [Times], stays: [StayRow]) -> Loaded {
-  attended = stays.map(stay => stay.participant_id)
+fn with_lines(edit tx: Tx, wanted: [Outing], shifts: [Entry], stays: [Entry]) -> Loaded {
+  attended = stays.map(stay => stay.person)
   (activities, dates) =
     (wanted.map(outing => outing.activity_id), wanted.map(outing => outing.date))
   lines = tx.all<LineRow>("""
@@ -63,7 +61,7 @@ fn with_lines(edit tx: Tx, wanted: [Outing], shifts: [Times], stays: [StayRow]) 
 
   Loaded {
     shifts: shifts.group_by(shift => shift.outing_id),
-    stays: stays.group_by(stay => stay.times.outing_id),
+    stays: stays.group_by(stay => stay.outing_id),
     lines: lines.group_by(line => line.participant_id),
   }
 }
@@ -76,18 +74,14 @@ fn Loaded.records_of(self, outing: Outing) -> Records {
   stays = @stays.get(outing.id.value) else []
   var lines = Map<Int, List<Line>>()
   for stay in stays {
-    theirs = @lines.get(stay.participant_id) else []
-    lines[stay.participant_id] =
-      theirs.filter(each => each.applies_to(outing)).map(each => each.line)
+    theirs = @lines.get(stay.person) else []
+    lines[stay.person] = theirs.filter(each => each.applies_to(outing)).map(each => each.line)
   }
 
   Records {
     planned_group: outing.planned_group,
-    shifts: (@shifts.get(outing.id.value) else []).map(shift => shift.span(outing)),
-    stays: stays.map(stay => Stay {
-      participant: stay.participant_id,
-      span: stay.times.span(outing),
-    }),
+    shifts: (@shifts.get(outing.id.value) else []).map(shift => span_of(shift, outing)),
+    stays: stays.map(stay => Stay { participant: stay.person, span: span_of(stay, outing) }),
     lines,
   }
 }
@@ -119,17 +113,9 @@ pub fn as_stored(_: Coordinator, edit tx: Tx, outing_id: Int) -> List<Total> {
   stored_totals(edit tx, [outing_id])
 }
 
-// Returns what `recalculate` would store once the revision was saved.
-pub fn if_revised(_: Coordinator, edit tx: Tx, outing: Outing, revision: Revision) -> List<Total> {
-  outing_id = outing.id.value
-  shifts = revision.shifts.result()
-    .map(entry => Times { outing_id, starts_at: entry.starts_at, ends_at: entry.ends_at })
-  stays = revision.attendance.result().map(entry => StayRow {
-    participant_id: entry.person,
-    times: Times { outing_id, starts_at: entry.starts_at, ends_at: entry.ends_at },
-  })
-
-  fresh_totals(outing, with_lines(edit tx, [outing], shifts, stays))
+// Returns what `recalculate` would store if the outing had this timesheet.
+pub fn given(_: Coordinator, edit tx: Tx, outing: Outing, timesheet: Timesheet) -> List<Total> {
+  fresh_totals(outing, with_lines(edit tx, [outing], timesheet.shifts, timesheet.attendance))
 }
 
 // Fails if the outing's records no longer support one of its live claim lines, and names that line.

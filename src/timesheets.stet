@@ -6,7 +6,7 @@ import server/db { Tx }
 import server/http { Created }
 import server/row
 import server/verbs { Verbs }
-import ./access { User }
+import ./access { Attendances, Coordinator, Shifts, User }
 import ./inputs { NoBody }
 import ./outings { Outing }
 import ./participants
@@ -27,6 +27,34 @@ pub fn add_routes(edit router: http.Router<Text>) {
 pub const max_shifts = 100
 pub const max_attendance = sharing.max_people
 
+// ## Working with a timesheet
+
+// A worker's shift, or a participant's attendance. One that a correction would add has no id yet.
+pub data Entry is Row { id: Int?, outing_id: Int, person: Int, starts_at: Moment, ends_at: Moment }
+
+// All of an outing's records, as they are or as a correction would leave them.
+pub data Timesheet { shifts: List<Entry>, attendance: List<Entry> }
+
+pub fn shift_entries(shifts: sql.Rows<Shifts>) -> sql.Rows<Entry> {
+  "select id, outing_id, worker_id as person, starts_at, ends_at from {shifts}"
+}
+
+pub fn attendance_entries(attendance: sql.Rows<Attendances>) -> sql.Rows<Entry> {
+  "select id, outing_id, participant_id as person, starts_at, ends_at from {attendance}"
+}
+
+pub fn load(coordinator: Coordinator, edit tx: Tx, outing_id: Int) -> Timesheet {
+  shifts = shift_entries(access.everyones_shifts(coordinator))
+  attendance = attendance_entries(access.everyones_attendance(coordinator))
+  Timesheet {
+    shifts: tx.all<Entry>("select * from {shifts} entry where outing_id = {outing_id}"),
+    attendance: tx.all<Entry>("select * from {attendance} entry where outing_id = {outing_id}"),
+  }
+}
+
+// ## Showing one
+// A reply names a record's person by their role, so the routes have a type for each table.
+
 pub data Shift is Json, Row {
   id: Int,
   outing_id: Int,
@@ -46,20 +74,22 @@ pub data Attendance is Json, Row {
 pub fn Shift.times(self) -> Times { Times { starts_at: @starts_at, ends_at: @ends_at } }
 pub fn Attendance.times(self) -> Times { Times { starts_at: @starts_at, ends_at: @ends_at } }
 
-pub data Timesheet is Json { shifts: List<Shift>, attendance: List<Attendance> }
+pub data TimesheetView is Json { shifts: List<Shift>, attendance: List<Attendance> }
 
-fn show_timesheet(user: User, edit tx: Tx, id: Int) -> Timesheet {
+fn show_timesheet(user: User, edit tx: Tx, id: Int) -> TimesheetView {
   _ = outings.find(edit tx, id)
-  load(user, edit tx, id)
+  visible_to(user, edit tx, id)
 }
 
 // Returns as much of an outing's timesheet as the user may see.
-pub fn load(user: User, edit tx: Tx, id: Int) -> Timesheet {
+pub fn visible_to(user: User, edit tx: Tx, id: Int) -> TimesheetView {
   shifts = tx.all<Shift>("select * from {access.shifts(user)} where outing_id = {id} order by id")
   attendance =
     tx.all<Attendance>("select * from {access.attendance(user)} where outing_id = {id} order by id")
-  Timesheet { shifts, attendance }
+  TimesheetView { shifts, attendance }
 }
+
+// ## Adding records
 
 pub fn check_times(
   outing: Outing,
