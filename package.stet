@@ -10,6 +10,7 @@ limits src/main.stet
   only src/shares may use src/access.all_shifts, src/access.all_attendance, src/access.all_shares
   only src/shares may use src/access.all_agreements, src/access.all_agreement_lines
   only src/shares may use src/access.all_outings, src/access.all_live_portions
+  only src/revisions may use src/access.shifts_to_revise, src/access.attendance_to_revise
   nobody may use db.unchecked
 
   // Every other input is read by the library.

@@ -237,10 +237,10 @@ pub fn corrections_to_decide(_: Coordinator) -> sql.Writable<Corrections, sql.Ev
   Corrections.rows()
 }
 
-// For saving an approval or a move.
-pub fn shifts_to_correct(_: Coordinator) -> sql.Writable<Shifts, sql.Everyone> { Shifts.rows() }
+// For saving an approval or a move. package.stet lets only revisions.stet use them.
+pub fn shifts_to_revise(_: Coordinator) -> sql.Writable<Shifts, sql.Everyone> { Shifts.rows() }
 
-pub fn attendance_to_correct(_: Coordinator) -> sql.Writable<Attendances, sql.Everyone> {
+pub fn attendance_to_revise(_: Coordinator) -> sql.Writable<Attendances, sql.Everyone> {
   Attendances.rows()
 }
 

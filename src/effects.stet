@@ -3,10 +3,11 @@ import json { Json }
 import sql
 import server/db { Tx }
 import ./access { Coordinator }
-import ./changes { Change, Revision }
+import ./changes { Change }
 import ./claim_rules { Outcome }
 import ./claims { LineRow, NewClaim, NewLine }
 import ./outings
+import ./revisions { Revision }
 import ./shares { Total }
 
 pub data Effect is Json {
@@ -26,7 +27,7 @@ pub type Plan {
 
 // Fails with 409 if the changes, or the lines that they call for, can't be made.
 pub fn plan(coordinator: Coordinator, edit tx: Tx, outing_id: Int, proposed: [Change]) -> Plan {
-  revision = changes.revise(coordinator, edit tx, outing_id, proposed)
+  revision = revisions.revise(coordinator, edit tx, outing_id, proposed)
   before = shares.as_stored(coordinator, edit tx, outing_id)
   outing = outings.find(edit tx, outing_id)
   timesheet = revision.result()

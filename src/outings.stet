@@ -11,8 +11,8 @@ import server/verbs { Verbs }
 import ./access { Coordinator, Outings, Paging }
 import ./activities
 import ./calendar
-import ./changes
 import ./inputs { Day, Name }
+import ./moves
 import ./shares
 import ./sharing { GroupSize }
 import ./slicing { Minute, Span }
@@ -92,30 +92,9 @@ fn correct_outing(coordinator: Coordinator, edit tx: Tx, id: Int, new: Plan) -> 
     where id = {id} returning *
     """))
   if new.date is some(date) and date != outing.date {
-    outing = move_to(coordinator, edit tx, outing, date)
+    outing = moves.move_to(coordinator, edit tx, outing, date)
   }
 
   shares.recalculate(edit tx, id)
   outing
-}
-
-fn move_to(coordinator: Coordinator, edit tx: Tx, outing: Outing, date: Date) -> Outing {
-  moved = Outing { ..outing, date, day_starts_at: calendar.start_of(date) }
-  tx.save(access.outings_to_edit(coordinator), outing, moved)
-  changes.move_timesheet(coordinator, edit tx, moved, time.days_between(outing.date, date))
-
-  // This comes last, so that bad times and overlaps are reported first.
-  check_no_live_line(coordinator, edit tx, outing.id.value)
-  moved
-}
-
-// The funder has a live line under the old date, where the same hours could then be billed again.
-fn check_no_live_line(coordinator: Coordinator, edit tx: Tx, id: Int) {
-  live = tx.one<Int>(
-    "select id from {access.claim_lines(coordinator)} where outing_id = {id} and is_live order by id limit 1"
-  ) else return
-  fail error.conflict(
-    "Claim line {live} is live under the outing's date, so it has to be withdrawn first.",
-    code: "would_overcharge",
-  )
 }
