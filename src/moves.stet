@@ -31,7 +31,10 @@ pub fn move_to(coordinator: Coordinator, edit tx: Tx, outing: Outing, date: Date
 
 fn moved_entry(entry: Entry, moved: Outing, days: Int) -> Entry {
   (starts_at, ends_at) = (moved_time(entry.starts_at, days), moved_time(entry.ends_at, days))
-  timesheets.check_times(moved, starts_at, ends_at, future_code: "bad_times")
+  timesheets.check_within(moved, starts_at, ends_at)
+
+  // This isn't `not_yet`, since the work has been done, and waiting won't make the date right.
+  error.check(ends_at <= Clock.now(), copy timesheets.not_passed, code: "bad_times")
   Entry { ..entry, starts_at, ends_at }
 }
 

@@ -50,7 +50,8 @@ pub fn revise(
       :add_shift(new) => shifts.add(outing_id, new.worker_id, new.starts_at, new.ends_at)
       :change_shift(new) => shifts.change(new)
       :remove_shift(named) => _ = shifts.remove(named.id, named.was)
-      :add_attendance(new) => attendance.add(outing_id, new.participant_id, new.starts_at, new.ends_at)
+      :add_attendance(new) =>
+        attendance.add(outing_id, new.participant_id, new.starts_at, new.ends_at)
       :change_attendance(new) => attendance.change(new)
       :remove_attendance(named) => _ = attendance.remove(named.id, named.was)
     }

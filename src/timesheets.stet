@@ -52,6 +52,33 @@ pub fn load(coordinator: Coordinator, edit tx: Tx, outing_id: Int) -> Timesheet 
   }
 }
 
+// ## Refusals
+
+// For times that someone has sent. `not_yet` tells them that the same ones will do later.
+pub fn check_times(outing: Outing, starts_at: Moment, ends_at: Moment) {
+  check_within(outing, starts_at, ends_at)
+  error.check(ends_at <= Clock.now(), copy not_passed, code: "not_yet")
+}
+
+pub const not_passed: error.Sentence = "Time can't be recorded until it has passed."
+
+pub fn check_within(outing: Outing, starts_at: Moment, ends_at: Moment) {
+  error.check(starts_at < ends_at, "ends_at has to be after starts_at.", code: "bad_times")
+  error.check(
+    outing.span(starts_at, ends_at) is not none,
+    "Times have to be whole minutes, within 36 hours after the outing's day starts.",
+    code: "bad_times",
+  )
+}
+
+pub fn overlap() -> error.Error {
+  error.conflict("That person is already recorded for some of that time.", code: "overlap")
+}
+
+pub fn outing_full() -> error.Error {
+  error.conflict("The outing has as many of those as it can hold.", code: "outing_full")
+}
+
 // ## Showing one
 // A reply names a record's person by their role, so the routes have a type for each table.
 
@@ -90,33 +117,6 @@ pub fn visible_to(user: User, edit tx: Tx, id: Int) -> TimesheetView {
 }
 
 // ## Adding records
-
-pub fn check_times(
-  outing: Outing,
-  starts_at: Moment,
-  ends_at: Moment,
-  future_code: error.Sentence = "not_yet",
-) {
-  error.check(starts_at < ends_at, "ends_at has to be after starts_at.", code: "bad_times")
-  error.check(
-    outing.span(starts_at, ends_at) is not none,
-    "Times have to be whole minutes, within 36 hours after the outing's day starts.",
-    code: "bad_times",
-  )
-  error.check(
-    ends_at <= Clock.now(),
-    "Time can't be recorded until it has passed.",
-    code: future_code,
-  )
-}
-
-pub fn overlap() -> error.Error {
-  error.conflict("That person is already recorded for some of that time.", code: "overlap")
-}
-
-pub fn outing_full() -> error.Error {
-  error.conflict("The outing has as many of those as it can hold.", code: "outing_full")
-}
 
 pub data NewShift is Json { worker_id: Int?, starts_at: Moment, ends_at: Moment }
 
