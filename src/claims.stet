@@ -13,7 +13,7 @@ import server/verbs { Verbs }
 import ./access { ClaimLines, Coordinator, Paging }
 import ./calendar
 import ./claim_rules { Due, Portion, Status }
-import ./inputs { NoBody, Reason }
+import ./inputs { NoBody, Why }
 import ./outings { Outing }
 import ./shares { Total }
 import ./timesheets { Timesheet }
@@ -251,8 +251,6 @@ fn pay(coordinator: Coordinator, edit tx: Tx, id: Int, _: NoBody) -> Line {
   )
   show_line(coordinator, edit tx, id)
 }
-
-data Why is Json { reason: Reason }
 
 fn reject(coordinator: Coordinator, edit tx: Tx, id: Int, why: Why) -> Line {
   set_status(coordinator, edit tx, find_line(coordinator, edit tx, id), :rejected)

@@ -11,7 +11,7 @@ import server/verbs { Verbs }
 import ./access { Coordinator, Corrections, Paging, User }
 import ./changes { Asked, Change }
 import ./effects { Effect, Plan }
-import ./inputs { NoBody, Reason }
+import ./inputs { NoBody, Reason, Why }
 import ./outings { Outing }
 
 pub fn add_routes(edit router: http.Router<Text>) {
@@ -89,8 +89,6 @@ fn find_pending(coordinator: Coordinator, edit tx: Tx, id: Int) -> Correction {
 
   found
 }
-
-data Why is Json { reason: Reason }
 
 fn decline_correction(coordinator: Coordinator, edit tx: Tx, id: Int, why: Why) -> Correction {
   _ = find_pending(coordinator, edit tx, id)

@@ -12,6 +12,9 @@ fn is_filled(text: Str, max_chars: Int) -> Bool {
   not unicode.trim(text).is_empty() and text.char_count() <= max_chars
 }
 
+// The body of a write that only takes a reason.
+pub data Why is Json { reason: Reason }
+
 // A write that takes no body has one of these, or the library would ignore whatever was sent.
 pub type NoBody {}
 

@@ -21,7 +21,7 @@ pub fn add_routes(edit router: http.Router<Text>) {
   router.read("GET /outings", list_outings)
   router.query("GET /outings/:id", show_outing)
   router.change("POST /outings", add_outing)
-  router.change("PUT /outings/:id", correct_outing)
+  router.change("PUT /outings/:id", change_outing)
 }
 
 pub data Outing is Json, Row {
@@ -82,9 +82,9 @@ fn add_outing(coordinator: Coordinator, edit tx: Tx, new: NewOuting) -> Created<
     """)))
 }
 
-data Plan is Json { title: Name, activity_id: Int, planned_group: GroupSize, date: Day? }
+data ChangedOuting is Json { title: Name, activity_id: Int, planned_group: GroupSize, date: Day? }
 
-fn correct_outing(coordinator: Coordinator, edit tx: Tx, id: Int, new: Plan) -> Outing {
+fn change_outing(coordinator: Coordinator, edit tx: Tx, id: Int, new: ChangedOuting) -> Outing {
   activities.check_exists(edit tx, new.activity_id)
   var outing = error.found(tx.execute_one<Outing>("""
     update {access.outings_to_edit(coordinator)}

@@ -22,7 +22,7 @@ test "coordinators plan outings, and workers find them by date" {
   })
 }
 
-test "correcting an outing's activity changes its shares, unless they've been claimed" {
+test "changing an outing's activity changes its shares, unless they've been claimed" {
   with_beach_day(_ => {
     (swimming, art) = (
       `{"title":"Beach","activity_id":1,"planned_group":3}`,

@@ -16,10 +16,10 @@ import ./sharing
 pub fn add_routes(edit router: http.Router<Text>) {
   router.query("GET /outings/:id/timesheet", show_timesheet)
   router.change("POST /outings/:id/shifts", add_shift)
-  router.change("PUT /shifts/:id", correct_shift)
+  router.change("PUT /shifts/:id", change_shift)
   router.change("DELETE /shifts/:id", remove_shift)
   router.change("POST /outings/:id/attendance", add_attendance)
-  router.change("PUT /attendance/:id", correct_attendance)
+  router.change("PUT /attendance/:id", change_attendance)
   router.change("DELETE /attendance/:id", remove_attendance)
 }
 
@@ -158,7 +158,7 @@ fn add_attendance(user: User, edit tx: Tx, id: Int, new: NewAttendance) -> Creat
 
 pub data Times is Json { starts_at: Moment, ends_at: Moment }
 
-fn correct_shift(user: User, edit tx: Tx, id: Int, new: Times) -> Shift {
+fn change_shift(user: User, edit tx: Tx, id: Int, new: Times) -> Shift {
   current = error.found(tx.find<Shift>(access.shifts(user), id))
   outing = outings.find(edit tx, current.outing_id)
   check_times(outing, new.starts_at, new.ends_at)
@@ -177,7 +177,7 @@ fn remove_shift(user: User, edit tx: Tx, id: Int, _: NoBody) {
   shares.recalculate(edit tx, current.outing_id)
 }
 
-fn correct_attendance(user: User, edit tx: Tx, id: Int, new: Times) -> Attendance {
+fn change_attendance(user: User, edit tx: Tx, id: Int, new: Times) -> Attendance {
   current = error.found(tx.find<Attendance>(access.attendance(user), id))
   outing = outings.find(edit tx, current.outing_id)
   check_times(outing, new.starts_at, new.ends_at)

@@ -82,7 +82,7 @@ test "nobody is in two places at once, even if both are submitted together" {
   })
 }
 
-test "a worker corrects and removes their own records, and the shares follow" {
+test "a worker changes and removes their own records, and the shares follow" {
   with_beach_day(wes => {
     (val, shorter) = (add_account("val", "worker"), times("09:00", "11:00").finish())
     for path in ["/shifts/1", "/attendance/1"] {
@@ -112,7 +112,7 @@ test "a resubmitted line has the corrected minutes" {
   })
 }
 
-test "correcting one person's line can't leave another's too high" {
+test "changing one person's times can't leave another's line too high" {
   with_beach_day(wes => {
     _ = created(claim_for(1))
     expect scenes.pay_line(2).status() == 200 and reject_line(3).status() == 200
@@ -234,7 +234,7 @@ test "a claim and the removal of its shift can't both succeed" {
   })
 }
 
-test "corrections that are made together all reach the shares" {
+test "changes that are made together all reach the shares" {
   with_beach_day(wes => {
     shorter = times("09:00", "09:30").finish()
     expect tasks.map_index(3, i => wes.put("/attendance/{i + 1}", shorter).status()) == [200; 3]
