@@ -52,7 +52,7 @@ fn list_agreements(coordinator: Coordinator, filter: Filter, paging: Paging) -> 
 type Hundredths = Decimal(2)
 type Hours = Hundredths where 0 <= it <= 1_000_000
 
-data Line is Json, Row {
+data AgreementLine is Json, Row {
   id: Int,
   activity_id: Int,
   hours: Hours,
@@ -60,22 +60,22 @@ data Line is Json, Row {
   max_group: GroupSize,
 }
 
-data WithLines is Json { agreement: format.Flat<Agreement>, lines: List<Line> }
+data WithLines is Json { agreement: format.Flat<Agreement>, lines: List<AgreementLine> }
 
 fn show_agreement(coordinator: Coordinator, edit tx: Tx, id: Int) -> WithLines {
   agreement = find(coordinator, edit tx, id)
-  lines = tx.all<Line>(
+  lines = tx.all<AgreementLine>(
     "select * from {access.agreement_lines(coordinator)} where agreement_id = {id} order by id"
   )
   WithLines { agreement: format.Flat(agreement), lines }
 }
 
-data NewLine { activity_id: Int, hours: Hours, min_group: GroupSize, max_group: GroupSize }
+data LineTerms { activity_id: Int, hours: Hours, min_group: GroupSize, max_group: GroupSize }
   where min_group <= max_group, "min_group can't be more than max_group"
 
-NewLine is Json, Row
+LineTerms is Json, Row
 
-type NewLines = List<NewLine> where it.size <= max_lines
+type NewLines = List<LineTerms> where it.size <= max_lines
 
 data NewAgreement {
   participant_id: Int,
@@ -99,12 +99,12 @@ fn add_agreement(coordinator: Coordinator, edit tx: Tx, new: NewAgreement) -> Cr
   Created(show_agreement(coordinator, edit tx, id))
 }
 
-data LineRow is Row { agreement_id: Int, line: NewLine }
+data TermsRow is Row { agreement_id: Int, line: LineTerms }
 
-fn insert_lines(coordinator: Coordinator, edit tx: Tx, agreement_id: Int, lines: [NewLine]) {
+fn insert_lines(coordinator: Coordinator, edit tx: Tx, agreement_id: Int, lines: [LineTerms]) {
   for id in Set.of(lines.map(line => line.activity_id)) { activities.check_exists(edit tx, id) }
 
-  rows = lines.map(line => LineRow { agreement_id, line })
+  rows = lines.map(line => TermsRow { agreement_id, line })
   _ = tx.insert_all(access.agreement_lines(coordinator), rows)
 }
 
@@ -130,7 +130,7 @@ fn amend_agreement(coordinator: Coordinator, edit tx: Tx, id: Int, new: Heading)
   show_agreement(coordinator, edit tx, id)
 }
 
-fn add_line(coordinator: Coordinator, edit tx: Tx, id: Int, new: NewLine) -> Created<WithLines> {
+fn add_line(coordinator: Coordinator, edit tx: Tx, id: Int, new: LineTerms) -> Created<WithLines> {
   if show_agreement(coordinator, edit tx, id).lines.size >= max_lines {
     fail error.conflict("An agreement can have at most {max_lines} lines.", code: "agreement_full")
   }
@@ -144,7 +144,7 @@ fn amend_line(
   edit tx: Tx,
   id: Int,
   line_id: Int,
-  new: NewLine,
+  new: LineTerms,
 ) -> WithLines {
   activities.check_exists(edit tx, new.activity_id)
   tx.must_change("""
@@ -164,7 +164,7 @@ fn remove_line(
   _: NoBody,
 ) -> WithLines {
   lines = access.agreement_lines(coordinator).where("agreement_id = {id}")
-  line = error.found(tx.find<Line>(lines, line_id))
+  line = error.found(tx.find<AgreementLine>(lines, line_id))
   claimed_by = tx.one<Int>(
     "select claim_line_id from {access.portions(coordinator)} where agreement_line_id = {line_id} limit 1"
   )

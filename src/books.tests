@@ -17,7 +17,7 @@ pub fn Entry.day(self) -> Int { @start.floor_div(24 * 60) }
 
 pub data Agreement is Row { id: Int, participant_id: Int, first_day: Int, last_day: Int }
 
-pub data Line is Row {
+pub data AgreementLine is Row {
   id: Int,
   agreement_id: Int,
   activity_id: Int,
@@ -52,7 +52,7 @@ pub data Books {
   shifts: List<Entry>,
   stays: List<Entry>,
   agreements: List<Agreement>,
-  lines: List<Line>,
+  lines: List<AgreementLine>,
   shares: List<Share>,
   claim_lines: List<ClaimLine>,
   portions: List<Portion>,
@@ -77,7 +77,7 @@ pub fn load() -> Books {
         select *, starts_on - '2027-02-01' as first_day, ends_on - '2027-02-01' as last_day
         from agreement order by id
         """),
-      lines: db.all<Line>("select * from agreement_line order by id"),
+      lines: db.all<AgreementLine>("select * from agreement_line order by id"),
       shares: db.all<Share>(
         "select *, agreement_line_id as line_id from share order by outing_id, line_id"
       ),
@@ -106,7 +106,7 @@ pub fn Books.outing(self, id: Int) -> Outing {
   @outings.first_where(outing => outing.id == id) else panic("there's a foreign key")
 }
 
-fn Books.agreement_of(self, line: Line) -> Agreement {
+fn Books.agreement_of(self, line: AgreementLine) -> Agreement {
   @agreements.first_where(each => each.id == line.agreement_id) else panic("there's a foreign key")
 }
 
@@ -128,7 +128,12 @@ fn Books.records_of(self, outing: Outing) -> Records {
   for line in @lines.filter(each => each.activity_id == outing.activity_id) {
     agreement = @agreement_of(line)
     if agreement.first_day <= outing.day <= agreement.last_day {
-      sizes = sharing.Line { id: line.id, min_group: line.min_group, max_group: line.max_group }
+      sizes = sharing.FundingLine {
+        id: line.id,
+        min_group: line.min_group,
+        max_group: line.max_group,
+      }
+
       records.lines.get_or_insert(agreement.participant_id, []).push(sizes)
     }
   }
@@ -182,7 +187,7 @@ fn Entry.overlaps(self, other: Entry) -> Bool {
   @person == other.person and @start < other.end and other.start < @end
 }
 
-fn Books.lines_overlap(self, x: Line, y: Line) -> Bool {
+fn Books.lines_overlap(self, x: AgreementLine, y: AgreementLine) -> Bool {
   (a, b) = (@agreement_of(x), @agreement_of(y))
   a.participant_id == b.participant_id
     and x.activity_id == y.activity_id

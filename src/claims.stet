@@ -32,7 +32,7 @@ pub fn add_routes(edit router: http.Router<Text>) {
 
 // ## Reading
 
-pub data LineRow is Row {
+pub data ClaimLine is Row {
   id: Id<ClaimLines>,
   claim_id: Int,
   outing_id: Int,
@@ -45,13 +45,18 @@ pub data LineRow is Row {
   withdrawn_by_approval: Bool = false,
 }
 
-pub LineRow is Json { skip withdrawn_by_approval }
-pub LineRow is row_ids.Searchable
+pub ClaimLine is Json { skip withdrawn_by_approval }
+pub ClaimLine is row_ids.Searchable
 
 data PortionRow is Row { claim_line_id: Int, portion: Portion }
-pub data Line is Json { line: format.Flat<LineRow>, minutes: Int, portions: List<Portion> }
 
-fn with_portions(coordinator: Coordinator, edit tx: Tx, lines: [LineRow]) -> List<Line> {
+pub data ClaimLineView is Json {
+  line: format.Flat<ClaimLine>,
+  minutes: Int,
+  portions: List<Portion>,
+}
+
+fn with_portions(coordinator: Coordinator, edit tx: Tx, lines: [ClaimLine]) -> List<ClaimLineView> {
   ids = lines.map(line => line.id.value)
   found = tx.all<PortionRow>("""
     select * from {access.portions(coordinator)} where claim_line_id = any({ids})
@@ -60,22 +65,26 @@ fn with_portions(coordinator: Coordinator, edit tx: Tx, lines: [LineRow]) -> Lis
 
   lines.map(line => {
     portions = found.filter(each => each.claim_line_id == line.id.value).map(each => each.portion)
-    Line { line: format.Flat(line), minutes: portions.sum(portion => portion.minutes), portions }
+    ClaimLineView {
+      line: format.Flat(line),
+      minutes: portions.sum(portion => portion.minutes),
+      portions,
+    }
   })
 }
 
-fn find_line(coordinator: Coordinator, edit tx: Tx, id: Int) -> LineRow {
-  error.found(tx.find<LineRow>(access.claim_lines(coordinator), id))
+fn find_line(coordinator: Coordinator, edit tx: Tx, id: Int) -> ClaimLine {
+  error.found(tx.find<ClaimLine>(access.claim_lines(coordinator), id))
 }
 
-fn show_line(coordinator: Coordinator, edit tx: Tx, id: Int) -> Line {
+fn show_line(coordinator: Coordinator, edit tx: Tx, id: Int) -> ClaimLineView {
   line = find_line(coordinator, edit tx, id)
   with_portions(coordinator, edit tx, [line])[0]
 }
 
 // Returns each participant's latest version for the outing. No earlier one can be live.
-pub fn latest_lines(coordinator: Coordinator, edit tx: Tx, outing_id: Int) -> List<Line> {
-  lines = tx.all<LineRow>("""
+pub fn latest_lines(coordinator: Coordinator, edit tx: Tx, outing_id: Int) -> List<ClaimLineView> {
+  lines = tx.all<ClaimLine>("""
     select distinct on (participant_id) * from {access.claim_lines(coordinator)}
     where outing_id = {outing_id} order by participant_id, version desc
     """)
@@ -97,7 +106,12 @@ data Filter is http.Query {
   latest: Bool = false,
 }
 
-fn list_lines(coordinator: Coordinator, edit tx: Tx, filter: Filter, paging: Paging) -> Page<Line> {
+fn list_lines(
+  coordinator: Coordinator,
+  edit tx: Tx,
+  filter: Filter,
+  paging: Paging,
+) -> Page<ClaimLineView> {
   var rows = access.claim_lines(coordinator)
   if filter.outing_id is some(id) { rows = rows.where("outing_id = {id}") }
   if filter.participant_id is some(id) { rows = rows.where("participant_id = {id}") }
@@ -111,16 +125,16 @@ fn list_lines(coordinator: Coordinator, edit tx: Tx, filter: Filter, paging: Pag
       """)
   }
 
-  page = tx.page<LineRow>(rows, "id", paging.page())
+  page = tx.page<ClaimLine>(rows, "id", paging.page())
   Page { items: with_portions(coordinator, edit tx, page.items), next: page.next }
 }
 
 data ClaimRow is Json, Row { id: Int, outing_id: Int, created_at: Moment, service_date: Date }
-data Claim is Json { heading: format.Flat<ClaimRow>, lines: List<Line> }
+data Claim is Json { heading: format.Flat<ClaimRow>, lines: List<ClaimLineView> }
 
 fn show_claim(coordinator: Coordinator, edit tx: Tx, id: Int) -> Claim {
   heading = error.found(tx.find<ClaimRow>(access.claims(coordinator), id))
-  lines = tx.all<LineRow>(
+  lines = tx.all<ClaimLine>(
     "select * from {access.claim_lines(coordinator)} where claim_id = {id} order by id"
   )
   Claim { heading: format.Flat(heading), lines: with_portions(coordinator, edit tx, lines) }
@@ -170,7 +184,7 @@ fn submit(
 ) -> Claim {
   lines = due
     .group_by(each => each.participant_id)
-    .map((participant_id, theirs) => NewLine(participant_id, version, theirs))
+    .map((participant_id, theirs) => NewClaimLine(participant_id, version, theirs))
     .filter(line => not line.portions.is_empty())
   if lines.is_empty() {
     fail error.conflict("There are no funded minutes to claim.", code: "nothing_to_claim")
@@ -181,19 +195,19 @@ fn submit(
   show_claim(coordinator, edit tx, new.save(coordinator, edit tx))
 }
 
-pub type NewLine { participant_id: Int, version: Int, portions: List<Portion>, unfunded: Int }
+pub type NewClaimLine { participant_id: Int, version: Int, portions: List<Portion>, unfunded: Int }
 
-pub fn NewLine.new(participant_id: Int, version: Int, due: [Due]) -> NewLine {
+pub fn NewClaimLine.new(participant_id: Int, version: Int, due: [Due]) -> NewClaimLine {
   portions = claim_rules.portions_for(due)
   unfunded = due.sum(share => share.minutes) - portions.sum(portion => portion.minutes)
-  NewLine { participant_id, version, portions, unfunded }
+  NewClaimLine { participant_id, version, portions, unfunded }
 }
 
 // Every line is saved through one of these, so none can skip the check of its date.
-pub type NewClaim { outing_id: Int, service_date: Date, lines: List<NewLine> }
+pub type NewClaim { outing_id: Int, service_date: Date, lines: List<NewClaimLine> }
 
 // A timesheet may run into the next day, but one that's wholly there belongs to that day.
-pub fn NewClaim.new(outing: Outing, timesheet: Timesheet, lines: [NewLine]) -> NewClaim {
+pub fn NewClaim.new(outing: Outing, timesheet: Timesheet, lines: [NewClaimLine]) -> NewClaim {
   entries = timesheet.shifts + timesheet.attendance
   if not entries.any(entry => calendar.date_of(entry.starts_at) == outing.date) {
     fail error.conflict(
@@ -230,7 +244,7 @@ pub fn NewClaim.save(self, coordinator: Coordinator, edit tx: Tx) -> Int {
 
 // ## Outcomes
 
-fn set_status(coordinator: Coordinator, edit tx: Tx, line: LineRow, next: Status) {
+fn set_status(coordinator: Coordinator, edit tx: Tx, line: ClaimLine, next: Status) {
   if not claim_rules.can_become(line.status, next) {
     fail error.conflict("A {line.status} line can't become {next}.", code: "wrong_status")
   }
@@ -241,7 +255,7 @@ fn set_status(coordinator: Coordinator, edit tx: Tx, line: LineRow, next: Status
 }
 
 // The funder may pay a line after it has been withdrawn here, and that money has to go back.
-fn pay(coordinator: Coordinator, edit tx: Tx, id: Int, _: NoBody) -> Line {
+fn pay(coordinator: Coordinator, edit tx: Tx, id: Int, _: NoBody) -> ClaimLineView {
   line = find_line(coordinator, edit tx, id)
   set_status(
     coordinator,
@@ -252,7 +266,7 @@ fn pay(coordinator: Coordinator, edit tx: Tx, id: Int, _: NoBody) -> Line {
   show_line(coordinator, edit tx, id)
 }
 
-fn reject(coordinator: Coordinator, edit tx: Tx, id: Int, why: Why) -> Line {
+fn reject(coordinator: Coordinator, edit tx: Tx, id: Int, why: Why) -> ClaimLineView {
   set_status(coordinator, edit tx, find_line(coordinator, edit tx, id), :rejected)
   tx.must_change(
     "update {access.claim_lines(coordinator)} set rejection_reason = {why.reason} where id = {id}"
@@ -260,7 +274,7 @@ fn reject(coordinator: Coordinator, edit tx: Tx, id: Int, why: Why) -> Line {
   show_line(coordinator, edit tx, id)
 }
 
-fn withdraw(coordinator: Coordinator, edit tx: Tx, id: Int, why: Why) -> Line {
+fn withdraw(coordinator: Coordinator, edit tx: Tx, id: Int, why: Why) -> ClaimLineView {
   line = find_line(coordinator, edit tx, id)
   take_back(coordinator, edit tx, line, why.reason, by_approval: false)
   show_line(coordinator, edit tx, id)
@@ -269,7 +283,7 @@ fn withdraw(coordinator: Coordinator, edit tx: Tx, id: Int, why: Why) -> Line {
 pub fn take_back(
   coordinator: Coordinator,
   edit tx: Tx,
-  line: LineRow,
+  line: ClaimLine,
   reason: Str,
   by_approval: Bool,
 ) {
@@ -285,7 +299,7 @@ pub fn take_back(
     """)
 }
 
-fn repay(coordinator: Coordinator, edit tx: Tx, id: Int, _: NoBody) -> Line {
+fn repay(coordinator: Coordinator, edit tx: Tx, id: Int, _: NoBody) -> ClaimLineView {
   set_status(coordinator, edit tx, find_line(coordinator, edit tx, id), :repaid)
   show_line(coordinator, edit tx, id)
 }

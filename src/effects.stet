@@ -5,7 +5,7 @@ import server/db { Tx }
 import ./access { Coordinator }
 import ./changes { Change }
 import ./claim_rules { Outcome }
-import ./claims { LineRow, NewClaim, NewLine }
+import ./claims { ClaimLine, NewClaim, NewClaimLine }
 import ./outings
 import ./revisions { Revision }
 import ./shares { Total }
@@ -21,7 +21,7 @@ pub type Plan {
   outing_id: Int,
   revision: Revision,
   pub readonly effects: List<Effect> = [],
-  withdrawals: List<LineRow> = [],
+  withdrawals: List<ClaimLine> = [],
   new_claim: NewClaim? = none,
 }
 
@@ -37,7 +37,7 @@ pub fn plan(coordinator: Coordinator, edit tx: Tx, outing_id: Int, proposed: [Ch
   was_claimed = latest.any(each => each.line.value.status.is_live)
   awaiting_repayment = claims.awaiting_repayment(coordinator, edit tx, outing_id)
 
-  var planned = Plan { outing_id, revision }, new_lines = List<NewLine>()
+  var planned = Plan { outing_id, revision }, new_lines = List<NewClaimLine>()
   for participant_id in affected(before, after) {
     theirs = due.filter(each => each.participant_id == participant_id)
     last = latest.first_where(each => each.line.value.participant_id == participant_id)
@@ -56,7 +56,7 @@ pub fn plan(coordinator: Coordinator, edit tx: Tx, outing_id: Int, proposed: [Ch
     }
 
     if outcome.claims_anew {
-      new_lines.push(NewLine(participant_id, (line?.version else 0) + 1, theirs))
+      new_lines.push(NewClaimLine(participant_id, (line?.version else 0) + 1, theirs))
     }
 
     planned.effects.push(Effect {

@@ -10,7 +10,7 @@ import server/http
 import server/verbs { Verbs }
 import ./access { Coordinator }
 import ./outings { Outing }
-import ./sharing { Basis, Line, Records }
+import ./sharing { Basis, FundingLine, Records }
 import ./slicing { GroupSlice, Span, Stay }
 import ./timesheets { Entry, Timesheet }
 
@@ -18,12 +18,12 @@ pub fn add_routes(edit router: http.Router<Text>) {
   router.query("GET /outings/:id/shares", show_shares)
 }
 
-data LineRow is Row {
+data DatedFundingLine is Row {
   participant_id: Int,
   activity_id: Int,
   starts_on: Date,
   ends_on: Date,
-  line: Line,
+  line: FundingLine,
 }
 
 fn span_of(entry: Entry, outing: Outing) -> Span {
@@ -32,9 +32,9 @@ fn span_of(entry: Entry, outing: Outing) -> Span {
 
 // The rows that some outings' shares depend on.
 data Loaded {
-  shifts: Map<Int, List<Entry>>,   // by outing
-  stays: Map<Int, List<Entry>>,    // by outing
-  lines: Map<Int, List<LineRow>>,  // by participant
+  shifts: Map<Int, List<Entry>>,            // by outing
+  stays: Map<Int, List<Entry>>,             // by outing
+  lines: Map<Int, List<DatedFundingLine>>,  // by participant
 }
 
 fn load_records(edit tx: Tx, wanted: [Outing]) -> Loaded {
@@ -51,7 +51,7 @@ fn with_lines(edit tx: Tx, wanted: [Outing], shifts: [Entry], stays: [Entry]) ->
   attended = stays.map(stay => stay.person)
   (activities, dates) =
     (wanted.map(outing => outing.activity_id), wanted.map(outing => outing.date))
-  lines = tx.all<LineRow>("""
+  lines = tx.all<DatedFundingLine>("""
     select participant_id, activity_id, starts_on, ends_on, line.id, min_group, max_group
     from {access.all_agreements()}
     join {access.all_agreement_lines()} line on line.agreement_id = agreement.id
@@ -66,13 +66,13 @@ fn with_lines(edit tx: Tx, wanted: [Outing], shifts: [Entry], stays: [Entry]) ->
   }
 }
 
-fn LineRow.applies_to(self, outing: Outing) -> Bool {
+fn DatedFundingLine.applies_to(self, outing: Outing) -> Bool {
   @activity_id == outing.activity_id and @starts_on <= outing.date <= @ends_on
 }
 
 fn Loaded.records_of(self, outing: Outing) -> Records {
   stays = @stays.get(outing.id.value) else []
-  var lines = Map<Int, List<Line>>()
+  var lines = Map<Int, List<FundingLine>>()
   for stay in stays {
     theirs = @lines.get(stay.person) else []
     lines[stay.person] = theirs.filter(each => each.applies_to(outing)).map(each => each.line)

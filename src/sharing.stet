@@ -12,18 +12,20 @@ pub type GroupSize = Int where 1 <= it <= 200
 pub const max_people = 200
 
 // An agreement line that funds the outing's activity on its date.
-pub data Line { id: Int, min_group: GroupSize, max_group: GroupSize } where min_group <= max_group
-pub Line is Row
+pub data FundingLine { id: Int, min_group: GroupSize, max_group: GroupSize }
+  where min_group <= max_group
+
+pub FundingLine is Row
 
 // All that an outing's charges depend on.
 pub data Records {
   planned_group: GroupSize,
   shifts: List<Span>,
   stays: List<Stay>,
-  lines: Map<Int, List<Line>>,  // by participant
+  lines: Map<Int, List<FundingLine>>,  // by participant
 }
 
-pub fn Records.lines_of(self, participant: Int) -> [Line] {
+pub fn Records.lines_of(self, participant: Int) -> [FundingLine] {
   // The claims about charges call this too, so they'd miss a slip in it.
   claim if @lines.get(participant) is some(own) { result == own[..] } else { result.is_empty() }
 
@@ -92,16 +94,16 @@ pub Basis is Json
 
 pub data Share { basis: Basis, line_id: Int? = none, parts: Parts = Integer.from_int(0) }
 
-spec fn Line.permits(self, size: Int) -> Bool { @min_group <= size <= @max_group }
+spec fn FundingLine.permits(self, size: Int) -> Bool { @min_group <= size <= @max_group }
 
-spec fn none_permits(lines: [Line], least: Int, below: Int) -> Bool {
+spec fn none_permits(lines: [FundingLine], least: Int, below: Int) -> Bool {
   every size in least..below {
     not any line in lines { line.permits(size) }
   }
 }
 
 // No size of group is permitted by two of the lines. The database refuses any that overlap.
-spec fn are_apart(lines: [Line]) -> Bool {
+spec fn are_apart(lines: [FundingLine]) -> Bool {
   every a in lines {
     every b in lines {
       a == b or a.max_group < b.min_group or b.max_group < a.min_group
@@ -111,13 +113,13 @@ spec fn are_apart(lines: [Line]) -> Bool {
 
 // The person has agreed to pay for at most one worker divided by `smallest`, since none of their
 // lines for the planned size or above permits a smaller group.
-spec fn has_agreed(lines: [Line], planned_group: Int, smallest: Int) -> Bool {
+spec fn has_agreed(lines: [FundingLine], planned_group: Int, smallest: Int) -> Bool {
   every line in lines { line.max_group < planned_group or smallest <= line.min_group }
 }
 
 // So their line for the planned size sets their agreed share, and failing that, their next line for
 // larger groups does.
-pub proof fn sets_agreed_share(line: Line, lines: [Line], planned_group: Int) {
+pub proof fn sets_agreed_share(line: FundingLine, lines: [FundingLine], planned_group: Int) {
   require lines.has(line), are_apart(lines)
 
   claim if line.permits(planned_group) { has_agreed(lines, planned_group, line.min_group) }
@@ -131,12 +133,12 @@ pub proof fn sets_agreed_share(line: Line, lines: [Line], planned_group: Int) {
 }
 
 // One of the lines has this id, and is for the planned size or above.
-spec fn can_charge(lines: [Line], planned_group: Int, line_id: Int) -> Bool {
+spec fn can_charge(lines: [FundingLine], planned_group: Int, line_id: Int) -> Bool {
   any line in lines { line.id == line_id and planned_group <= line.max_group }
 }
 
 // Returns the line that permits a group of this size, or failing that the next for larger groups.
-fn line_for(size: Int, lines: [Line]) -> Line? {
+fn line_for(size: Int, lines: [FundingLine]) -> FundingLine? {
   claim (result is none) == every line in lines { line.max_group < size }
   claim if result is some(found) {
     lines.has(found) and size <= found.max_group and every line in lines {
@@ -148,7 +150,7 @@ fn line_for(size: Int, lines: [Line]) -> Line? {
 }
 
 // Returns the share of one of the group's participants, given that person's lines.
-pub fn share(group: GroupSlice, planned_group: GroupSize, lines: [Line]) -> Share {
+pub fn share(group: GroupSlice, planned_group: GroupSize, lines: [FundingLine]) -> Share {
   require not group.participants.is_empty()
 
   // Nobody pays for more than an equal share of the workers, or more than their agreed share.

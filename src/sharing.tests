@@ -21,7 +21,7 @@ fn outing(
     participant = at + 1
     records.stays.push(Stay { participant, span: during(start, end) })
     for index, (min_group, max_group) in sizes {
-      line = Line { id: participant * 10 + index, min_group, max_group }
+      line = FundingLine { id: participant * 10 + index, min_group, max_group }
       records.lines.get_or_insert(participant, []).push(line)
     }
   }
@@ -80,7 +80,7 @@ test "a handover between workers costs a large group none of its minutes" {
 test "someone who leaves and comes back is charged for both stays, by their own agreement" {
   var records = outing(3, [(2, 4)], [(0, 180)], [(0, 180), (0, 60)])
   records.stays.push(Stay { participant: 2, span: during(120, 180) })
-  records.lines[1] = [Line { id: 10, min_group: 3, max_group: 3 }]
+  records.lines[1] = [FundingLine { id: 10, min_group: 3, max_group: 3 }]
   expect minutes_by_line(records) == [(10, 60), (20, 60)]
 }
 
@@ -93,7 +93,7 @@ data Person { ranges: List<(Few, Few)>, visits: List<(Early, Early)> }
 // Their lines and their stays don't overlap, since the database refuses any that do.
 fn Records.add_person(edit self, participant: Int, person: Person) {
   for index, (a, b) in person.ranges.first_items(10) {
-    line = Line { id: participant * 10 + index, min_group: min(a, b), max_group: max(a, b) }
+    line = FundingLine { id: participant * 10 + index, min_group: min(a, b), max_group: max(a, b) }
     edit lines = @lines.get_or_insert(participant, [])
     if lines.all(other => line.max_group < other.min_group or other.max_group < line.min_group) {
       lines.push(line)

@@ -4,7 +4,7 @@
 import json
 import server/scenarios { Reply, TestClient }
 import ./billing { Outcome }
-import ./books { Agreement, Books, Entry, Line, Outing, next_id }
+import ./books { Agreement, AgreementLine, Books, Entry, Outing, next_id }
 import ./scenes { admin, clock_time }
 
 // A list of workers has their clients in this order.
@@ -72,8 +72,8 @@ fn Period.agreement(self, id: Int, participant_id: Int) -> Agreement {
   Agreement { id, participant_id, first_day: min(@first, @last), last_day: max(@first, @last) }
 }
 
-fn Terms.line(self, id: Int, agreement_id: Int) -> Line {
-  Line {
+fn Terms.line(self, id: Int, agreement_id: Int) -> AgreementLine {
+  AgreementLine {
     id,
     agreement_id,
     activity_id: if @is_art { 2 } else { 1 },
@@ -83,7 +83,7 @@ fn Terms.line(self, id: Int, agreement_id: Int) -> Line {
   }
 }
 
-fn line_json(line: Line) -> Text {
+fn line_json(line: AgreementLine) -> Text {
   hours = if line.funded_minutes == 19 { "0.33" } else { "10" }
   scenes.line(hours, line.min_group, line.max_group, line.activity_id)
 }
