@@ -15,12 +15,28 @@ pub table Status | is_live: Bool {
 pub Status is Json
 pub Status is Row
 
-pub table can_become(current: Status, next: Status) -> Bool {
-  :submitted              | :paid or :rejected => true
-  :submitted or :rejected | :withdrawn         => true
-  :paid or :withdrawn     | :repayment_due     => true
-  :repayment_due          | :repaid            => true
-  _                       | _                  => false
+// What a coordinator can enter for a line. A refusal names the status that they were asking for.
+pub table Action | asks_for: Status {
+  pay            | :paid
+  reject         | :rejected
+  withdraw       | :withdrawn
+  repay          | :repaid
+}
+
+// It's none if the action is refused. A line that's both paid and withdrawn, in either order, has
+// money that has to go back.
+pub table status_after(current: Status, action: Action) -> Status? {
+  :submitted              | :pay      => :paid
+  :withdrawn              | :pay      => :repayment_due
+  :submitted              | :reject   => :rejected
+  :submitted or :rejected | :withdraw => :withdrawn
+  :paid                   | :withdraw => :repayment_due
+  :repayment_due          | :repay    => :repaid
+  _                       | _         => none
+}
+
+spec fn can_become(current: Status, next: Status) -> Bool {
+  any action: Action { status_after(current, action) == next }
 }
 
 // A version that has stopped being live never comes back, since another may have replaced it.

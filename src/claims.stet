@@ -12,7 +12,7 @@ import server/row_ids { Id }
 import server/verbs { Verbs }
 import ./access { ClaimLines, Coordinator, Paging }
 import ./calendar
-import ./claim_rules { Due, Portion, Status }
+import ./claim_rules { Action, Due, Portion, Status }
 import ./inputs { NoBody, Why }
 import ./outings { Outing }
 import ./shares { Total }
@@ -244,30 +244,22 @@ pub fn NewClaim.save(self, coordinator: Coordinator, edit tx: Tx) -> Int {
 
 // ## Outcomes
 
-fn set_status(coordinator: Coordinator, edit tx: Tx, line: ClaimLine, next: Status) {
-  if not claim_rules.can_become(line.status, next) {
-    fail error.conflict("A {line.status} line can't become {next}.", code: "wrong_status")
-  }
-
-  tx.must_change(
-    "update {access.claim_lines(coordinator)} set status = {next} where id = {line.id}"
+// `current` is the status that the line has.
+fn set_status(coordinator: Coordinator, edit tx: Tx, id: Int, current: Status, action: Action) {
+  next = claim_rules.status_after(current, action) else fail error.conflict(
+    "A {current} line can't become {action.asks_for}.",
+    code: "wrong_status",
   )
+  tx.must_change("update {access.claim_lines(coordinator)} set status = {next} where id = {id}")
 }
 
-// The funder may pay a line after it has been withdrawn here, and that money has to go back.
 fn pay(coordinator: Coordinator, edit tx: Tx, id: Int, _: NoBody) -> ClaimLineView {
-  line = find_line(coordinator, edit tx, id)
-  set_status(
-    coordinator,
-    edit tx,
-    line,
-    if line.status == :withdrawn { :repayment_due } else { :paid },
-  )
+  set_status(coordinator, edit tx, id, find_line(coordinator, edit tx, id).status, :pay)
   show_line(coordinator, edit tx, id)
 }
 
 fn reject(coordinator: Coordinator, edit tx: Tx, id: Int, why: Why) -> ClaimLineView {
-  set_status(coordinator, edit tx, find_line(coordinator, edit tx, id), :rejected)
+  set_status(coordinator, edit tx, id, find_line(coordinator, edit tx, id).status, :reject)
   tx.must_change(
     "update {access.claim_lines(coordinator)} set rejection_reason = {why.reason} where id = {id}"
   )
@@ -275,32 +267,28 @@ fn reject(coordinator: Coordinator, edit tx: Tx, id: Int, why: Why) -> ClaimLine
 }
 
 fn withdraw(coordinator: Coordinator, edit tx: Tx, id: Int, why: Why) -> ClaimLineView {
-  line = find_line(coordinator, edit tx, id)
-  take_back(coordinator, edit tx, line, why.reason, by_approval: false)
+  current = find_line(coordinator, edit tx, id).status
+  take_back(coordinator, edit tx, id, current, why.reason, by_approval: false)
   show_line(coordinator, edit tx, id)
 }
 
 pub fn take_back(
   coordinator: Coordinator,
   edit tx: Tx,
-  line: ClaimLine,
+  id: Int,
+  current: Status,
   reason: Str,
   by_approval: Bool,
 ) {
-  set_status(
-    coordinator,
-    edit tx,
-    line,
-    if line.status == :paid { :repayment_due } else { :withdrawn },
-  )
+  set_status(coordinator, edit tx, id, current, :withdraw)
   tx.must_change("""
     update {access.claim_lines(coordinator)}
-    set withdrawal_reason = {reason}, withdrawn_by_approval = {by_approval} where id = {line.id}
+    set withdrawal_reason = {reason}, withdrawn_by_approval = {by_approval} where id = {id}
     """)
 }
 
 fn repay(coordinator: Coordinator, edit tx: Tx, id: Int, _: NoBody) -> ClaimLineView {
-  set_status(coordinator, edit tx, find_line(coordinator, edit tx, id), :repaid)
+  set_status(coordinator, edit tx, id, find_line(coordinator, edit tx, id).status, :repay)
   show_line(coordinator, edit tx, id)
 }
 

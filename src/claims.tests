@@ -161,14 +161,15 @@ test "a paid line stays live until it's withdrawn" {
   })
 }
 
-type Action = pay | reject | withdraw | repay
+// These are written apart from claim_rules.status_after, so that they check it.
+type Request = pay | reject | withdraw | repay
 
-fn act(client: scenarios.TestClient, action: Action, id: Int) -> scenarios.Reply {
-  body = if action is :reject | :withdraw { `{"reason":"Wrong"}` } else { "" }
-  client.post("/claim-lines/{id}/{action}", body)
+fn act(client: scenarios.TestClient, request: Request, id: Int) -> scenarios.Reply {
+  body = if request is :reject | :withdraw { `{"reason":"Wrong"}` } else { "" }
+  client.post("/claim-lines/{id}/{request}", body)
 }
 
-table way_to(status: Status) -> List<Action> {
+table way_to(status: Status) -> List<Request> {
   :submitted     => []
   :paid          => [:pay]
   :rejected      => [:reject]
@@ -177,7 +178,7 @@ table way_to(status: Status) -> List<Action> {
   :repaid        => [:pay, :withdraw, :repay]
 }
 
-table outcome(status: Status, action: Action) -> Status? {
+table outcome(status: Status, request: Request) -> Status? {
   :submitted              | :pay      => :paid
   :submitted              | :reject   => :rejected
   :submitted or :rejected | :withdraw => :withdrawn
@@ -188,12 +189,12 @@ table outcome(status: Status, action: Action) -> Status? {
 }
 
 test "each change is tried on a line of each status, and then a resubmission" {
-  (status, action) = (each(Status.all), each(Action.all))
+  (status, request) = (each(Status.all), each(Request.all))
   with_one_to_one_claimed("40", wes => {
     for step in way_to(status) { expect act(admin(), step, 1).status() == 200 }
-    expect act(wes, action, 1).status() == 403
+    expect act(wes, request, 1).status() == 403
 
-    (reply, next) = (act(admin(), action, 1), outcome(status, action))
+    (reply, next) = (act(admin(), request, 1), outcome(status, request))
     expect if next is none { is_conflict(reply, "wrong_status") } else { reply.status() == 200 }
     now = next else status
     expect admin().get("/claim-lines/1").text_at("status") == now.name

@@ -100,7 +100,7 @@ pub fn Plan.carry_out(self, coordinator: Coordinator, edit tx: Tx, reason: Str) 
 
   // These come first, since `recalculate` refuses to leave a live line too high.
   for line in @withdrawals {
-    claims.take_back(coordinator, edit tx, line, reason, by_approval: true)
+    claims.take_back(coordinator, edit tx, line.id.value, line.status, reason, by_approval: true)
   }
 
   shares.recalculate(edit tx, @outing_id)
