@@ -156,69 +156,81 @@ pub table Outcome | withdraws: Bool | claims_anew: Bool {
 
 pub Outcome is Json { left_alone as "none" }
 
-// `latest` and `charged` are the status and the portions of the person's latest version, if they
-// have one, and `withdrawn_by_approval` is about that version too. `awaits_repayment` says whether
-// any of their versions does. `due` has their shares after the correction, and `was_claimed` says
-// whether the outing had a live line before it.
-pub fn outcome(
-  latest: Status?,
-  charged: [Portion],
+// One version of a person's claim line for an outing.
+pub data Version {
+  id: Int,
+  number: Int,
+  status: Status,
+  portions: List<Portion>,
   withdrawn_by_approval: Bool,
-  awaits_repayment: Bool,
-  due: [Due],
-  was_claimed: Bool,
-) -> Outcome {
+}
+
+// Where a person stands on an outing. The defaults are for someone who has never had a line there.
+pub data Standing {
+  latest: Version? = none,         // No earlier version can be live.
+  awaits_repayment: Bool = false,  // It's true if any of their versions does.
+}
+
+spec fn Standing.has_status(self, status: Status) -> Bool {
+  @latest is some(line) and line.status == status
+}
+
+spec fn Standing.was_withdrawn_by_approval(self) -> Bool {
+  @latest is some(line) and line.status == :withdrawn and line.withdrawn_by_approval
+}
+
+// `due` has the person's shares after the correction, and `was_claimed` says whether the outing had
+// a live line before it.
+pub fn outcome(standing: Standing, due: [Due], was_claimed: Bool) -> Outcome {
   // No line that stays live is too high.
-  claim if latest is some(status) and status.is_live and not result.withdraws {
-    not is_too_high(charged, due)
+  claim if standing.latest is some(line) and line.status.is_live and not result.withdraws {
+    not is_too_high(line.portions, due)
   }
 
   // Nothing that was paid is claimed again, and an approval only brings back what one withdrew.
   claim if result.claims_anew {
-    latest is none
-      or (latest == :submitted and result.withdraws)
-      or (latest == :withdrawn and withdrawn_by_approval)
+    standing.latest is none
+      or (standing.has_status(:submitted) and result.withdraws)
+      or standing.was_withdrawn_by_approval()
   }
 
-  claim if awaits_repayment { not result.claims_anew }
+  claim if standing.awaits_repayment { not result.claims_anew }
 
   // Only a live line is withdrawn, and money only has to go back if too much was paid.
-  claim if result.withdraws { latest == :submitted or latest == :paid }
-  claim if latest == :paid {
-    result == if is_too_high(charged, due) { Outcome.repayment_due } else { Outcome.left_alone }
+  claim if result.withdraws { standing.has_status(:submitted) or standing.has_status(:paid) }
+  claim if standing.latest is some(line) and line.status == :paid {
+    result == if is_too_high(line.portions, due) { Outcome.repayment_due } else { Outcome.left_alone }
   }
 
   // The provider doesn't lose what it could still claim, and never sends an empty line.
-  claim if latest == :submitted and not result.claims_anew {
+  claim if standing.latest is some(line) and line.status == :submitted and not result.claims_anew {
     if result.withdraws {
-      portions_for(due).is_empty() or (awaits_repayment and portions_for(due)[..] != charged)
+      portions_for(due).is_empty()
+        or (standing.awaits_repayment and portions_for(due) != line.portions)
     } else {
-      portions_for(due)[..] == charged
+      portions_for(due) == line.portions
     }
   }
 
-  claim if latest is none and not awaits_repayment {
+  claim if standing.latest is none and not standing.awaits_repayment {
     result.claims_anew == (was_claimed and not portions_for(due).is_empty())
   }
 
-  claim if latest == :withdrawn and withdrawn_by_approval and not awaits_repayment {
+  claim if standing.was_withdrawn_by_approval() and not standing.awaits_repayment {
     result.claims_anew == not portions_for(due).is_empty()
   }
 
   claim if result.claims_anew { not portions_for(due).is_empty() }
 
   next = portions_for(due)
-  can_claim = not next.is_empty() and not awaits_repayment
-  status = latest else return if was_claimed and can_claim { :claimed } else { :left_alone }
-  match status {
-    :submitted if not next.is_empty() and next[..] == charged => :left_alone
+  can_claim = not next.is_empty() and not standing.awaits_repayment
+  latest = standing.latest else return if was_claimed and can_claim { :claimed } else { :left_alone }
+  match latest.status {
+    :submitted if not next.is_empty() and next == latest.portions => :left_alone
     :submitted => if can_claim { :replaced } else { :withdrawn }
-    :paid => if charged.all(portion => is_covered(portion, due)) {
-      :left_alone
-    } else {
-      :repayment_due
-    }
-    :withdrawn if withdrawn_by_approval and can_claim => :claimed
+    :paid if latest.portions.all(portion => is_covered(portion, due)) => :left_alone
+    :paid => :repayment_due
+    :withdrawn if latest.withdrawn_by_approval and can_claim => :claimed
     :rejected | :withdrawn | :repayment_due | :repaid => :left_alone
   }
 }

@@ -12,7 +12,7 @@ import server/row_ids { Id }
 import server/verbs { Verbs }
 import ./access { ClaimLines, Coordinator, Paging }
 import ./calendar
-import ./claim_rules { Action, Due, Portion, Status }
+import ./claim_rules { Action, Due, Portion, Standing, Status, Version }
 import ./inputs { NoBody, Why }
 import ./outings { Outing }
 import ./shares { Total }
@@ -32,7 +32,7 @@ pub fn add_routes(edit router: http.Router<Text>) {
 
 // ## Reading
 
-pub data ClaimLine is Row {
+data ClaimLine is Row {
   id: Id<ClaimLines>,
   claim_id: Int,
   outing_id: Int,
@@ -45,31 +45,31 @@ pub data ClaimLine is Row {
   withdrawn_by_approval: Bool = false,
 }
 
-pub ClaimLine is Json { skip withdrawn_by_approval }
-pub ClaimLine is row_ids.Searchable
+ClaimLine is Json { skip withdrawn_by_approval }
+ClaimLine is row_ids.Searchable
 
 data PortionRow is Row { claim_line_id: Int, portion: Portion }
 
-pub data ClaimLineView is Json {
-  line: format.Flat<ClaimLine>,
-  minutes: Int,
-  portions: List<Portion>,
-}
+data ClaimLineView is Json { line: format.Flat<ClaimLine>, minutes: Int, portions: List<Portion> }
 
-fn with_portions(coordinator: Coordinator, edit tx: Tx, lines: [ClaimLine]) -> List<ClaimLineView> {
+fn load_portions(coordinator: Coordinator, edit tx: Tx, lines: [ClaimLine]) -> List<PortionRow> {
   ids = lines.map(line => line.id.value)
-  found = tx.all<PortionRow>("""
+  tx.all<PortionRow>("""
     select * from {access.portions(coordinator)} where claim_line_id = any({ids})
     order by agreement_line_id
     """)
+}
 
+fn ClaimLine.portions_in(self, loaded: [PortionRow]) -> List<Portion> {
+  loaded.filter(each => each.claim_line_id == @id.value).map(each => each.portion)
+}
+
+fn with_portions(coordinator: Coordinator, edit tx: Tx, lines: [ClaimLine]) -> List<ClaimLineView> {
+  loaded = load_portions(coordinator, edit tx, lines)
   lines.map(line => {
-    portions = found.filter(each => each.claim_line_id == line.id.value).map(each => each.portion)
-    ClaimLineView {
-      line: format.Flat(line),
-      minutes: portions.sum(portion => portion.minutes),
-      portions,
-    }
+    portions = line.portions_in(loaded)
+    minutes = portions.sum(portion => portion.minutes)
+    ClaimLineView { line: format.Flat(line), minutes, portions }
   })
 }
 
@@ -80,23 +80,6 @@ fn find_line(coordinator: Coordinator, edit tx: Tx, id: Int) -> ClaimLine {
 fn show_line(coordinator: Coordinator, edit tx: Tx, id: Int) -> ClaimLineView {
   line = find_line(coordinator, edit tx, id)
   with_portions(coordinator, edit tx, [line])[0]
-}
-
-// Returns each participant's latest version for the outing. No earlier one can be live.
-pub fn latest_lines(coordinator: Coordinator, edit tx: Tx, outing_id: Int) -> List<ClaimLineView> {
-  lines = tx.all<ClaimLine>("""
-    select distinct on (participant_id) * from {access.claim_lines(coordinator)}
-    where outing_id = {outing_id} order by participant_id, version desc
-    """)
-  with_portions(coordinator, edit tx, lines)
-}
-
-// Returns the participants who have a version for the outing that awaits repayment.
-pub fn awaiting_repayment(coordinator: Coordinator, edit tx: Tx, outing_id: Int) -> List<Int> {
-  tx.all<Int>("""
-    select participant_id from {access.claim_lines(coordinator)}
-    where outing_id = {outing_id} and status = 'repayment_due'
-    """)
 }
 
 data Filter is http.Query {
@@ -138,6 +121,32 @@ fn show_claim(coordinator: Coordinator, edit tx: Tx, id: Int) -> Claim {
     "select * from {access.claim_lines(coordinator)} where claim_id = {id} order by id"
   )
   Claim { heading: format.Flat(heading), lines: with_portions(coordinator, edit tx, lines) }
+}
+
+// Returns the standing of each participant who has had a line for the outing, by their id.
+pub fn standings(coordinator: Coordinator, edit tx: Tx, outing_id: Int) -> Map<Int, Standing> {
+  lines = tx.all<ClaimLine>("""
+    select distinct on (participant_id) * from {access.claim_lines(coordinator)}
+    where outing_id = {outing_id} order by participant_id, version desc
+    """)
+  loaded = load_portions(coordinator, edit tx, lines)
+  awaiting_repayment = tx.all<Int>("""
+    select participant_id from {access.claim_lines(coordinator)}
+    where outing_id = {outing_id} and status = 'repayment_due'
+    """)
+
+  Map.of(lines, line => {
+    latest = Version {
+      id: line.id.value,
+      number: line.version,
+      status: line.status,
+      portions: line.portions_in(loaded),
+      withdrawn_by_approval: line.withdrawn_by_approval,
+    }
+
+    awaits_repayment = awaiting_repayment.has(line.participant_id)
+    (line.participant_id, Standing { latest, awaits_repayment })
+  })
 }
 
 // ## Claiming

@@ -4,8 +4,8 @@ import sql
 import server/db { Tx }
 import ./access { Coordinator }
 import ./changes { Change }
-import ./claim_rules { Outcome }
-import ./claims { ClaimLine, NewClaim, NewClaimLine }
+import ./claim_rules { Outcome, Standing, Version }
+import ./claims { NewClaim, NewClaimLine }
 import ./outings
 import ./revisions { Revision }
 import ./shares { Total }
@@ -21,7 +21,7 @@ pub type Plan {
   outing_id: Int,
   revision: Revision,
   pub readonly effects: List<Effect> = [],
-  withdrawals: List<ClaimLine> = [],
+  withdrawals: List<Version> = [],
   new_claim: NewClaim? = none,
 }
 
@@ -33,30 +33,20 @@ pub fn plan(coordinator: Coordinator, edit tx: Tx, outing_id: Int, proposed: [Ch
   timesheet = revision.result()
   after = shares.given(coordinator, edit tx, outing, timesheet)
   due = claims.due_for(coordinator, edit tx, as_rows(after))
-  latest = claims.latest_lines(coordinator, edit tx, outing_id)
-  was_claimed = latest.any(each => each.line.value.status.is_live)
-  awaiting_repayment = claims.awaiting_repayment(coordinator, edit tx, outing_id)
+  standings = claims.standings(coordinator, edit tx, outing_id)
+  was_claimed = standings.any((_, each) => each.latest is some(line) and line.status.is_live)
 
   var planned = Plan { outing_id, revision }, new_lines = List<NewClaimLine>()
   for participant_id in affected(before, after) {
+    standing = standings.get(participant_id) else Standing {}
     theirs = due.filter(each => each.participant_id == participant_id)
-    last = latest.first_where(each => each.line.value.participant_id == participant_id)
-    line = last.map(each => each.line.value)
-    outcome = claim_rules.outcome(
-      latest: line?.status,
-      charged: last?.portions else [],
-      withdrawn_by_approval: line?.withdrawn_by_approval else false,
-      awaits_repayment: awaiting_repayment.has(participant_id),
-      due: theirs,
-      was_claimed: was_claimed,
-    )
-
+    outcome = claim_rules.outcome(standing, theirs, was_claimed)
     if outcome.withdraws {
-      planned.withdrawals.push(line else panic("only a live line is withdrawn"))
+      planned.withdrawals.push(standing.latest else panic("only a live line is withdrawn"))
     }
 
     if outcome.claims_anew {
-      new_lines.push(NewClaimLine(participant_id, (line?.version else 0) + 1, theirs))
+      new_lines.push(NewClaimLine(participant_id, (standing.latest?.number else 0) + 1, theirs))
     }
 
     planned.effects.push(Effect {
@@ -100,7 +90,7 @@ pub fn Plan.carry_out(self, coordinator: Coordinator, edit tx: Tx, reason: Str) 
 
   // These come first, since `recalculate` refuses to leave a live line too high.
   for line in @withdrawals {
-    claims.take_back(coordinator, edit tx, line.id.value, line.status, reason, by_approval: true)
+    claims.take_back(coordinator, edit tx, line.id, line.status, reason, by_approval: true)
   }
 
   shares.recalculate(edit tx, @outing_id)
