@@ -152,15 +152,27 @@ pub fn standings(coordinator: Coordinator, edit tx: Tx, outing_id: Int) -> Map<I
 // ## Claiming
 
 fn load_due(coordinator: Coordinator, edit tx: Tx, outing_id: Int) -> List<Due> {
-  due_for(
-    coordinator,
-    edit tx,
-    "select * from {access.shares(coordinator)} where outing_id = {outing_id}",
-  )
+  stored: sql.Rows<Total> =
+    "select * from {access.shares(coordinator)} where outing_id = {outing_id}"
+  with_funding(coordinator, edit tx, stored)
+}
+
+// For shares that aren't stored, since a preview can't write. They're sent as rows, so that an
+// approval finds the hours that are left by the same statement as a claim does.
+pub fn due_for(coordinator: Coordinator, edit tx: Tx, totals: [Total]) -> List<Due> {
+  outing_ids = totals.map(total => total.outing_id)
+  people = totals.map(total => total.participant_id)
+  lines = totals.map(total => total.agreement_line_id)
+  minutes = totals.map(total => total.minutes)
+  unsaved: sql.Rows<Total> = """
+    select unnest({outing_ids}::bigint[]) as outing_id, unnest({people}::bigint[]) as participant_id,
+      unnest({lines}::bigint[]) as agreement_line_id, unnest({minutes}::bigint[]) as minutes
+    """
+  with_funding(coordinator, edit tx, unsaved)
 }
 
 // The outing's own lines aren't counted as claimed, since a new version takes their place.
-pub fn due_for(coordinator: Coordinator, edit tx: Tx, totals: sql.Rows<Total>) -> List<Due> {
+fn with_funding(coordinator: Coordinator, edit tx: Tx, totals: sql.Rows<Total>) -> List<Due> {
   tx.all<Due>("""
     select share.participant_id, share.agreement_line_id, share.minutes, line.funded_minutes,
       (select coalesce(sum(live.minutes), 0)::bigint from {access.live_portions(coordinator)} live

@@ -1,6 +1,5 @@
 // What a correction does to an outing's claims. All of it is worked out before anything is written.
 import json { Json }
-import sql
 import server/db { Tx }
 import ./access { Coordinator }
 import ./changes { Change }
@@ -32,7 +31,7 @@ pub fn plan(coordinator: Coordinator, edit tx: Tx, outing_id: Int, proposed: [Ch
   outing = outings.find(edit tx, outing_id)
   timesheet = revision.result()
   after = shares.given(coordinator, edit tx, outing, timesheet)
-  due = claims.due_for(coordinator, edit tx, as_rows(after))
+  due = claims.due_for(coordinator, edit tx, after)
   standings = claims.standings(coordinator, edit tx, outing_id)
   was_claimed = standings.any((_, each) => each.latest is some(line) and line.status.is_live)
 
@@ -71,17 +70,6 @@ fn affected(before: [Total], after: [Total]) -> List<Int> {
 
 fn minutes_of(participant_id: Int, totals: [Total]) -> Int {
   totals.filter(total => total.participant_id == participant_id).sum(total => total.minutes)
-}
-
-fn as_rows(totals: [Total]) -> sql.Rows<Total> {
-  outing_ids = totals.map(total => total.outing_id)
-  people = totals.map(total => total.participant_id)
-  lines = totals.map(total => total.agreement_line_id)
-  minutes = totals.map(total => total.minutes)
-  """
-    select unnest({outing_ids}::bigint[]) as outing_id, unnest({people}::bigint[]) as participant_id,
-      unnest({lines}::bigint[]) as agreement_line_id, unnest({minutes}::bigint[]) as minutes
-    """
 }
 
 // Returns the id of the claim that has the new lines, if there are any.
