@@ -42,8 +42,6 @@ Agreements
 - A new or amended agreement applies to past outings in its period. A line that has ever been claimed against can't be removed.
 
 Claims
-- Claims are in minutes, and have no prices. A coordinator passes them on to the funder, and enters the answers.
-- A claim line is one participant's charge for one outing. It's live while it's submitted or paid.
 - A claim's `service_date` is the date that its outing had when the claim was made, and never changes.
 - Only a submitted line can become `paid` or `rejected`, and only a submitted or rejected one `withdrawn`.
 - A line that isn't live, even one that awaits repayment, uses no funded hours, and doesn't stop its outing from being changed or moved.
@@ -71,6 +69,3 @@ Forecasts
 - Where the minutes used exceed those funded, `runs_out_on` is the earliest outing date through which they did, even if the agreement has ended.
 - Otherwise `runs_out_on` is the first day after today on which the minutes used, plus that pace for each day after today, would exceed the funded minutes. It's absent if that's after the agreement's last day.
 - Every chargeable minute counts as used, even if it's unclaimed, rejected, withdrawn or beyond the funded hours. Agreements that have ended aren't listed as running out.
-
-Limits
-- An outing has up to 100 shifts and 200 attendance records, and an agreement up to 100 lines of up to a million hours. A correction has 1 to 100 changes, and any number may be pending. A group size is 1 to 200. Names have up to 200 characters and reasons 2,000. Dates are in the years 2000 to 2999.

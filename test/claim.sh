@@ -28,7 +28,9 @@ post /outings '{"title":"Beach","activity_id":1,"date":"2024-01-04","planned_gro
 post /outings/1/shifts '{"worker_id":2,'$(during 09:00 12:00)'}'
 post /outings/1/attendance '{"participant_id":1,'$(during 09:00 12:00)'}'
 post /outings/1/attendance '{"participant_id":2,'$(during 09:00 10:00)'}'
-post /outings/1/claims ''
+claimed=$(post /outings/1/claims '' | jq -c '.lines[]')
+[ "$claimed" = '{"id":1,"claim_id":1,"outing_id":1,"participant_id":1,"version":1,"status":"submitted","unfunded_minutes":0,"minutes":90,"portions":[{"agreement_line_id":1,"minutes":90}]}
+{"id":2,"claim_id":1,"outing_id":1,"participant_id":2,"version":1,"status":"submitted","unfunded_minutes":0,"minutes":30,"portions":[{"agreement_line_id":2,"minutes":30}]}' ]
 post /claim-lines/1/reject '{"reason":"Unknown plan"}'
 post /claim-lines/1/resubmit ''
 post /outings/1/corrections '{"reason":"Bo left later",
