@@ -197,9 +197,13 @@ pub fn outcome(standing: Standing, due: [Due], was_claimed: Bool) -> Outcome {
   claim if standing.awaits_repayment { not result.claims_anew }
 
   // Only a live line is withdrawn, and money only has to go back if too much was paid.
-  claim if result.withdraws { standing.has_status(:submitted) or standing.has_status(:paid) }
+  claim if result.withdraws {
+    standing.has_status(:submitted) or standing.has_status(:paid)
+  }
+
   claim if standing.latest is some(line) and line.status == :paid {
-    result == if is_too_high(line.portions, due) { Outcome.repayment_due } else { Outcome.left_alone }
+    result
+      == if is_too_high(line.portions, due) { Outcome.repayment_due } else { Outcome.left_alone }
   }
 
   // The provider doesn't lose what it could still claim, and never sends an empty line.
@@ -224,7 +228,8 @@ pub fn outcome(standing: Standing, due: [Due], was_claimed: Bool) -> Outcome {
 
   next = portions_for(due)
   can_claim = not next.is_empty() and not standing.awaits_repayment
-  latest = standing.latest else return if was_claimed and can_claim { :claimed } else { :left_alone }
+  latest = standing.latest
+    else return if was_claimed and can_claim { :claimed } else { :left_alone }
   match latest.status {
     :submitted if not next.is_empty() and next == latest.portions => :left_alone
     :submitted => if can_claim { :replaced } else { :withdrawn }

@@ -4,9 +4,9 @@ import sim
 import server/scenarios { Reply, TestClient }
 import ./books
 import ./scenes {
-  PairOut, PairOut, add_cy, add_di, admin, approve, attendance_added, attendance_changed,
-  attendance_removed, claim_for, created, is_conflict, pay_line, preview, propose, race,
-  resubmit_line, shift_added, with_day_out, with_day_out_claimed, with_pair_out,
+  PairOut, add_cy, add_di, admin, approve, attendance_added, attendance_changed, attendance_removed,
+  claim_for, created, is_conflict, pay_line, preview, propose, race, resubmit_line, shift_added,
+  with_day_out, with_day_out_claimed, with_pair_out,
 }
 import ./summaries { describe_lines, effects_of, lines }
 

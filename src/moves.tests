@@ -5,8 +5,8 @@ import time
 import server/scenarios { Reply }
 import ./books
 import ./scenes {
-  PairOut, PairOut, add_account, admin, agree, between, claim_for, created, is_conflict, line,
-  plan_outing, race, with_pair_out, with_people,
+  PairOut, add_account, admin, agree, between, claim_for, created, is_conflict, line, plan_outing,
+  race, with_pair_out, with_people,
 }
 import ./sheets { Sheet, enter }
 

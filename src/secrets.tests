@@ -5,8 +5,8 @@ import keys
 import server/scenarios { Reply, TestClient }
 import server/two_worlds
 import ./scenes {
-  PairOut, PairOut, add_account, add_people, admin, agree, attend, claim_for, created, line,
-  pay_line, reject_line, resubmit_line, times, with_pair_out, with_server, withdraw_line, work,
+  PairOut, add_account, add_people, admin, agree, attend, claim_for, created, line, pay_line,
+  reject_line, resubmit_line, times, with_pair_out, with_server, withdraw_line, work,
 }
 
 with scenarios

@@ -3,8 +3,8 @@ import keys
 import server/scenarios
 import ./books
 import ./scenes {
-  PairOut, PairOut, admin, agree, attend, between, claim_for, created, expect_refused, is_conflict,
-  line, pay_line, reject_line, resubmit_line, with_pair_out, with_people, work,
+  PairOut, admin, agree, attend, between, claim_for, created, expect_refused, is_conflict, line,
+  pay_line, reject_line, resubmit_line, with_pair_out, with_people, work,
 }
 import ./sheets { Sheet, Times, enter }
 import ./summaries { describe_lines, effects_of }
